@@ -1,0 +1,21 @@
+// Helpers for tests that run the real server on a simulated network, disk and clock. Each scene
+// starts on 2027-03-01, just after 09:00 UTC.
+import json
+import server/scenarios { Reply, TestClient, as_user }
+
+pub const server_settings: List<Text> = ["SCIENTIST_TOKENS=ann:[REDACTED]"]
+
+pub fn scientist() -> TestClient {
+  as_user("ann").with_header("authorization", "Bearer [REDACTED]")
+}
+
+// Posts as a scientist, and expects something to be created.
+pub fn create(path: Str, body: Str) -> Reply {
+  reply = scientist().post(path, body)
+  expect reply.status() == 201
+  reply
+}
+
+pub fn add_area(name: Str) -> Text {
+  create("/areas", json.object().put("name", name).finish()).text_at("id")
+}
