@@ -9,10 +9,12 @@ import server/http
 import server/saved_state
 import ./access
 import ./areas
+import ./priorities
 import ./state { database }
 
 fn add_routes(edit router: http.Router<Text>) {
   areas.add_routes(edit router)
+  priorities.add_routes(edit router)
   router.health("/healthz", () => true)
 }
 
@@ -24,7 +26,7 @@ fn main() {
   http_config = http.Config {
     max_body: 65_536,
     staff_role: access.scientist_role,
-    logged_params: ["id"],
+    logged_params: ["area", "id"],
   }
 
   // Check the settings first, since opening the data may upgrade it, and that can't be undone.

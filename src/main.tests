@@ -24,3 +24,35 @@ test "a stranger is turned away" {
     }
   })
 }
+
+test "a priority is added, listed and removed" {
+  with_server(() => {
+    path = "/areas/{add_area("Dogger Bank")}/priorities"
+    piling = `{"name":"Piling","from":"2027-03-02T01:00:00+01:00","until":"2027-03-09T00:00:00Z",`
+      + `"daily_hours":[7,6,7]}`
+    id = team.create(path, piling).text_at("id")
+
+    listed = scientist().get(path)
+    expect listed.text_at("priorities.0.from") == "2027-03-02T00:00:00Z"
+    expect listed.json_at("priorities.0.daily_hours") == "[6,7]"
+
+    expect scientist().delete("{path}/{id}").status() == 204
+    expect scientist().delete("{path}/{id}").status() == 404
+    expect scientist().get(path).int_at("priorities.size") == 0
+    expect scientist().post("/areas/nowhere/priorities", piling).status() == 404
+  })
+}
+
+test "a priority has to be whole hours, in order" {
+  with_server(() => {
+    path = "/areas/{add_area("Dogger Bank")}/priorities"
+    for rest in [
+      `"from":"2027-03-02T00:30:00Z","until":"2027-03-03T00:00:00Z"}`,
+      `"from":"2027-03-03T00:00:00Z","until":"2027-03-03T00:00:00Z"}`,
+      `"from":"2027-03-02T00:00:00Z","until":"2027-03-03T00:00:00Z","daily_hours":[24]}`,
+      `"from":"2027-03-02T00:00:00Z","until":"2027-03-03T00:00:00Z","daily_hours":[]}`,
+    ] {
+      expect scientist().post(path, `{"name":"Piling",` + rest).status() == 400
+    }
+  })
+}
