@@ -11,10 +11,12 @@ import ./access
 import ./areas
 import ./priorities
 import ./state { database }
+import ./visits
 
 fn add_routes(edit router: http.Router<Text>) {
   areas.add_routes(edit router)
   priorities.add_routes(edit router)
+  visits.add_routes(edit router)
   router.health("/healthz", () => true)
 }
 

@@ -56,3 +56,14 @@ test "a priority has to be whole hours, in order" {
     }
   })
 }
+
+test "a visit is from today to 400 days ahead" {
+  with_server(() => {
+    for date in ["2027-03-01", "2028-04-04"] { _ = team.add_visit(date) }
+    for date in ["2027-02-28", "2028-04-05", "9999-12-31"] {
+      expect scientist().post("/visits", `{"name":"Boat","date":"` + date + `"}`).status() == 400
+    }
+
+    expect scientist().get("/visits").int_at("visits.size") == 2
+  })
+}

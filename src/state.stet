@@ -1,4 +1,5 @@
 // The stored data, and the rules that every change to it follows.
+import time { Date }
 import server/saved_state { Tx }
 import server/store
 import ./access
@@ -17,6 +18,9 @@ pub PriorityIndexes is store.Indexes<(Text, Text), Priority> {
   fn add_keys(edit self, _key: (Text, Text), row: Priority) { @until.add(row.period.until) }
 }
 
+// A trip of the boat, which may reach a recorder at any time on that day.
+pub data Visit { name: Name, date: Date }
+
 // These quotas bound the work of planning.
 pub const max_areas = 200
 pub const max_unfinished_priorities = 5_000
@@ -27,6 +31,8 @@ pub type State {
   // The key is the area's id and the priority's.
   pub priorities: store.Table<(Text, Text), Priority, store.InMemory, PriorityIndexes> =
     store.Table(),
+
+  pub visits: store.Table<Text, Visit> = store.Table(),
 }
 
 pub State is store.Tables
@@ -36,11 +42,12 @@ pub const database = saved_state.Database<State>.new()
 pub State is saved_state.Stored {
   // This runs after every change. If a rule is broken, nothing is saved.
   fn rules(before: State, after: State, edit tx: Tx) {
-    State { areas, priorities } = after
+    State { areas, priorities, visits } = after
 
     is_scientist = tx.role == access.scientist_role
     plan_is_unchanged = areas.all_changes(before.areas, (_, _, _) => false)
       and priorities.all_changes(before.priorities, (_, _, _) => false)
+      and visits.all_changes(before.visits, (_, _, _) => false)
     tx.guard_rule("only a scientist changes the plan", is_scientist or plan_is_unchanged)
 
     tx.guard_rule("areas fit", areas.size() <= max_areas, message: "There are too many areas.")

@@ -2,6 +2,7 @@
 // would notice if a rule were weakened or removed.
 
 const piling = Priority { name: "Piling", period: Period { from: 0, until: 24 } }
+const spring = Visit { name: "Spring", date: Date { year: 1970, month: 1, day: 2 } }
 
 // Returns whether the rules let this caller make the edit, at the start of 1970.
 fn is_allowed(user_id: Str, role: Int, make_edit: fn(edit State)) -> Bool {
@@ -21,6 +22,7 @@ test "only a scientist changes the plan" {
   is_scientist = role == access.scientist_role
   expect is_allowed("ann", role, state => state.areas.put("a", Area { name: "A" })) == is_scientist
   expect is_allowed("ann", role, state => state.priorities.put(("a", "p"), piling)) == is_scientist
+  expect is_allowed("ann", role, state => state.visits.put("v", spring)) == is_scientist
 }
 
 test "areas and unfinished priorities have quotas" {

@@ -19,3 +19,7 @@ pub fn create(path: Str, body: Str) -> Reply {
 pub fn add_area(name: Str) -> Text {
   create("/areas", json.object().put("name", name).finish()).text_at("id")
 }
+
+pub fn add_visit(date: Str) -> Text {
+  create("/visits", json.object().put("name", "Boat").put("date", date).finish()).text_at("id")
+}
