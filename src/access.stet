@@ -1,13 +1,29 @@
-// Who may call. The whole team shares all of the data.
+// Who may call. The scientists share all of the data, and a buoy can only check in.
+import codec
 import server/auth
 import server/config
 import server/http
+import ./state { database }
 
 pub const scientist_role = 1
+pub const buoy_role = 0
 
 pub type Scientist = http.Staff<Text>
 
-// `scientists` has the tokens that the server was started with.
+// The prefix keeps buoys' names apart from scientists'.
+const buoy_prefix = "recorder:"
+
+pub fn buoy_name(recorder_id: Str) -> Text { "{buoy_prefix}{recorder_id}" }
+
+// `scientists` has the tokens that the server was started with. A buoy sends its recorder's key.
 pub fn sign_in(scientists: config.Tokens, request: http.SignInRequest) -> auth.SignIn<Text> {
-  auth.by_proof(auth.verify_token(request.bearer(), scientists), scientist_role)
+  if auth.verify_token(request.bearer(), scientists) is some(proof) {
+    return auth.by_proof(proof, scientist_role)
+  }
+
+  auth.by_hash(request.bearer(), hash => {
+    (id, _) =
+      database.state().recorders.find(it => it.key_hash, codec.hex(hash)) else return :unknown
+    :found(buoy_name(id), buoy_role)
+  })
 }

@@ -10,6 +10,7 @@ import server/saved_state
 import ./access
 import ./areas
 import ./priorities
+import ./recorders
 import ./state { database }
 import ./visits
 
@@ -17,6 +18,7 @@ fn add_routes(edit router: http.Router<Text>) {
   areas.add_routes(edit router)
   priorities.add_routes(edit router)
   visits.add_routes(edit router)
+  recorders.add_routes(edit router)
   router.health("/healthz", () => true)
 }
 

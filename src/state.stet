@@ -1,10 +1,12 @@
 // The stored data, and the rules that every change to it follows.
+import error
 import time { Date }
 import server/saved_state { Tx }
 import server/store
 import ./access
 import ./hours { Hour }
 import ./priority { Period }
+import ./supply { Levels, Rates }
 
 pub type Name = Text where not it.is_blank() and it.size <= 200
 
@@ -21,8 +23,33 @@ pub PriorityIndexes is store.Indexes<(Text, Text), Priority> {
 // A trip of the boat, which may reach a recorder at any time on that day.
 pub data Visit { name: Name, date: Date }
 
+pub type AreaIds = List<Text>
+  where 1 <= it.size <= 8 and Set.of(it).size == it.size, "must be 1 to 8 different areas"
+
+// One recorder on one mooring, as the scientists describe it.
+pub data Recorder {
+  name: Name,
+  areas: AreaIds,  // It hears all of these whenever it listens.
+  visit: Text,
+  reserve: Levels,
+  rated: Rates,
+  deployed_at: Moment,
+  key_hash: Text?,  // This is none once it's retired.
+}
+
+pub fn Recorder.is_moored(self) -> Bool { @key_hash is not none }
+
+pub data RecorderIndexes { key_hash: store.Index<Text> }
+
+pub RecorderIndexes is store.Indexes<Text, Recorder> {
+  fn add_keys(edit self, _id: Text, recorder: Recorder) {
+    if recorder.key_hash is some(hash) { @key_hash.add_unique(hash) }
+  }
+}
+
 // These quotas bound the work of planning.
 pub const max_areas = 200
+pub const max_moored_recorders = 200
 pub const max_unfinished_priorities = 5_000
 
 pub type State {
@@ -33,24 +60,49 @@ pub type State {
     store.Table(),
 
   pub visits: store.Table<Text, Visit> = store.Table(),
+  pub recorders: store.Table<Text, Recorder, store.InMemory, RecorderIndexes> = store.Table(),
 }
 
 pub State is store.Tables
 
 pub const database = saved_state.Database<State>.new()
 
+// In the order of their ids.
+pub fn State.moored_recorders(self) -> List<(Text, Recorder)> {
+  @recorders.all_by(it => it.key_hash).to_list().sorted_by(((id, _)) => id[..])
+}
+
+pub fn State.moored_recorder(self, id: Str) -> Recorder? {
+  recorder = try @recorders.get(id)
+  if recorder.is_moored() { recorder } else { none }
+}
+
+pub fn State.service_date(self, recorder: Recorder) -> Date {
+  (@visits.get(recorder.visit) else panic("a recorder's visit is never removed")).date
+}
+
 pub State is saved_state.Stored {
+  // A key may be revoked while a request that used it is under way.
+  fn check_caller(self, user: saved_state.AppUser, _now: Moment) {
+    hash = user.key_hash else return
+    if @recorders.find(it => it.key_hash, hash) is none { fail error.new(401, code: "key_revoked") }
+  }
+
   // This runs after every change. If a rule is broken, nothing is saved.
   fn rules(before: State, after: State, edit tx: Tx) {
-    State { areas, priorities, visits } = after
+    State { areas, priorities, visits, recorders } = after
 
     is_scientist = tx.role == access.scientist_role
     plan_is_unchanged = areas.all_changes(before.areas, (_, _, _) => false)
       and priorities.all_changes(before.priorities, (_, _, _) => false)
       and visits.all_changes(before.visits, (_, _, _) => false)
+      and recorders.all_changes(before.recorders, (_, _, _) => false)
     tx.guard_rule("only a scientist changes the plan", is_scientist or plan_is_unchanged)
 
     tx.guard_rule("areas fit", areas.size() <= max_areas, message: "There are too many areas.")
+
+    recorders_fit = recorders.all_by(it => it.key_hash).count() <= max_moored_recorders
+    tx.guard_rule("recorders fit", recorders_fit, message: "There are too many recorders.")
 
     priorities_fit = priorities.size() <= before.priorities.size()
       or priorities.all_by(it => it.until).after(hours.containing(tx.now)).count()
