@@ -1,0 +1,70 @@
+// Which hours to listen in, when a recorder can't afford all of those that it's needed for.
+import ./hours { Hour }
+
+// Why a recorder would listen in some hour. A lower rank is cut later.
+pub table Need    | rank: Int {
+  priority_gap    | 0  // No neighbor is scheduled for this priority hour.
+  priority_backup | 1  // One is, but can't be depended on.
+  routine_gap     | 2  // No neighbor is scheduled for this routine hour.
+  relief          | 3  // One is, but can't be depended on, or else it's this recorder's turn.
+  covered         | 4  // There's no reason to listen.
+}
+
+// Among hours of equal need, those with the lowest tickets are kept. Tickets step around a prime
+// cycle that's longer than any schedule, so any range of them is spread evenly over time. The
+// stride was chosen so that this also holds of a single hour of the day.
+//
+// A ticket depends only on the hour. So replanning doesn't shuffle a schedule or keep putting off
+// its next hour, and a smaller budget keeps a subset of the same hours.
+const ticket_count = 16_381
+const ticket_stride = 6_683
+
+fn ticket(hour: Hour) -> Int { hour.floor_mod(ticket_count) * ticket_stride % ticket_count }
+
+// `needs` has one item for each hour from `start`. Returns whether to listen in each.
+pub fn choose(needs: [Need], start: Hour, budget: Size) -> List<Bool> {
+  claim result.size == needs.size
+  claim result.count(listens => listens) <= budget
+  claim every i in 0..needs.size {
+    if result[i] { needs[i] is not :covered }
+  }
+
+  // An hour is never kept while one of greater need is cut.
+  claim every kept in 0..needs.size {
+    every other in 0..needs.size {
+      if result[kept] and needs[other].rank < needs[kept].rank { result[other] }
+    }
+  }
+
+  // If the budget is enough for a need and all the greater ones, none of those hours is cut.
+  claim every i in 0..needs.size {
+    if needs[i] is not :covered and needs.count(need => need.rank <= needs[i].rank) <= budget {
+      result[i]
+    }
+  }
+
+  places = List.filled_by(needs.size, i => needs[i].rank * ticket_count + ticket(start + i))
+
+  // Find the highest cutoff that the budget allows.
+  var cutoff = 0, too_high = Need.covered.rank * ticket_count + 1
+  while cutoff + 1 < too_high {
+    invariant 0 <= cutoff < too_high <= Need.covered.rank * ticket_count + 1
+    invariant too_high > Need.covered.rank * ticket_count
+      or places.count(place => place < too_high) > budget
+
+    middle = (cutoff + too_high) / 2
+    if places.count(place => place < middle) <= budget {
+      cutoff = middle
+    } else {
+      too_high = middle
+    }
+  }
+
+  prove every i in 0..needs.size {
+    if needs[i] is not :covered and places[i] >= cutoff {
+      needs.count(need => need.rank <= needs[i].rank) >= places.count(place => place < too_high)
+    }
+  }
+
+  places.map(place => place < cutoff)
+}
