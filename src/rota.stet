@@ -1,0 +1,174 @@
+// Plans one recorder's listening around the schedules that its neighbors are running. Recorders are
+// neighbors if they hear the same area. Hours are counted from the rota's start.
+import ./hours { Hour }
+import ./supply { Forecast, Supply }
+import ./thinning { Need }
+
+pub data Member {
+  areas: List<Text>,
+  supply: Supply,
+  moored_hours: Size,       // from its last report to the end of its service date
+  spent_hours: Size,        // of listening, from its last report to the rota's start
+  listens: List<Bool>,      // one for each hour up to the end of its service date
+  is_silent: Bool = false,  // It hasn't checked in for a long time.
+  is_short: Bool = false,   // It had to leave a priority hour uncovered.
+}
+
+pub fn Member.forecast(self) -> Forecast {
+  @supply.forecast(@moored_hours, @spent_hours + @listens.count(listens => listens))
+}
+
+// How many hours it can still afford to listen.
+fn Member.budget(self) -> Size {
+  max(@supply.affordable_hours(@moored_hours) - @spent_hours, 0)
+}
+
+// A silent neighbor may be lost, and one that's forecast to use its reserve is about to be thinned.
+// One that's short of priority hours is better spent where `self` can't take its place.
+fn Member.can_depend_on(self, neighbor: Member) -> Bool {
+  reaches_further =
+    neighbor.listens.size > @listens.size or neighbor.areas.any(area => not @areas.has(area))
+  not neighbor.is_silent
+    and neighbor.forecast().keeps_reserve
+    and not (neighbor.is_short and reaches_further)
+}
+
+pub data Rota {
+  start: Hour,
+  members: List<Member>,
+  priorities: Map<Text, List<Bool>>,  // By area, this says whether each hour is a priority.
+}
+
+pub fn Rota.priority_hours(self, area: Str) -> read List<Bool> {
+  @priorities.get(area) else panic("a rota has every area that's asked about")
+}
+
+spec fn hears(member: Member, area: Str, hour: Int) -> Bool {
+  member.areas.has(area) and 0 <= hour < member.listens.size and member.listens[hour]
+}
+
+// Says for each hour whether one of the members that are `counted` listens to the area.
+pub fn Rota.heard(self, area: Str, counted: [Bool], size: Size) -> List<Bool> {
+  require counted.size == @members.size
+  claim result.size == size
+  claim every hour in 0..size {
+    result[hour] == any k in 0..@members.size { counted[k] and hears(@members[k], area, hour) }
+  }
+
+  var heard = List.filled(size, false)
+  for k, member in @members {
+    if not (counted[k] and member.areas.has(area)) { continue }
+    for hour in 0..min(size, member.listens.size) {
+      heard[hour] = heard[hour] or member.listens[hour]
+    }
+  }
+
+  heard
+}
+
+table need_for(is_priority: Bool, is_scheduled: Bool, is_assured: Bool, is_turn: Bool) -> Need {
+  _     | _     | true  | true  => :relief
+  _     | _     | true  | false => :covered
+  true  | false | false | _     => :priority_gap
+  true  | true  | false | _     => :priority_backup
+  false | false | false | _     => :routine_gap
+  false | true  | false | _     => :relief
+}
+
+// An area's recorders take turns by the hour, so that the first to check in doesn't keep all the
+// work. Returns how many there are, and the place of `index` among them.
+fn Rota.turns(self, area: Str, index: Size) -> (Int, Int) {
+  earlier = @members[..index].count(member => member.areas.has(area) and not member.is_silent)
+  later = @members[index + 1..].count(member => member.areas.has(area) and not member.is_silent)
+  (earlier + 1 + later, earlier)
+}
+
+spec fn Rota.is_priority(self, area: Str, hour: Int) -> Bool {
+  @priorities.get(area) is some(marks) and 0 <= hour < marks.size and marks[hour]
+}
+
+spec fn is_within_means(member: Member) -> Bool {
+  listening_hours = member.spent_hours + member.listens.count(listens => listens)
+  supply.keeps_reserve(member.supply, member.moored_hours, listening_hours)
+}
+
+// Another recorder, which is in touch and can afford it, is scheduled for this area and hour.
+spec fn Rota.is_left_to_neighbor(self, index: Int, area: Str, hour: Int) -> Bool {
+  any k in 0..@members.size {
+    k != index
+      and hears(@members[k], area, hour)
+      and not @members[k].is_silent
+      and is_within_means(@members[k])
+  }
+}
+
+// For each of a member's hours, the greatest need that any of its areas has for it.
+fn Rota.needs(self, index: Size) -> List<Need> {
+  require index < @members.size
+  claim result.size == @members[index].listens.size
+  claim every hour in 0..result.size {
+    result[hour].rank > 1 or any area in @members[index].areas { @is_priority(area, hour) }
+  }
+
+  claim every hour in 0..result.size {
+    every area in @members[index].areas {
+      if @is_priority(area, hour) {
+        result[hour].rank <= 1 or @is_left_to_neighbor(index, area, hour)
+      }
+    }
+  }
+
+  member = @members[index]
+  size = member.listens.size
+  others = List.filled_by(@members.size, k => k != index)
+  dependable = List.filled_by(@members.size, k => k != index and member.can_depend_on(@members[k]))
+
+  var needs = List.filled(size, Need.covered)
+  for area in member.areas {
+    is_priority = @priority_hours(area)
+    is_scheduled = @heard(area, others, size)
+    is_assured = @heard(area, dependable, size)
+    (turn_count, turn) = @turns(area, index)
+    for hour in 0..size {
+      is_turn = (@start + hour).floor_mod(turn_count) == turn
+      need = need_for(is_priority[hour], is_scheduled[hour], is_assured[hour], is_turn)
+      if need.rank < needs[hour].rank { needs[hour] = need }
+    }
+  }
+
+  needs
+}
+
+// Returns the member with the schedule that it should be given now.
+pub fn Rota.plan(self, index: Size) -> Member {
+  require index < @members.size
+
+  // Only the schedule changes, and it still runs to the end of the service date.
+  claim result == Member { ..@members[index], listens: result.listens, is_short: result.is_short }
+  claim result.listens.size == @members[index].listens.size
+
+  // A schedule that listens at all is forecast to keep the reserve.
+  claim if result.listens.has(true) { is_within_means(result) }
+
+  // If it has any routine hour, then every priority hour that it could hear is covered.
+  claim every kept in 0..result.listens.size {
+    if result.listens[kept] and every area in result.areas { not @is_priority(area, kept) } {
+      every hour in 0..result.listens.size {
+        every area in result.areas {
+          if @is_priority(area, hour) {
+            result.listens[hour] or @is_left_to_neighbor(index, area, hour)
+          }
+        }
+      }
+    }
+  }
+
+  member = @members[index]
+  needs = @needs(index)
+  budget = member.budget()
+  Member {
+    ..member,
+    listens: thinning.choose(needs, @start, budget),
+    is_short: needs.count(need => need is :priority_gap) > budget,
+  }
+}

@@ -1,0 +1,90 @@
+import ./supply { Levels, Rates }
+
+// A recorder with no schedule yet, which can afford to listen for `budget` of its `size` hours.
+fn recorder(areas: [Text], budget: Int, size: Size = 48) -> Member {
+  Member {
+    areas,
+    supply: Supply {
+      levels: Levels { battery_mwh: 1_000 + size + 100 * budget, storage_mb: 1_000_000 },
+      rates: Rates { idle_microwatts: 1_000, listening_microwatts: 100_000, kb_per_hour: 1_000 },
+      reserve: Levels { battery_mwh: 1_000, storage_mb: 0 },
+    },
+    moored_hours: size,
+    spent_hours: 0,
+    listens: List.filled(size, false),
+  }
+}
+
+// Two days, in which the first `north` and `south` hours are priorities in those areas.
+fn rota_of(members: [Member], north: Int = 0, south: Int = 0) -> Rota {
+  priorities: Map<Text, List<Bool>> = Map.of_pairs([
+    ("north", List.filled_by(48, hour => hour < north)),
+    ("south", List.filled_by(48, hour => hour < south)),
+  ])
+
+  Rota { start: 501_000, members, priorities }
+}
+
+fn Rota.check_in(edit self, order: [Size]) {
+  for index in order { @members[index] = @plan(index) }
+}
+
+fn Rota.listening(self) -> List<Int> { @members.map(member => member.listens.count(on => on)) }
+
+// How many of the area's first `size` hours are heard.
+fn Rota.covered(self, area: Str, size: Size = 48) -> Int {
+  @heard(area, List.filled(@members.size, true), size).count(on => on)
+}
+
+test "priority hours come first, and routine ones get the rest" {
+  budget = each(0, 5, 12, 20, 48)
+  var rota = rota_of([recorder(["north"], budget)], north: 12)
+  rota.check_in([0])
+  expect rota.listening() == [budget]
+  expect rota.covered("north", 12) == min(budget, 12)
+  expect rota.members[0].is_short == (budget < 12)
+}
+
+test "neighbors with little to spare never overlap" {
+  var rota = rota_of(List.filled(3, recorder(["north"], 10)), north: 24)
+  rota.check_in([0, 1, 2])
+  expect rota.covered("north", 24) == 24 and rota.covered("north") == 30
+}
+
+test "neighbors with plenty come to share the hours equally" {
+  var rota = rota_of(List.filled(3, recorder(["north"], 48)), north: 12)
+  for index in [0, 1, 2, 0, 1, 2] {
+    rota.check_in([index])
+    expect rota.covered("north") == 48
+  }
+
+  expect rota.listening() == [16, 16, 16]
+}
+
+test "a neighbor that's silent, or can't afford its schedule, is backed up in priority hours" {
+  var rota = rota_of(List.filled(2, recorder(["north"], 12)), north: 12)
+  rota.check_in([0, 1])
+  expect rota.members[1].listens[..12].all(on => not on)
+
+  if each(true, false) {
+    rota.members[0].is_silent = true
+  } else {
+    rota.members[0].moored_hours += 1
+  }
+
+  expect rota.plan(1).listens[..12].all(on => on)
+}
+
+test "routine listening is given up to free a neighbor for priority hours elsewhere" {
+  var rota = rota_of([recorder(["north", "south"], 12), recorder(["north"], 12)], north: 12)
+  rota.priorities["south"] = List.filled_by(48, hour => hour >= 36)
+  rota.check_in([0, 1, 0])
+  expect rota.covered("north", 12) == 12
+  expect rota.members[0].listens[36..].all(on => on)
+}
+
+test "a neighbor that stays out longer is saved for the later priority hours" {
+  var rota = rota_of([recorder(["north"], 24), recorder(["north"], 24, size: 24)], north: 48)
+  rota.check_in([0, 1, 0])
+  expect rota.covered("north") == 48
+}
