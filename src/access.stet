@@ -15,6 +15,11 @@ const buoy_prefix = "recorder:"
 
 pub fn buoy_name(recorder_id: Str) -> Text { "{buoy_prefix}{recorder_id}" }
 
+// The recorder that a caller reports for, or none if the caller isn't a buoy.
+pub fn recorder_of(name: Str, role: Int) -> Str? {
+  if role == buoy_role { name.strip_prefix(buoy_prefix) } else { none }
+}
+
 // `scientists` has the tokens that the server was started with. A buoy sends its recorder's key.
 pub fn sign_in(scientists: config.Tokens, request: http.SignInRequest) -> auth.SignIn<Text> {
   if auth.verify_token(request.bearer(), scientists) is some(proof) {

@@ -1,4 +1,6 @@
 // Schedules are made of whole hours, in UTC.
+import json { Json }
+import time { Date }
 
 // An hour's number, counted from the start of 1970.
 pub type Hour = Int
@@ -13,12 +15,41 @@ pub fn starting_at(moment: Moment) -> Hour? {
 
 pub fn start_of(hour: Hour) -> Moment { Moment.from_seconds(hour * 3600) }
 
-// The hours from `start` up to, but not including, `end`.
+// The first hour after that day.
+pub fn end_of(date: Date) -> Hour { (date.day_number() + 1) * 24 }
+
 pub data Window { start: Hour, size: Size }
 
 pub fn Window.end(self) -> Hour { @start + @size }
+
+// The hours from `start` up to, but not including, `end`. There are none if `end` comes first.
+pub fn between(start: Hour, end: Hour) -> Window { Window { start, size: max(end - start, 0) } }
+
+pub data DayHours is Json { date: Date, hours: List<Int> }
+
+// Lists the marked hours by day, and leaves out days with none. The first mark is for `start`.
+pub fn by_day(start: Hour, marks: [Bool]) -> List<DayHours> {
+  var days = List<DayHours>()
+  for day in start.floor_div(24)..(start + marks.size).ceil_div(24) {
+    var hours = List<Int>()
+    for hour in max(day * 24, start)..min(day * 24 + 24, start + marks.size) {
+      if marks[hour - start] { hours.push(hour - day * 24) }
+    }
+
+    if not hours.is_empty() {
+      days.push(DayHours { date: Date.from_day_number(day), hours })
+    }
+  }
+
+  days
+}
 
 expect containing(Moment.from_seconds(7199)) == 1
 expect containing(Moment.from_seconds(-1)) == -1
 expect starting_at(Moment.from_seconds(7200)) == 2
 expect starting_at(Moment.from_ms(7_200_001)) is none
+
+test "the days list exactly the marked hours" (start: u16, marks: List<Bool>) {
+  listed = by_day(start, marks).flat_map(day => day.hours.map(hour => end_of(day.date) - 24 + hour))
+  expect listed == List.filled_by(marks.size, i => start + i).filter(hour => marks[hour - start])
+}

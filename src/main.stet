@@ -9,8 +9,10 @@ import server/http
 import server/saved_state
 import ./access
 import ./areas
+import ./check_ins
 import ./priorities
 import ./recorders
+import ./schedules
 import ./state { database }
 import ./visits
 
@@ -19,6 +21,8 @@ fn add_routes(edit router: http.Router<Text>) {
   priorities.add_routes(edit router)
   visits.add_routes(edit router)
   recorders.add_routes(edit router)
+  check_ins.add_routes(edit router)
+  schedules.add_routes(edit router)
   router.health("/healthz", () => true)
 }
 

@@ -4,9 +4,10 @@ import time { Date }
 import server/saved_state { Tx }
 import server/store
 import ./access
-import ./hours { Hour }
+import ./hours { Hour, Window }
 import ./priority { Period }
-import ./supply { Levels, Rates }
+import ./schedule { Schedule }
+import ./supply { Levels, Rates, Reading, Supply }
 
 pub type Name = Text where not it.is_blank() and it.size <= 200
 
@@ -47,6 +48,13 @@ pub RecorderIndexes is store.Indexes<Text, Recorder> {
   }
 }
 
+// What a recorder's check-ins have told us, and the schedule that the last of them collected.
+pub data Status { reading: Reading, schedule: Schedule }
+
+pub fn Status.supply(self, recorder: Recorder) -> Supply {
+  Supply { levels: @reading.levels, rates: recorder.rated, reserve: recorder.reserve }
+}
+
 // These quotas bound the work of planning.
 pub const max_areas = 200
 pub const max_moored_recorders = 200
@@ -61,6 +69,7 @@ pub type State {
 
   pub visits: store.Table<Text, Visit> = store.Table(),
   pub recorders: store.Table<Text, Recorder, store.InMemory, RecorderIndexes> = store.Table(),
+  pub statuses: store.Table<Text, Status> = store.Table(),  // by the recorder's id
 }
 
 pub State is store.Tables
@@ -81,6 +90,24 @@ pub fn State.service_date(self, recorder: Recorder) -> Date {
   (@visits.get(recorder.visit) else panic("a recorder's visit is never removed")).date
 }
 
+// The area's priority periods that aren't over before the window.
+pub fn State.periods(self, area: Str, window: Window) -> List<Period> {
+  @priorities.all()
+    .under(area)
+    .map(row => row.value().period)
+    .filter(period => period.until > window.start)
+}
+
+// This works from the stored row, and not from the rota that it was planned in.
+fn State.keeps_reserve(self, id: Str, status: Status) -> Bool {
+  recorder = @recorders.get(id) else return false
+  Schedule { start, listens, takes_effect, .. } = status.schedule
+  if not listens[takes_effect - start..].has(true) { return true }
+
+  moored = hours.between(hours.containing(status.reading.at), hours.end_of(@service_date(recorder)))
+  status.supply(recorder).forecast(moored.size, listens.count(on => on)).keeps_reserve
+}
+
 pub State is saved_state.Stored {
   // A key may be revoked while a request that used it is under way.
   fn check_caller(self, user: saved_state.AppUser, _now: Moment) {
@@ -90,7 +117,7 @@ pub State is saved_state.Stored {
 
   // This runs after every change. If a rule is broken, nothing is saved.
   fn rules(before: State, after: State, edit tx: Tx) {
-    State { areas, priorities, visits, recorders } = after
+    State { areas, priorities, visits, recorders, statuses } = after
 
     is_scientist = tx.role == access.scientist_role
     plan_is_unchanged = areas.all_changes(before.areas, (_, _, _) => false)
@@ -98,6 +125,16 @@ pub State is saved_state.Stored {
       and visits.all_changes(before.visits, (_, _, _) => false)
       and recorders.all_changes(before.recorders, (_, _, _) => false)
     tx.guard_rule("only a scientist changes the plan", is_scientist or plan_is_unchanged)
+
+    own_id = access.recorder_of(tx.user_id, tx.role)
+    is_own = statuses.all_changes(before.statuses, (id, _, _) => own_id is some(own) and own == id)
+    tx.guard_rule("a buoy reports only for its own recorder", is_own)
+
+    reserves_are_kept = statuses.all_changes(before.statuses, (id, _, new) => {
+      new is some(status) and after.keeps_reserve(id, status)
+    })
+
+    tx.guard_rule("no new schedule is forecast to use the reserve", reserves_are_kept)
 
     tx.guard_rule("areas fit", areas.size() <= max_areas, message: "There are too many areas.")
 

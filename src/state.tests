@@ -16,9 +16,12 @@ fn recorder_with(key_hash: Text?) -> Recorder {
   }
 }
 
-// Returns whether the rules let this caller make the edit, at the start of 1970.
+// Returns whether the rules let this caller make the edit, at the start of 1970. The State
+// begins with the recorder "north", whose service date ends 48 hours later.
 fn is_allowed(user_id: Str, role: Int, make_edit: fn(edit State)) -> Bool {
-  before = State {}
+  var before = State {}
+  before.visits.put("v", spring)
+  before.recorders.put("north", recorder_with(none))
   var after = copy before, tx = saved_state.fake_tx(user_id, Moment.epoch(), role)
   make_edit(edit after)
   saved_state.run_rules(before, after, edit tx)
@@ -34,7 +37,7 @@ test "only a scientist changes the plan" {
   is_scientist = role == access.scientist_role
   expect is_allowed("ann", role, state => state.areas.put("a", Area { name: "A" })) == is_scientist
   expect is_allowed("ann", role, state => state.priorities.put(("a", "p"), piling)) == is_scientist
-  expect is_allowed("ann", role, state => state.visits.put("v", spring)) == is_scientist
+  expect is_allowed("ann", role, state => state.visits.put("new", spring)) == is_scientist
   expect is_allowed("ann", role, state => state.recorders.put("r", recorder_with("k")))
     == is_scientist
 }
@@ -58,4 +61,34 @@ test "areas, moored recorders and unfinished priorities have quotas" {
 
     for i in 0..max_unfinished_priorities + extra { state.priorities.put(("a", "{i}"), piling) }
   })
+}
+
+// The battery is enough for 48 hours on the mooring and 10 of listening.
+fn status_with(listening_hours: Int, battery_mwh: Int = 2_048) -> Status {
+  Status {
+    reading: Reading { at: Moment.epoch(), levels: Levels { battery_mwh, storage_mb: 2_000 } },
+    schedule: Schedule {
+      start: 0,
+      listens: List.filled_by(48, hour => 1 <= hour <= listening_hours),
+      takes_effect: 1,
+      is_short: false,
+    },
+  }
+}
+
+fn buoy_may(recorder_id: Str, make_edit: fn(edit State)) -> Bool {
+  is_allowed(access.buoy_name(recorder_id), access.buoy_role, make_edit)
+}
+
+test "a buoy reports only for its own recorder" {
+  expect buoy_may("north", state => state.statuses.put("north", status_with(1)))
+  expect not buoy_may("south", state => state.statuses.put("north", status_with(1)))
+  expect not scientist_may(state => state.statuses.put("north", status_with(1)))
+}
+
+test "no new schedule is forecast to use the reserve" {
+  expect buoy_may("north", state => state.statuses.put("north", status_with(10)))
+  expect not buoy_may("north", state => state.statuses.put("north", status_with(11)))
+  expect buoy_may("north", state => state.statuses.put("north", status_with(0, battery_mwh: 5)))
+  expect not buoy_may("north", state => state.statuses.put("north", status_with(1, battery_mwh: 5)))
 }

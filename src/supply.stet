@@ -3,6 +3,7 @@ import json { Json }
 
 pub type Level = Int where 0 <= it <= 1_000_000_000
 pub data Levels is Json { battery_mwh: Level, storage_mb: Level }
+pub data Reading { at: Moment, levels: Levels }
 
 // At this rate, the highest Level lasts one hour.
 pub const max_rate = 1_000_000_000_000

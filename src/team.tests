@@ -1,6 +1,6 @@
 // Helpers for tests that run the real server on a simulated network, disk and clock. Each scene
 // starts on 2027-03-01, just after 09:00 UTC.
-import json
+import json { Json }
 import server/scenarios { Reply, TestClient, as_user }
 
 pub const server_settings: List<Text> = ["SCIENTIST_TOKENS=ann:[REDACTED]"]
@@ -39,4 +39,24 @@ pub fn add_recorder(areas: [Text], visit: Str) -> Moored {
   reply = create("/recorders", recorder_json(areas, visit))
   id = reply.text_at("id")
   Moored { id, buoy: as_user("buoy {id}").with_login(reply, token_at: "key") }
+}
+
+pub fn add_priority(area: Str, from: Str, until: Str) {
+  body = json.object().put("name", "Piling").put("from", from).put("until", until).finish()
+  _ = create("/areas/{area}/priorities", body)
+}
+
+pub fn Moored.check_in(self, battery_mwh: Int, storage_mb: Int = 900_000) -> Reply {
+  body = json.object().put("battery_mwh", battery_mwh).put("storage_mb", storage_mb).finish()
+  reply = @buoy.post("/check-ins", body)
+  expect reply.status() == 200
+  reply
+}
+
+data Day is Json { date: Text, hours: List<Int> }
+
+// The hours in a reply's list of days, each written as in "2027-03-02T06".
+pub fn hours_at(reply: Reply, path: Str) -> List<Text> {
+  days = json.try_decode<List<Day>>(reply.json_at(path)) else panic("it's a list of days")
+  days.flat_map(day => day.hours.map(hour => "{day.date}T{hour.zero_pad(2)}"))
 }

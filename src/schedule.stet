@@ -1,0 +1,25 @@
+// What a recorder has been told to do.
+import ./hours { Hour, Window }
+
+// `listens` has one item for each hour from `start`, which is the hour of the latest reading. Those
+// before `takes_effect` are from earlier schedules, and are kept because forecasts count them.
+pub data Schedule { start: Hour, listens: List<Bool>, takes_effect: Hour, is_short: Bool }
+
+// For a recorder that has had no schedule before `start`.
+pub fn unknown_before(start: Hour) -> Schedule {
+  Schedule { start, listens: [], takes_effect: start, is_short: false }
+}
+
+// A recorder stops when its schedule ends. Before its first one, it may have listened all the time.
+fn Schedule.may_listen(self, hour: Hour) -> Bool {
+  hour < @start or (hour - @start < @listens.size and @listens[hour - @start])
+}
+
+pub fn Schedule.during(self, window: Window) -> List<Bool> {
+  List.filled_by(window.size, i => @may_listen(window.start + i))
+}
+
+test "unknown hours are taken as listening, and those after the end aren't" {
+  schedule = Schedule { ..unknown_before(10), listens: [false, true] }
+  expect schedule.during(Window { start: 9, size: 4 }) == [true, false, true, false]
+}
