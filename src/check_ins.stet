@@ -7,15 +7,28 @@ import ./access
 import ./fleet
 import ./schedule
 import ./schedules { ScheduleView }
-import ./state { State, Status, database }
+import ./spans { Span }
+import ./state { RecordedDay, State, Status, database }
 import ./supply { Level, Levels, Reading }
 
-pub fn add_routes(edit router: http.Router<Text>) { router.write("POST /check-ins", check_in) }
+pub fn add_routes(edit router: http.Router<Text>) {
+  // This leaves room for a long backlog of recordings.
+  router.with(http.Options { max_body: 2 << 20 }, group => group.write("POST /check-ins", check_in))
+}
+
+data Recording is Json { from: Moment, until: Moment }
 
 // `at` is when the levels were read, if that wasn't just now.
-data CheckIn is Json { at: Moment?, battery_mwh: Level, storage_mb: Level }
+data CheckIn is Json {
+  at: Moment?,
+  battery_mwh: Level,
+  storage_mb: Level,
+  recordings: List<Recording> = [],
+}
 
-data Answer is Json { schedule: ScheduleView }
+type Fault = ends_before_it_starts | before_deployment | in_the_future
+data Refusal is Json { index: Int, reason: Fault }
+data Answer is Json { schedule: ScheduleView, refused_recordings: List<Refusal> }
 
 // How far a buoy's clock may be ahead of the server's.
 const max_clock_error = 5m
@@ -39,8 +52,10 @@ fn check_in(caller: SignedIn<Text>, request: Request, report: CheckIn) -> Respon
   database.write(request, caller, (state, tx) => {
     id = access.recorder_of(tx.user_id, tx.role) else fail error.forbidden("Only a buoy checks in.")
     save_reading(edit state, id, report.reading(tx.now), tx.now)
+    refused_recordings = save_recordings(edit state, id, report.recordings, tx.now)
     planned = fleet.issue_schedule(edit state, id, tx.now)
-    http.json_of(200, Answer { schedule: schedules.view(planned, fleet.first_hour(tx.now)) })
+    view = schedules.view(planned, fleet.first_hour(tx.now))
+    http.json_of(200, Answer { schedule: view, refused_recordings })
   })
 }
 
@@ -51,4 +66,40 @@ fn save_reading(edit state: State, id: Str, reading: Reading, now: Moment) {
   // A check-in that was held up on its way mustn't bring back a fuller battery.
   if reading.at >= status.reading.at { status.reading = reading }
   state.statuses.put(id, status)
+}
+
+fn Recording.fault(self, deployed_at: Moment, now: Moment) -> Fault? {
+  if @until < @from { return :ends_before_it_starts }
+  if @from < deployed_at { return :before_deployment }
+  if @until > now + max_clock_error { return :in_the_future }
+  none
+}
+
+// A faulty recording is refused by itself, so that it doesn't cost the recorder its schedule.
+fn save_recordings(
+  edit state: State,
+  id: Str,
+  recordings: [Recording],
+  now: Moment,
+) -> List<Refusal> {
+  recorder = state.recorders.get(id) else panic("a buoy's recorder is never removed")
+  var refusals = List<Refusal>(), confirmed = List<Span>()
+  for index, recording in recordings {
+    if recording.fault(recorder.deployed_at, now) is some(reason) {
+      refusals.push(Refusal { index, reason })
+      continue
+    }
+
+    // Even if the buoy's clock is a little fast, nothing after now has been recorded yet.
+    span = Span { from: recording.from.micros(), until: min(recording.until, now).micros() }
+    if span.from < span.until { confirmed.push(span) }
+  }
+
+  for day, added in spans.by_day(spans.merged(confirmed)) {
+    state.recordings.put((id, day), RecordedDay {
+      spans: spans.merged(state.recorded_on(id, day) + added),
+    })
+  }
+
+  refusals
 }

@@ -1,4 +1,5 @@
 // Schedules are made of whole hours, in UTC.
+import error
 import json { Json }
 import time { Date }
 
@@ -8,7 +9,7 @@ pub type Hour = Int
 pub fn containing(moment: Moment) -> Hour { moment.seconds().floor_div(3600) }
 
 // Returns none unless the moment is on the hour.
-pub fn starting_at(moment: Moment) -> Hour? {
+fn starting_at(moment: Moment) -> Hour? {
   hour = containing(moment)
   if start_of(hour) == moment { hour } else { none }
 }
@@ -25,14 +26,39 @@ pub fn Window.end(self) -> Hour { @start + @size }
 // The hours from `start` up to, but not including, `end`. There are none if `end` comes first.
 pub fn between(start: Hour, end: Hour) -> Window { Window { start, size: max(end - start, 0) } }
 
+// Reads a request's `from` and `until`.
+pub fn requested(from: Moment, until: Moment) -> Window {
+  start = error.check_field("from", starting_at(from), "must be on the hour")
+  end = error.check_field("until", starting_at(until), "must be on the hour")
+  error.check(start < end, "until must be later than from")
+
+  // A time zone can put a time outside the years that a date can have.
+  error.check(
+    time.min_millis <= from.ms() and until.ms() <= time.max_millis,
+    "from and until must be in the years 0 to 9999",
+  )
+
+  between(start, end)
+}
+
+// Cuts the window at each midnight, and gives each part with its day's number.
+pub fn Window.days(self) -> List<(Int, Window)> {
+  var parts = List<(Int, Window)>()
+  for day in @start.floor_div(24)..@end().ceil_div(24) {
+    parts.push((day, between(max(day * 24, @start), min(day * 24 + 24, @end()))))
+  }
+
+  parts
+}
+
 pub data DayHours is Json { date: Date, hours: List<Int> }
 
 // Lists the marked hours by day, and leaves out days with none. The first mark is for `start`.
 pub fn by_day(start: Hour, marks: [Bool]) -> List<DayHours> {
   var days = List<DayHours>()
-  for day in start.floor_div(24)..(start + marks.size).ceil_div(24) {
+  for (day, part) in (Window { start, size: marks.size }).days() {
     var hours = List<Int>()
-    for hour in max(day * 24, start)..min(day * 24 + 24, start + marks.size) {
+    for hour in part.start..part.end() {
       if marks[hour - start] { hours.push(hour - day * 24) }
     }
 

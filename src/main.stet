@@ -10,6 +10,7 @@ import server/saved_state
 import ./access
 import ./areas
 import ./check_ins
+import ./coverage
 import ./priorities
 import ./recorders
 import ./schedules
@@ -23,6 +24,7 @@ fn add_routes(edit router: http.Router<Text>) {
   recorders.add_routes(edit router)
   check_ins.add_routes(edit router)
   schedules.add_routes(edit router)
+  coverage.add_routes(edit router)
   router.health("/healthz", () => true)
 }
 

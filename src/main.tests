@@ -176,3 +176,88 @@ test "neighbors that check in at the same time get different hours" {
     expect Set.of(replies.flat_map(reply => hours_at(reply, "schedule.days"))).size == 120
   })
 }
+
+fn noon() -> Moment { team.at("2027-03-01T12:00:00Z") }
+
+fn minutes_recorded(area: Str) -> Int {
+  team.coverage(area, noon() - 10 * day, noon() + 10 * day).int_at("total.recorded_minutes")
+}
+
+test "coverage counts confirmed minutes, once for each area" {
+  with_server(() => {
+    (north, south, visit) = (add_area("North"), add_area("South"), add_visit(service_date))
+    (first, second) = (add_recorder([north], visit), add_recorder([north, south], visit))
+    add_priority(north, "2027-03-01T13:00:00Z", "2027-03-01T15:00:00Z")
+    _ = first.check_in(900_000)
+    wait(day)
+    expect minutes_recorded(north) == 0  // Being scheduled isn't enough.
+
+    for _ in 0..2 { _ = first.report([(noon(), noon() + 90m)]) }
+    _ = second.report([(noon() + 1h, noon() + 100m), (noon() + 11h, noon() + 13h)])
+    expect scientist().delete("/recorders/{second.id}").status() == 204
+
+    report = team.coverage(north, noon(), noon() + day)
+    expect report.json_at("total")
+      == `{"minutes":1440,"recorded_minutes":220,"priority_minutes":120,"recorded_priority_minutes":40}`
+    expect report.text_at("days.1.date") == "2027-03-02"
+    expect report.int_at("days.1.recorded_minutes") == 60
+    expect minutes_recorded(south) == 160
+  })
+}
+
+test "a faulty recording is refused, and the rest of its check-in counts" {
+  with_server(() => {
+    area = add_area("Dogger Bank")
+    recorder = add_recorder([area], add_visit(service_date))
+    wait(noon() + 30s - Clock.now())
+    reply = recorder.report([
+      (noon() - 1h, noon() - 2h),
+      (noon() - 10m, noon() + 3m),
+      (noon() - day, noon()),
+      (noon() - 1h, noon() + 1h),
+    ])
+
+    expect reply.json_at("refused_recordings")
+      == `[{"index":0,"reason":"ends_before_it_starts"},{"index":2,"reason":"before_deployment"},`
+        + `{"index":3,"reason":"in_the_future"}]`
+    expect minutes_recorded(area) == 10
+  })
+}
+
+test "a report is for a known area, and for whole hours of at most 400 days" {
+  with_server(() => {
+    area = add_area("Dogger Bank")
+    expect team.coverage("nowhere", noon(), noon() + 1h).status() == 404
+    expect team.coverage(area, noon(), noon() + 400 * day).int_at("days.size") == 401
+    for size in [0s, 30m, 400 * day + 1h] {
+      expect team.coverage(area, noon(), noon() + size).status() == 400
+    }
+
+    for (from, until) in [
+      ("0000-01-01T00:00:00%2B05:00", "0000-01-01T01:00:00%2B05:00"),
+      ("9999-12-31T22:00:00-05:00", "9999-12-31T23:00:00-05:00"),
+    ] {
+      expect scientist().get("/areas/{area}/coverage?from={from}&until={until}").status() == 400
+    }
+  })
+}
+
+// Each recording is a recorder, and its start and length in half minutes.
+test "coverage agrees with counting the minutes one by one" (made: List<(Bool, u8, u8)>) {
+  with_server(() => {
+    (area, visit) = (add_area("Dogger Bank"), add_visit(service_date))
+    recorders = List.filled_by(2, _ => add_recorder([area], visit))
+    wait(day)
+
+    var halves = Set<(Bool, Int)>()
+    for (is_second, from, size) in made.first_items(8) {
+      start = noon() + 11h + 30s * from
+      _ = recorders[Int(is_second)].report([(start, start + 30s * size)])
+      for half in Int(from)..Int(from) + size { halves.add((is_second, half)) }
+    }
+
+    expect minutes_recorded(area) == List.filled_by(256, minute => minute).count(minute => {
+      [false, true].any(who => halves.has((who, 2 * minute)) and halves.has((who, 2 * minute + 1)))
+    })
+  })
+}

@@ -50,10 +50,8 @@ type DailyHours = List<time.Hour> where not it.is_empty(), "can't be empty"
 data NewPriority is Json { name: Name, from: Moment, until: Moment, daily_hours: DailyHours? }
 
 fn NewPriority.period(self) -> Period {
-  from = error.check_field("from", hours.starting_at(@from), "must be on the hour")
-  until = error.check_field("until", hours.starting_at(@until), "must be on the hour")
-  error.check(from < until, "until must be later than from")
-
+  window = hours.requested(@from, @until)
+  (from, until) = (window.start, window.end())
   listed = @daily_hours else return Period { from, until }
   var daily = [false; 24]
   for hour in listed { daily[hour] = true }

@@ -7,6 +7,7 @@ import ./access
 import ./hours { Hour, Window }
 import ./priority { Period }
 import ./schedule { Schedule }
+import ./spans { Span }
 import ./supply { Levels, Rates, Reading, Supply }
 
 pub type Name = Text where not it.is_blank() and it.size <= 200
@@ -40,11 +41,12 @@ pub data Recorder {
 
 pub fn Recorder.is_moored(self) -> Bool { @key_hash is not none }
 
-pub data RecorderIndexes { key_hash: store.Index<Text> }
+pub data RecorderIndexes { key_hash: store.Index<Text>, area: store.Index<Text> }
 
 pub RecorderIndexes is store.Indexes<Text, Recorder> {
   fn add_keys(edit self, _id: Text, recorder: Recorder) {
     if recorder.key_hash is some(hash) { @key_hash.add_unique(hash) }
+    for area in recorder.areas { @area.add(area) }
   }
 }
 
@@ -55,7 +57,11 @@ pub fn Status.supply(self, recorder: Recorder) -> Supply {
   Supply { levels: @reading.levels, rates: recorder.rated, reserve: recorder.reserve }
 }
 
-// These quotas bound the work of planning.
+// All that one recorder has confirmed recording on one day. The spans don't overlap.
+pub data RecordedDay { spans: List<Span> }
+
+// These quotas bound the work of one request.
+pub const max_spans_per_day = 10_000
 pub const max_areas = 200
 pub const max_moored_recorders = 200
 pub const max_unfinished_priorities = 5_000
@@ -70,6 +76,9 @@ pub type State {
   pub visits: store.Table<Text, Visit> = store.Table(),
   pub recorders: store.Table<Text, Recorder, store.InMemory, RecorderIndexes> = store.Table(),
   pub statuses: store.Table<Text, Status> = store.Table(),  // by the recorder's id
+
+  // The key is the recorder's id and the day's number.
+  pub recordings: store.Table<(Text, Int), RecordedDay> = store.Table(),
 }
 
 pub State is store.Tables
@@ -98,6 +107,11 @@ pub fn State.periods(self, area: Str, window: Window) -> List<Period> {
     .filter(period => period.until > window.start)
 }
 
+pub fn State.recorded_on(self, recorder_id: Str, day: Int) -> List<Span> {
+  row = @recordings.get((recorder_id, day)) else return []
+  row.spans
+}
+
 // This works from the stored row, and not from the rota that it was planned in.
 fn State.keeps_reserve(self, id: Str, status: Status) -> Bool {
   recorder = @recorders.get(id) else return false
@@ -117,7 +131,7 @@ pub State is saved_state.Stored {
 
   // This runs after every change. If a rule is broken, nothing is saved.
   fn rules(before: State, after: State, edit tx: Tx) {
-    State { areas, priorities, visits, recorders, statuses } = after
+    State { areas, priorities, visits, recorders, statuses, recordings } = after
 
     is_scientist = tx.role == access.scientist_role
     plan_is_unchanged = areas.all_changes(before.areas, (_, _, _) => false)
@@ -128,6 +142,10 @@ pub State is saved_state.Stored {
 
     own_id = access.recorder_of(tx.user_id, tx.role)
     is_own = statuses.all_changes(before.statuses, (id, _, _) => own_id is some(own) and own == id)
+      and recordings.all_changes(
+        before.recordings,
+        ((id, _), _, _) => own_id is some(own) and own == id,
+      )
     tx.guard_rule("a buoy reports only for its own recorder", is_own)
 
     reserves_are_kept = statuses.all_changes(before.statuses, (id, _, new) => {
@@ -140,6 +158,13 @@ pub State is saved_state.Stored {
 
     recorders_fit = recorders.all_by(it => it.key_hash).count() <= max_moored_recorders
     tx.guard_rule("recorders fit", recorders_fit, message: "There are too many recorders.")
+
+    spans_fit = recordings.all_new_values(
+      before.recordings,
+      row => row.spans.size,
+      size => size <= max_spans_per_day,
+    )
+    tx.guard_rule("recordings fit", spans_fit, message: "A day has too many separate recordings.")
 
     priorities_fit = priorities.size() <= before.priorities.size()
       or priorities.all_by(it => it.until).after(hours.containing(tx.now)).count()

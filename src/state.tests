@@ -80,7 +80,19 @@ fn buoy_may(recorder_id: Str, make_edit: fn(edit State)) -> Bool {
   is_allowed(access.buoy_name(recorder_id), access.buoy_role, make_edit)
 }
 
+fn record(edit state: State, span_count: Size) {
+  spans = List.filled_by(span_count, i => Span { from: 2 * i, until: 2 * i + 1 })
+  state.recordings.put(("north", 0), RecordedDay { spans })
+}
+
+test "a day's recordings have a quota" {
+  expect buoy_may("north", state => record(edit state, max_spans_per_day))
+  expect not buoy_may("north", state => record(edit state, max_spans_per_day + 1))
+}
+
 test "a buoy reports only for its own recorder" {
+  expect not buoy_may("south", state => record(edit state, 1))
+  expect not scientist_may(state => record(edit state, 1))
   expect buoy_may("north", state => state.statuses.put("north", status_with(1)))
   expect not buoy_may("south", state => state.statuses.put("north", status_with(1)))
   expect not scientist_may(state => state.statuses.put("north", status_with(1)))

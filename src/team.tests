@@ -1,6 +1,7 @@
 // Helpers for tests that run the real server on a simulated network, disk and clock. Each scene
 // starts on 2027-03-01, just after 09:00 UTC.
 import json { Json }
+import time
 import server/scenarios { Reply, TestClient, as_user }
 
 pub const server_settings: List<Text> = ["SCIENTIST_TOKENS=ann:[REDACTED]"]
@@ -59,4 +60,31 @@ data Day is Json { date: Text, hours: List<Int> }
 pub fn hours_at(reply: Reply, path: Str) -> List<Text> {
   days = json.try_decode<List<Day>>(reply.json_at(path)) else panic("it's a list of days")
   days.flat_map(day => day.hours.map(hour => "{day.date}T{hour.zero_pad(2)}"))
+}
+
+data Recording is Json { from: Moment, until: Moment }
+data Report is Json { battery_mwh: Int, storage_mb: Int, recordings: List<Recording> }
+
+pub fn at(text: Str) -> Moment { time.parse(text) else panic("it's a time") }
+
+pub fn report_json(
+  recordings: [(Moment, Moment)],
+  battery_mwh: Int = 900_000,
+  storage_mb: Int = 900_000,
+) -> Text {
+  json.encode(Report {
+    battery_mwh,
+    storage_mb,
+    recordings: recordings.map(((from, until)) => Recording { from, until }),
+  })
+}
+
+pub fn Moored.report(self, recordings: [(Moment, Moment)]) -> Reply {
+  reply = @buoy.post("/check-ins", report_json(recordings))
+  expect reply.status() == 200
+  reply
+}
+
+pub fn coverage(area: Str, from: Moment, until: Moment) -> Reply {
+  scientist().get("/areas/{area}/coverage?from={from}&until={until}")
 }
