@@ -5,6 +5,7 @@ import server/http { Request, Response, SignedIn }
 import server/verbs { Verbs }
 import ./access
 import ./fleet
+import ./learning { History }
 import ./schedule
 import ./schedules { ScheduleView }
 import ./spans { Span }
@@ -51,8 +52,8 @@ fn CheckIn.reading(self, now: Moment) -> Reading {
 fn check_in(caller: SignedIn<Text>, request: Request, report: CheckIn) -> Response {
   database.write(request, caller, (state, tx) => {
     id = access.recorder_of(tx.user_id, tx.role) else fail error.forbidden("Only a buoy checks in.")
-    save_reading(edit state, id, report.reading(tx.now), tx.now)
     refused_recordings = save_recordings(edit state, id, report.recordings, tx.now)
+    save_reading(edit state, id, report.reading(tx.now), tx.now)
     planned = fleet.issue_schedule(edit state, id, tx.now)
     view = schedules.view(planned, fleet.first_hour(tx.now))
     http.json_of(200, Answer { schedule: view, refused_recordings })
@@ -60,11 +61,24 @@ fn check_in(caller: SignedIn<Text>, request: Request, report: CheckIn) -> Respon
 }
 
 fn save_reading(edit state: State, id: Str, reading: Reading, now: Moment) {
-  var status = state.statuses.get(id)
-    else Status { reading, schedule: schedule.unknown_before(fleet.first_hour(now)) }
+  var status = state.statuses.get(id) else Status {
+    reading,
+    history: History { baseline: reading },
+    schedule: schedule.unknown_before(fleet.first_hour(now)),
+  }
 
   // A check-in that was held up on its way mustn't bring back a fuller battery.
-  if reading.at >= status.reading.at { status.reading = reading }
+  if reading.at >= status.reading.at {
+    status.reading = reading
+    status.history.add(reading)
+  }
+
+  // Recordings may be reported late, so every sample is counted again.
+  for edit sample in status.history.samples {
+    sample.recorded_micros = state.recorded_micros(id, sample.from.at, sample.until.at)
+  }
+
+  status.history.forget_oldest()
   state.statuses.put(id, status)
 }
 

@@ -261,3 +261,30 @@ test "coverage agrees with counting the minutes one by one" (made: List<(Bool, u
     })
   })
 }
+
+test "consumption is learned, even from late recordings, until the rating changes" {
+  with_server(() => {
+    recorder = lone_recorder()
+    path = "/recorders/{recorder.id}"
+    _ = recorder.check_in(20_000, storage_mb: 900_000)
+
+    // Ten hours take twice the rated battery and storage, and are reported a check-in late.
+    wait(day)
+    _ = recorder.check_in(17_976, storage_mb: 894_000)
+    late = recorder.buoy.post(
+      "/check-ins",
+      team.report_json([(noon() + 6h, noon() + 16h)], 17_976, 894_000),
+    )
+    learned = scientist().get("{path}/schedule")
+    expect 198_000 < learned.int_at("learned.listening_microwatts") < 202_000
+    expect learned.int_at("learned.kb_per_hour") == 600_000
+
+    // That leaves 16,976 mWh above the reserve, of which 207 are for staying moored.
+    expect learned.int_at("running.forecast.battery_mwh") < 1_200
+    expect 82 <= late.int_at("schedule.listening_hours") <= 83
+
+    rating = `{"idle_microwatts":1000,"listening_microwatts":40000,"kb_per_hour":9000}`
+    expect scientist().patch(path, `{"rated":` + rating + `}`).status() == 200
+    expect scientist().get("{path}/schedule").json_at("learned") == rating
+  })
+}

@@ -106,11 +106,15 @@ data Changes { name: Name?, visit: Text?, reserve: Levels?, rated: Rates? }
 Changes is Json { null_is_none = false }
 
 fn update(caller: Scientist, request: Request, id: Str, changes: Changes) -> Response {
-  database.write(request, caller, (state, _) => {
+  database.write(request, caller, (state, tx) => {
     var recorder = error.found(state.moored_recorder(id))
     if changes.name is some(name) { recorder.name = name }
     if changes.reserve is some(reserve) { recorder.reserve = reserve }
-    if changes.rated is some(rated) { recorder.rated = rated }
+    if changes.rated is some(rated) and rated != recorder.rated {
+      recorder.rated = rated
+      recorder.rated_at = tx.now
+    }
+
     if changes.visit is some(visit) {
       check_visit(state, visit)
       recorder.visit = visit

@@ -9,7 +9,7 @@ import ./fleet
 import ./hours { DayHours, Hour }
 import ./rota { Member }
 import ./state { database }
-import ./supply { Forecast, Levels }
+import ./supply { Forecast, Levels, Rates }
 
 pub fn add_routes(edit router: http.Router<Text>) {
   router.read("GET /recorders/:id/schedule", show)
@@ -36,6 +36,7 @@ pub fn view(member: Member, start: Hour) -> ScheduleView {
 data StatusView is Json {
   read_at: Timestamp,
   levels: Levels,
+  learned: Rates,
   is_silent: Bool,
   running: ScheduleView,
 }
@@ -50,6 +51,7 @@ fn show(_: Scientist, request: Request, id: Str) -> StatusView {
     StatusView {
       read_at: Timestamp.of(status.reading.at),
       levels: status.reading.levels,
+      learned: running.supply.rates,
       is_silent: running.is_silent,
       running: view(running, fleet.first_hour(now)),
     }

@@ -6,6 +6,10 @@ const day_size = 24 * 60 * minute_size
 // The time from `from` up to, but not including, `until`.
 pub data Span { from: Int, until: Int }
 
+pub fn Span.overlap(self, other: Span) -> Int {
+  max(min(@until, other.until) - max(@from, other.from), 0)
+}
+
 pub spec fn has_instant(spans: [Span], instant: Int) -> Bool {
   any span in spans { span.from <= instant < span.until }
 }

@@ -5,6 +5,7 @@ import server/saved_state { Tx }
 import server/store
 import ./access
 import ./hours { Hour, Window }
+import ./learning { History }
 import ./priority { Period }
 import ./schedule { Schedule }
 import ./spans { Span }
@@ -35,6 +36,7 @@ pub data Recorder {
   visit: Text,
   reserve: Levels,
   rated: Rates,
+  rated_at: Moment? = none,  // when `rated` was last changed
   deployed_at: Moment,
   key_hash: Text?,  // This is none once it's retired.
 }
@@ -51,10 +53,14 @@ pub RecorderIndexes is store.Indexes<Text, Recorder> {
 }
 
 // What a recorder's check-ins have told us, and the schedule that the last of them collected.
-pub data Status { reading: Reading, schedule: Schedule }
+pub data Status { reading: Reading, history: History, schedule: Schedule }
 
 pub fn Status.supply(self, recorder: Recorder) -> Supply {
-  Supply { levels: @reading.levels, rates: recorder.rated, reserve: recorder.reserve }
+  // A new rating means new hardware or settings, so what was seen before it no longer applies.
+  samples =
+    @history.samples.filter(sample => not (recorder.rated_at is some(at) and sample.from.at < at))
+  rates = learning.learned_rates(recorder.rated, samples)
+  Supply { levels: @reading.levels, rates, reserve: recorder.reserve }
 }
 
 // All that one recorder has confirmed recording on one day. The spans don't overlap.
@@ -110,6 +116,13 @@ pub fn State.periods(self, area: Str, window: Window) -> List<Period> {
 pub fn State.recorded_on(self, recorder_id: Str, day: Int) -> List<Span> {
   row = @recordings.get((recorder_id, day)) else return []
   row.spans
+}
+
+pub fn State.recorded_micros(self, recorder_id: Str, from: Moment, until: Moment) -> Int {
+  (first_day, last_day) = (time.date(from).day_number(), time.date(until).day_number())
+  days = @recordings.all().from((recorder_id, first_day)).through((recorder_id, last_day))
+  within = Span { from: from.micros(), until: until.micros() }
+  days.map(row => row.value().spans.sum(span => span.overlap(within))).sum()
 }
 
 // This works from the stored row, and not from the rota that it was planned in.

@@ -65,8 +65,10 @@ test "areas, moored recorders and unfinished priorities have quotas" {
 
 // The battery is enough for 48 hours on the mooring and 10 of listening.
 fn status_with(listening_hours: Int, battery_mwh: Int = 2_048) -> Status {
+  reading = Reading { at: Moment.epoch(), levels: Levels { battery_mwh, storage_mb: 2_000 } }
   Status {
-    reading: Reading { at: Moment.epoch(), levels: Levels { battery_mwh, storage_mb: 2_000 } },
+    reading,
+    history: History { baseline: reading },
     schedule: Schedule {
       start: 0,
       listens: List.filled_by(48, hour => 1 <= hour <= listening_hours),
