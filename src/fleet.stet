@@ -38,7 +38,7 @@ fn hours_since_reading(status: Status, start: Hour) -> Window {
   hours.between(min(hours.containing(status.reading.at), start), start)
 }
 
-pub fn member_of(state: State, recorder: Recorder, status: Status, now: Moment) -> Member {
+fn member_of(state: State, recorder: Recorder, status: Status, now: Moment) -> Member {
   start = first_hour(now)
   past = hours_since_reading(status, start)
   to_come = hours.between(start, hours.end_of(state.service_date(recorder)))

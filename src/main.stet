@@ -11,6 +11,7 @@ import ./access
 import ./areas
 import ./check_ins
 import ./coverage
+import ./outlook
 import ./priorities
 import ./recorders
 import ./schedules
@@ -25,6 +26,7 @@ fn add_routes(edit router: http.Router<Text>) {
   check_ins.add_routes(edit router)
   schedules.add_routes(edit router)
   coverage.add_routes(edit router)
+  outlook.add_routes(edit router)
   router.health("/healthz", () => true)
 }
 

@@ -288,3 +288,32 @@ test "consumption is learned, even from late recordings, until the rating change
     expect scientist().get("{path}/schedule").json_at("learned") == rating
   })
 }
+
+test "a new priority shows in the outlook at once, and reaches a recorder at its next check-in" {
+  with_server(() => {
+    area = add_area("Dogger Bank")
+    recorder = add_recorder([area], add_visit(service_date))
+    first = recorder.check_in(battery_for(10))
+    add_priority(area, "2027-03-05T06:00:00Z", "2027-03-05T18:00:00Z")
+
+    outlook = scientist().get("/areas/{area}/outlook")
+    expect outlook.text_at("planned_until") == "2027-03-11T00:00:00Z"
+    expect outlook.int_at("priority_hours_covered") == 10
+    expect outlook.int_at("routine_hours_covered") == 0
+    expect outlook.int_at("priority_hours_uncovered") == 2
+
+    shown = scientist().get("/recorders/{recorder.id}/schedule")
+    expect shown.json_at("running") == first.json_at("schedule")
+    expect shown.json_at("expected") == recorder.check_in(battery_for(10)).json_at("schedule")
+    expect (hours_at(shown, "expected.days") + hours_at(outlook, "uncovered_priority")).sorted()
+      == List.filled_by(12, i => "2027-03-05T{(6 + i).zero_pad(2)}")
+  })
+}
+
+test "an area with no recorder has all of its priority hours uncovered" {
+  with_server(() => {
+    area = add_area("Dogger Bank")
+    add_priority(area, "2027-03-05T06:00:00Z", "2027-03-05T18:00:00Z")
+    expect scientist().get("/areas/{area}/outlook").int_at("priority_hours_uncovered") == 12
+  })
+}

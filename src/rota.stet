@@ -39,7 +39,7 @@ pub data Rota {
   priorities: Map<Text, List<Bool>>,  // By area, this says whether each hour is a priority.
 }
 
-pub fn Rota.priority_hours(self, area: Str) -> read List<Bool> {
+fn Rota.priority_hours(self, area: Str) -> read List<Bool> {
   @priorities.get(area) else panic("a rota has every area that's asked about")
 }
 
@@ -48,7 +48,7 @@ spec fn hears(member: Member, area: Str, hour: Int) -> Bool {
 }
 
 // Says for each hour whether one of the members that are `counted` listens to the area.
-pub fn Rota.heard(self, area: Str, counted: [Bool], size: Size) -> List<Bool> {
+fn Rota.heard(self, area: Str, counted: [Bool], size: Size) -> List<Bool> {
   require counted.size == @members.size
   claim result.size == size
   claim every hour in 0..size {
@@ -64,6 +64,11 @@ pub fn Rota.heard(self, area: Str, counted: [Bool], size: Size) -> List<Bool> {
   }
 
   heard
+}
+
+// Says for each hour whether any member listens to the area.
+pub fn Rota.covered(self, area: Str, size: Size) -> List<Bool> {
+  @heard(area, List.filled(@members.size, true), size)
 }
 
 table need_for(is_priority: Bool, is_scheduled: Bool, is_assured: Bool, is_turn: Bool) -> Need {
@@ -171,4 +176,24 @@ pub fn Rota.plan(self, index: Size) -> Member {
     listens: thinning.choose(needs, @start, budget),
     is_short: needs.count(need => need is :priority_gap) > budget,
   }
+}
+
+// One round gives everyone a schedule that they can afford, and later ones let neighbors adjust to
+// each other. Real check-ins go on doing that, so this only limits how far a forecast looks.
+const max_rounds = 4
+
+// The rota as it would be if every member checked in now, in turn, until nothing changed.
+pub fn Rota.settled(take self) -> Rota {
+  for _ in 0..max_rounds {
+    var has_changed = false
+    for index in 0..@members.size {
+      planned = @plan(index)
+      if planned != @members[index] { has_changed = true }
+      @members[index] = planned
+    }
+
+    if not has_changed { break }
+  }
+
+  self
 }

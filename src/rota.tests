@@ -32,8 +32,8 @@ fn Rota.check_in(edit self, order: [Size]) {
 fn Rota.listening(self) -> List<Int> { @members.map(member => member.listens.count(on => on)) }
 
 // How many of the area's first `size` hours are heard.
-fn Rota.covered(self, area: Str, size: Size = 48) -> Int {
-  @heard(area, List.filled(@members.size, true), size).count(on => on)
+fn Rota.covered_hours(self, area: Str, size: Size = 48) -> Int {
+  @covered(area, size).count(on => on)
 }
 
 test "priority hours come first, and routine ones get the rest" {
@@ -41,21 +41,21 @@ test "priority hours come first, and routine ones get the rest" {
   var rota = rota_of([recorder(["north"], budget)], north: 12)
   rota.check_in([0])
   expect rota.listening() == [budget]
-  expect rota.covered("north", 12) == min(budget, 12)
+  expect rota.covered_hours("north", 12) == min(budget, 12)
   expect rota.members[0].is_short == (budget < 12)
 }
 
 test "neighbors with little to spare never overlap" {
   var rota = rota_of(List.filled(3, recorder(["north"], 10)), north: 24)
   rota.check_in([0, 1, 2])
-  expect rota.covered("north", 24) == 24 and rota.covered("north") == 30
+  expect rota.covered_hours("north", 24) == 24 and rota.covered_hours("north") == 30
 }
 
 test "neighbors with plenty come to share the hours equally" {
   var rota = rota_of(List.filled(3, recorder(["north"], 48)), north: 12)
   for index in [0, 1, 2, 0, 1, 2] {
     rota.check_in([index])
-    expect rota.covered("north") == 48
+    expect rota.covered_hours("north") == 48
   }
 
   expect rota.listening() == [16, 16, 16]
@@ -79,12 +79,42 @@ test "routine listening is given up to free a neighbor for priority hours elsewh
   var rota = rota_of([recorder(["north", "south"], 12), recorder(["north"], 12)], north: 12)
   rota.priorities["south"] = List.filled_by(48, hour => hour >= 36)
   rota.check_in([0, 1, 0])
-  expect rota.covered("north", 12) == 12
+  expect rota.covered_hours("north", 12) == 12
   expect rota.members[0].listens[36..].all(on => on)
 }
 
 test "a neighbor that stays out longer is saved for the later priority hours" {
   var rota = rota_of([recorder(["north"], 24), recorder(["north"], 24, size: 24)], north: 48)
   rota.check_in([0, 1, 0])
-  expect rota.covered("north") == 48
+  expect rota.covered_hours("north") == 48
+}
+
+type Reach = north | south | both
+type Hours = Int where 0 <= it <= 48
+data Drawn { reach: Reach, budget: Hours, size: Hours, running: Hours }
+
+fn Drawn.member(self) -> Member {
+  areas: List<Text> = if @reach is :both { ["north", "south"] } else { [@reach.name] }
+  Member {
+    ..recorder(areas, @budget, @size),
+    listens: List.filled_by(@size, hour => hour < @running),
+  }
+}
+
+test "in a settled rota, nobody has routine hours while a priority hour in reach is uncovered" (
+  drawn: List<Drawn>,
+  north: Hours,
+  south: Hours,
+) {
+  members = drawn.first_items(6)
+  rota = rota_of(members.map(it => it.member()), north, south).settled()
+  for index, member in rota.members {
+    expect rota.listening()[index] <= members[index].budget
+
+    ends = member.areas.map(
+      area => min(if area == "north" { north } else { south }, member.listens.size)
+    )
+    if not member.listens[(ends.max() else 0)..].has(true) { continue }
+    for i, area in member.areas { expect rota.covered_hours(area, ends[i]) == ends[i] }
+  }
 }

@@ -5,7 +5,7 @@ import time { Timestamp }
 import server/http { Request }
 import server/verbs { Verbs }
 import ./access { Scientist }
-import ./fleet
+import ./fleet { Fleet }
 import ./hours { DayHours, Hour }
 import ./rota { Member }
 import ./state { database }
@@ -38,22 +38,26 @@ data StatusView is Json {
   levels: Levels,
   learned: Rates,
   is_silent: Bool,
-  running: ScheduleView,
+  running: ScheduleView,   // what it collected at its last check-in
+  expected: ScheduleView,  // what it would have if every buoy checked in now
 }
 
 fn show(_: Scientist, request: Request, id: Str) -> StatusView {
   now = Clock.now()
   database.read(request, state => {
-    recorder = error.found(state.moored_recorder(id))
+    _ = error.found(state.moored_recorder(id))
     status =
       state.statuses.get(id) else fail error.conflict("It hasn't checked in.", code: "no_check_in")
-    running = fleet.member_of(state, recorder, status, now)
+    Fleet { ids, rota } = Fleet.of(state, now)
+    index = ids.find(id) else panic("the recorder has checked in")
+    running = rota.members[index]
     StatusView {
       read_at: Timestamp.of(status.reading.at),
       levels: status.reading.levels,
       learned: running.supply.rates,
       is_silent: running.is_silent,
-      running: view(running, fleet.first_hour(now)),
+      running: view(running, rota.start),
+      expected: view(rota.settled().members[index], rota.start),
     }
   })
 }

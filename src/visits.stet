@@ -13,7 +13,7 @@ pub fn add_routes(edit router: http.Router<Text>) {
 }
 
 // This bounds the length of a schedule.
-const max_days_ahead = 400
+pub const max_days_ahead = 400
 
 pub fn check_date(date: Date, now: Moment) {
   days_ahead = time.days_between(time.date(now), date)
