@@ -19,14 +19,13 @@ pub fn Fleet.of(state: State, now: Moment) -> Fleet {
     members.push(member_of(state, recorder, status, now))
   }
 
-  size = members.map(member => member.listens.size).max() else 0
-  window = Window { start: first_hour(now), size }
-  var priorities = Map<Text, List<Bool>>()
+  var planned = Rota { start: first_hour(now), members, priorities: Map() }
+  window = Window { start: planned.start, size: planned.size() }
   for area in state.areas.all().keys() {
-    priorities[area] = priority.mark(state.periods(area, window), window)
+    planned.priorities[area] = priority.mark(state.periods(area, window), window)
   }
 
-  Fleet { ids, rota: Rota { start: window.start, members, priorities } }
+  Fleet { ids, rota: planned }
 }
 
 // A new schedule begins with the next hour, and the old one runs until then.

@@ -11,6 +11,7 @@ import ./access
 import ./areas
 import ./check_ins
 import ./coverage
+import ./delays
 import ./outlook
 import ./priorities
 import ./recorders
@@ -27,6 +28,7 @@ fn add_routes(edit router: http.Router<Text>) {
   schedules.add_routes(edit router)
   coverage.add_routes(edit router)
   outlook.add_routes(edit router)
+  delays.add_routes(edit router)
   router.health("/healthz", () => true)
 }
 
@@ -38,7 +40,7 @@ fn main() {
   http_config = http.Config {
     max_body: 65_536,
     staff_role: access.scientist_role,
-    logged_params: ["area", "id"],
+    logged_params: ["area", "visit", "id"],
   }
 
   // Check the settings first, since opening the data may upgrade it, and that can't be undone.

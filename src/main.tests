@@ -317,3 +317,81 @@ test "an area with no recorder has all of its priority hours uncovered" {
     expect scientist().get("/areas/{area}/outlook").int_at("priority_hours_uncovered") == 12
   })
 }
+
+test "each delay lists exactly the hours that the next schedule drops, routine ones first" {
+  with_server(() => {
+    (area, visit) = (add_area("Dogger Bank"), add_visit(service_date))
+    add_priority(area, "2027-03-05T06:00:00Z", "2027-03-05T18:00:00Z")
+    recorder = add_recorder([area], visit)
+    var running = hours_at(recorder.check_in(battery_for(20)), "schedule.days")
+
+    // Each 25 days on the mooring take as much as 6 hours of listening. The first delay also
+    // moves one routine hour into the added days.
+    for (date, routine, priority) in [("2027-04-04", 7, 0), ("2027-04-29", 2, 4)] {
+      reply = team.delay(visit, date)
+      expect reply.int_at("lost.0.routine_hours") == routine
+      expect reply.int_at("lost.0.priority_hours") == priority
+      expect reply.int_at("rescheduled.0.hours_after") == running.size - 6
+
+      // Until the buoy checks in, it runs a schedule that it can no longer afford.
+      shown = scientist().get("/recorders/{recorder.id}/schedule")
+      expect shown.json_at("running.forecast.keeps_reserve") == "false"
+
+      thinned = hours_at(recorder.check_in(battery_for(20)), "schedule.days")
+      listed = hours_at(reply, "lost.0.routine") + hours_at(reply, "lost.0.priority")
+      expect listed.sorted() == running.filter(hour => not thinned.has(hour))
+      expect thinned.count(hour => not running.has(hour)) == routine + priority - 6
+      running = thinned
+    }
+  })
+}
+
+test "a delay lists the priority hours in the wait that no neighbor can cover" {
+  with_server(() => {
+    (north, far) = (add_area("North"), add_area("Far"))
+    (visit, later) = (add_visit(service_date), add_visit("2027-04-04"))
+    for area in [north, far] {
+      add_priority(area, "2027-03-12T00:00:00Z", "2027-03-12T10:00:00Z")
+    }
+
+    _ = add_recorder([north], visit).check_in(battery_for(0))
+    _ = add_recorder([north], later).check_in(battery_for(6) + 600)
+
+    reply = team.delay(visit, "2027-03-15")
+    expect reply.int_at("lost.size") == 1 and reply.text_at("lost.0.area") == north
+    expect reply.int_at("lost.0.priority_hours") == 4
+    expect reply.json_at("rescheduled.0.forecast.keeps_reserve") == "false"
+  })
+}
+
+test "a delay moves a visit later, and a correction moves it earlier" {
+  with_server(() => {
+    visit = add_visit(service_date)
+    expect team.delay(visit, service_date).status() == 409
+    expect team.delay(visit, "2029-01-01").status() == 400
+    expect team.delay("never", "2027-04-01").status() == 404
+    expect scientist().patch("/visits/{visit}", `{"date":"2027-03-11"}`).status() == 409
+    expect scientist().patch("/visits/{visit}", `{"date":"2027-03-09"}`).status() == 200
+    expect team.delay(visit, "2027-03-12").text_at("previous_date") == "2027-03-09"
+  })
+}
+
+test "delays that are entered at the same time each start from the date before" {
+  with_server(() => {
+    visit = add_visit(service_date)
+    dates = ["2027-03-12", "2027-03-14"]
+    replies = simulate(only: [], () => tasks.map_index(2, i => team.delay(visit, dates[i])))
+    expect replies.all(reply => reply.status() is 201 | 409)
+
+    saved = scientist().get("/visits/{visit}/delays")
+    count = saved.int_at("delays.size")
+    expect count >= 1 and count == replies.count(reply => reply.status() == 201)
+    var date = scientist().get("/visits").text_at("visits.0.date")
+    for i in 0..count {
+      expect saved.text_at("delays.{i}.date") == date
+      date = saved.text_at("delays.{i}.previous_date")
+    }
+
+    expect date == service_date
+  })
+}

@@ -39,6 +39,9 @@ pub data Rota {
   priorities: Map<Text, List<Bool>>,  // By area, this says whether each hour is a priority.
 }
 
+// The hours up to the end of the last service date.
+pub fn Rota.size(self) -> Size { @members.map(member => member.listens.size).max() else 0 }
+
 fn Rota.priority_hours(self, area: Str) -> read List<Bool> {
   @priorities.get(area) else panic("a rota has every area that's asked about")
 }

@@ -6,6 +6,7 @@ import server/store
 import ./access
 import ./hours { Hour, Window }
 import ./learning { History }
+import ./losses { Losses }
 import ./priority { Period }
 import ./schedule { Schedule }
 import ./spans { Span }
@@ -25,6 +26,15 @@ pub PriorityIndexes is store.Indexes<(Text, Text), Priority> {
 
 // A trip of the boat, which may reach a recorder at any time on that day.
 pub data Visit { name: Name, date: Date }
+
+// A visit's move to a later date, with what that was expected to cost when it was entered.
+pub data Delay {
+  entered_at: Moment,
+  previous_date: Date,
+  date: Date,
+  reason: Name?,
+  losses: Losses,
+}
 
 pub type AreaIds = List<Text>
   where 1 <= it.size <= 8 and Set.of(it).size == it.size, "must be 1 to 8 different areas"
@@ -80,6 +90,7 @@ pub type State {
     store.Table(),
 
   pub visits: store.Table<Text, Visit> = store.Table(),
+  pub delays: store.Table<(Text, Text), Delay> = store.Table(),  // by the visit's id and its own
   pub recorders: store.Table<Text, Recorder, store.InMemory, RecorderIndexes> = store.Table(),
   pub statuses: store.Table<Text, Status> = store.Table(),  // by the recorder's id
 
@@ -144,12 +155,13 @@ pub State is saved_state.Stored {
 
   // This runs after every change. If a rule is broken, nothing is saved.
   fn rules(before: State, after: State, edit tx: Tx) {
-    State { areas, priorities, visits, recorders, statuses, recordings } = after
+    State { areas, priorities, visits, delays, recorders, statuses, recordings } = after
 
     is_scientist = tx.role == access.scientist_role
     plan_is_unchanged = areas.all_changes(before.areas, (_, _, _) => false)
       and priorities.all_changes(before.priorities, (_, _, _) => false)
       and visits.all_changes(before.visits, (_, _, _) => false)
+      and delays.all_changes(before.delays, (_, _, _) => false)
       and recorders.all_changes(before.recorders, (_, _, _) => false)
     tx.guard_rule("only a scientist changes the plan", is_scientist or plan_is_unchanged)
 
@@ -166,6 +178,14 @@ pub State is saved_state.Stored {
     })
 
     tx.guard_rule("no new schedule is forecast to use the reserve", reserves_are_kept)
+
+    delays_are_listed = visits.all_changes(before.visits, (id, old_visit, new_visit) => {
+      is_delayed =
+        old_visit is some(was) and new_visit is some(visit) and visit.date.is_after(was.date)
+      not is_delayed or delays.count_under(id) > before.delays.count_under(id)
+    })
+
+    tx.guard_rule("a delay comes with a list of its losses", delays_are_listed)
 
     tx.guard_rule("areas fit", areas.size() <= max_areas, message: "There are too many areas.")
 

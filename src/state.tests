@@ -106,3 +106,21 @@ test "no new schedule is forecast to use the reserve" {
   expect buoy_may("north", state => state.statuses.put("north", status_with(0, battery_mwh: 5)))
   expect not buoy_may("north", state => state.statuses.put("north", status_with(1, battery_mwh: 5)))
 }
+
+test "a delay comes with a list of its losses" {
+  later = Visit { ..spring, date: Date { year: 1970, month: 1, day: 3 } }
+  delay = Delay {
+    entered_at: Moment.epoch(),
+    previous_date: spring.date,
+    date: later.date,
+    reason: none,
+    losses: Losses { areas: [], recorders: [] },
+  }
+
+  expect not scientist_may(state => state.visits.put("v", later))
+  expect not buoy_may("north", state => state.delays.put(("v", "d"), delay))
+  expect scientist_may(state => {
+    state.visits.put("v", later)
+    state.delays.put(("v", "d"), delay)
+  })
+}

@@ -88,3 +88,7 @@ pub fn Moored.report(self, recordings: [(Moment, Moment)]) -> Reply {
 pub fn coverage(area: Str, from: Moment, until: Moment) -> Reply {
   scientist().get("/areas/{area}/coverage?from={from}&until={until}")
 }
+
+pub fn delay(visit: Str, date: Str) -> Reply {
+  scientist().post("/visits/{visit}/delays", json.object().put("date", date).finish())
+}

@@ -10,14 +10,18 @@ import ./state { Name, Visit, database }
 pub fn add_routes(edit router: http.Router<Text>) {
   router.read("GET /visits", list)
   router.write("POST /visits", create)
+  router.write("PATCH /visits/:visit", bring_forward)
 }
 
 // This bounds the length of a schedule.
 pub const max_days_ahead = 400
 
+pub fn is_plannable(date: Date, now: Moment) -> Bool {
+  0 <= time.days_between(time.date(now), date) <= max_days_ahead
+}
+
 pub fn check_date(date: Date, now: Moment) {
-  days_ahead = time.days_between(time.date(now), date)
-  error.check(0 <= days_ahead <= max_days_ahead, "date must be from today to 400 days ahead")
+  error.check(is_plannable(date, now), "date must be from today to 400 days ahead")
 }
 
 data VisitView is Json { id: Text, name: Text, date: Date }
@@ -43,5 +47,21 @@ fn create(caller: Scientist, request: Request, new: NewVisit) -> Response {
     visit = Visit { name: new.name, date: new.date }
     state.visits.insert(id, visit)
     Created(view(id, visit)).respond()
+  })
+}
+
+data EarlierDate is Json { date: Date }
+
+fn bring_forward(caller: Scientist, request: Request, visit: Str, new: EarlierDate) -> Response {
+  database.write(request, caller, (state, tx) => {
+    var row = error.found(state.visits.get(visit))
+    check_date(new.date, tx.now)
+    if new.date.is_after(row.date) {
+      fail error.conflict("Enter a later date as a delay.", code: "is_a_delay")
+    }
+
+    row.date = new.date
+    state.visits.put(visit, row)
+    http.json_of(200, view(visit, row))
   })
 }
