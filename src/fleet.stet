@@ -48,7 +48,7 @@ fn member_of(state: State, recorder: Recorder, status: Status, now: Moment) -> M
     spent_hours: status.schedule.during(past).count(listens => listens),
     listens: status.schedule.during(to_come),
     is_silent: now - status.reading.at > longest_silence,
-    is_short: status.schedule.is_short,
+    strain: status.schedule.strain,
   }
 }
 
@@ -63,7 +63,7 @@ pub fn issue_schedule(edit state: State, id: Str, now: Moment) -> Member {
     start: past.start,
     listens: status.schedule.during(past) + planned.listens,
     takes_effect: fleet.rota.start,
-    is_short: planned.is_short,
+    strain: planned.strain,
   }
 
   state.statuses.put(id, status)

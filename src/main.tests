@@ -1,5 +1,7 @@
 // These tests run the real server on a simulated network, disk and clock.
 import tasks
+import server/access_test { Customer }
+import server/request_search
 import server/scenarios { anonymous, as_user, day, kill, start, wait }
 import ./team { Moored, add_area, add_priority, add_recorder, add_visit, hours_at, scientist }
 
@@ -96,6 +98,7 @@ test "a recorder is moved to a later visit, and then retired" {
     expect scientist().post("{path}/key", "").status() == 404
     expect scientist().get("/recorders").int_at("recorders.size") == 0
     expect recorder.buoy.get("/areas").status() == 401
+    expect recorder.buoy.post("/check-ins", team.report_json([])).status() == 401
   })
 }
 
@@ -393,5 +396,134 @@ test "delays that are entered at the same time each start from the date before" 
     }
 
     expect date == service_date
+  })
+}
+
+// This runs many times, each with a different fault inside `simulate`: a crash, a power loss, a
+// full disk or a failed sync, at each write and sync in turn.
+test "whatever fails, an answered check-in is kept, and a retry counts nothing twice" {
+  with_server(() => {
+    area = add_area("Dogger Bank")
+    recorder = add_recorder([area], add_visit(service_date))
+    wait(5h)
+    body = team.report_json([(noon(), noon() + 1h)])
+    reply = simulate(() => recorder.buoy.post("/check-ins", body))
+
+    status = scientist().get("/recorders/{recorder.id}/schedule").status()
+    if reply.end is :status(200) { expect status == 200 }
+    expect minutes_recorded(area) == if status == 200 { 60 } else { 0 }
+
+    expect recorder.buoy.post("/check-ins", body).status() == 200
+    expect minutes_recorded(area) == 60
+  })
+}
+
+test "whatever fails, a retried delay is saved once, and still gets its list" {
+  with_server(() => {
+    visit = add_visit(service_date)
+    _ = add_recorder([add_area("Dogger Bank")], visit).check_in(battery_for(20))
+    ann = scientist().with_header("idempotency-key", "storm")
+    path = "/visits/{visit}/delays"
+    _ = simulate(() => ann.post(path, `{"date":"2027-04-04"}`))
+
+    retry = ann.post(path, `{"date":"2027-04-04"}`)
+    expect retry.status() == 201 and retry.int_at("lost.0.routine_hours") >= 6
+    expect scientist().get(path).int_at("delays.size") == 1
+  })
+}
+
+// The scientists share everything, so the only customers to keep apart are the buoys.
+fn set_up_mooring(name: Str) -> Customer {
+  (area, visit) = (add_area(name), add_visit(service_date))
+  add_priority(area, "2027-03-05T06:00:00Z", "2027-03-05T18:00:00Z")
+  recorder = add_recorder([area], visit)
+  _ = recorder.report([(Clock.now(), Clock.now() + 1m)])
+  expect team.delay(visit, "2027-03-12").status() == 201
+  expect scientist().patch("/visits/{visit}", `{"date":"2027-03-11"}`).status() == 200
+  expect team.coverage(area, noon(), noon() + day).status() == 200
+  Customer {
+    people: [recorder.buoy],
+    staff: [scientist()],
+    staff_only: ["/areas/*", "/visits/*", "/recorders/*"],
+  }
+}
+
+test "a buoy can only check in, and only for itself" {
+  set_time_limit(5m)
+  access_test.run(with_server, set_up_mooring)
+}
+
+// This sends thousands of generated requests, and fails if one breaks a rule in state.stet, causes
+// a panic or gets a 500.
+test "no sequence of requests breaks a rule" (seed: request_search.Seed) {
+  set_time_limit(5m)
+  request_search.run(with_server, seed, set_up_mooring)
+}
+
+// A recorder that follows its schedules, and really uses more than it's rated for.
+data Hardware {
+  moored: Moored,
+  battery_mwh: Int = 30_000,
+  schedule: List<Text> = [],
+  made: List<(Moment, Moment)> = [],
+}
+
+fn Hardware.run_for_hour(edit self, from: Moment) -> Bool {
+  listens = @schedule.has("{from}".first_bytes(13))
+  @battery_mwh -= if listens { 3 + 140 } else { 3 }
+  if listens { @made.push((from, from + 1h)) }
+  listens
+}
+
+// Its gauge reads in steps of 50 mWh.
+fn Hardware.check_in(edit self) {
+  now = Clock.now()
+  finished = @made.filter(((_, until)) => until <= now)
+  reply = @moored.buoy.post("/check-ins", team.report_json(finished, @battery_mwh / 50 * 50))
+  @schedule = hours_at(reply, "schedule.days")
+  @made.retain(((_, until)) => until > now)
+}
+
+test "through a season with a delay, batteries last and every priority hour is recorded" {
+  set_time_limit(2m)
+  with_server(() => {
+    (area, visit) = (add_area("Dogger Bank"), add_visit("2027-03-30"))
+    add_priority(area, "2027-03-04T00:00:00Z", "2027-03-08T00:00:00Z")
+    add_priority(area, "2027-03-28T00:00:00Z", "2027-04-05T00:00:00Z")
+    var fleet = List.filled_by(3, _ => Hardware { moored: add_recorder([area], visit) })
+
+    // The buoys check in every 20, 33 and 46 hours, just before the hour.
+    (first, last) = (team.at("2027-03-01T10:00:00Z"), team.at("2027-04-10T00:00:00Z"))
+    var hours_heard = 0
+    for hour in 0..(last - first).seconds() / 3600 {
+      from = first + 1h * hour
+      for i in 0..3 {
+        if hour % (20 + 13 * i) != 0 { continue }
+        wait(max(from - 1s - Clock.now(), 0s))
+        fleet[i].check_in()
+      }
+
+      if hour == 300 {
+        expect team.delay(visit, "2027-04-09").int_at("lost.0.priority_hours") == 0
+      }
+
+      var is_heard = false
+      for edit hardware in fleet {
+        if hardware.run_for_hour(from) { is_heard = true }
+      }
+
+      hours_heard += Int(is_heard)
+    }
+
+    // Each ends on its reserve, to within a step of the gauge below and a few hours above.
+    wait(last + 1m - Clock.now())
+    for edit hardware in fleet {
+      expect 950 <= hardware.battery_mwh <= 1_500
+      hardware.check_in()
+    }
+
+    report = team.coverage(area, first, last)
+    expect report.int_at("total.recorded_minutes") == hours_heard * 60
+    expect report.int_at("total.recorded_priority_minutes") == 12 * 24 * 60
   })
 }

@@ -4,6 +4,10 @@ import ./hours { Hour }
 import ./supply { Forecast, Supply }
 import ./thinning { Need }
 
+// How much of a recorder's budget went on priority hours that depend on it. It's `stretched` if
+// that was over half, and `short` if it had to leave one uncovered.
+pub type Strain = easy | stretched | short
+
 pub data Member {
   areas: List<Text>,
   supply: Supply,
@@ -11,7 +15,7 @@ pub data Member {
   spent_hours: Size,        // of listening, from its last report to the rota's start
   listens: List<Bool>,      // one for each hour up to the end of its service date
   is_silent: Bool = false,  // It hasn't checked in for a long time.
-  is_short: Bool = false,   // It had to leave a priority hour uncovered.
+  strain: Strain = :easy,
 }
 
 pub fn Member.forecast(self) -> Forecast {
@@ -30,7 +34,7 @@ fn Member.can_depend_on(self, neighbor: Member) -> Bool {
     neighbor.listens.size > @listens.size or neighbor.areas.any(area => not @areas.has(area))
   not neighbor.is_silent
     and neighbor.forecast().keeps_reserve
-    and not (neighbor.is_short and reaches_further)
+    and not (neighbor.strain is :short and reaches_further)
 }
 
 pub data Rota {
@@ -74,13 +78,18 @@ pub fn Rota.covered(self, area: Str, size: Size) -> List<Bool> {
   @heard(area, List.filled(@members.size, true), size)
 }
 
-table need_for(is_priority: Bool, is_scheduled: Bool, is_assured: Bool, is_turn: Bool) -> Need {
-  _     | _     | true  | true  => :relief
-  _     | _     | true  | false => :covered
-  true  | false | false | _     => :priority_gap
-  true  | true  | false | _     => :priority_backup
-  false | false | false | _     => :routine_gap
-  false | true  | false | _     => :relief
+// Whether the hour is this recorder's turn. It's `pressing` if a neighbor is under strain, since a
+// small error in that one's forecast would then cost it priority hours.
+type Turn = not_ours | ours | pressing
+
+table need_for(is_priority: Bool, is_scheduled: Bool, is_assured: Bool, turn: Turn) -> Need {
+  _     | _     | true  | :not_ours => :covered
+  true  | _     | true  | :pressing => :priority_turn
+  _     | _     | true  | _         => :relief
+  true  | false | false | _         => :priority_gap
+  true  | true  | false | _         => :priority_backup
+  false | false | false | _         => :routine_gap
+  false | true  | false | _         => :relief
 }
 
 // An area's recorders take turns by the hour, so that the first to check in doesn't keep all the
@@ -89,6 +98,12 @@ fn Rota.turns(self, area: Str, index: Size) -> (Int, Int) {
   earlier = @members[..index].count(member => member.areas.has(area) and not member.is_silent)
   later = @members[index + 1..].count(member => member.areas.has(area) and not member.is_silent)
   (earlier + 1 + later, earlier)
+}
+
+fn Rota.has_strained_neighbor(self, area: Str, index: Size) -> Bool {
+  any k, member in @members {
+    k != index and member.areas.has(area) and member.strain is not :easy
+  }
 }
 
 spec fn Rota.is_priority(self, area: Str, hour: Int) -> Bool {
@@ -115,13 +130,14 @@ fn Rota.needs(self, index: Size) -> List<Need> {
   require index < @members.size
   claim result.size == @members[index].listens.size
   claim every hour in 0..result.size {
-    result[hour].rank > 1 or any area in @members[index].areas { @is_priority(area, hour) }
+    result[hour].rank >= Need.routine_gap.rank
+      or any area in @members[index].areas { @is_priority(area, hour) }
   }
 
   claim every hour in 0..result.size {
     every area in @members[index].areas {
       if @is_priority(area, hour) {
-        result[hour].rank <= 1 or @is_left_to_neighbor(index, area, hour)
+        result[hour].rank <= Need.priority_backup.rank or @is_left_to_neighbor(index, area, hour)
       }
     }
   }
@@ -136,10 +152,11 @@ fn Rota.needs(self, index: Size) -> List<Need> {
     is_priority = @priority_hours(area)
     is_scheduled = @heard(area, others, size)
     is_assured = @heard(area, dependable, size)
-    (turn_count, turn) = @turns(area, index)
+    (turn_count, place) = @turns(area, index)
+    own_turn = if @has_strained_neighbor(area, index) { Turn.pressing } else { Turn.ours }
     for hour in 0..size {
-      is_turn = (@start + hour).floor_mod(turn_count) == turn
-      need = need_for(is_priority[hour], is_scheduled[hour], is_assured[hour], is_turn)
+      turn = if (@start + hour).floor_mod(turn_count) == place { own_turn } else { Turn.not_ours }
+      need = need_for(is_priority[hour], is_scheduled[hour], is_assured[hour], turn)
       if need.rank < needs[hour].rank { needs[hour] = need }
     }
   }
@@ -147,12 +164,18 @@ fn Rota.needs(self, index: Size) -> List<Need> {
   needs
 }
 
+fn strain_of(needs: [Need], budget: Size) -> Strain {
+  gaps = needs.count(need => need is :priority_gap)
+  backups = needs.count(need => need is :priority_backup)
+  if gaps > budget { :short } else if (gaps + backups) * 2 > budget { :stretched } else { :easy }
+}
+
 // Returns the member with the schedule that it should be given now.
 pub fn Rota.plan(self, index: Size) -> Member {
   require index < @members.size
 
   // Only the schedule changes, and it still runs to the end of the service date.
-  claim result == Member { ..@members[index], listens: result.listens, is_short: result.is_short }
+  claim result == Member { ..@members[index], listens: result.listens, strain: result.strain }
   claim result.listens.size == @members[index].listens.size
 
   // A schedule that listens at all is forecast to keep the reserve.
@@ -177,7 +200,7 @@ pub fn Rota.plan(self, index: Size) -> Member {
   Member {
     ..member,
     listens: thinning.choose(needs, @start, budget),
-    is_short: needs.count(need => need is :priority_gap) > budget,
+    strain: strain_of(needs, budget),
   }
 }
 

@@ -42,12 +42,22 @@ test "priority hours come first, and routine ones get the rest" {
   rota.check_in([0])
   expect rota.listening() == [budget]
   expect rota.covered_hours("north", 12) == min(budget, 12)
-  expect rota.members[0].is_short == (budget < 12)
+  expect (rota.members[0].strain is :short) == (budget < 12)
 }
 
-test "neighbors with little to spare never overlap" {
+test "neighbors with little to spare don't overlap" {
+  var rota = rota_of(List.filled(3, recorder(["north"], 10)), north: 4)
+  rota.check_in([0, 1, 2])
+  expect rota.covered_hours("north", 4) == 4 and rota.covered_hours("north") == 30
+}
+
+test "neighbors under strain come to share the priority hours, and each has routine ones to cut" {
   var rota = rota_of(List.filled(3, recorder(["north"], 10)), north: 24)
   rota.check_in([0, 1, 2])
+  expect rota.covered_hours("north", 24) == 24
+
+  rota = rota.settled()
+  expect rota.members.all(member => member.listens[..24].count(on => on) == 8)
   expect rota.covered_hours("north", 24) == 24 and rota.covered_hours("north") == 30
 }
 
@@ -62,7 +72,7 @@ test "neighbors with plenty come to share the hours equally" {
 }
 
 test "a neighbor that's silent, or can't afford its schedule, is backed up in priority hours" {
-  var rota = rota_of(List.filled(2, recorder(["north"], 12)), north: 12)
+  var rota = rota_of(List.filled(2, recorder(["north"], 24)), north: 12)
   rota.check_in([0, 1])
   expect rota.members[1].listens[..12].all(on => not on)
 

@@ -1,13 +1,14 @@
 // What a recorder has been told to do.
 import ./hours { Hour, Window }
+import ./rota { Strain }
 
 // `listens` has one item for each hour from `start`, which is the hour of the latest reading. Those
 // before `takes_effect` are from earlier schedules, and are kept because forecasts count them.
-pub data Schedule { start: Hour, listens: List<Bool>, takes_effect: Hour, is_short: Bool }
+pub data Schedule { start: Hour, listens: List<Bool>, takes_effect: Hour, strain: Strain }
 
 // For a recorder that has had no schedule before `start`.
 pub fn unknown_before(start: Hour) -> Schedule {
-  Schedule { start, listens: [], takes_effect: start, is_short: false }
+  Schedule { start, listens: [], takes_effect: start, strain: :easy }
 }
 
 // A recorder stops when its schedule ends. Before its first one, it may have listened all the time.

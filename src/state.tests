@@ -73,7 +73,7 @@ fn status_with(listening_hours: Int, battery_mwh: Int = 2_048) -> Status {
       start: 0,
       listens: List.filled_by(48, hour => 1 <= hour <= listening_hours),
       takes_effect: 1,
-      is_short: false,
+      strain: :easy,
     },
   }
 }

@@ -5,9 +5,10 @@ import ./hours { Hour }
 pub table Need    | rank: Int {
   priority_gap    | 0  // No neighbor is scheduled for this priority hour.
   priority_backup | 1  // One is, but can't be depended on.
-  routine_gap     | 2  // No neighbor is scheduled for this routine hour.
-  relief          | 3  // One is, but can't be depended on, or else it's this recorder's turn.
-  covered         | 4  // There's no reason to listen.
+  priority_turn   | 2  // One is, but has little to spare, and it's this recorder's turn.
+  routine_gap     | 3  // No neighbor is scheduled for this routine hour.
+  relief          | 4  // One is, but can't be depended on, or else it's this recorder's turn.
+  covered         | 5  // There's no reason to listen.
 }
 
 // Among hours of equal need, those with the lowest tickets are kept. Tickets step around a prime
