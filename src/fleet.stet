@@ -12,8 +12,14 @@ const longest_silence = 72h
 pub data Fleet { ids: List<Text>, rota: Rota }
 
 pub fn Fleet.of(state: State, now: Moment) -> Fleet {
+  Fleet.in_areas(state, state.areas.all().keys(), now)
+}
+
+// This is enough to plan a recorder that hears no other areas.
+fn Fleet.in_areas(state: State, areas: [Text], now: Moment) -> Fleet {
   var ids = List<Text>(), members = List<Member>()
   for (id, recorder) in state.moored_recorders() {
+    if not recorder.areas.any(area => areas.has(area)) { continue }
     status = state.statuses.get(id) else continue
     ids.push(id)
     members.push(member_of(state, recorder, status, now))
@@ -21,7 +27,7 @@ pub fn Fleet.of(state: State, now: Moment) -> Fleet {
 
   var planned = Rota { start: first_hour(now), members, priorities: Map() }
   window = Window { start: planned.start, size: planned.size() }
-  for area in state.areas.all().keys() {
+  for area in areas {
     planned.priorities[area] = priority.mark(state.periods(area, window), window)
   }
 
@@ -54,7 +60,8 @@ fn member_of(state: State, recorder: Recorder, status: Status, now: Moment) -> M
 
 // Plans a recorder that has checked in, and stores the schedule as the one that it's running.
 pub fn issue_schedule(edit state: State, id: Str, now: Moment) -> Member {
-  fleet = Fleet.of(state, now)
+  recorder = state.recorders.get(id) else panic("the recorder has checked in")
+  fleet = Fleet.in_areas(state, recorder.areas, now)
   planned = fleet.rota.plan(fleet.ids.find(id) else panic("the recorder has checked in"))
 
   var status = state.statuses.get(id) else panic("the recorder has checked in")

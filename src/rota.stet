@@ -27,6 +27,8 @@ fn Member.budget(self) -> Size {
   max(@supply.affordable_hours(@moored_hours) - @spent_hours, 0)
 }
 
+fn Member.shares_area(self, other: Member) -> Bool { @areas.any(area => other.areas.has(area)) }
+
 // A silent neighbor may be lost, and one that's forecast to use its reserve is about to be thinned.
 // One that's short of priority hours is better spent where `self` can't take its place.
 fn Member.can_depend_on(self, neighbor: Member) -> Bool {
@@ -82,7 +84,8 @@ pub fn Rota.covered(self, area: Str, size: Size) -> List<Bool> {
 // small error in that one's forecast would then cost it priority hours.
 type Turn = not_ours | ours | pressing
 
-table need_for(is_priority: Bool, is_scheduled: Bool, is_assured: Bool, turn: Turn) -> Need {
+// An hour is assured if a dependable neighbor is scheduled for it, and doubtful if another one is.
+table need_for(is_priority: Bool, is_doubtful: Bool, is_assured: Bool, turn: Turn) -> Need {
   _     | _     | true  | :not_ours => :covered
   true  | _     | true  | :pressing => :priority_turn
   _     | _     | true  | _         => :relief
@@ -144,19 +147,21 @@ fn Rota.needs(self, index: Size) -> List<Need> {
 
   member = @members[index]
   size = member.listens.size
-  others = List.filled_by(@members.size, k => k != index)
-  dependable = List.filled_by(@members.size, k => k != index and member.can_depend_on(@members[k]))
+  is_neighbor = List.filled_by(@members.size, k => k != index and member.shares_area(@members[k]))
+  dependable =
+    List.filled_by(@members.size, k => is_neighbor[k] and member.can_depend_on(@members[k]))
+  doubtful = List.filled_by(@members.size, k => is_neighbor[k] and not dependable[k])
 
   var needs = List.filled(size, Need.covered)
   for area in member.areas {
     is_priority = @priority_hours(area)
-    is_scheduled = @heard(area, others, size)
+    is_doubtful = @heard(area, doubtful, size)
     is_assured = @heard(area, dependable, size)
     (turn_count, place) = @turns(area, index)
     own_turn = if @has_strained_neighbor(area, index) { Turn.pressing } else { Turn.ours }
     for hour in 0..size {
       turn = if (@start + hour).floor_mod(turn_count) == place { own_turn } else { Turn.not_ours }
-      need = need_for(is_priority[hour], is_scheduled[hour], is_assured[hour], turn)
+      need = need_for(is_priority[hour], is_doubtful[hour], is_assured[hour], turn)
       if need.rank < needs[hour].rank { needs[hour] = need }
     }
   }
