@@ -14,3 +14,17 @@
 6. Only a scientist changes the plan, and a buoy reports only for its own recorder.
 
 ## Other rules
+- A schedule only reaches a recorder in the reply to its check-in. After a delay it runs its old one until then, and may spend more than the new date allows. Outlooks and lists of losses assume that every buoy checks in now, even a silent one.
+- The schedule in a reply is taken to be running. A buoy that gets no reply has to check in again.
+- A recorder is silent once its latest reading is over 72 hours old.
+- A recorder leaves an hour to a neighbor that's already scheduled for it. It doubles up on a priority hour, ahead of its routine listening, if that neighbor is silent, can't afford its schedule, or is short of priority hours that only it can reach.
+- Neighbors also take turns by the hour, with what they have to spare. They take turns at priority hours ahead of routine ones once one of them spends over half its budget on those. Two may overlap while an hour changes hands.
+- If priority hours have to be cut, they're cut evenly, and no area or period outranks another. Neighbors adjust to each other one at a time, which may not find the best sharing across a chain of areas.
+- A forecast counts the whole hour of the latest reading. Before its first schedule, a recorder is taken to have been listening all the time.
+- Rates are learned from readings at least 6 hours apart: the latest 28 stretches with listening, and the latest 28 without. Both readings around a rise in battery or storage are ignored. A learned rate is never under half of its rating, and changing `rated` starts the learning again.
+- A check-in whose `at` is older than the latest reading has its recordings counted and its levels ignored. `at` may be up to 400 days old, or 5 minutes ahead.
+- A recording is refused by itself if it ends before it starts, starts before `deployed_at`, or ends over 5 minutes ahead. No time after the check-in's arrival counts.
+- A minute counts only if one recorder recorded all of it. It needn't have been scheduled.
+- A report uses the priorities as they are now, so removing one changes past reports. A retired recorder's recordings still count.
+- A delay lists the hours that stop being covered, and the uncovered priority hours between the old date and the new. It doesn't list routine hours in that wait. Moving a recorder to another visit lists nothing, so look at the outlook.
+- A recorder's areas never change. To move it, retire it and register it again.
