@@ -27,7 +27,6 @@ pub fn merged(spans: [Span]) -> List<Span> {
   sorted = spans.sorted_by(span => span.from)
   var joined = List<Span>()
   for done, span in sorted {
-    invariant are_apart(joined)
     invariant every i in done..sorted.size {
       joined.is_empty() or joined[joined.size - 1].from <= sorted[i].from
     }

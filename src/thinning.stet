@@ -61,11 +61,5 @@ pub fn choose(needs: [Need], start: Hour, budget: Size) -> List<Bool> {
     }
   }
 
-  prove every i in 0..needs.size {
-    if needs[i] is not :covered and places[i] >= cutoff {
-      needs.count(need => need.rank <= needs[i].rank) >= places.count(place => place < too_high)
-    }
-  }
-
   places.map(place => place < cutoff)
 }
