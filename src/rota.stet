@@ -128,13 +128,40 @@ spec fn Rota.is_left_to_neighbor(self, index: Int, area: Str, hour: Int) -> Bool
   }
 }
 
+spec fn can_afford(member: Member, hours: Int) -> Bool {
+  supply.keeps_reserve(member.supply, member.moored_hours, member.spent_hours + hours)
+}
+
+// The hour is a priority in one of the member's areas.
+spec fn Rota.has_priority(self, member: Member, hour: Int) -> Bool {
+  any area in member.areas { @is_priority(area, hour) }
+}
+
+// Another recorder is scheduled for this area and hour, whether or not it can be depended on.
+spec fn Rota.has_neighbor(self, index: Int, area: Str, hour: Int) -> Bool {
+  any k in 0..@members.size { k != index and hears(@members[k], area, hour) }
+}
+
+// The hour is a priority in one of the member's areas, and nobody else is scheduled for it there.
+spec fn Rota.rests_on(self, index: Int, hour: Int) -> Bool {
+  0 <= index < @members.size and any area in @members[index].areas {
+    @is_priority(area, hour) and not @has_neighbor(index, area, hour)
+  }
+}
+
 // For each of a member's hours, the greatest need that any of its areas has for it.
 fn Rota.needs(self, index: Size) -> List<Need> {
   require index < @members.size
   claim result.size == @members[index].listens.size
   claim every hour in 0..result.size {
-    result[hour].rank >= Need.routine_gap.rank
-      or any area in @members[index].areas { @is_priority(area, hour) }
+    result[hour].rank >= Need.routine_gap.rank or @has_priority(@members[index], hour)
+  }
+
+  claim every hour in 0..result.size { (result[hour] is :priority_gap) == @rests_on(index, hour) }
+  claim every hour in 0..result.size {
+    every area in @members[index].areas {
+      if result[hour] is :covered { @is_left_to_neighbor(index, area, hour) }
+    }
   }
 
   claim every hour in 0..result.size {
@@ -195,6 +222,35 @@ pub fn Rota.plan(self, index: Size) -> Member {
             result.listens[hour] or @is_left_to_neighbor(index, area, hour)
           }
         }
+      }
+    }
+  }
+
+  // If it can afford the priority hours that nobody else is scheduled for, it gets them all.
+  spec hours = range_list(0, @members[index].listens.size)
+  claim if can_afford(@members[index], hours.count(hour => @rests_on(index, hour))) {
+    every hour in 0..result.listens.size {
+      if @rests_on(index, hour) { result.listens[hour] }
+    }
+  }
+
+  // If it can afford all of its areas' priority hours, none is left to a doubtful neighbor either.
+  claim if can_afford(@members[index], hours.count(hour => @has_priority(@members[index], hour))) {
+    every hour in 0..result.listens.size {
+      every area in result.areas {
+        if @is_priority(area, hour) {
+          result.listens[hour] or @is_left_to_neighbor(index, area, hour)
+        }
+      }
+    }
+  }
+
+  // No hour of any kind is given up while it could afford one more.
+  claim if hours.size <= thinning.max_hours
+      and can_afford(result, result.listens.count(on => on) + 1) {
+    every hour in 0..result.listens.size {
+      every area in result.areas {
+        result.listens[hour] or @is_left_to_neighbor(index, area, hour)
       }
     }
   }

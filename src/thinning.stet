@@ -20,7 +20,28 @@ pub table Need    | rank: Int {
 const ticket_count = 16_381
 const ticket_stride = 6_683
 
+// No two hours of a schedule this long have the same ticket. It's over 680 days.
+pub const max_hours = ticket_count
+
 fn ticket(hour: Hour) -> Int { hour.floor_mod(ticket_count) * ticket_stride % ticket_count }
+
+proof fn tickets_differ(first: Hour, second: Hour) {
+  require first < second < first + max_hours
+  claim ticket(first) != ticket(second)
+}
+
+// Raising the cutoff by one lets in at most one more place.
+proof fn one_more_at_most(places: [Int], cutoff: Int) {
+  require every j in 0..places.size {
+    every i in 0..j { places[i] != places[j] }
+  }
+
+  claim places.count(place => place < cutoff + 1) <= places.count(place => place < cutoff) + 1
+
+  if places.find(cutoff) is some(at) {
+    count_differs_at(places, at, place => place < cutoff + 1, place => place < cutoff)
+  }
+}
 
 // `needs` has one item for each hour from `start`. Returns whether to listen in each.
 pub fn choose(needs: [Need], start: Hour, budget: Size) -> List<Bool> {
@@ -44,6 +65,11 @@ pub fn choose(needs: [Need], start: Hour, budget: Size) -> List<Bool> {
     }
   }
 
+  // An hour that's needed is only cut once the whole budget is used.
+  claim if needs.size <= max_hours and result.count(listens => listens) < budget {
+    every i in 0..needs.size { result[i] or needs[i] is :covered }
+  }
+
   places = List.filled_by(needs.size, i => needs[i].rank * ticket_count + ticket(start + i))
 
   // Find the highest cutoff that the budget allows.
@@ -59,6 +85,18 @@ pub fn choose(needs: [Need], start: Hour, budget: Size) -> List<Bool> {
     } else {
       too_high = middle
     }
+  }
+
+  prove if needs.size <= max_hours {
+    places.count(place => place < cutoff + 1) <= places.count(place => place < cutoff) + 1
+  } by {
+    prove every j in 0..places.size {
+      every i in 0..j { places[i] != places[j] }
+    } by {
+      tickets_differ(start + i, start + j)
+    }
+
+    one_more_at_most(places, cutoff)
   }
 
   places.map(place => place < cutoff)
