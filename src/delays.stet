@@ -22,6 +22,7 @@ data DelayView is Json {
   reason: Text?,
   lost: List<AreaLoss>,
   rescheduled: List<Rescheduled>,
+  is_settled: Bool,
 }
 
 fn view(id: Str, delay: Delay) -> DelayView {
@@ -33,6 +34,7 @@ fn view(id: Str, delay: Delay) -> DelayView {
     reason: delay.reason,
     lost: delay.losses.areas,
     rescheduled: delay.losses.recorders,
+    is_settled: delay.losses.is_settled,
   }
 }
 

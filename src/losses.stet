@@ -4,6 +4,7 @@ import time { Date }
 import ./fleet { Fleet }
 import ./hours { DayHours, Window }
 import ./priority
+import ./settling
 import ./state { State }
 import ./supply { Forecast }
 
@@ -24,7 +25,8 @@ pub data Rescheduled is Json {
   forecast: Forecast,
 }
 
-pub data Losses { areas: List<AreaLoss>, recorders: List<Rescheduled> }
+// Unless it `is_settled`, the forecast of the new schedules was cut short, and more may be lost.
+pub data Losses { areas: List<AreaLoss>, recorders: List<Rescheduled>, is_settled: Bool = false }
 
 // The facts about one hour in one area. `is_in_wait` means that one of the area's recorders would
 // have been serviced by then, and now won't be.
@@ -69,9 +71,9 @@ pub fn of_delay(state: State, visit_id: Str, date: Date, now: Moment) -> Losses 
   delayed.visits.put(visit_id, visit)
 
   Fleet { ids, rota } = Fleet.of(state, now)
-  before = rota.settled()
-  after = Fleet.of(delayed, now).rota.settled()
-  window = Window { start: after.start, size: max(after.size(), wait.end() - after.start) }
+  before = settling.settle(rota)
+  after = settling.settle(Fleet.of(delayed, now).rota)
+  window = hours.between(rota.start, max(rota.start + after.rota.size(), wait.end()))
   waiting = state.moored_recorders().filter(((_, recorder)) => recorder.visit == visit_id)
 
   var areas = List<AreaLoss>()
@@ -98,16 +100,16 @@ pub fn of_delay(state: State, visit_id: Str, date: Date, now: Moment) -> Losses 
   }
 
   var recorders = List<Rescheduled>()
-  for index, member in after.members {
-    if member.listens == before.members[index].listens { continue }
+  for index, member in after.rota.members {
+    if member.listens == before.rota.members[index].listens { continue }
     recorders.push(Rescheduled {
       recorder: ids[index],
-      hours_before: before.members[index].listens.count(on => on),
+      hours_before: before.rota.members[index].listens.count(on => on),
       hours_after: member.listens.count(on => on),
       is_silent: member.is_silent,
       forecast: member.forecast(),
     })
   }
 
-  Losses { areas, recorders }
+  Losses { areas, recorders, is_settled: after.is_final }
 }

@@ -304,6 +304,7 @@ test "a new priority shows in the outlook at once, and reaches a recorder at its
     expect outlook.int_at("priority_hours_covered") == 10
     expect outlook.int_at("routine_hours_covered") == 0
     expect outlook.int_at("priority_hours_uncovered") == 2
+    expect outlook.json_at("is_settled") == "true"
 
     shown = scientist().get("/recorders/{recorder.id}/schedule")
     expect shown.json_at("running") == first.json_at("schedule")
@@ -334,6 +335,7 @@ test "each delay lists exactly the hours that the next schedule drops, routine o
       reply = team.delay(visit, date)
       expect reply.int_at("lost.0.routine_hours") == routine
       expect reply.int_at("lost.0.priority_hours") == priority
+      expect reply.json_at("is_settled") == "true"
       expect reply.int_at("rescheduled.0.hours_after") == running.size - 6
 
       // Until the buoy checks in, it runs a schedule that it can no longer afford.

@@ -8,6 +8,7 @@ import ./access { Scientist }
 import ./fleet { Fleet }
 import ./hours { DayHours, Window }
 import ./priority
+import ./settling
 import ./state { State, database }
 import ./visits
 
@@ -20,13 +21,15 @@ data Outlook is Json {
   routine_hours_covered: Int,
   priority_hours_uncovered: Int,
   uncovered_priority: List<DayHours>,
+  is_settled: Bool,
 }
 
 fn outlook_for(state: State, area: Str, now: Moment) -> Outlook {
-  rota = Fleet.of(state, now).rota.settled()
+  settled = settling.settle(Fleet.of(state, now).rota)
+  rota = settled.rota
   window = Window { start: rota.start, size: (visits.max_days_ahead + 1) * 24 }
   is_priority = priority.mark(state.periods(area, window), window)
-  is_covered = rota.covered(area, window.size)
+  is_covered = settled.covered(area, window.size)
   is_gap = List.filled_by(window.size, i => is_priority[i] and not is_covered[i])
 
   gap_hours = is_gap.count(on => on)
@@ -40,6 +43,7 @@ fn outlook_for(state: State, area: Str, now: Moment) -> Outlook {
     routine_hours_covered: is_covered.count(on => on) - priority_hours_covered,
     priority_hours_uncovered: gap_hours,
     uncovered_priority: hours.by_day(rota.start, is_gap),
+    is_settled: settled.is_final,
   }
 }
 

@@ -27,7 +27,7 @@ fn Member.budget(self) -> Size {
   max(@supply.affordable_hours(@moored_hours) - @spent_hours, 0)
 }
 
-fn Member.shares_area(self, other: Member) -> Bool { @areas.any(area => other.areas.has(area)) }
+pub fn Member.shares_area(self, other: Member) -> Bool { @areas.any(area => other.areas.has(area)) }
 
 // A silent neighbor may be lost, and one that's forecast to use its reserve is about to be thinned.
 // One that's short of priority hours is better spent where `self` can't take its place.
@@ -52,7 +52,7 @@ fn Rota.priority_hours(self, area: Str) -> read List<Bool> {
   @priorities.get(area) else panic("a rota has every area that's asked about")
 }
 
-spec fn hears(member: Member, area: Str, hour: Int) -> Bool {
+pub spec fn hears(member: Member, area: Str, hour: Int) -> Bool {
   member.areas.has(area) and 0 <= hour < member.listens.size and member.listens[hour]
 }
 
@@ -75,8 +75,15 @@ fn Rota.heard(self, area: Str, counted: [Bool], size: Size) -> List<Bool> {
   heard
 }
 
+pub spec fn Rota.covers(self, area: Str, hour: Int) -> Bool {
+  any member in @members { hears(member, area, hour) }
+}
+
 // Says for each hour whether any member listens to the area.
 pub fn Rota.covered(self, area: Str, size: Size) -> List<Bool> {
+  claim result.size == size
+  claim every hour in 0..size { result[hour] == @covers(area, hour) }
+
   @heard(area, List.filled(@members.size, true), size)
 }
 
@@ -96,11 +103,17 @@ table need_for(is_priority: Bool, is_doubtful: Bool, is_assured: Bool, turn: Tur
 }
 
 // An area's recorders take turns by the hour, so that the first to check in doesn't keep all the
-// work. Returns how many there are, and the place of `index` among them.
-fn Rota.turns(self, area: Str, index: Size) -> (Int, Int) {
+// work. Says for each hour whether it's the turn of `index`.
+fn Rota.turns(self, area: Str, index: Size, size: Size) -> List<Turn> {
+  claim result.size == size
+
   earlier = @members[..index].count(member => member.areas.has(area) and not member.is_silent)
   later = @members[index + 1..].count(member => member.areas.has(area) and not member.is_silent)
-  (earlier + 1 + later, earlier)
+  count = earlier + 1 + later
+  own_turn = if @has_strained_neighbor(area, index) { Turn.pressing } else { Turn.ours }
+  var turns = List.filled(size, Turn.not_ours)
+  for hour in (earlier - @start).floor_mod(count)..size by count { turns[hour] = own_turn }
+  turns
 }
 
 fn Rota.has_strained_neighbor(self, area: Str, index: Size) -> Bool {
@@ -184,11 +197,9 @@ fn Rota.needs(self, index: Size) -> List<Need> {
     is_priority = @priority_hours(area)
     is_doubtful = @heard(area, doubtful, size)
     is_assured = @heard(area, dependable, size)
-    (turn_count, place) = @turns(area, index)
-    own_turn = if @has_strained_neighbor(area, index) { Turn.pressing } else { Turn.ours }
+    turns = @turns(area, index, size)
     for hour in 0..size {
-      turn = if (@start + hour).floor_mod(turn_count) == place { own_turn } else { Turn.not_ours }
-      need = need_for(is_priority[hour], is_doubtful[hour], is_assured[hour], turn)
+      need = need_for(is_priority[hour], is_doubtful[hour], is_assured[hour], turns[hour])
       if need.rank < needs[hour].rank { needs[hour] = need }
     }
   }
@@ -263,24 +274,4 @@ pub fn Rota.plan(self, index: Size) -> Member {
     listens: thinning.choose(needs, @start, budget),
     strain: strain_of(needs, budget),
   }
-}
-
-// One round gives everyone a schedule that they can afford, and later ones let neighbors adjust to
-// each other. Real check-ins go on doing that, so this only limits how far a forecast looks.
-const max_rounds = 4
-
-// The rota as it would be if every member checked in now, in turn, until nothing changed.
-pub fn Rota.settled(take self) -> Rota {
-  for _ in 0..max_rounds {
-    var has_changed = false
-    for index in 0..@members.size {
-      planned = @plan(index)
-      if planned != @members[index] { has_changed = true }
-      @members[index] = planned
-    }
-
-    if not has_changed { break }
-  }
-
-  self
 }

@@ -1,3 +1,4 @@
+import ./settling
 import ./supply { Levels, Rates }
 
 // A recorder with no schedule yet, which can afford to listen for `budget` of its `size` hours.
@@ -56,7 +57,7 @@ test "neighbors under strain come to share the priority hours, and each has rout
   rota.check_in([0, 1, 2])
   expect rota.covered_hours("north", 24) == 24
 
-  rota = rota.settled()
+  rota = settling.settle(rota).rota
   expect rota.members.all(member => member.listens[..24].count(on => on) == 8)
   expect rota.covered_hours("north", 24) == 24 and rota.covered_hours("north") == 30
 }
@@ -117,7 +118,7 @@ test "in a settled rota, nobody has routine hours while a priority hour in reach
   south: Hours,
 ) {
   members = drawn.first_items(6)
-  rota = rota_of(members.map(it => it.member()), north, south).settled()
+  rota = settling.settle(rota_of(members.map(it => it.member()), north, south)).rota
   for index, member in rota.members {
     expect rota.listening()[index] <= members[index].budget
 

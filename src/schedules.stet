@@ -8,6 +8,7 @@ import ./access { Scientist }
 import ./fleet { Fleet }
 import ./hours { DayHours, Hour }
 import ./rota { Member }
+import ./settling
 import ./state { database }
 import ./supply { Forecast, Levels, Rates }
 
@@ -57,7 +58,7 @@ fn show(_: Scientist, request: Request, id: Str) -> StatusView {
       learned: running.supply.rates,
       is_silent: running.is_silent,
       running: view(running, rota.start),
-      expected: view(rota.settled().members[index], rota.start),
+      expected: view(settling.settle(rota).rota.members[index], rota.start),
     }
   })
 }
