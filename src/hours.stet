@@ -43,6 +43,13 @@ pub fn requested(from: Moment, until: Moment) -> Window {
 
 // Cuts the window at each midnight, and gives each part with its day's number.
 pub fn Window.days(self) -> List<(Int, Window)> {
+  claim result.size == (@start + @size).ceil_div(24) - @start.floor_div(24)
+  claim every i, (day, part) in result {
+    day == @start.floor_div(24) + i
+      and part.start == max(day * 24, @start)
+      and part.start + part.size == min(day * 24 + 24, @start + @size)
+  }
+
   var parts = List<(Int, Window)>()
   for day in @start.floor_div(24)..@end().ceil_div(24) {
     parts.push((day, between(max(day * 24, @start), min(day * 24 + 24, @end()))))
@@ -53,17 +60,50 @@ pub fn Window.days(self) -> List<(Int, Window)> {
 
 pub data DayHours is Json { date: Date, hours: List<Int> }
 
+pub spec fn is_listed(days: [DayHours], hour: Int) -> Bool {
+  any day in days { day.hours.has(hour - day.date.day_number() * 24) }
+}
+
 // Lists the marked hours by day, and leaves out days with none. The first mark is for `start`.
 pub fn by_day(start: Hour, marks: [Bool]) -> List<DayHours> {
+  claim every i in 0..marks.size { is_listed(result, start + i) == marks[i] }
+  claim every day in result {
+    every hour in day.hours {
+      0 <= hour < 24 and start <= day.date.day_number() * 24 + hour < start + marks.size
+    }
+  }
+
   var days = List<DayHours>()
-  for (day, part) in (Window { start, size: marks.size }).days() {
+  for done, (day, part) in (Window { start, size: marks.size }).days() {
+    invariant every i in 0..marks.size {
+      if marks[i] and start + i < (start.floor_div(24) + done) * 24 { is_listed(days, start + i) }
+    }
+
+    invariant every listed in days {
+      every hour in listed.hours {
+        0 <= hour < 24
+          and start <= listed.date.day_number() * 24 + hour < start + marks.size
+          and marks[listed.date.day_number() * 24 + hour - start]
+      }
+    }
+
     var hours = List<Int>()
     for hour in part.start..part.end() {
+      invariant every listed in hours {
+        part.start <= day * 24 + listed < hour and marks[day * 24 + listed - start]
+      }
+
+      invariant every earlier in part.start..hour {
+        if marks[earlier - start] { hours.has(earlier - day * 24) }
+      }
+
       if marks[hour - start] { hours.push(hour - day * 24) }
     }
 
     if not hours.is_empty() {
-      days.push(DayHours { date: Date.from_day_number(day), hours })
+      date = Date.from_day_number(day)
+      prove date.day_number() == day
+      days.push(DayHours { date, hours })
     }
   }
 

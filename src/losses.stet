@@ -2,9 +2,10 @@
 import json { Json }
 import time { Date }
 import ./fleet { Fleet }
-import ./hours { DayHours, Window }
+import ./hours { DayHours, Hour, Window }
 import ./priority
-import ./settling
+import ./rota { Rota }
+import ./settling { Settled }
 import ./state { State }
 import ./supply { Forecast }
 
@@ -60,7 +61,101 @@ fn lost_hours(prospects: [Prospect]) -> (List<Bool>, List<Bool>) {
   )
 }
 
-// Compares the rota that's expected now with the one that's expected if the visit has this date.
+// The schedules that are running, and where they'd end up without the delay and with it.
+data Futures { running: Rota, before: Settled, after: Settled }
+
+// The team was counting on this hour: a running schedule has it, or the outlook does.
+spec fn Futures.was_expected(self, area: Str, hour: Int) -> Bool {
+  @running.covers(area, hour) or @before.keeps_covered(area, hour)
+}
+
+spec fn AreaLoss.lists(self, hour: Hour) -> Bool {
+  hours.is_listed(@priority, hour) or hours.is_listed(@routine, hour)
+}
+
+// `is_priority` has one item for each hour from the rota's start. `wait` is from the old date to
+// the new, or empty if none of the area's recorders is waiting for this visit.
+fn Futures.loss_in(self, area: Str, is_priority: [Bool], wait: Window) -> AreaLoss? {
+  claim if result is some(loss) { loss.area == area }
+  claim every i in 0..is_priority.size {
+    if @was_expected(area, i) and not @after.keeps_covered(area, i) {
+      result is some(loss) and loss.lists(@running.start + i)
+    }
+  }
+
+  claim every i in 0..is_priority.size {
+    if result is some(loss) and loss.lists(@running.start + i) { not @after.keeps_covered(area, i) }
+  }
+
+  // A priority hour in the wait is either covered or listed as a priority.
+  claim every i in 0..is_priority.size {
+    if is_priority[i] and wait.start <= @running.start + i < wait.start + wait.size {
+      @after.keeps_covered(area, i)
+        or (result is some(loss) and hours.is_listed(loss.priority, @running.start + i))
+    }
+  }
+
+  (start, size) = (@running.start, is_priority.size)
+  is_running = @running.covered(area, size)
+  was_covered = @before.covered(area, size)
+  is_covered = @after.covered(area, size)
+  (lost_priority, lost_routine) = lost_hours(List.filled_by(size, i => Prospect {
+    is_priority: is_priority[i],
+    was_covered: is_running[i] or was_covered[i],
+    is_covered: is_covered[i],
+    is_in_wait: wait.start <= start + i < wait.end(),
+  }))
+
+  if not (lost_priority.has(true) or lost_routine.has(true)) { return none }
+  AreaLoss {
+    area,
+    priority_hours: lost_priority.count(on => on),
+    routine_hours: lost_routine.count(on => on),
+    priority: hours.by_day(start, lost_priority),
+    routine: hours.by_day(start, lost_routine),
+  }
+}
+
+fn Futures.losses(self, state: State, visit_id: Str, wait: Window) -> List<AreaLoss> {
+  // In every area, and however far ahead, an hour that was counted on is kept or listed.
+  claim every area: Text {
+    every i in 0..max(@running.size(), @before.rota.size()) {
+      if state.areas.row(area) is not none and @was_expected(area, i) {
+        @after.keeps_covered(area, i)
+          or any loss in result { loss.area == area and loss.lists(@running.start + i) }
+      }
+    }
+  }
+
+  end = @running.start + max(@running.size(), @before.rota.size())
+  window = hours.between(@running.start, max(end, wait.end()))
+  waiting = state.moored_recorders().filter(((_, recorder)) => recorder.visit == visit_id)
+
+  var losses = List<AreaLoss>()
+  areas = state.areas.all().keys()
+  prove every area: Text {
+    if state.areas.row(area) is not none { areas.has(area) }
+  }
+
+  for done, area in areas {
+    invariant every k in 0..done {
+      every i in 0..end - @running.start {
+        if @was_expected(areas[k], i) and not @after.keeps_covered(areas[k], i) {
+          any loss in losses { loss.area == areas[k] and loss.lists(@running.start + i) }
+        }
+      }
+    }
+
+    is_priority = priority.mark(state.periods(area, window), window)
+    is_waiting = waiting.any(((_, recorder)) => recorder.areas.has(area))
+    own_wait = if is_waiting { wait } else { Window { ..wait, size: 0 } }
+    if @loss_in(area, is_priority, own_wait) is some(loss) { losses.push(loss) }
+  }
+
+  losses
+}
+
+// Compares the coverage that's expected now with what's expected if the visit has this date.
 pub fn of_delay(state: State, visit_id: Str, date: Date, now: Moment) -> Losses {
   var visit = state.visits.get(visit_id) else panic("the caller has found the visit")
   wait = hours.between(hours.end_of(visit.date), hours.end_of(date))
@@ -71,34 +166,13 @@ pub fn of_delay(state: State, visit_id: Str, date: Date, now: Moment) -> Losses 
   delayed.visits.put(visit_id, visit)
 
   Fleet { ids, rota } = Fleet.of(state, now)
-  before = settling.settle(rota)
-  after = settling.settle(Fleet.of(delayed, now).rota)
-  window = hours.between(rota.start, max(rota.start + after.rota.size(), wait.end()))
-  waiting = state.moored_recorders().filter(((_, recorder)) => recorder.visit == visit_id)
-
-  var areas = List<AreaLoss>()
-  for area in state.areas.all().keys() {
-    is_priority = priority.mark(state.periods(area, window), window)
-    was_covered = before.covered(area, window.size)
-    is_covered = after.covered(area, window.size)
-    is_waiting = waiting.any(((_, recorder)) => recorder.areas.has(area))
-    (lost_priority, lost_routine) = lost_hours(List.filled_by(window.size, i => Prospect {
-      is_priority: is_priority[i],
-      was_covered: was_covered[i],
-      is_covered: is_covered[i],
-      is_in_wait: is_waiting and wait.start <= window.start + i < wait.end(),
-    }))
-
-    if not (lost_priority.has(true) or lost_routine.has(true)) { continue }
-    areas.push(AreaLoss {
-      area,
-      priority_hours: lost_priority.count(on => on),
-      routine_hours: lost_routine.count(on => on),
-      priority: hours.by_day(window.start, lost_priority),
-      routine: hours.by_day(window.start, lost_routine),
-    })
+  futures = Futures {
+    before: settling.settle(rota),
+    after: settling.settle(Fleet.of(delayed, now).rota),
+    running: rota,
   }
 
+  Futures { before, after, .. } = futures
   var recorders = List<Rescheduled>()
   for index, member in after.rota.members {
     if member.listens == before.rota.members[index].listens { continue }
@@ -111,5 +185,5 @@ pub fn of_delay(state: State, visit_id: Str, date: Date, now: Moment) -> Losses 
     })
   }
 
-  Losses { areas, recorders, is_settled: after.is_final }
+  Losses { areas: futures.losses(state, visit_id, wait), recorders, is_settled: after.is_final }
 }

@@ -46,7 +46,11 @@ pub data Rota {
 }
 
 // The hours up to the end of the last service date.
-pub fn Rota.size(self) -> Size { @members.map(member => member.listens.size).max() else 0 }
+pub fn Rota.size(self) -> Size {
+  claim every member in @members { member.listens.size <= result }
+
+  @members.map(member => member.listens.size).max() else 0
+}
 
 fn Rota.priority_hours(self, area: Str) -> read List<Bool> {
   @priorities.get(area) else panic("a rota has every area that's asked about")

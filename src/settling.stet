@@ -9,16 +9,15 @@ pub data Settled {
   is_final: Bool,  // If not, it was still changing when the work ran out.
 }
 
-pub spec fn Settled.lapses_at(self, area: Str, hour: Int) -> Bool {
-  @lapses.get(area) is some(marks) and 0 <= hour < marks.size and marks[hour]
+pub spec fn Settled.keeps_covered(self, area: Str, hour: Int) -> Bool {
+  @rota.covers(area, hour)
+    and not (@lapses.get(area) is some(marks) and 0 <= hour < marks.size and marks[hour])
 }
 
 // Says for each hour whether the area is covered, and stays so through every later check-in.
 pub fn Settled.covered(self, area: Str, size: Size) -> List<Bool> {
   claim result.size == size
-  claim every hour in 0..size {
-    result[hour] == (@rota.covers(area, hour) and not @lapses_at(area, hour))
-  }
+  claim every hour in 0..size { result[hour] == @keeps_covered(area, hour) }
 
   covered = @rota.covered(area, size)
   lapses = @lapses.get(area) else return covered
