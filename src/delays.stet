@@ -53,18 +53,26 @@ fn list(_: Scientist, request: Request, visit: Str, cursor: Cursor) -> DelayPage
 data NewDelay is Json { date: Date, reason: Name? }
 
 fn date_has_changed() -> error.Error {
-  error.conflict("The visit's date has just changed. Try again.", code: "changed")
+  error.conflict("A visit's date has just changed. Try again.", code: "changed")
 }
 
 fn create(caller: Scientist, request: Request, visit: Str, new: NewDelay) -> Response {
   // Planning the whole fleet twice can take too long for a change, which holds up every check-in.
   // A refusal waits for the change, so that a repeat under an idempotency key gets its first reply.
   now = Clock.now()
-  prepared: Delay? = database.read(request, state => {
+  prepared: (Delay, Size)? = database.read(request, state => {
     previous_date = (try state.visits.get(visit)).date
     if not (new.date.is_after(previous_date) and visits.is_plannable(new.date, now)) { return none }
     lost = losses.of_delay(state, visit, new.date, now)
-    Delay { entered_at: now, previous_date, date: new.date, reason: new.reason, losses: lost }
+    delay = Delay {
+      entered_at: now,
+      previous_date,
+      date: new.date,
+      reason: new.reason,
+      losses: lost,
+    }
+
+    (delay, state.delays.size())
   })
 
   database.write(request, caller, (state, tx) => {
@@ -74,8 +82,11 @@ fn create(caller: Scientist, request: Request, visit: Str, new: NewDelay) -> Res
       fail error.conflict("A delay needs a later date than the visit has.", code: "not_later")
     }
 
-    delay = prepared else fail date_has_changed()
-    if delay.previous_date != row.date { fail date_has_changed() }
+    // Two delays that were planned apart would each count on the other boat's recorders.
+    (delay, delay_count) = prepared else fail date_has_changed()
+    if delay.previous_date != row.date or delay_count != state.delays.size() {
+      fail date_has_changed()
+    }
 
     id = tx.new_id()
     row.date = new.date

@@ -401,6 +401,25 @@ test "delays that are entered at the same time each start from the date before" 
   })
 }
 
+test "two boats that are delayed at the same time list what's only lost when both are" {
+  with_server(() => {
+    area = add_area("Dogger Bank")
+    add_priority(area, "2027-03-05T06:00:00Z", "2027-03-05T18:00:00Z")
+    visits = List.filled_by(2, _ => add_visit(service_date))
+    for visit in visits { _ = add_recorder([area], visit).check_in(battery_for(12)) }
+
+    // Either recorder can cover the priority alone, but not after 50 more days on its mooring.
+    replies = simulate(only: [], () => tasks.map(visits, visit => team.delay(visit, "2027-04-29")))
+    var lost_hours = 0
+    for i, first in replies {
+      reply = if first.status() == 409 { team.delay(visits[i], "2027-04-29") } else { first }
+      lost_hours += reply.int_at("lost.0.priority_hours")
+    }
+
+    expect lost_hours == 12
+  })
+}
+
 // This runs many times, each with a different fault inside `simulate`: a crash, a power loss, a
 // full disk or a failed sync, at each write and sync in turn.
 test "whatever fails, an answered check-in is kept, and a retry counts nothing twice" {
