@@ -1,14 +1,22 @@
 // Who may call. The scientists share all of the data, and a buoy can only check in.
 import codec
+import error
 import server/auth
 import server/config
 import server/http
+import server/saved_state { Tx }
 import ./state { database }
 
 pub const scientist_role = 1
 pub const buoy_role = 0
 
 pub type Scientist = http.Staff<Text>
+
+// Begin each change to the plan with this. The proof of `State.rules` doesn't know which roles a
+// route's `Scientist` lets in.
+pub fn check_scientist(tx: Tx) {
+  if tx.role != scientist_role { fail error.forbidden("Only a scientist changes the plan.") }
+}
 
 // The prefix keeps buoys' names apart from scientists'.
 const buoy_prefix = "recorder:"

@@ -23,6 +23,7 @@ data NewArea is Json { name: Name }
 
 fn create(caller: Scientist, request: Request, new: NewArea) -> Response {
   database.write(request, caller, (state, tx) => {
+    access.check_scientist(tx)
     id = tx.new_id()
     state.areas.insert(id, Area { name: new.name })
     Created(AreaView { id, name: new.name }).respond()

@@ -76,6 +76,7 @@ fn create(caller: Scientist, request: Request, visit: Str, new: NewDelay) -> Res
   })
 
   database.write(request, caller, (state, tx) => {
+    access.check_scientist(tx)
     var row = error.found(state.visits.get(visit))
     visits.check_date(new.date, now)
     if not new.date.is_after(row.date) {
@@ -89,7 +90,7 @@ fn create(caller: Scientist, request: Request, visit: Str, new: NewDelay) -> Res
     }
 
     id = tx.new_id()
-    row.date = new.date
+    row.date = delay.date
     state.visits.put(visit, row)
     state.delays.insert((visit, id), delay)
     Created(view(id, delay)).respond()

@@ -61,6 +61,7 @@ fn NewPriority.period(self) -> Period {
 fn create(caller: Scientist, request: Request, area: Str, new: NewPriority) -> Response {
   priority = Priority { name: new.name, period: new.period() }
   database.write(request, caller, (state, tx) => {
+    access.check_scientist(tx)
     _ = error.found(state.areas.get(area))
     id = tx.new_id()
     state.priorities.insert((area, id), priority)
@@ -69,7 +70,8 @@ fn create(caller: Scientist, request: Request, area: Str, new: NewPriority) -> R
 }
 
 fn delete(caller: Scientist, request: Request, area: Str, id: Str) -> Response {
-  database.write(request, caller, (state, _) => {
+  database.write(request, caller, (state, tx) => {
+    access.check_scientist(tx)
     _ = error.found(state.priorities.get((area, id)))
     state.priorities.remove((area, id))
     http.empty(204)

@@ -69,6 +69,7 @@ const longest_unregistered = 400 * 24h
 
 fn create(caller: Scientist, request: Request, new: NewRecorder) -> Response {
   database.write(request, caller, (state, tx) => {
+    access.check_scientist(tx)
     for area in new.areas {
       _ = error.check_field("areas", state.areas.get(area), "isn't known")
     }
@@ -107,6 +108,7 @@ Changes is Json { null_is_none = false }
 
 fn update(caller: Scientist, request: Request, id: Str, changes: Changes) -> Response {
   database.write(request, caller, (state, tx) => {
+    access.check_scientist(tx)
     var recorder = error.found(state.moored_recorder(id))
     if changes.name is some(name) { recorder.name = name }
     if changes.reserve is some(reserve) { recorder.reserve = reserve }
@@ -126,7 +128,8 @@ fn update(caller: Scientist, request: Request, id: Str, changes: Changes) -> Res
 }
 
 fn replace_key(caller: Scientist, request: Request, id: Str) -> Response {
-  database.write(request, caller, (state, _) => {
+  database.write(request, caller, (state, tx) => {
+    access.check_scientist(tx)
     recorder = error.found(state.moored_recorder(id))
     key = auth.new_token()
     state.recorders.put(id, Recorder { ..recorder, key_hash: codec.hex(key.hash) })
@@ -136,7 +139,8 @@ fn replace_key(caller: Scientist, request: Request, id: Str) -> Response {
 
 // The row stays, so that its recordings still count for its areas.
 fn retire(caller: Scientist, request: Request, id: Str) -> Response {
-  database.write(request, caller, (state, _) => {
+  database.write(request, caller, (state, tx) => {
+    access.check_scientist(tx)
     recorder = error.found(state.moored_recorder(id))
     state.recorders.put(id, Recorder { ..recorder, key_hash: none })
     http.empty(204)

@@ -153,7 +153,8 @@ pub State is saved_state.Stored {
     if @recorders.find(it => it.key_hash, hash) is none { fail error.new(401, code: "key_revoked") }
   }
 
-  // This runs after every change. If a rule is broken, nothing is saved.
+  // This runs after every change. If a rule is broken, nothing is saved. Those that have a
+  // `proved require` are also proved of every route.
   fn rules(before: State, after: State, edit tx: Tx) {
     State { areas, priorities, visits, delays, recorders, statuses, recordings } = after
 
@@ -163,7 +164,9 @@ pub State is saved_state.Stored {
       and visits.all_changes(before.visits, (_, _, _) => false)
       and delays.all_changes(before.delays, (_, _, _) => false)
       and recorders.all_changes(before.recorders, (_, _, _) => false)
-    tx.guard_rule("only a scientist changes the plan", is_scientist or plan_is_unchanged)
+    kept_plan =
+      tx.keeps_rule("only a scientist changes the plan", is_scientist or plan_is_unchanged)
+    proved require kept_plan
 
     own_id = access.recorder_of(tx.user_id, tx.role)
     is_own = statuses.all_changes(before.statuses, (id, _, _) => own_id is some(own) and own == id)
@@ -171,7 +174,8 @@ pub State is saved_state.Stored {
         before.recordings,
         ((id, _), _, _) => own_id is some(own) and own == id,
       )
-    tx.guard_rule("a buoy reports only for its own recorder", is_own)
+    kept_own_rows = tx.keeps_rule("a buoy reports only for its own recorder", is_own)
+    proved require kept_own_rows
 
     reserves_are_kept = statuses.all_changes(before.statuses, (id, _, new) => {
       new is some(status) and after.keeps_reserve(id, status)
@@ -185,7 +189,18 @@ pub State is saved_state.Stored {
       not is_delayed or delays.count_under(id) > before.delays.count_under(id)
     })
 
-    tx.guard_rule("a delay comes with a list of its losses", delays_are_listed)
+    kept_lists = tx.keeps_rule("a delay comes with a list of its losses", delays_are_listed)
+    proved require kept_lists
+
+    lists_match = delays.all_changes(before.delays, ((id, _), old_delay, new_delay) => {
+      old_delay is none
+        and new_delay is some(delay)
+        and before.visits.get(id)?.date == delay.previous_date
+        and visits.get(id)?.date == delay.date
+    })
+
+    kept_dates = tx.keeps_rule("a list is for its delay's dates, and never changes", lists_match)
+    proved require kept_dates
 
     tx.guard_rule("areas fit", areas.size() <= max_areas, message: "There are too many areas.")
 

@@ -4,6 +4,17 @@
 const piling = Priority { name: "Piling", period: Period { from: 0, until: 24 } }
 const spring = Visit { name: "Spring", date: Date { year: 1970, month: 1, day: 2 } }
 
+// The dates are days since the start of 1970.
+fn delay_between(previous_day: Int, day: Int) -> Delay {
+  Delay {
+    entered_at: Moment.epoch(),
+    previous_date: Date.from_day_number(previous_day),
+    date: Date.from_day_number(day),
+    reason: none,
+    losses: Losses { areas: [], recorders: [] },
+  }
+}
+
 fn recorder_with(key_hash: Text?) -> Recorder {
   Recorder {
     name: "North",
@@ -20,6 +31,7 @@ fn recorder_with(key_hash: Text?) -> Recorder {
 // begins with the recorder "north", whose service date ends 48 hours later.
 fn is_allowed(user_id: Str, role: Int, make_edit: fn(edit State)) -> Bool {
   var before = State {}
+  before.delays.put(("v", "earlier"), delay_between(0, 1))
   before.visits.put("v", spring)
   before.recorders.put("north", recorder_with(none))
   var after = copy before, tx = saved_state.fake_tx(user_id, Moment.epoch(), role)
@@ -109,18 +121,22 @@ test "no new schedule is forecast to use the reserve" {
 
 test "a delay comes with a list of its losses" {
   later = Visit { ..spring, date: Date { year: 1970, month: 1, day: 3 } }
-  delay = Delay {
-    entered_at: Moment.epoch(),
-    previous_date: spring.date,
-    date: later.date,
-    reason: none,
-    losses: Losses { areas: [], recorders: [] },
-  }
-
+  delay = delay_between(1, 2)
   expect not scientist_may(state => state.visits.put("v", later))
   expect not buoy_may("north", state => state.delays.put(("v", "d"), delay))
   expect scientist_may(state => {
     state.visits.put("v", later)
     state.delays.put(("v", "d"), delay)
   })
+}
+
+test "a list is for its delay's dates, and never changes" {
+  (previous_day, day) = (each(0, 1), each(2, 3))
+  expect (previous_day == 1 and day == 2) == scientist_may(state => {
+    state.visits.put("v", Visit { ..spring, date: Date.from_day_number(2) })
+    state.delays.put(("v", "d"), delay_between(previous_day, day))
+  })
+
+  expect not scientist_may(state => state.delays.remove(("v", "earlier")))
+  expect not scientist_may(state => state.delays.put(("v", "earlier"), delay_between(1, 1)))
 }

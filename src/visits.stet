@@ -42,6 +42,7 @@ data NewVisit is Json { name: Name, date: Date }
 
 fn create(caller: Scientist, request: Request, new: NewVisit) -> Response {
   database.write(request, caller, (state, tx) => {
+    access.check_scientist(tx)
     check_date(new.date, tx.now)
     id = tx.new_id()
     visit = Visit { name: new.name, date: new.date }
@@ -54,6 +55,7 @@ data EarlierDate is Json { date: Date }
 
 fn bring_forward(caller: Scientist, request: Request, visit: Str, new: EarlierDate) -> Response {
   database.write(request, caller, (state, tx) => {
+    access.check_scientist(tx)
     var row = error.found(state.visits.get(visit))
     check_date(new.date, tx.now)
     if new.date.is_after(row.date) {
