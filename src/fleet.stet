@@ -4,6 +4,7 @@ import ./priority
 import ./rota { Member, Rota }
 import ./schedule { Schedule }
 import ./state { Recorder, State, Status }
+import ./supply
 
 // A recorder whose latest reading is older than this may be lost.
 const longest_silence = 72h
@@ -17,8 +18,45 @@ pub fn Fleet.of(state: State, now: Moment) -> Fleet {
 
 // This is enough to plan a recorder that hears no other areas.
 fn Fleet.in_areas(state: State, areas: [Text], now: Moment) -> Fleet {
+  claim result.rota.start == first_hour(now) and result.ids.size == result.rota.members.size
+  claim every k, id in result.ids {
+    state.recorders.row(id) is some(recorder)
+      and recorder.is_moored()
+      and state.statuses.row(id) is some(status)
+      and describes(result.rota.members[k], state, recorder, status, result.rota.start)
+  }
+
+  claim every k, id in result.ids {
+    if state.recorders.row(id) is some(recorder) and state.statuses.row(id) is some(status) {
+      result.rota.members[k].supply == recorder.supply(status.reading, status.history)
+    }
+  }
+
+  // Nobody who hears one of the areas is left out, and their priorities are the stored ones.
+  claim every id: Text {
+    if state.recorders.row(id) is some(recorder)
+        and recorder.is_moored()
+        and state.statuses.row(id) is not none
+        and any area in recorder.areas { areas.has(area) } {
+      result.ids.has(id)
+    }
+  }
+
+  claim every area in areas {
+    every i in 0..result.rota.size() {
+      result.rota.is_priority(area, i) == state.is_priority(area, first_hour(now) + i)
+    }
+  }
+
   var ids = List<Text>(), members = List<Member>()
-  for (id, recorder) in state.moored_recorders() {
+  moored = state.moored_recorders()
+  for done, (id, recorder) in moored {
+    invariant every (earlier, row) in moored[..done] {
+      if state.statuses.row(earlier) is not none and any area in row.areas { areas.has(area) } {
+        ids.has(earlier)
+      }
+    }
+
     if not recorder.areas.any(area => areas.has(area)) { continue }
     status = state.statuses.get(id) else continue
     ids.push(id)
@@ -43,13 +81,38 @@ fn hours_since_reading(status: Status, start: Hour) -> Window {
   hours.between(min(hours.containing(status.reading.at), start), start)
 }
 
+// Whether the member's hours are right for these rows, in a rota that begins at `start`.
+spec fn describes(
+  member: Member,
+  state: State,
+  recorder: Recorder,
+  status: Status,
+  start: Int,
+) -> Bool {
+  visit = state.visits.row(recorder.visit) else return false
+  read_hour = min(status.reading.at.seconds().floor_div(3600), start)
+  end = max((visit.date.day_number() + 1) * 24, start)
+
+  // It's moored from the start of its reading's hour until its service date is over. Each hour
+  // before `start` is spent, unless a schedule told it not to listen.
+  member.areas == recorder.areas
+    and member.moored_hours == end - read_hour
+    and member.spent_hours
+      == range_list(0, start - read_hour).count(i => status.schedule.allows(read_hour + i))
+    and member.listens.size == end - start
+    and every i, listens in member.listens { listens == status.schedule.allows(start + i) }
+}
+
 fn member_of(state: State, recorder: Recorder, status: Status, now: Moment) -> Member {
+  claim describes(result, state, recorder, status, now.seconds().floor_div(3600) + 1)
+  claim result.supply == recorder.supply(status.reading, status.history)
+
   start = first_hour(now)
   past = hours_since_reading(status, start)
   to_come = hours.between(start, hours.end_of(state.service_date(recorder)))
   Member {
     areas: recorder.areas,
-    supply: status.supply(recorder),
+    supply: recorder.supply(status.reading, status.history),
     moored_hours: past.size + to_come.size,
     spent_hours: status.schedule.during(past).count(listens => listens),
     listens: status.schedule.during(to_come),
@@ -60,6 +123,20 @@ fn member_of(state: State, recorder: Recorder, status: Status, now: Moment) -> M
 
 // Plans a recorder that has checked in, and stores the schedule as the one that it's running.
 pub fn issue_schedule(edit state: State, id: Str, now: Moment) -> Member {
+  claim state.statuses.row(id) is some(status)
+    and if state.keeps_reserve(id, status) returns is_kept { is_kept }
+
+  // What's returned, and sent to the buoy, is what's stored.
+  claim state.statuses.row(id) is some(status)
+    and status.schedule.takes_effect == first_hour(now)
+    and status.schedule.start
+      <= first_hour(now)
+      <= status.schedule.start + status.schedule.listens.size
+    and status.schedule.listens[first_hour(now) - status.schedule.start..] == result.listens
+
+  claim identical(state, State { ..old state, statuses: state.statuses })
+  claim state.statuses.differs_only_at(old state.statuses, id)
+
   recorder = state.recorders.get(id) else panic("the recorder has checked in")
   fleet = Fleet.in_areas(state, recorder.areas, now)
   planned = fleet.rota.plan(fleet.ids.find(id) else panic("the recorder has checked in"))
@@ -73,6 +150,24 @@ pub fn issue_schedule(edit state: State, id: Str, now: Moment) -> Member {
     strain: planned.strain,
   }
 
+  spec listens = status.schedule.listens
+  prove listens[past.size..] == planned.listens
+  prove listens[..past.size].count(on => on) == planned.spent_hours
+  prove listens.count(on => on) == planned.spent_hours + planned.listens.count(on => on)
+  spec visit = state.visits.row(recorder.visit)
+  prove visit is not none
+  spec end = ((visit?.date.day_number() else 0) + 1) * 24
+  spec moored = max(end - status.reading.at.seconds().floor_div(3600), 0)
+  prove if planned.listens.has(true) { moored <= planned.moored_hours }
+  prove if planned.listens.has(true) {
+    supply.keeps_reserve(planned.supply, planned.moored_hours, listens.count(on => on))
+  }
+
+  prove if planned.listens.has(true) {
+    supply.keeps_reserve(planned.supply, moored, listens.count(on => on))
+  }
+
+  prove planned.supply == recorder.supply(status.reading, status.history)
   state.statuses.put(id, status)
   planned
 }

@@ -126,11 +126,11 @@ fn Rota.has_strained_neighbor(self, area: Str, index: Size) -> Bool {
   }
 }
 
-spec fn Rota.is_priority(self, area: Str, hour: Int) -> Bool {
+pub spec fn Rota.is_priority(self, area: Str, hour: Int) -> Bool {
   @priorities.get(area) is some(marks) and 0 <= hour < marks.size and marks[hour]
 }
 
-spec fn is_within_means(member: Member) -> Bool {
+pub spec fn is_within_means(member: Member) -> Bool {
   listening_hours = member.spent_hours + member.listens.count(listens => listens)
   supply.keeps_reserve(member.supply, member.moored_hours, listening_hours)
 }

@@ -16,7 +16,14 @@ fn Schedule.may_listen(self, hour: Hour) -> Bool {
   hour < @start or (hour - @start < @listens.size and @listens[hour - @start])
 }
 
+pub spec fn Schedule.allows(self, hour: Int) -> Bool {
+  hour < @start or (hour < @start + @listens.size and @listens[hour - @start])
+}
+
 pub fn Schedule.during(self, window: Window) -> List<Bool> {
+  claim result.size == window.size
+  claim every i in 0..window.size { result[i] == @allows(window.start + i) }
+
   List.filled_by(window.size, i => @may_listen(window.start + i))
 }
 

@@ -25,6 +25,11 @@ pub data ScheduleView is Json {
 }
 
 pub fn view(member: Member, start: Hour) -> ScheduleView {
+  claim every hour: Hour {
+    hours.is_listed(result.days, hour)
+      == (start <= hour < start + member.listens.size and member.listens[hour - start])
+  }
+
   ScheduleView {
     from: Timestamp.of(hours.start_of(start)),
     until: Timestamp.of(hours.start_of(start + member.listens.size)),

@@ -53,10 +53,24 @@ pub data Recorder {
 
 pub fn Recorder.is_moored(self) -> Bool { @key_hash is not none }
 
-pub data RecorderIndexes { key_hash: store.Index<Text>, area: store.Index<Text> }
+// Every moored recorder is in `moored`, under the key 0.
+pub data RecorderIndexes {
+  key_hash: store.Index<Text>,
+  area: store.Index<Text>,
+  moored: store.Index<Int>,
+}
 
 pub RecorderIndexes is store.Indexes<Text, Recorder> {
   fn add_keys(edit self, _id: Text, recorder: Recorder) {
+    claim every area: Text {
+      @area.has(area) == ((old @area).has(area) or recorder.areas.has(area))
+    }
+
+    claim every key: Int {
+      @moored.has(key) == ((old @moored).has(key) or (key == 0 and recorder.is_moored()))
+    }
+
+    if recorder.is_moored() { @moored.add(0) }
     if recorder.key_hash is some(hash) { @key_hash.add_unique(hash) }
     for area in recorder.areas { @area.add(area) }
   }
@@ -65,12 +79,13 @@ pub RecorderIndexes is store.Indexes<Text, Recorder> {
 // What a recorder's check-ins have told us, and the schedule that the last of them collected.
 pub data Status { reading: Reading, history: History, schedule: Schedule }
 
-pub fn Status.supply(self, recorder: Recorder) -> Supply {
+pub fn Recorder.supply(self, reading: Reading, history: History) -> Supply {
+  claim result.levels == reading.levels and result.reserve == @reserve
+
   // A new rating means new hardware or settings, so what was seen before it no longer applies.
-  samples =
-    @history.samples.filter(sample => not (recorder.rated_at is some(at) and sample.from.at < at))
-  rates = learning.learned_rates(recorder.rated, samples)
-  Supply { levels: @reading.levels, rates, reserve: recorder.reserve }
+  samples = history.samples.filter(sample => not (@rated_at is some(at) and sample.from.at < at))
+  rates = learning.learned_rates(@rated, samples)
+  Supply { levels: reading.levels, rates, reserve: @reserve }
 }
 
 // All that one recorder has confirmed recording on one day. The spans don't overlap.
@@ -104,7 +119,12 @@ pub const database = saved_state.Database<State>.new()
 
 // In the order of their ids.
 pub fn State.moored_recorders(self) -> List<(Text, Recorder)> {
-  @recorders.all_by(it => it.key_hash).to_list().sorted_by(((id, _)) => id[..])
+  claim every (id, recorder) in result { @recorders.row(id) == recorder and recorder.is_moored() }
+  claim every id: Text {
+    if @recorders.row(id) is some(recorder) and recorder.is_moored() { result.has((id, recorder)) }
+  }
+
+  @recorders.all_with_key(it => it.moored, 0).to_list()
 }
 
 pub fn State.moored_recorder(self, id: Str) -> Recorder? {
@@ -116,12 +136,35 @@ pub fn State.service_date(self, recorder: Recorder) -> Date {
   (@visits.get(recorder.visit) else panic("a recorder's visit is never removed")).date
 }
 
+pub spec fn State.is_priority(self, area: Str, hour: Int) -> Bool {
+  any key: (Text, Text) {
+    key.0 == area
+      and @priorities.row(key) is some(row)
+      and row.period.from <= hour < row.period.until
+      and row.period.daily[hour.floor_mod(24)]
+  }
+}
+
 // The area's priority periods that aren't over before the window.
 pub fn State.periods(self, area: Str, window: Window) -> List<Period> {
-  @priorities.all()
-    .under(area)
-    .map(row => row.value().period)
-    .filter(period => period.until > window.start)
+  claim every hour: Hour {
+    if hour >= window.start {
+      (any period in result { period.includes(hour) }) == @is_priority(area, hour)
+    }
+  }
+
+  rows = @priorities.all().under(area).to_list()
+  prove every (key, row) in rows { key.0 == area and @priorities.row(key) == row }
+  prove every key: (Text, Text) {
+    if key.0 == area and @priorities.row(key) is some(row) { rows.has((key, row)) }
+  }
+
+  periods = rows.map(((_, row)) => row.period)
+  prove every key: (Text, Text) {
+    if key.0 == area and @priorities.row(key) is some(row) { periods.has(row.period) }
+  }
+
+  periods.filter(period => period.until > window.start)
 }
 
 pub fn State.recorded_on(self, recorder_id: Str, day: Int) -> List<Span> {
@@ -137,13 +180,14 @@ pub fn State.recorded_micros(self, recorder_id: Str, from: Moment, until: Moment
 }
 
 // This works from the stored row, and not from the rota that it was planned in.
-fn State.keeps_reserve(self, id: Str, status: Status) -> Bool {
+pub fn State.keeps_reserve(self, id: Str, status: Status) -> Bool {
   recorder = @recorders.get(id) else return false
   Schedule { start, listens, takes_effect, .. } = status.schedule
   if not listens[takes_effect - start..].has(true) { return true }
 
   moored = hours.between(hours.containing(status.reading.at), hours.end_of(@service_date(recorder)))
-  status.supply(recorder).forecast(moored.size, listens.count(on => on)).keeps_reserve
+  recorder.supply(status.reading, status.history)
+    .forecast(moored.size, listens.count(on => on)).keeps_reserve
 }
 
 pub State is saved_state.Stored {
@@ -181,7 +225,9 @@ pub State is saved_state.Stored {
       new is some(status) and after.keeps_reserve(id, status)
     })
 
-    tx.guard_rule("no new schedule is forecast to use the reserve", reserves_are_kept)
+    kept_reserves =
+      tx.keeps_rule("no new schedule is forecast to use the reserve", reserves_are_kept)
+    proved require kept_reserves
 
     delays_are_listed = visits.all_changes(before.visits, (id, old_visit, new_visit) => {
       is_delayed =
