@@ -89,17 +89,39 @@ fn Recording.fault(self, deployed_at: Moment, now: Moment) -> Fault? {
   none
 }
 
+spec fn is_credible(recording: Recording, deployed_at: Moment, now: Moment) -> Bool {
+  deployed_at.micros()
+    <= recording.from.micros()
+    <= recording.until.micros()
+    <= now.micros() + 300_000_000
+}
+
+// The check-in says that this instant was recorded, in a way that could be true.
+spec fn confirms(recordings: [Recording], deployed_at: Moment, now: Moment, instant: Int) -> Bool {
+  instant < now.micros() and any recording in recordings {
+    is_credible(recording, deployed_at, now)
+      and recording.from.micros() <= instant < recording.until.micros()
+  }
+}
+
 // A faulty recording is refused by itself, so that it doesn't cost the recorder its schedule.
-fn save_recordings(
-  edit state: State,
-  id: Str,
+fn screen(
   recordings: [Recording],
+  deployed_at: Moment,
   now: Moment,
-) -> List<Refusal> {
-  recorder = state.recorders.get(id) else panic("a buoy's recorder is never removed")
+) -> (List<Span>, List<Refusal>) {
+  claim every instant: Int {
+    spans.has_instant(result.0, instant) == confirms(recordings, deployed_at, now, instant)
+  }
+
+  claim every index, recording in recordings {
+    (any refusal in result.1 { refusal.index == index })
+      == not is_credible(recording, deployed_at, now)
+  }
+
   var refusals = List<Refusal>(), confirmed = List<Span>()
   for index, recording in recordings {
-    if recording.fault(recorder.deployed_at, now) is some(reason) {
+    if recording.fault(deployed_at, now) is some(reason) {
       refusals.push(Refusal { index, reason })
       continue
     }
@@ -109,7 +131,43 @@ fn save_recordings(
     if span.from < span.until { confirmed.push(span) }
   }
 
-  for day, added in spans.by_day(spans.merged(confirmed)) {
+  (confirmed, refusals)
+}
+
+fn save_recordings(
+  edit state: State,
+  id: Str,
+  recordings: [Recording],
+  now: Moment,
+) -> List<Refusal> {
+  // Each of its days has what it had and what this check-in confirms of that day, and no more.
+  claim state.recorders.row(id) is some(recorder) and every day: Int {
+    every instant: Int {
+      spans.has_instant(state.spans_on(id, day), instant)
+        == (spans.has_instant((old state).spans_on(id, day), instant)
+          or (confirms(recordings, recorder.deployed_at, now, instant)
+            and spans.is_in_day(instant, day)))
+    }
+  }
+
+  claim every day: Int {
+    if spans.are_apart((old state).spans_on(id, day)) { spans.are_apart(state.spans_on(id, day)) }
+  }
+
+  recorder = state.recorders.get(id) else panic("a buoy's recorder is never removed")
+  (confirmed, refusals) = screen(recordings, recorder.deployed_at, now)
+  days = spans.by_day(spans.merged(confirmed))
+  for day, added in days {
+    invariant every other: Int {
+      every instant: Int {
+        spans.has_instant(state.spans_on(id, other), instant)
+          == (spans.has_instant((old state).spans_on(id, other), instant)
+            or (not _rest.has(other)
+              and days.get(other) is some(parts)
+              and spans.has_instant(parts, instant)))
+      }
+    }
+
     state.recordings.put((id, day), RecordedDay {
       spans: spans.merged(state.recorded_on(id, day) + added),
     })

@@ -14,9 +14,11 @@ pub spec fn has_instant(spans: [Span], instant: Int) -> Bool {
   any span in spans { span.from <= instant < span.until }
 }
 
-// In order, with a gap between each and the next.
+// In order, with a gap between any two.
 pub spec fn are_apart(spans: [Span]) -> Bool {
-  every i in 1..spans.size { spans[i - 1].until < spans[i].from }
+  every j in 0..spans.size {
+    every i in 0..j { spans[i].until < spans[j].from }
+  }
 }
 
 // Joins the spans that overlap or touch.
@@ -52,6 +54,22 @@ pub spec fn has_minute(spans: [Span], minute: Int) -> Bool {
   }
 }
 
+// A recorder's spans are kept apart, so its minute counts just if it recorded every instant of it.
+pub proof fn minute_is_its_instants(spans: [Span], minute: Int) {
+  require are_apart(spans)
+  claim has_minute(spans, minute)
+    == every instant in minute * minute_size..(minute + 1) * minute_size {
+      has_instant(spans, instant)
+    }
+
+  first = minute * minute_size
+  if spans.first_where(span => span.from <= first < span.until) is some(span) {
+    prove not has_instant(spans, span.until)
+  } else {
+    prove not has_instant(spans, first)
+  }
+}
+
 // Says for each minute from `first` whether one of the spans has all of it.
 pub fn whole_minutes(spans: [Span], first: Int, size: Size) -> List<Bool> {
   claim result.size == size
@@ -66,11 +84,39 @@ pub fn whole_minutes(spans: [Span], first: Int, size: Size) -> List<Bool> {
   marks
 }
 
+pub spec fn is_in_day(instant: Int, day: Int) -> Bool {
+  day * day_size <= instant < (day + 1) * day_size
+}
+
 // Cuts the spans at each midnight, and groups the parts by their day's number.
 pub fn by_day(spans: [Span]) -> Map<Int, List<Span>> {
+  // Each instant ends up under its own day, and no other.
+  claim every day: Int {
+    every instant: Int {
+      (result.get(day) is some(parts) and has_instant(parts, instant))
+        == (has_instant(spans, instant) and is_in_day(instant, day))
+    }
+  }
+
   var days = Map<Int, List<Span>>()
-  for span in spans {
+  for done, span in spans {
+    invariant every other: Int {
+      every instant: Int {
+        (days.get(other) is some(parts) and has_instant(parts, instant))
+          == (has_instant(spans[..done], instant) and is_in_day(instant, other))
+      }
+    }
+
     for day in span.from.floor_div(day_size)..span.until.ceil_div(day_size) {
+      invariant every other: Int {
+        every instant: Int {
+          (days.get(other) is some(parts) and has_instant(parts, instant))
+            == (is_in_day(instant, other)
+              and (has_instant(spans[..done], instant)
+                or (other < day and span.from <= instant < span.until)))
+        }
+      }
+
       from = max(span.from, day * day_size)
       until = min(span.until, (day + 1) * day_size)
       days.get_or_insert(day, []).push(Span { from, until })

@@ -167,7 +167,18 @@ pub fn State.periods(self, area: Str, window: Window) -> List<Period> {
   periods.filter(period => period.until > window.start)
 }
 
+pub spec fn State.spans_on(self, recorder_id: Str, day: Int) -> [Span] {
+  if Int.min_value() <= day <= Int.max_value()
+      and @recordings.row((recorder_id, day)) is some(row) {
+    row.spans
+  } else {
+    []
+  }
+}
+
 pub fn State.recorded_on(self, recorder_id: Str, day: Int) -> List<Span> {
+  claim result == @spans_on(recorder_id, day)
+
   row = @recordings.get((recorder_id, day)) else return []
   row.spans
 }
