@@ -16,10 +16,10 @@ pub fn add_routes(edit router: http.Router<Text>) {
 }
 
 data Tally is Json {
-  minutes: Int,
-  recorded_minutes: Int,
-  priority_minutes: Int,
-  recorded_priority_minutes: Int,
+  minutes: Int = 0,
+  recorded_minutes: Int = 0,
+  priority_minutes: Int = 0,
+  recorded_priority_minutes: Int = 0,
 }
 
 // `is_priority` has one item for each hour from `start`. The spans may be from several recorders.
@@ -45,25 +45,115 @@ fn tally(recorded: [Span], start: Hour, is_priority: [Bool]) -> Tally {
 data DayReport is Json { date: Date, tally: format.Flat<Tally> }
 data Report is Json { total: Tally, days: List<DayReport> }
 
-fn report_on(state: State, area: Str, window: Window) -> Report {
-  is_priority = priority.mark(state.periods(area, window), window)
-  recorders = state.recorders.all_with_key(it => it.area, area).keys()
+// One of the area's recorders, moored or retired, has confirmed the whole of this minute.
+spec fn is_confirmed(state: State, area: Str, minute: Int) -> Bool {
+  opaque
+  any id: Text {
+    state.recorders.row(id) is some(recorder)
+      and recorder.areas.has(area)
+      and spans.has_minute(state.spans_on(id, minute.floor_div(24 * 60)), minute)
+  }
+}
 
-  var days = List<DayReport>()
-  for (day, part) in window.days() {
-    recorded = recorders.flat_map(id => state.recorded_on(id, day))
-    marks = is_priority[part.start - window.start..part.end() - window.start]
-    days.push(DayReport {
-      date: Date.from_day_number(day),
-      tally: format.Flat(tally(recorded, part.start, marks)),
+// What a tally of the hours from `start` up to `end` has to say. This counts minutes, and not
+// recordings, so that no minute can count twice.
+spec fn is_true_of(counted: Tally, state: State, area: Str, start: Int, end: Int) -> Bool {
+  minutes = range_list(start * 60, end * 60)
+  counted.minutes == minutes.size
+    and counted.recorded_minutes == minutes.count(minute => is_confirmed(state, area, minute))
+    and counted.recorded_priority_minutes == minutes.count(minute => {
+      state.is_priority(area, minute.floor_div(60)) and is_confirmed(state, area, minute)
     })
+}
+
+// All that the area's recorders have confirmed on this day.
+fn recorded_in(state: State, area: Str, day: Int) -> List<Span> {
+  claim every minute in day * 1440..(day + 1) * 1440 {
+    spans.has_minute(result, minute) == is_confirmed(state, area, minute)
   }
 
-  total = Tally {
-    minutes: days.sum(day => day.tally.value.minutes),
-    recorded_minutes: days.sum(day => day.tally.value.recorded_minutes),
-    priority_minutes: days.sum(day => day.tally.value.priority_minutes),
-    recorded_priority_minutes: days.sum(day => day.tally.value.recorded_priority_minutes),
+  recorders = state.recorders.all_with_key(it => it.area, area).keys()
+  prove every id: Text {
+    recorders.has(id) == (state.recorders.row(id) is some(recorder) and recorder.areas.has(area))
+  }
+
+  var recorded = List<Span>()
+  for done, id in recorders {
+    invariant every minute in day * 1440..(day + 1) * 1440 {
+      spans.has_minute(recorded, minute)
+        == any k in 0..done { spans.has_minute(state.spans_on(recorders[k], day), minute) }
+    }
+
+    recorded.append(state.recorded_on(id, day))
+  }
+
+  recorded
+}
+
+proof fn count_from(first: Int, size: Int, by_place: fn(Int) -> Bool, by_number: fn(Int) -> Bool) {
+  require size >= 0, every i in 0..size { by_place(i) == by_number(first + i) }
+  claim range_list(0, size).count(by_place) == range_list(first, first + size).count(by_number)
+}
+
+fn tally_day(state: State, area: Str, day: Int, start: Hour, is_priority: [Bool]) -> Tally {
+  proved require day * 24 <= start and start + is_priority.size <= day * 24 + 24
+  proved require every i, is_marked in is_priority {
+    is_marked == state.is_priority(area, start + i)
+  }
+
+  claim is_true_of(result, state, area, start, start + is_priority.size)
+
+  recorded = recorded_in(state, area, day)
+  proof count_from(
+    start * 60,
+    is_priority.size * 60,
+    i => spans.has_minute(recorded, start * 60 + i),
+    minute => is_confirmed(state, area, minute),
+  )
+
+  proof count_from(
+    start * 60,
+    is_priority.size * 60,
+    i => is_priority.get(i / 60) == true and spans.has_minute(recorded, start * 60 + i),
+    minute => state.is_priority(area, minute.floor_div(60)) and is_confirmed(state, area, minute),
+  )
+
+  tally(recorded, start, is_priority)
+}
+
+fn Tally.add(edit self, other: Tally) {
+  @minutes += other.minutes
+  @recorded_minutes += other.recorded_minutes
+  @priority_minutes += other.priority_minutes
+  @recorded_priority_minutes += other.recorded_priority_minutes
+}
+
+fn report_on(state: State, area: Str, window: Window) -> Report {
+  spec end = window.start + window.size
+  claim is_true_of(result.total, state, area, window.start, end)
+  claim every line in result.days {
+    midnight = line.date.day_number() * 24
+    is_true_of(line.tally.value, state, area, max(midnight, window.start), min(midnight + 24, end))
+  }
+
+  is_priority = priority.mark(state.periods(area, window), window)
+  prove every i, is_marked in is_priority { is_marked == state.is_priority(area, window.start + i) }
+  var total = Tally {}, days = List<DayReport>()
+  for done, (day, part) in window.days() {
+    invariant is_true_of(
+      total,
+      state,
+      area,
+      window.start,
+      min(max((window.start.floor_div(24) + done) * 24, window.start), end),
+    )
+
+    marks = is_priority[part.start - window.start..part.end() - window.start]
+    counted = tally_day(state, area, day, part.start, marks)
+    total.add(counted)
+    date = Date.from_day_number(day)
+    prove date.day_number() == day
+    days.push(DayReport { date, tally: format.Flat(counted) })
   }
 
   Report { total, days }
