@@ -52,12 +52,15 @@ fn CheckIn.reading(self, now: Moment) -> Reading {
 fn check_in(caller: SignedIn<Text>, request: Request, report: CheckIn) -> Response {
   database.write(request, caller, (state, tx) => {
     id = access.recorder_of(tx.user_id, tx.role) else fail error.forbidden("Only a buoy checks in.")
-    refused_recordings = save_recordings(edit state, id, report.recordings, tx.now)
-    save_reading(edit state, id, report.reading(tx.now), tx.now)
-    planned = fleet.issue_schedule(edit state, id, tx.now)
-    view = schedules.view(planned, fleet.first_hour(tx.now))
-    http.json_of(200, Answer { schedule: view, refused_recordings })
+    http.json_of(200, answer(edit state, id, report, tx.now))
   })
+}
+
+fn answer(edit state: State, id: Str, report: CheckIn, now: Moment) -> Answer {
+  refused_recordings = save_recordings(edit state, id, report.recordings, now)
+  save_reading(edit state, id, report.reading(now), now)
+  planned = fleet.issue_schedule(edit state, id, now)
+  Answer { schedule: schedules.view(planned, fleet.first_hour(now)), refused_recordings }
 }
 
 fn save_reading(edit state: State, id: Str, reading: Reading, now: Moment) {
@@ -78,7 +81,8 @@ fn save_reading(edit state: State, id: Str, reading: Reading, now: Moment) {
     sample.recorded_micros = state.recorded_micros(id, sample.from.at, sample.until.at)
   }
 
-  status.history.forget_oldest()
+  recorder = state.recorders.get(id) else panic("a buoy's recorder is never removed")
+  status.history.forget_oldest(recorder.rated)
   state.statuses.put(id, status)
 }
 

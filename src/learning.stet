@@ -8,7 +8,21 @@ fn Sample.moored_hours(self) -> F64 { (@until.at - @from.at).float_seconds() / 3
 fn Sample.recorded_hours(self) -> F64 { F64(@recorded_micros) / 3.6e9 }
 fn Sample.used_mwh(self) -> Int { @from.levels.battery_mwh - @until.levels.battery_mwh }
 fn Sample.used_mb(self) -> Int { @from.levels.storage_mb - @until.levels.storage_mb }
-fn Sample.is_rise(self) -> Bool { @used_mwh() < 0 or @used_mb() < 0 }
+
+// A battery gauge wanders, so a small rise is kept as it is. Dropping those would leave just the
+// errors that lean one way. It's small if it's under a day's listening and a quarter of the level.
+fn Sample.is_rise(self, rated: Rates) -> Bool {
+  small_mwh = min(rated.listening_microwatts * 24 / 1000, @until.levels.battery_mwh / 4)
+  @used_mwh() < -small_mwh or @used_mb() < 0
+}
+
+// The storage that was used shows how long it listened. Without this, the battery that unreported
+// recordings took would be put down to idling, and listening would seem cheap.
+fn Sample.count_unreported(edit self, kb_per_hour: Rate) {
+  stored_micros = F64(@used_mb()) * 1000.0 / F64(kb_per_hour) * 3.6e9
+  longest = (@until.at - @from.at).micros()
+  @recorded_micros = max(@recorded_micros, stored_micros.to_int_clamped(0, longest))
+}
 
 // The next sample begins at `baseline`. Samples are in order, oldest first.
 pub data History { baseline: Reading, samples: List<Sample> = [] }
@@ -27,11 +41,11 @@ pub fn History.add(edit self, reading: Reading) {
 }
 
 // Call this once each sample's `recorded_micros` is up to date.
-pub fn History.forget_oldest(edit self) {
+pub fn History.forget_oldest(edit self, rated: Rates) {
   // Only the newest rise can still discredit a later sample. The others go, along with the samples
   // that they discredit, which would otherwise outlast them.
-  var candidates = trusted(@samples)
-  if @samples.last() is some(newest) and newest.is_rise() { candidates.push(newest) }
+  var candidates = trusted(rated, @samples)
+  if @samples.last() is some(newest) and newest.is_rise(rated) { candidates.push(newest) }
 
   var kept = List<Sample>(), quiet = 0, listening = 0
   for sample in reverse candidates {
@@ -45,8 +59,8 @@ pub fn History.forget_oldest(edit self) {
 
 // A level rises when the recorder is serviced, or when one of the two readings is wrong. So neither
 // of those readings is used.
-fn trusted(samples: [Sample]) -> List<Sample> {
-  rises = samples.filter(sample => sample.is_rise())
+fn trusted(rated: Rates, samples: [Sample]) -> List<Sample> {
+  rises = samples.filter(sample => sample.is_rise(rated))
   samples.filter(sample => {
     not rises.any(rise => sample.from.at <= rise.until.at and rise.from.at <= sample.until.at)
   })
@@ -54,14 +68,26 @@ fn trusted(samples: [Sample]) -> List<Sample> {
 
 // The rates that best explain the samples. What they don't show is taken from `rated`.
 pub fn learned_rates(rated: Rates, samples: [Sample]) -> Rates {
-  usable = trusted(samples)
+  var usable = trusted(rated, samples)
   if usable.is_empty() { return rated }
+
+  // Recordings may be reported late, so those of the newest samples may be missing. Only a sample
+  // that's followed by one with recordings is known to be complete.
+  newest_reported = usable.find_last_where(sample => sample.recorded_micros > 0) else 0
+  storage_factor = storage_factor_of(rated, usable[..newest_reported])
+    else storage_factor_of(rated, usable[..=newest_reported])
+  kb_per_hour = scaled(rated.kb_per_hour, storage_factor else 1.0)
+
+  // A rating that's too low would make up hours, so they're only counted from a learned rate.
+  if storage_factor is not none {
+    for edit sample in usable[newest_reported..] { sample.count_unreported(kb_per_hour) }
+  }
 
   (idle_factor, listening_factor) = battery_factors(rated, usable)
   Rates {
     idle_microwatts: scaled(rated.idle_microwatts, idle_factor),
     listening_microwatts: scaled(rated.listening_microwatts, listening_factor),
-    kb_per_hour: scaled(rated.kb_per_hour, storage_factor(rated, usable)),
+    kb_per_hour,
   }
 }
 
@@ -72,41 +98,90 @@ fn scaled(rated: Rate, factor: F64) -> Rate {
   (F64(rated) * factor).round().to_int_clamped(rated.ceil_div(2), supply.max_rate)
 }
 
-fn storage_factor(rated: Rates, samples: [Sample]) -> F64 {
+fn storage_factor_of(rated: Rates, samples: [Sample]) -> F64? {
   recorded_hours = samples.sum(sample => sample.recorded_hours())
-  if recorded_hours < 1.0 { return 1.0 }
+  if recorded_hours < 1.0 { return none }
   F64(samples.sum(sample => sample.used_mb())) * 1000.0 / (F64(rated.kb_per_hour) * recorded_hours)
 }
 
-// How strongly each factor is drawn toward 1, compared with the weight of the samples.
-const pull_to_rating = 0.0001
+// What the ratings say had been used by the time of one reading, and how much more really had.
+data Point { idle: F64 = 0.0, listening: F64 = 0.0, excess: F64 = 0.0 }
 
-// Fits `used = x * rated idle use + y * rated listening use` by least squares, and returns x and y.
-// Samples that all listen for the same share of their time can't tell the two apart. The pull then
-// settles it, with the smallest change to the ratings that explains the total.
-fn battery_factors(rated: Rates, samples: [Sample]) -> (F64, F64) {
-  var idle_squares = 0.0, listening_squares = 0.0, products = 0.0
-  var idle_excess = 0.0, listening_excess = 0.0
-  for sample in samples {
+// One point for each reading. Each unbroken run of samples is measured from its own average, so
+// that a reading's error counts once, and no reading is taken to be exact.
+fn points_of(rated: Rates, samples: [Sample]) -> List<Point> {
+  var points = List<Point>(), run: List<Point> = [Point {}]
+  for i, sample in samples {
     idle = F64(rated.idle_microwatts) * sample.moored_hours()
     listening = F64(rated.listening_microwatts) * sample.recorded_hours()
-    excess = F64(sample.used_mwh()) * 1000.0 - idle - listening
+    last = run[run.size - 1]
+    run.push(Point {
+      idle: last.idle + idle,
+      listening: last.listening + listening,
+      excess: last.excess + F64(sample.used_mwh()) * 1000.0 - idle - listening,
+    })
 
-    // This makes a sample count in proportion to its length, and not the square of it.
-    weight = 1.0 / sample.moored_hours()
-    idle_squares += weight * idle * idle
-    listening_squares += weight * listening * listening
-    products += weight * idle * listening
-    idle_excess += weight * idle * excess
-    listening_excess += weight * listening * excess
+    if samples.get(i + 1)?.from != sample.until {
+      points.append(centered(replace(edit run, [Point {}])))
+    }
   }
 
-  pull = pull_to_rating * (idle_squares + listening_squares)
-  idle_squares += pull
-  listening_squares += pull
+  points
+}
+
+fn centered(points: [Point]) -> List<Point> {
+  idle = points.sum(point => point.idle) / F64(points.size)
+  listening = points.sum(point => point.listening) / F64(points.size)
+  excess = points.sum(point => point.excess) / F64(points.size)
+  points.map(point => Point {
+    idle: point.idle - idle,
+    listening: point.listening - listening,
+    excess: point.excess - excess,
+  })
+}
+
+// How strongly each factor is drawn toward 1 if the gauge is exact, compared with the points'
+// weight.
+const least_pull = 0.00001
+
+// How far off a rating may well be, as a share of it.
+const idle_doubt = 1.0
+const listening_doubt = 0.33
+
+// Fits `excess = x * idle + y * listening` by least squares, and returns x and y. Points that all
+// listen for the same share of their time can't tell the two apart. The pull then settles it, with
+// the smallest change to the ratings that explains the total. It grows with the gauge's variance,
+// since noise would otherwise move much of the listening's cost to idling, or the other way.
+fn fit(points: [Point], variance: F64) -> (F64, F64) {
+  var idle_squares = points.sum(point => point.idle * point.idle)
+  var listening_squares = points.sum(point => point.listening * point.listening)
+  products = points.sum(point => point.idle * point.listening)
+  idle_excess = points.sum(point => point.idle * point.excess)
+  listening_excess = points.sum(point => point.listening * point.excess)
+
+  pull = least_pull * (idle_squares + listening_squares)
+  idle_squares += pull + variance / idle_doubt.powi(2)
+  listening_squares += pull + variance / listening_doubt.powi(2)
   determinant = idle_squares * listening_squares - products * products
   (
-    1.0 + (idle_excess * listening_squares - listening_excess * products) / determinant,
-    1.0 + (listening_excess * idle_squares - idle_excess * products) / determinant,
+    (idle_excess * listening_squares - listening_excess * products) / determinant,
+    (listening_excess * idle_squares - idle_excess * products) / determinant,
   )
+}
+
+// How noisy the gauge is, judging by what a fit leaves unexplained.
+fn gauge_variance(points: [Point], sample_count: Size) -> F64 {
+  // With no recordings that may be listening, and idling has to answer for all of it.
+  if points.all(point => point.listening == 0.0) { return 0.0 }
+
+  (x, y) = fit(points, 0.0)
+  points.sum(point => (point.excess - x * point.idle - y * point.listening).powi(2))
+    / F64(max(sample_count - 2, 1))
+}
+
+// Returns how many times their ratings the idle and the listening draw are.
+fn battery_factors(rated: Rates, samples: [Sample]) -> (F64, F64) {
+  points = points_of(rated, samples)
+  (idle, listening) = fit(points, gauge_variance(points, samples.size))
+  (1.0 + idle, 1.0 + listening)
 }

@@ -1,3 +1,4 @@
+import random
 import ./supply { Levels }
 
 const rated = Rates { idle_microwatts: 5_000, listening_microwatts: 100_000, kb_per_hour: 300_000 }
@@ -24,7 +25,7 @@ fn History.add_day_using(edit self, mwh: Int, mb: Int, listening_hours: Int) {
   left = Levels { battery_mwh: levels.battery_mwh - mwh, storage_mb: levels.storage_mb - mb }
   @add(Reading { at: at + 24h, levels: left })
   @samples[@samples.size - 1].recorded_micros = listening_hours * 3_600_000_000
-  @forget_oldest()
+  @forget_oldest(rated)
 }
 
 fn is_near(found: Int, real: Int, percent: Int) -> Bool {
@@ -83,6 +84,61 @@ test "a stuck gauge only halves the rates" {
   expect learned.listening_microwatts == 50_000 and learned.kb_per_hour == 150_000
 }
 
+const light_rating = Rates { ..rated, idle_microwatts: 1_000 }
+
+// What's learned in 30 days of listening for 2 to 8 hours, which really draw 2,000 microwatts idle
+// and 130,000 more to listen.
+fn learned_in_month(seed: Int, gauge_error_mwh: Int, unreported_days: Int) -> Rates {
+  var rng = random.new(u64(seed)), battery_mwh = 100_000, storage_mb = 1_000_000
+  var history = History {
+    baseline: Reading { at: Moment.epoch(), levels: Levels { battery_mwh, storage_mb } },
+  }
+
+  for day in 1..=30 {
+    hours = 2 + rng.below(7)
+    battery_mwh -= 48 + 130 * hours
+    storage_mb -= 400 * hours
+    error_mwh = rng.below(2 * gauge_error_mwh + 1) - gauge_error_mwh
+    levels = Levels { battery_mwh: battery_mwh + error_mwh, storage_mb }
+    history.add(Reading { at: Moment.epoch() + 24h * day, levels })
+    if day <= 30 - unreported_days {
+      history.samples[history.samples.size - 1].recorded_micros = hours * 3_600_000_000
+    }
+
+    history.forget_oldest(light_rating)
+  }
+
+  learned_rates(light_rating, history.samples)
+}
+
+test "a noisy gauge doesn't move the cost of listening to idling" {
+  learned = learned_in_month(each(0..50), gauge_error_mwh: 600, unreported_days: each(0, 3))
+  expect is_near(learned.listening_microwatts, 130_000, 10)
+  expect is_near(learned.idle_microwatts * 24 + learned.listening_microwatts * 5, 698_000, 5)
+}
+
+test "recordings that haven't been reported yet don't make listening seem cheap" {
+  learned = learned_in_month(each(0..10), gauge_error_mwh: 0, unreported_days: 3)
+  expect 130_000 <= learned.listening_microwatts <= 135_000
+  expect learned.kb_per_hour == 400_000
+}
+
+test "a small rise is the gauge's error, unless the battery is nearly empty" {
+  for (from, until, is_rise) in [
+    (50_000, 52_400, false),
+    (50_000, 52_401, true),
+    (1_500, 2_000, false),
+    (1_499, 2_000, true),
+  ] {
+    sample = Sample { from: reading_of(from), until: reading_of(until) }
+    expect sample.is_rise(rated) == is_rise
+  }
+}
+
+fn reading_of(battery_mwh: Int) -> Reading {
+  Reading { at: Moment.epoch(), levels: Levels { battery_mwh, storage_mb: 0 } }
+}
+
 test "readings close together make one sample" {
   var history = new_history()
   for hour in 1..=13 {
@@ -99,5 +155,7 @@ test "any readings give finite factors" (any_rated: Rates, days: List<(Levels, u
     history.samples[history.samples.size - 1].recorded_micros = recorded_micros
     (idle, listening) = battery_factors(any_rated, history.samples)
     expect idle.is_finite() and listening.is_finite()
+    expect learned_rates(any_rated, history.samples).idle_microwatts * 2
+      >= any_rated.idle_microwatts
   }
 }

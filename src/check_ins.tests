@@ -1,0 +1,128 @@
+// Whole seasons at sea. Each recorder follows the schedules that its check-ins get, and really uses
+// more than it's rated for.
+import random
+import time { Date }
+import ./hours { Hour }
+import ./priority { Period }
+import ./state { Area, Priority, Recorder, Visit }
+import ./supply { Rates }
+
+const rated = Rates { idle_microwatts: 1_000, listening_microwatts: 100_000, kb_per_hour: 300_000 }
+const reserve = Levels { battery_mwh: 5_000, storage_mb: 10_000 }
+
+const days = 120
+
+// These come last, so they pay for any listening before them that the battery couldn't carry.
+const last_ten_days = Period { from: (days - 10) * 24, until: days * 24 }
+
+data Hardware {
+  battery_mwh: Int = 100_000,
+  storage_mb: Int = 900_000,
+  gauge_error_mwh: Int = 0,  // Each reading is off by up to this much.
+  report_delay: Int = 0,     // A recording isn't reported until this many hours after it.
+  schedule: Set<Hour> = Set(),
+  unreported: List<Hour> = [],
+}
+
+fn Hardware.run_for(edit self, hour: Hour) -> Bool {
+  listens = @schedule.has(hour)
+  @battery_mwh -= 2
+  if not listens { return false }
+  @battery_mwh -= 130
+  @storage_mb -= 400
+  @unreported.push(hour)
+  true
+}
+
+// It checks in as `hour` begins, so its new schedule starts an hour later.
+fn Hardware.check_in(edit self, edit state: State, id: Str, hour: Hour, edit rng: random.Rng) {
+  due = @unreported.filter(made => made < hour - @report_delay)
+  @unreported.retain(made => not due.has(made))
+  error_mwh = rng.below(2 * @gauge_error_mwh + 1) - @gauge_error_mwh
+  report = CheckIn {
+    at: none,
+    battery_mwh: max(@battery_mwh + error_mwh, 0),
+    storage_mb: max(@storage_mb, 0),
+    recordings: due.map(made => Recording {
+      from: hours.start_of(made),
+      until: hours.start_of(made + 1),
+    }),
+  }
+
+  reply = answer(edit state, id, report, hours.start_of(hour))
+  @schedule.retain(planned => planned <= hour)
+  for day in reply.schedule.days {
+    for listed in day.hours { @schedule.add(day.date.day_number() * 24 + listed) }
+  }
+}
+
+// The recorders all hear one area, and wait for the same boat.
+data Season {
+  fleet: List<Hardware>,
+  priorities: List<Period> = [last_ten_days],
+  check_in_hours: Int = 24,
+}
+
+data Outcome { fleet: List<Hardware>, missed_priority_hours: Int }
+
+fn Season.run(self, seed: u64) -> Outcome {
+  var state = State {}, fleet = copy @fleet, rng = random.new(seed), missed_priority_hours = 0
+  state.areas.put("a", Area { name: "Area" })
+  state.visits.put("v", Visit { name: "Boat", date: Date.from_day_number(days - 1) })
+  for i, period in @priorities {
+    state.priorities.put(("a", "{i}"), Priority { name: "Piling", period })
+  }
+
+  for i in 0..fleet.size {
+    state.recorders.put("{i}", Recorder {
+      name: "Recorder",
+      areas: ["a"],
+      visit: "v",
+      reserve,
+      rated,
+      deployed_at: Moment.epoch(),
+      key_hash: "{i}",
+    })
+  }
+
+  for hour in 0..days * 24 {
+    var is_heard = false
+    for i, edit hardware in fleet {
+      if hour % @check_in_hours == 0 { hardware.check_in(edit state, "{i}", hour, edit rng) }
+
+      if hardware.run_for(hour) { is_heard = true }
+    }
+
+    if not is_heard and @priorities.any(period => period.includes(hour)) {
+      missed_priority_hours += 1
+    }
+  }
+
+  Outcome { fleet, missed_priority_hours }
+}
+
+test "with an exact gauge, reserve and priority hours are kept even if recordings come late" {
+  hardware = Hardware { report_delay: each(0, 72) }
+  outcome = Season { fleet: [hardware], check_in_hours: each(24, 96) }.run(0)
+  expect outcome.missed_priority_hours == 0
+  expect reserve.battery_mwh <= outcome.fleet[0].battery_mwh <= reserve.battery_mwh + 1_500
+}
+
+// No forecast can tell that its reading is 600 mWh too high, or that the next will be as much too
+// low. Between those two there are 10 hours of listening.
+test "a noisy gauge costs no more of the reserve or of the priority hours than its error" {
+  hardware = Hardware { gauge_error_mwh: 600, report_delay: each(0, 72) }
+  season = Season {
+    fleet: [hardware],
+    priorities: if each(true, false) { [last_ten_days] } else { [] },
+  }
+
+  outcome = season.run(u64(each(0..8)))
+  expect outcome.missed_priority_hours <= 10
+  expect reserve.battery_mwh - 600 <= outcome.fleet[0].battery_mwh <= reserve.battery_mwh + 3_000
+}
+
+test "a recorder that never reports its recordings still keeps its battery's reserve" {
+  outcome = Season { fleet: [Hardware { report_delay: days * 24 }] }.run(0)
+  expect outcome.fleet[0].battery_mwh >= reserve.battery_mwh
+}
