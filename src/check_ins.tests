@@ -20,12 +20,20 @@ data Hardware {
   storage_mb: Int = 900_000,
   gauge_error_mwh: Int = 0,  // Each reading is off by up to this much.
   report_delay: Int = 0,     // A recording isn't reported until this many hours after it.
+  silence: Period? = none,   // Its buoy doesn't check in.
+  lost_at: Hour? = none,     // From then on it neither listens nor checks in.
   schedule: Set<Hour> = Set(),
   unreported: List<Hour> = [],
 }
 
+fn Hardware.is_lost(self, hour: Hour) -> Bool { @lost_at is some(at) and hour >= at }
+
+fn Hardware.is_in_touch(self, hour: Hour) -> Bool {
+  not @is_lost(hour) and not (@silence is some(period) and period.includes(hour))
+}
+
 fn Hardware.run_for(edit self, hour: Hour) -> Bool {
-  listens = @schedule.has(hour)
+  listens = @schedule.has(hour) and not @is_lost(hour)
   @battery_mwh -= 2
   if not listens { return false }
   @battery_mwh -= 130
@@ -61,6 +69,7 @@ data Season {
   fleet: List<Hardware>,
   priorities: List<Period> = [last_ten_days],
   check_in_hours: Int = 24,
+  delay_days: Int = 0,  // The boat is due this much earlier at first, and is delayed on day 40.
 }
 
 data Outcome { fleet: List<Hardware>, missed_priority_hours: Int }
@@ -68,7 +77,8 @@ data Outcome { fleet: List<Hardware>, missed_priority_hours: Int }
 fn Season.run(self, seed: u64) -> Outcome {
   var state = State {}, fleet = copy @fleet, rng = random.new(seed), missed_priority_hours = 0
   state.areas.put("a", Area { name: "Area" })
-  state.visits.put("v", Visit { name: "Boat", date: Date.from_day_number(days - 1) })
+  visit = Visit { name: "Boat", date: Date.from_day_number(days - 1) }
+  state.visits.put("v", Visit { ..visit, date: Date.from_day_number(days - 1 - @delay_days) })
   for i, period in @priorities {
     state.priorities.put(("a", "{i}"), Priority { name: "Piling", period })
   }
@@ -86,9 +96,12 @@ fn Season.run(self, seed: u64) -> Outcome {
   }
 
   for hour in 0..days * 24 {
+    if hour == 40 * 24 { state.visits.put("v", visit) }
     var is_heard = false
     for i, edit hardware in fleet {
-      if hour % @check_in_hours == 0 { hardware.check_in(edit state, "{i}", hour, edit rng) }
+      if hour % @check_in_hours == 0 and hardware.is_in_touch(hour) {
+        hardware.check_in(edit state, "{i}", hour, edit rng)
+      }
 
       if hardware.run_for(hour) { is_heard = true }
     }
@@ -125,4 +138,30 @@ test "a noisy gauge costs no more of the reserve or of the priority hours than i
 test "a recorder that never reports its recordings still keeps its battery's reserve" {
   outcome = Season { fleet: [Hardware { report_delay: days * 24 }] }.run(0)
   expect outcome.fleet[0].battery_mwh >= reserve.battery_mwh
+}
+
+const unreliable = Hardware { gauge_error_mwh: 600, report_delay: 72 }
+
+test "storage that would run out ends on its reserve, and keeps the priority hours" {
+  outcome = Season { fleet: [Hardware { ..unreliable, storage_mb: 200_000 }] }.run(u64(each(0..3)))
+  expect outcome.missed_priority_hours == 0
+  expect outcome.fleet[0].storage_mb == reserve.storage_mb
+}
+
+test "a neighbor takes over the priority hours of a recorder that's lost" {
+  var fleet: List<Hardware> = [Hardware {}, Hardware {}]
+  fleet[each(0, 1)].lost_at = 30 * 24
+  outcome = Season { fleet }.run(0)
+  expect outcome.missed_priority_hours == 0
+  expect outcome.fleet.all(hardware => hardware.battery_mwh >= reserve.battery_mwh)
+}
+
+// With noise, each recorder may lose 10 hours to its gauge, as a lone one does above.
+test "a buoy that's silent through a delay is thinned in time once it's back" {
+  (gauge_error_mwh, allowed_hours, seed) = each((0, 0, 0), (600, 20, 2), (600, 20, 3))
+  hardware = Hardware { ..unreliable, gauge_error_mwh }
+  silent = Hardware { ..hardware, silence: Period { from: 30 * 24, until: 60 * 24 } }
+  outcome = Season { fleet: [silent, hardware], delay_days: 20 }.run(u64(seed))
+  expect outcome.missed_priority_hours <= allowed_hours
+  expect outcome.fleet.all(it => it.battery_mwh >= reserve.battery_mwh - gauge_error_mwh)
 }
