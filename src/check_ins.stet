@@ -64,6 +64,13 @@ fn answer(edit state: State, id: Str, report: CheckIn, now: Moment) -> Answer {
 }
 
 fn save_reading(edit state: State, id: Str, reading: Reading, now: Moment) {
+  // Forecasts start from this reading, unless a later one is stored.
+  claim state.statuses.row(id) is some(saved)
+    and saved.reading == match (old state).statuses.row(id) {
+      some(was) if was.reading.at > reading.at => was.reading
+      else => reading
+    }
+
   var status = state.statuses.get(id) else Status {
     reading,
     history: History { baseline: reading },
