@@ -113,6 +113,26 @@ test "a new key replaces the old one, and neither makes a buoy a scientist" {
   })
 }
 
+test "a key is shown only once, even to a request that's repeated" {
+  with_server(() => {
+    body = team.recorder_json([add_area("Dogger Bank")], add_visit("2027-03-10"))
+    ann = scientist().with_header("idempotency-key", "north")
+    made = ann.post("/recorders", body)
+    path = "/recorders/{made.text_at("id")}"
+    buoy = as_user("buoy").with_login(made, token_at: "key")
+    for reply in [
+      ann.post("/recorders", body),
+      buoy.post("/check-ins", team.report_json([])),
+      scientist().get("/recorders"),
+      scientist().get(path),
+      scientist().get("{path}/schedule"),
+      scientist().patch(path, `{"name":"North"}`),
+    ] {
+      expect not reply.contains(made.text_at("key"))
+    }
+  })
+}
+
 // The visit's day ends 231 hours after the hour in which a scene starts. The recorder may already
 // be listening in that hour, so this battery is enough for it and `hours` more.
 const service_date = "2027-03-10"

@@ -43,6 +43,11 @@ fn view(state: State, id: Str, recorder: Recorder) -> RecorderView {
   }
 }
 
+// What's shown of a recorder doesn't depend on its key.
+pub proof fn view_hides_key(state: State, id: Str, recorder: Recorder, other_hash: Text?) {
+  claim view(state, id, recorder) == view(state, id, Recorder { ..recorder, key_hash: other_hash })
+}
+
 data RecorderList is Json { recorders: List<RecorderView> }
 
 fn list(_: Scientist, request: Request) -> RecorderList {

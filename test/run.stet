@@ -22,7 +22,7 @@ data Tally is Json { recorded_minutes: Int }
 data Report is Json { total: Tally }
 data Outlook is Json { priority_hours_uncovered: Int }
 data Loss is Json { priority_hours: Int, routine_hours: Int }
-data Delay is Json { lost: List<Loss> }
+data Delay is Json { lost: List<Loss>, is_settled: Bool }
 
 fn verify(holds: Bool, what: Str) {
   if not holds { panic("it's not true that {what}") }
@@ -104,6 +104,7 @@ fn main() {
   verify(report.total.recorded_minutes == 399 * 24 * 60, "each minute counts once")
 
   delay = ann.post_json<Delay>("/visits/{visit}/delays", date_json(now + 400 * 24h).finish())
+  verify(delay.is_settled, "the forecast was followed to its end")
   verify(delay.lost.size == 200, "each area loses coverage")
   verify(delay.lost.all(loss => loss.priority_hours == 0), "only routine hours are lost")
 
