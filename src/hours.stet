@@ -101,9 +101,7 @@ pub fn by_day(start: Hour, marks: [Bool]) -> List<DayHours> {
     }
 
     if not hours.is_empty() {
-      date = Date.from_day_number(day)
-      prove date.day_number() == day
-      days.push(DayHours { date, hours })
+      days.push(DayHours { date: Date.from_day_number(day), hours })
     }
   }
 

@@ -133,10 +133,6 @@ fn Futures.losses(self, state: State, visit_id: Str, wait: Window) -> List<AreaL
 
   var losses = List<AreaLoss>()
   areas = state.areas.all().keys()
-  prove every area: Text {
-    if state.areas.row(area) is not none { areas.has(area) }
-  }
-
   for done, area in areas {
     invariant every k in 0..done {
       every i in 0..end - @running.start {

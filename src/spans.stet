@@ -65,8 +65,6 @@ pub proof fn minute_is_its_instants(spans: [Span], minute: Int) {
   first = minute * minute_size
   if spans.first_where(span => span.from <= first < span.until) is some(span) {
     prove not has_instant(spans, span.until)
-  } else {
-    prove not has_instant(spans, first)
   }
 }
 

@@ -37,10 +37,6 @@ proof fn one_more_at_most(places: [Int], cutoff: Int) {
   }
 
   claim places.count(place => place < cutoff + 1) <= places.count(place => place < cutoff) + 1
-
-  if places.find(cutoff) is some(at) {
-    count_differs_at(places, at, place => place < cutoff + 1, place => place < cutoff)
-  }
 }
 
 // `needs` has one item for each hour from `start`. Returns whether to listen in each.
