@@ -4,6 +4,8 @@
 - **What if just staying moored would use the reserve?** No schedule can prevent that. The recorder is told not to listen at all, and its forecast says that the reserve isn't kept.
 - **What if the service date passes, and nobody has entered a delay?** Schedules end with that day, so the recorder stops listening until the visit has a new date. That protects the reserve, and costs coverage.
 - **How much routine listening is wanted?** The spec gives no amount. Every hour that isn't a priority is routine, and gets whatever the priority hours leave.
+- **Should routine listening leave a margin for later priority hours?** The spec asks for none, so schedules spend down to the reserve. A reading that's lower than forecast then costs priority hours, if there are no routine ones left to cut.
+- **Should a delay's list be binding?** It's a forecast, which assumes that the buoys keep checking in, in the order that they were registered, with the levels that they last reported. In another order, neighbors may settle on other hours. Making it exact would mean fixing everyone's schedules at the delay.
 
 ## Rules that must always hold
 1. No new schedule is forecast to use a recorder's reserve, of battery or of storage, before its service date is over.
@@ -21,10 +23,12 @@
 - Neighbors also take turns by the hour, with what they have to spare. They take turns at priority hours ahead of routine ones once one of them spends over half its budget on those. Two may overlap while an hour changes hands.
 - If priority hours have to be cut, they're cut evenly, and no area or period outranks another. Neighbors adjust to each other one at a time, which may not find the best sharing across a chain of areas.
 - A forecast counts the whole hour of the latest reading. Before its first schedule, a recorder is taken to have been listening all the time.
-- Rates are learned from readings at least 6 hours apart: the latest 28 stretches with listening, and the latest 28 without. Both readings around a rise in battery or storage are ignored. A learned rate is never under half of its rating, and changing `rated` starts the learning again.
+- Rates are learned from readings at least 6 hours apart: the latest 28 stretches with listening, and the latest 28 without. Both readings around a rise in battery or storage are ignored, unless the battery rose by no more than a day's rated listening and a quarter of its level, which is put down to the gauge. The noisier the gauge, the closer the rates stay to their ratings. A learned rate is never under half of its rating, and changing `rated` starts the learning again.
+- Listening since the newest reported recording is worked out from the storage that it took, for learning only. Until a recorder has reported an hour of recordings, extra battery use is put down to idling, and storage is forecast at its rating.
 - A check-in whose `at` is older than the latest reading has its recordings counted and its levels ignored. `at` may be up to 400 days old, or 5 minutes ahead.
 - A recording is refused by itself if it ends before it starts, starts before `deployed_at`, or ends over 5 minutes ahead. No time after the check-in's arrival counts.
 - A minute counts only if one recorder recorded all of it. It needn't have been scheduled.
 - A report uses the priorities as they are now, so removing one changes past reports. A retired recorder's recordings still count.
-- A delay lists the hours that stop being covered, and the uncovered priority hours between the old date and the new. It doesn't list routine hours in that wait. Moving a recorder to another visit lists nothing, so look at the outlook.
+- Some neighbors never stop trading hours. An hour that comes and goes counts as uncovered in an outlook, and as lost in a delay.
+- A delay lists the hours that a running schedule or the outlook has and that won't stay covered, even if the cause is an earlier change that the buoys haven't collected. It also lists the uncovered priority hours between the old date and the new. It doesn't list routine hours in that wait. Moving a recorder to another visit lists nothing, so look at the outlook.
 - A recorder's areas never change. To move it, retire it and register it again.

@@ -51,9 +51,9 @@ The rest are for scientists, who share all of the data:
 | `GET`, `POST /areas/:area/priorities` | A priority has a `name`, `from` and `until` on the hour, and optionally `daily_hours`. |
 | `DELETE /areas/:area/priorities/:id` | Removes one. |
 | `GET /areas/:area/coverage?from=&until=` | The minutes confirmed as recorded, in all and in priority hours, by day. |
-| `GET /areas/:area/outlook` | The hours expected to be covered, and the priority hours that aren't. |
+| `GET /areas/:area/outlook` | The hours expected to be covered, and the priority hours that aren't, with `is_settled` as for a delay. |
 | `GET`, `POST /visits` | A service visit has a `name` and a `date`. Recorders have to last to the end of that day. |
-| `POST /visits/:visit/delays` | Takes a later `date` and an optional `reason`. Returns the hours `lost` in each area, and the recorders that are `rescheduled`. |
+| `POST /visits/:visit/delays` | Takes a later `date` and an optional `reason`. Returns the hours `lost` in each area, and the recorders that are `rescheduled`. If `is_settled` is false, the forecast was cut short and more may be lost. If another delay is saved meanwhile, it gets 409, so send it again. |
 | `GET /visits/:visit/delays` | Those replies again, newest first. |
 | `PATCH /visits/:visit` | Takes an earlier `date`. |
 | `GET`, `POST /recorders` | Takes the fields shown above, of which `deployed_at` defaults to now. `listening_microwatts` is on top of the idle draw. The reply has the buoy's `key`, which is shown only once. |
@@ -63,15 +63,41 @@ The rest are for scientists, who share all of the data:
 
 If a list has a `next`, pass that as `?from=` for the following page. A write may be retried under an `idempotency-key` header. `GET /healthz` needs no token.
 
-The quotas are 200 areas, 200 moored recorders with 8 areas each, 5,000 unfinished priorities, 10,000 separate recordings a day for each recorder, and 2 MB for a check-in. A visit may be 400 days ahead, and a report 400 days long. At those sizes on four cores, a check-in took under 0.1 s, an outlook 1 s and a delay 2 s.
+The quotas are 200 areas, 200 moored recorders with 8 areas each, 5,000 unfinished priorities, 10,000 separate recordings a day for each recorder, and 2 MB for a check-in. A visit may be 400 days ahead, and a report 400 days long. At those sizes on four cores, a check-in took under 0.1 s, an outlook 0.5 s and a delay 1 s. If nearly all the recorders are each other's neighbors, an outlook took up to 2 s and a delay 4 s.
 
 ## What's proved and what's tested
-**Proved,** for every input:
-- Given a recorder's levels, rates and hours, a planned schedule that listens at all is forecast to keep both reserves. Working those out from the stored rows is only tested.
-- If a planned schedule has any routine hour, then each priority hour in its areas, up to its service date, is in that schedule or in that of a neighbor that's in touch and can afford it. Finding the neighbors is only tested.
-- A day's recorded minutes are the number of its minutes that lie wholly inside one of the recordings found, so none counts twice. Merging a recorder's recordings neither adds time nor loses it. Refusing them, cutting them into days, finding them and adding up the days are only tested.
-- Given an area's coverage before and after a delay, every hour that stops being covered is marked as lost, and no covered hour is. Forecasting that coverage and writing out the list are only tested.
+The proofs are for every input, and trust Stet's store to keep and find rows. None covers reading a request or writing its JSON, and none rules out a panic, which fails that request and saves nothing.
 
-**Checked on every change,** which isn't saved if it fails: a new schedule keeps the reserve, a later date comes with a list of losses, only a scientist changes the plan, and a buoy writes only its own recorder's rows.
+### Proved
+**The reserve**
+- No route can save a schedule that listens and is forecast to use either reserve. The forecast starts from the latest stored reading, counts the listening that was scheduled since, and runs to the end of the stored service date.
+- A check-in's schedule lists exactly the hours that are saved for it.
+- This takes the learned rates as given. Learning them is only tested.
 
-**Only tested:** learning the rates, using the whole budget, spreading and staggering the hours, who may call each route, crashes and retries, requests that arrive together, and a simulated season with a delay. A forecast is only as good as the learned rates, so the reserve has to allow for their error.
+**Priority hours**
+- A recorder that can afford the priority hours that nobody else is scheduled for gets all of them.
+- If it can afford all of its areas' priority hours, or is given any routine hour, then each priority hour up to its service date is in its schedule, or in that of a neighbor that's in touch and can afford it.
+- While it could afford one more hour, the same holds of every hour, so it doesn't stay quiet for no reason.
+- The neighbors, their schedules and the priorities that it's planned from are the stored ones, with none left out. Which neighbors count as silent is only tested.
+- These are about one plan at a time. What a whole season or a chain of areas ends up with is only tested.
+
+**Coverage reports**
+- A check-in adds to its recorder's days exactly the time of the recordings that aren't refused, up to its arrival, and removes nothing. A recording is refused just if it's backwards, starts before deployment or ends over 5 minutes ahead.
+- A report's recorded minutes and recorded priority minutes, for each day and in total, are the number of minutes that one of the area's recorders has stored the whole of. So none counts twice, and files that follow one another count as one. `priority_minutes` is only tested.
+
+**Delays**
+- No route can move a visit later without saving a list for those two dates, or change a saved list.
+- In every area, an hour that a running schedule or the outlook covers is either still covered in the forecast after the delay, or is in the list. No hour that's covered in that forecast is listed.
+- The forecast itself is only tested: against a plain version, and against what later check-ins really drop in drawn fleets. So are finding the wait between the two dates, and saving the list that was worked out.
+
+**Access**
+- No route lets anyone but a scientist change the plan, or a buoy write another recorder's rows. Telling who a token belongs to is only tested.
+- A recorder's description doesn't depend on its key. That other replies don't show a key is only tested.
+
+### Checked on every change
+A change isn't saved if it would pass a quota. The proved rules about what a route can save are checked again too.
+
+### Only tested
+Spreading and staggering the hours, who may read what, crashes and retries, requests that arrive together, and learning the rates.
+
+Simulated seasons of 120 days try a recorder that uses 30% more than its rating, with late recordings, a noisy gauge, storage that runs out, a lost neighbor, and a buoy that's silent through a delay. With an exact gauge it keeps its reserve and every priority hour. With one that's off by up to 600 mWh, it may end that far into its reserve, and lose up to 10 of its last 240 priority hours. **So set the reserve to allow for the gauge's error.**
