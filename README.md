@@ -78,7 +78,7 @@ The proofs are for every input, and trust Stet's store to keep and find rows. No
 - A recorder that can afford the priority hours that nobody else is scheduled for gets all of them.
 - If it can afford all of its areas' priority hours, or is given any routine hour, then each priority hour up to its service date is in its schedule, or in that of a neighbor that's in touch and can afford it.
 - While it could afford one more hour, the same holds of every hour, so it doesn't stay quiet for no reason.
-- The neighbors, their schedules and the priorities that it's planned from are the stored ones, with none left out. Which neighbors count as silent is only tested.
+- The neighbors, their schedules and the priorities that it's planned from are the stored ones, with none left out. Which neighbors count as silent, and that a check-in hands out this plan, are only tested.
 - These are about one plan at a time. What a whole season or a chain of areas ends up with is only tested.
 
 **Coverage reports**

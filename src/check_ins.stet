@@ -5,6 +5,7 @@ import server/http { Request, Response, SignedIn }
 import server/verbs { Verbs }
 import ./access
 import ./fleet
+import ./hours
 import ./learning { History }
 import ./schedule
 import ./schedules { ScheduleView }
@@ -57,6 +58,14 @@ fn check_in(caller: SignedIn<Text>, request: Request, report: CheckIn) -> Respon
 }
 
 fn answer(edit state: State, id: Str, report: CheckIn, now: Moment) -> Answer {
+  // The buoy is told exactly the hours that are saved for it.
+  claim if succeeds {
+    state.statuses.row(id) is some(saved) and every hour: hours.Hour {
+      hours.is_listed(result.schedule.days, hour)
+        == (hour >= saved.schedule.takes_effect and saved.schedule.allows(hour))
+    }
+  }
+
   refused_recordings = save_recordings(edit state, id, report.recordings, now)
   save_reading(edit state, id, report.reading(now), now)
   planned = fleet.issue_schedule(edit state, id, now)

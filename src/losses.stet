@@ -2,7 +2,7 @@
 import json { Json }
 import time { Date }
 import ./fleet { Fleet }
-import ./hours { DayHours, Hour, Window }
+import ./hours { DayHours, Window }
 import ./priority
 import ./rota { Rota }
 import ./settling { Settled }
@@ -69,8 +69,14 @@ spec fn Futures.was_expected(self, area: Str, hour: Int) -> Bool {
   @running.covers(area, hour) or @before.keeps_covered(area, hour)
 }
 
-spec fn AreaLoss.lists(self, hour: Hour) -> Bool {
+spec fn AreaLoss.lists(self, hour: Int) -> Bool {
   hours.is_listed(@priority, hour) or hours.is_listed(@routine, hour)
+}
+
+spec fn Futures.are_uncovered(self, loss: AreaLoss) -> Bool {
+  every hour: Int {
+    if loss.lists(hour) { not @after.keeps_covered(loss.area, hour - @running.start) }
+  }
 }
 
 // `is_priority` has one item for each hour from the rota's start. `wait` is from the old date to
@@ -83,9 +89,7 @@ fn Futures.loss_in(self, area: Str, is_priority: [Bool], wait: Window) -> AreaLo
     }
   }
 
-  claim every i in 0..is_priority.size {
-    if result is some(loss) and loss.lists(@running.start + i) { not @after.keeps_covered(area, i) }
-  }
+  claim if result is some(loss) { @are_uncovered(loss) }
 
   // A priority hour in the wait is either covered or listed as a priority.
   claim every i in 0..is_priority.size {
@@ -126,6 +130,9 @@ fn Futures.losses(self, state: State, visit_id: Str, wait: Window) -> List<AreaL
       }
     }
   }
+
+  // Nothing that stays covered is listed.
+  claim every loss in result { @are_uncovered(loss) }
 
   end = @running.start + max(@running.size(), @before.rota.size())
   window = hours.between(@running.start, max(end, wait.end()))
