@@ -30,5 +30,5 @@
 - A minute counts only if one recorder recorded all of it. It needn't have been scheduled.
 - A report uses the priorities as they are now, so removing one changes past reports. A retired recorder's recordings still count.
 - Some neighbors never stop trading hours. An hour that comes and goes counts as uncovered in an outlook, and as lost in a delay.
-- A delay lists the hours that a running schedule or the outlook has and that won't stay covered, even if the cause is an earlier change that the buoys haven't collected. It also lists the uncovered priority hours between the old date and the new. It doesn't list routine hours in that wait. Moving a recorder to another visit lists nothing, so look at the outlook.
+- A delay lists the hours that a running schedule or the outlook has and that won't stay covered, even if the cause is an earlier change that the buoys haven't collected. It also lists the uncovered priority hours between the old date and the new. It doesn't list routine hours in that wait. A list that was saved before `is_settled` existed shows it as false. Moving a recorder to another visit lists nothing, so look at the outlook.
 - A recorder's areas never change. To move it, retire it and register it again.

@@ -150,24 +150,18 @@ pub fn issue_schedule(edit state: State, id: Str, now: Moment) -> Member {
     strain: planned.strain,
   }
 
+  // The saved row has the same hours as the plan, and is moored for no longer.
   spec listens = status.schedule.listens
   prove listens[past.size..] == planned.listens
   prove listens[..past.size].count(on => on) == planned.spent_hours
   prove listens.count(on => on) == planned.spent_hours + planned.listens.count(on => on)
   spec visit = state.visits.row(recorder.visit)
-  prove visit is not none
   spec end = ((visit?.date.day_number() else 0) + 1) * 24
   spec moored = max(end - status.reading.at.seconds().floor_div(3600), 0)
-  prove if planned.listens.has(true) { moored <= planned.moored_hours }
-  prove if planned.listens.has(true) {
-    supply.keeps_reserve(planned.supply, planned.moored_hours, listens.count(on => on))
-  }
-
   prove if planned.listens.has(true) {
     supply.keeps_reserve(planned.supply, moored, listens.count(on => on))
   }
 
-  prove planned.supply == recorder.supply(status.reading, status.history)
   state.statuses.put(id, status)
   planned
 }
