@@ -21,6 +21,7 @@ data Hardware {
   gauge_error_mwh: Int = 0,  // Each reading is off by up to this much.
   report_delay: Int = 0,     // A recording isn't reported until this many hours after it.
   silence: Period? = none,   // Its buoy doesn't check in.
+  dropout: Period? = none,   // Its gauge reads 0.
   lost_at: Hour? = none,     // From then on it neither listens nor checks in.
   schedule: Set<Hour> = Set(),
   unreported: List<Hour> = [],
@@ -47,9 +48,10 @@ fn Hardware.check_in(edit self, edit state: State, id: Str, hour: Hour, edit rng
   due = @unreported.filter(made => made < hour - @report_delay)
   @unreported.retain(made => not due.has(made))
   error_mwh = rng.below(2 * @gauge_error_mwh + 1) - @gauge_error_mwh
+  reads_zero = @dropout is some(period) and period.includes(hour)
   report = CheckIn {
     at: none,
-    battery_mwh: max(@battery_mwh + error_mwh, 0),
+    battery_mwh: if reads_zero { 0 } else { max(@battery_mwh + error_mwh, 0) },
     storage_mb: max(@storage_mb, 0),
     recordings: due.map(made => Recording {
       from: hours.start_of(made),
@@ -164,4 +166,19 @@ test "a buoy that's silent through a delay is thinned in time once it's back" {
   outcome = Season { fleet: [silent, hardware], delay_days: 20 }.run(u64(seed))
   expect outcome.missed_priority_hours <= allowed_hours
   expect outcome.fleet.all(it => it.battery_mwh >= reserve.battery_mwh - gauge_error_mwh)
+}
+
+test "a gauge that reads 0 for two days doesn't silence the recorder for the season" {
+  outcome = Season { fleet: [Hardware { dropout: Period { from: 24, until: 72 } }] }.run(0)
+  expect outcome.missed_priority_hours == 0
+}
+
+test "a reading of 0 that's put right an hour later costs just that hour" {
+  outcome = Season {
+    fleet: [Hardware { dropout: Period { from: 6, until: 7 }, lost_at: 24 }],
+    priorities: [Period { from: 1, until: 24 }],
+    check_in_hours: 1,
+  }.run(0)
+
+  expect outcome.missed_priority_hours == 1
 }
