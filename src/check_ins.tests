@@ -76,16 +76,17 @@ data Season {
 
 data Outcome { fleet: List<Hardware>, missed_priority_hours: Int }
 
-fn Season.run(self, seed: u64) -> Outcome {
-  var state = State {}, fleet = copy @fleet, rng = random.new(seed), missed_priority_hours = 0
+const visit = Visit { name: "Boat", date: Date.from_day_number(days - 1) }
+
+fn Season.first_state(self) -> State {
+  var state = State {}
   state.areas.put("a", Area { name: "Area" })
-  visit = Visit { name: "Boat", date: Date.from_day_number(days - 1) }
   state.visits.put("v", Visit { ..visit, date: Date.from_day_number(days - 1 - @delay_days) })
   for i, period in @priorities {
     state.priorities.put(("a", "{i}"), Priority { name: "Piling", period })
   }
 
-  for i in 0..fleet.size {
+  for i in 0..@fleet.size {
     state.recorders.put("{i}", Recorder {
       name: "Recorder",
       areas: ["a"],
@@ -97,6 +98,11 @@ fn Season.run(self, seed: u64) -> Outcome {
     })
   }
 
+  state
+}
+
+fn Season.run(self, seed: u64) -> Outcome {
+  var state = @first_state(), fleet = copy @fleet, rng = random.new(seed), missed_priority_hours = 0
   for hour in 0..days * 24 {
     if hour == 40 * 24 { state.visits.put("v", visit) }
     var is_heard = false
@@ -181,4 +187,33 @@ test "a reading of 0 that's put right an hour later costs just that hour" {
   }.run(0)
 
   expect outcome.missed_priority_hours == 1
+}
+
+type Few = Int where 1 <= it <= 8
+type Gap = Int where 1 <= it <= 30
+type LowLevel = Int where 0 <= it <= 20_000
+
+test "once a gauge is back from a dropout, it has taught nothing" (
+  good_readings: Few,
+  wrong_readings: Few,
+  gap_hours: Gap,
+  wrong_mwh: LowLevel,
+) {
+  var state = Season { fleet: [Hardware {}] }.first_state()
+  for count in 0..=good_readings + wrong_readings {
+    // It listens all the time, and uses just what it's rated for.
+    hour = count * gap_hours
+    is_wrong = good_readings <= count < good_readings + wrong_readings
+    report = CheckIn {
+      at: none,
+      battery_mwh: if is_wrong { wrong_mwh } else { 100_000 - 101 * hour },
+      storage_mb: 900_000 - 300 * hour,
+      recordings: [Recording { from: Moment.epoch(), until: hours.start_of(hour) }],
+    }
+
+    _ = answer(edit state, "0", report, hours.start_of(hour))
+  }
+
+  status = state.statuses.get("0") else panic("it has checked in")
+  expect learning.learned_rates(rated, status.history.samples) == rated
 }
