@@ -80,6 +80,7 @@ fn save_reading(edit state: State, id: Str, reading: Reading, now: Moment) {
       else => reading
     }
 
+  recorder = state.recorders.get(id) else panic("a buoy's recorder is never removed")
   var status = state.statuses.get(id) else Status {
     reading,
     history: History { baseline: reading },
@@ -89,7 +90,7 @@ fn save_reading(edit state: State, id: Str, reading: Reading, now: Moment) {
   // A check-in that was held up on its way mustn't bring back a fuller battery.
   if reading.at >= status.reading.at {
     status.reading = reading
-    status.history.add(reading)
+    status.history.add(reading, recorder.rated)
   }
 
   // Recordings may be reported late, so every sample is counted again.
@@ -97,7 +98,6 @@ fn save_reading(edit state: State, id: Str, reading: Reading, now: Moment) {
     sample.recorded_micros = state.recorded_micros(id, sample.from.at, sample.until.at)
   }
 
-  recorder = state.recorders.get(id) else panic("a buoy's recorder is never removed")
   status.history.forget_oldest(recorder.rated)
   state.statuses.put(id, status)
 }

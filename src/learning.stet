@@ -11,9 +11,20 @@ fn Sample.used_mb(self) -> Int { @from.levels.storage_mb - @until.levels.storage
 
 // A battery gauge wanders, so a small rise is kept as it is. Dropping those would leave just the
 // errors that lean one way. It's small if it's under a day's listening and a quarter of the level.
-fn Sample.is_rise(self, rated: Rates) -> Bool {
+fn Sample.is_battery_rise(self, rated: Rates) -> Bool {
   small_mwh = min(rated.listening_microwatts * 24 / 1000, @until.levels.battery_mwh / 4)
-  @used_mwh() < -small_mwh or @used_mb() < 0
+  @used_mwh() < -small_mwh
+}
+
+fn Sample.is_rise(self, rated: Rates) -> Bool { @is_battery_rise(rated) or @used_mb() < 0 }
+
+// Whether this rise looks like the gauge coming back from that fall: the fall is at least half of
+// it, and the battery ends no fuller than before the fall. A service would have freed storage too.
+fn Sample.undoes(self, fall: Sample, rated: Rates) -> Bool {
+  fall.until.at <= @from.at
+    and @used_mb() >= 0
+    and fall.used_mwh() * 2 >= -@used_mwh()
+    and not (Sample { from: fall.from, until: @until }).is_battery_rise(rated)
 }
 
 // The storage that was used shows how long it listened. Without this, the battery that unreported
@@ -34,9 +45,11 @@ const shortest_sample = 6h
 // forget what listening costs.
 const samples_kept = 28
 
-pub fn History.add(edit self, reading: Reading) {
-  if reading.at - @baseline.at < shortest_sample { return }
-  @samples.push(Sample { from: @baseline, until: reading })
+// A rise in the battery is kept however soon it comes, since it shows that the baseline is suspect.
+pub fn History.add(edit self, reading: Reading, rated: Rates) {
+  sample = Sample { from: @baseline, until: reading }
+  if reading.at - @baseline.at < shortest_sample and not sample.is_battery_rise(rated) { return }
+  @samples.push(sample)
   @baseline = reading
 }
 
@@ -58,11 +71,16 @@ pub fn History.forget_oldest(edit self, rated: Rates) {
 }
 
 // A level rises when the recorder is serviced, or when one of the two readings is wrong. So neither
-// of those readings is used.
+// of those readings is used. If it undoes a fall, nor is any reading since that fall.
 fn trusted(rated: Rates, samples: [Sample]) -> List<Sample> {
   rises = samples.filter(sample => sample.is_rise(rated))
+  suspect_times = rises.map(rise => {
+    fall = samples.last_where(sample => rise.undoes(sample, rated))
+    (fall?.until.at else rise.from.at, rise.until.at)
+  })
+
   samples.filter(sample => {
-    not rises.any(rise => sample.from.at <= rise.until.at and rise.from.at <= sample.until.at)
+    not suspect_times.any(((first, last)) => sample.from.at <= last and first <= sample.until.at)
   })
 }
 

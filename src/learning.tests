@@ -23,7 +23,7 @@ fn History.add_day(edit self, real: Rates, listening_hours: Int) {
 fn History.add_day_using(edit self, mwh: Int, mb: Int, listening_hours: Int) {
   Reading { at, levels } = @baseline
   left = Levels { battery_mwh: levels.battery_mwh - mwh, storage_mb: levels.storage_mb - mb }
-  @add(Reading { at: at + 24h, levels: left })
+  @add(Reading { at: at + 24h, levels: left }, rated)
   @samples[@samples.size - 1].recorded_micros = listening_hours * 3_600_000_000
   @forget_oldest(rated)
 }
@@ -100,7 +100,7 @@ fn learned_in_month(seed: Int, gauge_error_mwh: Int, unreported_days: Int) -> Ra
     storage_mb -= 400 * hours
     error_mwh = rng.below(2 * gauge_error_mwh + 1) - gauge_error_mwh
     levels = Levels { battery_mwh: battery_mwh + error_mwh, storage_mb }
-    history.add(Reading { at: Moment.epoch() + 24h * day, levels })
+    history.add(Reading { at: Moment.epoch() + 24h * day, levels }, light_rating)
     if day <= 30 - unreported_days {
       history.samples[history.samples.size - 1].recorded_micros = hours * 3_600_000_000
     }
@@ -142,7 +142,7 @@ fn reading_of(battery_mwh: Int) -> Reading {
 test "readings close together make one sample" {
   var history = new_history()
   for hour in 1..=13 {
-    history.add(Reading { ..history.baseline, at: Moment.epoch() + 1h * hour })
+    history.add(Reading { ..history.baseline, at: Moment.epoch() + 1h * hour }, rated)
   }
 
   expect history.samples.map(sample => sample.moored_hours()) == [6.0, 6.0]
@@ -151,7 +151,7 @@ test "readings close together make one sample" {
 test "any readings give finite factors" (any_rated: Rates, days: List<(Levels, u16, u32)>) {
   var history = new_history()
   for (levels, gap, recorded_micros) in days {
-    history.add(Reading { at: history.baseline.at + 6h + 1h * gap, levels })
+    history.add(Reading { at: history.baseline.at + 6h + 1h * gap, levels }, any_rated)
     history.samples[history.samples.size - 1].recorded_micros = recorded_micros
     (idle, listening) = battery_factors(any_rated, history.samples)
     expect idle.is_finite() and listening.is_finite()
