@@ -217,3 +217,9 @@ test "once a gauge is back from a dropout, it has taught nothing" (
   status = state.statuses.get("0") else panic("it has checked in")
   expect learning.learned_rates(rated, status.history.samples) == rated
 }
+
+test "recordings that come 30 days late don't cost the storage reserve or priority hours" {
+  outcome = Season { fleet: [Hardware { report_delay: 30 * 24, storage_mb: 200_000 }] }.run(0)
+  expect outcome.fleet[0].storage_mb >= reserve.storage_mb
+  expect outcome.missed_priority_hours == 0
+}
