@@ -223,3 +223,16 @@ test "recordings that come 30 days late don't cost the storage reserve or priori
   expect outcome.fleet[0].storage_mb >= reserve.storage_mb
   expect outcome.missed_priority_hours == 0
 }
+
+test "however late recordings come, an exact gauge keeps both reserves and the priority hours" {
+  check_in_hours = each(6, 24, 72)
+  hardware = Hardware {
+    report_delay: check_in_hours * each(1, 14, 26, 27, 28, 29, 60, 500),
+    storage_mb: each(200_000, 900_000),
+  }
+
+  outcome = Season { fleet: [hardware], check_in_hours }.run(0)
+  expect outcome.missed_priority_hours == 0
+  expect outcome.fleet[0].battery_mwh >= reserve.battery_mwh
+  expect outcome.fleet[0].storage_mb >= reserve.storage_mb
+}
