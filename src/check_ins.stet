@@ -89,6 +89,7 @@ fn save_reading(edit state: State, id: Str, reading: Reading, now: Moment) {
 
   // A check-in that was held up on its way mustn't bring back a fuller battery.
   if reading.at >= status.reading.at {
+    status.history.scheduled_micros += status.schedule.micros_between(status.reading.at, reading.at)
     status.reading = reading
     status.history.add(reading, recorder.rated)
   }

@@ -132,7 +132,7 @@ test "with an exact gauge, reserve and priority hours are kept even if recording
 // No forecast can tell that its reading is 600 mWh too high, or that the next will be as much too
 // low. Between those two there are 10 hours of listening.
 test "a noisy gauge costs no more of the reserve or of the priority hours than its error" {
-  hardware = Hardware { gauge_error_mwh: 600, report_delay: each(0, 72) }
+  hardware = Hardware { gauge_error_mwh: 600, report_delay: each(0, 72, days * 24) }
   season = Season {
     fleet: [hardware],
     priorities: if each(true, false) { [last_ten_days] } else { [] },

@@ -1,8 +1,8 @@
 // Learns a recorder's rates of consumption from its readings.
 import ./supply { Rate, Rates, Reading }
 
-// What was used between two readings, and how much was recorded in that time.
-pub data Sample { from: Reading, until: Reading, recorded_micros: Int = 0 }
+// What was used between two readings, and how much was recorded and scheduled in that time.
+pub data Sample { from: Reading, until: Reading, recorded_micros: Int = 0, scheduled_micros: Int = 0 }
 
 fn Sample.moored_hours(self) -> F64 { (@until.at - @from.at).float_seconds() / 3600.0 }
 fn Sample.recorded_hours(self) -> F64 { F64(@recorded_micros) / 3.6e9 }
@@ -24,7 +24,7 @@ fn Sample.undoes(self, fall: Sample, rated: Rates) -> Bool {
   fall.until.at <= @from.at
     and @used_mb() >= 0
     and fall.used_mwh() * 2 >= -@used_mwh()
-    and not (Sample { from: fall.from, until: @until }).is_battery_rise(rated)
+    and not (Sample { ..self, from: fall.from }).is_battery_rise(rated)
 }
 
 // The storage that was used shows how long it listened. Without this, the battery that unreported
@@ -36,7 +36,11 @@ fn Sample.count_unreported(edit self, kb_per_hour: Rate) {
 }
 
 // The next sample begins at `baseline`. Samples are in order, oldest first.
-pub data History { baseline: Reading, samples: List<Sample> = [] }
+pub data History {
+  baseline: Reading,
+  samples: List<Sample> = [],
+  scheduled_micros: Int = 0,  // from `baseline` to the latest reading
+}
 
 // Over a shorter time, a gauge's error could be as large as what was used.
 const shortest_sample = 6h
@@ -47,10 +51,11 @@ const samples_kept = 28
 
 // A rise in the battery is kept however soon it comes, since it shows that the baseline is suspect.
 pub fn History.add(edit self, reading: Reading, rated: Rates) {
-  sample = Sample { from: @baseline, until: reading }
+  sample = Sample { from: @baseline, until: reading, scheduled_micros: @scheduled_micros }
   if reading.at - @baseline.at < shortest_sample and not sample.is_battery_rise(rated) { return }
   @samples.push(sample)
   @baseline = reading
+  @scheduled_micros = 0
 }
 
 // Call this once each sample's `recorded_micros` is up to date.
@@ -94,6 +99,7 @@ pub fn learned_rates(rated: Rates, samples: [Sample]) -> Rates {
   newest_reported = usable.find_last_where(sample => sample.recorded_micros > 0) else 0
   storage_factor = storage_factor_of(rated, usable[..newest_reported])
     else storage_factor_of(rated, usable[..=newest_reported])
+    else scheduled_storage_factor(rated, usable)
   kb_per_hour = scaled(rated.kb_per_hour, storage_factor else 1.0)
 
   // A rating that's too low would make up hours, so they're only counted from a learned rate.
@@ -120,6 +126,14 @@ fn storage_factor_of(rated: Rates, samples: [Sample]) -> F64? {
   recorded_hours = samples.sum(sample => sample.recorded_hours())
   if recorded_hours < 1.0 { return none }
   F64(samples.sum(sample => sample.used_mb())) * 1000.0 / (F64(rated.kb_per_hour) * recorded_hours)
+}
+
+// With no recordings to go by, the recorder is taken to have followed its schedules. It may have
+// listened less, so this never lowers the rating.
+fn scheduled_storage_factor(rated: Rates, samples: [Sample]) -> F64? {
+  as_scheduled = samples.filter(sample => sample.scheduled_micros > 0)
+    .map(sample => Sample { ..sample, recorded_micros: sample.scheduled_micros })
+  max(try storage_factor_of(rated, as_scheduled), 1.0)
 }
 
 // What the ratings say had been used by the time of one reading, and how much more really had.

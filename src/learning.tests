@@ -84,6 +84,12 @@ test "a stuck gauge only halves the rates" {
   expect learned.listening_microwatts == 50_000 and learned.kb_per_hour == 150_000
 }
 
+test "a recorder that's scheduled and records nothing doesn't make listening seem cheap" {
+  var history = History { ..new_history(), scheduled_micros: 6h.micros() }
+  history.add_day(rated, 0)
+  expect learned_rates(rated, history.samples) == rated
+}
+
 const light_rating = Rates { ..rated, idle_microwatts: 1_000 }
 
 // What's learned in 30 days of listening for 2 to 8 hours, which really draw 2,000 microwatts idle

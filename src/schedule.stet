@@ -27,6 +27,22 @@ pub fn Schedule.during(self, window: Window) -> List<Bool> {
   List.filled_by(window.size, i => @may_listen(window.start + i))
 }
 
+// How long it has the recorder listen between two readings.
+pub fn Schedule.micros_between(self, from: Moment, until: Moment) -> Int {
+  var total = 0
+  for hour in hours.containing(from)..=hours.containing(until) {
+    if not @may_listen(hour) { continue }
+    total += (min(hours.start_of(hour + 1), until) - max(hours.start_of(hour), from)).micros()
+  }
+
+  total
+}
+
+test "only the part of an hour that's between the readings counts" {
+  schedule = Schedule { ..unknown_before(0), listens: [true, false, true] }
+  expect schedule.micros_between(Moment.epoch() + 40m, Moment.epoch() + 125m) == 25m.micros()
+}
+
 test "unknown hours are taken as listening, and those after the end aren't" {
   schedule = Schedule { ..unknown_before(10), listens: [false, true] }
   expect schedule.during(Window { start: 9, size: 4 }) == [true, false, true, false]
