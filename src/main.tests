@@ -440,6 +440,18 @@ test "two boats that are delayed at the same time list what's only lost when bot
   })
 }
 
+test "a buoy that first checks in during a delay is thinned, or has its lost hours listed" {
+  with_server(() => {
+    visit = add_visit(service_date)
+    recorder = add_recorder([add_area("Dogger Bank")], visit)
+    replies = simulate(only: [], () => tasks.map_index(2, i => {
+      if i == 0 { team.delay(visit, "2027-04-29") } else { recorder.check_in(battery_for(12)) }
+    }))
+
+    expect replies[1].int_at("schedule.listening_hours") == 0 or replies[0].int_at("lost.size") == 1
+  })
+}
+
 // This runs many times, each with a different fault inside `simulate`: a crash, a power loss, a
 // full disk or a failed sync, at each write and sync in turn.
 test "whatever fails, an answered check-in is kept, and a retry counts nothing twice" {
