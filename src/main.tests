@@ -452,6 +452,54 @@ test "a buoy that first checks in during a delay is thinned, or has its lost hou
   })
 }
 
+// The requests that can change a delay's list, and whose replies show the visit's date.
+type Rival = first_check_in | later_check_in | move_to_visit | registration
+type Order = delay_first | rival_first | together
+
+// Returns the priority and the routine hours that are listed, and the date that the rival was told.
+fn delay_beside(rival: Rival, order: Order) -> (Int, Int, Text) {
+  (area, visit) = (add_area("Dogger Bank"), add_visit(service_date))
+  add_priority(area, "2027-03-12T00:00:00Z", "2027-03-12T10:00:00Z")
+  is_on_visit = rival is :first_check_in | :later_check_in
+  recorder = add_recorder([area], if is_on_visit { visit } else { add_visit(service_date) })
+  if rival is not :first_check_in { _ = recorder.check_in(battery_for(5)) }
+
+  requests: List<Rival?> = if order is :rival_first { [rival, none] } else { [none, rival] }
+  var replies = if order is :together {
+    simulate(only: [], () => tasks.map(requests, it => send(it, recorder, area, visit)))
+  } else {
+    requests.map(it => send(it, recorder, area, visit))
+  }
+
+  if order is :rival_first { replies.reverse() }
+  date = replies[1].text_at(if is_on_visit { "schedule.until" } else { "service_date" })
+  last = replies[0].int_at("lost.size") - 1
+  if last < 0 or replies[0].text_at("lost.{last}.area") != area { return (0, 0, date) }
+  (
+    replies[0].int_at("lost.{last}.priority_hours"),
+    replies[0].int_at("lost.{last}.routine_hours"),
+    date,
+  )
+}
+
+// Sends the rival's request, or for none the delay.
+fn send(rival: Rival?, recorder: Moored, area: Str, visit: Str) -> scenarios.Reply {
+  request = rival else return team.delay(visit, "2027-04-29")
+  match request {
+    :first_check_in | :later_check_in => recorder.check_in(battery_for(12))
+    :move_to_visit => scientist().patch("/recorders/{recorder.id}", `{"visit":"` + visit + `"}`)
+    :registration => team.create("/recorders", team.recorder_json([area], visit))
+  }
+}
+
+test "a delay and another request at the same time are answered as if one came first" {
+  rival = each(Rival.all)
+  with_server(() => {
+    in_turn = [delay_beside(rival, :delay_first), delay_beside(rival, :rival_first)]
+    expect in_turn.has(delay_beside(rival, :together))
+  })
+}
+
 // This runs many times, each with a different fault inside `simulate`: a crash, a power loss, a
 // full disk or a failed sync, at each write and sync in turn.
 test "whatever fails, an answered check-in is kept, and a retry counts nothing twice" {
