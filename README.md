@@ -51,9 +51,9 @@ The rest are for scientists, who share all of the data:
 | `GET`, `POST /areas/:area/priorities` | A priority has a `name`, `from` and `until` on the hour, and optionally `daily_hours`. |
 | `DELETE /areas/:area/priorities/:id` | Removes one. |
 | `GET /areas/:area/coverage?from=&until=` | The minutes confirmed as recorded, in all and in priority hours, by day. |
-| `GET /areas/:area/outlook` | The hours expected to be covered, and the priority hours that aren't, with `is_settled` as for a delay. |
+| `GET /areas/:area/outlook` | The hours expected to be covered, and the priority hours that aren't, and `is_settled`, which is false if that forecast was cut short. |
 | `GET`, `POST /visits` | A service visit has a `name` and a `date`. Recorders have to last to the end of that day. |
-| `POST /visits/:visit/delays` | Takes a later `date` and an optional `reason`. Returns the hours `lost` in each area, and the recorders that are `rescheduled`. If `is_settled` is false, the forecast was cut short and more may be lost. If another delay is saved meanwhile, it gets 409, so send it again. |
+| `POST /visits/:visit/delays` | Takes a later `date` and an optional `reason`. Returns the hours `lost` in each area, and the recorders that are `rescheduled`. If `is_settled` is false, more may be lost: the forecast was cut short, or the data kept changing while it was worked out. If another delay is saved meanwhile, it gets 409, so send it again. |
 | `GET /visits/:visit/delays` | Those replies again, newest first. |
 | `PATCH /visits/:visit` | Takes an earlier `date`. |
 | `GET`, `POST /recorders` | Takes the fields shown above, of which `deployed_at` defaults to now. `listening_microwatts` is on top of the idle draw. The reply has the buoy's `key`, which is shown only once. |

@@ -5,7 +5,7 @@ import time { Date, Timestamp }
 import server/http { Created, Reply, Request, Response }
 import server/verbs { Verbs }
 import ./access { Scientist }
-import ./losses { AreaLoss, Rescheduled }
+import ./losses { AreaLoss, Basis, Rescheduled }
 import ./state { Delay, Name, database }
 import ./visits
 
@@ -57,10 +57,25 @@ fn date_has_changed() -> error.Error {
 }
 
 fn create(caller: Scientist, request: Request, visit: Str, new: NewDelay) -> Response {
+  first = enter(caller, request, visit, new, is_last_try: false)
+  if first.status != list_is_stale { return first }
+  enter(caller, request, visit, new, is_last_try: true)
+}
+
+// A try that ends with this status has saved nothing. The caller never sees it.
+const list_is_stale = 412
+
+fn enter(
+  caller: Scientist,
+  request: Request,
+  visit: Str,
+  new: NewDelay,
+  is_last_try: Bool,
+) -> Response {
   // Planning the whole fleet twice can take too long for a change, which holds up every check-in.
   // A refusal waits for the change, so that a repeat under an idempotency key gets its first reply.
   now = Clock.now()
-  prepared: (Delay, Size)? = database.read(request, state => {
+  prepared: (Delay, Size, Basis)? = database.read(request, state => {
     previous_date = (try state.visits.get(visit)).date
     if not (new.date.is_after(previous_date) and visits.is_plannable(new.date, now)) { return none }
     lost = losses.of_delay(state, visit, new.date, now)
@@ -72,7 +87,7 @@ fn create(caller: Scientist, request: Request, visit: Str, new: NewDelay) -> Res
       losses: lost,
     }
 
-    (delay, state.delays.size())
+    (delay, state.delays.size(), Basis.of(state))
   })
 
   database.write(request, caller, (state, tx) => {
@@ -84,9 +99,20 @@ fn create(caller: Scientist, request: Request, visit: Str, new: NewDelay) -> Res
     }
 
     // Two delays that were planned apart would each count on the other boat's recorders.
-    (delay, delay_count) = prepared else fail date_has_changed()
-    if delay.previous_date != row.date or delay_count != state.delays.size() {
+    (planned, delay_count, basis) = prepared else fail date_has_changed()
+    if planned.previous_date != row.date or delay_count != state.delays.size() {
       fail date_has_changed()
+    }
+
+    var delay = copy planned
+    if basis != Basis.of(state) {
+      if not is_last_try {
+        tx.rollback()
+        return http.empty(list_is_stale)
+      }
+
+      // Busy buoys mustn't keep a delay out, since the reserves depend on its date.
+      delay.losses.is_settled = false
     }
 
     id = tx.new_id()

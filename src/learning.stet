@@ -2,7 +2,12 @@
 import ./supply { Rate, Rates, Reading }
 
 // What was used between two readings, and how much was recorded and scheduled in that time.
-pub data Sample { from: Reading, until: Reading, recorded_micros: Int = 0, scheduled_micros: Int = 0 }
+pub data Sample {
+  from: Reading,
+  until: Reading,
+  recorded_micros: Int = 0,
+  scheduled_micros: Int = 0,
+}
 
 fn Sample.moored_hours(self) -> F64 { (@until.at - @from.at).float_seconds() / 3600.0 }
 fn Sample.recorded_hours(self) -> F64 { F64(@recorded_micros) / 3.6e9 }
@@ -131,7 +136,8 @@ fn storage_factor_of(rated: Rates, samples: [Sample]) -> F64? {
 // With no recordings to go by, the recorder is taken to have followed its schedules. It may have
 // listened less, so this never lowers the rating.
 fn scheduled_storage_factor(rated: Rates, samples: [Sample]) -> F64? {
-  as_scheduled = samples.filter(sample => sample.scheduled_micros > 0)
+  as_scheduled = samples
+    .filter(sample => sample.scheduled_micros > 0)
     .map(sample => Sample { ..sample, recorded_micros: sample.scheduled_micros })
   max(try storage_factor_of(rated, as_scheduled), 1.0)
 }

@@ -6,7 +6,7 @@ import ./hours { DayHours, Window }
 import ./priority
 import ./rota { Rota }
 import ./settling { Settled }
-import ./state { State }
+import ./state { Priority, Recorder, State, Status, Visit }
 import ./supply { Forecast }
 
 pub data AreaLoss is Json {
@@ -26,7 +26,7 @@ pub data Rescheduled is Json {
   forecast: Forecast,
 }
 
-// Unless it `is_settled`, the forecast of the new schedules was cut short, and more may be lost.
+// Unless it `is_settled`, the forecast was cut short or was out of date, and more may be lost.
 pub data Losses { areas: List<AreaLoss>, recorders: List<Rescheduled>, is_settled: Bool = false }
 
 // The facts about one hour in one area. `is_in_wait` means that one of the area's recorders would
@@ -156,6 +156,24 @@ fn Futures.losses(self, state: State, visit_id: Str, wait: Window) -> List<AreaL
   }
 
   losses
+}
+
+// The rows that a list is worked out from. It's out of date if any of them has changed.
+pub data Basis {
+  areas: List<Text>,
+  priorities: List<((Text, Text), Priority)>,
+  visits: List<(Text, Visit)>,
+  recorders: List<(Text, Recorder, Status?)>,
+}
+
+pub fn Basis.of(state: State) -> Basis {
+  Basis {
+    areas: state.areas.all().keys(),
+    priorities: state.priorities.all().to_list(),
+    visits: state.visits.all().to_list(),
+    recorders: state.moored_recorders()
+      .map(((id, recorder)) => (id, recorder, state.statuses.get(id))),
+  }
 }
 
 // Compares the coverage that's expected now with what's expected if the visit has this date.

@@ -500,6 +500,27 @@ test "a delay and another request at the same time are answered as if one came f
   })
 }
 
+test "a buoy that keeps checking in can't keep a delay out, or make a settled list wrong" {
+  with_server(() => {
+    visit = add_visit(service_date)
+    recorder = add_recorder([add_area("Dogger Bank")], visit)
+    _ = recorder.check_in(battery_for(1))
+    ann = scientist().with_header("idempotency-key", "storm")
+    (path, body) = ("/visits/{visit}/delays", `{"date":"2027-04-29"}`)
+    replies = simulate(only: [], () => tasks.map_index(2, task => {
+      if task == 0 { return List.filled(1, ann.post(path, body)) }
+      List.filled_by(4, i => recorder.check_in(battery_for(2 + i)))
+    }))
+
+    delay = replies[0][0]
+    expect delay.status() == 201 and ann.post(path, body).body == delay.body
+    if delay.json_at("is_settled") == "true" {
+      earlier = replies[1].count(reply => reply.int_at("schedule.listening_hours") > 0)
+      expect delay.int_at("lost.0.routine_hours") == 1 + earlier
+    }
+  })
+}
+
 // This runs many times, each with a different fault inside `simulate`: a crash, a power loss, a
 // full disk or a failed sync, at each write and sync in turn.
 test "whatever fails, an answered check-in is kept, and a retry counts nothing twice" {
