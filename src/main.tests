@@ -191,6 +191,23 @@ test "an old reading doesn't replace a newer one, and one from the future is ref
   })
 }
 
+test "listening that's confirmed after the reading is spent, even if it wasn't scheduled" {
+  with_server(() => {
+    recorder = lone_recorder()
+    _ = recorder.check_in(battery_for(30))
+
+    // It never got that schedule, and has no newer reading.
+    wait(day)
+    reply = recorder.buoy.post(
+      "/check-ins",
+      `{"at":"2027-03-01T09:00:00Z","battery_mwh":4331,"storage_mb":900000,`
+        + `"recordings":[{"from":"2027-03-01T10:00:00Z","until":"2027-03-02T09:00:00Z"}]}`,
+    )
+
+    expect reply.int_at("schedule.listening_hours") == 30 - 23
+  })
+}
+
 test "neighbors that check in at the same time get different hours" {
   with_server(() => {
     (area, visit) = (add_area("Dogger Bank"), add_visit(service_date))
