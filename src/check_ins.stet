@@ -66,6 +66,29 @@ fn answer(edit state: State, id: Str, report: CheckIn, now: Moment) -> Answer {
     }
   }
 
+  // The saved schedule, whose hours `State.keeps_reserve` adds up, has every hour since the reading
+  // in which the recorder was scheduled to listen, or confirms that it did.
+  claim if succeeds {
+    state.statuses.row(id) is some(saved)
+      and saved.schedule.start <= saved.reading.at.seconds().floor_div(3600)
+      and every hour in saved.schedule.start..saved.schedule.takes_effect {
+        if (old state).statuses.row(id) is some(was) and was.schedule.allows(hour) {
+          saved.schedule.allows(hour)
+        }
+      }
+  }
+
+  claim if succeeds {
+    state.statuses.row(id) is some(saved)
+      and state.recorders.row(id) is some(recorder)
+      and every instant: Int {
+        if instant >= saved.reading.at.micros()
+            and confirms(report.recordings, recorder.deployed_at, now, instant) {
+          saved.schedule.allows(instant.floor_div(3_600_000_000))
+        }
+      }
+  }
+
   refused_recordings = save_recordings(edit state, id, report.recordings, now)
   save_reading(edit state, id, report.reading(now), now)
   planned = fleet.issue_schedule(edit state, id, now)

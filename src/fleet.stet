@@ -134,6 +134,15 @@ pub fn issue_schedule(edit state: State, id: Str, now: Moment) -> Member {
       <= status.schedule.start + status.schedule.listens.size
     and status.schedule.listens[first_hour(now) - status.schedule.start..] == result.listens
 
+  // The hours since the reading stay as they were.
+  claim state.statuses.row(id) is some(status)
+    and (old state).statuses.row(id) is some(was)
+    and status.reading == was.reading
+    and status.schedule.start <= was.reading.at.seconds().floor_div(3600)
+    and every hour in status.schedule.start..first_hour(now) {
+      status.schedule.allows(hour) == was.schedule.allows(hour)
+    }
+
   claim identical(state, State { ..old state, statuses: state.statuses })
   claim state.statuses.differs_only_at(old state.statuses, id)
 
