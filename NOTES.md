@@ -22,7 +22,7 @@
 - A recorder leaves an hour to a neighbor that's already scheduled for it. It doubles up on a priority hour, ahead of its routine listening, if that neighbor is silent, can't afford its schedule, or is short of priority hours that only it can reach.
 - Neighbors also take turns by the hour, with what they have to spare. They take turns at priority hours ahead of routine ones once one of them spends over half its budget on those. Two may overlap while an hour changes hands.
 - If priority hours have to be cut, they're cut evenly, and no area or period outranks another. Neighbors adjust to each other one at a time, which may not find the best sharing across a chain of areas.
-- A forecast counts the whole hour of the latest reading. Before its first schedule, a recorder is taken to have been listening all the time.
+- A forecast counts the whole hour of the latest reading, and the whole of any hour with a recording since that reading. Before its first schedule, a recorder is taken to have been listening all the time.
 - Rates are learned from readings at least 6 hours apart: the latest 28 stretches with listening, and the latest 28 without. Both readings around a rise in battery or storage are ignored, unless the battery rose by no more than a day's rated listening and a quarter of its level, which is put down to the gauge. If the battery rises back from a sudden fall and no storage is freed, every reading since the fall is ignored too. The noisier the gauge, the closer the rates stay to their ratings. A learned rate is never under half of its rating, and changing `rated` starts the learning again.
 - Listening since the newest reported recording is worked out from the storage that it took, for learning only. If its stretches have under an hour of reported recordings, its storage rate comes from the hours that it was scheduled for, and is at least its rating.
 - A check-in whose `at` is older than the latest reading has its recordings counted and its levels ignored. `at` may be up to 400 days old, or 5 minutes ahead.

@@ -89,13 +89,28 @@ fn answer(edit state: State, id: Str, report: CheckIn, now: Moment) -> Answer {
       }
   }
 
-  refused_recordings = save_recordings(edit state, id, report.recordings, now)
-  save_reading(edit state, id, report.reading(now), now)
+  // Each of its days has what it had and what this check-in confirms of that day, and no more.
+  claim if succeeds {
+    state.recorders.row(id) is some(recorder) and every day: Int {
+      every instant: Int {
+        spans.has_instant(state.spans_on(id, day), instant)
+          == (spans.has_instant((old state).spans_on(id, day), instant)
+            or (confirms(report.recordings, recorder.deployed_at, now, instant)
+              and spans.is_in_day(instant, day)))
+      }
+    }
+  }
+
+  recorder = state.recorders.get(id) else panic("a buoy's recorder is never removed")
+  (confirmed, refused_recordings) = screen(report.recordings, recorder.deployed_at, now)
+  recorded = spans.merged(confirmed)
+  save_recordings(edit state, id, recorded)
+  save_reading(edit state, id, report.reading(now), recorded, now)
   planned = fleet.issue_schedule(edit state, id, now)
   Answer { schedule: schedules.view(planned, fleet.first_hour(now)), refused_recordings }
 }
 
-fn save_reading(edit state: State, id: Str, reading: Reading, now: Moment) {
+fn save_reading(edit state: State, id: Str, reading: Reading, recorded: [Span], now: Moment) {
   // Forecasts start from this reading, unless a later one is stored.
   claim state.statuses.row(id) is some(saved)
     and saved.reading == match (old state).statuses.row(id) {
@@ -116,6 +131,9 @@ fn save_reading(edit state: State, id: Str, reading: Reading, now: Moment) {
     status.reading = reading
     status.history.add(reading, recorder.rated)
   }
+
+  // What it recorded after the reading isn't in those levels, and may not have been scheduled.
+  status.schedule.add_listening(recorded, status.reading.at)
 
   // Recordings may be reported late, so every sample is counted again.
   for edit sample in status.history.samples {
@@ -178,19 +196,12 @@ fn screen(
   (confirmed, refusals)
 }
 
-fn save_recordings(
-  edit state: State,
-  id: Str,
-  recordings: [Recording],
-  now: Moment,
-) -> List<Refusal> {
-  // Each of its days has what it had and what this check-in confirms of that day, and no more.
-  claim state.recorders.row(id) is some(recorder) and every day: Int {
+fn save_recordings(edit state: State, id: Str, recorded: [Span]) {
+  claim every day: Int {
     every instant: Int {
       spans.has_instant(state.spans_on(id, day), instant)
         == (spans.has_instant((old state).spans_on(id, day), instant)
-          or (confirms(recordings, recorder.deployed_at, now, instant)
-            and spans.is_in_day(instant, day)))
+          or (spans.has_instant(recorded, instant) and spans.is_in_day(instant, day)))
     }
   }
 
@@ -198,9 +209,7 @@ fn save_recordings(
     if spans.are_apart((old state).spans_on(id, day)) { spans.are_apart(state.spans_on(id, day)) }
   }
 
-  recorder = state.recorders.get(id) else panic("a buoy's recorder is never removed")
-  (confirmed, refusals) = screen(recordings, recorder.deployed_at, now)
-  days = spans.by_day(spans.merged(confirmed))
+  days = spans.by_day(recorded)
   for day, added in days {
     invariant every other: Int {
       every instant: Int {
@@ -216,6 +225,4 @@ fn save_recordings(
       spans: spans.merged(state.recorded_on(id, day) + added),
     })
   }
-
-  refusals
 }

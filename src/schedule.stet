@@ -1,9 +1,10 @@
 // What a recorder has been told to do.
 import ./hours { Hour, Window }
 import ./rota { Strain }
+import ./spans { Span }
 
 // `listens` has one item for each hour from `start`, which is the hour of the latest reading. Those
-// before `takes_effect` are from earlier schedules, and are kept because forecasts count them.
+// before `takes_effect` are from earlier schedules or recordings, and forecasts count them.
 pub data Schedule { start: Hour, listens: List<Bool>, takes_effect: Hour, strain: Strain }
 
 // For a recorder that has had no schedule before `start`.
@@ -27,6 +28,43 @@ pub fn Schedule.during(self, window: Window) -> List<Bool> {
   List.filled_by(window.size, i => @may_listen(window.start + i))
 }
 
+const hour_micros = 3_600_000_000
+
+// Adds each hour that has some of the recorded time from `since` on.
+pub fn Schedule.add_listening(edit self, recorded: [Span], since: Moment) {
+  claim every hour: Int {
+    @allows(hour)
+      == ((old self).allows(hour) or any span in recorded { reaches(span, since, hour) })
+  }
+
+  for done, span in recorded {
+    invariant every hour: Int {
+      @allows(hour)
+        == ((old self).allows(hour)
+          or any earlier in recorded[..done] { reaches(earlier, since, hour) })
+    }
+
+    from = max(span.from, since.micros())
+    if from < span.until {
+      @add_hours(from.floor_div(hour_micros), span.until.ceil_div(hour_micros))
+    }
+  }
+}
+
+spec fn reaches(span: Span, since: Moment, hour: Int) -> Bool {
+  max(max(span.from, since.micros()), hour * hour_micros)
+    < min(span.until, (hour + 1) * hour_micros)
+}
+
+fn Schedule.add_hours(edit self, first: Hour, end: Hour) {
+  claim every hour: Int {
+    @allows(hour) == ((old self).allows(hour) or first <= hour < end)
+  }
+
+  @listens.grow_to(max(end - @start, 0), false)
+  for i in max(first - @start, 0)..end - @start { @listens[i] = true }
+}
+
 // How long it has the recorder listen between two readings.
 pub fn Schedule.micros_between(self, from: Moment, until: Moment) -> Int {
   var total = 0
@@ -46,4 +84,14 @@ test "only the part of an hour that's between the readings counts" {
 test "unknown hours are taken as listening, and those after the end aren't" {
   schedule = Schedule { ..unknown_before(10), listens: [false, true] }
   expect schedule.during(Window { start: 9, size: 4 }) == [true, false, true, false]
+}
+
+test "a recording adds the hours that it reaches after the reading, even past the schedule's end" {
+  var schedule = Schedule { ..unknown_before(0), listens: [false] }
+  recorded = [
+    Span { from: 0, until: 30m.micros() },
+    Span { from: 150m.micros(), until: 4h.micros() },
+  ]
+  schedule.add_listening(recorded, Moment.epoch() + 30m)
+  expect schedule.listens == [false, false, true, true]
 }
