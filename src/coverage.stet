@@ -131,6 +131,8 @@ fn Tally.add(edit self, other: Tally) {
 fn report_on(state: State, area: Str, window: Window) -> Report {
   spec end = window.start + window.size
   claim is_true_of(result.total, state, area, window.start, end)
+  claim result.days.size == end.ceil_div(24) - window.start.floor_div(24)
+  claim every i, line in result.days { line.date.day_number() == window.start.floor_div(24) + i }
   claim every line in result.days {
     midnight = line.date.day_number() * 24
     is_true_of(line.tally.value, state, area, max(midnight, window.start), min(midnight + 24, end))

@@ -99,6 +99,16 @@ fn Futures.loss_in(self, area: Str, is_priority: [Bool], wait: Window) -> AreaLo
     }
   }
 
+  // Each hour is under its own kind, and a routine one is only listed if it was counted on.
+  claim every i in 0..is_priority.size {
+    if result is some(loss) {
+      (if hours.is_listed(loss.priority, @running.start + i) { is_priority[i] })
+        and (if hours.is_listed(loss.routine, @running.start + i) {
+          not is_priority[i] and @was_expected(area, i)
+        })
+    }
+  }
+
   (start, size) = (@running.start, is_priority.size)
   is_running = @running.covered(area, size)
   was_covered = @before.covered(area, size)
