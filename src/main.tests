@@ -191,6 +191,13 @@ test "an old reading doesn't replace a newer one, and one from the future is ref
   })
 }
 
+test "a buoy whose clock is fast is told so" {
+  with_server(() => {
+    body = `{"at":"2027-03-01T09:07:00Z","battery_mwh":900000,"storage_mb":900000}`
+    expect lone_recorder().buoy.post("/check-ins", body).contains("over 5 minutes ahead")
+  })
+}
+
 test "listening that's confirmed after the reading is spent, even if it wasn't scheduled" {
   with_server(() => {
     recorder = lone_recorder()
