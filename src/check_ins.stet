@@ -40,10 +40,8 @@ const max_reading_age = 400 * 24h
 
 fn CheckIn.reading(self, now: Moment) -> Reading {
   at = @at else now
-  error.check(
-    now - max_reading_age <= at <= now + max_clock_error,
-    "at must be in the last 400 days",
-  )
+  error.check(at >= now - max_reading_age, "at must be in the last 400 days")
+  error.check(at <= now + max_clock_error, "at is over 5 minutes ahead of the server's clock")
   Reading {
     at: min(at, now),
     levels: Levels { battery_mwh: @battery_mwh, storage_mb: @storage_mb },
