@@ -5,7 +5,13 @@
 - **What if the service date passes, and nobody has entered a delay?** Schedules end with that day, so the recorder stops listening until the visit has a new date. That protects the reserve, and costs coverage.
 - **How much routine listening is wanted?** The spec gives no amount. Every hour that isn't a priority is routine, and gets whatever the priority hours leave.
 - **Should routine listening leave a margin for later priority hours?** The spec asks for none, so schedules spend down to the reserve. A reading that's lower than forecast then costs priority hours, if there are no routine ones left to cut.
-- **Should a delay's list be binding?** It's a forecast, which assumes that the buoys keep checking in, in the order that they were registered, with the levels that they last reported. In another order, neighbors may settle on other hours. Making it exact would mean fixing everyone's schedules at the delay.
+- **Should a delay's list be binding?** It's a forecast, which assumes that the buoys keep checking in, in the order that they were registered, with the levels that they last reported. In another order, neighbors may settle on other hours, and lose priority ones that weren't listed. Making it exact would mean fixing everyone's schedules at the delay.
+- **Should a silent recorder count as coverage?** Outlooks and lists of losses count on it however long it's been silent, so an area whose only recorder is lost can show as fully covered. Leaving it out needs a time after which a buoy is given up.
+- **Should neighbors cover for a recorder that checks in but records nothing?** They go on leaving priority hours to it, since its recordings may just be late. Doubling up would cost their routine listening.
+- **Does "routine before priority" hold for each recorder, or for the whole fleet?** It's kept for each. Along a chain of areas, a few priority hours can go uncovered that a better sharing would cover. Ruling that out would mean planning all the recorders together.
+- **Should a sudden fall in the battery that never comes back be learned as consumption?** It is, which protects the reserve. If a cell failed, or the reading before was too high, the recorder may listen too little until `rated` is changed. Ignoring such falls would also ignore a rating that's far too low.
+- **Should a buoy get a schedule even if its check-in is refused?** One that passes the quota of recordings, or whose `at` is over 5 minutes ahead, gets none, and so isn't thinned after a delay until it leaves those out.
+- **How long should data be kept?** Areas, recordings and delays are never removed, and all stay in memory. So the 200 areas are for the service's whole life. At the quotas, one recorder's 400 days take about 65 MB, and one delay up to 20 MB.
 
 ## Rules that must always hold
 1. No new schedule is forecast to use a recorder's reserve, of battery or of storage, before its service date is over.
@@ -30,5 +36,5 @@
 - A minute counts only if one recorder recorded all of it. It needn't have been scheduled.
 - A report uses the priorities as they are now, so removing one changes past reports. A retired recorder's recordings still count.
 - Some neighbors never stop trading hours. An hour that comes and goes counts as uncovered in an outlook, and as lost in a delay.
-- A delay lists the hours that a running schedule or the outlook has and that won't stay covered, even if the cause is an earlier change that the buoys haven't collected. It also lists the uncovered priority hours between the old date and the new. It doesn't list routine hours in that wait. A list that was saved before `is_settled` existed shows it as false. Moving a recorder to another visit lists nothing, so look at the outlook.
+- A delay lists the hours that a running schedule or the outlook has and that won't stay covered, even if the cause is an earlier change that the buoys haven't collected. It also lists the uncovered priority hours between the old date and the new, apart from any that have already begun. It doesn't list routine hours in that wait. A list that was saved before `is_settled` existed shows it as false. Moving a recorder to another visit lists nothing, so look at the outlook.
 - A recorder's areas never change. To move it, retire it and register it again.

@@ -61,7 +61,7 @@ The rest are for scientists, who share all of the data:
 | `GET /recorders/:id/schedule` | Its latest levels, its `learned` rates, the schedule that it's `running` and the one that's `expected` next, each with a forecast. |
 | `POST /recorders/:id/key` | Replaces its key. |
 
-If a list has a `next`, pass that as `?from=` for the following page. A write may be retried under an `idempotency-key` header. `GET /healthz` needs no token.
+If a list has a `next`, pass that as `?from=` for the following page. A write may be retried under an `idempotency-key` header. If its first reply was over 1 MB, as a large delay's can be, the retry gets 409 `already_done`, so fetch the list. `GET /healthz` needs no token.
 
 The quotas are 200 areas, 200 moored recorders with 8 areas each, 5,000 unfinished priorities, 10,000 separate recordings a day for each recorder, and 2 MB for a check-in. A visit may be 400 days ahead, and a report 400 days long. At those sizes on four cores, a check-in took under 0.1 s, an outlook 0.5 s and a delay 1 s. If nearly all the recorders are each other's neighbors, an outlook took up to 2 s and a delay 4 s.
 
@@ -70,7 +70,8 @@ The proofs are for every input, and trust Stet's store to keep and find rows. No
 
 ### Proved
 **The reserve**
-- No route can save a schedule that listens and is forecast to use either reserve. The forecast starts from the latest stored reading, counts the listening that was scheduled since, and runs to the end of the stored service date.
+- No route can save a schedule that listens and is forecast to use either reserve. The forecast starts from the stored reading, counts the hours in the saved schedule, and runs to the end of the stored service date.
+- A check-in's saved schedule keeps the hours since that reading from the one before it, and adds those in which the check-in confirms a recording.
 - A check-in's schedule lists exactly the hours that are saved for it.
 - This takes the learned rates as given. Learning them is only tested.
 
@@ -83,12 +84,12 @@ The proofs are for every input, and trust Stet's store to keep and find rows. No
 
 **Coverage reports**
 - A check-in adds to its recorder's days exactly the time of the recordings that aren't refused, up to its arrival, and removes nothing. A recording is refused just if it's backwards, starts before deployment or ends over 5 minutes ahead.
-- A report's recorded minutes and recorded priority minutes, for each day and in total, are the number of minutes that one of the area's recorders has stored the whole of. So none counts twice, and files that follow one another count as one. `priority_minutes` is only tested.
+- A report has a line for each day that was asked for. Its recorded minutes and recorded priority minutes, for each day and in total, are the number of minutes that one of the area's recorders has stored the whole of. So none counts twice, and files that follow one another count as one. `priority_minutes` is only tested.
 
 **Delays**
 - No route can move a visit later without saving a list for those two dates, or change a saved list.
-- In every area, an hour that a running schedule or the outlook covers is either still covered in the forecast after the delay, or is in the list. No hour that's covered in that forecast is listed.
-- The forecast itself is only tested: against a plain version, and against what later check-ins really drop in drawn fleets. So are finding the wait between the two dates, and saving the list that was worked out.
+- In every area, an hour that a running schedule or the outlook covers is either still covered in the forecast after the delay, or is in the list. No hour that's covered in that forecast is listed. Given an area's priority hours, each listed hour is under its right kind, and a routine one is listed only if it was counted on.
+- The forecast itself is only tested: against a plain version, and against what later check-ins really drop in drawn fleets. So are finding the wait between the two dates, the list's totals, noticing that the data changed meanwhile, and saving the list that was worked out.
 
 **Access**
 - No route lets anyone but a scientist change the plan, or a buoy write another recorder's rows. Telling who a token belongs to is only tested.
@@ -100,4 +101,4 @@ A change isn't saved if it would pass a quota. The proved rules about what a rou
 ### Only tested
 Spreading and staggering the hours, who may read what, crashes and retries, requests that arrive together, and learning the rates.
 
-Simulated seasons of 120 days try a recorder that uses 30% more than its rating, with late recordings, a noisy gauge, storage that runs out, a lost neighbor, and a buoy that's silent through a delay. With an exact gauge it keeps its reserve and every priority hour. With one that's off by up to 600 mWh, it may end that far into its reserve, and lose up to 10 of its last 240 priority hours. **So set the reserve to allow for the gauge's error.**
+Simulated seasons of 120 days try a recorder that uses 30% more than its rating, with recordings that come late or never, a noisy gauge, one that reads 0 for a while, storage that runs out, a lost neighbor, and a buoy that's silent through a delay. With an exact gauge it keeps its reserve and every priority hour. With one that's off by up to 600 mWh, it may end that far into its reserve, and lose up to 10 of its last 240 priority hours. **So set the reserve to allow for the gauge's error.**
