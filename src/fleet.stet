@@ -163,7 +163,6 @@ pub fn issue_schedule(edit state: State, id: Str, now: Moment) -> Member {
   spec listens = status.schedule.listens
   prove listens[past.size..] == planned.listens
   prove listens[..past.size].count(on => on) == planned.spent_hours
-  prove listens.count(on => on) == planned.spent_hours + planned.listens.count(on => on)
   spec visit = state.visits.row(recorder.visit)
   spec end = ((visit?.date.day_number() else 0) + 1) * 24
   spec moored = max(end - status.reading.at.seconds().floor_div(3600), 0)

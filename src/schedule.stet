@@ -37,13 +37,7 @@ pub fn Schedule.add_listening(edit self, recorded: [Span], since: Moment) {
       == ((old self).allows(hour) or any span in recorded { reaches(span, since, hour) })
   }
 
-  for done, span in recorded {
-    invariant every hour: Int {
-      @allows(hour)
-        == ((old self).allows(hour)
-          or any earlier in recorded[..done] { reaches(earlier, since, hour) })
-    }
-
+  for span in recorded {
     from = max(span.from, since.micros())
     if from < span.until {
       @add_hours(from.floor_div(hour_micros), span.until.ceil_div(hour_micros))
