@@ -1,40 +1,38 @@
 # Notes
 
 ## Open questions
-- **What if just staying moored would use the reserve?** No schedule can prevent that. The recorder is told not to listen at all, and its forecast says that the reserve isn't kept.
-- **What if the service date passes, and nobody has entered a delay?** Schedules end with that day, so the recorder stops listening until the visit has a new date. That protects the reserve, and costs coverage.
-- **How much routine listening is wanted?** The spec gives no amount. Every hour that isn't a priority is routine, and gets whatever the priority hours leave.
-- **Should routine listening leave a margin for later priority hours?** The spec asks for none, so schedules spend down to the reserve. A reading that's lower than forecast then costs priority hours, if there are no routine ones left to cut.
-- **Should a delay's list be binding?** It's a forecast, which assumes that the buoys keep checking in, in the order that they were registered, with the levels that they last reported. In another order, neighbors may settle on other hours, and lose priority ones that weren't listed. Making it exact would mean fixing everyone's schedules at the delay.
 - **Should a silent recorder count as coverage?** Outlooks and lists of losses count on it however long it's been silent, so an area whose only recorder is lost can show as fully covered. Leaving it out needs a time after which a buoy is given up.
 - **Should neighbors cover for a recorder that checks in but records nothing?** They go on leaving priority hours to it, since its recordings may just be late. Doubling up would cost their routine listening.
-- **Does "routine before priority" hold for each recorder, or for the whole fleet?** It's kept for each. Along a chain of areas, a few priority hours can go uncovered that a better sharing would cover. Ruling that out would mean planning all the recorders together.
-- **Should a sudden fall in the battery that never comes back be learned as consumption?** It is, which protects the reserve. If a cell failed, or the reading before was too high, the recorder may listen too little until `rated` is changed. Ignoring such falls would also ignore a rating that's far too low.
-- **Should a buoy get a schedule even if its check-in is refused?** One that passes the quota of recordings, or whose `at` is over 5 minutes ahead, gets none, and so isn't thinned after a delay until it leaves those out.
-- **How long should data be kept?** Areas, recordings and delays are never removed, and all stay in memory. So the 200 areas are for the service's whole life. At the quotas, one recorder's 400 days take about 65 MB, and one delay up to 20 MB.
 
 ## Rules that must always hold
 1. No new schedule is forecast to use a recorder's reserve, of battery or of storage, before its service date is over.
-2. Routine listening is cut before priority listening.
+2. Each recorder's routine listening is cut before its priority listening.
 3. A coverage report counts only minutes that a recorder has confirmed as recorded.
 4. A minute counts once for an area, however many recorders heard it, and however often they report it.
-5. When the boat is delayed, all the coverage that will be lost is listed.
+5. When the boat is delayed, all the coverage that's forecast to be lost is listed.
 6. Only a scientist changes the plan, and a buoy reports only for its own recorder.
 
 ## Other rules
+- A recorder that would use its reserve just by staying moored gets an empty schedule, whose forecast says that the reserve isn't kept.
+- Schedules end with the service date. If that passes with no delay entered, the recorder stops listening until the visit has a new date.
+- Every hour that isn't a priority is routine, and gets what the priority hours leave, with no margin. The reserve allows for the gauge's error. A reading that's lower than forecast costs priority hours if there are no routine ones left to cut.
 - A schedule only reaches a recorder in the reply to its check-in. After a delay it runs its old one until then, and may spend more than the new date allows. Outlooks and lists of losses assume that every buoy checks in now, even a silent one.
 - The schedule in a reply is taken to be running. A buoy that gets no reply has to check in again.
+- A refused check-in gets no schedule. That includes one that passes the quota of recordings, or whose `at` is over 5 minutes ahead.
 - A recorder is silent once its latest reading is over 72 hours old.
 - A recorder leaves an hour to a neighbor that's already scheduled for it. It doubles up on a priority hour, ahead of its routine listening, if that neighbor is silent, can't afford its schedule, or is short of priority hours that only it can reach.
 - Neighbors also take turns by the hour, with what they have to spare. They take turns at priority hours ahead of routine ones once one of them spends over half its budget on those. Two may overlap while an hour changes hands.
-- If priority hours have to be cut, they're cut evenly, and no area or period outranks another. Neighbors adjust to each other one at a time, which may not find the best sharing across a chain of areas.
+- If priority hours have to be cut, they're cut evenly, and no area or period outranks another. Neighbors adjust to each other one at a time, so along a chain of areas a few priority hours can go uncovered that a better sharing would cover.
 - A forecast counts the whole hour of the latest reading, and the whole of any hour with a recording since that reading. Before its first schedule, a recorder is taken to have been listening all the time.
 - Rates are learned from readings at least 6 hours apart: the latest 28 stretches with listening, and the latest 28 without. Both readings around a rise in battery or storage are ignored, unless the battery rose by no more than a day's rated listening and a quarter of its level, which is put down to the gauge. If the battery rises back from a sudden fall and no storage is freed, every reading since the fall is ignored too. The noisier the gauge, the closer the rates stay to their ratings. A learned rate is never under half of its rating, and changing `rated` starts the learning again.
+- A fall in the battery that never comes back is learned as consumption. If a cell failed, the recorder may listen too little until `rated` is changed.
 - Listening since the newest reported recording is worked out from the storage that it took, for learning only. If its stretches have under an hour of reported recordings, its storage rate comes from the hours that it was scheduled for, and is at least its rating.
 - A check-in whose `at` is older than the latest reading has its recordings counted and its levels ignored. `at` may be up to 400 days old, or 5 minutes ahead.
 - A recording is refused by itself if it ends before it starts, starts before `deployed_at`, or ends over 5 minutes ahead. No time after the check-in's arrival counts.
 - A minute counts only if one recorder recorded all of it. It needn't have been scheduled.
 - A report uses the priorities as they are now, so removing one changes past reports. A retired recorder's recordings still count.
 - Some neighbors never stop trading hours. An hour that comes and goes counts as uncovered in an outlook, and as lost in a delay.
+- A delay's list is a forecast. It assumes that buoys check in in the order that they were registered, with the readings that they last reported.
 - A delay lists the hours that a running schedule or the outlook has and that won't stay covered, even if the cause is an earlier change that the buoys haven't collected. It also lists the uncovered priority hours between the old date and the new, apart from any that have already begun. It doesn't list routine hours in that wait. A list that was saved before `is_settled` existed shows it as false. Moving a recorder to another visit lists nothing, so look at the outlook.
 - A recorder's areas never change. To move it, retire it and register it again.
+- Nothing is removed for its age. Areas, recordings and delays all stay, in memory, so the 200 areas are for the service's whole life. At the quotas, one recorder's 400 days take about 65 MB, and one delay up to 20 MB.

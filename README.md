@@ -61,6 +61,8 @@ The rest are for scientists, who share all of the data:
 | `GET /recorders/:id/schedule` | Its latest levels, its `learned` rates, the schedule that it's `running` and the one that's `expected` next, each with a forecast. |
 | `POST /recorders/:id/key` | Replaces its key. |
 
+A delay's list is a forecast, in which the buoys check in in the order that they were registered. Check-ins in another order can lose a few hours that weren't listed.
+
 If a list has a `next`, pass that as `?from=` for the following page. A write may be retried under an `idempotency-key` header. If its first reply was over 1 MB, as a large delay's can be, the retry gets 409 `already_done`, so fetch the list. `GET /healthz` needs no token.
 
 The quotas are 200 areas, 200 moored recorders with 8 areas each, 5,000 unfinished priorities, 10,000 separate recordings a day for each recorder, and 2 MB for a check-in. A visit may be 400 days ahead, and a report 400 days long. At those sizes on four cores, a check-in took under 0.1 s, an outlook 0.5 s and a delay 1 s. If nearly all the recorders are each other's neighbors, an outlook took up to 2 s and a delay 4 s.
