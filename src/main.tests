@@ -3,6 +3,7 @@ import tasks
 import server/access_test { Customer }
 import server/request_search
 import server/scenarios { anonymous, as_user, day, kill, start, wait }
+import ./site { Recording, Report, Site, day_30, hours_through_day_20 }
 import ./team { Moored, add_area, add_priority, add_recorder, add_visit, hours_at, scientist }
 
 with scenarios
@@ -671,5 +672,32 @@ test "through a season with a delay, batteries last and every priority hour is r
     report = team.coverage(area, first, last)
     expect report.int_at("total.recorded_minutes") == hours_heard * 60
     expect report.int_at("total.recorded_priority_minutes") == 12 * 24 * 60
+  })
+}
+
+test "a delay lists the hours that a silent recorder can't collect, and they return when it does" {
+  with_server(() => {
+    piling = Site()
+    recorder = piling.add_recorder()
+    read_at = Clock.now() - 4 * day
+    first = Report { at: read_at, battery_mwh: 65_000 }.send(recorder)
+    expect first.int_at("schedule.listening_hours") == hours_through_day_20
+
+    delay = team.delay(piling.visit, day_30)
+    expect delay.int_at("lost.size") == 1
+    expect delay.int_at("lost.0.priority_hours") == 40 and delay.int_at("lost.0.routine_hours") == 0
+    expect delay.text_at("lost.0.priority.0.date") == "2027-03-22"
+    expect delay.text_at("rescheduled.0.recorder") == recorder.id
+    expect delay.json_at("rescheduled.0.is_silent") == "true"
+    expect delay.int_at("rescheduled.0.hours_before") == hours_through_day_20
+    expect delay.int_at("rescheduled.0.hours_after") == hours_through_day_20
+    expect delay.int_at("rescheduled.0.forecast.battery_mwh")
+      == first.int_at("schedule.forecast.battery_mwh") - 240
+    expect piling.outlook() == (80, 40, hours_through_day_20 - 80)
+
+    recordings: List<Recording> = [Recording { from: read_at, until: Clock.now() }]
+    back = Report { battery_mwh: 55_304, storage_mb: 99_966_880, recordings }.send(recorder)
+    expect piling.outlook() == (120, 0, back.int_at("schedule.listening_hours") - 120)
+    expect scientist().get("/visits/{piling.visit}/delays").json_at("delays.0") == delay.body
   })
 }

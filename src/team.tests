@@ -36,8 +36,10 @@ pub fn recorder_json(areas: [Text], visit: Str) -> Text {
     """
 }
 
-pub fn add_recorder(areas: [Text], visit: Str) -> Moored {
-  reply = create("/recorders", recorder_json(areas, visit))
+pub fn add_recorder(areas: [Text], visit: Str) -> Moored { register(recorder_json(areas, visit)) }
+
+pub fn register(body: Str) -> Moored {
+  reply = create("/recorders", body)
   id = reply.text_at("id")
   Moored { id, buoy: as_user("buoy {id}").with_login(reply, token_at: "key") }
 }
@@ -53,6 +55,8 @@ pub fn Moored.check_in(self, battery_mwh: Int, storage_mb: Int = 900_000) -> Rep
   expect reply.status() == 200
   reply
 }
+
+pub fn Moored.status(self) -> Reply { scientist().get("/recorders/{@id}/schedule") }
 
 data Day is Json { date: Text, hours: List<Int> }
 

@@ -1,0 +1,58 @@
+// Helpers for scenes at a piling site. Its priority hours are 6 to 9 on days 1 to 30, and its boat
+// is due on day 20. A scene starts on day 0.
+import json { Json }
+import server/scenarios { Reply, day }
+import ./team { Moored, scientist }
+
+pub const day_30 = "2027-03-31"
+
+// These begin at 10:00 on day 0, as a scene's first schedule does.
+pub const hours_through_day_20 = 14 + 20 * 24
+
+pub data Site { area: Text, visit: Text }
+
+pub fn Site.new() -> Site {
+  area = team.add_area("Piling site")
+  _ = team.create(
+    "/areas/{area}/priorities",
+    `{"name":"Piling","from":"2027-03-02T00:00:00Z","until":"2027-04-01T00:00:00Z",`
+      + `"daily_hours":[6,7,8,9]}`,
+  )
+
+  Site { area, visit: team.add_visit("2027-03-21") }
+}
+
+pub fn Site.add_recorder(self) -> Moored {
+  body: Text = """
+    \{"name": "Recorder", "areas": ["{@area}"], "visit": "{@visit}",
+     "deployed_at": "{Clock.now() - 120 * day}",
+     "reserve": \{"battery_mwh": 1000, "storage_mb": 5000},
+     "rated": \{"idle_microwatts": 1000, "listening_microwatts": 100000, "kb_per_hour": 345000}}
+    """
+  team.register(body)
+}
+
+// The priority hours that are covered and uncovered, and the routine hours that are covered.
+pub fn Site.outlook(self) -> (Int, Int, Int) {
+  reply = scientist().get("/areas/{@area}/outlook")
+  (
+    reply.int_at("priority_hours_covered"),
+    reply.int_at("priority_hours_uncovered"),
+    reply.int_at("routine_hours_covered"),
+  )
+}
+
+pub data Recording is Json { from: Moment, until: Moment }
+
+pub data Report is Json {
+  at: Moment? = none,
+  battery_mwh: Int = 400_000,
+  storage_mb: Int = 100_000_000,
+  recordings: List<Recording> = [],
+}
+
+pub fn Report.send(self, recorder: Moored) -> Reply {
+  reply = recorder.buoy.post("/check-ins", json.encode(self))
+  expect reply.status() == 200 and reply.int_at("refused_recordings.size") == 0
+  reply
+}
