@@ -82,44 +82,81 @@ fn listed_in(losses: Losses) -> Set<(Text, Int)> {
   listed
 }
 
-fn check_in_turn(edit state: State, rounds: Int) {
+// The priority hours between two dates, in the areas of the recorders that wait for the visit "0".
+fn awaited(state: State, previous_date: Date, date: Date) -> Set<(Text, Int)> {
+  var found = Set<(Text, Int)>()
+  for (_, recorder) in state.moored_recorders() {
+    if recorder.visit != "0" { continue }
+    for area in recorder.areas {
+      period = (state.priorities.get((area, "p")) else panic("it was drawn")).period
+      for hour in hours.end_of(previous_date)..hours.end_of(date) {
+        if period.includes(hour) { found.add((area, hour)) }
+      }
+    }
+  }
+
+  found
+}
+
+fn check_in_turn(edit state: State, ids: [Text], rounds: Int) {
   for _ in 0..rounds {
-    for id in state.recorders.all().keys() { _ = fleet.issue_schedule(edit state, id, now) }
+    for id in ids { _ = fleet.issue_schedule(edit state, id, now) }
   }
 }
 
-fn expect_complete_list(seed: u64) {
+// What becomes of a recorder once it has a schedule.
+table Fate | reading_age: Duration | checks_in: Bool {
+  sound    | 0s                    | true
+  silent   | 73h                   | false
+}
+
+fn Fate.befall(self, edit status: Status) { status.reading.at = now - @reading_age }
+
+fn expect_complete_list(seed: u64, possible_fates: [Fate]) {
   var rng = random.new(seed)
   var state = drawn_fleet(edit rng)
-  check_in_turn(edit state, rounds: 1 + rng.below(6))
-  running = covered_by(state)
+  ids = state.recorders.all().keys()
+  check_in_turn(edit state, ids, rounds: 1 + rng.below(6))
 
   visit = state.visits.get("0") else panic("it was drawn")
   date = Date.from_day_number(visit.date.day_number() + 1 + rng.below(4))
+  counted_on = covered_by(state).union(awaited(state, visit.date, date))
+
+  var in_touch = List<Text>()
+  for id in ids {
+    fate = possible_fates[rng.below(possible_fates.size)]
+    expect state.statuses.update(id, status => fate.befall(edit status))
+    if fate.checks_in { in_touch.push(id) }
+  }
+
   losses = of_delay(state, "0", date, now)
   expect losses.is_settled
   state.visits.put("0", Visit { ..visit, date })
 
   // By now the schedules have come to rest, or are going round a cycle of a few rounds.
-  check_in_turn(edit state, rounds: 60)
+  check_in_turn(edit state, in_touch, rounds: 60)
   var kept = covered_by(state)
   for _ in 0..12 {
-    for id in state.recorders.all().keys() {
+    for id in in_touch {
       _ = fleet.issue_schedule(edit state, id, now)
       kept = kept.intersection(covered_by(state))
     }
   }
 
   listed = listed_in(losses)
-  expect running.difference(kept).difference(listed).keys() == []
+  expect counted_on.difference(kept).difference(listed).keys() == []
   expect listed.intersection(kept).keys() == []
 }
 
 test "a delay lists every hour that later check-ins drop, and none that they keep" (seed: u64) {
-  expect_complete_list(seed)
+  expect_complete_list(seed, [:sound])
 }
 
 // These once had hours that were dropped and not listed.
 test "the list is complete if schedules hadn't settled, are slow to, or never do" {
-  expect_complete_list(each(4, 31, 507, 1416, 5, 161, 452))
+  expect_complete_list(each(4, 31, 507, 1416, 5, 161, 452), [:sound])
+}
+
+test "the list is as exact whatever becomes of the recorders" (seed: u64) {
+  expect_complete_list(seed, Fate.all)
 }

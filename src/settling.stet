@@ -66,6 +66,12 @@ fn Rounds.run_until_repeat(edit self, max_work: Int) -> Int? {
 const usual_max_work = 125_000_000
 
 pub fn settle(take rota: Rota, max_work: Int = usual_max_work) -> Settled {
+  // A silent member can't collect a schedule, so it keeps the one that it's running.
+  claim result.rota.members.size == (old rota).members.size
+  claim every k, member in (old rota).members {
+    if member.is_silent { result.rota.members[k] == member }
+  }
+
   size = rota.size()
   var rounds = Rounds { is_due: List.filled(rota.members.size, true), rota }
   cycle = rounds.run_until_repeat(max_work)
