@@ -11,15 +11,17 @@
 4. A minute counts once for an area, however many recorders heard it, and however often they report it.
 5. When the boat is delayed, all the coverage that's forecast to be lost is listed.
 6. Only a scientist changes the plan, and a buoy reports only for its own recorder.
+7. No outlook or delay counts an hour as covered on the strength of a schedule that a silent recorder hasn't collected.
 
 ## Other rules
 - A recorder that would use its reserve just by staying moored gets an empty schedule, whose forecast says that the reserve isn't kept.
 - Schedules end with the service date. If that passes with no delay entered, the recorder stops listening until the visit has a new date.
 - Every hour that isn't a priority is routine, and gets what the priority hours leave, with no margin. The reserve allows for the gauge's error. A reading that's lower than forecast costs priority hours if there are no routine ones left to cut.
-- A schedule only reaches a recorder in the reply to its check-in. After a delay it runs its old one until then, and may spend more than the new date allows. Outlooks and lists of losses assume that every buoy checks in now, even a silent one.
+- A schedule only reaches a recorder in the reply to its check-in. After a delay it runs its old one until then, and may spend more than the new date allows.
 - The schedule in a reply is taken to be running. A buoy that gets no reply has to check in again.
 - A refused check-in gets no schedule. That includes one that passes the quota of recordings, or whose `at` is over 5 minutes ahead.
-- A recorder is silent once its latest reading is over 72 hours old.
+- A recorder is silent once its latest reading is over 72 hours old. Outlooks and lists of losses assume that every other buoy checks in now. A silent one keeps the schedule that it's running, even if it can't afford it, and its neighbors are forecast around that.
+- A recorder's `expected` schedule is what it would get if it checked in now, along with every buoy that isn't silent. That forecast has no newer reading for it, so its neighbors still treat it as they do now.
 - A recorder leaves an hour to a neighbor that's already scheduled for it. It doubles up on a priority hour, ahead of its routine listening, if that neighbor is silent, can't afford its schedule, or is short of priority hours that only it can reach.
 - Neighbors also take turns by the hour, with what they have to spare. They take turns at priority hours ahead of routine ones once one of them spends over half its budget on those. Two may overlap while an hour changes hands.
 - If priority hours have to be cut, they're cut evenly, and no area or period outranks another. Neighbors adjust to each other one at a time, so along a chain of areas a few priority hours can go uncovered that a better sharing would cover.
@@ -34,5 +36,6 @@
 - Some neighbors never stop trading hours. An hour that comes and goes counts as uncovered in an outlook, and as lost in a delay.
 - A delay's list is a forecast. It assumes that buoys check in in the order that they were registered, with the readings that they last reported.
 - A delay lists the hours that a running schedule or the outlook has and that won't stay covered, even if the cause is an earlier change that the buoys haven't collected. It also lists the uncovered priority hours between the old date and the new, apart from any that have already begun. It doesn't list routine hours in that wait. A list that was saved before `is_settled` existed shows it as false. Moving a recorder to another visit lists nothing, so look at the outlook.
+- A delay's `rescheduled` names each recorder whose schedule changes, and every silent one that's waiting for that visit. For a silent one, `hours_before` and `hours_after` are both its running hours from now to the new service date, and `forecast` is for that schedule and date.
 - A recorder's areas never change. To move it, retire it and register it again.
 - Nothing is removed for its age. Areas, recordings and delays all stay, in memory, so the 200 areas are for the service's whole life. At the quotas, one recorder's 400 days take about 65 MB, and one delay up to 20 MB.

@@ -17,7 +17,8 @@ pub data AreaLoss is Json {
   routine: List<DayHours>,
 }
 
-// A recorder whose schedule changes, with how much it's expected to listen from now on.
+// A recorder whose schedule changes, or that's waiting for the visit and is silent. The hours are
+// how much it's expected to listen from now on.
 pub data Rescheduled is Json {
   recorder: Text,
   hours_before: Int,
@@ -206,10 +207,13 @@ pub fn of_delay(state: State, visit_id: Str, date: Date, now: Moment) -> Losses 
   Futures { before, after, .. } = futures
   var recorders = List<Rescheduled>()
   for index, member in after.rota.members {
-    if member.listens == before.rota.members[index].listens { continue }
+    // A silent one's two forecasts have the same schedule, which the old date may have cut short.
+    earlier = if member.is_silent { member } else { before.rota.members[index] }
+    is_waiting = state.recorders.get(ids[index])?.visit == visit_id
+    if member.listens == earlier.listens and not (is_waiting and member.is_silent) { continue }
     recorders.push(Rescheduled {
       recorder: ids[index],
-      hours_before: before.rota.members[index].listens.count(on => on),
+      hours_before: earlier.listens.count(on => on),
       hours_after: member.listens.count(on => on),
       is_silent: member.is_silent,
       forecast: member.forecast(),

@@ -701,3 +701,35 @@ test "a delay lists the hours that a silent recorder can't collect, and they ret
     expect scientist().get("/visits/{piling.visit}/delays").json_at("delays.0") == delay.body
   })
 }
+
+test "a silent recorder's expected schedule is the one that it gets by checking in" {
+  with_server(() => {
+    piling = Site()
+    recorder = piling.add_recorder()
+    report = Report { at: Clock.now() - 4 * day, battery_mwh: 65_000 }
+    _ = report.send(recorder)
+    expect team.delay(piling.visit, day_30).status() == 201
+
+    shown = recorder.status()
+    expect shown.int_at("running.listening_hours") == hours_through_day_20
+    expect hours_at(shown, "expected.days").has("{day_30}T09")
+    expect shown.json_at("expected") == report.send(recorder).json_at("schedule")
+  })
+}
+
+test "a delay names the silent recorders that wait for its visit, with their running hours" {
+  with_server(() => {
+    (piling, other) = (Site(), Site())
+    recorders = [piling.add_recorder(), other.add_recorder()]
+    for recorder in recorders { _ = Report { at: Clock.now() - 4 * day }.send(recorder) }
+
+    // Its schedule runs past this date, which it never heard of.
+    expect scientist().patch("/visits/{piling.visit}", `{"date":"2027-03-11"}`).status() == 200
+    delay = team.delay(piling.visit, day_30)
+    expect delay.int_at("rescheduled.size") == 1
+    expect delay.text_at("rescheduled.0.recorder") == recorders[0].id
+    expect delay.int_at("rescheduled.0.hours_before") == hours_through_day_20
+    expect delay.int_at("rescheduled.0.hours_after") == hours_through_day_20
+    expect delay.int_at("lost.size") == 1 and delay.int_at("lost.0.priority_hours") == 40
+  })
+}

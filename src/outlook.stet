@@ -1,4 +1,4 @@
-// What an area's coverage is expected to be, once every buoy has collected a new schedule.
+// What an area's coverage is expected to be, once the buoys that aren't silent have new schedules.
 import error
 import json { Json }
 import time { Timestamp }

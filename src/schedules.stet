@@ -45,7 +45,7 @@ data StatusView is Json {
   learned: Rates,
   is_silent: Bool,
   running: ScheduleView,   // what it collected at its last check-in
-  expected: ScheduleView,  // what it would have if every buoy checked in now
+  expected: ScheduleView,  // what it would have if it checked in now, with all that aren't silent
 }
 
 fn show(_: Scientist, request: Request, id: Str) -> StatusView {
@@ -63,7 +63,7 @@ fn show(_: Scientist, request: Request, id: Str) -> StatusView {
       learned: running.supply.rates,
       is_silent: running.is_silent,
       running: view(running, rota.start),
-      expected: view(settling.settle(rota).rota.members[index], rota.start),
+      expected: view(settling.settle(rota, returning: index).rota.members[index], rota.start),
     }
   })
 }

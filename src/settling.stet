@@ -1,5 +1,6 @@
-// Forecasts where a rota ends up if its members keep checking in, in turn. Most rotas stop changing
-// after a few rounds. Some take dozens, and a few go round the same schedules for good.
+// Forecasts where a rota ends up if the members that aren't silent keep checking in, in turn. Most
+// rotas stop changing after a few rounds. Some take dozens, and a few go round the same schedules
+// for good.
 import ./rota { Member, Rota }
 
 pub data Settled {
@@ -24,19 +25,35 @@ pub fn Settled.covered(self, area: Str, size: Size) -> List<Bool> {
   List.filled_by(size, hour => covered[hour] and lapses.get(hour) != true)
 }
 
-// A member is due if a neighbor has changed since it was planned. Planning it again would
-// otherwise change nothing.
-data Rounds { rota: Rota, is_due: List<Bool>, work: Int = 0 }
+// A member that checks in is due if a neighbor has changed since it was planned. Planning it again
+// would otherwise change nothing.
+type Rounds { rota: Rota, checks_in: List<Bool>, is_due: List<Bool>, work: Int = 0 }
+  claim every k, is_due in @is_due { not is_due or @checks_in.get(k) == true }
+
+// Only schedules have changed since `earlier`, and only those of the members that check in.
+spec fn Rounds.follows(self, earlier: Rounds) -> Bool {
+  @checks_in == earlier.checks_in
+    and @rota.members.size == earlier.rota.members.size
+    and every k, was in earlier.rota.members {
+      member = @rota.members[k]
+      member == Member { ..was, listens: member.listens, strain: member.strain }
+        and (@checks_in.get(k) == true or member == was)
+    }
+}
 
 fn Rounds.run_one(edit self, after_change: fn(Rota, Member)) {
+  claim @follows(old self)
+
   for index in 0..@rota.members.size {
+    invariant @follows(old self)
+
     if not replace(edit @is_due[index], false) { continue }
     planned = @rota.plan(index)
     @work += planned.areas.size * (planned.listens.size + @rota.members.size)
     if planned == @rota.members[index] { continue }
 
     for k, other in @rota.members {
-      if k != index and planned.shares_area(other) { @is_due[k] = true }
+      if k != index and @checks_in[k] and planned.shares_area(other) { @is_due[k] = true }
     }
 
     @rota.members[index] = planned
@@ -47,6 +64,8 @@ fn Rounds.run_one(edit self, after_change: fn(Rota, Member)) {
 // Runs until the rota is as it was some rounds before, and returns how many that is. Keeping just
 // one earlier rota, for twice as long each time, finds a cycle of any length (Brent's method).
 fn Rounds.run_until_repeat(edit self, max_work: Int) -> Int? {
+  claim @follows(old self)
+
   var length = 1
   loop {
     earlier = copy @rota.members
@@ -65,21 +84,27 @@ fn Rounds.run_until_repeat(edit self, max_work: Int) -> Int? {
 // 8 rounds at the quotas, and hundreds for a few dozen recorders.
 const usual_max_work = 125_000_000
 
-pub fn settle(take rota: Rota, max_work: Int = usual_max_work) -> Settled {
+// The member at `returning` checks in too, even if it's silent.
+pub fn settle(take rota: Rota, returning: Size? = none, max_work: Int = usual_max_work) -> Settled {
   // A silent member can't collect a schedule, so it keeps the one that it's running.
   claim result.rota.members.size == (old rota).members.size
   claim every k, member in (old rota).members {
-    if member.is_silent { result.rota.members[k] == member }
+    if member.is_silent and k != returning { result.rota.members[k] == member }
   }
 
   size = rota.size()
-  var rounds = Rounds { is_due: List.filled(rota.members.size, true), rota }
+  checks_in =
+    List.filled_by(rota.members.size, k => not rota.members[k].is_silent or k == returning)
+  var rounds = Rounds { rota, checks_in, is_due: checks_in }
+  spec first = rounds
   cycle = rounds.run_until_repeat(max_work)
 
   // Go round the cycle once more, to see what it lets lapse. If none was found, the next round is
   // the best guess.
   var lapses = Map<Text, List<Bool>>()
   for _ in 0..(cycle else 1) {
+    invariant rounds.follows(first)
+
     rounds.run_one(
       (changed, member) => for area in member.areas {
         edit marks = lapses.get_or_insert_by(area, () => List.filled(size, false))

@@ -3,7 +3,7 @@ import ./supply { Levels, Rates, Supply }
 
 const size = 96
 
-// Two to seven recorders with no schedules yet, on a chain of areas.
+// Two to seven recorders on a chain of areas. Only the silent ones have schedules yet.
 fn drawn_rota(seed: u64) -> Rota {
   var rng = random.new(seed)
   recorder_count = 2 + rng.below(6)
@@ -33,12 +33,16 @@ fn drawn_rota(seed: u64) -> Rota {
     })
   }
 
+  for edit member in drawn.members {
+    if member.is_silent { member.listens = member.listens.map(_ => rng.below(3) == 0) }
+  }
+
   drawn
 }
 
-// The slow, plain way: plan every member in every round, and remember each rota. Returns those that
-// come back for good, one for each check-in, and how many rounds it took to reach them.
-fn plain_cycle(take rota: Rota) -> (List<Rota>, Int) {
+// The slow, plain way: in every round, plan each member that checks in, and remember each rota.
+// Returns those that come back for good, one for each turn, and how many rounds led up to them.
+fn plain_cycle(take rota: Rota, returning: Size? = none) -> (List<Rota>, Int) {
   var seen = List<Rota>()
   count = rota.members.size
   loop {
@@ -48,14 +52,15 @@ fn plain_cycle(take rota: Rota) -> (List<Rota>, Int) {
 
     for index in 0..count {
       seen.push(rota)
+      if rota.members[index].is_silent and index != returning { continue }
       rota.members[index] = rota.plan(index)
     }
   }
 }
 
-fn expect_plain_answer(drawn: Rota) {
-  (cycle, _) = plain_cycle(drawn)
-  settled = settle(drawn)
+fn expect_plain_answer(drawn: Rota, returning: Size? = none) {
+  (cycle, _) = plain_cycle(drawn, returning)
+  settled = settle(drawn, returning)
   expect settled.is_final and cycle.has(settled.rota)
   for area in drawn.priorities.keys() {
     coverages = cycle.map(it => it.covered(area, size))
@@ -65,11 +70,13 @@ fn expect_plain_answer(drawn: Rota) {
 }
 
 test "an hour counts as covered just if no check-in ever uncovers it" (seed: u64) {
-  expect_plain_answer(drawn_rota(seed))
+  drawn = drawn_rota(seed)
+  expect_plain_answer(drawn)
+  expect_plain_answer(drawn, returning: drawn.members.find_where(member => member.is_silent))
 }
 
 test "a rota that takes many rounds to come to rest is followed to the end" {
-  drawn = drawn_rota(each(3, 742, 1292))
+  drawn = drawn_rota(each(67, 742, 1292))
   (cycle, rounds) = plain_cycle(drawn)
   expect rounds > 12 and cycle.size == drawn.members.size
   expect_plain_answer(drawn)
