@@ -733,3 +733,37 @@ test "a delay names the silent recorders that wait for its visit, with their run
     expect delay.int_at("lost.size") == 1 and delay.int_at("lost.0.priority_hours") == 40
   })
 }
+
+test "a recorder that was last heard 100 days ago covers nothing, and a delay lists its hours" {
+  with_server(() => {
+    piling = Site()
+    first = Report { at: Clock.now() - 100 * day }.send(piling.add_recorder())
+    expect first.int_at("schedule.listening_hours") == hours_through_day_20
+    expect piling.outlook() == (0, 120, 0)
+
+    delay = team.delay(piling.visit, day_30)
+    priority = hours_at(delay, "lost.0.priority")
+    expect delay.int_at("lost.0.priority_hours") == 120
+    expect delay.int_at("lost.0.routine_hours") == hours_through_day_20 - 80
+    expect hours_at(delay, "lost.0.routine")
+      == hours_at(first, "schedule.days").filter(hour => not priority.has(hour))
+    expect delay.json_at("rescheduled.0.is_written_off") == "true"
+  })
+}
+
+test "a recorder is written off once its reading is over 14 days old, until it sends a newer one" {
+  with_server(() => {
+    recorder = Site().add_recorder()
+    read_at = Clock.now()
+    _ = Report { at: read_at }.send(recorder)
+
+    wait(read_at + 14 * day - 1s - Clock.now())
+    expect site.standing(recorder) == (true, false)
+    wait(2s)
+    expect site.standing(recorder) == (true, true)
+
+    hour = Clock.now().round_down(1h)
+    _ = Report { recordings: [Recording { from: hour - 1h, until: hour }] }.send(recorder)
+    expect site.standing(recorder) == (false, false)
+  })
+}

@@ -42,6 +42,15 @@ pub fn Site.outlook(self) -> (Int, Int, Int) {
   )
 }
 
+// Whether it's shown as silent, and as written off.
+pub fn standing(recorder: Moored) -> (Bool, Bool) {
+  shown = recorder.status()
+  (
+    json.decode<Bool>(shown.json_at("is_silent")),
+    json.decode<Bool>(shown.json_at("is_written_off")),
+  )
+}
+
 pub data Recording is Json { from: Moment, until: Moment }
 
 pub data Report is Json {
