@@ -57,10 +57,11 @@ fn drawn_fleet(edit rng: random.Rng) -> State {
   state
 }
 
-// Each area and hour that a stored schedule covers.
-fn covered_by(state: State) -> Set<(Text, Int)> {
+// Each area and hour that a stored schedule covers, unless its recorder is `broken`.
+fn covered_by(state: State, broken: [Text]) -> Set<(Text, Int)> {
   var covered = Set<(Text, Int)>()
   for (id, recorder) in state.moored_recorders() {
+    if broken.has(id) { continue }
     running = (state.statuses.get(id) else panic("it has checked in")).schedule
     for i, listens in running.listens {
       if not listens or running.start + i < running.takes_effect { continue }
@@ -105,9 +106,10 @@ fn check_in_turn(edit state: State, ids: [Text], rounds: Int) {
 }
 
 // What becomes of a recorder once it has a schedule.
-table Fate | reading_age: Duration | checks_in: Bool {
-  sound    | 0s                    | true
-  silent   | 73h                   | false
+table Fate | reading_age: Duration | checks_in: Bool | records: Bool {
+  sound    | 0s                    | true            | true
+  silent   | 73h                   | false           | true
+  sunk     | 337h                  | false           | false
 }
 
 fn Fate.befall(self, edit status: Status) { status.reading.at = now - @reading_age }
@@ -120,13 +122,14 @@ fn expect_complete_list(seed: u64, possible_fates: [Fate]) {
 
   visit = state.visits.get("0") else panic("it was drawn")
   date = Date.from_day_number(visit.date.day_number() + 1 + rng.below(4))
-  counted_on = covered_by(state).union(awaited(state, visit.date, date))
+  counted_on = covered_by(state, broken: []).union(awaited(state, visit.date, date))
 
-  var in_touch = List<Text>()
+  var in_touch = List<Text>(), broken = List<Text>()
   for id in ids {
     fate = possible_fates[rng.below(possible_fates.size)]
     expect state.statuses.update(id, status => fate.befall(edit status))
     if fate.checks_in { in_touch.push(id) }
+    if not fate.records { broken.push(id) }
   }
 
   losses = of_delay(state, "0", date, now)
@@ -135,11 +138,11 @@ fn expect_complete_list(seed: u64, possible_fates: [Fate]) {
 
   // By now the schedules have come to rest, or are going round a cycle of a few rounds.
   check_in_turn(edit state, in_touch, rounds: 60)
-  var kept = covered_by(state)
+  var kept = covered_by(state, broken)
   for _ in 0..12 {
     for id in in_touch {
       _ = fleet.issue_schedule(edit state, id, now)
-      kept = kept.intersection(covered_by(state))
+      kept = kept.intersection(covered_by(state, broken))
     }
   }
 
@@ -159,4 +162,23 @@ test "the list is complete if schedules hadn't settled, are slow to, or never do
 
 test "the list is as exact whatever becomes of the recorders" (seed: u64) {
   expect_complete_list(seed, Fate.all)
+}
+
+test "neighbors of a recorder that's no use get the schedules that they would if it were retired" (
+  seed: u64,
+) {
+  var rng = random.new(seed)
+  var state = drawn_fleet(edit rng)
+  var ids = state.recorders.all().keys()
+  check_in_turn(edit state, ids, rounds: 1 + rng.below(6))
+
+  broken = ids.remove(rng.below(ids.size))
+  fate = each(Fate.all.filter(it => not it.records))
+  expect state.statuses.update(broken, status => fate.befall(edit status))
+  var without = copy state
+  expect without.recorders.update(broken, recorder => { recorder.key_hash = none })
+
+  for id in ids + ids {
+    expect fleet.issue_schedule(edit state, id, now) == fleet.issue_schedule(edit without, id, now)
+  }
 }
