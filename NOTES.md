@@ -1,7 +1,6 @@
 # Notes
 
 ## Open questions
-- **Should a silent recorder count as coverage?** Outlooks and lists of losses count on it however long it's been silent, so an area whose only recorder is lost can show as fully covered. Leaving it out needs a time after which a buoy is given up.
 - **Should neighbors cover for a recorder that checks in but records nothing?** They go on leaving priority hours to it, since its recordings may just be late. Doubling up would cost their routine listening.
 
 ## Rules that must always hold
@@ -11,7 +10,8 @@
 4. A minute counts once for an area, however many recorders heard it, and however often they report it.
 5. When the boat is delayed, all the coverage that's forecast to be lost is listed.
 6. Only a scientist changes the plan, and a buoy reports only for its own recorder.
-7. No outlook or delay counts an hour as covered on the strength of a schedule that a silent recorder hasn't collected.
+7. No outlook or delay counts an hour as covered on the strength of a written-off recorder, or of a schedule that a silent one hasn't collected.
+8. No recorder leaves an hour to a neighbor that's written off.
 
 ## Other rules
 - A recorder that would use its reserve just by staying moored gets an empty schedule, whose forecast says that the reserve isn't kept.
@@ -21,6 +21,8 @@
 - The schedule in a reply is taken to be running. A buoy that gets no reply has to check in again.
 - A refused check-in gets no schedule. That includes one that passes the quota of recordings, or whose `at` is over 5 minutes ahead.
 - A recorder is silent once its latest reading is over 72 hours old. Outlooks and lists of losses assume that every other buoy checks in now. A silent one keeps the schedule that it's running, even if it can't afford it, and its neighbors are forecast around that.
+- A recorder is written off while its latest reading is over 14 days old.
+- A written-off recorder covers no hour in an outlook or a delay's forecast, though its service date still counts toward `planned_until`. Every delay, of any visit, lists its running hours as lost, unless another recorder will cover them. From their next check-ins, neighbors are planned as if it weren't there. Its own check-ins still get a schedule, and its confirmed recordings still count in reports.
 - A recorder's `expected` schedule is what it would get if it checked in now, along with every buoy that isn't silent. That forecast has no newer reading for it, so its neighbors still treat it as they do now.
 - A recorder leaves an hour to a neighbor that's already scheduled for it. It doubles up on a priority hour, ahead of its routine listening, if that neighbor is silent, can't afford its schedule, or is short of priority hours that only it can reach.
 - Neighbors also take turns by the hour, with what they have to spare. They take turns at priority hours ahead of routine ones once one of them spends over half its budget on those. Two may overlap while an hour changes hands.
@@ -35,7 +37,7 @@
 - A report uses the priorities as they are now, so removing one changes past reports. A retired recorder's recordings still count.
 - Some neighbors never stop trading hours. An hour that comes and goes counts as uncovered in an outlook, and as lost in a delay.
 - A delay's list is a forecast. It assumes that buoys check in in the order that they were registered, with the readings that they last reported.
-- A delay lists the hours that a running schedule or the outlook has and that won't stay covered, even if the cause is an earlier change that the buoys haven't collected. It also lists the uncovered priority hours between the old date and the new, apart from any that have already begun. It doesn't list routine hours in that wait. A list that was saved before `is_settled` existed shows it as false. Moving a recorder to another visit lists nothing, so look at the outlook.
-- A delay's `rescheduled` names each recorder whose schedule changes, and every silent one that's waiting for that visit. For a silent one, `hours_before` and `hours_after` are both its running hours from now to the new service date, and `forecast` is for that schedule and date.
+- A delay lists the hours that a running schedule or the outlook has and that won't stay covered, even if the cause is an earlier change that the buoys haven't collected. It also lists the uncovered priority hours between the old date and the new, apart from any that have already begun. It doesn't list routine hours in that wait. A list that was saved before `is_settled` or `is_written_off` existed shows it as false. Moving a recorder to another visit lists nothing, so look at the outlook.
+- A delay's `rescheduled` names each recorder whose schedule changes, and every silent or written-off one that's waiting for that visit. For a silent one, `hours_before` and `hours_after` are both its running hours from now to the new service date, and `forecast` is for that schedule and date.
 - A recorder's areas never change. To move it, retire it and register it again.
 - Nothing is removed for its age. Areas, recordings and delays all stay, in memory, so the 200 areas are for the service's whole life. At the quotas, one recorder's 400 days take about 65 MB, and one delay up to 20 MB.

@@ -4,6 +4,7 @@ import random
 import time { Date }
 import ./hours { Hour }
 import ./priority { Period }
+import ./rota { Member }
 import ./state { Area, Priority, Recorder, Visit }
 import ./supply { Rates }
 
@@ -235,4 +236,19 @@ test "however late recordings come, an exact gauge keeps both reserves and the p
   expect outcome.missed_priority_hours == 0
   expect outcome.fleet[0].battery_mwh >= reserve.battery_mwh
   expect outcome.fleet[0].storage_mb >= reserve.storage_mb
+}
+
+fn first_member(state: State, now: Moment) -> Member { fleet.Fleet.of(state, now).rota.members[0] }
+
+fn report_of(recordings: [Recording], at: Moment? = none) -> CheckIn {
+  CheckIn { at, battery_mwh: 400_000, storage_mb: 900_000, recordings }
+}
+
+test "a reading that's exactly 14 days old doesn't write a recorder off" {
+  var state = Season { fleet: [Hardware {}] }.first_state()
+  _ = answer(edit state, "0", report_of([]), Moment.epoch())
+
+  extra = each(0s, 1us, 1s)
+  member = first_member(state, hours.start_of(14 * 24) + extra)
+  expect member.is_silent and member.is_written_off == (extra > 0s)
 }

@@ -9,6 +9,11 @@ import ./supply
 // A recorder whose latest reading is older than this may be lost.
 const longest_silence = 72h
 
+// After this long it's taken to be lost.
+const longest_absence = 14 * 24h
+
+fn is_written_off(status: Status, now: Moment) -> Bool { now - status.reading.at > longest_absence }
+
 // The moored recorders that have checked in. `ids` is in the same order as the rota's members.
 pub data Fleet { ids: List<Text>, rota: Rota }
 
@@ -29,6 +34,7 @@ fn Fleet.in_areas(state: State, areas: [Text], now: Moment) -> Fleet {
   claim every k, id in result.ids {
     if state.recorders.row(id) is some(recorder) and state.statuses.row(id) is some(status) {
       result.rota.members[k].supply == recorder.supply(status.reading, status.history)
+        and has_right_standing(result.rota.members[k], status, now)
     }
   }
 
@@ -103,9 +109,18 @@ spec fn describes(
     and every i, listens in member.listens { listens == status.schedule.allows(start + i) }
 }
 
+// Whether the member is silent, and written off, just when this row says so.
+spec fn has_right_standing(member: Member, status: Status, now: Moment) -> Bool {
+  hour_micros = 3_600_000_000
+  age = now.micros() - status.reading.at.micros()
+  member.is_silent == (age > 72 * hour_micros)
+    and member.is_written_off == (age > 14 * 24 * hour_micros)
+}
+
 fn member_of(state: State, recorder: Recorder, status: Status, now: Moment) -> Member {
   claim describes(result, state, recorder, status, now.seconds().floor_div(3600) + 1)
   claim result.supply == recorder.supply(status.reading, status.history)
+  claim has_right_standing(result, status, now)
 
   start = first_hour(now)
   past = hours_since_reading(status, start)
@@ -117,6 +132,7 @@ fn member_of(state: State, recorder: Recorder, status: Status, now: Moment) -> M
     spent_hours: status.schedule.during(past).count(listens => listens),
     listens: status.schedule.during(to_come),
     is_silent: now - status.reading.at > longest_silence,
+    is_written_off: is_written_off(status, now),
     strain: status.schedule.strain,
   }
 }

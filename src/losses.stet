@@ -17,13 +17,14 @@ pub data AreaLoss is Json {
   routine: List<DayHours>,
 }
 
-// A recorder whose schedule changes, or that's waiting for the visit and is silent. The hours are
-// how much it's expected to listen from now on.
+// A recorder whose schedule changes, or that's waiting for the visit and is silent or written off.
+// The hours are how much it's expected to listen from now on.
 pub data Rescheduled is Json {
   recorder: Text,
   hours_before: Int,
   hours_after: Int,
   is_silent: Bool,
+  is_written_off: Bool = false,
   forecast: Forecast,
 }
 
@@ -67,7 +68,7 @@ data Futures { running: Rota, before: Settled, after: Settled }
 
 // The team was counting on this hour: a running schedule has it, or the outlook does.
 spec fn Futures.was_expected(self, area: Str, hour: Int) -> Bool {
-  @running.covers(area, hour) or @before.keeps_covered(area, hour)
+  @running.is_scheduled(area, hour) or @before.keeps_covered(area, hour)
 }
 
 spec fn AreaLoss.lists(self, hour: Int) -> Bool {
@@ -111,7 +112,7 @@ fn Futures.loss_in(self, area: Str, is_priority: [Bool], wait: Window) -> AreaLo
   }
 
   (start, size) = (@running.start, is_priority.size)
-  is_running = @running.covered(area, size)
+  is_running = @running.scheduled(area, size)
   was_covered = @before.covered(area, size)
   is_covered = @after.covered(area, size)
   (lost_priority, lost_routine) = lost_hours(List.filled_by(size, i => Prospect {
@@ -210,12 +211,14 @@ pub fn of_delay(state: State, visit_id: Str, date: Date, now: Moment) -> Losses 
     // A silent one's two forecasts have the same schedule, which the old date may have cut short.
     earlier = if member.is_silent { member } else { before.rota.members[index] }
     is_waiting = state.recorders.get(ids[index])?.visit == visit_id
-    if member.listens == earlier.listens and not (is_waiting and member.is_silent) { continue }
+    is_always_named = is_waiting and (member.is_silent or member.is_written_off)
+    if member.listens == earlier.listens and not is_always_named { continue }
     recorders.push(Rescheduled {
       recorder: ids[index],
       hours_before: earlier.listens.count(on => on),
       hours_after: member.listens.count(on => on),
       is_silent: member.is_silent,
+      is_written_off: member.is_written_off,
       forecast: member.forecast(),
     })
   }

@@ -689,6 +689,7 @@ test "a delay lists the hours that a silent recorder can't collect, and they ret
     expect delay.text_at("lost.0.priority.0.date") == "2027-03-22"
     expect delay.text_at("rescheduled.0.recorder") == recorder.id
     expect delay.json_at("rescheduled.0.is_silent") == "true"
+    expect delay.json_at("rescheduled.0.is_written_off") == "false"
     expect delay.int_at("rescheduled.0.hours_before") == hours_through_day_20
     expect delay.int_at("rescheduled.0.hours_after") == hours_through_day_20
     expect delay.int_at("rescheduled.0.forecast.battery_mwh")

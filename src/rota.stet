@@ -1,5 +1,6 @@
 // Plans one recorder's listening around the schedules that its neighbors are running. Recorders are
-// neighbors if they hear the same area. Hours are counted from the rota's start.
+// neighbors if they hear the same area, but one that's written off is nobody's neighbor. Hours are
+// counted from the rota's start.
 import ./hours { Hour }
 import ./supply { Forecast, Supply }
 import ./thinning { Need }
@@ -11,10 +12,11 @@ pub type Strain = easy | stretched | short
 pub data Member {
   areas: List<Text>,
   supply: Supply,
-  moored_hours: Size,       // from its last report to the end of its service date
-  spent_hours: Size,        // of listening, from its last report to the rota's start
-  listens: List<Bool>,      // one for each hour up to the end of its service date
-  is_silent: Bool = false,  // It hasn't checked in for a long time.
+  moored_hours: Size,            // from its last report to the end of its service date
+  spent_hours: Size,             // of listening, from its last report to the rota's start
+  listens: List<Bool>,           // one for each hour up to the end of its service date
+  is_silent: Bool = false,       // It hasn't checked in for a long time.
+  is_written_off: Bool = false,  // It's still planned, but nothing counts on it.
   strain: Strain = :easy,
 }
 
@@ -79,16 +81,28 @@ fn Rota.heard(self, area: Str, counted: [Bool], size: Size) -> List<Bool> {
   heard
 }
 
-pub spec fn Rota.covers(self, area: Str, hour: Int) -> Bool {
+pub spec fn Rota.is_scheduled(self, area: Str, hour: Int) -> Bool {
   any member in @members { hears(member, area, hour) }
 }
 
-// Says for each hour whether any member listens to the area.
+// Says for each hour whether any member is scheduled for the area, even one that's written off.
+pub fn Rota.scheduled(self, area: Str, size: Size) -> List<Bool> {
+  claim result.size == size
+  claim every hour in 0..size { result[hour] == @is_scheduled(area, hour) }
+
+  @heard(area, List.filled(@members.size, true), size)
+}
+
+pub spec fn Rota.covers(self, area: Str, hour: Int) -> Bool {
+  any member in @members { not member.is_written_off and hears(member, area, hour) }
+}
+
+// Says for each hour whether a member that isn't written off listens to the area.
 pub fn Rota.covered(self, area: Str, size: Size) -> List<Bool> {
   claim result.size == size
   claim every hour in 0..size { result[hour] == @covers(area, hour) }
 
-  @heard(area, List.filled(@members.size, true), size)
+  @heard(area, @members.map(member => not member.is_written_off), size)
 }
 
 // Whether the hour is this recorder's turn. It's `pressing` if a neighbor is under strain, since a
@@ -106,13 +120,17 @@ table need_for(is_priority: Bool, is_doubtful: Bool, is_assured: Bool, turn: Tur
   false | true  | false | _         => :relief
 }
 
+fn Member.takes_turns_in(self, area: Str) -> Bool {
+  @areas.has(area) and not @is_silent and not @is_written_off
+}
+
 // An area's recorders take turns by the hour, so that the first to check in doesn't keep all the
 // work. Says for each hour whether it's the turn of `index`.
 fn Rota.turns(self, area: Str, index: Size, size: Size) -> List<Turn> {
   claim result.size == size
 
-  earlier = @members[..index].count(member => member.areas.has(area) and not member.is_silent)
-  later = @members[index + 1..].count(member => member.areas.has(area) and not member.is_silent)
+  earlier = @members[..index].count(member => member.takes_turns_in(area))
+  later = @members[index + 1..].count(member => member.takes_turns_in(area))
   count = earlier + 1 + later
   own_turn = if @has_strained_neighbor(area, index) { Turn.pressing } else { Turn.ours }
   var turns = List.filled(size, Turn.not_ours)
@@ -122,7 +140,10 @@ fn Rota.turns(self, area: Str, index: Size, size: Size) -> List<Turn> {
 
 fn Rota.has_strained_neighbor(self, area: Str, index: Size) -> Bool {
   any k, member in @members {
-    k != index and member.areas.has(area) and member.strain is not :easy
+    k != index
+      and member.areas.has(area)
+      and not member.is_written_off
+      and member.strain is not :easy
   }
 }
 
@@ -135,12 +156,14 @@ pub spec fn is_within_means(member: Member) -> Bool {
   supply.keeps_reserve(member.supply, member.moored_hours, listening_hours)
 }
 
-// Another recorder, which is in touch and can afford it, is scheduled for this area and hour.
+// Another recorder is scheduled for this area and hour. It's in touch, isn't written off and can
+// afford it.
 spec fn Rota.is_left_to_neighbor(self, index: Int, area: Str, hour: Int) -> Bool {
   any k in 0..@members.size {
     k != index
       and hears(@members[k], area, hour)
       and not @members[k].is_silent
+      and not @members[k].is_written_off
       and is_within_means(@members[k])
   }
 }
@@ -154,12 +177,14 @@ spec fn Rota.has_priority(self, member: Member, hour: Int) -> Bool {
   any area in member.areas { @is_priority(area, hour) }
 }
 
-// Another recorder is scheduled for this area and hour, whether or not it can be depended on.
+// A neighbor is scheduled for this area and hour, whether or not it can be depended on.
 spec fn Rota.has_neighbor(self, index: Int, area: Str, hour: Int) -> Bool {
-  any k in 0..@members.size { k != index and hears(@members[k], area, hour) }
+  any k in 0..@members.size {
+    k != index and not @members[k].is_written_off and hears(@members[k], area, hour)
+  }
 }
 
-// The hour is a priority in one of the member's areas, and nobody else is scheduled for it there.
+// The hour is a priority in one of the member's areas, and no neighbor is scheduled for it there.
 spec fn Rota.rests_on(self, index: Int, hour: Int) -> Bool {
   0 <= index < @members.size and any area in @members[index].areas {
     @is_priority(area, hour) and not @has_neighbor(index, area, hour)
@@ -191,7 +216,10 @@ fn Rota.needs(self, index: Size) -> List<Need> {
 
   member = @members[index]
   size = member.listens.size
-  is_neighbor = List.filled_by(@members.size, k => k != index and member.shares_area(@members[k]))
+  is_neighbor = List.filled_by(@members.size, k => {
+    k != index and not @members[k].is_written_off and member.shares_area(@members[k])
+  })
+
   dependable =
     List.filled_by(@members.size, k => is_neighbor[k] and member.can_depend_on(@members[k]))
   doubtful = List.filled_by(@members.size, k => is_neighbor[k] and not dependable[k])
@@ -241,7 +269,7 @@ pub fn Rota.plan(self, index: Size) -> Member {
     }
   }
 
-  // If it can afford the priority hours that nobody else is scheduled for, it gets them all.
+  // If it can afford the priority hours that no neighbor is scheduled for, it gets them all.
   spec hours = range_list(0, @members[index].listens.size)
   claim if can_afford(@members[index], hours.count(hour => @rests_on(index, hour))) {
     every hour in 0..result.listens.size {

@@ -44,6 +44,7 @@ data StatusView is Json {
   levels: Levels,
   learned: Rates,
   is_silent: Bool,
+  is_written_off: Bool,
   running: ScheduleView,   // what it collected at its last check-in
   expected: ScheduleView,  // what it would have if it checked in now, with all that aren't silent
 }
@@ -62,6 +63,7 @@ fn show(_: Scientist, request: Request, id: Str) -> StatusView {
       levels: status.reading.levels,
       learned: running.supply.rates,
       is_silent: running.is_silent,
+      is_written_off: running.is_written_off,
       running: view(running, rota.start),
       expected: view(settling.settle(rota, returning: index).rota.members[index], rota.start),
     }

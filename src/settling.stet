@@ -1,7 +1,7 @@
 // Forecasts where a rota ends up if the members that aren't silent keep checking in, in turn. Most
 // rotas stop changing after a few rounds. Some take dozens, and a few go round the same schedules
 // for good.
-import ./rota { Member, Rota }
+import ./rota { Member, Rota, hears }
 
 pub data Settled {
   rota: Rota,
@@ -90,6 +90,17 @@ pub fn settle(take rota: Rota, returning: Size? = none, max_work: Int = usual_ma
   claim result.rota.members.size == (old rota).members.size
   claim every k, member in (old rota).members {
     if member.is_silent and k != returning { result.rota.members[k] == member }
+  }
+
+  // An hour never counts as covered because of a member that's written off.
+  claim every area: Text {
+    every hour: Int {
+      if result.keeps_covered(area, hour) {
+        any k, member in (old rota).members {
+          not member.is_written_off and hears(result.rota.members[k], area, hour)
+        }
+      }
+    }
   }
 
   size = rota.size()
