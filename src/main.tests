@@ -3,7 +3,7 @@ import tasks
 import server/access_test { Customer }
 import server/request_search
 import server/scenarios { anonymous, as_user, day, kill, start, wait }
-import ./site { Recording, Report, Site, day_30, hours_through_day_20 }
+import ./site { Buoy, Recording, Report, Site, day_30, hours_through_day_20 }
 import ./team { Moored, add_area, add_priority, add_recorder, add_visit, hours_at, scientist }
 
 with scenarios
@@ -766,5 +766,67 @@ test "a recorder is written off once its reading is over 14 days old, until it s
     hour = Clock.now().round_down(1h)
     _ = Report { recordings: [Recording { from: hour - 1h, until: hour }] }.send(recorder)
     expect site.standing(recorder) == (false, false)
+  })
+}
+
+test "a neighbor takes over from a recorder that records nothing, until its recordings arrive" {
+  with_server(() => {
+    piling = Site()
+    began = Clock.now().round_down(1h)
+    var sound = Buoy { recorder: piling.add_recorder() }
+    var deaf = Buoy { recorder: piling.add_recorder() }
+
+    // The deaf one's first hour ends 2 or 3 hours after its first reading.
+    for days in 0..=4 {
+      shared = sound.check_in(confirms: true).int_at("schedule.listening_hours")
+      if days > 0 { expect shared == (hours_through_day_20 - 24 * days) / 2 }
+      _ = deaf.check_in(confirms: false)
+      wait(day)
+      expect site.standing(sound.recorder) == (false, false)
+      expect site.standing(deaf.recorder) == (false, days == 4)
+    }
+
+    expect sound.check_in(confirms: true).int_at("schedule.listening_hours")
+      == hours_through_day_20 - 24 * 5
+
+    // From day 1, every other hour was left to the deaf one.
+    until = began + 5 * day
+    expect team.coverage(piling.area, began, until).int_at("total.recorded_minutes") == 72 * 60
+    _ = deaf.check_in(confirms: true)
+    expect site.standing(deaf.recorder) == (false, false)
+    expect team.coverage(piling.area, began, until).int_at("total.recorded_minutes") == 119 * 60
+  })
+}
+
+test "a recorder that checks in and records nothing covers no hour, and still gets schedules" {
+  with_server(() => {
+    piling = Site()
+    recorder = piling.add_recorder()
+    _ = Report {}.send(recorder)
+    wait(4 * day)
+    running = hours_through_day_20 - 4 * 24
+    expect Report {}.send(recorder).int_at("schedule.listening_hours") == running
+
+    kill()
+    start([])
+    expect piling.outlook() == (0, 26 * 4, 0)
+    delay = team.delay(piling.visit, day_30)
+    expect delay.int_at("lost.0.priority_hours") == 26 * 4
+    expect delay.int_at("lost.0.routine_hours") == running - 16 * 4
+    expect delay.json_at("rescheduled.0.is_silent") == "false"
+    expect delay.json_at("rescheduled.0.is_written_off") == "true"
+    expect delay.int_at("rescheduled.0.hours_before") == running
+    expect delay.int_at("rescheduled.0.hours_after") == running + 240
+  })
+}
+
+test "a recorder whose schedules are all empty isn't written off for recording nothing" {
+  with_server(() => {
+    recorder = Site().add_recorder()
+    for _ in 0..=10 {
+      expect Report { battery_mwh: 1_000 }.send(recorder).int_at("schedule.listening_hours") == 0
+      expect site.standing(recorder) == (false, false)
+      wait(day)
+    }
   })
 }

@@ -65,3 +65,18 @@ pub fn Report.send(self, recorder: Moored) -> Reply {
   expect reply.status() == 200 and reply.int_at("refused_recordings.size") == 0
   reply
 }
+
+// A buoy that remembers the start of each hour that its schedules have given it.
+pub data Buoy { recorder: Moored, given: List<Moment> = [] }
+
+// If it `confirms`, it reports all of those hours that have ended.
+pub fn Buoy.check_in(edit self, confirms: Bool) -> Reply {
+  now = Clock.now()
+  reported = @given.filter(from => confirms and from + 1h <= now)
+  recordings = reported.map(from => Recording { from, until: from + 1h })
+  reply = Report { recordings }.send(@recorder)
+
+  @given.retain(from => from <= now)
+  @given.append(team.hours_at(reply, "schedule.days").map(hour => team.at("{hour}:00:00Z")))
+  reply
+}
