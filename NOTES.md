@@ -1,7 +1,7 @@
 # Notes
 
 ## Open questions
-- **Should neighbors cover for a recorder that checks in but records nothing?** They go on leaving priority hours to it, since its recordings may just be late. Doubling up would cost their routine listening.
+None.
 
 ## Rules that must always hold
 1. No new schedule is forecast to use a recorder's reserve, of battery or of storage, before its service date is over.
@@ -21,7 +21,7 @@
 - The schedule in a reply is taken to be running. A buoy that gets no reply has to check in again.
 - A refused check-in gets no schedule. That includes one that passes the quota of recordings, or whose `at` is over 5 minutes ahead.
 - A recorder is silent once its latest reading is over 72 hours old. Outlooks and lists of losses assume that every other buoy checks in now. A silent one keeps the schedule that it's running, even if it can't afford it, and its neighbors are forecast around that.
-- A recorder is written off while its latest reading is over 14 days old.
+- A recorder is written off while its latest reading is over 14 days old. It's also written off while there's an hour that a schedule gave it, which ended over 72 hours before its latest reading, and it has confirmed no recording in or after that hour. Any recording that isn't refused or empty will do. Time before its first schedule doesn't count, and nor does an hour that a later schedule took back before it began. In data from before this rule, the count begins with the schedule that was running.
 - A written-off recorder covers no hour in an outlook or a delay's forecast, though its service date still counts toward `planned_until`. Every delay, of any visit, lists its running hours as lost, unless another recorder will cover them. From their next check-ins, neighbors are planned as if it weren't there. Its own check-ins still get a schedule, and its confirmed recordings still count in reports.
 - A recorder's `expected` schedule is what it would get if it checked in now, along with every buoy that isn't silent. That forecast has no newer reading for it, so its neighbors still treat it as they do now.
 - A recorder leaves an hour to a neighbor that's already scheduled for it. It doubles up on a priority hour, ahead of its routine listening, if that neighbor is silent, can't afford its schedule, or is short of priority hours that only it can reach.

@@ -130,6 +130,8 @@ fn save_reading(edit state: State, id: Str, reading: Reading, recorded: [Span], 
     status.history.add(reading, recorder.rated)
   }
 
+  update_unconfirmed(edit status, recorded, fleet.first_hour(now))
+
   // What it recorded after the reading isn't in those levels, and may not have been scheduled.
   status.schedule.add_listening(recorded, status.reading.at)
 
@@ -140,6 +142,25 @@ fn save_reading(edit state: State, id: Str, reading: Reading, recorded: [Span], 
 
   status.history.forget_oldest(recorder.rated)
   state.statuses.put(id, status)
+}
+
+// The hours from `replaced_from` on are about to get a new schedule.
+fn update_unconfirmed(edit status: Status, recorded: [Span], replaced_from: hours.Hour) {
+  // An hour that a schedule gave it stays unconfirmed until there's a recording in or after it.
+  claim every hour: hours.Hour {
+    was = old status
+    is_given = hour >= was.schedule.takes_effect and was.schedule.allows(hour)
+    status.unconfirmed.has(hour)
+      == ((is_given or was.unconfirmed.has(hour))
+        and hour < replaced_from
+        and every span in recorded { span.until <= hour * 3_600_000_000 })
+  }
+
+  status.unconfirmed.retain(hour => hour < replaced_from)  // The clock may have been set back.
+  status.unconfirmed.append(status.schedule.given_before(replaced_from))
+  if recorded.map(span => span.until).max() is some(recorded_until) {
+    status.unconfirmed.retain(hour => recorded_until <= hours.start_of(hour).micros())
+  }
 }
 
 fn Recording.fault(self, deployed_at: Moment, now: Moment) -> Fault? {

@@ -12,7 +12,14 @@ const longest_silence = 72h
 // After this long it's taken to be lost.
 const longest_absence = 14 * 24h
 
-fn is_written_off(status: Status, now: Moment) -> Bool { now - status.reading.at > longest_absence }
+// Recordings that come later than this look the same as a hydrophone that has failed.
+const longest_unconfirmed = 72h
+
+fn is_written_off(status: Status, now: Moment) -> Bool {
+  read_at = status.reading.at
+  now - read_at > longest_absence
+    or status.unconfirmed.any(hour => read_at - hours.start_of(hour + 1) > longest_unconfirmed)
+}
 
 // The moored recorders that have checked in. `ids` is in the same order as the rota's members.
 pub data Fleet { ids: List<Text>, rota: Rota }
@@ -112,9 +119,11 @@ spec fn describes(
 // Whether the member is silent, and written off, just when this row says so.
 spec fn has_right_standing(member: Member, status: Status, now: Moment) -> Bool {
   hour_micros = 3_600_000_000
-  age = now.micros() - status.reading.at.micros()
+  read_at = status.reading.at.micros()
+  age = now.micros() - read_at
+  is_overdue = any hour in status.unconfirmed { (hour + 1 + 72) * hour_micros < read_at }
   member.is_silent == (age > 72 * hour_micros)
-    and member.is_written_off == (age > 14 * 24 * hour_micros)
+    and member.is_written_off == (age > 14 * 24 * hour_micros or is_overdue)
 }
 
 fn member_of(state: State, recorder: Recorder, status: Status, now: Moment) -> Member {
@@ -150,10 +159,11 @@ pub fn issue_schedule(edit state: State, id: Str, now: Moment) -> Member {
       <= status.schedule.start + status.schedule.listens.size
     and status.schedule.listens[first_hour(now) - status.schedule.start..] == result.listens
 
-  // The hours since the reading stay as they were.
+  // The hours since the reading stay as they were, and so do the unconfirmed ones.
   claim state.statuses.row(id) is some(status)
     and (old state).statuses.row(id) is some(was)
     and status.reading == was.reading
+    and status.unconfirmed == was.unconfirmed
     and status.schedule.start <= was.reading.at.seconds().floor_div(3600)
     and every hour in status.schedule.start..first_hour(now) {
       status.schedule.allows(hour) == was.schedule.allows(hour)

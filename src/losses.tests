@@ -110,9 +110,13 @@ table Fate | reading_age: Duration | checks_in: Bool | records: Bool {
   sound    | 0s                    | true            | true
   silent   | 73h                   | false           | true
   sunk     | 337h                  | false           | false
+  deaf     | 0s                    | true            | false
 }
 
-fn Fate.befall(self, edit status: Status) { status.reading.at = now - @reading_age }
+fn Fate.befall(self, edit status: Status) {
+  status.reading.at = now - @reading_age
+  if self is :deaf { status.unconfirmed.push(hours.containing(now - 80h)) }
+}
 
 fn expect_complete_list(seed: u64, possible_fates: [Fate]) {
   var rng = random.new(seed)

@@ -28,6 +28,20 @@ pub fn Schedule.during(self, window: Window) -> List<Bool> {
   List.filled_by(window.size, i => @may_listen(window.start + i))
 }
 
+// The hours before `end` that this schedule itself gave the recorder.
+pub fn Schedule.given_before(self, end: Hour) -> List<Hour> {
+  claim every hour: Hour {
+    result.has(hour) == (@takes_effect <= hour < end and @allows(hour))
+  }
+
+  var given = List<Hour>()
+  for hour in @takes_effect..end {
+    if @may_listen(hour) { given.push(hour) }
+  }
+
+  given
+}
+
 const hour_micros = 3_600_000_000
 
 // Adds each hour that has some of the recorded time from `since` on.

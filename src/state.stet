@@ -77,7 +77,15 @@ pub RecorderIndexes is store.Indexes<Text, Recorder> {
 }
 
 // What a recorder's check-ins have told us, and the schedule that the last of them collected.
-pub data Status { reading: Reading, history: History, schedule: Schedule }
+pub data Status {
+  reading: Reading,
+  history: History,
+  schedule: Schedule,
+
+  // The hours that earlier schedules gave it, and in or after which it has confirmed no recording.
+  // All of them are kept, since late recordings may account for just the first few.
+  unconfirmed: List<Hour> = [],
+}
 
 pub fn Recorder.supply(self, reading: Reading, history: History) -> Supply {
   claim result.levels == reading.levels and result.reserve == @reserve
