@@ -830,3 +830,16 @@ test "a recorder whose schedules are all empty isn't written off for recording n
     }
   })
 }
+
+test "a delay names a written-off recorder even if it has no hours left to change" {
+  with_server(() => {
+    piling = Site()
+    _ = Report {}.send(piling.add_recorder())
+    wait(team.at("2027-03-22T23:30:00Z") - Clock.now())
+    _ = Report {}.send(piling.add_recorder())
+
+    delay = team.delay(piling.visit, "2027-03-22")
+    expect delay.int_at("rescheduled.size") == 1 and delay.int_at("rescheduled.0.hours_after") == 0
+    expect delay.json_at("rescheduled.0.is_written_off") == "true"
+  })
+}
