@@ -1,6 +1,6 @@
 # Underwater Recorder Listening Rota
 
-An HTTP service that sets listening schedules for moored sound recorders, so that their batteries and storage last until the boat comes while priority periods stay covered. Each buoy's check-in is answered with a schedule of whole UTC hours, staggered against its neighbors' and sized from the recorder's learned consumption. NOTES.md has the open questions and the finer rules.
+An HTTP service that sets listening schedules for moored sound recorders, so that their batteries and storage last until the boat comes while priority periods stay covered. Each buoy's check-in is answered with a schedule of whole UTC hours, staggered against its neighbors' and sized from the recorder's learned consumption. NOTES.md has the finer rules.
 
 ## Running it
 
@@ -53,15 +53,17 @@ The rest are for scientists, who share all of the data:
 | `GET /areas/:area/coverage?from=&until=` | The minutes confirmed as recorded, in all and in priority hours, by day. |
 | `GET /areas/:area/outlook` | The hours expected to be covered, and the priority hours that aren't, and `is_settled`, which is false if that forecast was cut short. |
 | `GET`, `POST /visits` | A service visit has a `name` and a `date`. Recorders have to last to the end of that day. |
-| `POST /visits/:visit/delays` | Takes a later `date` and an optional `reason`. Returns the hours `lost` in each area, and the recorders that are `rescheduled`. If `is_settled` is false, more may be lost: the forecast was cut short, or the data kept changing while it was worked out. If another delay is saved meanwhile, it gets 409, so send it again. |
+| `POST /visits/:visit/delays` | Takes a later `date` and an optional `reason`. Returns the hours `lost` in each area, and the recorders that are `rescheduled`, which include every one waiting for this visit that `is_silent` or `is_written_off`. If `is_settled` is false, more may be lost: the forecast was cut short, or the data kept changing while it was worked out. If another delay is saved meanwhile, it gets 409, so send it again. |
 | `GET /visits/:visit/delays` | Those replies again, newest first. |
 | `PATCH /visits/:visit` | Takes an earlier `date`. |
 | `GET`, `POST /recorders` | Takes the fields shown above, of which `deployed_at` defaults to now. `listening_microwatts` is on top of the idle draw. The reply has the buoy's `key`, which is shown only once. |
 | `GET`, `PATCH`, `DELETE /recorders/:id` | Shows it, changes its `name`, `visit`, `reserve` or `rated`, or retires it. **After a service, move it to its next visit.** |
-| `GET /recorders/:id/schedule` | Its latest levels, its `learned` rates, the schedule that it's `running` and the one that's `expected` next, each with a forecast. |
+| `GET /recorders/:id/schedule` | Its latest levels, its `learned` rates, whether it `is_silent` or `is_written_off`, the schedule that it's `running` and the one that's `expected` next, each with a forecast. |
 | `POST /recorders/:id/key` | Replaces its key. |
 
-A delay's list is a forecast, in which the buoys check in in the order that they were registered. Check-ins in another order can lose a few hours that weren't listed.
+A recorder is **silent** once its latest reading is over 72 hours old. Outlooks and delays then count on just the schedule that it's running. It's **written off** while that reading is over 14 days old, or while one of its scheduled hours ended over 72 hours before that reading and it has confirmed no recording in or after that hour. It then covers no hour in an outlook or a delay, and its neighbors are planned as if it weren't there. **Late recordings can write off a sound recorder until they arrive.**
+
+A delay's list is a forecast, in which the buoys that aren't silent check in, in the order that they were registered. Check-ins in another order can lose a few hours that weren't listed.
 
 If a list has a `next`, pass that as `?from=` for the following page. A write may be retried under an `idempotency-key` header. If its first reply was over 1 MB, as a large delay's can be, the retry gets 409 `already_done`, so fetch the list. `GET /healthz` needs no token.
 
@@ -78,11 +80,16 @@ The proofs are for every input, and trust Stet's store to keep and find rows. No
 - This takes the learned rates as given. Learning them is only tested.
 
 **Priority hours**
-- A recorder that can afford the priority hours that nobody else is scheduled for gets all of them.
-- If it can afford all of its areas' priority hours, or is given any routine hour, then each priority hour up to its service date is in its schedule, or in that of a neighbor that's in touch and can afford it.
+- A recorder that can afford the priority hours that no neighbor is scheduled for gets all of them. A written-off recorder doesn't count as a neighbor.
+- If it can afford all of its areas' priority hours, or is given any routine hour, then each priority hour up to its service date is in its schedule, or in that of a neighbor that's in touch, isn't written off and can afford it.
 - While it could afford one more hour, the same holds of every hour, so it doesn't stay quiet for no reason.
-- The neighbors, their schedules and the priorities that it's planned from are the stored ones, with none left out. Which neighbors count as silent, and that a check-in hands out this plan, are only tested.
+- The neighbors, their schedules and the priorities that it's planned from are the stored ones, with none left out. That a check-in hands out this plan, and that a written-off recorder has no other effect on it, are only tested.
 - These are about one plan at a time. What a whole season or a chain of areas ends up with is only tested.
+
+**Silent and written-off recorders**
+- Plans and forecasts take a recorder as silent, or as written off, just when its stored reading and unconfirmed hours say so.
+- The step of a check-in that updates those hours keeps exactly the scheduled ones that have begun, and have no recording in or after them. That it's given the right recordings, and that its result is saved, are only tested, against a buoy's own log.
+- A forecast of coverage leaves a silent recorder's schedule as it is, and counts an hour only if a recorder that isn't written off is scheduled for it. That outlooks and delays use that forecast, an outlook's totals, `rescheduled` and `expected` are only tested.
 
 **Coverage reports**
 - A check-in adds to its recorder's days exactly the time of the recordings that aren't refused, up to its arrival, and removes nothing. A recording is refused just if it's backwards, starts before deployment or ends over 5 minutes ahead.
@@ -91,7 +98,7 @@ The proofs are for every input, and trust Stet's store to keep and find rows. No
 **Delays**
 - No route can move a visit later without saving a list for those two dates, or change a saved list.
 - In every area, an hour that a running schedule or the outlook covers is either still covered in the forecast after the delay, or is in the list. No hour that's covered in that forecast is listed. Given an area's priority hours, each listed hour is under its right kind, and a routine one is listed only if it was counted on.
-- The forecast itself is only tested: against a plain version, and against what later check-ins really drop in drawn fleets. So are finding the wait between the two dates, the list's totals, noticing that the data changed meanwhile, and saving the list that was worked out.
+- The rest of the forecast is only tested: against a plain version, and against what later check-ins really drop in drawn fleets, some with recorders that are silent, sunk or not recording. So are finding the wait between the two dates, the list's totals, noticing that the data changed meanwhile, and saving the list that was worked out.
 
 **Access**
 - No route lets anyone but a scientist change the plan, or a buoy write another recorder's rows. Telling who a token belongs to is only tested.
