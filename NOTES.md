@@ -20,7 +20,7 @@ None.
 - A schedule only reaches a recorder in the reply to its check-in. After a delay it runs its old one until then, and may spend more than the new date allows.
 - The schedule in a reply is taken to be running. A buoy that gets no reply has to check in again.
 - A refused check-in gets no schedule. That includes one that passes the quota of recordings, or whose `at` is over 5 minutes ahead.
-- A recorder is silent once its latest reading is over 72 hours old. Outlooks and lists of losses assume that every other buoy checks in now. A silent one keeps the schedule that it's running, even if it can't afford it, and its neighbors are forecast around that.
+- A recorder is silent once its latest reading is over 72 hours old. Outlooks and lists of losses assume that every buoy that isn't silent checks in now. A silent one keeps the schedule that it's running, even if it can't afford it, and its neighbors are forecast around that.
 - A recorder is written off while its latest reading is over 14 days old. It's also written off while there's an hour that a schedule gave it, which ended over 72 hours before its latest reading, and it has confirmed no recording in or after that hour. Any recording that isn't refused or empty will do. Time before its first schedule doesn't count, and nor does an hour that a later schedule took back before it began. In data from before this rule, the count begins with the schedule that was running.
 - A written-off recorder covers no hour in an outlook or a delay's forecast, though its service date still counts toward `planned_until`. Every delay, of any visit, lists its running hours as lost, unless another recorder will cover them. From their next check-ins, neighbors are planned as if it weren't there. Its own check-ins still get a schedule, and its confirmed recordings still count in reports.
 - A recorder's `expected` schedule is what it would get if it checked in now, along with every buoy that isn't silent. That forecast has no newer reading for it, so its neighbors still treat it as they do now.
@@ -36,7 +36,7 @@ None.
 - A minute counts only if one recorder recorded all of it. It needn't have been scheduled.
 - A report uses the priorities as they are now, so removing one changes past reports. A retired recorder's recordings still count.
 - Some neighbors never stop trading hours. An hour that comes and goes counts as uncovered in an outlook, and as lost in a delay.
-- A delay's list is a forecast. It assumes that buoys check in in the order that they were registered, with the readings that they last reported.
+- A delay's list is a forecast. It assumes that buoys check in, in the order that they were registered, with the readings that they last reported.
 - A delay lists the hours that a running schedule or the outlook has and that won't stay covered, even if the cause is an earlier change that the buoys haven't collected. It also lists the uncovered priority hours between the old date and the new, apart from any that have already begun. It doesn't list routine hours in that wait. A list that was saved before `is_settled` or `is_written_off` existed shows it as false. Moving a recorder to another visit lists nothing, so look at the outlook.
 - A delay's `rescheduled` names each recorder whose schedule changes, and every silent or written-off one that's waiting for that visit. For a silent one, `hours_before` and `hours_after` are both its running hours from now to the new service date, and `forecast` is for that schedule and date.
 - A recorder's areas never change. To move it, retire it and register it again.
