@@ -118,6 +118,7 @@ spec fn describes(
 
 // Whether the member is silent, and written off, just when this row says so.
 spec fn has_right_standing(member: Member, status: Status, now: Moment) -> Bool {
+  opaque
   hour_micros = 3_600_000_000
   read_at = status.reading.at.micros()
   age = now.micros() - read_at
@@ -178,6 +179,7 @@ pub fn issue_schedule(edit state: State, id: Str, now: Moment) -> Member {
 
   var status = state.statuses.get(id) else panic("the recorder has checked in")
   past = hours_since_reading(status, fleet.rota.start)
+  spec spent = status.schedule.during(past)
   status.schedule = Schedule {
     start: past.start,
     listens: status.schedule.during(past) + planned.listens,
@@ -188,7 +190,8 @@ pub fn issue_schedule(edit state: State, id: Str, now: Moment) -> Member {
   // The saved row has the same hours as the plan, and is moored for no longer.
   spec listens = status.schedule.listens
   prove listens[past.size..] == planned.listens
-  prove listens[..past.size].count(on => on) == planned.spent_hours
+  prove listens[..past.size] == spent
+  prove spent.count(on => on) == planned.spent_hours
   spec visit = state.visits.row(recorder.visit)
   spec end = ((visit?.date.day_number() else 0) + 1) * 24
   spec moored = max(end - status.reading.at.seconds().floor_div(3600), 0)
