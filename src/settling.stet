@@ -45,8 +45,6 @@ fn Rounds.run_one(edit self, after_change: fn(Rota, Member)) {
   claim @follows(old self)
 
   for index in 0..@rota.members.size {
-    invariant @follows(old self)
-
     if not replace(edit @is_due[index], false) { continue }
     planned = @rota.plan(index)
     @work += planned.areas.size * (planned.listens.size + @rota.members.size)
