@@ -104,6 +104,14 @@ fn answer(edit state: State, id: Str, report: CheckIn, now: Moment) -> Answer {
   recorded = spans.merged(confirmed)
   save_recordings(edit state, id, recorded)
   save_reading(edit state, id, report.reading(now), recorded, now)
+
+  // The recorded hours are in the schedule by now, and planning leaves them there.
+  prove state.statuses.row(id) is some(saved) and every instant: Int {
+    if instant >= saved.reading.at.micros() and spans.has_instant(recorded, instant) {
+      saved.schedule.allows(instant.floor_div(3_600_000_000))
+    }
+  }
+
   planned = fleet.issue_schedule(edit state, id, now)
   Answer { schedule: schedules.view(planned, fleet.first_hour(now)), refused_recordings }
 }
