@@ -1,10 +1,13 @@
 # Notes
 
 ## Open questions
-None.
+The ticket on ranks leaves these open. Each has the answer that's built.
+1. **If a recorder can only double up on some of a rank's hours, which?** Its events first, earliest first, as for uncovered hours. An hour of a higher rank that was moved down, because its neighbor is only short of this rank, comes after all of those, and is ordered in the same way.
+2. **If several neighbors have an hour, and each gives a reason to double up, whose reason counts?** The least urgent. So a rank 1 hour that a silent neighbor shares with one that's only short of rank 3 comes after rank 3's uncovered hours.
+3. **Does taking turns go by rank or by event?** No. Turns are spread evenly over all the priority hours, so two recorders may share one event hour by hour.
 
 ## Rules that must always hold
-1. No new schedule is forecast to use a recorder's reserve, of battery or of storage, before its service date is over.
+1. No new schedule is forecast to use a recorder's reserve, of battery or of storage, before its service date is over. No rank or event makes an exception.
 2. Each recorder's routine listening is cut before its priority listening.
 3. A coverage report counts only minutes that a recorder has confirmed as recorded.
 4. A minute counts once for an area, however many recorders heard it, and however often they report it.
@@ -12,6 +15,8 @@ None.
 6. Only a scientist changes the plan, and a buoy reports only for its own recorder.
 7. No outlook or delay counts an hour as covered on the strength of a written-off recorder, or of a schedule that a silent one hasn't collected.
 8. No recorder leaves an hour to a neighbor that's written off.
+9. A recorder never listens for a lower rank, or routinely, while an hour of a higher rank in its areas, up to its service date, is neither in its schedule nor in that of a neighbor that's in touch, isn't written off and can afford it.
+10. An event is shown as recorded only if every minute of it is confirmed.
 
 ## Other rules
 - A recorder that would use its reserve just by staying moored gets an empty schedule, whose forecast says that the reserve isn't kept.
@@ -24,9 +29,13 @@ None.
 - A recorder is written off while its latest reading is over 14 days old. It's also written off while there's an hour that a schedule gave it, which ended over 72 hours before its latest reading, and it has confirmed no recording in or after that hour. Any recording that isn't refused or empty will do. Time before its first schedule doesn't count, and nor does an hour that a later schedule took back before it began. In data from before this rule, the count begins with the schedule that was running.
 - A written-off recorder covers no hour in an outlook or a delay's forecast, though its service date still counts toward `planned_until`. Every delay, of any visit, lists its running hours as lost, unless another recorder will cover them. From their next check-ins, neighbors are planned as if it weren't there. Its own check-ins still get a schedule, and its confirmed recordings still count in reports.
 - A recorder's `expected` schedule is what it would get if it checked in now, along with every buoy that isn't silent. That forecast has no newer reading for it, so its neighbors still treat it as they do now.
-- A recorder leaves an hour to a neighbor that's already scheduled for it. It doubles up on a priority hour, ahead of its routine listening, if that neighbor is silent, can't afford its schedule, or is short of priority hours that only it can reach.
-- Neighbors also take turns by the hour, with what they have to spare. They take turns at priority hours ahead of routine ones once one of them spends over half its budget on those. Two may overlap while an hour changes hands.
-- If priority hours have to be cut, they're cut evenly, and no area or period outranks another. Neighbors adjust to each other one at a time, so along a chain of areas a few priority hours can go uncovered that a better sharing would cover.
+- A recorder leaves an hour to a neighbor that's already scheduled for it. It doubles up on a priority hour if that neighbor is silent, can't afford its schedule, or is short of priority hours that only it can reach. That comes straight after the uncovered hours of that hour's rank, and before lower ranks. But if the only reason is that the neighbor is short, and the highest rank that it's short of is lower, it comes after that rank's uncovered hours instead.
+- A recorder is short of a rank if its latest schedule left an hour of that rank uncovered, even to double up on a higher one. That's as the ranks were at its check-in. One that was short before there were ranks is short of rank 2.
+- Neighbors also take turns by the hour, with what they have to spare. They take turns at priority hours, after all three ranks and ahead of routine hours, once one of them spends over half its budget on those. Two may overlap while an hour changes hands.
+- In an area, an hour has the highest rank of the priorities that include it. A recorder cuts routine hours first, then rank 3, then 2, then 1, across all of its areas.
+- Within a rank, the hours of that rank's events are kept first, earliest first, and its other hours are cut evenly. So the last event that a recorder reaches may be partly covered, and a neighbor can finish it. An event that has begun, or runs past the service date, is treated like any other. An event's hour that has a higher rank from another priority is planned as that priority's.
+- Events belong to one priority, so two priorities whose hours meet have separate events.
+- Neighbors adjust to each other one at a time, so along a chain of areas a few priority hours can go uncovered that a better sharing would cover.
 - A forecast counts the whole hour of the latest reading, and the whole of any hour with a recording since that reading. Before its first schedule, a recorder is taken to have been listening all the time.
 - Rates are learned from readings at least 6 hours apart: the latest 28 stretches with listening, and the latest 28 without. Both readings around a rise in battery or storage are ignored, unless the battery rose by no more than a day's rated listening and a quarter of its level, which is put down to the gauge. If the battery rises back from a sudden fall and no storage is freed, every reading since the fall is ignored too. The noisier the gauge, the closer the rates stay to their ratings. A learned rate is never under half of its rating, and changing `rated` starts the learning again.
 - A fall in the battery that never comes back is learned as consumption. If a cell failed, the recorder may listen too little until `rated` is changed.
@@ -34,10 +43,12 @@ None.
 - A check-in whose `at` is older than the latest reading has its recordings counted and its levels ignored. `at` may be up to 400 days old, or 5 minutes ahead.
 - A recording is refused by itself if it ends before it starts, starts before `deployed_at`, or ends over 5 minutes ahead. No time after the check-in's arrival counts.
 - A minute counts only if one recorder recorded all of it. It needn't have been scheduled.
-- A report uses the priorities as they are now, so removing one changes past reports. A retired recorder's recordings still count.
+- A report uses the priorities as they are now, so removing one changes past reports. It counts every rank as priority. A retired recorder's recordings still count.
 - Some neighbors never stop trading hours. An hour that comes and goes counts as uncovered in an outlook, and as lost in a delay.
 - A delay's list is a forecast. It assumes that buoys check in, in the order that they were registered, with the readings that they last reported.
 - A delay lists the hours that a running schedule or the outlook has and that won't stay covered, even if the cause is an earlier change that the buoys haven't collected. It also lists the uncovered priority hours between the old date and the new, apart from any that have already begun. It doesn't list routine hours in that wait. A list that was saved before `is_settled` or `is_written_off` existed shows it as false. Moving a recorder to another visit lists nothing, so look at the outlook.
+- The `priorities` of an outlook or a delay count an hour in each priority that includes it, whatever their ranks, and the totals count it once. A saved list keeps the names and ranks that it was made with, and one from before there were ranks shows `priorities` as empty.
+- An event's hour that has begun is never one of its `uncovered_hours`. One after the last service date always is, however far ahead.
 - A delay's `rescheduled` names each recorder whose schedule changes, and every silent or written-off one that's waiting for that visit. For a silent one, `hours_before` and `hours_after` are both its running hours from now to the new service date, and `forecast` is for that schedule and date.
 - A recorder's areas never change. To move it, retire it and register it again.
 - Nothing is removed for its age. Areas, recordings and delays all stay, in memory, so the 200 areas are for the service's whole life. At the quotas, one recorder's 400 days take about 65 MB, and one delay up to 20 MB.
