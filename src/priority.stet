@@ -1,6 +1,10 @@
 // The hours that matter most.
 import ./hours { Hour, Window }
 
+// Rank 1 is the highest.
+pub type Rank = u8 where 1 <= it <= 3
+pub const default_rank: Rank = 2
+
 // The hours from `from` up to `until` whose place in the day is marked in `daily`.
 pub data Period { from: Hour, until: Hour, daily: [Bool; 24] = [true; 24] }
 

@@ -7,7 +7,7 @@ import ./access
 import ./hours { Hour, Window }
 import ./learning { History }
 import ./losses { Losses }
-import ./priority { Period }
+import ./priority { Period, Rank }
 import ./schedule { Schedule }
 import ./spans { Span }
 import ./supply { Levels, Rates, Reading, Supply }
@@ -17,7 +17,13 @@ pub type Name = Text where not it.is_blank() and it.size <= 200
 // A stretch of sea whose noise the team measures.
 pub data Area { name: Name }
 
-pub data Priority { name: Name, period: Period }
+pub data Priority {
+  name: Name,
+  period: Period,
+  rank: Rank = priority.default_rank,
+  keep_whole: Bool = false,  // Each unbroken run of its hours is an event.
+}
+
 pub data PriorityIndexes { until: store.Index<Hour> }
 
 pub PriorityIndexes is store.Indexes<(Text, Text), Priority> {
