@@ -1,6 +1,6 @@
 // Turns the stored rows into a rota, and a rota's member back into a stored schedule.
 import ./hours { Hour, Window }
-import ./priority
+import ./priority { Grade }
 import ./rota { Member, Rota }
 import ./schedule { Schedule }
 import ./state { Recorder, State, Status }
@@ -58,6 +58,9 @@ fn Fleet.in_areas(state: State, areas: [Text], now: Moment) -> Fleet {
   claim every area in areas {
     every i in 0..result.rota.size() {
       result.rota.is_priority(area, i) == state.is_priority(area, first_hour(now) + i)
+        and every bar: Grade {
+          result.rota.reaches(area, i, bar) == state.reaches(area, first_hour(now) + i, bar)
+        }
     }
   }
 
@@ -78,9 +81,7 @@ fn Fleet.in_areas(state: State, areas: [Text], now: Moment) -> Fleet {
 
   var planned = Rota { start: first_hour(now), members, priorities: Map() }
   window = Window { start: planned.start, size: planned.size() }
-  for area in areas {
-    planned.priorities[area] = priority.mark(state.periods(area, window), window)
-  }
+  for area in areas { planned.priorities[area] = state.grades(area, window) }
 
   Fleet { ids, rota: planned }
 }

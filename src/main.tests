@@ -3,7 +3,7 @@ import tasks
 import server/access_test { Customer }
 import server/request_search
 import server/scenarios { anonymous, as_user, day, kill, start, wait }
-import ./site { Buoy, Recording, Report, Site, day_30, hours_through_day_20 }
+import ./site { Buoy, Daily, Recording, Report, Site, day_30, hours_through_day_20 }
 import ./team { Moored, add_area, add_priority, add_recorder, add_visit, hours_at, scientist }
 
 with scenarios
@@ -897,5 +897,105 @@ test "a delay names a written-off recorder even if it has no hours left to chang
     delay = team.delay(piling.visit, "2027-03-22")
     expect delay.int_at("rescheduled.size") == 1 and delay.int_at("rescheduled.0.hours_after") == 0
     expect delay.json_at("rescheduled.0.is_written_off") == "true"
+  })
+}
+
+const piles = Daily {
+  name: "Piling",
+  first_day: 1,
+  last_day: 10,
+  hours: [6, 7, 8, 9],
+  rank: 1,
+  keep_whole: true,
+}
+
+const survey = Daily {
+  name: "Survey",
+  first_day: 1,
+  last_day: 20,
+  hours: [18, 19, 20, 21, 22, 23],
+  rank: 3,
+}
+
+// Also returns the ids of `piles` and `survey`.
+fn ranked_site() -> (Site, Text, Text) {
+  place = Site.bare()
+  (place, place.add(piles), place.add(survey))
+}
+
+// Checks in with a battery that affords this many hours, and returns the hours that it's given.
+fn given(recorder: Moored, affords: Int) -> List<Text> {
+  hours_at(Report { battery_mwh: 1_604 + 100 * affords }.send(recorder), "schedule.days")
+}
+
+// Splits the hours into those of `daily`, and a count of the rest, which have to be the survey's.
+fn beside_survey(hours: [Text], daily: Daily) -> (List<Text>, Int) {
+  (own, surveyed) = (daily.all_hours(), survey.all_hours())
+  expect hours.all(hour => own.has(hour) or surveyed.has(hour))
+  (hours.filter(hour => own.has(hour)), hours.count(hour => surveyed.has(hour)))
+}
+
+test "a survey is cut before any pile is" {
+  with_server(() => {
+    (place, _, _) = ranked_site()
+    expect beside_survey(given(place.add_recorder(), 60), piles) == (piles.all_hours(), 20)
+  })
+}
+
+test "piles are kept whole, earliest first, until the ranks are swapped" {
+  with_server(() => {
+    (place, piles_id, survey_id) = ranked_site()
+    recorder = place.add_recorder()
+    expect given(recorder, 22) == piles.all_hours()[..22]
+
+    path = "/areas/{place.area}/priorities"
+    expect scientist().patch("{path}/{piles_id}", `{"rank":3}`).status() == 200
+    expect scientist().patch("{path}/{survey_id}", `{"rank":1}`).status() == 200
+    expect beside_survey(given(recorder, 22), piles) == ([], 22)
+  })
+}
+
+test "a neighbor finishes the pile that a recorder can only begin" {
+  with_server(() => {
+    (place, _, _) = ranked_site()
+    _ = given(place.add_recorder(), 22)
+    expect beside_survey(given(place.add_recorder(), 22), piles)
+      == (copy piles.all_hours()[22..], 4)
+    expect place.outlook() == (44, 116, 0)
+  })
+}
+
+test "a neighbor gives up a survey to free a recorder that's short of piles elsewhere" {
+  with_server(() => {
+    (first, second) = (Site.bare(), Site.bare())
+    drilling = Daily { ..piles, name: "Drilling", hours: [12, 13, 14, 15] }
+    _ = (first.add(piles), second.add(survey), second.add(drilling))
+    (x, y) = (first.add_recorder([second.area]), second.add_recorder())
+
+    expect given(x, 40) == (piles.all_hours()[..20] + drilling.all_hours()[..20]).sorted()
+    expect given(y, 40) == drilling.all_hours()
+    expect given(x, 40) == piles.all_hours()
+  })
+}
+
+test "a silent recorder's piles are doubled up on ahead of a survey, earliest first" {
+  (affords, pile_hours, survey_hours) = each((45, 40, 5), (22, 22, 0))
+  with_server(() => {
+    (place, _, _) = ranked_site()
+    silent = Report { at: Clock.now() - 4 * day, battery_mwh: 15_300 }.send(place.add_recorder())
+    expect hours_at(silent, "schedule.days") == piles.all_hours()
+    expect beside_survey(given(place.add_recorder(), affords), piles)
+      == (copy piles.all_hours()[..pile_hours], survey_hours)
+  })
+}
+
+test "an event that has begun, or runs past the service date, is kept like any other" {
+  with_server(() => {
+    place = Site.bare()
+    _ = place.add(Daily { ..survey, rank: 1 })
+    _ = place.add(Daily { ..piles, first_day: 0, last_day: 0, hours: [8, 9, 10, 11] })
+    _ = place.add(Daily { ..piles, first_day: 20, last_day: 21, hours: [0, 23] })
+    expect given(place.add_recorder(), 4)
+      == ["2027-03-01T10", "2027-03-01T11", "2027-03-21T00", "2027-03-21T23"]
   })
 }

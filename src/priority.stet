@@ -1,5 +1,6 @@
 // The hours that matter most.
 import ./hours { Hour, Window }
+import ./state { Priority }
 
 // Rank 1 is the highest.
 pub type Rank = u8 where 1 <= it <= 3
@@ -27,6 +28,67 @@ pub fn mark(periods: [Period], window: Window) -> List<Bool> {
   }
 
   marks
+}
+
+// How much a priority hour matters. It `is_event` if it's in an event of its own rank.
+pub data Grade { rank: Rank, is_event: Bool = false }
+
+// Counts from 0 for the highest grade.
+fn Grade.position(self) -> Int { 2 * (Int(@rank) - 1) + Int(not @is_event) }
+
+// A higher rank comes first, and within a rank its events do.
+pub spec fn Grade.reaches(self, bar: Grade) -> Bool {
+  @rank < bar.rank or (@rank == bar.rank and (@is_event or not bar.is_event))
+}
+
+pub spec fn raises_to(priority: Priority, hour: Int, bar: Grade) -> Bool {
+  priority.period.from <= hour < priority.period.until
+    and priority.period.daily[hour.floor_mod(24)]
+    and Grade { rank: priority.rank, is_event: priority.keep_whole }.reaches(bar)
+}
+
+// Gives each hour of the window the highest grade of the priorities that include it, or none if
+// it's routine.
+pub fn grade(priorities: [Priority], window: Window) -> List<Grade?> {
+  claim result.size == window.size
+  claim every i in 0..window.size {
+    every bar: Grade {
+      (result[i] is some(highest) and highest.reaches(bar))
+        == any priority in priorities { raises_to(priority, window.start + i, bar) }
+    }
+  }
+
+  var grades = List<Grade?>()
+  grades.grow_to(window.size, none)
+  for Priority { period, rank, keep_whole, .. } in priorities {
+    own = Grade { rank, is_event: keep_whole }
+    for hour in max(period.from, window.start)..min(period.until, window.end()) {
+      if not period.includes(hour) { continue }
+      if grades[hour - window.start] is some(held) and held.position() <= own.position() {
+        continue
+      }
+
+      grades[hour - window.start] = own
+    }
+  }
+
+  grades
+}
+
+test "an hour has its highest rank, and is an event's only if that event has that rank" {
+  var priorities: List<Priority> = [
+    Priority { name: "Survey", period: Period { from: 0, until: 4 }, rank: 3, keep_whole: true },
+    Priority { name: "Seals", period: Period { from: 1, until: 3 }, rank: 1 },
+    Priority { name: "Piling", period: Period { from: 2, until: 3 }, rank: 1, keep_whole: true },
+  ]
+  if each(false, true) { priorities.reverse() }
+  expected: List<Grade?> = [
+    Grade { rank: 1 },
+    Grade { rank: 1, is_event: true },
+    Grade { rank: 3, is_event: true },
+    none,
+  ]
+  expect grade(priorities, Window { start: 1, size: 4 }) == expected
 }
 
 test "periods may overlap, and reach outside the window" {

@@ -2,6 +2,7 @@
 // neighbors if they hear the same area, but one that's written off is nobody's neighbor. Hours are
 // counted from the rota's start.
 import ./hours { Hour }
+import ./priority { Grade, Rank }
 import ./supply { Forecast, Supply }
 import ./thinning { Need }
 
@@ -44,7 +45,7 @@ fn Member.can_depend_on(self, neighbor: Member) -> Bool {
 pub data Rota {
   start: Hour,
   members: List<Member>,
-  priorities: Map<Text, List<Bool>>,  // By area, this says whether each hour is a priority.
+  priorities: Map<Text, List<Grade?>>,  // By area, each hour's grade, or none if it's routine.
 }
 
 // The hours up to the end of the last service date.
@@ -54,7 +55,7 @@ pub fn Rota.size(self) -> Size {
   @members.map(member => member.listens.size).max() else 0
 }
 
-fn Rota.priority_hours(self, area: Str) -> read List<Bool> {
+fn Rota.grades(self, area: Str) -> read List<Grade?> {
   @priorities.get(area) else panic("a rota has every area that's asked about")
 }
 
@@ -110,14 +111,14 @@ pub fn Rota.covered(self, area: Str, size: Size) -> List<Bool> {
 type Turn = not_ours | ours | pressing
 
 // An hour is assured if a dependable neighbor is scheduled for it, and doubtful if another one is.
-table need_for(is_priority: Bool, is_doubtful: Bool, is_assured: Bool, turn: Turn) -> Need {
-  _     | _     | true  | :not_ours => :covered
-  true  | _     | true  | :pressing => :priority_turn
-  _     | _     | true  | _         => :relief
-  true  | false | false | _         => :priority_gap
-  true  | true  | false | _         => :priority_backup
-  false | false | false | _         => :routine_gap
-  false | true  | false | _         => :relief
+table need_for(grade: Grade?, is_doubtful: Bool, is_assured: Bool, turn: Turn) -> Need {
+  _         | _     | true  | :not_ours => :covered
+  some(_)   | _     | true  | :pressing => :priority_turn
+  _         | _     | true  | _         => :relief
+  some(own) | false | false | _         => :priority_gap(own)
+  some(own) | true  | false | _         => :priority_backup(own)
+  none      | false | false | _         => :routine_gap
+  none      | true  | false | _         => :relief
 }
 
 fn Member.takes_turns_in(self, area: Str) -> Bool {
@@ -148,7 +149,15 @@ fn Rota.has_strained_neighbor(self, area: Str, index: Size) -> Bool {
 }
 
 pub spec fn Rota.is_priority(self, area: Str, hour: Int) -> Bool {
-  @priorities.get(area) is some(marks) and 0 <= hour < marks.size and marks[hour]
+  @priorities.get(area) is some(grades) and 0 <= hour < grades.size and grades[hour] is not none
+}
+
+// The hour has at least this grade in the area.
+pub spec fn Rota.reaches(self, area: Str, hour: Int, bar: Grade) -> Bool {
+  @priorities.get(area) is some(grades)
+    and 0 <= hour < grades.size
+    and grades[hour] is some(grade)
+    and grade.reaches(bar)
 }
 
 pub spec fn is_within_means(member: Member) -> Bool {
@@ -177,6 +186,11 @@ spec fn Rota.has_priority(self, member: Member, hour: Int) -> Bool {
   any area in member.areas { @is_priority(area, hour) }
 }
 
+// The hour has at least this grade in one of the member's areas.
+spec fn Rota.has_grade(self, member: Member, hour: Int, bar: Grade) -> Bool {
+  any area in member.areas { @reaches(area, hour, bar) }
+}
+
 // A neighbor is scheduled for this area and hour, whether or not it can be depended on.
 spec fn Rota.has_neighbor(self, index: Int, area: Str, hour: Int) -> Bool {
   any k in 0..@members.size {
@@ -184,11 +198,27 @@ spec fn Rota.has_neighbor(self, index: Int, area: Str, hour: Int) -> Bool {
   }
 }
 
-// The hour is a priority in one of the member's areas, and no neighbor is scheduled for it there.
-spec fn Rota.rests_on(self, index: Int, hour: Int) -> Bool {
+// The hour has at least this grade in one of the member's areas, and no neighbor is scheduled for
+// it there.
+spec fn Rota.rests_on(self, index: Int, hour: Int, bar: Grade) -> Bool {
   0 <= index < @members.size and any area in @members[index].areas {
-    @is_priority(area, hour) and not @has_neighbor(index, area, hour)
+    @reaches(area, hour, bar) and not @has_neighbor(index, area, hour)
   }
+}
+
+// The hour may be paid for along with the uncovered hours of this rank: it's one of them, or has a
+// higher rank.
+spec fn Rota.competes(self, index: Int, hour: Int, rank: Rank) -> Bool {
+  0 <= index < @members.size
+    and (@rests_on(index, hour, Grade { rank })
+      or (rank > 1 and @has_grade(@members[index], hour, Grade { rank: rank - 1 })))
+}
+
+// Says for each member whether it's a neighbor of the one at `index`.
+fn Rota.neighbors(self, index: Size) -> List<Bool> {
+  List.filled_by(@members.size, k => {
+    k != index and not @members[k].is_written_off and @members[index].shares_area(@members[k])
+  })
 }
 
 // For each of a member's hours, the greatest need that any of its areas has for it.
@@ -196,10 +226,15 @@ fn Rota.needs(self, index: Size) -> List<Need> {
   require index < @members.size
   claim result.size == @members[index].listens.size
   claim every hour in 0..result.size {
-    result[hour].rank >= Need.routine_gap.rank or @has_priority(@members[index], hour)
+    result[hour].tier() >= Need.routine_gap.tier() or @has_priority(@members[index], hour)
   }
 
-  claim every hour in 0..result.size { (result[hour] is :priority_gap) == @rests_on(index, hour) }
+  claim every hour in 0..result.size {
+    every bar: Grade {
+      if @rests_on(index, hour, bar) { result[hour].tier() <= Need.priority_gap(bar).tier() }
+    }
+  }
+
   claim every hour in 0..result.size {
     every area in @members[index].areas {
       if result[hour] is :covered { @is_left_to_neighbor(index, area, hour) }
@@ -209,40 +244,50 @@ fn Rota.needs(self, index: Size) -> List<Need> {
   claim every hour in 0..result.size {
     every area in @members[index].areas {
       if @is_priority(area, hour) {
-        result[hour].rank <= Need.priority_backup.rank or @is_left_to_neighbor(index, area, hour)
+        result[hour].tier() < Need.priority_turn.tier() or @is_left_to_neighbor(index, area, hour)
       }
     }
   }
 
   member = @members[index]
   size = member.listens.size
-  is_neighbor = List.filled_by(@members.size, k => {
-    k != index and not @members[k].is_written_off and member.shares_area(@members[k])
-  })
-
+  is_neighbor = @neighbors(index)
   dependable =
     List.filled_by(@members.size, k => is_neighbor[k] and member.can_depend_on(@members[k]))
   doubtful = List.filled_by(@members.size, k => is_neighbor[k] and not dependable[k])
 
   var needs = List.filled(size, Need.covered)
   for area in member.areas {
-    is_priority = @priority_hours(area)
+    grades = @grades(area)
     is_doubtful = @heard(area, doubtful, size)
     is_assured = @heard(area, dependable, size)
     turns = @turns(area, index, size)
     for hour in 0..size {
-      need = need_for(is_priority[hour], is_doubtful[hour], is_assured[hour], turns[hour])
-      if need.rank < needs[hour].rank { needs[hour] = need }
+      need = need_for(grades[hour], is_doubtful[hour], is_assured[hour], turns[hour])
+      if need.tier() < needs[hour].tier() { needs[hour] = need }
     }
   }
 
   needs
 }
 
-fn strain_of(needs: [Need], budget: Size) -> Strain {
-  gaps = needs.count(need => need is :priority_gap)
-  backups = needs.count(need => need is :priority_backup)
-  if gaps > budget { :short } else if (gaps + backups) * 2 > budget { :stretched } else { :easy }
+// Whether there's a priority hour in the member's areas that neither `listens` nor a neighbor has.
+fn Rota.falls_short(self, index: Size, listens: [Bool]) -> Bool {
+  is_neighbor = @neighbors(index)
+  @members[index].areas.any(area => {
+    grades = @grades(area)
+    is_heard = @heard(area, is_neighbor, listens.size)
+    any hour in 0..listens.size {
+      grades[hour] is not none and not (listens[hour] or is_heard[hour])
+    }
+  })
+}
+
+fn Rota.strain_of(self, index: Size, needs: [Need], listens: [Bool]) -> Strain {
+  budget = @members[index].budget()
+  depended_on = needs.count(need => need.tier() < Need.priority_turn.tier())
+  if depended_on > budget and @falls_short(index, listens) { return :short }
+  if depended_on * 2 > budget { :stretched } else { :easy }
 }
 
 // Returns the member with the schedule that it should be given now.
@@ -269,11 +314,14 @@ pub fn Rota.plan(self, index: Size) -> Member {
     }
   }
 
-  // If it can afford the priority hours that no neighbor is scheduled for, it gets them all.
+  // If it can afford a rank's hours that no neighbor is scheduled for, along with the hours of
+  // higher ranks, it gets them all.
   spec hours = range_list(0, @members[index].listens.size)
-  claim if can_afford(@members[index], hours.count(hour => @rests_on(index, hour))) {
-    every hour in 0..result.listens.size {
-      if @rests_on(index, hour) { result.listens[hour] }
+  claim every rank: Rank {
+    if can_afford(@members[index], hours.count(hour => @competes(index, hour, rank))) {
+      every hour in 0..result.listens.size {
+        if @rests_on(index, hour, Grade { rank }) { result.listens[hour] }
+      }
     }
   }
 
@@ -300,10 +348,7 @@ pub fn Rota.plan(self, index: Size) -> Member {
 
   member = @members[index]
   needs = @needs(index)
-  budget = member.budget()
-  Member {
-    ..member,
-    listens: thinning.choose(needs, @start, budget),
-    strain: strain_of(needs, budget),
-  }
+  listens = thinning.choose(needs, @start, member.budget())
+  strain = @strain_of(index, needs, listens)
+  Member { ..member, listens, strain }
 }

@@ -16,13 +16,15 @@ fn recorder(areas: [Text], budget: Int, size: Size = 48) -> Member {
   }
 }
 
+// Two days, in which the hours from `from` up to `until` have this grade.
+fn graded(from: Int, until: Int, grade: Grade = Grade { rank: 2 }) -> List<Grade?> {
+  List.filled_by(48, hour => if from <= hour < until { some(grade) } else { none })
+}
+
 // Two days, in which the first `north` and `south` hours are priorities in those areas.
 fn rota_of(members: [Member], north: Int = 0, south: Int = 0) -> Rota {
-  priorities: Map<Text, List<Bool>> = Map.of_pairs([
-    ("north", List.filled_by(48, hour => hour < north)),
-    ("south", List.filled_by(48, hour => hour < south)),
-  ])
-
+  priorities: Map<Text, List<Grade?>> =
+    Map.of_pairs([("north", graded(0, north)), ("south", graded(0, south))])
   Rota { start: 501_000, members, priorities }
 }
 
@@ -88,7 +90,7 @@ test "a neighbor that's silent, or can't afford its schedule, is backed up in pr
 
 test "routine listening is given up to free a neighbor for priority hours elsewhere" {
   var rota = rota_of([recorder(["north", "south"], 12), recorder(["north"], 12)], north: 12)
-  rota.priorities["south"] = List.filled_by(48, hour => hour >= 36)
+  rota.priorities["south"] = graded(36, 48)
   rota.check_in([0, 1, 0])
   expect rota.covered_hours("north", 12) == 12
   expect rota.members[0].listens[36..].all(on => on)
@@ -98,6 +100,18 @@ test "a neighbor that stays out longer is saved for the later priority hours" {
   var rota = rota_of([recorder(["north"], 24), recorder(["north"], 24, size: 24)], north: 48)
   rota.check_in([0, 1, 0])
   expect rota.covered_hours("north") == 48
+}
+
+test "a recorder that doubles up on a higher rank may be short of a lower one that it could afford" {
+  var rota = rota_of([recorder(["north"], 12), recorder(["north", "south"], 16)])
+  rota.priorities["north"] = graded(0, 12, Grade { rank: 1 })
+  rota.priorities["south"] = graded(36, 48, Grade { rank: 3 })
+  rota.check_in([0])
+  rota.members[0].is_silent = true
+
+  planned = rota.plan(1)
+  expect planned.listens[..12].all(on => on) and planned.listens[36..].count(on => on) == 4
+  expect planned.strain is :short
 }
 
 type Reach = north | south | both

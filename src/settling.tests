@@ -1,4 +1,5 @@
 import random
+import ./priority { Grade }
 import ./supply { Levels, Rates, Supply }
 
 const size = 96
@@ -12,7 +13,11 @@ fn drawn_rota(seed: u64) -> Rota {
   for area in 0..area_count {
     from = rng.below(size)
     until = from + rng.below(size)
-    drawn.priorities["{area}"] = List.filled_by(size, hour => from <= hour < until)
+    drawn.priorities["{area}"] = List.filled_by(size, hour => if from <= hour < until {
+      some(Grade { rank: 2 })
+    } else {
+      none
+    })
   }
 
   for _ in 0..recorder_count {

@@ -1,6 +1,7 @@
 // Helpers for scenes at a piling site. Its priority hours are 6 to 9 on days 1 to 30, and its boat
 // is due on day 20. A scene starts on day 0.
 import json { Json }
+import time
 import server/scenarios { Reply, day }
 import ./team { Moored, scientist }
 
@@ -22,9 +23,46 @@ pub fn Site.new() -> Site {
   Site { area, visit: team.add_visit("2027-03-21") }
 }
 
-pub fn Site.add_recorder(self) -> Moored {
+// A site with no priorities yet.
+pub fn Site.bare() -> Site {
+  Site { area: team.add_area("Site"), visit: team.add_visit("2027-03-21") }
+}
+
+pub fn midnight(days: Int) -> Moment { team.at("2027-03-01T00:00:00Z") + days * day }
+
+// A priority in some hours of each day from `first_day` through `last_day`.
+pub data Daily {
+  name: Text,
+  first_day: Int,
+  last_day: Int,
+  hours: List<Int>,
+  rank: Int? = none,
+  keep_whole: Bool = false,
+}
+
+// Returns its id.
+pub fn Site.add(self, daily: Daily) -> Text {
+  var body = json.object()
+    .put("name", daily.name)
+    .put("keep_whole", daily.keep_whole)
+    .put("from", midnight(daily.first_day))
+    .put("until", midnight(daily.last_day + 1))
+    .put("daily_hours", daily.hours)
+  if daily.rank is some(rank) { body = body.put("rank", rank) }
+  team.create("/areas/{@area}/priorities", body.finish()).text_at("id")
+}
+
+// Its hours in order, written as `team.hours_at` writes them.
+pub fn Daily.all_hours(self) -> List<Text> {
+  List
+    .filled_by(@last_day + 1 - @first_day, i => time.date(midnight(@first_day + i)))
+    .flat_map(date => @hours.map(hour => "{date}T{hour.zero_pad(2)}"))
+}
+
+pub fn Site.add_recorder(self, other_areas: [Text] = []) -> Moored {
+  areas: List<Text> = [@area]
   body: Text = """
-    \{"name": "Recorder", "areas": ["{@area}"], "visit": "{@visit}",
+    \{"name": "Recorder", "areas": {json.encode(areas + other_areas)}, "visit": "{@visit}",
      "deployed_at": "{Clock.now() - 120 * day}",
      "reserve": \{"battery_mwh": 1000, "storage_mb": 5000},
      "rated": \{"idle_microwatts": 1000, "listening_microwatts": 100000, "kb_per_hour": 345000}}

@@ -7,7 +7,7 @@ import ./access
 import ./hours { Hour, Window }
 import ./learning { History }
 import ./losses { Losses }
-import ./priority { Period, Rank }
+import ./priority { Grade, Period, Rank }
 import ./schedule { Schedule }
 import ./spans { Span }
 import ./supply { Levels, Rates, Reading, Supply }
@@ -179,6 +179,24 @@ pub fn State.periods(self, area: Str, window: Window) -> List<Period> {
   }
 
   periods.filter(period => period.until > window.start)
+}
+
+// One of the area's priorities gives the hour at least this grade.
+pub spec fn State.reaches(self, area: Str, hour: Int, bar: Grade) -> Bool {
+  any key: (Text, Text) {
+    key.0 == area and @priorities.row(key) is some(row) and priority.raises_to(row, hour, bar)
+  }
+}
+
+pub fn State.grades(self, area: Str, window: Window) -> List<Grade?> {
+  claim result.size == window.size
+  claim every i in 0..window.size {
+    every bar: Grade {
+      (result[i] is some(grade) and grade.reaches(bar)) == @reaches(area, window.start + i, bar)
+    }
+  }
+
+  priority.grade(@priorities.all().under(area).to_list().map(((_, row)) => row), window)
 }
 
 pub spec fn State.spans_on(self, recorder_id: Str, day: Int) -> [Span] {

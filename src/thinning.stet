@@ -1,19 +1,41 @@
 // Which hours to listen in, when a recorder can't afford all of those that it's needed for.
 import ./hours { Hour }
+import ./priority { Grade }
 
-// Why a recorder would listen in some hour. A lower rank is cut later.
-pub table Need    | rank: Int {
-  priority_gap    | 0  // No neighbor is scheduled for this priority hour.
-  priority_backup | 1  // One is, but can't be depended on.
-  priority_turn   | 2  // One is, but has little to spare, and it's this recorder's turn.
-  routine_gap     | 3  // No neighbor is scheduled for this routine hour.
-  relief          | 4  // One is, but can't be depended on, or else it's this recorder's turn.
-  covered         | 5  // There's no reason to listen.
+// Why a recorder would listen in some hour.
+pub type Need =
+  | priority_gap(Grade)     // No neighbor is scheduled for this priority hour.
+  | priority_backup(Grade)  // One is, but can't be depended on.
+  | priority_turn           // One is, but has little to spare, and it's this recorder's turn.
+  | routine_gap             // No neighbor is scheduled for this routine hour.
+  | relief                  // One is, but can't be depended on, or else it's this recorder's turn.
+  | covered                 // There's no reason to listen.
+
+// A lower tier is cut later. Each rank has two tiers for its gaps, and then two for its backups.
+pub fn Need.tier(self) -> Int {
+  match self {
+    :priority_gap(grade) => first_tier(grade)
+    :priority_backup(grade) => first_tier(grade) + 2
+    :priority_turn => 12
+    :routine_gap => 13
+    :relief => 14
+    :covered => 15
+  }
 }
 
-// Among hours of equal need, those with the lowest tickets are kept. Tickets step around a prime
-// cycle that's longer than any schedule, so any range of them is spread evenly over time. The
-// stride was chosen so that this also holds of a single hour of the day.
+// An event's hours have the first tier of each two.
+fn first_tier(grade: Grade) -> Int { 4 * (Int(grade.rank) - 1) + Int(not grade.is_event) }
+
+pub fn Need.is_event(self) -> Bool {
+  match self {
+    :priority_gap(grade) | :priority_backup(grade) => grade.is_event
+    :priority_turn | :routine_gap | :relief | :covered => false
+  }
+}
+
+// Among hours of equal need that aren't in events, those with the lowest tickets are kept. Tickets
+// step around a prime cycle that's longer than any schedule, so any range of them is spread evenly
+// over time. The stride was chosen so that this also holds of a single hour of the day.
 //
 // A ticket depends only on the hour. So replanning doesn't shuffle a schedule or keep putting off
 // its next hour, and a smaller budget keeps a subset of the same hours.
@@ -50,13 +72,22 @@ pub fn choose(needs: [Need], start: Hour, budget: Size) -> List<Bool> {
   // An hour is never kept while one of greater need is cut.
   claim every kept in 0..needs.size {
     every other in 0..needs.size {
-      if result[kept] and needs[other].rank < needs[kept].rank { result[other] }
+      if result[kept] and needs[other].tier() < needs[kept].tier() { result[other] }
+    }
+  }
+
+  // Among events of equal need, an hour is never kept while an earlier one is cut.
+  claim every kept in 0..needs.size {
+    every earlier in 0..kept {
+      if result[kept] and needs[kept].is_event() and needs[earlier] == needs[kept] {
+        result[earlier]
+      }
     }
   }
 
   // If the budget is enough for a need and all the greater ones, none of those hours is cut.
   claim every i in 0..needs.size {
-    if needs[i] is not :covered and needs.count(need => need.rank <= needs[i].rank) <= budget {
+    if needs[i] is not :covered and needs.count(need => need.tier() <= needs[i].tier()) <= budget {
       result[i]
     }
   }
@@ -66,13 +97,16 @@ pub fn choose(needs: [Need], start: Hour, budget: Size) -> List<Bool> {
     every i in 0..needs.size { result[i] or needs[i] is :covered }
   }
 
-  places = List.filled_by(needs.size, i => needs[i].rank * ticket_count + ticket(start + i))
+  tier_size = max(ticket_count, needs.size)
+  places = List.filled_by(needs.size, i => {
+    needs[i].tier() * tier_size + if needs[i].is_event() { i } else { ticket(start + i) }
+  })
 
   // Find the highest cutoff that the budget allows.
-  var cutoff = 0, too_high = Need.covered.rank * ticket_count + 1
+  var cutoff = 0, too_high = Need.covered.tier() * tier_size + 1
   while cutoff + 1 < too_high {
-    invariant 0 <= cutoff < too_high <= Need.covered.rank * ticket_count + 1
-    invariant too_high > Need.covered.rank * ticket_count
+    invariant 0 <= cutoff < too_high <= Need.covered.tier() * tier_size + 1
+    invariant too_high > Need.covered.tier() * tier_size
       or places.count(place => place < too_high) > budget
 
     middle = (cutoff + too_high) / 2

@@ -27,7 +27,12 @@ test "the longest schedule uses its whole budget, and is spread evenly" {
 
 test "a priority of one hour a day is thinned evenly" {
   budget = each(10, 40, 200)
-  needs = List.filled_by(9_600, i => if i % 24 == 6 { Need.priority_gap } else { :covered })
+  needs = List.filled_by(9_600, i => if i % 24 == 6 {
+    Need.priority_gap(Grade { rank: 2 })
+  } else {
+    :covered
+  })
+
   expect longest_gap(chosen_hours(needs, 501_000, budget)) <= 3 * 9_600 / budget
 }
 
@@ -35,4 +40,13 @@ test "planning again later keeps the same hours" {
   needs = List.filled(1_000, Need.routine_gap)
   still_to_come = chosen_hours(needs, 0, 100).filter(hour => hour >= 300)
   expect chosen_hours(needs[300..], 300, still_to_come.size) == still_to_come
+}
+
+test "events are kept earliest first, ahead of their rank's other hours" {
+  (event, other) = (Grade { rank: 2, is_event: true }, Grade { rank: 2 })
+  needs = List.filled_by(9_600, i => Need.priority_gap(if i % 24 < 2 { event } else { other }))
+  expect chosen_hours(needs, 0, 5) == [0, 1, 24, 25, 48]
+
+  rest = chosen_hours(needs, 0, 1_000).filter(hour => hour % 24 >= 2)
+  expect rest.size == 200 and longest_gap(rest) <= 4 * 9_600 / 200
 }
