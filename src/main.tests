@@ -999,3 +999,18 @@ test "an event that has begun, or runs past the service date, is kept like any o
       == ["2027-03-01T10", "2027-03-01T11", "2027-03-21T00", "2027-03-21T23"]
   })
 }
+
+test "a survey isn't given up to free a neighbor that's only short of another survey" {
+  with_server(() => {
+    (place, _, _) = ranked_site()
+    further = Site.bare()
+    _ = further.add(Daily { ..survey, hours: [0, 1] })
+    expect given(place.add_recorder([further.area]), 40) == piles.all_hours()
+
+    kill()
+    start([])
+    recorder = place.add_recorder()
+    expect beside_survey(given(recorder, 120), piles) == ([], 120)
+    expect beside_survey(given(recorder, 126), piles) == (copy piles.all_hours()[..6], 120)
+  })
+}

@@ -7,8 +7,8 @@ import ./supply { Forecast, Supply }
 import ./thinning { Need }
 
 // How much of a recorder's budget went on priority hours that depend on it. It's `stretched` if
-// that was over half, and `short` if it had to leave one uncovered.
-pub type Strain = easy | stretched | short
+// that was over half, and `short` if it had to leave some uncovered, with their highest rank.
+pub type Strain = easy | stretched | short(Rank)
 
 pub data Member {
   areas: List<Text>,
@@ -32,14 +32,21 @@ fn Member.budget(self) -> Size {
 
 pub fn Member.shares_area(self, other: Member) -> Bool { @areas.any(area => other.areas.has(area)) }
 
+// How safely an hour can be left to a neighbor. Between `unheard` and `assured` it's a rank, and
+// the uncovered hours down to that rank come before doubling up.
+type Cover = u8 where it <= 4
+
+const unheard: Cover = 0
+const doubtful: Cover = 1
+const assured: Cover = 4
+
 // A silent neighbor may be lost, and one that's forecast to use its reserve is about to be thinned.
 // One that's short of priority hours is better spent where `self` can't take its place.
-fn Member.can_depend_on(self, neighbor: Member) -> Bool {
+fn Member.cover_from(self, neighbor: Member) -> Cover {
+  if neighbor.is_silent or not neighbor.forecast().keeps_reserve { return doubtful }
   reaches_further =
     neighbor.listens.size > @listens.size or neighbor.areas.any(area => not @areas.has(area))
-  not neighbor.is_silent
-    and neighbor.forecast().keeps_reserve
-    and not (neighbor.strain is :short and reaches_further)
+  if neighbor.strain is :short(rank) and reaches_further { rank } else { assured }
 }
 
 pub data Rota {
@@ -110,15 +117,45 @@ pub fn Rota.covered(self, area: Str, size: Size) -> List<Bool> {
 // small error in that one's forecast would then cost it priority hours.
 type Turn = not_ours | ours | pressing
 
-// An hour is assured if a dependable neighbor is scheduled for it, and doubtful if another one is.
-table need_for(grade: Grade?, is_doubtful: Bool, is_assured: Bool, turn: Turn) -> Need {
-  _         | _     | true  | :not_ours => :covered
-  some(_)   | _     | true  | :pressing => :priority_turn
-  _         | _     | true  | _         => :relief
-  some(own) | false | false | _         => :priority_gap(own)
-  some(own) | true  | false | _         => :priority_backup(own)
-  none      | false | false | _         => :routine_gap
-  none      | true  | false | _         => :relief
+fn need_for(grade: Grade?, cover: Cover, turn: Turn) -> Need {
+  if cover == assured {
+    return match turn {
+      :not_ours => :covered
+      :pressing if grade is not none => :priority_turn
+      :pressing | :ours => :relief
+    }
+  }
+
+  own = grade else return if cover == unheard { :routine_gap } else { :relief }
+  if cover == unheard { return :priority_gap(own) }
+  if cover <= own.rank { :priority_backup(own) } else { :handover(Grade { ..own, rank: cover }) }
+}
+
+// For each hour, the best cover of the members that listen to the area. `covers` has each member's.
+fn Rota.best_covers(self, area: Str, covers: [Cover], size: Size) -> List<Cover> {
+  require covers.size == @members.size
+  claim result.size == size
+  claim every hour in 0..size {
+    every k in 0..@members.size {
+      if hears(@members[k], area, hour) { covers[k] <= result[hour] }
+    }
+  }
+
+  claim every hour in 0..size {
+    result[hour] == unheard
+      or any k in 0..@members.size { hears(@members[k], area, hour) and covers[k] == result[hour] }
+  }
+
+  var best = List.filled(size, unheard)
+  for k, member in @members {
+    cover = covers[k]
+    if cover == unheard or not member.areas.has(area) { continue }
+    for hour in 0..min(size, member.listens.size) {
+      best[hour] = max(best[hour], if member.listens[hour] { cover } else { unheard })
+    }
+  }
+
+  best
 }
 
 fn Member.takes_turns_in(self, area: Str) -> Bool {
@@ -252,18 +289,17 @@ fn Rota.needs(self, index: Size) -> List<Need> {
   member = @members[index]
   size = member.listens.size
   is_neighbor = @neighbors(index)
-  dependable =
-    List.filled_by(@members.size, k => is_neighbor[k] and member.can_depend_on(@members[k]))
-  doubtful = List.filled_by(@members.size, k => is_neighbor[k] and not dependable[k])
+  covers = List.filled_by(@members.size, k => {
+    if is_neighbor[k] { member.cover_from(@members[k]) } else { unheard }
+  })
 
   var needs = List.filled(size, Need.covered)
   for area in member.areas {
     grades = @grades(area)
-    is_doubtful = @heard(area, doubtful, size)
-    is_assured = @heard(area, dependable, size)
+    best_covers = @best_covers(area, covers, size)
     turns = @turns(area, index, size)
     for hour in 0..size {
-      need = need_for(grades[hour], is_doubtful[hour], is_assured[hour], turns[hour])
+      need = need_for(grades[hour], best_covers[hour], turns[hour])
       if need.tier() < needs[hour].tier() { needs[hour] = need }
     }
   }
@@ -271,22 +307,27 @@ fn Rota.needs(self, index: Size) -> List<Need> {
   needs
 }
 
-// Whether there's a priority hour in the member's areas that neither `listens` nor a neighbor has.
-fn Rota.falls_short(self, index: Size, listens: [Bool]) -> Bool {
+// The highest rank of the hours in the member's areas that neither `listens` nor a neighbor has.
+fn Rota.shortfall(self, index: Size, listens: [Bool]) -> Rank? {
   is_neighbor = @neighbors(index)
-  @members[index].areas.any(area => {
+  var highest: Rank? = none
+  for area in @members[index].areas {
     grades = @grades(area)
     is_heard = @heard(area, is_neighbor, listens.size)
-    any hour in 0..listens.size {
-      grades[hour] is not none and not (listens[hour] or is_heard[hour])
+    for hour in 0..listens.size {
+      if not (listens[hour] or is_heard[hour]) and grades[hour] is some(grade) {
+        highest = min(highest else grade.rank, grade.rank)
+      }
     }
-  })
+  }
+
+  highest
 }
 
 fn Rota.strain_of(self, index: Size, needs: [Need], listens: [Bool]) -> Strain {
   budget = @members[index].budget()
   depended_on = needs.count(need => need.tier() < Need.priority_turn.tier())
-  if depended_on > budget and @falls_short(index, listens) { return :short }
+  if depended_on > budget and @shortfall(index, listens) is some(rank) { return :short(rank) }
   if depended_on * 2 > budget { :stretched } else { :easy }
 }
 

@@ -45,7 +45,7 @@ test "priority hours come first, and routine ones get the rest" {
   rota.check_in([0])
   expect rota.listening() == [budget]
   expect rota.covered_hours("north", 12) == min(budget, 12)
-  expect (rota.members[0].strain is :short) == (budget < 12)
+  expect (rota.members[0].strain is :short(..)) == (budget < 12)
 }
 
 test "neighbors with little to spare don't overlap" {
@@ -111,7 +111,50 @@ test "a recorder that doubles up on a higher rank may be short of a lower one th
 
   planned = rota.plan(1)
   expect planned.listens[..12].all(on => on) and planned.listens[36..].count(on => on) == 4
-  expect planned.strain is :short
+  expect planned.strain == :short(3)
+}
+
+// Our recorder hears north, where hours 0 to 3 are rank 1, 10 to 13 rank 2 and 20 to 23 rank 3. Its
+// neighbor has the rank 1 hours, and also hears south, where it's short of `short_of`.
+fn beside_short_neighbor(short_of: Rank, budget: Int) -> Rota {
+  var rota = rota_of([recorder(["north", "south"], 4), recorder(["north"], budget)])
+  rota.priorities["north"] = List.filled_by(48, hour => {
+    if hour < 30 and hour % 10 < 4 { some(Grade { rank: u8(hour / 10 + 1) }) } else { none }
+  })
+
+  rota.members[0].listens = List.filled_by(48, hour => hour < 4)
+  rota.members[0].strain = :short(short_of)
+  rota
+}
+
+// How many hours of each rank our recorder gets there.
+fn Rota.hours_by_rank(self) -> List<Int> {
+  listens = @plan(1).listens
+  List.filled_by(3, i => listens[10 * i..][..4].count(on => on))
+}
+
+test "a short neighbor's hours come after the uncovered ones of the rank that it's short of" {
+  expect beside_short_neighbor(1, budget: 6).hours_by_rank() == [4, 2, 0]
+  expect beside_short_neighbor(2, budget: 6).hours_by_rank() == [2, 4, 0]
+  expect beside_short_neighbor(3, budget: 6).hours_by_rank() == [0, 4, 2]
+  expect beside_short_neighbor(3, budget: 12).hours_by_rank() == [4, 4, 4]
+}
+
+test "a short neighbor's hours keep their own rank if it's also silent or can't afford them" {
+  var rota = beside_short_neighbor(3, budget: 6)
+  if each(true, false) {
+    rota.members[0].is_silent = true
+  } else {
+    rota.members[0].moored_hours += 1
+  }
+
+  expect rota.hours_by_rank() == [4, 2, 0]
+}
+
+test "an hour that two neighbors have is as safe as the safer one makes it" {
+  var rota = beside_short_neighbor(3, budget: 6)
+  rota.members.push(Member { ..rota.members[0], is_silent: true })
+  expect rota.hours_by_rank() == [0, 4, 2]
 }
 
 type Reach = north | south | both

@@ -1,11 +1,31 @@
 // What a recorder has been told to do.
+import server/store
 import ./hours { Hour, Window }
+import ./priority
 import ./rota { Strain }
 import ./spans { Span }
 
 // `listens` has one item for each hour from `start`, which is the hour of the latest reading. Those
 // before `takes_effect` are from earlier schedules or recordings, and forecasts count them.
 pub data Schedule { start: Hour, listens: List<Bool>, takes_effect: Hour, strain: Strain }
+
+pub Schedule is store.Row {
+  version = 2
+  fn upgrade(take old: ScheduleV1) -> Schedule {
+    strain: Strain = match old.strain {
+      :easy => :easy
+      :stretched => :stretched
+      :short => :short(priority.default_rank)
+    }
+
+    Schedule { start: old.start, listens: old.listens, takes_effect: old.takes_effect, strain }
+  }
+}
+
+// These were saved before priorities had ranks.
+type StrainV1 = easy | stretched | short
+data ScheduleV1 { start: Hour, listens: List<Bool>, takes_effect: Hour, strain: StrainV1 }
+pub ScheduleV1 is store.Row
 
 // For a recorder that has had no schedule before `start`.
 pub fn unknown_before(start: Hour) -> Schedule {

@@ -6,29 +6,32 @@ import ./priority { Grade }
 pub type Need =
   | priority_gap(Grade)     // No neighbor is scheduled for this priority hour.
   | priority_backup(Grade)  // One is, but can't be depended on.
+  | handover(Grade)         // One is, but is short of a lower rank, which is the one given here.
   | priority_turn           // One is, but has little to spare, and it's this recorder's turn.
   | routine_gap             // No neighbor is scheduled for this routine hour.
   | relief                  // One is, but can't be depended on, or else it's this recorder's turn.
   | covered                 // There's no reason to listen.
 
-// A lower tier is cut later. Each rank has two tiers for its gaps, and then two for its backups.
+// A lower tier is cut later. Each rank has two tiers for its gaps, then two for its backups, and
+// two for its handovers.
 pub fn Need.tier(self) -> Int {
   match self {
-    :priority_gap(grade) => first_tier(grade)
-    :priority_backup(grade) => first_tier(grade) + 2
-    :priority_turn => 12
-    :routine_gap => 13
-    :relief => 14
-    :covered => 15
+    :priority_gap(grade) => gap_tier(grade)
+    :priority_backup(grade) => gap_tier(grade) + 2
+    :handover(grade) => gap_tier(grade) + 4
+    :priority_turn => 18
+    :routine_gap => 19
+    :relief => 20
+    :covered => 21
   }
 }
 
 // An event's hours have the first tier of each two.
-fn first_tier(grade: Grade) -> Int { 4 * (Int(grade.rank) - 1) + Int(not grade.is_event) }
+fn gap_tier(grade: Grade) -> Int { 6 * (Int(grade.rank) - 1) + Int(not grade.is_event) }
 
 pub fn Need.is_event(self) -> Bool {
   match self {
-    :priority_gap(grade) | :priority_backup(grade) => grade.is_event
+    :priority_gap(grade) | :priority_backup(grade) | :handover(grade) => grade.is_event
     :priority_turn | :routine_gap | :relief | :covered => false
   }
 }
