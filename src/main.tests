@@ -939,6 +939,7 @@ test "a survey is cut before any pile is" {
   with_server(() => {
     (place, _, _) = ranked_site()
     expect beside_survey(given(place.add_recorder(), 60), piles) == (piles.all_hours(), 20)
+    expect place.uncovered_priorities() == ["Survey 100 0"]
   })
 }
 
@@ -947,10 +948,12 @@ test "piles are kept whole, earliest first, until the ranks are swapped" {
     (place, piles_id, survey_id) = ranked_site()
     recorder = place.add_recorder()
     expect given(recorder, 22) == piles.all_hours()[..22]
+    expect place.uncovered_priorities() == ["Piling 18 5", "Survey 120 0"]
 
     path = "/areas/{place.area}/priorities"
     expect scientist().patch("{path}/{piles_id}", `{"rank":3}`).status() == 200
     expect scientist().patch("{path}/{survey_id}", `{"rank":1}`).status() == 200
+    expect place.uncovered_priorities() == ["Survey 98 0", "Piling 40 10"]
     expect beside_survey(given(recorder, 22), piles) == ([], 22)
   })
 }
@@ -962,6 +965,7 @@ test "a neighbor finishes the pile that a recorder can only begin" {
     expect beside_survey(given(place.add_recorder(), 22), piles)
       == (copy piles.all_hours()[22..], 4)
     expect place.outlook() == (44, 116, 0)
+    expect place.uncovered_priorities() == ["Survey 116 0"]
   })
 }
 
@@ -1012,5 +1016,20 @@ test "a survey isn't given up to free a neighbor that's only short of another su
     recorder = place.add_recorder()
     expect beside_survey(given(recorder, 120), piles) == ([], 120)
     expect beside_survey(given(recorder, 126), piles) == (copy piles.all_hours()[..6], 120)
+  })
+}
+
+test "an hour in two priorities is in both entries, oldest first, and once in the total" {
+  with_server(() => {
+    place = Site.bare()
+    expect place.uncovered_priorities() == []
+    _ = place.add(Daily { ..piles, name: "Seals", rank: 3, keep_whole: false })
+    id = place.add(Daily { ..piles, last_day: 2 })
+    _ = place.add(Daily { ..piles, name: "Drilling", hours: [9, 10, 12] })
+
+    expect place.outlook() == (0, 60, 0)
+    expect place.uncovered_priorities() == ["Piling 8 2", "Drilling 30 20", "Seals 40 0"]
+    expect scientist().get("/areas/{place.area}/outlook").json_at("priorities.0")
+      == `{"id":"` + id + `","name":"Piling","rank":1,"hours":8,"events":2}`
   })
 }

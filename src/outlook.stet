@@ -8,6 +8,7 @@ import ./access { Scientist }
 import ./fleet { Fleet }
 import ./hours { DayHours, Window }
 import ./priority
+import ./priority_losses { PriorityLoss }
 import ./settling
 import ./state { State, database }
 import ./visits
@@ -21,6 +22,7 @@ data Outlook is Json {
   routine_hours_covered: Int,
   priority_hours_uncovered: Int,
   uncovered_priority: List<DayHours>,
+  priorities: List<PriorityLoss>,
   is_settled: Bool,
 }
 
@@ -43,6 +45,7 @@ fn outlook_for(state: State, area: Str, now: Moment) -> Outlook {
     routine_hours_covered: is_covered.count(on => on) - priority_hours_covered,
     priority_hours_uncovered: gap_hours,
     uncovered_priority: hours.by_day(rota.start, is_gap),
+    priorities: priority_losses.in_area(state, area, rota.start, is_gap),
     is_settled: settled.is_final,
   }
 }

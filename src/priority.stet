@@ -13,6 +13,31 @@ pub fn Period.includes(self, hour: Hour) -> Bool {
   @from <= hour < @until and @daily[hour.floor_mod(24)]
 }
 
+// The unbroken runs of its hours inside the window, in order.
+pub fn Period.runs(self, window: Window) -> List<Window> {
+  claim every hour: Hour {
+    (any run in result { run.start <= hour < run.start + run.size })
+      == (@includes(hour) and window.start <= hour < window.start + window.size)
+  }
+
+  // None is empty, and no two touch.
+  claim every j, run in result {
+    run.size > 0 and every i in 0..j { result[i].start + result[i].size < run.start }
+  }
+
+  var runs = List<Window>()
+  for hour in max(@from, window.start)..min(@until, window.end()) {
+    if not @includes(hour) { continue }
+    if edit runs.last() is some(last) and last.end() == hour {
+      last.size += 1
+    } else {
+      runs.push(Window { start: hour, size: 1 })
+    }
+  }
+
+  runs
+}
+
 // Says for each hour of the window whether it's a priority.
 pub fn mark(periods: [Period], window: Window) -> List<Bool> {
   claim result.size == window.size

@@ -80,6 +80,17 @@ pub fn Site.outlook(self) -> (Int, Int, Int) {
   )
 }
 
+data Entry is Json { name: Text, hours: Int, events: Int }
+
+// A reply's list of `priorities`, each written as its name, its hours and its events.
+pub fn entries_at(reply: Reply, path: Str) -> List<Text> {
+  json.decode<List<Entry>>(reply.json_at(path)).map(it => "{it.name} {it.hours} {it.events}")
+}
+
+pub fn Site.uncovered_priorities(self) -> List<Text> {
+  entries_at(scientist().get("/areas/{@area}/outlook"), "priorities")
+}
+
 // Whether it's shown as silent, and as written off.
 pub fn standing(recorder: Moored) -> (Bool, Bool) {
   shown = recorder.status()
