@@ -4,6 +4,7 @@ import time { Date }
 import ./fleet { Fleet }
 import ./hours { DayHours, Window }
 import ./priority
+import ./priority_losses { PriorityLoss }
 import ./rota { Rota }
 import ./settling { Settled }
 import ./state { Priority, Recorder, State, Status, Visit }
@@ -15,6 +16,7 @@ pub data AreaLoss is Json {
   routine_hours: Int,
   priority: List<DayHours>,
   routine: List<DayHours>,
+  priorities: List<PriorityLoss> = [],
 }
 
 // A recorder whose schedule changes, or that's waiting for the visit and is silent or written off.
@@ -83,7 +85,7 @@ spec fn Futures.are_uncovered(self, loss: AreaLoss) -> Bool {
 
 // `is_priority` has one item for each hour from the rota's start. `wait` is from the old date to
 // the new, or empty if none of the area's recorders is waiting for this visit.
-fn Futures.loss_in(self, area: Str, is_priority: [Bool], wait: Window) -> AreaLoss? {
+fn Futures.loss_in(self, state: State, area: Str, is_priority: [Bool], wait: Window) -> AreaLoss? {
   claim if result is some(loss) { loss.area == area }
   claim every i in 0..is_priority.size {
     if @was_expected(area, i) and not @after.keeps_covered(area, i) {
@@ -129,6 +131,7 @@ fn Futures.loss_in(self, area: Str, is_priority: [Bool], wait: Window) -> AreaLo
     routine_hours: lost_routine.count(on => on),
     priority: hours.by_day(start, lost_priority),
     routine: hours.by_day(start, lost_routine),
+    priorities: priority_losses.in_area(state, area, start, lost_priority),
   }
 }
 
@@ -164,7 +167,7 @@ fn Futures.losses(self, state: State, visit_id: Str, wait: Window) -> List<AreaL
     is_priority = priority.mark(state.periods(area, window), window)
     is_waiting = waiting.any(((_, recorder)) => recorder.areas.has(area))
     own_wait = if is_waiting { wait } else { Window { ..wait, size: 0 } }
-    if @loss_in(area, is_priority, own_wait) is some(loss) { losses.push(loss) }
+    if @loss_in(state, area, is_priority, own_wait) is some(loss) { losses.push(loss) }
   }
 
   losses

@@ -1033,3 +1033,33 @@ test "an hour in two priorities is in both entries, oldest first, and once in th
       == `{"id":"` + id + `","name":"Piling","rank":1,"hours":8,"events":2}`
   })
 }
+
+test "a delay names the priorities that lose hours, and its list outlasts them" {
+  with_server(() => {
+    (place, piles_id, _) = ranked_site()
+    (_, survey_hours) = beside_survey(given(place.add_recorder(), 41), piles)
+    delay = team.delay(place.visit, day_30)
+    expect survey_hours == 1 and delay.int_at("rescheduled.0.hours_after") == 38
+    expect delay.int_at("lost.0.priority_hours") == 3
+    expect beside_survey(hours_at(delay, "lost.0.priority"), piles)
+      == (["2027-03-11T08", "2027-03-11T09"], 1)
+    expect site.entries_at(delay, "lost.0.priorities") == ["Piling 2 1", "Survey 1 0"]
+
+    expect scientist().delete("/areas/{place.area}/priorities/{piles_id}").status() == 204
+    kill()
+    start([])
+    expect scientist().get("/visits/{place.visit}/delays").json_at("delays.0") == delay.body
+  })
+}
+
+test "a delay counts the events in its wait, and names no priority for routine hours" {
+  with_server(() => {
+    (waiting, routine) = (Site.bare(), Site.bare())
+    _ = waiting.add(Daily { ..piles, first_day: 29, last_day: 35 })
+    expect given(waiting.add_recorder([routine.area]), 3).size == 3
+
+    delay = team.delay(waiting.visit, day_30)
+    expect site.entries_at(delay, "lost.0.priorities") == ["Piling 8 2"]
+    expect delay.int_at("lost.1.routine_hours") == 3 and delay.json_at("lost.1.priorities") == "[]"
+  })
+}
