@@ -46,7 +46,7 @@ data DayReport is Json { date: Date, tally: format.Flat<Tally> }
 data Report is Json { total: Tally, days: List<DayReport> }
 
 // One of the area's recorders, moored or retired, has confirmed the whole of this minute.
-spec fn is_confirmed(state: State, area: Str, minute: Int) -> Bool {
+pub spec fn is_confirmed(state: State, area: Str, minute: Int) -> Bool {
   opaque
   any id: Text {
     state.recorders.row(id) is some(recorder)
@@ -88,6 +88,23 @@ fn recorded_in(state: State, area: Str, day: Int) -> List<Span> {
   }
 
   recorded
+}
+
+// Says for each minute of the window whether a report would count it as recorded.
+pub fn confirmed_minutes(state: State, area: Str, window: Window) -> List<Bool> {
+  claim result.size == window.size * 60
+  claim every i, is_marked in result {
+    is_marked == is_confirmed(state, area, window.start * 60 + i)
+  }
+
+  var marks = List<Bool>()
+  for (day, part) in window.days() {
+    marks.append(
+      spans.whole_minutes(recorded_in(state, area, day), part.start * 60, part.size * 60)
+    )
+  }
+
+  marks
 }
 
 proof fn count_from(first: Int, size: Int, by_place: fn(Int) -> Bool, by_number: fn(Int) -> Bool) {

@@ -12,6 +12,7 @@ import ./areas
 import ./check_ins
 import ./coverage
 import ./delays
+import ./events
 import ./outlook
 import ./priorities
 import ./recorders
@@ -22,6 +23,7 @@ import ./visits
 fn add_routes(edit router: http.Router<Text>) {
   areas.add_routes(edit router)
   priorities.add_routes(edit router)
+  events.add_routes(edit router)
   visits.add_routes(edit router)
   recorders.add_routes(edit router)
   check_ins.add_routes(edit router)

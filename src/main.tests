@@ -3,7 +3,7 @@ import tasks
 import server/access_test { Customer }
 import server/request_search
 import server/scenarios { anonymous, as_user, day, kill, start, wait }
-import ./site { Buoy, Daily, Recording, Report, Site, day_30, hours_through_day_20 }
+import ./site { Buoy, Daily, Recording, Report, Site, day_30, hours_through_day_20, midnight }
 import ./team { Moored, add_area, add_priority, add_recorder, add_visit, hours_at, scientist }
 
 with scenarios
@@ -639,6 +639,10 @@ test "whatever fails, a retried delay is saved once, and still gets its list" {
 fn set_up_mooring(name: Str) -> Customer {
   (area, visit) = (add_area(name), add_visit(service_date))
   add_priority(area, "2027-03-05T06:00:00Z", "2027-03-05T18:00:00Z")
+  place = Site { area, visit }
+  id = place.add(Daily { ..piles, first_day: 0, last_day: 1 })
+  expect scientist().patch("/areas/{area}/priorities/{id}", `{"rank":3}`).status() == 200
+  expect place.events(id).size == 2
   recorder = add_recorder([area], visit)
   _ = recorder.report([(Clock.now(), Clock.now() + 1m)])
   expect team.delay(visit, "2027-03-12").status() == 201
@@ -949,6 +953,8 @@ test "piles are kept whole, earliest first, until the ranks are swapped" {
     recorder = place.add_recorder()
     expect given(recorder, 22) == piles.all_hours()[..22]
     expect place.uncovered_priorities() == ["Piling 18 5", "Survey 120 0"]
+    expect place.events(piles_id).map(it => it.uncovered_hours) == [0, 0, 0, 0, 0, 2, 4, 4, 4, 4]
+    expect place.events(survey_id) == []
 
     path = "/areas/{place.area}/priorities"
     expect scientist().patch("{path}/{piles_id}", `{"rank":3}`).status() == 200
@@ -1061,5 +1067,74 @@ test "a delay counts the events in its wait, and names no priority for routine h
     delay = team.delay(waiting.visit, day_30)
     expect site.entries_at(delay, "lost.0.priorities") == ["Piling 8 2"]
     expect delay.int_at("lost.1.routine_hours") == 3 and delay.json_at("lost.1.priorities") == "[]"
+  })
+}
+
+test "an event is recorded only if its recorders have confirmed every minute between them" {
+  with_server(() => {
+    place = Site.bare()
+    id = place.add(Daily { ..piles, first_day: -3, last_day: -1 })
+    (first, second) = (midnight(-3), midnight(-2))
+    _ = place.add_recorder().report([(first + 6h, first + 510m), (second + 6h, second + 10h - 30s)])
+    _ = place.add_recorder().report([(first + 8h, first + 10h)])
+    _ = Site.bare().add_recorder().report([(first, midnight(0))])
+
+    expect place.events(id).map(it => (it.recorded_minutes, it.is_recorded, it.uncovered_hours))
+      == [(240, true, 0), (239, false, 0), (0, false, 0)]
+  })
+}
+
+test "an event runs across midnight, and only scientists see it" {
+  with_server(() => {
+    place = Site.bare()
+    id = place.add(Daily { ..piles, last_day: 2, hours: [0, 1, 22, 23], rank: none })
+    expect scientist().get("/areas/{place.area}/priorities").int_at("priorities.0.rank") == 2
+    expect place.events(id).map(it => (it.from, it.until, it.uncovered_hours)) == [
+      (midnight(1), midnight(1) + 2h, 2),
+      (midnight(1) + 22h, midnight(2) + 2h, 4),
+      (midnight(2) + 22h, midnight(3), 2),
+    ]
+
+    other = Site.bare()
+    expect other.add_recorder().buoy.get("/areas/{place.area}/priorities/{id}/events").status()
+      == 403
+    expect scientist().get("/areas/{other.area}/priorities/{id}/events").status() == 404
+  })
+}
+
+test "an event's uncovered hours run from the next hour, and on past the service date" {
+  with_server(() => {
+    place = Site.bare()
+    all_day = Daily { ..piles, hours: List.filled_by(24, hour => hour) }
+    begun = place.add(Daily { ..all_day, first_day: -1, last_day: 21 })
+    distant = place.add(Daily { ..all_day, first_day: 900, last_day: 1_299 })
+    expect place.events(begun).map(it => it.uncovered_hours) == [hours_through_day_20 + 24]
+
+    _ = Report {}.send(place.add_recorder())
+    expect place.events(begun).map(it => it.uncovered_hours) == [24]
+    expect place.events(distant).map(it => it.uncovered_hours) == [400 * 24]
+
+    // A written-off recorder covers nothing.
+    wait(15 * day)
+    expect place.events(begun).map(it => it.uncovered_hours) == [hours_through_day_20 - 14 * 24]
+  })
+}
+
+// Each recording is a recorder, and its start and length in steps of 90 seconds.
+test "an event's minutes are those of a report for the same hours" (made: List<(Bool, u8, u8)>) {
+  with_server(() => {
+    place = Site.bare()
+    id = place.add(Daily { ..piles, first_day: -3, last_day: -2, hours: [0, 2, 21, 23] })
+    recorders = List.filled_by(2, _ => place.add_recorder())
+    for (is_second, from, size) in made.first_items(6) {
+      began = midnight(-3) + 20h + 90s * from
+      _ = recorders[Int(is_second)].report([(began, began + 90s * size)])
+    }
+
+    for event in place.events(id) {
+      report = team.coverage(place.area, event.from, event.until)
+      expect event.recorded_minutes == report.int_at("total.recorded_minutes")
+      expect event.is_recorded == (event.recorded_minutes == report.int_at("total.minutes"))
+    }
   })
 }

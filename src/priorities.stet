@@ -75,7 +75,7 @@ const max_whole_hours = 400 * 24
 
 fn check_length(priority: Priority) {
   error.check(
-    not priority.keep_whole or priority.period.until - priority.period.from <= max_whole_hours,
+    not priority.keep_whole or priority.period.window().size <= max_whole_hours,
     "a keep_whole priority may be 400 days long at most",
   )
 }

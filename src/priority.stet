@@ -13,6 +13,8 @@ pub fn Period.includes(self, hour: Hour) -> Bool {
   @from <= hour < @until and @daily[hour.floor_mod(24)]
 }
 
+pub fn Period.window(self) -> Window { hours.between(@from, @until) }
+
 // The unbroken runs of its hours inside the window, in order.
 pub fn Period.runs(self, window: Window) -> List<Window> {
   claim every hour: Hour {

@@ -91,6 +91,19 @@ pub fn Site.uncovered_priorities(self) -> List<Text> {
   entries_at(scientist().get("/areas/{@area}/outlook"), "priorities")
 }
 
+pub data Event is Json {
+  from: Moment,
+  until: Moment,
+  recorded_minutes: Int,
+  is_recorded: Bool,
+  uncovered_hours: Int,
+}
+
+pub fn Site.events(self, id: Str) -> List<Event> {
+  reply = scientist().get("/areas/{@area}/priorities/{id}/events")
+  json.decode<List<Event>>(reply.json_at("events"))
+}
+
 // Whether it's shown as silent, and as written off.
 pub fn standing(recorder: Moored) -> (Bool, Bool) {
   shown = recorder.status()
