@@ -89,9 +89,9 @@ fn awaited(state: State, previous_date: Date, date: Date) -> Set<(Text, Int)> {
   for (_, recorder) in state.moored_recorders() {
     if recorder.visit != "0" { continue }
     for area in recorder.areas {
-      period = (state.priorities.get((area, "p")) else panic("it was drawn")).period
+      rows = state.priorities.all().under(area).to_list()
       for hour in hours.end_of(previous_date)..hours.end_of(date) {
-        if period.includes(hour) { found.add((area, hour)) }
+        if rows.any(((_, row)) => row.period.includes(hour)) { found.add((area, hour)) }
       }
     }
   }
@@ -118,9 +118,25 @@ fn Fate.befall(self, edit status: Status) {
   if self is :deaf { status.unconfirmed.push(hours.containing(now - 80h)) }
 }
 
-fn expect_complete_list(seed: u64, possible_fates: [Fate]) {
+// Gives each area two more priorities.
+fn add_ranks(edit state: State, edit rng: random.Rng) {
+  for area in state.areas.all().keys() {
+    for id in ["q", "r"] {
+      from = rng.below(120)
+      state.priorities.put((area, id), Priority {
+        name: "Survey",
+        period: Period { from, until: from + rng.below(50) },
+        rank: u8(1 + rng.below(3)),
+        keep_whole: rng.below(2) == 0,
+      })
+    }
+  }
+}
+
+fn expect_complete_list(seed: u64, possible_fates: [Fate], has_ranks: Bool = false) {
   var rng = random.new(seed)
   var state = drawn_fleet(edit rng)
+  if has_ranks { add_ranks(edit state, edit rng) }
   ids = state.recorders.all().keys()
   check_in_turn(edit state, ids, rounds: 1 + rng.below(6))
 
@@ -166,6 +182,11 @@ test "the list is complete if schedules hadn't settled, are slow to, or never do
 
 test "the list is as exact whatever becomes of the recorders" (seed: u64) {
   expect_complete_list(seed, Fate.all)
+}
+
+test "the list is as exact when priorities have ranks and events" (seed: u64) {
+  expect_complete_list(seed, [:sound], has_ranks: true)
+  expect_complete_list(seed, Fate.all, has_ranks: true)
 }
 
 test "neighbors of a recorder that's no use get the schedules that they would if it were retired" (

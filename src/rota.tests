@@ -1,4 +1,8 @@
+import random
+import ./hours { Window }
+import ./priority { Period }
 import ./settling
+import ./state { Priority }
 import ./supply { Levels, Rates }
 
 // A recorder with no schedule yet, which can afford to listen for `budget` of its `size` hours.
@@ -184,5 +188,101 @@ test "in a settled rota, nobody has routine hours while a priority hour in reach
     )
     if not member.listens[(ends.max() else 0)..].has(true) { continue }
     for i, area in member.areas { expect rota.covered_hours(area, ends[i]) == ends[i] }
+  }
+}
+
+// A plain model of the rules for ranks and events. It works from the priorities, an hour at a time.
+data Model { members: List<Member>, priorities: List<(Text, Priority)> }
+
+fn drawn_model(edit rng: random.Rng) -> Model {
+  priorities = List.filled_by(1 + rng.below(7), _ => {
+    from = rng.below(48)
+    period = Period { from, until: from + 1 + rng.below(20) }
+    (rank, keep_whole) = (u8(1 + rng.below(3)), rng.below(2) == 0)
+    area: Text = Reach.all[rng.below(2)].name
+    (area, Priority { name: "Piling", period, rank, keep_whole })
+  })
+
+  members = List.filled_by(1 + rng.below(4), _ => {
+    (budget, size) = (rng.below(40), 48 - 12 * rng.below(2))
+    Member {
+      ..(Drawn { reach: Reach.all[rng.below(3)], budget, size, running: 0 }).member(),
+      listens: List.filled_by(size, _ => rng.below(3) == 0),
+      is_silent: rng.below(6) == 0,
+      is_written_off: rng.below(10) == 0,
+      strain: if rng.below(4) == 0 { :easy } else { :short(u8(1 + rng.below(3))) },
+    }
+  })
+
+  Model { members, priorities }
+}
+
+fn Model.rota(self) -> Rota {
+  var rota = Rota { start: 0, members: @members, priorities: Map() }
+  for area in ["north", "south"] {
+    own = @priorities.filter(it => it.0 == area).map(it => it.1)
+    rota.priorities[area] = priority.grade(own, Window { start: 0, size: 48 })
+  }
+
+  rota
+}
+
+// What an hour is listened for. These sort in the order that hours are kept: by the rank that they
+// come with, then uncovered, doubled up or moved down, and then by the hour if it's an event's.
+type Claim = (Int, Int, Int)
+
+const evenly = 48
+const after_all_ranks: Claim = (4, 0, evenly)
+
+fn Model.claim_in(self, index: Size, area: Str, hour: Hour) -> Claim {
+  including = @priorities.filter(it => it.0 == area and it.1.period.includes(hour)).map(it => it.1)
+  rank = including.map(it => Int(it.rank)).min() else return after_all_ranks
+  place = if including.any(it => it.rank == rank and it.keep_whole) { hour } else { evenly }
+
+  own = @members[index]
+  var reasons: List<Claim> = [(rank, 0, place)]
+  for k, other in @members {
+    if k == index or other.is_written_off or not other.areas.has(area) { continue }
+    if other.listens.get(hour) != true { continue }
+    reaches_further =
+      other.listens.size > own.listens.size or not Set.of(own.areas).has_all(Set.of(other.areas))
+    reasons.push(
+      if other.is_silent or not other.forecast().keeps_reserve {
+        (rank, 1, place)
+      } else if reaches_further and other.strain is :short(short_of) {
+        if short_of > rank { (Int(short_of), 2, place) } else { (rank, 1, place) }
+      } else {
+        after_all_ranks
+      }
+    )
+  }
+
+  reasons.max() else panic("it's never empty")
+}
+
+test "a plan keeps and cuts the hours in the order that the plain model gives" (seed: u64) {
+  var rng = random.new(seed)
+  var model = drawn_model(edit rng)
+  for _ in 0..12 {
+    index = rng.below(model.members.size)
+    planned = model.rota().plan(index)
+    var kept = List<Claim>(), cut = List<Claim>(), uncovered_ranks = List<Int>()
+    for hour, listens in planned.listens {
+      claims = planned.areas.map(area => model.claim_in(index, area, hour))
+      first = claims.min() else panic("it has an area")
+      if listens { kept.push(first) } else { cut.push(first) }
+      for (rank, reason, _) in claims {
+        if rank <= 3 and reason == 0 and not listens { uncovered_ranks.push(rank) }
+      }
+    }
+
+    expect kept.size <= planned.budget()
+    if cut.min() is some(first_cut) and first_cut < after_all_ranks {
+      expect kept.size == planned.budget() and kept.all(it => it <= first_cut)
+    }
+
+    short_of: Int? = if planned.strain is :short(rank) { Int(rank) } else { none }
+    expect short_of == uncovered_ranks.min()
+    model.members[index] = planned
   }
 }
