@@ -251,83 +251,71 @@ spec fn Rota.competes(self, index: Int, hour: Int, rank: Rank) -> Bool {
       or (rank > 1 and @has_grade(@members[index], hour, Grade { rank: rank - 1 })))
 }
 
-// Says for each member whether it's a neighbor of the one at `index`.
-fn Rota.neighbors(self, index: Size) -> List<Bool> {
-  List.filled_by(@members.size, k => {
-    k != index and not @members[k].is_written_off and @members[index].shares_area(@members[k])
-  })
+// Both of these have an item for each of a member's hours.
+data Demand {
+  needs: List<Need>,  // the greatest that any of its areas has
+  gaps: List<Rank?>,  // the highest rank that it has in an area where no neighbor is scheduled
 }
 
-// For each of a member's hours, the greatest need that any of its areas has for it.
-fn Rota.needs(self, index: Size) -> List<Need> {
+fn Rota.demand(self, index: Size) -> Demand {
   require index < @members.size
-  claim result.size == @members[index].listens.size
-  claim every hour in 0..result.size {
-    result[hour].tier() >= Need.routine_gap.tier() or @has_priority(@members[index], hour)
+  claim result.needs.size == @members[index].listens.size and result.gaps.size == result.needs.size
+  claim every hour, need in result.needs {
+    need.tier() >= Need.routine_gap.tier() or @has_priority(@members[index], hour)
   }
 
-  claim every hour in 0..result.size {
+  claim every hour, need in result.needs {
     every bar: Grade {
-      if @rests_on(index, hour, bar) { result[hour].tier() <= Need.priority_gap(bar).tier() }
+      if @rests_on(index, hour, bar) { need.tier() <= Need.priority_gap(bar).tier() }
     }
   }
 
-  claim every hour in 0..result.size {
+  claim every hour, need in result.needs {
     every area in @members[index].areas {
-      if result[hour] is :covered { @is_left_to_neighbor(index, area, hour) }
+      if need is :covered { @is_left_to_neighbor(index, area, hour) }
     }
   }
 
-  claim every hour in 0..result.size {
+  claim every hour, need in result.needs {
     every area in @members[index].areas {
       if @is_priority(area, hour) {
-        result[hour].tier() < Need.priority_turn.tier() or @is_left_to_neighbor(index, area, hour)
+        need.tier() < Need.priority_turn.tier() or @is_left_to_neighbor(index, area, hour)
       }
     }
   }
 
   member = @members[index]
   size = member.listens.size
-  is_neighbor = @neighbors(index)
   covers = List.filled_by(@members.size, k => {
-    if is_neighbor[k] { member.cover_from(@members[k]) } else { unheard }
+    is_neighbor = k != index and not @members[k].is_written_off and member.shares_area(@members[k])
+    if is_neighbor { member.cover_from(@members[k]) } else { unheard }
   })
 
-  var needs = List.filled(size, Need.covered)
+  var needs = List.filled(size, Need.covered), gaps = List<Rank?>()
+  gaps.grow_to(size, none)
   for area in member.areas {
     grades = @grades(area)
     best_covers = @best_covers(area, covers, size)
     turns = @turns(area, index, size)
     for hour in 0..size {
       need = need_for(grades[hour], best_covers[hour], turns[hour])
+      if need is :covered { continue }
       if need.tier() < needs[hour].tier() { needs[hour] = need }
+      if need is :priority_gap(grade) { gaps[hour] = min(gaps[hour] else grade.rank, grade.rank) }
     }
   }
 
-  needs
+  Demand { needs, gaps }
 }
 
-// The highest rank of the hours in the member's areas that neither `listens` nor a neighbor has.
-fn Rota.shortfall(self, index: Size, listens: [Bool]) -> Rank? {
-  is_neighbor = @neighbors(index)
+fn Demand.strain(self, listens: [Bool], budget: Size) -> Strain {
   var highest: Rank? = none
-  for area in @members[index].areas {
-    grades = @grades(area)
-    is_heard = @heard(area, is_neighbor, listens.size)
-    for hour in 0..listens.size {
-      if not (listens[hour] or is_heard[hour]) and grades[hour] is some(grade) {
-        highest = min(highest else grade.rank, grade.rank)
-      }
-    }
+  for hour, gap in @gaps {
+    if gap is some(rank) and not listens[hour] { highest = min(highest else rank, rank) }
   }
 
-  highest
-}
-
-fn Rota.strain_of(self, index: Size, needs: [Need], listens: [Bool]) -> Strain {
-  budget = @members[index].budget()
-  depended_on = needs.count(need => need.tier() < Need.priority_turn.tier())
-  if depended_on > budget and @shortfall(index, listens) is some(rank) { return :short(rank) }
+  if highest is some(rank) { return :short(rank) }
+  depended_on = @needs.count(need => need.tier() < Need.priority_turn.tier())
   if depended_on * 2 > budget { :stretched } else { :easy }
 }
 
@@ -388,8 +376,9 @@ pub fn Rota.plan(self, index: Size) -> Member {
   }
 
   member = @members[index]
-  needs = @needs(index)
-  listens = thinning.choose(needs, @start, member.budget())
-  strain = @strain_of(index, needs, listens)
+  demand = @demand(index)
+  budget = member.budget()
+  listens = thinning.choose(demand.needs, @start, budget)
+  strain = demand.strain(listens, budget)
   Member { ..member, listens, strain }
 }
