@@ -32,30 +32,52 @@ fn uncovered_hours(run: Window, start: Hour, is_covered: [Bool]) -> Int {
     .count(hour => is_covered.get(hour - start) != true)
 }
 
-// The event is shown as recorded just if every minute of it is confirmed.
-spec fn Event.is_true_of(self, state: State, area: Str) -> Bool {
-  @is_recorded == every minute in @from.moment().seconds() / 60..@until.moment().seconds() / 60 {
-    is_confirmed(state, area, minute)
-  }
+// The event is for these hours, and is shown as recorded just if every minute of them is confirmed.
+spec fn Event.is_true_of(self, state: State, area: Str, run: Window) -> Bool {
+  @from == Timestamp.of(hours.start_of(run.start))
+    and @until == Timestamp.of(hours.start_of(run.end()))
+    and @is_recorded == every minute in run.start * 60..(run.start + run.size) * 60 {
+      is_confirmed(state, area, minute)
+    }
 }
 
 fn events_of(state: State, area: Str, period: Period, now: Moment) -> List<Event> {
-  claim every event in result { event.is_true_of(state, area) }
+  claim result.size == period.runs(period.window()).size
+  claim every k, run in period.runs(period.window()) { result[k].is_true_of(state, area, run) }
 
   window = period.window()
   confirmed = coverage.confirmed_minutes(state, area, window)
+  prove every minute in window.start * 60..window.end() * 60 {
+    confirmed[minute - window.start * 60] == is_confirmed(state, area, minute)
+  }
+
   settled = settling.settle(Fleet.of(state, now).rota)
   is_covered = settled.covered(area, settled.rota.size())
-  period.runs(window).map(run => {
+  var events = List<Event>()
+  runs = period.runs(window)
+  for done, run in runs {
+    invariant events.size == done
+    invariant every k in 0..done { events[k].is_true_of(state, area, runs[k]) }
+
     minutes = confirmed[(run.start - window.start) * 60..(run.end() - window.start) * 60]
-    Event {
+    prove every i, is_marked in minutes {
+      is_marked == is_confirmed(state, area, run.start * 60 + i)
+    }
+
+    prove every minute in run.start * 60..run.end() * 60 {
+      minutes[minute - run.start * 60] == is_confirmed(state, area, minute)
+    }
+
+    events.push(Event {
       from: Timestamp.of(hours.start_of(run.start)),
       until: Timestamp.of(hours.start_of(run.end())),
       recorded_minutes: minutes.count(on => on),
       is_recorded: not minutes.has(false),
       uncovered_hours: uncovered_hours(run, settled.rota.start, is_covered),
-    }
-  })
+    })
+  }
+
+  events
 }
 
 data EventList is Json { events: List<Event> }

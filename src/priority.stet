@@ -13,6 +13,10 @@ pub fn Period.includes(self, hour: Hour) -> Bool {
   @from <= hour < @until and @daily[hour.floor_mod(24)]
 }
 
+pub spec fn Period.has_hour(self, hour: Int) -> Bool {
+  @from <= hour < @until and @daily[hour.floor_mod(24)]
+}
+
 pub fn Period.window(self) -> Window { hours.between(@from, @until) }
 
 // The unbroken runs of its hours inside the window, in order.
@@ -69,8 +73,7 @@ pub spec fn Grade.reaches(self, bar: Grade) -> Bool {
 }
 
 pub spec fn raises_to(priority: Priority, hour: Int, bar: Grade) -> Bool {
-  priority.period.from <= hour < priority.period.until
-    and priority.period.daily[hour.floor_mod(24)]
+  priority.period.has_hour(hour)
     and Grade { rank: priority.rank, is_event: priority.keep_whole }.reaches(bar)
 }
 
@@ -78,6 +81,11 @@ pub spec fn raises_to(priority: Priority, hour: Int, bar: Grade) -> Bool {
 // it's routine.
 pub fn grade(priorities: [Priority], window: Window) -> List<Grade?> {
   claim result.size == window.size
+  claim every i in 0..window.size {
+    (result[i] is not none)
+      == any priority in priorities { priority.period.includes(window.start + i) }
+  }
+
   claim every i in 0..window.size {
     every bar: Grade {
       (result[i] is some(highest) and highest.reaches(bar))

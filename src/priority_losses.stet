@@ -10,18 +10,22 @@ pub data PriorityLoss is Json { id: Text, name: Text, rank: Rank, hours: Int, ev
 // `is_lost` has one item for each hour from `start`.
 fn loss_of(id: Str, priority: Priority, start: Hour, is_lost: [Bool]) -> PriorityLoss? {
   claim (result is not none)
-    == any i in 0..is_lost.size { is_lost[i] and priority.period.includes(start + i) }
-  claim if result is some(loss) { loss.id == id and loss.rank == priority.rank }
-
-  var hours = 0, runs = 0
-  for run in priority.period.runs(Window { start, size: is_lost.size }) {
-    lost = is_lost[run.start - start..run.end() - start].count(on => on)
-    hours += lost
-    if lost > 0 { runs += 1 }
+    == any i in 0..is_lost.size { is_lost[i] and priority.period.has_hour(start + i) }
+  claim if result is some(loss) {
+    loss.id == id
+      and loss.rank == priority.rank
+      and loss.hours == range_list(0, is_lost.size)
+        .count(i => is_lost[i] and priority.period.has_hour(start + i))
   }
 
+  period = priority.period
+  if period.until <= start { return none }
+  is_own_loss = List.filled_by(is_lost.size, i => is_lost[i] and period.includes(start + i))
+  hours = is_own_loss.count(on => on)
   if hours == 0 { return none }
-  events = if priority.keep_whole { runs } else { 0 }
+
+  runs = if priority.keep_whole { period.runs(Window { start, size: is_lost.size }) } else { [] }
+  events = runs.count(run => is_lost[run.start - start..run.end() - start].has(true))
   PriorityLoss { id, name: priority.name, rank: priority.rank, hours, events }
 }
 

@@ -228,6 +228,11 @@ spec fn Rota.has_grade(self, member: Member, hour: Int, bar: Grade) -> Bool {
   any area in member.areas { @reaches(area, hour, bar) }
 }
 
+// The hour has a higher rank than this in one of the member's areas.
+spec fn Rota.outranks(self, member: Member, hour: Int, rank: Rank) -> Bool {
+  rank > 1 and @has_grade(member, hour, Grade { rank: rank - 1 })
+}
+
 // A neighbor is scheduled for this area and hour, whether or not it can be depended on.
 spec fn Rota.has_neighbor(self, index: Int, area: Str, hour: Int) -> Bool {
   any k in 0..@members.size {
@@ -247,8 +252,77 @@ spec fn Rota.rests_on(self, index: Int, hour: Int, bar: Grade) -> Bool {
 // higher rank.
 spec fn Rota.competes(self, index: Int, hour: Int, rank: Rank) -> Bool {
   0 <= index < @members.size
-    and (@rests_on(index, hour, Grade { rank })
-      or (rank > 1 and @has_grade(@members[index], hour, Grade { rank: rank - 1 })))
+    and (@rests_on(index, hour, Grade { rank }) or @outranks(@members[index], hour, rank))
+}
+
+spec fn Rota.grade_at(self, area: Str, hour: Int) -> Grade? {
+  if @priorities.get(area) is some(grades) and 0 <= hour < grades.size {
+    grades[hour]
+  } else {
+    none
+  }
+}
+
+// The need is no greater than this area could have for the hour.
+spec fn Rota.explains(self, index: Int, area: Str, hour: Int, need: Need) -> Bool {
+  grade = @grade_at(area, hour) else return need.tier() >= Need.routine_gap.tier()
+  need.tier()
+    >= if @has_neighbor(index, area, hour) {
+      Need.priority_backup(grade).tier()
+    } else {
+      Need.priority_gap(grade).tier()
+    }
+}
+
+// The need is as great as this area has for the hour, unless it can be left to a neighbor.
+spec fn Rota.is_enough(self, index: Int, area: Str, hour: Int, need: Need) -> Bool {
+  if @is_left_to_neighbor(index, area, hour) { return true }
+  grade = @grade_at(area, hour) else return need is not :covered
+  need.tier()
+    <= if @has_neighbor(index, area, hour) {
+      Need.priority_backup(grade).tier()
+    } else {
+      Need.priority_gap(grade).tier()
+    }
+}
+
+// The need that one of a member's areas has for each of its hours. `covers` has what each member is
+// worth to it.
+fn Rota.needs_in(self, area: Str, index: Size, covers: [Cover]) -> List<Need> {
+  require index < @members.size and covers.size == @members.size
+  proved require every k, other in @members {
+    if other.areas.has(area) {
+      (covers[k] == unheard) == (k == index or other.is_written_off)
+        and (covers[k] <= doubtful or (not other.is_silent and is_within_means(other)))
+    }
+  }
+
+  claim result.size == @members[index].listens.size
+  claim every hour, need in result { @explains(index, area, hour, need) }
+  claim every hour, need in result { @is_enough(index, area, hour, need) }
+  claim every hour, need in result {
+    every grade: Grade {
+      (need == :priority_gap(grade))
+        == (@grade_at(area, hour) == grade and not @has_neighbor(index, area, hour))
+    }
+  }
+
+  size = @members[index].listens.size
+  grades = @grades(area)
+  best_covers = @best_covers(area, covers, size)
+  turns = @turns(area, index, size)
+  prove every hour, cover in best_covers { (cover != unheard) == @has_neighbor(index, area, hour) }
+  prove every hour, cover in best_covers {
+    cover <= doubtful or @is_left_to_neighbor(index, area, hour)
+  }
+
+  List.filled_by(size, hour => need_for(grades[hour], best_covers[hour], turns[hour]))
+}
+
+// If no neighbor has this priority hour in the area, `gap` is its rank or a higher one.
+spec fn Rota.is_gap_noted(self, index: Int, area: Str, hour: Int, gap: Rank?) -> Bool {
+  grade = @grade_at(area, hour) else return true
+  @has_neighbor(index, area, hour) or (gap is some(rank) and rank <= grade.rank)
 }
 
 // Both of these have an item for each of a member's hours.
@@ -261,26 +335,16 @@ fn Rota.demand(self, index: Size) -> Demand {
   require index < @members.size
   claim result.needs.size == @members[index].listens.size and result.gaps.size == result.needs.size
   claim every hour, need in result.needs {
-    need.tier() >= Need.routine_gap.tier() or @has_priority(@members[index], hour)
+    any area in @members[index].areas { @explains(index, area, hour, need) } or need is :covered
   }
 
   claim every hour, need in result.needs {
-    every bar: Grade {
-      if @rests_on(index, hour, bar) { need.tier() <= Need.priority_gap(bar).tier() }
-    }
+    every area in @members[index].areas { @is_enough(index, area, hour, need) }
   }
 
-  claim every hour, need in result.needs {
-    every area in @members[index].areas {
-      if need is :covered { @is_left_to_neighbor(index, area, hour) }
-    }
-  }
-
-  claim every hour, need in result.needs {
-    every area in @members[index].areas {
-      if @is_priority(area, hour) {
-        need.tier() < Need.priority_turn.tier() or @is_left_to_neighbor(index, area, hour)
-      }
+  claim every hour, gap in result.gaps {
+    every rank: Rank {
+      (gap is some(highest) and highest <= rank) == @rests_on(index, hour, Grade { rank })
     }
   }
 
@@ -293,12 +357,30 @@ fn Rota.demand(self, index: Size) -> Demand {
 
   var needs = List.filled(size, Need.covered), gaps = List<Rank?>()
   gaps.grow_to(size, none)
-  for area in member.areas {
-    grades = @grades(area)
-    best_covers = @best_covers(area, covers, size)
-    turns = @turns(area, index, size)
-    for hour in 0..size {
-      need = need_for(grades[hour], best_covers[hour], turns[hour])
+  for done, area in member.areas {
+    invariant every hour, gap in gaps {
+      every k in 0..done { @is_gap_noted(index, member.areas[k], hour, gap) }
+    }
+
+    invariant every hour, gap in gaps {
+      if gap is some(rank) { @rests_on(index, hour, Grade { rank }) }
+    }
+
+    own_needs = @needs_in(area, index, covers)
+    prove every hour, need in own_needs {
+      if need is :priority_gap(grade) { @rests_on(index, hour, Grade { rank: grade.rank }) }
+    }
+
+    for hour, need in own_needs {
+      invariant every i, gap in gaps {
+        every k in 0..done { @is_gap_noted(index, member.areas[k], i, gap) }
+      }
+
+      invariant every i in 0..hour { @is_gap_noted(index, area, i, gaps[i]) }
+      invariant every i, gap in gaps {
+        if gap is some(rank) { @rests_on(index, i, Grade { rank }) }
+      }
+
       if need is :covered { continue }
       if need.tier() < needs[hour].tier() { needs[hour] = need }
       if need is :priority_gap(grade) { gaps[hour] = min(gaps[hour] else grade.rank, grade.rank) }
@@ -309,6 +391,15 @@ fn Rota.demand(self, index: Size) -> Demand {
 }
 
 fn Demand.strain(self, listens: [Bool], budget: Size) -> Strain {
+  require listens.size == @gaps.size
+  claim if result is :short(highest) {
+    any hour, gap in @gaps { gap == highest and not listens[hour] }
+  }
+
+  claim every hour, gap in @gaps {
+    if gap is some(rank) and not listens[hour] { result is :short(highest) and highest <= rank }
+  }
+
   var highest: Rank? = none
   for hour, gap in @gaps {
     if gap is some(rank) and not listens[hour] { highest = min(highest else rank, rank) }
@@ -317,6 +408,12 @@ fn Demand.strain(self, listens: [Bool], budget: Size) -> Strain {
   if highest is some(rank) { return :short(rank) }
   depended_on = @needs.count(need => need.tier() < Need.priority_turn.tier())
   if depended_on * 2 > budget { :stretched } else { :easy }
+}
+
+// If the hours with at least the `least` need all pass a test, there are no more of them than pass.
+proof fn count_up_to(needs: [Need], least: Need, passes: fn(Int) -> Bool) {
+  require every hour, need in needs { need.tier() > least.tier() or passes(hour) }
+  claim needs.count(need => need.tier() <= least.tier()) <= range_list(0, needs.size).count(passes)
 }
 
 // Returns the member with the schedule that it should be given now.
@@ -340,6 +437,44 @@ pub fn Rota.plan(self, index: Size) -> Member {
           }
         }
       }
+    }
+  }
+
+  // The same goes for each rank, if it has any hour that's routine or of a lower rank.
+  claim every rank: Rank {
+    every kept in 0..result.listens.size {
+      if result.listens[kept] and not @has_grade(result, kept, Grade { rank }) {
+        every hour in 0..result.listens.size {
+          every area in result.areas {
+            if @reaches(area, hour, Grade { rank }) {
+              result.listens[hour] or @is_left_to_neighbor(index, area, hour)
+            }
+          }
+        }
+      }
+    }
+  }
+
+  // An event's uncovered hour is never cut for a later hour of its rank, or for one of its rank
+  // that's in no event.
+  claim every rank: Rank {
+    event = Grade { rank, is_event: true }
+    every kept in 0..result.listens.size {
+      every hour in 0..result.listens.size {
+        if result.listens[kept]
+            and not @outranks(result, kept, rank)
+            and (hour < kept or not @has_grade(result, kept, event))
+            and @rests_on(index, hour, event) {
+          result.listens[hour]
+        }
+      }
+    }
+  }
+
+  // It's short of a rank, or a higher one, just if it leaves such an hour uncovered.
+  claim every rank: Rank {
+    (result.strain is :short(highest) and highest <= rank) == any hour in 0..result.listens.size {
+      @rests_on(index, hour, Grade { rank }) and not result.listens[hour]
     }
   }
 
@@ -379,6 +514,27 @@ pub fn Rota.plan(self, index: Size) -> Member {
   demand = @demand(index)
   budget = member.budget()
   listens = thinning.choose(demand.needs, @start, budget)
+
+  prove every rank: Rank {
+    demand.needs.count(need => need.tier() <= Need.priority_gap(Grade { rank }).tier())
+      <= hours.count(hour => @competes(index, hour, rank))
+  } by {
+    prove every hour, need in demand.needs {
+      if need.tier() <= Need.priority_gap(Grade { rank }).tier() { @competes(index, hour, rank) }
+    }
+
+    count_up_to(
+      demand.needs,
+      Need.priority_gap(Grade { rank }),
+      hour => @competes(index, hour, rank),
+    )
+  }
+
+  prove demand.needs.count(need => need.tier() <= Need.priority_turn.tier())
+      <= hours.count(hour => @has_priority(member, hour)) by {
+    count_up_to(demand.needs, Need.priority_turn, hour => @has_priority(member, hour))
+  }
+
   strain = demand.strain(listens, budget)
   Member { ..member, listens, strain }
 }

@@ -183,20 +183,43 @@ pub fn State.periods(self, area: Str, window: Window) -> List<Period> {
 
 // One of the area's priorities gives the hour at least this grade.
 pub spec fn State.reaches(self, area: Str, hour: Int, bar: Grade) -> Bool {
+  opaque
   any key: (Text, Text) {
     key.0 == area and @priorities.row(key) is some(row) and priority.raises_to(row, hour, bar)
   }
 }
 
+fn State.priorities_in(self, area: Str) -> List<Priority> {
+  claim every row in result {
+    any key: (Text, Text) { key.0 == area and @priorities.row(key) == row }
+  }
+
+  claim every key: (Text, Text) {
+    if key.0 == area and @priorities.row(key) is some(row) { result.has(row) }
+  }
+
+  rows = @priorities.all().under(area).to_list()
+  prove every (key, row) in rows { key.0 == area and @priorities.row(key) == row }
+  prove every key: (Text, Text) {
+    if key.0 == area and @priorities.row(key) is some(row) { rows.has((key, row)) }
+  }
+
+  rows.map(((_, row)) => row)
+}
+
 pub fn State.grades(self, area: Str, window: Window) -> List<Grade?> {
   claim result.size == window.size
+  claim every i in 0..window.size {
+    (result[i] is not none) == @is_priority(area, window.start + i)
+  }
+
   claim every i in 0..window.size {
     every bar: Grade {
       (result[i] is some(grade) and grade.reaches(bar)) == @reaches(area, window.start + i, bar)
     }
   }
 
-  priority.grade(@priorities.all().under(area).to_list().map(((_, row)) => row), window)
+  priority.grade(@priorities_in(area), window)
 }
 
 pub spec fn State.spans_on(self, recorder_id: Str, day: Int) -> [Span] {

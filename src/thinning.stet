@@ -89,9 +89,9 @@ pub fn choose(needs: [Need], start: Hour, budget: Size) -> List<Bool> {
   }
 
   // If the budget is enough for a need and all the greater ones, none of those hours is cut.
-  claim every i in 0..needs.size {
-    if needs[i] is not :covered and needs.count(need => need.tier() <= needs[i].tier()) <= budget {
-      result[i]
+  claim every least: Need {
+    if least is not :covered and needs.count(need => need.tier() <= least.tier()) <= budget {
+      every i in 0..needs.size { result[i] or needs[i].tier() > least.tier() }
     }
   }
 
