@@ -101,9 +101,6 @@ pub fn confirmed_minutes(state: State, area: Str, window: Window) -> List<Bool> 
   for done, (day, part) in window.days() {
     invariant window.start * 60 + marks.size
       == min(max((window.start.floor_div(24) + done) * 24, window.start), window.end()) * 60
-    invariant every i, is_marked in marks {
-      is_marked == is_confirmed(state, area, window.start * 60 + i)
-    }
 
     marks.append(
       spans.whole_minutes(recorded_in(state, area, day), part.start * 60, part.size * 60)

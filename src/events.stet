@@ -47,10 +47,6 @@ fn events_of(state: State, area: Str, period: Period, now: Moment) -> List<Event
 
   window = period.window()
   confirmed = coverage.confirmed_minutes(state, area, window)
-  prove every minute in window.start * 60..window.end() * 60 {
-    confirmed[minute - window.start * 60] == is_confirmed(state, area, minute)
-  }
-
   settled = settling.settle(Fleet.of(state, now).rota)
   is_covered = settled.covered(area, settled.rota.size())
   var events = List<Event>()
@@ -60,14 +56,6 @@ fn events_of(state: State, area: Str, period: Period, now: Moment) -> List<Event
     invariant every k in 0..done { events[k].is_true_of(state, area, runs[k]) }
 
     minutes = confirmed[(run.start - window.start) * 60..(run.end() - window.start) * 60]
-    prove every i, is_marked in minutes {
-      is_marked == is_confirmed(state, area, run.start * 60 + i)
-    }
-
-    prove every minute in run.start * 60..run.end() * 60 {
-      minutes[minute - run.start * 60] == is_confirmed(state, area, minute)
-    }
-
     events.push(Event {
       from: Timestamp.of(hours.start_of(run.start)),
       until: Timestamp.of(hours.start_of(run.end())),

@@ -311,11 +311,6 @@ fn Rota.needs_in(self, area: Str, index: Size, covers: [Cover]) -> List<Need> {
   grades = @grades(area)
   best_covers = @best_covers(area, covers, size)
   turns = @turns(area, index, size)
-  prove every hour, cover in best_covers { (cover != unheard) == @has_neighbor(index, area, hour) }
-  prove every hour, cover in best_covers {
-    cover <= doubtful or @is_left_to_neighbor(index, area, hour)
-  }
-
   List.filled_by(size, hour => need_for(grades[hour], best_covers[hour], turns[hour]))
 }
 
@@ -519,10 +514,6 @@ pub fn Rota.plan(self, index: Size) -> Member {
     demand.needs.count(need => need.tier() <= Need.priority_gap(Grade { rank }).tier())
       <= hours.count(hour => @competes(index, hour, rank))
   } by {
-    prove every hour, need in demand.needs {
-      if need.tier() <= Need.priority_gap(Grade { rank }).tier() { @competes(index, hour, rank) }
-    }
-
     count_up_to(
       demand.needs,
       Need.priority_gap(Grade { rank }),

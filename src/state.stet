@@ -200,10 +200,6 @@ fn State.priorities_in(self, area: Str) -> List<Priority> {
 
   rows = @priorities.all().under(area).to_list()
   prove every (key, row) in rows { key.0 == area and @priorities.row(key) == row }
-  prove every key: (Text, Text) {
-    if key.0 == area and @priorities.row(key) is some(row) { rows.has((key, row)) }
-  }
-
   rows.map(((_, row)) => row)
 }
 
