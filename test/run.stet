@@ -20,7 +20,10 @@ data Answer is Json { schedule: Schedule }
 data Status is Json { running: Schedule, expected: Schedule }
 data Tally is Json { recorded_minutes: Int }
 data Report is Json { total: Tally }
-data Outlook is Json { priority_hours_uncovered: Int }
+data Entry is Json { hours: Int, events: Int }
+data Outlook is Json { priority_hours_uncovered: Int, priorities: List<Entry> }
+data Event is Json { is_recorded: Bool, uncovered_hours: Int }
+data Events is Json { events: List<Event> }
 data Loss is Json { priority_hours: Int, routine_hours: Int }
 data Delay is Json { lost: List<Loss>, is_settled: Bool }
 
@@ -50,12 +53,21 @@ fn client_with(key: Str) -> web.Client {
 
 fn date_json(at: Moment) -> json.Writer { json.object().put("date", "{time.date(at)}") }
 
+fn priority_json(from: Moment) -> json.Writer {
+  json.object().put("name", "Piling").put("from", from).put("until", from + 400 * 24h)
+}
+
+// Half of the areas have the default priorities, and half have ranks and events.
 fn add_areas(ann: web.Client, now: Moment) -> List<Text> {
   var areas = List<Text>()
-  for _ in 0..200 {
+  for n in 0..200 {
     area = ann.post_json<Made>("/areas", `{"name":"Area"}`).id
-    priority = json.object().put("name", "Piling").put("from", now).put("until", now + 400 * 24h)
-    body = priority.put("daily_hours", [6, 7]).finish()
+    var priority = priority_json(now).put("daily_hours", [6, 7])
+    if n >= 100 {
+      priority = priority.put("rank", 1 + n % 3).put("keep_whole", n % 2 == 0)
+    }
+
+    body = priority.finish()
     for _ in 0..25 { _ = ann.post_json<Made>("/areas/{area}/priorities", body) }
     areas.push(area)
   }
@@ -76,6 +88,16 @@ fn check_in(recorder: Made, recordings: [Recording]) {
   body = json.encode(CheckIn { battery_mwh: 25_000, storage_mb: 1_000_000, recordings })
   schedule = client_with(recorder.key).post_json<Answer>("/check-ins", body).schedule
   verify(schedule.listening_hours > 0 and schedule.forecast.keeps_reserve, "a schedule is usable")
+}
+
+// The longest list of events, which is for every other hour of the last 400 days.
+fn verify_events(ann: web.Client, area: Str, now: Moment) {
+  priority = priority_json(now - 400 * 24h).put("daily_hours", List.filled_by(12, i => 2 * i))
+  id = ann.post_json<Made>("/areas/{area}/priorities", priority.put("keep_whole", true).finish()).id
+  events = ann.get_json<Events>("/areas/{area}/priorities/{id}/events").events
+  verify(events.size == 400 * 12, "every event is listed")
+  verify(events.count(event => event.is_recorded) == 399 * 12, "confirmed events are recorded")
+  verify(events.all(event => event.uncovered_hours == 0), "no past hour is uncovered")
 }
 
 fn main() {
@@ -110,6 +132,10 @@ fn main() {
 
   outlook = ann.get_json<Outlook>("/areas/{areas[0]}/outlook")
   verify(outlook.priority_hours_uncovered == 0, "priority hours are covered until the boat comes")
+  ranked = ann.get_json<Outlook>("/areas/{areas[198]}/outlook")
+  verify(outlook.priorities.is_empty() and ranked.priorities.is_empty(), "no priority loses hours")
+  verify_events(ann, areas[198], now)
+
   status = ann.get_json<Status>("/recorders/{recorders[0].id}/schedule")
   verify(status.expected.forecast.keeps_reserve, "the thinned schedule keeps the reserve")
 
