@@ -120,15 +120,15 @@ type Turn = not_ours | ours | pressing
 fn need_for(grade: Grade?, cover: Cover, turn: Turn) -> Need {
   if cover == assured {
     return match turn {
-      :not_ours => :covered
-      :pressing if grade is not none => :priority_turn
-      :pressing | :ours => :relief
+      :not_ours => thinning.covered
+      :pressing if grade is not none => thinning.priority_turn
+      :pressing | :ours => thinning.relief
     }
   }
 
-  own = grade else return if cover == unheard { :routine_gap } else { :relief }
-  if cover == unheard { return :priority_gap(own) }
-  if cover <= own.rank { :priority_backup(own) } else { :handover(Grade { ..own, rank: cover }) }
+  own = grade else return if cover == unheard { thinning.routine_gap } else { thinning.relief }
+  if cover == unheard { return Need.gap(own) }
+  if cover <= own.rank { Need.backup(own) } else { Need.handover(Grade { ..own, rank: cover }) }
 }
 
 // For each hour, the best cover of the members that listen to the area. `covers` has each member's.
@@ -265,25 +265,17 @@ spec fn Rota.grade_at(self, area: Str, hour: Int) -> Grade? {
 
 // The need is no greater than this area could have for the hour.
 spec fn Rota.explains(self, index: Int, area: Str, hour: Int, need: Need) -> Bool {
-  grade = @grade_at(area, hour) else return need.tier() >= Need.routine_gap.tier()
-  need.tier()
-    >= if @has_neighbor(index, area, hour) {
-      Need.priority_backup(grade).tier()
-    } else {
-      Need.priority_gap(grade).tier()
-    }
+  grade = @grade_at(area, hour) else return need.tier >= thinning.routine_gap.tier
+  need.tier
+    >= if @has_neighbor(index, area, hour) { Need.backup(grade).tier } else { Need.gap(grade).tier }
 }
 
 // The need is as great as this area has for the hour, unless it can be left to a neighbor.
 spec fn Rota.is_enough(self, index: Int, area: Str, hour: Int, need: Need) -> Bool {
   if @is_left_to_neighbor(index, area, hour) { return true }
-  grade = @grade_at(area, hour) else return need is not :covered
-  need.tier()
-    <= if @has_neighbor(index, area, hour) {
-      Need.priority_backup(grade).tier()
-    } else {
-      Need.priority_gap(grade).tier()
-    }
+  grade = @grade_at(area, hour) else return need != thinning.covered
+  need.tier
+    <= if @has_neighbor(index, area, hour) { Need.backup(grade).tier } else { Need.gap(grade).tier }
 }
 
 // The need that one of a member's areas has for each of its hours. `covers` has what each member is
@@ -302,7 +294,7 @@ fn Rota.needs_in(self, area: Str, index: Size, covers: [Cover]) -> List<Need> {
   claim every hour, need in result { @is_enough(index, area, hour, need) }
   claim every hour, need in result {
     every grade: Grade {
-      (need == :priority_gap(grade))
+      (need == Need.gap(grade))
         == (@grade_at(area, hour) == grade and not @has_neighbor(index, area, hour))
     }
   }
@@ -330,7 +322,8 @@ fn Rota.demand(self, index: Size) -> Demand {
   require index < @members.size
   claim result.needs.size == @members[index].listens.size and result.gaps.size == result.needs.size
   claim every hour, need in result.needs {
-    any area in @members[index].areas { @explains(index, area, hour, need) } or need is :covered
+    any area in @members[index].areas { @explains(index, area, hour, need) }
+      or need == thinning.covered
   }
 
   claim every hour, need in result.needs {
@@ -350,7 +343,7 @@ fn Rota.demand(self, index: Size) -> Demand {
     if is_neighbor { member.cover_from(@members[k]) } else { unheard }
   })
 
-  var needs = List.filled(size, Need.covered), gaps = List<Rank?>()
+  var needs = List.filled(size, thinning.covered), gaps = List<Rank?>()
   gaps.grow_to(size, none)
   for done, area in member.areas {
     invariant every hour, gap in gaps {
@@ -363,7 +356,7 @@ fn Rota.demand(self, index: Size) -> Demand {
 
     own_needs = @needs_in(area, index, covers)
     prove every hour, need in own_needs {
-      if need is :priority_gap(grade) { @rests_on(index, hour, Grade { rank: grade.rank }) }
+      if need.gap_rank() is some(rank) { @rests_on(index, hour, Grade { rank }) }
     }
 
     for hour, need in own_needs {
@@ -376,9 +369,8 @@ fn Rota.demand(self, index: Size) -> Demand {
         if gap is some(rank) { @rests_on(index, i, Grade { rank }) }
       }
 
-      if need is :covered { continue }
-      if need.tier() < needs[hour].tier() { needs[hour] = need }
-      if need is :priority_gap(grade) { gaps[hour] = min(gaps[hour] else grade.rank, grade.rank) }
+      if need.tier < needs[hour].tier { needs[hour] = need }
+      if need.gap_rank() is some(rank) { gaps[hour] = min(gaps[hour] else rank, rank) }
     }
   }
 
@@ -401,14 +393,14 @@ fn Demand.strain(self, listens: [Bool], budget: Size) -> Strain {
   }
 
   if highest is some(rank) { return :short(rank) }
-  depended_on = @needs.count(need => need.tier() < Need.priority_turn.tier())
+  depended_on = @needs.count(need => need.tier < thinning.priority_turn.tier)
   if depended_on * 2 > budget { :stretched } else { :easy }
 }
 
 // If the hours with at least the `least` need all pass a test, there are no more of them than pass.
 proof fn count_up_to(needs: [Need], least: Need, passes: fn(Int) -> Bool) {
-  require every hour, need in needs { need.tier() > least.tier() or passes(hour) }
-  claim needs.count(need => need.tier() <= least.tier()) <= range_list(0, needs.size).count(passes)
+  require every hour, need in needs { need.tier > least.tier or passes(hour) }
+  claim needs.count(need => need.tier <= least.tier) <= range_list(0, needs.size).count(passes)
 }
 
 // Returns the member with the schedule that it should be given now.
@@ -511,19 +503,15 @@ pub fn Rota.plan(self, index: Size) -> Member {
   listens = thinning.choose(demand.needs, @start, budget)
 
   prove every rank: Rank {
-    demand.needs.count(need => need.tier() <= Need.priority_gap(Grade { rank }).tier())
+    demand.needs.count(need => need.tier <= Need.gap(Grade { rank }).tier)
       <= hours.count(hour => @competes(index, hour, rank))
   } by {
-    count_up_to(
-      demand.needs,
-      Need.priority_gap(Grade { rank }),
-      hour => @competes(index, hour, rank),
-    )
+    count_up_to(demand.needs, Need.gap(Grade { rank }), hour => @competes(index, hour, rank))
   }
 
-  prove demand.needs.count(need => need.tier() <= Need.priority_turn.tier())
+  prove demand.needs.count(need => need.tier <= thinning.priority_turn.tier)
       <= hours.count(hour => @has_priority(member, hour)) by {
-    count_up_to(demand.needs, Need.priority_turn, hour => @has_priority(member, hour))
+    count_up_to(demand.needs, thinning.priority_turn, hour => @has_priority(member, hour))
   }
 
   strain = demand.strain(listens, budget)

@@ -1,40 +1,43 @@
 // Which hours to listen in, when a recorder can't afford all of those that it's needed for.
 import ./hours { Hour }
-import ./priority { Grade }
+import ./priority { Grade, Rank }
 
-// Why a recorder would listen in some hour.
-pub type Need =
-  | priority_gap(Grade)     // No neighbor is scheduled for this priority hour.
-  | priority_backup(Grade)  // One is, but can't be depended on.
-  | handover(Grade)         // One is, but is short of a lower rank, which is the one given here.
-  | priority_turn           // One is, but has little to spare, and it's this recorder's turn.
-  | routine_gap             // No neighbor is scheduled for this routine hour.
-  | relief                  // One is, but can't be depended on, or else it's this recorder's turn.
-  | covered                 // There's no reason to listen.
+type Tier = u8 where it <= 21
 
-// A lower tier is cut later. Each rank has two tiers for its gaps, then two for its backups, and
-// two for its handovers.
-pub fn Need.tier(self) -> Int {
-  match self {
-    :priority_gap(grade) => gap_tier(grade)
-    :priority_backup(grade) => gap_tier(grade) + 2
-    :handover(grade) => gap_tier(grade) + 4
-    :priority_turn => 18
-    :routine_gap => 19
-    :relief => 20
-    :covered => 21
-  }
+// Why a recorder would listen in some hour. A lower tier is cut later. Each rank has two tiers for
+// its gaps, two for its backups and two for its handovers, and events have the first of each two.
+// It's one number because a forecast compares millions of them.
+pub data Need { tier: Tier }
+
+// No neighbor is scheduled for this priority hour.
+pub fn Need.gap(grade: Grade) -> Need {
+  Need { tier: 6 * (grade.rank - 1) + if grade.is_event { 0 } else { 1 } }
 }
 
-// An event's hours have the first tier of each two.
-fn gap_tier(grade: Grade) -> Int { 6 * (Int(grade.rank) - 1) + Int(not grade.is_event) }
+// One is, but can't be depended on.
+pub fn Need.backup(grade: Grade) -> Need { Need { tier: Need.gap(grade).tier + 2 } }
 
-pub fn Need.is_event(self) -> Bool {
-  match self {
-    :priority_gap(grade) | :priority_backup(grade) | :handover(grade) => grade.is_event
-    :priority_turn | :routine_gap | :relief | :covered => false
-  }
+// One is, but is short of a lower rank, which is the one given here.
+pub fn Need.handover(grade: Grade) -> Need { Need { tier: Need.gap(grade).tier + 4 } }
+
+// One is, but has little to spare, and it's this recorder's turn.
+pub const priority_turn = Need { tier: 18 }
+
+// No neighbor is scheduled for this routine hour.
+pub const routine_gap = Need { tier: 19 }
+
+// One is, but can't be depended on, or else it's this recorder's turn.
+pub const relief = Need { tier: 20 }
+
+// There's no reason to listen.
+pub const covered = Need { tier: 21 }
+
+// The hour's rank, if it's a priority hour that no neighbor is scheduled for.
+pub fn Need.gap_rank(self) -> Rank? {
+  if @tier < priority_turn.tier and @tier % 6 < 2 { @tier / 6 + 1 } else { none }
 }
+
+pub fn Need.is_event(self) -> Bool { @tier < priority_turn.tier and @tier % 2 == 0 }
 
 // Among hours of equal need that aren't in events, those with the lowest tickets are kept. Tickets
 // step around a prime cycle that's longer than any schedule, so any range of them is spread evenly
@@ -69,13 +72,13 @@ pub fn choose(needs: [Need], start: Hour, budget: Size) -> List<Bool> {
   claim result.size == needs.size
   claim result.count(listens => listens) <= budget
   claim every i in 0..needs.size {
-    if result[i] { needs[i] is not :covered }
+    if result[i] { needs[i] != covered }
   }
 
   // An hour is never kept while one of greater need is cut.
   claim every kept in 0..needs.size {
     every other in 0..needs.size {
-      if result[kept] and needs[other].tier() < needs[kept].tier() { result[other] }
+      if result[kept] and needs[other].tier < needs[kept].tier { result[other] }
     }
   }
 
@@ -90,26 +93,26 @@ pub fn choose(needs: [Need], start: Hour, budget: Size) -> List<Bool> {
 
   // If the budget is enough for a need and all the greater ones, none of those hours is cut.
   claim every least: Need {
-    if least is not :covered and needs.count(need => need.tier() <= least.tier()) <= budget {
-      every i in 0..needs.size { result[i] or needs[i].tier() > least.tier() }
+    if least != covered and needs.count(need => need.tier <= least.tier) <= budget {
+      every i in 0..needs.size { result[i] or needs[i].tier > least.tier }
     }
   }
 
   // An hour that's needed is only cut once the whole budget is used.
   claim if needs.size <= max_hours and result.count(listens => listens) < budget {
-    every i in 0..needs.size { result[i] or needs[i] is :covered }
+    every i in 0..needs.size { result[i] or needs[i] == covered }
   }
 
   tier_size = max(ticket_count, needs.size)
   places = List.filled_by(needs.size, i => {
-    needs[i].tier() * tier_size + if needs[i].is_event() { i } else { ticket(start + i) }
+    needs[i].tier * tier_size + if needs[i].is_event() { i } else { ticket(start + i) }
   })
 
   // Find the highest cutoff that the budget allows.
-  var cutoff = 0, too_high = Need.covered.tier() * tier_size + 1
+  var cutoff = 0, too_high = covered.tier * tier_size + 1
   while cutoff + 1 < too_high {
-    invariant 0 <= cutoff < too_high <= Need.covered.tier() * tier_size + 1
-    invariant too_high > Need.covered.tier() * tier_size
+    invariant 0 <= cutoff < too_high <= covered.tier * tier_size + 1
+    invariant too_high > covered.tier * tier_size
       or places.count(place => place < too_high) > budget
 
     middle = (cutoff + too_high) / 2
