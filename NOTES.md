@@ -51,4 +51,4 @@ The ticket on ranks leaves these open. Each has the answer that's built.
 - An event's hour that has begun is never one of its `uncovered_hours`. One after the last service date always is, however far ahead.
 - A delay's `rescheduled` names each recorder whose schedule changes, and every silent or written-off one that's waiting for that visit. For a silent one, `hours_before` and `hours_after` are both its running hours from now to the new service date, and `forecast` is for that schedule and date.
 - A recorder's areas never change. To move it, retire it and register it again.
-- Nothing is removed for its age. Areas, recordings and delays all stay, in memory, so the 200 areas are for the service's whole life. At the quotas, one recorder's 400 days take about 65 MB, and one delay up to 20 MB.
+- Nothing is removed for its age. Areas, recordings and delays all stay, in memory, so the 200 areas are for the service's whole life. At the quotas, one recorder's 400 days take about 65 MB, and one delay up to about 20 MB.

@@ -20,6 +20,7 @@ ann=a-long-random-token
 area=$(post $ann /areas '{"name": "Piling site"}' | field id)
 visit=$(post $ann /visits '{"name": "Spring trip", "date": "'$(day 10)'"}' | field id)
 post $ann /areas/$area/priorities '{"name": "Piling", "daily_hours": [6, 7, 8],
+  "rank": 1, "keep_whole": true,
   "from": "'$(day 2)'T00:00:00Z", "until": "'$(day 20)'T00:00:00Z"}'
 key=$(post $ann /recorders '{"name": "North", "areas": ["'$area'"], "visit": "'$visit'",
   "deployed_at": "'$(day -2)'T00:00:00Z", "reserve": {"battery_mwh": 1000, "storage_mb": 5000},
@@ -48,12 +49,13 @@ The rest are for scientists, who share all of the data:
 | Route | |
 |-|-|
 | `GET`, `POST /areas` | An area has a `name`. |
-| `GET`, `POST /areas/:area/priorities` | A priority has a `name`, `from` and `until` on the hour, and optionally `daily_hours`. |
-| `DELETE /areas/:area/priorities/:id` | Removes one. |
+| `GET`, `POST /areas/:area/priorities` | A priority has a `name`, `from` and `until` on the hour, and optionally `daily_hours`, `rank` and `keep_whole`. |
+| `PATCH`, `DELETE /areas/:area/priorities/:id` | Changes its `rank` or `keep_whole`, or removes it. |
+| `GET /areas/:area/priorities/:id/events` | Its `events`, past and future, in order. Each has `from`, `until`, `recorded_minutes`, `is_recorded` (every minute is confirmed) and `uncovered_hours` (from the next hour on, by the outlook's forecast). The list is empty unless it's `keep_whole`. |
 | `GET /areas/:area/coverage?from=&until=` | The minutes confirmed as recorded, in all and in priority hours, by day. |
-| `GET /areas/:area/outlook` | The hours expected to be covered, and the priority hours that aren't, and `is_settled`, which is false if that forecast was cut short. |
+| `GET /areas/:area/outlook` | The hours expected to be covered, the priority hours that aren't and their `priorities`, and `is_settled`, which is false if that forecast was cut short. |
 | `GET`, `POST /visits` | A service visit has a `name` and a `date`. Recorders have to last to the end of that day. |
-| `POST /visits/:visit/delays` | Takes a later `date` and an optional `reason`. Returns the hours `lost` in each area, and the recorders that are `rescheduled`, which include every one waiting for this visit that `is_silent` or `is_written_off`. If `is_settled` is false, more may be lost: the forecast was cut short, or the data kept changing while it was worked out. If another delay is saved meanwhile, it gets 409, so send it again. |
+| `POST /visits/:visit/delays` | Takes a later `date` and an optional `reason`. Returns the hours `lost` in each area, with their `priorities`, and the recorders that are `rescheduled`, which include every one waiting for this visit that `is_silent` or `is_written_off`. If `is_settled` is false, more may be lost: the forecast was cut short, or the data kept changing while it was worked out. If another delay is saved meanwhile, it gets 409, so send it again. |
 | `GET /visits/:visit/delays` | Those replies again, newest first. |
 | `PATCH /visits/:visit` | Takes an earlier `date`. |
 | `GET`, `POST /recorders` | Takes the fields shown above, of which `deployed_at` defaults to now. `listening_microwatts` is on top of the idle draw. The reply has the buoy's `key`, which is shown only once. |
@@ -61,13 +63,17 @@ The rest are for scientists, who share all of the data:
 | `GET /recorders/:id/schedule` | Its latest levels, its `learned` rates, whether it `is_silent` or `is_written_off`, the schedule that it's `running` and the one that's `expected` next, each with a forecast. |
 | `POST /recorders/:id/key` | Replaces its key. |
 
+A priority's `rank` is 1 (highest), 2 (the default) or 3. A recorder cuts routine hours first, then rank 3, then 2, then 1. If a priority is `keep_whole`, each unbroken run of its hours is an **event**, and it may be 400 days long at most. Within a rank, events are kept first, earliest first, and the other hours are cut evenly. So the last event that a recorder reaches may be partly covered, unless a neighbor finishes it.
+
+The `priorities` of an outlook or a delay are those that have an uncovered or a lost hour, highest rank first and then oldest first. Each has its `id`, `name` and `rank`, how many such `hours` it has, and how many of its `events` have one.
+
 A recorder is **silent** once its latest reading is over 72 hours old. Outlooks and delays then count on just the schedule that it's running. It's **written off** while that reading is over 14 days old, or while one of its scheduled hours ended over 72 hours before that reading and it has confirmed no recording in or after that hour. It then covers no hour in an outlook or a delay, and its neighbors are planned as if it weren't there. **Late recordings can write off a sound recorder until they arrive.**
 
 A delay's list is a forecast, in which the buoys that aren't silent check in, in the order that they were registered. Check-ins in another order can lose a few hours that weren't listed.
 
 If a list has a `next`, pass that as `?from=` for the following page. A write may be retried under an `idempotency-key` header. If its first reply was over 1 MB, as a large delay's can be, the retry gets 409 `already_done`, so fetch the list. `GET /healthz` needs no token.
 
-The quotas are 200 areas, 200 moored recorders with 8 areas each, 5,000 unfinished priorities, 10,000 separate recordings a day for each recorder, and 2 MB for a check-in. A visit may be 400 days ahead, and a report 400 days long. At those sizes on four cores, a check-in took under 0.1 s, an outlook 0.5 s and a delay 1 s. If nearly all the recorders are each other's neighbors, an outlook took up to 2 s and a delay 4 s.
+The quotas are 200 areas, 200 moored recorders with 8 areas each, 5,000 unfinished priorities, 10,000 separate recordings a day for each recorder, and 2 MB for a check-in. A visit may be 400 days ahead, and a report 400 days long. At those sizes on four cores, a check-in took under 0.1 s, an outlook or a list of events 0.5 s and a delay 1 s. If nearly all the recorders are each other's neighbors, a check-in took 0.2 s, an outlook up to 2 s and a delay 4 s.
 
 ## What's proved and what's tested
 The proofs are for every input, and trust Stet's store to keep and find rows. None covers reading a request or writing its JSON, and none rules out a panic, which fails that request and saves nothing.
@@ -80,10 +86,14 @@ The proofs are for every input, and trust Stet's store to keep and find rows. No
 - This takes the learned rates as given. Learning them is only tested.
 
 **Priority hours**
-- A recorder that can afford the priority hours that no neighbor is scheduled for gets all of them. A written-off recorder doesn't count as a neighbor.
+- A recorder that can afford a rank's hours that no neighbor is scheduled for, along with all the hours of higher ranks, gets all of those uncovered hours. A written-off recorder doesn't count as a neighbor.
 - If it can afford all of its areas' priority hours, or is given any routine hour, then each priority hour up to its service date is in its schedule, or in that of a neighbor that's in touch, isn't written off and can afford it.
-- While it could afford one more hour, the same holds of every hour, so it doesn't stay quiet for no reason.
-- The neighbors, their schedules and the priorities that it's planned from are the stored ones, with none left out. That a check-in hands out this plan, and that a written-off recorder has no other effect on it, are only tested.
+- If it's given an hour that's routine or of a lower rank in all of its areas, the same holds of each hour of a higher rank.
+- An event's hour that no neighbor is scheduled for is never cut for a later hour of its rank, for one of its rank that's in no event, or for a lower rank.
+- A plan says that it's short of a rank just if that's the highest of which it leaves an hour uncovered.
+- While it could afford one more hour, every hour is in its schedule or in that of such a neighbor, so it doesn't stay quiet for no reason.
+- The neighbors, their schedules and the priorities that it's planned from are the stored ones, with their ranks and events, and none is left out. That a check-in hands out this plan, and that a written-off recorder has no other effect on it, are only tested.
+- Just where doubling up and taking turns come in the order is only tested, and so is the order for an hour that has different ranks in two of a recorder's areas. Doubling up is checked against a plain model.
 - These are about one plan at a time. What a whole season or a chain of areas ends up with is only tested.
 
 **Silent and written-off recorders**
@@ -94,6 +104,10 @@ The proofs are for every input, and trust Stet's store to keep and find rows. No
 **Coverage reports**
 - A check-in adds to its recorder's days exactly the time of the recordings that aren't refused, up to its arrival, and removes nothing. A recording is refused just if it's backwards, starts before deployment or ends over 5 minutes ahead.
 - A report has a line for each day that was asked for. Its recorded minutes and recorded priority minutes, for each day and in total, are the number of minutes that one of the area's recorders has stored the whole of. So none counts twice, and files that follow one another count as one. `priority_minutes` is only tested.
+
+**Events**
+- A `keep_whole` priority's list has one event for each unbroken run of its hours, in order. An event `is_recorded` just if a report would count every one of its minutes. `recorded_minutes` and `uncovered_hours` are only tested.
+- Given the hours that an outlook or a delay loses, a priority's entry counts exactly those that are its own, and there's none if it has none. Finding the area's priorities, their order and `events` are only tested.
 
 **Delays**
 - No route can move a visit later without saving a list for those two dates, or change a saved list.
