@@ -1,10 +1,10 @@
 # Notes
 
 ## Open questions
-The ticket on ranks leaves these open. Each has the answer that's built.
-1. **If a recorder can only double up on some of a rank's hours, which?** Its events first, earliest first, as for uncovered hours. An hour of a higher rank that was moved down, because its neighbor is only short of this rank, comes after all of those, and is ordered in the same way.
-2. **If several neighbors have an hour, and each gives a reason to double up, whose reason counts?** The least urgent. So a rank 1 hour that a silent neighbor shares with one that's only short of rank 3 comes after rank 3's uncovered hours.
-3. **Does taking turns go by rank or by event?** No. Turns are spread evenly over all the priority hours, so two recorders may share one event hour by hour.
+The ticket on compare hours leaves these open. Each has the answer that's built.
+1. **What if a recorder can't afford its compare hour on every day?** The ticket asks for every day, but rules 1, 2 and 9 outrank it. So compare hours are cut for the reserve, routine ones for priority hours, and those in a priority for a higher rank. They're cut evenly, and only the schedule shows that some are missing.
+2. **May a compare hour in a priority displace other priority hours?** Yes. It's kept as an uncovered hour of its rank, even if a neighbor has it (rule 11): after that rank's events, or in its place if it's in one, and ahead of the rank's other hours. So recorders that are short may share that hour while another of its rank, or a lower one, goes uncovered. A compare hour outside every priority never does that.
+3. **Does a routine compare hour come before taking turns at priority hours?** Yes, since a neighbor that can be depended on has those. It comes after all doubling up.
 
 ## Rules that must always hold
 1. No new schedule is forecast to use a recorder's reserve, of battery or of storage, before its service date is over. No rank or event makes an exception.
@@ -17,6 +17,8 @@ The ticket on ranks leaves these open. Each has the answer that's built.
 8. No recorder leaves an hour to a neighbor that's written off.
 9. A recorder never listens for a lower rank, or routinely, while an hour of a higher rank in its areas, up to its service date, is neither in its schedule nor in that of a neighbor that's in touch, isn't written off and can afford it.
 10. An event is shown as recorded only if every minute of it is confirmed.
+11. A recorder never drops its compare hour just because a neighbor has that hour.
+12. Where no recorder has a `compare_hour`, every schedule is just as it was before there were compare hours.
 
 ## Other rules
 - A recorder that would use its reserve just by staying moored gets an empty schedule, whose forecast says that the reserve isn't kept.
@@ -29,11 +31,14 @@ The ticket on ranks leaves these open. Each has the answer that's built.
 - A recorder is written off while its latest reading is over 14 days old. It's also written off while there's an hour that a schedule gave it, which ended over 72 hours before its latest reading, and it has confirmed no recording in or after that hour. Any recording that isn't refused or empty will do. Time before its first schedule doesn't count, and nor does an hour that a later schedule took back before it began. In data from before this rule, the count begins with the schedule that was running.
 - A written-off recorder covers no hour in an outlook or a delay's forecast, though its service date still counts toward `planned_until`. Every delay, of any visit, lists its running hours as lost, unless another recorder will cover them. From their next check-ins, neighbors are planned as if it weren't there. Its own check-ins still get a schedule, and its confirmed recordings still count in reports.
 - A recorder's `expected` schedule is what it would get if it checked in now, along with every buoy that isn't silent. That forecast has no newer reading for it, so its neighbors still treat it as they do now.
-- A recorder leaves an hour to a neighbor that's already scheduled for it. It doubles up on a priority hour if that neighbor is silent, can't afford its schedule, or is short of priority hours that only it can reach. That comes straight after the uncovered hours of that hour's rank, and before lower ranks. But if the only reason is that the neighbor is short, and the highest rank that it's short of is lower, it comes after that rank's uncovered hours instead.
+- A recorder leaves an hour to a neighbor that's already scheduled for it, unless it's its compare hour. It doubles up on a priority hour if that neighbor is silent, can't afford its schedule, or is short of priority hours that only it can reach. That comes straight after the uncovered hours of that hour's rank, and before lower ranks. But if the only reason is that the neighbor is short, and the highest rank that it's short of is lower, it comes after that rank's uncovered hours instead. If several neighbors have the hour, the least urgent of their reasons counts.
+- A recorder that can only double up on some of a rank's hours takes its events first, earliest first. An hour of a higher rank that was moved down, because its neighbor is only short of this rank, comes after all of those, and is ordered in the same way.
 - A recorder is short of a rank if its latest schedule left an hour of that rank uncovered, even to double up on a higher one. That's as the ranks were at its check-in. One that was short before there were ranks is short of rank 2.
-- Neighbors also take turns by the hour, with what they have to spare. They take turns at priority hours, after all three ranks and ahead of routine hours, once one of them spends over half its budget on those. Two may overlap while an hour changes hands.
+- Neighbors also take turns by the hour, with what they have to spare. They take turns at priority hours, after all three ranks and compare hours, and ahead of other routine hours, once one of them spends over half its budget on those. Turns are spread evenly, whatever the hours' ranks and events. Two may overlap while an hour changes hands, or for good if one's turn is the other's compare hour.
+- A recorder listens in its compare hour whatever its neighbors do, ahead of its other routine hours. That includes today's, if it hasn't begun. Two recorders that have the same compare hour, and can't afford every day, cut the routine ones in the same order, so they keep days in common.
+- A `compare_hour` of `null` in a new recorder means that it has none.
 - In an area, an hour has the highest rank of the priorities that include it. A recorder cuts routine hours first, then rank 3, then 2, then 1, across all of its areas.
-- Within a rank, the hours of that rank's events are kept first, earliest first, and its other hours are cut evenly. So the last event that a recorder reaches may be partly covered, and a neighbor can finish it. An event that has begun, or runs past the service date, is treated like any other. An event's hour that has a higher rank from another priority is planned as that priority's.
+- Within a rank, the hours of that rank's events are kept first, earliest first, then its compare hours, and its other hours are cut evenly. So the last event that a recorder reaches may be partly covered, and a neighbor can finish it. An event that has begun, or runs past the service date, is treated like any other. An event's hour that has a higher rank from another priority is planned as that priority's.
 - Events belong to one priority, so two priorities whose hours meet have separate events.
 - Neighbors adjust to each other one at a time, so along a chain of areas a few priority hours can go uncovered that a better sharing would cover.
 - A forecast counts the whole hour of the latest reading, and the whole of any hour with a recording since that reading. Before its first schedule, a recorder is taken to have been listening all the time.

@@ -63,7 +63,7 @@ The rest are for scientists, who share all of the data:
 | `GET /recorders/:id/schedule` | Its latest levels, its `learned` rates, whether it `is_silent` or `is_written_off`, the schedule that it's `running` and the one that's `expected` next, each with a forecast. |
 | `POST /recorders/:id/key` | Replaces its key. |
 
-A priority's `rank` is 1 (highest), 2 (the default) or 3. A recorder cuts routine hours first, then rank 3, then 2, then 1. If a priority is `keep_whole`, each unbroken run of its hours is an **event**, and it may be 400 days long at most. Within a rank, events are kept first, earliest first, and the other hours are cut evenly. So the last event that a recorder reaches may be partly covered, unless a neighbor finishes it.
+A priority's `rank` is 1 (highest), 2 (the default) or 3. A recorder cuts routine hours first, then rank 3, then 2, then 1. If a priority is `keep_whole`, each unbroken run of its hours is an **event**, and it may be 400 days long at most. Within a rank, events are kept first, earliest first, and the other hours are cut evenly. So the last event that a recorder reaches may be partly covered, unless a neighbor finishes it. Neighbors take turns without regard to events, so two recorders may share an event hour by hour.
 
 The `priorities` of an outlook or a delay are those that have an uncovered or a lost hour, highest rank first and then oldest first. Each has its `id`, `name` and `rank`, how many such `hours` it has, and how many of its `events` have one.
 
