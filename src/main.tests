@@ -1138,3 +1138,47 @@ test "an event's minutes are those of a report for the same hours" (made: List<(
     }
   })
 }
+
+test "a compare hour is shown wherever its recorder is, until it's removed" {
+  with_server(() => {
+    body = team.recorder_json([add_area("Dogger Bank")], add_visit(service_date))
+    made = team.create("/recorders", team.with_compare_hour(body, "0"))
+    path = "/recorders/{made.text_at("id")}"
+    expect made.int_at("compare_hour") == 0
+    expect scientist().patch(path, `{"name":"North"}`).int_at("compare_hour") == 0
+    expect scientist().patch(path, `{"compare_hour":23}`).int_at("compare_hour") == 23
+
+    kill()
+    start([])
+    expect scientist().get(path).int_at("compare_hour") == 23
+    expect scientist().get("/recorders").int_at("recorders.0.compare_hour") == 23
+
+    for reply in [
+      scientist().patch(path, `{"compare_hour":null}`),
+      team.create("/recorders", body),
+      team.create("/recorders", team.with_compare_hour(body, "null")),
+      scientist().get(path),
+      scientist().get("/recorders"),
+    ] {
+      expect reply.contains("service_date") and not reply.contains("compare_hour")
+    }
+  })
+}
+
+test "a bad compare hour is refused, whether a recorder is being made or changed" {
+  with_server(() => {
+    place = Site.bare()
+    recorder = place.add_recorder(compare_hour: 6)
+    body = team.recorder_json([place.area], place.visit)
+    for bad in ["-1", "24", "1.5", `"6"`, `""`, "true", "[6]"] {
+      expect scientist().post("/recorders", team.with_compare_hour(body, bad)).status() == 400
+      expect recorder.set_compare_hour(bad).status() == 400
+    }
+
+    path = "/recorders/{recorder.id}"
+    expect scientist().patch(path, `{"compare_hour":7,"name":null}`).status() == 400
+    expect recorder.buoy.patch(path, `{"compare_hour":7}`).status() == 403
+    listed = scientist().get("/recorders")
+    expect listed.int_at("recorders.size") == 1 and listed.int_at("recorders.0.compare_hour") == 6
+  })
+}

@@ -28,6 +28,7 @@ data RecorderView is Json {
   deployed_at: Timestamp,
   reserve: Levels,
   rated: Rates,
+  compare_hour: time.Hour?,
 }
 
 fn view(state: State, id: Str, recorder: Recorder) -> RecorderView {
@@ -40,6 +41,7 @@ fn view(state: State, id: Str, recorder: Recorder) -> RecorderView {
     deployed_at: Timestamp.of(recorder.deployed_at),
     reserve: recorder.reserve,
     rated: recorder.rated,
+    compare_hour: recorder.compare_hour,
   }
 }
 
@@ -66,6 +68,7 @@ data NewRecorder is Json {
   visit: Text,
   reserve: Levels,
   rated: Rates,
+  compare_hour: time.Hour?,
   deployed_at: Moment?,
 }
 
@@ -94,6 +97,7 @@ fn create(caller: Scientist, request: Request, new: NewRecorder) -> Response {
       visit: new.visit,
       reserve: new.reserve,
       rated: new.rated,
+      compare_hour: new.compare_hour,
       deployed_at,
       key_hash: codec.hex(key.hash),
     }
@@ -108,7 +112,14 @@ fn check_visit(state: State, visit: Str) {
 }
 
 // The areas can't be changed, since the recordings that were made belong to them.
-data Changes { name: Name?, visit: Text?, reserve: Levels?, rated: Rates? }
+data Changes {
+  name: Name?,
+  visit: Text?,
+  reserve: Levels?,
+  rated: Rates?,
+  compare_hour: time.Hour??,  // A null removes it.
+}
+
 Changes is Json { null_is_none = false }
 
 fn update(caller: Scientist, request: Request, id: Str, changes: Changes) -> Response {
@@ -117,6 +128,7 @@ fn update(caller: Scientist, request: Request, id: Str, changes: Changes) -> Res
     var recorder = error.found(state.moored_recorder(id))
     if changes.name is some(name) { recorder.name = name }
     if changes.reserve is some(reserve) { recorder.reserve = reserve }
+    if changes.compare_hour is some(compare_hour) { recorder.compare_hour = compare_hour }
     if changes.rated is some(rated) and rated != recorder.rated {
       recorder.rated = rated
       recorder.rated_at = tx.now

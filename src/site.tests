@@ -59,7 +59,7 @@ pub fn Daily.all_hours(self) -> List<Text> {
     .flat_map(date => @hours.map(hour => "{date}T{hour.zero_pad(2)}"))
 }
 
-pub fn Site.add_recorder(self, other_areas: [Text] = []) -> Moored {
+pub fn Site.add_recorder(self, other_areas: [Text] = [], compare_hour: Int? = none) -> Moored {
   areas: List<Text> = [@area]
   body: Text = """
     \{"name": "Recorder", "areas": {json.encode(areas + other_areas)}, "visit": "{@visit}",
@@ -67,7 +67,8 @@ pub fn Site.add_recorder(self, other_areas: [Text] = []) -> Moored {
      "reserve": \{"battery_mwh": 1000, "storage_mb": 5000},
      "rated": \{"idle_microwatts": 1000, "listening_microwatts": 100000, "kb_per_hour": 345000}}
     """
-  team.register(body)
+  hour = compare_hour else return team.register(body)
+  team.register(team.with_compare_hour(body, "{hour}"))
 }
 
 // The priority hours that are covered and uncovered, and the routine hours that are covered.

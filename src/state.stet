@@ -52,7 +52,8 @@ pub data Recorder {
   visit: Text,
   reserve: Levels,
   rated: Rates,
-  rated_at: Moment? = none,  // when `rated` was last changed
+  rated_at: Moment? = none,         // when `rated` was last changed
+  compare_hour: time.Hour? = none,  // It listens then each day, whatever its neighbors do.
   deployed_at: Moment,
   key_hash: Text?,  // This is none once it's retired.
 }

@@ -36,6 +36,11 @@ pub fn recorder_json(areas: [Text], visit: Str) -> Text {
     """
 }
 
+// Adds a `compare_hour`, which is given as JSON, to a request's body.
+pub fn with_compare_hour(body: Str, value: Str) -> Text {
+  `{"compare_hour":` + value + "," + body[1..]
+}
+
 pub fn add_recorder(areas: [Text], visit: Str) -> Moored { register(recorder_json(areas, visit)) }
 
 pub fn register(body: Str) -> Moored {
@@ -54,6 +59,10 @@ pub fn Moored.check_in(self, battery_mwh: Int, storage_mb: Int = 900_000) -> Rep
   reply = @buoy.post("/check-ins", body)
   expect reply.status() == 200
   reply
+}
+
+pub fn Moored.set_compare_hour(self, value: Str) -> Reply {
+  scientist().patch("/recorders/{@id}", `{"compare_hour":` + value + `}`)
 }
 
 pub fn Moored.status(self) -> Reply { scientist().get("/recorders/{@id}/schedule") }
