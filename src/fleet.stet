@@ -145,6 +145,7 @@ fn member_of(state: State, recorder: Recorder, status: Status, now: Moment) -> M
     is_silent: now - status.reading.at > longest_silence,
     is_written_off: is_written_off(status, now),
     strain: status.schedule.strain,
+    compare_hour: recorder.compare_hour,
   }
 }
 

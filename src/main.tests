@@ -1182,3 +1182,130 @@ test "a bad compare hour is refused, whether a recorder is being made or changed
     expect listed.int_at("recorders.size") == 1 and listed.int_at("recorders.0.compare_hour") == 6
   })
 }
+
+// That hour on days 1 to `last_day`.
+fn daily_at(hour: Int, last_day: Int = 20) -> List<Text> {
+  Daily { name: "Comparison", first_day: 1, last_day, hours: [hour] }.all_hours()
+}
+
+// The hours apart from `wanted`, all of which have to be among them.
+fn besides(hours: [Text], wanted: [Text]) -> List<Text> {
+  expect wanted.filter(hour => not hours.has(hour)) == []
+  hours.filter(hour => not wanted.has(hour))
+}
+
+test "a recorder gets its compare hour each day, and its other routine hours make way" {
+  with_server(() => {
+    place = Site.bare()
+    others = besides(given(place.add_recorder(compare_hour: 0), 50), daily_at(0))
+    expect others.size == 30 and place.outlook() == (0, 0, 50)
+    expect besides(given(Site.bare().add_recorder(), 50), others).size == 20
+  })
+}
+
+test "neighbors share their compare hour and no other, whether they check in in turn or together" {
+  is_together = each(false, true)
+  with_server(() => {
+    place = Site.bare()
+    recorders = List.filled_by(2, _ => place.add_recorder(compare_hour: 0))
+    schedules = if is_together {
+      simulate(only: [], () => tasks.map(recorders, it => given(it, 50)))
+    } else {
+      recorders.map(it => given(it, 50))
+    }
+
+    expect schedules[0].filter(hour => schedules[1].has(hour)) == daily_at(0)
+    expect schedules.all(hours => hours.size == 50) and place.outlook() == (0, 0, 80)
+  })
+}
+
+test "a neighbor with no compare hour leaves that hour to a recorder that has it" {
+  with_server(() => {
+    place = Site.bare()
+    first = given(place.add_recorder(compare_hour: 0), 50)
+    expect given(place.add_recorder(), 400).all(hour => not first.has(hour))
+  })
+}
+
+const night_work = Daily { name: "Night work", first_day: 1, last_day: 10, hours: [0, 1] }
+
+test "a compare hour counts as routine, unless a priority includes it" {
+  with_server(() => {
+    place = Site.bare()
+    _ = place.add(night_work)
+    hours = given(place.add_recorder(compare_hour: 0), 40)
+    expect besides(hours, night_work.all_hours() + daily_at(0)).size == 10
+    expect place.outlook() == (20, 0, 20)
+  })
+}
+
+test "a change of compare hour is forecast at once, and reaches a recorder at its next check-in" {
+  with_server(() => {
+    recorder = Site.bare().add_recorder()
+    expect not scientist().get("/recorders/{recorder.id}").contains("compare_hour")
+    first = given(recorder, 50)
+
+    expect recorder.set_compare_hour("13").status() == 200
+    shown = recorder.status()
+    expected = hours_at(shown, "expected.days")
+    expect hours_at(shown, "running.days") == first
+    expect besides(expected, daily_at(13)).size == 30 and expected.has("2027-03-01T13")
+
+    kill()
+    start([])
+    expect given(recorder, 50) == expected
+    expect recorder.set_compare_hour("null").status() == 200
+    expect given(recorder, 50) == first
+  })
+}
+
+test "a delay carries the compare hour on to the new date, and lists the hours that make way" {
+  with_server(() => {
+    place = Site.bare()
+    recorder = place.add_recorder(compare_hour: 0)
+    running = given(recorder, 50)
+    delay = team.delay(place.visit, day_30)
+    thinned = given(recorder, 50)
+
+    expect besides(thinned, daily_at(0, last_day: 30)).size == 17
+    expect delay.int_at("lost.size") == 1 and delay.int_at("lost.0.priority_hours") == 0
+    expect hours_at(delay, "lost.0.routine") == running.filter(hour => not thinned.has(hour))
+  })
+}
+
+test "compare hours are cut for the reserve, and neighbors still have days in common" {
+  with_server(() => {
+    place = Site.bare()
+    schedules = [12, 5, 0].map(affords => given(place.add_recorder(compare_hour: 0), affords))
+    expect besides(daily_at(0), schedules[0]).size == 8
+    expect besides(schedules[0], schedules[1]).size == 7 and schedules[2] == []
+  })
+}
+
+test "routine compare hours are cut before any priority hour, and a delay lists them" {
+  with_server(() => {
+    place = Site.bare()
+    _ = place.add(survey)
+    recorder = place.add_recorder(compare_hour: 0)
+    compared = besides(given(recorder, 123), survey.all_hours())
+    expect besides(daily_at(0), compared).size == 17
+
+    delay = team.delay(place.visit, day_30)
+    expect delay.int_at("lost.0.priority_hours") == 0
+    expect hours_at(delay, "lost.0.routine") == compared
+    expect given(recorder, 123) == survey.all_hours()
+  })
+}
+
+test "a compare hour in a priority is kept first in its rank, even if a neighbor has it" {
+  with_server(() => {
+    place = Site.bare()
+    _ = (place.add(night_work), place.add(survey))
+    for _ in 0..2 {
+      expect given(place.add_recorder(compare_hour: 0), 10) == daily_at(0, last_day: 10)
+    }
+
+    _ = place.add(piles)
+    expect given(place.add_recorder(compare_hour: 0), 40) == piles.all_hours()
+  })
+}

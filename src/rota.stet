@@ -1,6 +1,7 @@
 // Plans one recorder's listening around the schedules that its neighbors are running. Recorders are
 // neighbors if they hear the same area, but one that's written off is nobody's neighbor. Hours are
 // counted from the rota's start.
+import time
 import ./hours { Hour }
 import ./priority { Grade, Rank }
 import ./supply { Forecast, Supply }
@@ -19,6 +20,7 @@ pub data Member {
   is_silent: Bool = false,       // It hasn't checked in for a long time.
   is_written_off: Bool = false,  // It's still planned, but nothing counts on it.
   strain: Strain = :easy,
+  compare_hour: time.Hour? = none,
 }
 
 pub fn Member.forecast(self) -> Forecast {
@@ -393,8 +395,23 @@ fn Demand.strain(self, listens: [Bool], budget: Size) -> Strain {
   }
 
   if highest is some(rank) { return :short(rank) }
-  depended_on = @needs.count(need => need.tier < thinning.priority_turn.tier)
+  depended_on = @needs.count(need => need.is_ranked())
   if depended_on * 2 > budget { :stretched } else { :easy }
+}
+
+// Raises the needs of the member's compare hours. Its strain doesn't count those, since they're not
+// hours that depend on it.
+fn Rota.with_comparisons(self, member: Member, take needs: List<Need>) -> List<Need> {
+  compare_hour = member.compare_hour else return needs
+  for area in member.areas {
+    grades = @grades(area)
+    for hour in (compare_hour - @start).floor_mod(24)..needs.size by 24 {
+      need = Need.comparison(grades[hour])
+      if need.tier < needs[hour].tier { needs[hour] = need }
+    }
+  }
+
+  needs
 }
 
 // If the hours with at least the `least` need all pass a test, there are no more of them than pass.
@@ -500,7 +517,8 @@ pub fn Rota.plan(self, index: Size) -> Member {
   member = @members[index]
   demand = @demand(index)
   budget = member.budget()
-  listens = thinning.choose(demand.needs, @start, budget)
+  needs = @with_comparisons(member, demand.needs)
+  listens = thinning.choose(needs, @start, budget)
 
   prove every rank: Rank {
     demand.needs.count(need => need.tier <= Need.gap(Grade { rank }).tier)

@@ -2,42 +2,71 @@
 import ./hours { Hour }
 import ./priority { Grade, Rank }
 
-type Tier = u8 where it <= 21
+type Tier = u8 where it <= 25
 
-// Why a recorder would listen in some hour. A lower tier is cut later. Each rank has two tiers for
-// its gaps, two for its backups and two for its handovers, and events have the first of each two.
-// It's one number because a forecast compares millions of them.
+// Why a recorder would listen in some hour. A lower tier is cut later. It's one number because a
+// forecast compares millions of them.
 pub data Need { tier: Tier }
 
-// No neighbor is scheduled for this priority hour.
-pub fn Need.gap(grade: Grade) -> Need {
-  Need { tier: 6 * (grade.rank - 1) + if grade.is_event { 0 } else { 1 } }
+// These are a rank's tiers, in order.
+const event_gap: Tier = 0
+const other_comparison: Tier = 1
+const other_gap: Tier = 2
+const event_backup: Tier = 3
+const other_backup: Tier = 4
+const event_handover: Tier = 5
+const other_handover: Tier = 6
+const tiers_per_rank: Tier = 7
+
+fn Need.graded(grade: Grade, in_event: Tier, otherwise: Tier) -> Need {
+  Need {
+    tier: tiers_per_rank * (grade.rank - 1) + if grade.is_event { in_event } else { otherwise },
+  }
 }
+
+// No neighbor is scheduled for this priority hour.
+pub fn Need.gap(grade: Grade) -> Need { Need.graded(grade, event_gap, other_gap) }
 
 // One is, but can't be depended on.
-pub fn Need.backup(grade: Grade) -> Need { Need { tier: Need.gap(grade).tier + 2 } }
+pub fn Need.backup(grade: Grade) -> Need { Need.graded(grade, event_backup, other_backup) }
 
 // One is, but is short of a lower rank, which is the one given here.
-pub fn Need.handover(grade: Grade) -> Need { Need { tier: Need.gap(grade).tier + 4 } }
+pub fn Need.handover(grade: Grade) -> Need { Need.graded(grade, event_handover, other_handover) }
 
-// One is, but has little to spare, and it's this recorder's turn.
-pub const priority_turn = Need { tier: 18 }
-
-// No neighbor is scheduled for this routine hour.
-pub const routine_gap = Need { tier: 19 }
-
-// One is, but can't be depended on, or else it's this recorder's turn.
-pub const relief = Need { tier: 20 }
-
-// There's no reason to listen.
-pub const covered = Need { tier: 21 }
-
-// The hour's rank, if it's a priority hour that no neighbor is scheduled for.
-pub fn Need.gap_rank(self) -> Rank? {
-  if @tier < priority_turn.tier and @tier % 6 < 2 { @tier / 6 + 1 } else { none }
+// It's the recorder's compare hour, so its neighbors make no difference. It comes first among the
+// hours of its grade, except in an event, where it keeps its place.
+pub fn Need.comparison(grade: Grade?) -> Need {
+  Need.graded(grade else return routine_comparison, event_gap, other_comparison)
 }
 
-pub fn Need.is_event(self) -> Bool { @tier < priority_turn.tier and @tier % 2 == 0 }
+pub const routine_comparison = Need { tier: 21 }
+
+// A neighbor has this priority hour, but has little to spare, and it's this recorder's turn.
+pub const priority_turn = Need { tier: 22 }
+
+// No neighbor is scheduled for this routine hour.
+pub const routine_gap = Need { tier: 23 }
+
+// One is, but can't be depended on, or else it's this recorder's turn.
+pub const relief = Need { tier: 24 }
+
+// There's no reason to listen.
+pub const covered = Need { tier: 25 }
+
+// Whether it's one of a rank's tiers.
+pub fn Need.is_ranked(self) -> Bool { @tier < routine_comparison.tier }
+
+// The hour's rank, if it has the need of a priority hour that no neighbor is scheduled for.
+pub fn Need.gap_rank(self) -> Rank? {
+  step = @tier % tiers_per_rank
+  is_gap = @is_ranked() and (step == event_gap or step == other_gap)
+  if is_gap { @tier / tiers_per_rank + 1 } else { none }
+}
+
+pub fn Need.is_event(self) -> Bool {
+  step = @tier % tiers_per_rank
+  @is_ranked() and (step == event_gap or step == event_backup or step == event_handover)
+}
 
 // Among hours of equal need that aren't in events, those with the lowest tickets are kept. Tickets
 // step around a prime cycle that's longer than any schedule, so any range of them is spread evenly
