@@ -133,10 +133,26 @@ fn add_ranks(edit state: State, edit rng: random.Rng) {
   }
 }
 
-fn expect_complete_list(seed: u64, possible_fates: [Fate], has_ranks: Bool = false) {
+// Most recorders get one of a few hours, so neighbors often have the same one.
+fn add_compare_hours(edit state: State, edit rng: random.Rng) {
+  for id in state.recorders.all().keys() {
+    hour = rng.below(4)
+    if hour < 3 {
+      expect state.recorders.update(id, recorder => { recorder.compare_hour = hour })
+    }
+  }
+}
+
+fn expect_complete_list(
+  seed: u64,
+  possible_fates: [Fate],
+  has_ranks: Bool = false,
+  has_compare_hours: Bool = false,
+) {
   var rng = random.new(seed)
   var state = drawn_fleet(edit rng)
   if has_ranks { add_ranks(edit state, edit rng) }
+  if has_compare_hours { add_compare_hours(edit state, edit rng) }
   ids = state.recorders.all().keys()
   check_in_turn(edit state, ids, rounds: 1 + rng.below(6))
 
@@ -187,6 +203,11 @@ test "the list is as exact whatever becomes of the recorders" (seed: u64) {
 test "the list is as exact when priorities have ranks and events" (seed: u64) {
   expect_complete_list(seed, [:sound], has_ranks: true)
   expect_complete_list(seed, Fate.all, has_ranks: true)
+}
+
+test "the list is as exact when recorders have compare hours" (seed: u64) {
+  expect_complete_list(seed, [:sound], has_compare_hours: true)
+  expect_complete_list(seed, Fate.all, has_ranks: true, has_compare_hours: true)
 }
 
 test "neighbors of a recorder that's no use get the schedules that they would if it were retired" (

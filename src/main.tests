@@ -644,6 +644,7 @@ fn set_up_mooring(name: Str) -> Customer {
   expect scientist().patch("/areas/{area}/priorities/{id}", `{"rank":3}`).status() == 200
   expect place.events(id).size == 2
   recorder = add_recorder([area], visit)
+  expect recorder.set_compare_hour("6").status() == 200
   _ = recorder.report([(Clock.now(), Clock.now() + 1m)])
   expect team.delay(visit, "2027-03-12").status() == 201
   expect scientist().patch("/visits/{visit}", `{"date":"2027-03-11"}`).status() == 200

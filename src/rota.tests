@@ -191,7 +191,20 @@ test "in a settled rota, nobody has routine hours while a priority hour in reach
   }
 }
 
-// A plain model of the rules for ranks and events. It works from the priorities, an hour at a time.
+test "a compare hour comes after doubling up, and ahead of taking turns" {
+  var rota = rota_of([recorder(["north"], 12), recorder(["north"], 2)], north: 12)
+  rota.members[1].compare_hour = 20
+  rota.check_in([0])
+  expect rota.members[0].strain is :stretched
+  planned = rota.plan(1)
+  expect planned.listens[20] and planned.listens[44] and planned.strain is :easy
+
+  rota.members[0].is_silent = true
+  expect rota.plan(1).listens[..12].count(on => on) == 2
+}
+
+// A plain model of the rules for ranks, events and compare hours. It works from the priorities, an
+// hour at a time.
 data Model { members: List<Member>, priorities: List<(Text, Priority)> }
 
 fn drawn_model(edit rng: random.Rng) -> Model {
@@ -217,6 +230,14 @@ fn drawn_model(edit rng: random.Rng) -> Model {
   Model { members, priorities }
 }
 
+fn Model.draw_compare_hours(edit self, edit rng: random.Rng) {
+  shared = rng.below(24)
+  for edit member in @members {
+    if rng.below(4) == 0 { continue }
+    member.compare_hour = if rng.below(2) == 0 { shared } else { rng.below(24) }
+  }
+}
+
 fn Model.rota(self) -> Rota {
   var rota = Rota { start: 0, members: @members, priorities: Map() }
   for area in ["north", "south"] {
@@ -228,10 +249,12 @@ fn Model.rota(self) -> Rota {
 }
 
 // What an hour is listened for. These sort in the order that hours are kept: by the rank that they
-// come with, then uncovered, doubled up or moved down, and then by the hour if it's an event's.
+// come with, then uncovered, doubled up or moved down, and then by the hour if it's an event's,
+// with compare hours next.
 type Claim = (Int, Int, Int)
 
-const evenly = 48
+const compared = 48
+const evenly = 49
 const after_all_ranks: Claim = (4, 0, evenly)
 
 fn Model.claim_in(self, index: Size, area: Str, hour: Hour) -> Claim {
@@ -260,16 +283,27 @@ fn Model.claim_in(self, index: Size, area: Str, hour: Hour) -> Claim {
   reasons.max() else panic("it's never empty")
 }
 
-test "a plan keeps and cuts the hours in the order that the plain model gives" (seed: u64) {
+// What the hour would be listened for if the recorder were alone, and put first among its like.
+fn Model.comparison_in(self, index: Size, area: Str, hour: Hour) -> Claim {
+  alone = Model { ..self, members: [@members[index]] }
+  (rank, reason, place) = alone.claim_in(0, area, hour)
+  (rank, reason, min(place, compared))
+}
+
+fn expect_model_order(seed: u64, has_compare_hours: Bool) {
   var rng = random.new(seed)
   var model = drawn_model(edit rng)
+  if has_compare_hours { model.draw_compare_hours(edit rng) }
   for _ in 0..12 {
     index = rng.below(model.members.size)
     planned = model.rota().plan(index)
     var kept = List<Claim>(), cut = List<Claim>(), uncovered_ranks = List<Int>()
     for hour, listens in planned.listens {
       claims = planned.areas.map(area => model.claim_in(index, area, hour))
-      first = claims.min() else panic("it has an area")
+      comparisons = planned.areas
+        .filter(_ => planned.compare_hour == hour % 24)
+        .map(area => model.comparison_in(index, area, hour))
+      first = (claims + comparisons).min() else panic("it has an area")
       if listens { kept.push(first) } else { cut.push(first) }
       for (rank, reason, _) in claims {
         if rank <= 3 and reason == 0 and not listens { uncovered_ranks.push(rank) }
@@ -283,6 +317,27 @@ test "a plan keeps and cuts the hours in the order that the plain model gives" (
 
     short_of: Int? = if planned.strain is :short(rank) { Int(rank) } else { none }
     expect short_of == uncovered_ranks.min()
+    model.members[index] = planned
+  }
+}
+
+test "a plan keeps and cuts the hours in the order that the plain model gives" (seed: u64) {
+  expect_model_order(seed, has_compare_hours: false)
+  expect_model_order(seed, has_compare_hours: true)
+}
+
+test "a compare hour that a recorder would get alone, it gets beside any neighbors" (seed: u64) {
+  var rng = random.new(seed)
+  var model = drawn_model(edit rng)
+  model.draw_compare_hours(edit rng)
+  for _ in 0..12 {
+    index = rng.below(model.members.size)
+    alone = Model { ..model, members: [model.members[index]] }.rota().plan(0)
+    planned = model.rota().plan(index)
+    for hour, listens in alone.listens {
+      if listens and planned.compare_hour == hour % 24 { expect planned.listens[hour] }
+    }
+
     model.members[index] = planned
   }
 }
