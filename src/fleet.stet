@@ -110,6 +110,7 @@ spec fn describes(
   // It's moored from the start of its reading's hour until its service date is over. Each hour
   // before `start` is spent, unless a schedule told it not to listen.
   member.areas == recorder.areas
+    and member.compare_hour == recorder.compare_hour
     and member.moored_hours == end - read_hour
     and member.spent_hours
       == range_list(0, start - read_hour).count(i => status.schedule.allows(read_hour + i))

@@ -250,11 +250,18 @@ spec fn Rota.rests_on(self, index: Int, hour: Int, bar: Grade) -> Bool {
   }
 }
 
-// The hour may be paid for along with the uncovered hours of this rank: it's one of them, or has a
-// higher rank.
+spec fn Rota.is_compare_hour(self, member: Member, hour: Int) -> Bool {
+  member.compare_hour is some(daily) and (@start + hour).floor_mod(24) == daily
+}
+
+// The hour may be paid for along with the uncovered hours of this rank: it's one of them, has a
+// higher rank, or is a compare hour of this rank.
 spec fn Rota.competes(self, index: Int, hour: Int, rank: Rank) -> Bool {
   0 <= index < @members.size
-    and (@rests_on(index, hour, Grade { rank }) or @outranks(@members[index], hour, rank))
+    and (@rests_on(index, hour, Grade { rank })
+      or @outranks(@members[index], hour, rank)
+      or (@is_compare_hour(@members[index], hour)
+        and @has_grade(@members[index], hour, Grade { rank })))
 }
 
 spec fn Rota.grade_at(self, area: Str, hour: Int) -> Grade? {
@@ -399,15 +406,43 @@ fn Demand.strain(self, listens: [Bool], budget: Size) -> Strain {
   if depended_on * 2 > budget { :stretched } else { :easy }
 }
 
-// Raises the needs of the member's compare hours. Its strain doesn't count those, since they're not
-// hours that depend on it.
-fn Rota.with_comparisons(self, member: Member, take needs: List<Need>) -> List<Need> {
-  compare_hour = member.compare_hour else return needs
+// The greatest of `need` and what the member's areas make of this hour as a compare hour.
+fn Rota.raised(self, member: Member, hour: Size, need: Need) -> Need {
+  claim result == need
+    or (result.tier < need.tier
+      and any area in member.areas { result == Need.comparison(@grade_at(area, hour)) })
+  claim every area in member.areas { result.tier <= Need.comparison(@grade_at(area, hour)).tier }
+
+  var greatest = need
   for area in member.areas {
-    grades = @grades(area)
-    for hour in (compare_hour - @start).floor_mod(24)..needs.size by 24 {
-      need = Need.comparison(grades[hour])
-      if need.tier < needs[hour].tier { needs[hour] = need }
+    own = Need.comparison(@grades(area)[hour])
+    if own.tier < greatest.tier { greatest = own }
+  }
+
+  greatest
+}
+
+// Raises the needs of the member's compare hours. Its strain comes from the needs before this,
+// since comparing doesn't make an hour depend on it.
+fn Rota.with_comparisons(self, member: Member, take needs: List<Need>) -> List<Need> {
+  claim result.size == (old needs).size
+  claim every hour, need in result {
+    need == (old needs)[hour]
+      or (need.tier < (old needs)[hour].tier
+        and @is_compare_hour(member, hour)
+        and any area in member.areas { need == Need.comparison(@grade_at(area, hour)) })
+  }
+
+  claim every hour, need in result {
+    if @is_compare_hour(member, hour) {
+      every area in member.areas { need.tier <= Need.comparison(@grade_at(area, hour)).tier }
+    }
+  }
+
+  compare_hour = member.compare_hour else return needs
+  for hour in 0..needs.size {
+    if (@start + hour).floor_mod(24) == compare_hour {
+      needs[hour] = @raised(member, hour, needs[hour])
     }
   }
 
@@ -483,7 +518,7 @@ pub fn Rota.plan(self, index: Size) -> Member {
   }
 
   // If it can afford a rank's hours that no neighbor is scheduled for, along with the hours of
-  // higher ranks, it gets them all.
+  // higher ranks and its compare hours of that rank, it gets them all.
   spec hours = range_list(0, @members[index].listens.size)
   claim every rank: Rank {
     if can_afford(@members[index], hours.count(hour => @competes(index, hour, rank))) {
@@ -504,6 +539,39 @@ pub fn Rota.plan(self, index: Size) -> Member {
     }
   }
 
+  // Whatever its neighbors have, a compare hour is only cut for another, or for a priority hour.
+  claim every cut in 0..result.listens.size {
+    every kept in 0..result.listens.size {
+      if @is_compare_hour(result, cut) and not result.listens[cut] and result.listens[kept] {
+        @is_compare_hour(result, kept) or @has_priority(result, kept)
+      }
+    }
+  }
+
+  // If it's in a priority, that has to have a higher rank, or be an event's hour or a compare hour
+  // of the same rank.
+  claim every rank: Rank {
+    every cut in 0..result.listens.size {
+      every kept in 0..result.listens.size {
+        if @is_compare_hour(result, cut)
+            and @has_grade(result, cut, Grade { rank })
+            and not result.listens[cut]
+            and result.listens[kept] {
+          @has_grade(result, kept, Grade { rank, is_event: not @is_compare_hour(result, kept) })
+        }
+      }
+    }
+  }
+
+  // Nor is one cut while it could afford one more hour.
+  claim if hours.size <= thinning.max_hours
+      and result.areas.size > 0
+      and can_afford(result, result.listens.count(on => on) + 1) {
+    every hour in 0..result.listens.size {
+      if @is_compare_hour(result, hour) { result.listens[hour] }
+    }
+  }
+
   // No hour of any kind is given up while it could afford one more.
   claim if hours.size <= thinning.max_hours
       and can_afford(result, result.listens.count(on => on) + 1) {
@@ -521,15 +589,22 @@ pub fn Rota.plan(self, index: Size) -> Member {
   listens = thinning.choose(needs, @start, budget)
 
   prove every rank: Rank {
-    demand.needs.count(need => need.tier <= Need.gap(Grade { rank }).tier)
+    needs.count(need => need.tier <= Need.gap(Grade { rank }).tier)
       <= hours.count(hour => @competes(index, hour, rank))
   } by {
-    count_up_to(demand.needs, Need.gap(Grade { rank }), hour => @competes(index, hour, rank))
+    count_up_to(needs, Need.gap(Grade { rank }), hour => @competes(index, hour, rank))
   }
 
-  prove demand.needs.count(need => need.tier <= thinning.priority_turn.tier)
+  spec last_ranked = Need.handover(Grade { rank: 3 })
+  prove needs.count(need => need.tier <= last_ranked.tier)
       <= hours.count(hour => @has_priority(member, hour)) by {
-    count_up_to(demand.needs, thinning.priority_turn, hour => @has_priority(member, hour))
+    count_up_to(needs, last_ranked, hour => @has_priority(member, hour))
+  }
+
+  prove every hour, need in needs {
+    if @is_compare_hour(member, hour) and member.areas.size > 0 { need != thinning.covered }
+  } by {
+    prove need.tier <= Need.comparison(@grade_at(member.areas[0], hour)).tier
   }
 
   strain = demand.strain(listens, budget)
