@@ -15,7 +15,8 @@ data Made is Json { id: Text, key: Text = "" }
 data Recording is Json { from: Moment, until: Moment }
 data CheckIn is Json { battery_mwh: Int, storage_mb: Int, recordings: List<Recording> }
 data Forecast is Json { keeps_reserve: Bool }
-data Schedule is Json { listening_hours: Int, forecast: Forecast }
+data Day is Json { hours: List<Int> }
+data Schedule is Json { listening_hours: Int, days: List<Day>, forecast: Forecast }
 data Answer is Json { schedule: Schedule }
 data Status is Json { running: Schedule, expected: Schedule }
 data Tally is Json { recorded_minutes: Int }
@@ -100,6 +101,24 @@ fn verify_events(ann: web.Client, area: Str, now: Moment) {
   verify(events.all(event => event.uncovered_hours == 0), "no past hour is uncovered")
 }
 
+// Every recorder gets the same compare hour, and none can afford it on every day.
+fn verify_compare_hours(ann: web.Client, recorders: [Made], area: Str) {
+  for recorder in recorders {
+    body = web.Body.json(`{"compare_hour":0}`)
+    _ = ann.request("/recorders/{recorder.id}", web.Request { method: "PATCH", body })
+  }
+
+  last = recorders.last() else panic("there are recorders")
+  expected = ann.get_json<Status>("/recorders/{last.id}/schedule").expected
+  hours = expected.days.flat_map(day => day.hours)
+  verify(hours.has(0) and hours.all(hour => hour is 0 | 6 | 7), "other routine hours make way")
+  verify(expected.forecast.keeps_reserve, "compare hours keep the reserve")
+  check_in(last, [])
+
+  outlook = ann.get_json<Outlook>("/areas/{area}/outlook")
+  verify(outlook.priority_hours_uncovered == 0, "routine compare hours cost no priority hour")
+}
+
 fn main() {
   var server = start()
   ann = client_with(token)
@@ -138,6 +157,7 @@ fn main() {
 
   status = ann.get_json<Status>("/recorders/{recorders[0].id}/schedule")
   verify(status.expected.forecast.keeps_reserve, "the thinned schedule keeps the reserve")
+  verify_compare_hours(ann, recorders, areas[198])
 
   verify(exec.stop(server, :term, 10s) is :exited(0), "the server stops cleanly")
 }
