@@ -58,12 +58,14 @@ The rest are for scientists, who share all of the data:
 | `POST /visits/:visit/delays` | Takes a later `date` and an optional `reason`. Returns the hours `lost` in each area, with their `priorities`, and the recorders that are `rescheduled`, which include every one waiting for this visit that `is_silent` or `is_written_off`. If `is_settled` is false, more may be lost: the forecast was cut short, or the data kept changing while it was worked out. If another delay is saved meanwhile, it gets 409, so send it again. |
 | `GET /visits/:visit/delays` | Those replies again, newest first. |
 | `PATCH /visits/:visit` | Takes an earlier `date`. |
-| `GET`, `POST /recorders` | Takes the fields shown above, of which `deployed_at` defaults to now. `listening_microwatts` is on top of the idle draw. The reply has the buoy's `key`, which is shown only once. |
-| `GET`, `PATCH`, `DELETE /recorders/:id` | Shows it, changes its `name`, `visit`, `reserve` or `rated`, or retires it. **After a service, move it to its next visit.** |
+| `GET`, `POST /recorders` | Takes the fields shown above, of which `deployed_at` defaults to now, and optionally `compare_hour`. `listening_microwatts` is on top of the idle draw. The reply has the buoy's `key`, which is shown only once. |
+| `GET`, `PATCH`, `DELETE /recorders/:id` | Shows it, changes its `name`, `visit`, `reserve`, `rated` or `compare_hour` (which `null` removes), or retires it. **After a service, move it to its next visit.** |
 | `GET /recorders/:id/schedule` | Its latest levels, its `learned` rates, whether it `is_silent` or `is_written_off`, the schedule that it's `running` and the one that's `expected` next, each with a forecast. |
 | `POST /recorders/:id/key` | Replaces its key. |
 
-A priority's `rank` is 1 (highest), 2 (the default) or 3. A recorder cuts routine hours first, then rank 3, then 2, then 1. If a priority is `keep_whole`, each unbroken run of its hours is an **event**, and it may be 400 days long at most. Within a rank, events are kept first, earliest first, and the other hours are cut evenly. So the last event that a recorder reaches may be partly covered, unless a neighbor finishes it. Neighbors take turns without regard to events, so two recorders may share an event hour by hour.
+A priority's `rank` is 1 (highest), 2 (the default) or 3. A recorder cuts routine hours first, then rank 3, then 2, then 1. If a priority is `keep_whole`, each unbroken run of its hours is an **event**, and it may be 400 days long at most. Within a rank, events are kept first, earliest first, then compare hours, and the other hours are cut evenly. So the last event that a recorder reaches may be partly covered, unless a neighbor finishes it. Neighbors take turns without regard to events, so two recorders may share an event hour by hour.
+
+A recorder's `compare_hour` is a UTC hour from 0 to 23, and is left out if it has none. From its next check-in, it listens in that hour of each day, even if a neighbor does too, so give the same one to recorders whose hydrophones you want to compare. Its other routine hours make way. The hour counts as routine unless a priority includes it, and **a recorder that's short skips some days**, for its reserve or for priority hours. If a priority does include it, it's kept with that rank's uncovered hours, so neighbors may share it while another priority hour goes uncovered.
 
 The `priorities` of an outlook or a delay are those that have an uncovered or a lost hour, highest rank first and then oldest first. Each has its `id`, `name` and `rank`, how many such `hours` it has, and how many of its `events` have one.
 
@@ -86,7 +88,7 @@ The proofs are for every input, and trust Stet's store to keep and find rows. No
 - This takes the learned rates as given. Learning them is only tested.
 
 **Priority hours**
-- A recorder that can afford a rank's hours that no neighbor is scheduled for, along with all the hours of higher ranks, gets all of those uncovered hours. A written-off recorder doesn't count as a neighbor.
+- A recorder that can afford a rank's hours that no neighbor is scheduled for, along with all the hours of higher ranks and its compare hours of that rank, gets all of those uncovered hours. A written-off recorder doesn't count as a neighbor.
 - If it can afford all of its areas' priority hours, or is given any routine hour, then each priority hour up to its service date is in its schedule, or in that of a neighbor that's in touch, isn't written off and can afford it.
 - If it's given an hour that's routine or of a lower rank in all of its areas, the same holds of each hour of a higher rank.
 - An event's hour that no neighbor is scheduled for is never cut for a later hour of its rank, for one of its rank that's in no event, or for a lower rank.
@@ -95,6 +97,13 @@ The proofs are for every input, and trust Stet's store to keep and find rows. No
 - The neighbors, their schedules and the priorities that it's planned from are the stored ones, with their ranks and events, and none is left out. That a check-in hands out this plan, and that a written-off recorder has no other effect on it, are only tested.
 - Just where doubling up and taking turns come in the order is only tested, and so is the order for an hour that has different ranks in two of a recorder's areas. Doubling up is checked against a plain model.
 - These are about one plan at a time. What a whole season or a chain of areas ends up with is only tested.
+
+**Compare hours**
+- Whatever its neighbors have, a recorder's compare hour is only cut if it can't afford one more hour, and has no routine hour but other compare hours.
+- One that's in a priority is only cut for a higher rank, or for an event's hour or another compare hour of its own rank.
+- The rules above on the reserve and on priority hours hold with compare hours too, and the hour that's planned from is the stored one.
+- That a recorder gets every compare hour beside its neighbors that it would get alone is only tested, and so is how they're spread when some are cut.
+- That schedules are unchanged where no recorder has a compare hour isn't proved. They're tested against the same cases and plain model as before.
 
 **Silent and written-off recorders**
 - Plans and forecasts take a recorder as silent, or as written off, just when its stored reading and unconfirmed hours say so.
