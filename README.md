@@ -81,34 +81,36 @@ The quotas are 200 areas, 200 moored recorders with 8 areas each, 5,000 unfinish
 The proofs are for every input, and trust Stet's store to keep and find rows. None covers reading a request or writing its JSON, and none rules out a panic, which fails that request and saves nothing.
 
 ### Proved
+The rules on priority hours and compare hours are proved of one recorder's plan at a time. **That a check-in hands out that plan is only tested**, and so is what a whole season or a chain of areas ends up with. A *dependable* neighbor is one that isn't silent or written off, and can afford its schedule.
+
 **The reserve**
 - No route can save a schedule that listens and is forecast to use either reserve. The forecast starts from the stored reading, counts the hours in the saved schedule, and runs to the end of the stored service date.
-- A check-in's saved schedule keeps the hours since that reading from the one before it, and adds those in which the check-in confirms a recording.
+- That forecast also counts the hours since the reading in which the recorder was scheduled to listen, or in which the check-in confirms a recording.
 - A check-in's schedule lists exactly the hours that are saved for it.
-- This takes the learned rates as given. Learning them is only tested.
+- This is about a schedule when it's handed out. After a delay, the old one may use the reserve until the buoy checks in.
+- It takes the learned rates as given, and they decide what a recorder "can afford" below too. **Learning them is only tested**, and REVIEWS.md has cases where it goes wrong.
 
 **Priority hours**
-- A recorder that can afford a rank's hours that no neighbor is scheduled for, along with all the hours of higher ranks and its compare hours of that rank, gets all of those uncovered hours. A written-off recorder doesn't count as a neighbor.
-- If it can afford all of its areas' priority hours, or is given any routine hour, then each priority hour up to its service date is in its schedule, or in that of a neighbor that's in touch, isn't written off and can afford it.
-- If it's given an hour that's routine or of a lower rank in all of its areas, the same holds of each hour of a higher rank.
+- A recorder gets all of a rank's hours that no neighbor is scheduled for, if it can afford them along with all the hours of higher ranks and its compare hours of that rank. A written-off recorder doesn't count as a neighbor.
+- If it can afford all of its areas' priority hours, or is given an hour that's routine in all of its areas, then each priority hour up to its service date is in its schedule or a dependable neighbor's.
+- If it's given an hour that's of a lower rank in all of its areas, the same holds of each hour of a higher rank.
 - An event's hour that no neighbor is scheduled for is never cut for a later hour of its rank, for one of its rank that's in no event, or for a lower rank.
-- A plan says that it's short of a rank just if that's the highest of which it leaves an hour uncovered.
-- While it could afford one more hour, every hour is in its schedule or in that of such a neighbor, so it doesn't stay quiet for no reason.
-- The neighbors, their schedules and the priorities that it's planned from are the stored ones, with their ranks and events, and none is left out. That a check-in hands out this plan, and that a written-off recorder has no other effect on it, are only tested.
-- Just where doubling up and taking turns come in the order is only tested, and so is the order for an hour that has different ranks in two of a recorder's areas. Doubling up is checked against a plain model.
-- These are about one plan at a time. What a whole season or a chain of areas ends up with is only tested.
+- A recorder is marked as short just if it leaves out a priority hour that no neighbor is scheduled for, and the mark has the highest such rank. What its neighbors do about that is only tested.
+- If it could afford one more hour, then every hour is in its schedule or a dependable neighbor's. So it doesn't stay quiet for no reason.
+- A plan is made from the stored neighbors, schedules, priorities and compare hour, and none is left out.
+- Only tested: when a recorder doubles up or takes turns, the order for an hour that has different ranks in two of its areas, and that a written-off recorder has no other effect on a plan.
 
 **Compare hours**
-- Whatever its neighbors have, a recorder's compare hour is only cut if it can't afford one more hour, and has no routine hour but other compare hours.
-- One that's in a priority is only cut for a higher rank, or for an event's hour or another compare hour of its own rank.
-- The rules above on the reserve and on priority hours hold with compare hours too, and the hour that's planned from is the stored one.
-- That a recorder gets every compare hour beside its neighbors that it would get alone is only tested, and so is how they're spread when some are cut.
-- That schedules are unchanged where no recorder has a compare hour isn't proved. They're tested against the same cases and plain model as before.
+- A recorder never drops its compare hour just because a neighbor has that hour. That's proved in part, by the next two rules. That it gets every compare hour that it would get with no neighbors is only tested.
+- A compare hour is only cut if the recorder can't afford one more hour, and has no routine hours left but other compare hours.
+- One that's in a priority is only cut for a higher rank, or, within its own rank, for an event's hour or another compare hour.
+- The rules above on the reserve and on priority hours hold with compare hours too.
+- Only tested: how compare hours are spread when some are cut, and that schedules are unchanged where no recorder has one.
 
 **Silent and written-off recorders**
 - Plans and forecasts take a recorder as silent, or as written off, just when its stored reading and unconfirmed hours say so.
-- The step of a check-in that updates those hours keeps exactly the scheduled ones that have begun, and have no recording in or after them. That it's given the right recordings, and that its result is saved, are only tested, against a buoy's own log.
-- A forecast of coverage leaves a silent recorder's schedule as it is, and counts an hour only if a recorder that isn't written off is scheduled for it. That outlooks and delays use that forecast, an outlook's totals, `rescheduled` and `expected` are only tested.
+- A scheduled hour that has begun stays unconfirmed until there's a recording in or after it. That's proved of the step that updates those hours. That a check-in gives it the right recordings, and saves its result, is only tested.
+- A forecast of coverage leaves a silent recorder's schedule as it is, and counts an hour only if a recorder that isn't written off is scheduled for it. That outlooks and delays use that forecast is only tested, and so are an outlook's totals and uncovered hours, `rescheduled` and `expected`.
 
 **Coverage reports**
 - A check-in adds to its recorder's days exactly the time of the recordings that aren't refused, up to its arrival, and removes nothing. A recording is refused just if it's backwards, starts before deployment or ends over 5 minutes ahead.
@@ -119,9 +121,10 @@ The proofs are for every input, and trust Stet's store to keep and find rows. No
 - Given the hours that an outlook or a delay loses, a priority's entry counts exactly those that are its own, and there's none if it has none. Finding the area's priorities, their order and `events` are only tested.
 
 **Delays**
-- No route can move a visit later without saving a list for those two dates, or change a saved list.
+- No route can move a visit later without saving a list for those two dates, or change a saved list. Moving a recorder to a later visit makes no list.
 - In every area, an hour that a running schedule or the outlook covers is either still covered in the forecast after the delay, or is in the list. No hour that's covered in that forecast is listed. Given an area's priority hours, each listed hour is under its right kind, and a routine one is listed only if it was counted on.
-- The rest of the forecast is only tested: against a plain version, and against what later check-ins really drop in drawn fleets, some with recorders that are silent, sunk or not recording. So are finding the wait between the two dates, the list's totals, noticing that the data changed meanwhile, and saving the list that was worked out.
+- **So the list is proved to match a forecast, but that the forecast is right is only tested**, even that it uses the new date. The tests compare it with what later check-ins drop, when buoys check in in the order that they were registered. In another order, priority hours that weren't listed can be lost.
+- Also only tested: finding the wait between the two dates, the list's totals, noticing that the data changed meanwhile, and saving the list that was worked out.
 
 **Access**
 - No route lets anyone but a scientist change the plan, or a buoy write another recorder's rows. Telling who a token belongs to is only tested.
@@ -133,4 +136,4 @@ A change isn't saved if it would pass a quota. The proved rules about what a rou
 ### Only tested
 Spreading and staggering the hours, who may read what, crashes and retries, requests that arrive together, and learning the rates.
 
-Simulated seasons of 120 days try a recorder that uses 30% more than its rating, with recordings that come late or never, a noisy gauge, one that reads 0 for a while, storage that runs out, a lost neighbor, and a buoy that's silent through a delay. With an exact gauge it keeps its reserve and every priority hour. With one that's off by up to 600 mWh, it may end that far into its reserve, and lose up to 10 of its last 240 priority hours. **So set the reserve to allow for the gauge's error.**
+Simulated seasons of 120 days try a recorder that uses 30% more than its rating, with recordings that come late or never, a noisy battery gauge, one that reads 0 for a while, storage that runs out, a lost neighbor, and a buoy that's silent through a delay. Their priority hours are the last ten days. With an exact gauge it keeps its reserve and all of those hours. With one that's off by up to 600 mWh, it may end that far into its reserve, and lose up to 10 of the 240. **So set the reserve to allow for the gauge's error.** Earlier priority hours can be lost while the learned rates are wrong, as REVIEWS.md shows.
