@@ -44,3 +44,45 @@ These are as README.md or NOTES.md describes them, but could hurt.
 - **A silent recorder counts as coverage even if it's forecast to run flat.** After its listening rating was tripled, its forecast was -27,793 mWh, and the outlook still showed all 40 priority hours as covered.
 - **A second's gap between files costs the whole minute.** An hour of 59-second files, one each minute, is reported as 0 minutes. Any such gap keeps an event from being `is_recorded`.
 - **A failed cell is learned as consumption.** One lasting fall of 20,000 mWh in bug 1's readings, with no zeros, raised the listening rate by 36%.
+
+## 2027-01-07, at ea61540
+Four more bugs. In three of them a battery runs flat before the boat comes, though its gauge is exact and every schedule that had it listen said `keeps_reserve`. This review looked where the last one didn't: at services, long waits, the clock and older data.
+
+**Tried, and found right.** Against the built server:
+- Data from five older builds, back to the first, upgraded at once and through each build in turn. Lists, reports, outlooks, schedules and a retried delay were as before, but for 2 microwatts in a rate from the first build.
+- Unknown fields, a second server on the same folder, and each data file cut in half. It refused to start or kept its recorders.
+- Seven delays of 14 MB each, listed after a restart, and check-ins and a delay during 24 outlooks at the quotas. A report on 20 recorders with 5.7 million recordings had the right count.
+
+In a copy changed only so that its clock could be moved, I ran 450 drawn fleets hour by hour for 30 days. They had ranks, events, one or two visits, and buoys that checked in every 1 to 48 hours. Each kept its reserves, and recorded at most 2 fewer priority hours than its early outlooks said. A service of a sound recorder did no harm either.
+
+### Bugs
+Each was seen in a scenario test of the unchanged program. There's one recorder, which checks in daily at 09:00 with exact levels and all of its recordings, and follows its schedules. It really draws 1,000 microwatts idle, 100,000 listening and 345,000 kB an hour, and is rated so unless the bug says otherwise. Its reserves are 1,000 mWh and 5,000 MB, and it has plenty of storage. Priorities are rank 1.
+
+**1. Long listening undoes an idle draw that was learned rightly, and the battery runs flat.**
+- Input: 50,000 mWh, a visit on day 300, and a priority in every hour of days 40 to 70. `idle_microwatts` is rated at 100.
+- Right: 417 hours, and 1,076 mWh for the boat, as it gets when rated at 1,000. By day 39 it has learned exactly 1,000, and every later reading agrees with that.
+- Got: the learned idle draw falls to 436 by day 55, and 257 by day 70. It listens for 458 hours, and is flat on day 174. Rated at 300, it's flat on day 291. Rated at 500, it ends at 676 mWh.
+- To see it at once, with a visit on day 240, send 57 daily readings with `at` that end now, starting at 60,000 mWh and 1,000,000 MB. The first 28 days each use 24 mWh. The last 28 each report a 15-hour recording, and use 1,524 mWh and 5,175 MB. It learns 210, and is given 140 hours where it can afford 97.
+
+**2. A battery that was flat while it waited for the boat makes the next one run flat too.**
+- Input: `battery_mwh` is 0 on days 0 to 9. On day 10 it's serviced, reports 50,000 mWh, and is moved to a visit on day 190. A priority has every hour of days 12 to 50.
+- Right: 446 hours, as it gets if the old battery still had a little charge. A flat battery can't show what a recorder draws, and nothing else ever differed from the ratings.
+- Got: a learned idle draw of 500, which is still there on day 50, and a first schedule of 468 hours. It listens for 463, and is flat on day 164. Five days of zeros leave it 244 mWh into its reserve.
+
+**3. Ten days of failed recording still cut priority hours 100 days later, after a service.**
+- Input: 50,000 mWh, a visit on day 60, and priorities in hours 6 to 9 of days 1 to 60 and 62 to 121. On days 10 to 19 it's powered in its scheduled hours, but saves and reports nothing. On day 60 it's serviced, reports 50,000 mWh, and is moved to a visit on day 240.
+- Right: all 240 hours of the second priority, as it gets with no fault. It can afford 444, and has run just as rated since day 20.
+- Got: 171 hours on day 60. On day 120 it has learned 11,400 microwatts idle and 50,000 listening, and its schedule is empty, with over 24,000 mWh left. It misses 27 of the 240, and then spends 205 hours on routine listening.
+
+**4. After the server's clock was ahead, new readings are ignored without warning until that time comes.**
+- Input: 20,000 mWh and a visit on day 60. The recorder checks in once while the server's clock is a year ahead. The clock is put right, and it checks in daily, with no `at`.
+- Right: each schedule is sized from the levels just sent, and it ends at 1,036 mWh, as it does with no jump. NOTES.md ignores levels only if their `at` is older than the latest reading.
+- Got: every check-in gets 200, and is planned from 20,000 mWh. It's flat on day 39, when it's given 176 more hours, with a forecast of 1,906 mWh. If the clock was 30 days ahead, it learns 43 times its listening rating on day 31, and gets an empty schedule. After a jump of an hour, a day or a week, it kept its reserve.
+
+### For the owner to decide
+These follow from README.md or NOTES.md, but could hurt. The seasons were run in the copy with the movable clock.
+- **A delay's list assumes that buoys hear of it at once.** A recorder checked in every 72 hours, and its boat was delayed from day 10 to day 40 just after a check-in. The list had 1 priority hour, and was `is_settled`. It lost 40, since it kept up its old routine listening for three days.
+- **Buoys that check in weekly cover much less**, since they're silent for four days in seven. Two recorders afforded 165 hours each, and ranks 1 and 2 had 160 hours each. With daily check-ins they recorded all 320. With weekly ones they doubled up on 160 hours, and missed 148 of rank 2.
+- **One reading that's too high is believed.** A recorder with 17,000 mWh once said 65,535, and got 628 hours. Its buoy was then silent for 14 days, and the battery ran flat a month before the boat.
+- **A rating that's over twice the real use puts routine hours ahead of priority ones**, since no rate is learned below half. A recorder that used a quarter of its `kb_per_hour`, as compression might give, missed 37 of 240 priority hours and recorded 74 routine ones. It could have afforded 300.
+- **`deployed_at` defaults to now, and can't be changed.** If a recorder is registered without it after it was moored, its earlier recordings are refused, and only the buoy is told.
