@@ -3,6 +3,7 @@ import tasks
 import server/access_test { Customer }
 import server/request_search
 import server/scenarios { anonymous, as_user, day, kill, start, wait }
+import ./sea { Device, has_right_rates }
 import ./site { Buoy, Daily, Recording, Report, Site, day_30, hours_through_day_20, midnight }
 import ./team { Moored, add_area, add_priority, add_recorder, add_visit, hours_at, scientist }
 
@@ -1308,5 +1309,24 @@ test "a compare hour in a priority is kept first in its rank, even if a neighbor
 
     _ = place.add(piles)
     expect given(place.add_recorder(compare_hour: 0), 40) == piles.all_hours()
+  })
+}
+
+test "a battery that was flat while it waited for the boat doesn't flatten the next one" {
+  battery_mwh = each(0, 100)
+  with_server(() => {
+    place = sea.site_until(10)
+    _ = place.add(sea.piling(12, 50, hours: List.filled_by(24, hour => hour)))
+    var device = Device.moored_at(place, battery_mwh)
+    for _ in 0..10 { device.run_day() }
+
+    device.service(next_visit_day: 190)
+    for _ in 10..=190 {
+      device.run_day()
+      expect has_right_rates(device.recorder)
+    }
+
+    expect device.recorded.size == 446
+    expect device.battery_at_midnight() >= 1_000
   })
 }

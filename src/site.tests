@@ -59,11 +59,16 @@ pub fn Daily.all_hours(self) -> List<Text> {
     .flat_map(date => @hours.map(hour => "{date}T{hour.zero_pad(2)}"))
 }
 
-pub fn Site.add_recorder(self, other_areas: [Text] = [], compare_hour: Int? = none) -> Moored {
+pub fn Site.add_recorder(
+  self,
+  other_areas: [Text] = [],
+  compare_hour: Int? = none,
+  deployed_at: Moment? = none,
+) -> Moored {
   areas: List<Text> = [@area]
   body: Text = """
     \{"name": "Recorder", "areas": {json.encode(areas + other_areas)}, "visit": "{@visit}",
-     "deployed_at": "{Clock.now() - 120 * day}",
+     "deployed_at": "{deployed_at else (Clock.now() - 120 * day)}",
      "reserve": \{"battery_mwh": 1000, "storage_mb": 5000},
      "rated": \{"idle_microwatts": 1000, "listening_microwatts": 100000, "kb_per_hour": 345000}}
     """

@@ -1,0 +1,68 @@
+// Helpers for scenes in which a lone recorder's rates are learned. They start at 09:00 on day 0.
+import json
+import time
+import server/scenarios { day, wait }
+import ./site { Daily, Recording, Report, Site, midnight }
+import ./team { Moored, scientist }
+
+fn visit_on(days: Int) -> Text { team.add_visit("{time.date(midnight(days))}") }
+
+// A site whose boat is due on that day.
+pub fn site_until(days: Int) -> Site { Site { area: team.add_area("Site"), visit: visit_on(days) } }
+
+// A priority of rank 1.
+pub fn piling(first_day: Int, last_day: Int, hours: [Int] = [6, 7, 8, 9]) -> Daily {
+  Daily { name: "Piling", first_day, last_day, hours, rank: 1 }
+}
+
+// Whether each learned rate is within 1% of the real one.
+pub fn has_right_rates(recorder: Moored, idle_microwatts: Int = 1_000) -> Bool {
+  shown = recorder.status()
+  [
+    ("idle_microwatts", idle_microwatts),
+    ("listening_microwatts", 100_000),
+    ("kb_per_hour", 345_000),
+  ].all(((name, real)) => (shown.int_at("learned.{name}") - real).abs() * 100 <= real)
+}
+
+// A recorder with exact gauges, which follows its schedules and checks in daily at 09:00.
+pub data Device {
+  recorder: Moored,
+  battery_mwh: Int,
+  storage_mb: Int = 9_000_000,
+  given: List<Moment> = [],
+  recorded: List<Moment> = [],  // the start of each hour
+}
+
+pub fn Device.moored_at(place: Site, battery_mwh: Int) -> Device {
+  Device { recorder: place.add_recorder(deployed_at: Clock.now().round_down(1h)), battery_mwh }
+}
+
+// Checks in, and then runs until the next check-in is due.
+pub fn Device.run_day(edit self) {
+  now = Clock.now().round_down(1h)
+  recordings = @recorded
+    .filter(from => from >= now - day)
+    .map(from => { Recording { from, until: from + 1h } })
+
+  reply = Report { battery_mwh: @battery_mwh, storage_mb: @storage_mb, recordings }.send(@recorder)
+  @given.retain(from => from == now)
+  @given.append(team.hours_at(reply, "schedule.days").map(hour => team.at("{hour}:00:00Z")))
+
+  listened = @given.filter(from => from < now + day)
+  @battery_mwh = max(@battery_mwh - 24 - 100 * listened.size, 0)
+  @storage_mb -= 345 * listened.size
+  @recorded.append(listened)
+  wait(day)
+}
+
+// Gives it a new battery and empty storage, and moves it to a visit on that day.
+pub fn Device.service(edit self, next_visit_day: Int) {
+  body = json.object().put("visit", visit_on(next_visit_day)).finish()
+  expect scientist().patch("/recorders/{@recorder.id}", body).status() == 200
+  @battery_mwh = 50_000
+  @storage_mb = 9_000_000
+}
+
+// What was left at midnight, nine hours ago. It doesn't listen after its service date.
+pub fn Device.battery_at_midnight(self) -> Int { @battery_mwh + 9 }
