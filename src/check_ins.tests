@@ -6,7 +6,7 @@ import ./hours { Hour }
 import ./priority { Period }
 import ./rota { Member }
 import ./state { Area, Priority, Recorder, Visit }
-import ./supply { Rates }
+import ./supply { Rate, Rates }
 
 const rated = Rates { idle_microwatts: 1_000, listening_microwatts: 100_000, kb_per_hour: 300_000 }
 const reserve = Levels { battery_mwh: 5_000, storage_mb: 10_000 }
@@ -308,4 +308,91 @@ test "an unconfirmed hour that ended exactly 72 hours before the reading writes 
   recording = Recording { from: Moment.epoch(), until: hours.start_of(1) }
   _ = answer(edit state, "0", report_of([recording]), now)
   expect first_member(state, now).is_written_off == (extra > 0s)
+}
+
+// A lone recorder whose test says when it listens, and what its gauges read if they aren't right.
+// Its boat is overdue, so its schedules are empty.
+data Bench {
+  state: State,
+  real: Rates,
+  hour: Hour = 0,
+  battery_microwatt_hours: Int = 2_000_000_000,
+  storage_kb: Int = 5_000_000_000,
+  unreported: List<Recording> = [],
+}
+
+const hungry = Rates { idle_microwatts: 3_000, listening_microwatts: 130_000, kb_per_hour: 400_000 }
+
+fn Bench.new(real: Rates) -> Bench {
+  var bench = Bench { state: Season { fleet: [Hardware {}], delay_days: days }.first_state(), real }
+  bench.check_in()
+  bench
+}
+
+// One that uses just its ratings and is new, or one that uses more and has shown that.
+fn Bench.with_right_rates(is_hungry: Bool) -> Bench {
+  if not is_hungry { return Bench(rated) }
+  var bench = Bench(hungry)
+  for listening_hours in [0, 0, 0, 0, 0, 0, 0, 0, 6, 6, 6] {
+    bench.run(24, listening_hours)
+    bench.check_in()
+  }
+
+  bench
+}
+
+// It listens at the start of that time.
+fn Bench.run(edit self, moored_hours: Int, listening_hours: Int) {
+  @battery_microwatt_hours -= @real.idle_microwatts * moored_hours
+    + @real.listening_microwatts * listening_hours
+  @storage_kb -= @real.kb_per_hour * listening_hours
+  from = hours.start_of(@hour)
+  @unreported.push(Recording { from, until: from + 1h * listening_hours })
+  @hour += moored_hours
+}
+
+fn Bench.check_in(edit self, battery_mwh: Int? = none, storage_mb: Int? = none) {
+  report = CheckIn {
+    at: none,
+    battery_mwh: battery_mwh else max(@battery_microwatt_hours / 1000, 0),
+    storage_mb: storage_mb else max(@storage_kb / 1000, 0),
+    recordings: replace(edit @unreported, []),
+  }
+
+  _ = answer(edit @state, "0", report, hours.start_of(@hour))
+}
+
+fn Bench.service(edit self) {
+  @battery_microwatt_hours = 3_000_000_000
+  @storage_kb = 6_000_000_000
+}
+
+fn Bench.learned(self) -> Rates { first_member(@state, hours.start_of(@hour)).supply.rates }
+
+fn is_right(learned: Rate, real: Rate) -> Bool { (learned - real).abs() * 100 <= real }
+
+fn Bench.has_right_rates(self) -> Bool {
+  learned = @learned()
+  is_right(learned.idle_microwatts, @real.idle_microwatts)
+    and is_right(learned.listening_microwatts, @real.listening_microwatts)
+    and is_right(learned.kb_per_hour, @real.kb_per_hour)
+}
+
+// This can be more than the 28 samples that are kept.
+type Many = Int where 1 <= it <= 40
+
+test "right rates stay right while a battery reads 0, and after it's replaced or comes back" (
+  is_hungry: Bool,
+  is_replaced: Bool,
+  zero_readings: Many,
+  gap_hours: Gap,
+  listens: Bool,
+) {
+  var bench = Bench.with_right_rates(is_hungry)
+  for count in 0..zero_readings + 3 {
+    if is_replaced and count == zero_readings { bench.service() }
+    bench.run(gap_hours, if listens { gap_hours } else { 0 })
+    bench.check_in(battery_mwh: if count < zero_readings { 0 } else { none })
+    expect bench.has_right_rates()
+  }
 }

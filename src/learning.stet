@@ -83,6 +83,10 @@ pub fn History.forget_oldest(edit self, rated: Rates) {
 // A level rises when the recorder is serviced, or when one of the two readings is wrong. So neither
 // of those readings is used. If it undoes a fall, nor is any reading since that fall.
 fn trusted(rated: Rates, samples: [Sample]) -> List<Sample> {
+  claim every sample in result {
+    sample.from.levels.battery_mwh > 0 and sample.until.levels.battery_mwh > 0
+  }
+
   rises = samples.filter(sample => sample.is_rise(rated))
   suspect_times = rises.map(rise => {
     fall = samples.last_where(sample => rise.undoes(sample, rated))
