@@ -19,6 +19,7 @@ The ticket on compare hours leaves these open. Each has the answer that's built.
 10. An event is shown as recorded only if every minute of it is confirmed.
 11. A recorder never drops its compare hour just because a neighbor has that hour.
 12. Where no recorder has a `compare_hour`, every schedule is just as it was before there were compare hours.
+13. A battery that reads 0 is never learned from.
 
 ## Other rules
 - A recorder that would use its reserve just by staying moored gets an empty schedule, whose forecast says that the reserve isn't kept.

@@ -14,6 +14,11 @@ fn Sample.recorded_hours(self) -> F64 { F64(@recorded_micros) / 3.6e9 }
 fn Sample.used_mwh(self) -> Int { @from.levels.battery_mwh - @until.levels.battery_mwh }
 fn Sample.used_mb(self) -> Int { @from.levels.storage_mb - @until.levels.storage_mb }
 
+// A flat battery can't show what a recorder draws.
+fn Sample.has_flat_battery(self) -> Bool {
+  @from.levels.battery_mwh == 0 or @until.levels.battery_mwh == 0
+}
+
 // A battery gauge wanders, so a small rise is kept as it is. Dropping those would leave just the
 // errors that lean one way. It's small if it's under a day's listening and a quarter of the level.
 fn Sample.is_battery_rise(self, rated: Rates) -> Bool {
@@ -23,12 +28,13 @@ fn Sample.is_battery_rise(self, rated: Rates) -> Bool {
 
 fn Sample.is_rise(self, rated: Rates) -> Bool { @is_battery_rise(rated) or @used_mb() < 0 }
 
-// Whether this rise looks like the gauge coming back from that fall: the fall is at least half of
-// it, and the battery ends no fuller than before the fall. A service would have freed storage too.
+// Whether this rise looks like the gauge coming back from that fall: at least half of it makes up
+// for the fall, and the battery ends no fuller than before. A service would have freed storage too.
 fn Sample.undoes(self, fall: Sample, rated: Rates) -> Bool {
+  regained_mwh = @until.levels.battery_mwh - fall.until.levels.battery_mwh
   fall.until.at <= @from.at
     and @used_mb() >= 0
-    and fall.used_mwh() * 2 >= -@used_mwh()
+    and min(fall.used_mwh(), regained_mwh) * 2 >= -@used_mwh()
     and not (Sample { ..self, from: fall.from }).is_battery_rise(rated)
 }
 
@@ -94,7 +100,10 @@ fn trusted(rated: Rates, samples: [Sample]) -> List<Sample> {
   })
 
   samples.filter(sample => {
-    not suspect_times.any(((first, last)) => sample.from.at <= last and first <= sample.until.at)
+    not sample.has_flat_battery()
+      and not suspect_times.any(
+        ((first, last)) => sample.from.at <= last and first <= sample.until.at
+      )
   })
 }
 

@@ -77,6 +77,15 @@ test "a wrong reading stays discredited, however long the recorder is then quiet
   expect learned_rates(rated, history.samples) == rated
 }
 
+test "a battery that's back from 0 doesn't discredit a real fall before that" {
+  var history = new_history()
+  history.add_day_using(600_000, 1_800, 6)
+  real_samples = copy history.samples
+  history.add_day_using(400_000, 0, 0)
+  history.add_day_using(-399_000, 0, 0)
+  expect trusted(rated, history.samples) == real_samples
+}
+
 test "a stuck gauge only halves the rates" {
   var history = new_history()
   history.add_day_using(0, 0, 6)

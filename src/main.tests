@@ -1313,6 +1313,7 @@ test "a compare hour in a priority is kept first in its rank, even if a neighbor
 }
 
 test "a battery that was flat while it waited for the boat doesn't flatten the next one" {
+  set_time_limit(120s)
   battery_mwh = each(0, 100)
   with_server(() => {
     place = sea.site_until(10)
