@@ -1,10 +1,7 @@
 # Notes
 
 ## Open questions
-The ticket on compare hours leaves these open. Each has the answer that's built.
-1. **What if a recorder can't afford its compare hour on every day?** The ticket asks for every day, but rules 1, 2 and 9 outrank it. So compare hours are cut for the reserve, routine ones for priority hours, and those in a priority for a higher rank. They're cut evenly, and only the schedule shows that some are missing.
-2. **May a compare hour in a priority displace other priority hours?** Yes. It's kept as an uncovered hour of its rank, even if a neighbor has it (rule 11): after that rank's events, or in its place if it's in one, and ahead of the rank's other hours. So recorders that are short may share that hour while another of its rank, or a lower one, goes uncovered. A compare hour outside every priority never does that.
-3. **Does a routine compare hour come before taking turns at priority hours?** Yes, since a neighbor that can be depended on has those. It comes after all doubling up.
+None.
 
 ## Rules that must always hold
 1. No new schedule is forecast to use a recorder's reserve, of battery or of storage, before its service date is over. No rank or event makes an exception.
@@ -37,6 +34,8 @@ The ticket on compare hours leaves these open. Each has the answer that's built.
 - A recorder is short of a rank if its latest schedule left an hour of that rank uncovered, even to double up on a higher one. That's as the ranks were at its check-in. One that was short before there were ranks is short of rank 2.
 - Neighbors also take turns by the hour, with what they have to spare. They take turns at priority hours, after all three ranks and compare hours, and ahead of other routine hours, once one of them spends over half its budget on those. Turns are spread evenly, whatever the hours' ranks and events. Two may overlap while an hour changes hands, or for good if one's turn is the other's compare hour.
 - A recorder listens in its compare hour whatever its neighbors do, ahead of its other routine hours. That includes today's, if it hasn't begun. Two recorders that have the same compare hour, and can't afford every day, cut the routine ones in the same order, so they keep days in common.
+- Compare hours are cut for the reserve, routine ones for priority hours, and those in a priority for a higher rank. They're cut evenly, and only the schedule shows that some are missing.
+- A routine compare hour comes after all doubling up, and before taking turns at priority hours.
 - A `compare_hour` of `null` in a new recorder means that it has none.
 - In an area, an hour has the highest rank of the priorities that include it. A recorder cuts routine hours first, then rank 3, then 2, then 1, across all of its areas.
 - Within a rank, the hours of that rank's events are kept first, earliest first, then its compare hours, and its other hours are cut evenly. So the last event that a recorder reaches may be partly covered, and a neighbor can finish it. An event that has begun, or runs past the service date, is treated like any other. An event's hour that has a higher rank from another priority is planned as that priority's.

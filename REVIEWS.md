@@ -38,8 +38,8 @@ Recorders are rated at 1,000 microwatts idle, 100,000 listening and 345,000 kB a
 ### For the owner to decide
 These are as README.md or NOTES.md describes them, but could hurt.
 - **A delay's list can miss more than "a few" hours.** In 200 drawn fleets of 2 to 4 recorders, the buoys checked in in reverse order after a 10-day delay. In 56, priority hours that weren't listed were lost, 18 at worst. Counting routine hours too, it was 78 fleets, and 54 hours at worst. Real buoys keep no order, so read the outlook again once they've checked in.
-- **A compare hour inside a priority can halve its coverage** (open question 2). Two recorders afford 10 hours each, and a rank 1 priority has hours 0 and 1 on ten days. With `compare_hour` 0 they cover 10 of its 20 hours, and without it all 20.
-- **A recorder may get no compare hour at all, with no warning** (open question 1). That's so if it affords 20 hours, and a priority has 20 at other times of day.
+- **A compare hour inside a priority can halve its coverage**. Two recorders afford 10 hours each, and a rank 1 priority has hours 0 and 1 on ten days. With `compare_hour` 0 they cover 10 of its 20 hours, and without it all 20.
+- **A recorder may get no compare hour at all, with no warning**. That's so if it affords 20 hours, and a priority has 20 at other times of day.
 - **Doubling up can go on for good, and free nothing.** B hears X and Y, A hears X and Z, and each affords 20 hours. Rank 1 events are in hours 6 and 7, for 10 days in X and 20 in Y. B needs the first ten days for Y anyway, yet A spends everything on those same hours, and Z's 20 hours of rank 2 stay uncovered.
 - **A silent recorder counts as coverage even if it's forecast to run flat.** After its listening rating was tripled, its forecast was -27,793 mWh, and the outlook still showed all 40 priority hours as covered.
 - **A second's gap between files costs the whole minute.** An hour of 59-second files, one each minute, is reported as 0 minutes. Any such gap keeps an event from being `is_recorded`.
