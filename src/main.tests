@@ -1331,3 +1331,13 @@ test "a battery that was flat while it waited for the boat doesn't flatten the n
     expect device.battery_at_midnight() >= 1_000
   })
 }
+
+test "long listening doesn't undo an idle draw that was learned from quiet days" {
+  idle_microwatts = each(100, 500)
+  with_server(() => {
+    recorder = sea.piling_site().add_recorder(idle_microwatts: idle_microwatts)
+    listening_hours = List.filled(28, 0) + List.filled(28, 15)
+    for report in sea.readings(60_000, 1_000_000, 24, listening_hours) { _ = report.send(recorder) }
+    expect has_right_rates(recorder)
+  })
+}

@@ -15,6 +15,38 @@ pub fn piling(first_day: Int, last_day: Int, hours: [Int] = [6, 7, 8, 9]) -> Dai
   Daily { name: "Piling", first_day, last_day, hours, rank: 1 }
 }
 
+// The boat is due on day 60, and there are 40 priority hours.
+pub fn piling_site() -> Site {
+  place = site_until(60)
+  _ = place.add(piling(1, 10))
+  place
+}
+
+// Exact readings that are `gap_hours` apart and end now. Between each and the next, the recorder
+// listens for that many hours.
+pub fn readings(
+  battery_mwh: Int,
+  storage_mb: Int,
+  gap_hours: Int,
+  listening_hours: [Int],
+) -> List<Report> {
+  var at = Clock.now() - 1h * (gap_hours * listening_hours.size)
+  var reports: List<Report> = [Report { at, battery_mwh, storage_mb }]
+  for hours in listening_hours {
+    last = reports[reports.size - 1]
+    reports.push(Report {
+      at: at + 1h * gap_hours,
+      battery_mwh: last.battery_mwh - gap_hours - 100 * hours,
+      storage_mb: last.storage_mb - 345 * hours,
+      recordings: if hours == 0 { [] } else { [Recording { from: at, until: at + 1h * hours }] },
+    })
+
+    at += 1h * gap_hours
+  }
+
+  reports
+}
+
 // Whether each learned rate is within 1% of the real one.
 pub fn has_right_rates(recorder: Moored, idle_microwatts: Int = 1_000) -> Bool {
   shown = recorder.status()

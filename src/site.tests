@@ -64,13 +64,15 @@ pub fn Site.add_recorder(
   other_areas: [Text] = [],
   compare_hour: Int? = none,
   deployed_at: Moment? = none,
+  idle_microwatts: Int = 1_000,
 ) -> Moored {
   areas: List<Text> = [@area]
   body: Text = """
     \{"name": "Recorder", "areas": {json.encode(areas + other_areas)}, "visit": "{@visit}",
      "deployed_at": "{deployed_at else (Clock.now() - 120 * day)}",
      "reserve": \{"battery_mwh": 1000, "storage_mb": 5000},
-     "rated": \{"idle_microwatts": 1000, "listening_microwatts": 100000, "kb_per_hour": 345000}}
+     "rated": \{"idle_microwatts": {idle_microwatts}, "listening_microwatts": 100000,
+               "kb_per_hour": 345000}}
     """
   hour = compare_hour else return team.register(body)
   team.register(team.with_compare_hour(body, "{hour}"))
