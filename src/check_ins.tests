@@ -323,8 +323,11 @@ data Bench {
 
 const hungry = Rates { idle_microwatts: 3_000, listening_microwatts: 130_000, kb_per_hour: 400_000 }
 
-fn Bench.new(real: Rates) -> Bench {
-  var bench = Bench { state: Season { fleet: [Hardware {}], delay_days: days }.first_state(), real }
+fn Bench.new(real: Rates, rating: Rates = rated) -> Bench {
+  var state = Season { fleet: [Hardware {}], delay_days: days }.first_state()
+  recorder = state.recorders.get("0") else panic("the season has one")
+  state.recorders.put("0", Recorder { ..recorder, rated: rating })
+  var bench = Bench { state, real }
   bench.check_in()
   bench
 }
@@ -395,4 +398,57 @@ test "right rates stay right while a battery reads 0, and after it's replaced or
     bench.check_in(battery_mwh: if count < zero_readings { 0 } else { none })
     expect bench.has_right_rates()
   }
+}
+
+// The lowest is a sixtieth of what `hungry` draws.
+type IdleRating = Int where 50 <= it <= 6_000
+type Quarters = Int where 1 <= it <= 4
+
+test "however long it then listens, it keeps the rates that quiet days and listening have shown" (
+  idle_microwatts: IdleRating,
+  quiet_weeks: Quarters,
+  gap_days: Few,
+  listening_quarters: Quarters,
+) {
+  var bench = Bench(hungry, Rates { ..rated, idle_microwatts })
+  for _ in 0..quiet_weeks {
+    bench.run(7 * 24, 0)
+    bench.check_in()
+  }
+
+  for _ in 0..32 {
+    bench.run(gap_days * 24, gap_days * 6 * listening_quarters)
+    bench.check_in()
+    expect bench.has_right_rates()
+  }
+}
+
+test "steady quiet days show the idle draw, whatever listening then costs and reports" (
+  idle_microwatts: IdleRating,
+  seed: u64,
+  is_reported: Bool,
+) {
+  var bench = Bench(hungry, Rates { ..rated, idle_microwatts }), rng = random.new(seed)
+  for _ in 0..7 {
+    bench.run(24, 0)
+    bench.check_in()
+  }
+
+  for _ in 0..40 {
+    bench.real.listening_microwatts = 80_000 + 1_000 * rng.below(120)
+    bench.run(24, 1 + rng.below(24))
+    if not is_reported { bench.unreported.clear() }
+    bench.check_in()
+    expect is_right(bench.learned().idle_microwatts, hungry.idle_microwatts)
+  }
+}
+
+test "days of unequal listening show the idle draw, with no quiet one" (seed: u64) {
+  var bench = Bench(hungry), rng = random.new(seed)
+  for _ in 0..28 {
+    bench.run(24, 12 + rng.below(13))
+    bench.check_in()
+  }
+
+  expect (bench.learned().idle_microwatts - hungry.idle_microwatts).abs() <= 300
 }
