@@ -443,12 +443,15 @@ test "steady quiet days show the idle draw, whatever listening then costs and re
   }
 }
 
-test "days of unequal listening show the idle draw, with no quiet one" (seed: u64) {
-  var bench = Bench(hungry), rng = random.new(seed)
-  for _ in 0..28 {
-    bench.run(24, 12 + rng.below(13))
+test "two spells of unequal listening show the idle draw, with no quiet day" (
+  more_hours: Few,
+  fewer_hours: Few,
+) {
+  var bench = Bench(hungry)
+  for day in 0..28 {
+    bench.run(24, if day < 14 { 16 + more_hours } else { 13 - fewer_hours })
     bench.check_in()
   }
 
-  expect (bench.learned().idle_microwatts - hungry.idle_microwatts).abs() <= 300
+  expect bench.has_right_rates()
 }

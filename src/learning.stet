@@ -13,6 +13,7 @@ fn Sample.moored_hours(self) -> F64 { (@until.at - @from.at).float_seconds() / 3
 fn Sample.recorded_hours(self) -> F64 { F64(@recorded_micros) / 3.6e9 }
 fn Sample.used_mwh(self) -> Int { @from.levels.battery_mwh - @until.levels.battery_mwh }
 fn Sample.used_mb(self) -> Int { @from.levels.storage_mb - @until.levels.storage_mb }
+fn Sample.shows_listening(self) -> Bool { @recorded_micros > 0 or @used_mb() > 0 }
 
 // A flat battery can't show what a recorder draws.
 fn Sample.has_flat_battery(self) -> Bool {
@@ -56,9 +57,21 @@ pub data History {
 // Over a shorter time, a gauge's error could be as large as what was used.
 const shortest_sample = 6h
 
-// This many are kept with listening and as many without, so that a long quiet spell doesn't make us
-// forget what listening costs.
+// A sample is forgotten once this many newer ones replace it.
 const samples_kept = 28
+
+// Those without recordings are in order of how surely the recorder was just idling.
+type Kind = quiet | unreported | recorded
+
+fn Sample.kind(self) -> Kind {
+  if @recorded_micros > 0 { return :recorded }
+  if @used_mb() > 0 { :unreported } else { :quiet }
+}
+
+// A long quiet spell mustn't make us forget what listening costs, nor the other way round.
+fn Sample.replaces(self, older: Sample) -> Bool {
+  if older.kind() is :recorded { @kind() is :recorded } else { Int(@kind()) <= Int(older.kind()) }
+}
 
 // A rise in the battery is kept however soon it comes, since it shows that the baseline is suspect.
 pub fn History.add(edit self, reading: Reading, rated: Rates) {
@@ -76,11 +89,9 @@ pub fn History.forget_oldest(edit self, rated: Rates) {
   var candidates = trusted(rated, @samples)
   if @samples.last() is some(newest) and newest.is_rise(rated) { candidates.push(newest) }
 
-  var kept = List<Sample>(), quiet = 0, listening = 0
+  var kept = List<Sample>()
   for sample in reverse candidates {
-    edit count = if sample.recorded_micros == 0 { quiet } else { listening }
-    count += 1
-    if count <= samples_kept { kept.push(sample) }
+    if kept.count(newer => newer.replaces(sample)) < samples_kept { kept.push(sample) }
   }
 
   @samples = kept.reversed()
@@ -191,9 +202,18 @@ fn centered(points: [Point]) -> List<Point> {
   })
 }
 
-// How strongly each factor is drawn toward 1 if the gauge is exact, compared with the points'
-// weight.
-const least_pull = 0.00001
+// How strongly each factor is drawn toward 1 if the gauge is exact, in microwatt hours squared.
+data Pull { idle: F64, listening: F64 }
+
+fn pull_on(points: [Point], has_quiet_sample: Bool) -> Pull {
+  // That tells the two apart. What's left is for listening so brief that it's lost in rounding.
+  if has_quiet_sample { return Pull { idle: 0.0, listening: 1e6 } }
+
+  // Without a limit, long listening would outweigh all that the points show of idling.
+  weight = points.sum(point => point.idle.powi(2) + point.listening.powi(2))
+  pull = min(0.00001 * weight, 1e8)
+  Pull { idle: pull, listening: pull }
+}
 
 // How far off a rating may well be, as a share of it.
 const idle_doubt = 1.0
@@ -203,16 +223,18 @@ const listening_doubt = 0.33
 // listen for the same share of their time can't tell the two apart. The pull then settles it, with
 // the smallest change to the ratings that explains the total. It grows with the gauge's variance,
 // since noise would otherwise move much of the listening's cost to idling, or the other way.
-fn fit(points: [Point], variance: F64) -> (F64, F64) {
+fn fit(points: [Point], pull: Pull, variance: F64) -> (F64, F64) {
   var idle_squares = points.sum(point => point.idle * point.idle)
   var listening_squares = points.sum(point => point.listening * point.listening)
   products = points.sum(point => point.idle * point.listening)
   idle_excess = points.sum(point => point.idle * point.excess)
   listening_excess = points.sum(point => point.listening * point.excess)
 
-  pull = least_pull * (idle_squares + listening_squares)
-  idle_squares += pull + variance / idle_doubt.powi(2)
-  listening_squares += pull + variance / listening_doubt.powi(2)
+  // The first term keeps the determinant above 0 where the pull is lost in rounding.
+  idle_squares += idle_squares * 1e-12 + pull.idle + variance / idle_doubt.powi(2)
+  listening_squares += listening_squares * 1e-12
+    + pull.listening
+    + variance / listening_doubt.powi(2)
   determinant = idle_squares * listening_squares - products * products
   (
     (idle_excess * listening_squares - listening_excess * products) / determinant,
@@ -221,18 +243,50 @@ fn fit(points: [Point], variance: F64) -> (F64, F64) {
 }
 
 // How noisy the gauge is, judging by what a fit leaves unexplained.
-fn gauge_variance(points: [Point], sample_count: Size) -> F64 {
+fn gauge_variance(points: [Point], pull: Pull, sample_count: Size) -> F64 {
   // With no recordings that may be listening, and idling has to answer for all of it.
   if points.all(point => point.listening == 0.0) { return 0.0 }
 
-  (x, y) = fit(points, 0.0)
+  (x, y) = fit(points, pull, 0.0)
   points.sum(point => (point.excess - x * point.idle - y * point.listening).powi(2))
     / F64(max(sample_count - 2, 1))
+}
+
+// The idle draw, if enough quiet samples agree on it to within a tenth, and a reading's rounding.
+// A gauge that's noisy, coarse or stuck doesn't give that. Six days leave room for a service, which
+// costs a sample or two of the week that's kept at least.
+fn steady_microwatts(quiet: [Sample]) -> F64? {
+  moored_hours = quiet.sum(sample => sample.moored_hours())
+  used_mwh = quiet.sum(sample => sample.used_mwh())
+  if quiet.size < 3 or moored_hours < 6.0 * 24.0 or used_mwh <= 0 { return none }
+
+  milliwatts = F64(used_mwh) / moored_hours
+  is_steady = quiet.all(sample => {
+    expected_mwh = milliwatts * sample.moored_hours()
+    (F64(sample.used_mwh()) - expected_mwh).abs() <= expected_mwh / 10.0 + 1.0
+  })
+
+  if is_steady { milliwatts * 1000.0 } else { none }
+}
+
+// Like `fit`, when x is known. Returns y.
+fn fit_listening(points: [Point], pull: Pull, x: F64) -> F64 {
+  points.sum(point => point.listening * (point.excess - x * point.idle))
+    / (points.sum(point => point.listening.powi(2)) + pull.listening)
 }
 
 // Returns how many times their ratings the idle and the listening draw are.
 fn battery_factors(rated: Rates, samples: [Sample]) -> (F64, F64) {
   points = points_of(rated, samples)
-  (idle, listening) = fit(points, gauge_variance(points, samples.size))
+  quiet = samples.filter(sample => not sample.shows_listening())
+  pull = pull_on(points, not quiet.is_empty())
+
+  // Otherwise, listening whose cost varies would look like noise, and draw this to its rating.
+  if steady_microwatts(quiet) is some(microwatts) {
+    idle_factor = microwatts / F64(rated.idle_microwatts)
+    return (idle_factor, 1.0 + fit_listening(points, pull, idle_factor - 1.0))
+  }
+
+  (idle, listening) = fit(points, pull, gauge_variance(points, pull, samples.size))
   (1.0 + idle, 1.0 + listening)
 }
