@@ -3,7 +3,7 @@ import tasks
 import server/access_test { Customer }
 import server/request_search
 import server/scenarios { anonymous, as_user, day, kill, start, wait }
-import ./sea { Device, has_right_rates }
+import ./sea { Device, has_all_piling, has_right_rates }
 import ./site { Buoy, Daily, Recording, Report, Site, day_30, hours_through_day_20, midnight }
 import ./team { Moored, add_area, add_priority, add_recorder, add_visit, hours_at, scientist }
 
@@ -1339,5 +1339,32 @@ test "long listening doesn't undo an idle draw that was learned from quiet days"
     listening_hours = List.filled(28, 0) + List.filled(28, 15)
     for report in sea.readings(60_000, 1_000_000, 24, listening_hours) { _ = report.send(recorder) }
     expect has_right_rates(recorder)
+  })
+}
+
+test "storage that read 0 for two days teaches nothing, even if the battery did too" {
+  has_both = each(false, true)
+  with_server(() => {
+    recorder = sea.piling_site().add_recorder()
+    var reports = sea.readings(50_000, 250_000, 24, List.filled(10, 4))
+    for edit report in reports[3..5] {
+      report.storage_mb = 0
+      if has_both { report.battery_mwh = 0 }
+    }
+
+    for report in reports[..10] { _ = report.send(recorder) }
+    expect has_all_piling(reports[10].send(recorder)) and has_right_rates(recorder)
+  })
+}
+
+test "storage that read 0 an hour ago teaches nothing" {
+  with_server(() => {
+    recorder = sea.piling_site().add_recorder()
+    var reports = sea.readings(50_000, 250_000, 1, List.filled(8, 1))
+    reports[6].storage_mb = 0
+    for report in reports[..7] { _ = report.send(recorder) }
+    for report in reports[7..] {
+      expect has_all_piling(report.send(recorder)) and has_right_rates(recorder)
+    }
   })
 }

@@ -1,7 +1,7 @@
 // Helpers for scenes in which a lone recorder's rates are learned. They start at 09:00 on day 0.
 import json
 import time
-import server/scenarios { day, wait }
+import server/scenarios { Reply, day, wait }
 import ./site { Daily, Recording, Report, Site, midnight }
 import ./team { Moored, scientist }
 
@@ -20,6 +20,11 @@ pub fn piling_site() -> Site {
   place = site_until(60)
   _ = place.add(piling(1, 10))
   place
+}
+
+pub fn has_all_piling(reply: Reply) -> Bool {
+  given = team.hours_at(reply, "schedule.days")
+  piling(1, 10).all_hours().all(hour => given.has(hour))
 }
 
 // Exact readings that are `gap_hours` apart and end now. Between each and the next, the recorder
