@@ -317,17 +317,17 @@ data Bench {
   real: Rates,
   hour: Hour = 0,
   battery_microwatt_hours: Int = 2_000_000_000,
-  storage_kb: Int = 5_000_000_000,
+  storage_kb: Int,
   unreported: List<Recording> = [],
 }
 
 const hungry = Rates { idle_microwatts: 3_000, listening_microwatts: 130_000, kb_per_hour: 400_000 }
 
-fn Bench.new(real: Rates, rating: Rates = rated) -> Bench {
+fn Bench.new(real: Rates, rating: Rates = rated, storage_mb: Int = 5_000_000) -> Bench {
   var state = Season { fleet: [Hardware {}], delay_days: days }.first_state()
   recorder = state.recorders.get("0") else panic("the season has one")
   state.recorders.put("0", Recorder { ..recorder, rated: rating })
-  var bench = Bench { state, real }
+  var bench = Bench { state, real, storage_kb: storage_mb * 1000 }
   bench.check_in()
   bench
 }
@@ -454,4 +454,60 @@ test "two spells of unequal listening show the idle draw, with no quiet day" (
   }
 
   expect bench.has_right_rates()
+}
+
+type Gauges = battery | storage | both
+data Dropout { gauges: Gauges, level: LowLevel, first: Few, readings: Many }
+
+fn Dropout.shows(self, gauge: Gauges, count: Int) -> Int? {
+  is_out = (@gauges == gauge or @gauges is :both) and @first <= count < @first + @readings
+  if is_out { @level } else { none }
+}
+
+test "whichever levels drop out, and for however long, they've taught nothing once they're back" (
+  dropout: Dropout,
+  gap_hours: Gap,
+  listens: Bool,
+) {
+  var bench = Bench(rated)
+  back = dropout.first + dropout.readings
+  for count in 1..back + 8 {
+    bench.run(gap_hours, if listens { gap_hours } else { 0 })
+    bench.check_in(dropout.shows(:battery, count), dropout.shows(:storage, count))
+    if count >= back { expect bench.learned() == rated }
+  }
+}
+
+test "right rates stay right while storage reads 0, and after it's replaced or comes back" (
+  is_hungry: Bool,
+  is_replaced: Bool,
+  zero_readings: Many,
+  gap_hours: Gap,
+  listens: Bool,
+) {
+  var bench = Bench.with_right_rates(is_hungry)
+  for count in 0..zero_readings + 3 {
+    if is_replaced and count == zero_readings { bench.service() }
+    bench.run(gap_hours, if listens { gap_hours } else { 0 })
+    bench.check_in(storage_mb: if count < zero_readings { 0 } else { none })
+    expect bench.has_right_rates()
+  }
+}
+
+// Here the fall is real, though it's most of the rise that follows.
+test "a service isn't taken for the end of a dropout, even if storage had run out" {
+  var bench = Bench(hungry, storage_mb: each(40_000, 900_000))
+  (battery_microwatt_hours, storage_kb) = (bench.battery_microwatt_hours, bench.storage_kb)
+  for listening_hours in [100, 0, 0] {
+    bench.run(100, listening_hours)
+    bench.check_in()
+  }
+
+  bench = Bench { ..bench, battery_microwatt_hours, storage_kb }
+  listening_hours = each(0, 1)
+  for _ in 0..3 {
+    bench.run(24, listening_hours)
+    bench.check_in()
+    expect bench.has_right_rates()
+  }
 }
