@@ -16,7 +16,7 @@ None.
 10. An event is shown as recorded only if every minute of it is confirmed.
 11. A recorder never drops its compare hour just because a neighbor has that hour.
 12. Where no recorder has a `compare_hour`, every schedule is just as it was before there were compare hours.
-13. A battery that reads 0 is never learned from.
+13. A battery that reads 0, and a level that drops out and comes back, are never learned from.
 14. With an exact gauge, long listening never undoes an idle draw that quiet days have shown.
 15. A recorder that really uses more than its ratings is learned to.
 
@@ -44,7 +44,9 @@ None.
 - Events belong to one priority, so two priorities whose hours meet have separate events.
 - Neighbors adjust to each other one at a time, so along a chain of areas a few priority hours can go uncovered that a better sharing would cover.
 - A forecast counts the whole hour of the latest reading, and the whole of any hour with a recording since that reading. Before its first schedule, a recorder is taken to have been listening all the time.
-- Rates are learned from readings at least 6 hours apart: the latest 28 stretches with recordings, and the latest 28 without. Listening that isn't reported doesn't push out the latest 28 quiet ones. Both readings around a rise in battery or storage are ignored, unless the battery rose by no more than a day's rated listening and a quarter of its level, which is put down to the gauge. If the battery rises back from a sudden fall and no storage is freed, every reading since the fall is ignored too. The noisier the gauge, the closer the rates stay to their ratings. A learned rate is never under half of its rating, and changing `rated` starts the learning again.
+- Rates are learned from readings at least 6 hours apart: the latest 28 stretches with recordings, and the latest 28 without. Listening that isn't reported doesn't push out the latest 28 quiet ones. Both readings around a rise in battery or storage are ignored, unless the battery rose by no more than a day's rated listening and a quarter of its level, which is put down to the gauge. The noisier the gauge, the closer the rates stay to their ratings. A learned rate is never under half of its rating, and changing `rated` starts the learning again.
+- If either level rises back from a sudden fall, every reading since the fall is ignored too, and so is any stretch before a rise in which that level was stuck. A rise is a service instead if it frees the storage that the fall's recordings took. Until a dropout is over, one that isn't to 0 looks like consumption.
+- Storage that falls to 0 is learned from only if that's at most ten times what its recorded or scheduled hours are rated to take. While it stays at 0, only stretches with neither are learned from.
 - If there are at least three quiet stretches, which cover 6 days and each agree on the idle draw to within a tenth, it's learned from those alone. Otherwise it's fitted along with the cost of listening, and listening whose cost varies counts as noise of the gauge.
 - A fall in the battery that never comes back is learned as consumption. If a cell failed, the recorder may listen too little until `rated` is changed.
 - Listening since the newest reported recording is worked out from the storage that it took, for learning only. If its stretches have under an hour of reported recordings, its storage rate comes from the hours that it was scheduled for, and is at least its rating.

@@ -478,6 +478,21 @@ test "whichever levels drop out, and for however long, they've taught nothing on
   }
 }
 
+test "gauges that drop out at different times and come back together teach nothing" {
+  var bench = Bench(rated)
+  (battery_from, storage_from) = each((2, 4), (4, 2))
+  (low_mwh, low_mb) = (each(0, 500), each(0, 500))
+  for day in 1..=9 {
+    bench.run(24, 0)
+    bench.check_in(
+      if battery_from <= day < 7 { low_mwh } else { none },
+      if storage_from <= day < 7 { low_mb } else { none },
+    )
+  }
+
+  expect bench.learned() == rated
+}
+
 test "right rates stay right while storage reads 0, and after it's replaced or comes back" (
   is_hungry: Bool,
   is_replaced: Bool,

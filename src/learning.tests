@@ -86,6 +86,13 @@ test "a battery that's back from 0 doesn't discredit a real fall before that" {
   expect trusted(rated, history.samples) == real_samples
 }
 
+test "a little storage that's freed doesn't discredit the days since it last listened" {
+  var history = new_history()
+  for hours in [6, 0, 0, 0] { history.add_day(rated, hours) }
+  history.add_day_using(120, -1, 0)
+  expect trusted(rated, history.samples).size == 3
+}
+
 test "a stuck gauge only halves the rates" {
   var history = new_history()
   history.add_day_using(0, 0, 6)
