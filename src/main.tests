@@ -1368,3 +1368,20 @@ test "storage that read 0 an hour ago teaches nothing" {
     }
   })
 }
+
+test "ten days of failed recording cost no priority hour after a service" {
+  set_time_limit(120s)
+  with_server(() => {
+    place = sea.site_until(60)
+    later = sea.piling(62, 121)
+    _ = (place.add(sea.piling(1, 60)), place.add(later))
+    var device = Device.moored_at(place, 50_000)
+    device.failed_days = List.filled_by(10, i => 10 + i)
+    for _ in 0..60 { device.run_day() }
+
+    device.service(next_visit_day: 240)
+    for _ in 60..=240 { device.run_day() }
+    expect later.all_hours().count(hour => device.recorded.has(team.at("{hour}:00:00Z"))) == 240
+    expect device.battery_at_midnight() >= 1_000
+  })
+}

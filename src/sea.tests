@@ -67,6 +67,7 @@ pub data Device {
   recorder: Moored,
   battery_mwh: Int,
   storage_mb: Int = 9_000_000,
+  failed_days: List<Int> = [],  // It's powered in its hours, but saves nothing.
   given: List<Moment> = [],
   recorded: List<Moment> = [],  // the start of each hour
 }
@@ -88,8 +89,10 @@ pub fn Device.run_day(edit self) {
 
   listened = @given.filter(from => from < now + day)
   @battery_mwh = max(@battery_mwh - 24 - 100 * listened.size, 0)
-  @storage_mb -= 345 * listened.size
-  @recorded.append(listened)
+  saved =
+    listened.filter(from => not @failed_days.any(days => from.round_down(day) == midnight(days)))
+  @storage_mb -= 345 * saved.size
+  @recorded.append(saved)
   wait(day)
 }
 
