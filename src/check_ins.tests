@@ -24,6 +24,8 @@ data Hardware {
   silence: Period? = none,   // Its buoy doesn't check in.
   dropout: Period? = none,   // Its gauge reads 0.
   lost_at: Hour? = none,     // From then on it neither listens nor checks in.
+  failure: Period? = none,   // It's powered in its hours, but saves nothing.
+  stoppage: Period? = none,  // It isn't powered in its hours.
   schedule: Set<Hour> = Set(),
   unreported: List<Hour> = [],
 }
@@ -35,10 +37,12 @@ fn Hardware.is_in_touch(self, hour: Hour) -> Bool {
 }
 
 fn Hardware.run_for(edit self, hour: Hour) -> Bool {
-  listens = @schedule.has(hour) and not @is_lost(hour)
+  is_stopped = @stoppage is some(period) and period.includes(hour)
+  listens = @schedule.has(hour) and not @is_lost(hour) and not is_stopped
   @battery_mwh -= 2
   if not listens { return false }
   @battery_mwh -= 130
+  if @failure is some(period) and period.includes(hour) { return false }
   @storage_mb -= 400
   @unreported.push(hour)
   true
@@ -75,7 +79,7 @@ data Season {
   delay_days: Int = 0,  // The boat is due this much earlier at first, and is delayed on day 40.
 }
 
-data Outcome { fleet: List<Hardware>, missed_priority_hours: Int }
+data Outcome { fleet: List<Hardware>, missed_priority_hours: Int, learned: Rates }
 
 const visit = Visit { name: "Boat", date: Date.from_day_number(days - 1) }
 
@@ -120,7 +124,8 @@ fn Season.run(self, seed: u64) -> Outcome {
     }
   }
 
-  Outcome { fleet, missed_priority_hours }
+  learned = first_member(state, hours.start_of(days * 24)).supply.rates
+  Outcome { fleet, missed_priority_hours, learned }
 }
 
 test "with an exact gauge, reserve and priority hours are kept even if recordings come late" {
@@ -525,4 +530,46 @@ test "a service isn't taken for the end of a dropout, even if storage had run ou
     bench.check_in()
     expect bench.has_right_rates()
   }
+}
+
+// Up to 40 days that begin and end at any hour, and are over by day 80.
+data Spell { first: Int where 0 <= it <= 960, size: Int where 1 <= it <= 960 }
+
+fn Spell.period(self) -> Period { Period { from: @first, until: @first + @size } }
+
+type Pace = Int where 0 <= it <= 3
+
+test "hours that saved nothing, powered or not, leave the rates, reserve and later priority right" (
+  failure: Spell,
+  stoppage: Spell?,
+  pace: Pace,
+  is_late: Bool,
+) {
+  set_time_limit(120s)
+  hardware = Hardware {
+    failure: failure.period(),
+    stoppage: stoppage?.period(),
+    report_delay: if is_late { 72 } else { 0 },
+  }
+
+  outcome = Season { fleet: [hardware], check_in_hours: [24, 12, 72, 168][pace] }.run(0)
+  expect is_right(outcome.learned.idle_microwatts, 2_000)
+  expect is_right(outcome.learned.listening_microwatts, 130_000)
+  expect outcome.learned.kb_per_hour == 400_000
+  expect outcome.missed_priority_hours == 0
+  expect outcome.fleet[0].battery_mwh >= reserve.battery_mwh
+}
+
+test "with a noisy gauge, ten days that saved nothing cost no more than the gauge's error" {
+  spell = Period { from: 10 * 24, until: 20 * 24 }
+  hardware = each(Hardware { failure: spell }, Hardware { stoppage: spell })
+  outcome = Season { fleet: [Hardware { ..hardware, gauge_error_mwh: 600 }] }.run(u64(each(0..6)))
+  expect outcome.missed_priority_hours <= 10
+  expect reserve.battery_mwh - 600 <= outcome.fleet[0].battery_mwh <= reserve.battery_mwh + 3_000
+}
+
+test "a recorder that never saves anything is learned to, and keeps its reserve" {
+  outcome = Season { fleet: [Hardware { failure: Period { from: 0, until: days * 24 } }] }.run(0)
+  expect is_right(outcome.learned.listening_microwatts, 130_000)
+  expect outcome.fleet[0].battery_mwh >= reserve.battery_mwh
 }
