@@ -1,7 +1,8 @@
 # Notes
 
 ## Open questions
-None.
+Each has the answer that's built.
+1. **What if failed recording reads just like a recorder that uses more than its ratings?** That's so if it's powered in under half of the hours that it didn't record, and has no sound stretch of that kind to compare. It's learned as consumption, since rule 15 and the reserve matter more. The recorder may then listen too little until `rated` is changed.
 
 ## Rules that must always hold
 1. No new schedule is forecast to use a recorder's reserve, of battery or of storage, before its service date is over. No rank or event makes an exception.
@@ -44,12 +45,14 @@ None.
 - Events belong to one priority, so two priorities whose hours meet have separate events.
 - Neighbors adjust to each other one at a time, so along a chain of areas a few priority hours can go uncovered that a better sharing would cover.
 - A forecast counts the whole hour of the latest reading, and the whole of any hour with a recording since that reading. Before its first schedule, a recorder is taken to have been listening all the time.
-- Rates are learned from readings at least 6 hours apart: the latest 28 stretches with recordings, and the latest 28 without. Listening that isn't reported doesn't push out the latest 28 quiet ones. Both readings around a rise in battery or storage are ignored, unless the battery rose by no more than a day's rated listening and a quarter of its level, which is put down to the gauge. The noisier the gauge, the closer the rates stay to their ratings. A learned rate is never under half of its rating, and changing `rated` starts the learning again.
+- Rates are learned from readings at least 6 hours apart: the latest 28 stretches with recordings, and the latest 28 without. Listening that isn't reported, or that saved nothing, doesn't push out the latest 28 quiet ones. Both readings around a rise in battery or storage are ignored, unless the battery rose by no more than a day's rated listening and a quarter of its level, which is put down to the gauge. The noisier the gauge, the closer the rates stay to their ratings. A learned rate is never under half of its rating, and changing `rated` starts the learning again.
 - If either level rises back from a sudden fall, every reading since the fall is ignored too, and so is any stretch before a rise in which that level was stuck. A rise is a service instead if it frees the storage that the fall's recordings took. Until a dropout is over, one that isn't to 0 looks like consumption.
 - Storage that falls to 0 is learned from only if that's at most ten times what its recorded or scheduled hours are rated to take. While it stays at 0, only stretches with neither are learned from.
 - If there are at least three quiet stretches, which cover 6 days and each agree on the idle draw to within a tenth, it's learned from those alone. Otherwise it's fitted along with the cost of listening, and listening whose cost varies counts as noise of the gauge.
 - A fall in the battery that never comes back is learned as consumption. If a cell failed, the recorder may listen too little until `rated` is changed.
-- Listening since the newest reported recording is worked out from the storage that it took, for learning only. If its stretches have under an hour of reported recordings, its storage rate comes from the hours that it was scheduled for, and is at least its rating.
+- Listening since the newest reported recording is worked out from the storage that it took, for learning only. If its stretches have under an hour of reported recordings, its storage rate comes from the hours that it was scheduled for in those that took storage, and is at least its rating.
+- A stretch is a failure if it recorded less than it was scheduled for, and its battery shows that it was powered for more. Half an hour more is enough if there's a sound stretch of its kind (quiet, or with listening) to compare it with. Otherwise it takes half of the missing time, and one missing hour in over two days never counts. If the gauge wanders, the stretches that show no listening are judged together, and any other that's short is a failure.
+- The battery's rates aren't learned from failures, unless there's little else. Those that show no listening count as their scheduled hours if there are at least two, and more than there are stretches with listening. The others are learned from as they are if most stretches with listening are short, unless that's just one or two which would put listening at over three times its rating.
 - A check-in whose `at` is older than the latest reading has its recordings counted and its levels ignored. `at` may be up to 400 days old, or 5 minutes ahead.
 - A recording is refused by itself if it ends before it starts, starts before `deployed_at`, or ends over 5 minutes ahead. No time after the check-in's arrival counts.
 - A minute counts only if one recorder recorded all of it. It needn't have been scheduled.

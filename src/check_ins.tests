@@ -532,23 +532,29 @@ test "a service isn't taken for the end of a dropout, even if storage had run ou
   }
 }
 
-// Up to 40 days that begin and end at any hour, and are over by day 80.
-data Spell { first: Int where 0 <= it <= 960, size: Int where 1 <= it <= 960 }
+// Up to 35 days that begin and end at any hour.
+data Spell { first: Int where 0 <= it <= 240, size: Int where 0 <= it <= 840 }
 
-fn Spell.period(self) -> Period { Period { from: @first, until: @first + @size } }
+// The second spell is over a week after the first. A stretch with no recording that's powered in
+// just a few of its hours reads exactly like a high idle draw, so the two never share one.
+fn Spell.period(self, is_first: Bool) -> Period {
+  from = @first + if is_first { 0 } else { 53 * 24 }
+  Period { from, until: from + @size }
+}
 
 type Pace = Int where 0 <= it <= 3
 
 test "hours that saved nothing, powered or not, leave the rates, reserve and later priority right" (
   failure: Spell,
-  stoppage: Spell?,
+  stoppage: Spell,
+  fails_first: Bool,
   pace: Pace,
   is_late: Bool,
 ) {
   set_time_limit(120s)
   hardware = Hardware {
-    failure: failure.period(),
-    stoppage: stoppage?.period(),
+    failure: failure.period(fails_first),
+    stoppage: stoppage.period(not fails_first),
     report_delay: if is_late { 72 } else { 0 },
   }
 
@@ -558,6 +564,13 @@ test "hours that saved nothing, powered or not, leave the rates, reserve and lat
   expect outcome.learned.kb_per_hour == 400_000
   expect outcome.missed_priority_hours == 0
   expect outcome.fleet[0].battery_mwh >= reserve.battery_mwh
+}
+
+test "a short failure costs no later priority hour, even if it's all that's known at first" {
+  (from, until, check_in_hours) = each((0, 16, 24), (0, 21, 24), (1489, 1511, 12))
+  hardware = Hardware { failure: Period { from, until } }
+  outcome = Season { fleet: [hardware], check_in_hours }.run(0)
+  expect outcome.missed_priority_hours == 0
 }
 
 test "with a noisy gauge, ten days that saved nothing cost no more than the gauge's error" {

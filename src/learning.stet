@@ -15,6 +15,10 @@ fn Sample.used_mwh(self) -> Int { @from.levels.battery_mwh - @until.levels.batte
 fn Sample.used_mb(self) -> Int { @from.levels.storage_mb - @until.levels.storage_mb }
 fn Sample.shows_listening(self) -> Bool { @recorded_micros > 0 or @used_mb() > 0 }
 
+// It recorded less than it was scheduled for, by more than its clock may be off.
+fn Sample.is_short(self) -> Bool { @scheduled_micros - @recorded_micros > 5m.micros() }
+fn Sample.is_blank(self) -> Bool { @is_short() and @recorded_micros == 0 }
+
 // A flat battery can't show what a recorder draws.
 fn Sample.has_flat_battery(self) -> Bool {
   @from.levels.battery_mwh == 0 or @until.levels.battery_mwh == 0
@@ -113,11 +117,11 @@ const shortest_sample = 6h
 const samples_kept = 28
 
 // Those without recordings are in order of how surely the recorder was just idling.
-type Kind = quiet | unreported | recorded
+type Kind = quiet | blank | unreported | recorded
 
 fn Sample.kind(self) -> Kind {
   if @recorded_micros > 0 { return :recorded }
-  if @used_mb() > 0 { :unreported } else { :quiet }
+  if @used_mb() > 0 { :unreported } else if @is_blank() { :blank } else { :quiet }
 }
 
 // A long quiet spell mustn't make us forget what listening costs, nor the other way round.
@@ -190,12 +194,82 @@ pub fn learned_rates(rated: Rates, samples: [Sample]) -> Rates {
     for edit sample in usable[newest_reported..] { sample.count_unreported(kb_per_hour) }
   }
 
-  (idle_factor, listening_factor) = battery_factors(rated, usable)
+  Rates { ..with_battery_rates(rated, without_failures(rated, usable)), kb_per_hour }
+}
+
+fn with_battery_rates(rated: Rates, samples: [Sample]) -> Rates {
+  if samples.is_empty() { return rated }
+  (idle_factor, listening_factor) = battery_factors(rated, samples)
   Rates {
+    ..rated,
     idle_microwatts: scaled(rated.idle_microwatts, idle_factor),
     listening_microwatts: scaled(rated.listening_microwatts, listening_factor),
-    kb_per_hour,
   }
+}
+
+fn Sample.missing_hours(self) -> F64 { F64(@scheduled_micros - @recorded_micros) / 3.6e9 }
+
+// The battery that it took beyond its recordings, in hours of listening.
+fn Sample.excess_hours(self, rates: Rates) -> F64 {
+  excess = F64(@used_mwh()) * 1000.0 - F64(rates.idle_microwatts) * @moored_hours()
+  excess / F64(rates.listening_microwatts) - @recorded_hours()
+}
+
+// A recorder may be powered in its hours and save nothing. This returns the samples that took
+// battery for more hours than they recorded.
+fn failures_among(rated: Rates, samples: [Sample]) -> List<Sample> {
+  complete = samples.filter(sample => not sample.is_short())
+  rates = with_battery_rates(rated, complete)
+  short = samples.filter(sample => sample.is_short())
+
+  // If a gauge that wanders were judged sample by sample, its errors would decide.
+  if samples.any(sample => sample.used_mwh() < 0) {
+    blanks = short.filter(sample => sample.is_blank())
+    were_powered = blanks.sum(it => it.excess_hours(rates) - it.missing_hours() / 2.0) > 0.0
+    return short.filter(sample => were_powered or not sample.is_blank())
+  }
+
+  short.filter(sample => {
+    excess_hours = sample.excess_hours(rates)
+    if complete.any(other => other.shows_listening() == sample.shows_listening()) {
+      return excess_hours > min(sample.missing_hours(), 1.0) / 2.0
+    }
+
+    // With nothing like it to go by, a rate may just be over its rating. Over several days, that
+    // easily comes to one hour, such as the first reading's, which is assumed to be scheduled.
+    is_slight = sample.missing_hours() <= 1.0 and sample.moored_hours() > 48.0
+    excess_hours > sample.missing_hours() / 2.0 and not is_slight
+  })
+}
+
+// The samples to learn the battery's rates from. A failure doesn't show just how long the recorder
+// was powered, so it's only used if there's little else.
+fn without_failures(rated: Rates, samples: [Sample]) -> List<Sample> {
+  if not samples.any(sample => sample.is_short()) { return samples }
+  failures = failures_among(rated, samples)
+
+  // One that mostly saves nothing, and has more than once, is taken to have followed its schedules.
+  var counted = copy samples
+  if failures.count(it => it.is_blank()) > max(samples.count(it => it.recorded_micros > 0), 1) {
+    for edit sample in counted {
+      if sample.is_blank() and failures.has(sample) {
+        sample.recorded_micros = sample.scheduled_micros
+      }
+    }
+  }
+
+  keeps_partial = is_usually_short(rated, counted)
+  counted.filter(sample => not failures.has(sample) or (keeps_partial and not sample.is_blank()))
+}
+
+// Such a recorder may just work that way. But one or two samples may also be the ends of a failure,
+// which is likelier than its drawing over three times its rating.
+fn is_usually_short(rated: Rates, samples: [Sample]) -> Bool {
+  listening = samples.filter(sample => sample.recorded_micros > 0)
+  short_count = listening.count(sample => sample.is_short())
+  if short_count * 2 <= listening.size { return false }
+  short_count > 2
+    or with_battery_rates(rated, listening).listening_microwatts <= 3 * rated.listening_microwatts
 }
 
 // A stuck gauge shows no use at all, so a rate is never believed to be under half of its rating.
@@ -211,11 +285,11 @@ fn storage_factor_of(rated: Rates, samples: [Sample]) -> F64? {
   F64(samples.sum(sample => sample.used_mb())) * 1000.0 / (F64(rated.kb_per_hour) * recorded_hours)
 }
 
-// With no recordings to go by, the recorder is taken to have followed its schedules. It may have
-// listened less, so this never lowers the rating.
+// With no recordings to go by, the recorder is taken to have followed its schedules wherever it
+// saved anything. It may have listened less, so this never lowers the rating.
 fn scheduled_storage_factor(rated: Rates, samples: [Sample]) -> F64? {
   as_scheduled = samples
-    .filter(sample => sample.scheduled_micros > 0)
+    .filter(sample => sample.scheduled_micros > 0 and sample.used_mb() > 0)
     .map(sample => Sample { ..sample, recorded_micros: sample.scheduled_micros })
   max(try storage_factor_of(rated, as_scheduled), 1.0)
 }
