@@ -1385,3 +1385,27 @@ test "ten days of failed recording cost no priority hour after a service" {
     expect device.battery_at_midnight() >= 1_000
   })
 }
+
+test "a gauge's small errors before any listening leave the ratings and the priority hours" {
+  levels: List<Int> = each([20_000, 19_894], [50_300, 49_794, 50_088, 49_682, 50_176, 49_670])
+  with_server(() => {
+    recorder = sea.piling_site().add_recorder()
+    reports = sea.readings(50_000, 250_000, 6, List.filled(levels.size - 1, 0))
+    for i, report in reports {
+      expect has_all_piling(Report { ..report, battery_mwh: levels[i] }.send(recorder))
+      expect recorder.status().json_at("learned") == sea.rating
+    }
+  })
+}
+
+test "a higher idle draw is learned once quiet readings cover 7 days" {
+  with_server(() => {
+    recorder = sea.piling_site().add_recorder()
+    for i, report in sea.readings(50_000, 250_000, 24, List.filled(7, 0)) {
+      _ = Report { ..report, battery_mwh: 50_000 - 72 * i }.send(recorder)
+      if i < 7 { expect recorder.status().json_at("learned") == sea.rating }
+    }
+
+    expect has_right_rates(recorder, idle_microwatts: 3_000)
+  })
+}

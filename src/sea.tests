@@ -52,6 +52,8 @@ pub fn readings(
   reports
 }
 
+pub const rating = `{"idle_microwatts":1000,"listening_microwatts":100000,"kb_per_hour":345000}`
+
 // Whether each learned rate is within 1% of the real one.
 pub fn has_right_rates(recorder: Moored, idle_microwatts: Int = 1_000) -> Bool {
   shown = recorder.status()
