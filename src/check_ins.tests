@@ -586,3 +586,27 @@ test "a recorder that never saves anything is learned to, and keeps its reserve"
   expect is_right(outcome.learned.listening_microwatts, 130_000)
   expect outcome.fleet[0].battery_mwh >= reserve.battery_mwh
 }
+
+test "whatever its battery reads, a recorder keeps its ratings for a quiet week, less an hour" (
+  readings: List<(Gap, i16)>,
+) {
+  var bench = Bench(hungry)
+  for (gap_hours, error_mwh) in readings {
+    if bench.hour + gap_hours >= 7 * 24 { break }
+    bench.run(gap_hours, 0)
+    bench.check_in(battery_mwh: bench.battery_microwatt_hours / 1000 + error_mwh)
+    expect bench.learned() == rated
+  }
+}
+
+test "a quiet week is enough to learn the idle draw, however it's divided" {
+  gap_hours = each(1, 6, 8, 24, 84, 168)
+  var bench = Bench(hungry)
+  while bench.hour < 7 * 24 {
+    expect bench.learned() == rated
+    bench.run(gap_hours, 0)
+    bench.check_in()
+  }
+
+  expect bench.learned() == Rates { ..rated, idle_microwatts: hungry.idle_microwatts }
+}

@@ -176,8 +176,18 @@ fn trusted(rated: Rates, samples: [Sample]) -> List<Sample> {
   usable
 }
 
+// They cover under 7 days in all, with no recording and no storage used.
+spec fn is_short_and_quiet(samples: [Sample]) -> Bool {
+  samples.sum(sample => sample.until.at.micros() - sample.from.at.micros()) < 7 * 86_400_000_000
+    and every sample in samples {
+      sample.recorded_micros == 0 and sample.until.levels.storage_mb == sample.from.levels.storage_mb
+    }
+}
+
 // The rates that best explain the samples. What they don't show is taken from `rated`.
 pub fn learned_rates(rated: Rates, samples: [Sample]) -> Rates {
+  claim if is_short_and_quiet(trusted(rated, samples)) { result == rated }
+
   var usable = trusted(rated, samples)
   if usable.is_empty() { return rated }
 
