@@ -69,6 +69,8 @@ A recorder's `compare_hour` is a UTC hour from 0 to 23, and is left out if it ha
 
 The `priorities` of an outlook or a delay are those that have an uncovered or a lost hour, highest rank first and then oldest first. Each has its `id`, `name` and `rank`, how many such `hours` it has, and how many of its `events` have one.
 
+A recorder's `learned` rates come from its readings. **It keeps its ratings while the readings that it learns from cover under 7 days in all, and show no listening** (no recording, and no storage used), since so few can't tell a gauge's error from a real draw.
+
 A recorder is **silent** once its latest reading is over 72 hours old. Outlooks and delays then count on just the schedule that it's running. It's **written off** while that reading is over 14 days old, or while one of its scheduled hours ended over 72 hours before that reading and it has confirmed no recording in or after that hour. It then covers no hour in an outlook or a delay, and its neighbors are planned as if it weren't there. **Late recordings can write off a sound recorder until they arrive.**
 
 A delay's list is a forecast, in which the buoys that aren't silent check in, in the order that they were registered. Check-ins in another order can lose a few hours that weren't listed.

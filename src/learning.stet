@@ -176,11 +176,20 @@ fn trusted(rated: Rates, samples: [Sample]) -> List<Sample> {
   usable
 }
 
+// Less than this, with no listening, can't tell a gauge's error from a real draw.
+const shortest_quiet = 7 * 24h
+
+fn is_enough(samples: [Sample]) -> Bool {
+  samples.any(sample => sample.shows_listening())
+    or samples.sum(sample => (sample.until.at - sample.from.at).micros()) >= shortest_quiet.micros()
+}
+
 // They cover under 7 days in all, with no recording and no storage used.
 spec fn is_short_and_quiet(samples: [Sample]) -> Bool {
   samples.sum(sample => sample.until.at.micros() - sample.from.at.micros()) < 7 * 86_400_000_000
     and every sample in samples {
-      sample.recorded_micros == 0 and sample.until.levels.storage_mb == sample.from.levels.storage_mb
+      sample.recorded_micros == 0
+        and sample.until.levels.storage_mb == sample.from.levels.storage_mb
     }
 }
 
@@ -189,7 +198,7 @@ pub fn learned_rates(rated: Rates, samples: [Sample]) -> Rates {
   claim if is_short_and_quiet(trusted(rated, samples)) { result == rated }
 
   var usable = trusted(rated, samples)
-  if usable.is_empty() { return rated }
+  if not is_enough(usable) { return rated }
 
   // Recordings may be reported late, so those of the newest samples may be missing. Only a sample
   // that's followed by one with recordings is known to be complete.
@@ -204,7 +213,8 @@ pub fn learned_rates(rated: Rates, samples: [Sample]) -> Rates {
     for edit sample in usable[newest_reported..] { sample.count_unreported(kb_per_hour) }
   }
 
-  Rates { ..with_battery_rates(rated, without_failures(rated, usable)), kb_per_hour }
+  sound = without_failures(rated, usable)
+  Rates { ..if is_enough(sound) { with_battery_rates(rated, sound) } else { rated }, kb_per_hour }
 }
 
 fn with_battery_rates(rated: Rates, samples: [Sample]) -> Rates {

@@ -44,7 +44,8 @@ test "days with different amounts of listening tell idle use from listening" {
 test "days that are all alike are still forecast rightly" {
   hours = each(0, 1, 6, 24)
   var history = new_history()
-  for _ in 0..3 { history.add_day(hungry, hours) }
+  days = if hours == 0 { 7 } else { 3 }
+  for _ in 0..days { history.add_day(hungry, hours) }
   learned = learned_rates(rated, history.samples)
   a_day = learned.idle_microwatts * 24 + learned.listening_microwatts * hours
   expect is_near(a_day, 15_000 * 24 + 150_000 * hours, 1)
