@@ -1,4 +1,5 @@
 // These tests run the real server on a simulated network, disk and clock.
+import json
 import tasks
 import server/access_test { Customer }
 import server/request_search
@@ -1408,4 +1409,33 @@ test "a higher idle draw is learned once quiet readings cover 7 days" {
 
     expect has_right_rates(recorder, idle_microwatts: 3_000)
   })
+}
+
+test "a reading from before deployment is refused at first, and later ignored" {
+  with_server(() => {
+    place = sea.piling_site()
+    recorder = place.add_recorder(deployed_at: midnight(-1))
+    early = Report {
+      at: Clock.now() - 300 * day,
+      battery_mwh: 50_000,
+      storage_mb: 250_000,
+      recordings: [Recording { from: midnight(-1) + 1h, until: midnight(-1) + 2h }],
+    }
+
+    expect recorder.buoy.post("/check-ins", json.encode(early)).status() == 400
+    expect recorder.status().status() == 409 and minutes_yesterday(place) == 0
+
+    expect has_all_piling(Report { battery_mwh: 49_000, storage_mb: 250_000 }.send(recorder))
+    expect has_right_rates(recorder)
+
+    _ = early.send(recorder)
+    expect recorder.status().int_at("levels.battery_mwh") == 49_000
+    expect minutes_yesterday(place) == 60
+
+    _ = Report { at: midnight(-1) }.send(place.add_recorder(deployed_at: midnight(-1)))
+  })
+}
+
+fn minutes_yesterday(place: Site) -> Int {
+  team.coverage(place.area, midnight(-1), midnight(0)).int_at("total.recorded_minutes")
 }
