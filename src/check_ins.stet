@@ -99,6 +99,16 @@ fn answer(edit state: State, id: Str, report: CheckIn, now: Moment) -> Answer {
     }
   }
 
+  // Levels that are said to be from before deployment never become its reading.
+  claim if succeeds
+      and state.recorders.row(id) is some(recorder)
+      and report.at is some(at)
+      and at < recorder.deployed_at {
+    (old state).statuses.row(id) is some(was)
+      and state.statuses.row(id) is some(saved)
+      and saved.reading == was.reading
+  }
+
   recorder = state.recorders.get(id) else panic("a buoy's recorder is never removed")
   (confirmed, refused_recordings) = screen(report.recordings, recorder.deployed_at, now)
   recorded = spans.merged(confirmed)

@@ -610,3 +610,31 @@ test "a quiet week is enough to learn the idle draw, however it's divided" {
 
   expect bench.learned() == Rates { ..rated, idle_microwatts: hungry.idle_microwatts }
 }
+
+// An older build saved such readings, which moving `deployed_at` here stands for.
+test "stored readings from before deployment teach nothing, and aren't added to" (
+  wrong_levels: List<Levels>,
+  gap_hours: Gap,
+) {
+  var bench = Bench(rated)
+  for levels in wrong_levels {
+    bench.run(gap_hours, gap_hours)
+    bench.check_in(levels.battery_mwh, levels.storage_mb)
+  }
+
+  bench.run(gap_hours + 1, 0)
+  deployed_at = hours.start_of(bench.hour)
+  recorder = bench.state.recorders.get("0") else panic("the bench has one")
+  bench.state.recorders.put("0", Recorder { ..recorder, deployed_at })
+
+  stored = bench.state.statuses.get("0")?.reading
+  _ = answer(edit bench.state, "0", report_of([], deployed_at - 1us), deployed_at)
+  expect bench.state.statuses.get("0")?.reading == stored
+
+  bench.battery_microwatt_hours /= 2
+  for _ in 0..4 {
+    bench.check_in()
+    expect bench.learned() == rated
+    bench.run(gap_hours, gap_hours)
+  }
+}
