@@ -42,7 +42,7 @@ A buoy sends its recorder's key as a bearer token, and has one route:
 
 | Route | |
 |-|-|
-| `POST /check-ins` | Takes `battery_mwh` and `storage_mb` (what's left), and optionally `recordings` and `at` (when the levels were read). Returns `schedule` and `refused_recordings`. The recorder keeps its old schedule until the new one's `from`, listens in the hours in `days`, and stops at `until`. Sending a recording twice is harmless. |
+| `POST /check-ins` | Takes `battery_mwh` and `storage_mb` (what's left), and optionally `recordings` and `at` (when the levels were read). Returns `schedule` and `refused_recordings`. The recorder keeps its old schedule until the new one's `from`, listens in the hours in `days`, and stops at `until`. Sending a recording twice is harmless. If `at` is before `deployed_at`, the levels are ignored, and if the recorder has no reading yet, the check-in gets 400 and saves nothing. |
 
 The rest are for scientists, who share all of the data:
 

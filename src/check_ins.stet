@@ -38,10 +38,12 @@ const max_clock_error = 5m
 // This bounds the hours that a forecast covers.
 const max_reading_age = 400 * 24h
 
-fn CheckIn.reading(self, now: Moment) -> Reading {
+// There's none if the levels are said to be from before the recorder was deployed.
+fn CheckIn.reading(self, deployed_at: Moment, now: Moment) -> Reading? {
   at = @at else now
   error.check(at >= now - max_reading_age, "at must be in the last 400 days")
   error.check(at <= now + max_clock_error, "at is over 5 minutes ahead of the server's clock")
+  if @at is not none and at < deployed_at { return none }
   Reading {
     at: min(at, now),
     levels: Levels { battery_mwh: @battery_mwh, storage_mb: @storage_mb },
@@ -113,7 +115,7 @@ fn answer(edit state: State, id: Str, report: CheckIn, now: Moment) -> Answer {
   (confirmed, refused_recordings) = screen(report.recordings, recorder.deployed_at, now)
   recorded = spans.merged(confirmed)
   save_recordings(edit state, id, recorded)
-  save_reading(edit state, id, report.reading(now), recorded, now)
+  save_reading(edit state, id, report.reading(recorder.deployed_at, now), recorded, now)
 
   // The recorded hours are in the schedule by now, and planning leaves them there.
   prove state.statuses.row(id) is some(saved) and every instant: Int {
@@ -126,26 +128,35 @@ fn answer(edit state: State, id: Str, report: CheckIn, now: Moment) -> Answer {
   Answer { schedule: schedules.view(planned, fleet.first_hour(now)), refused_recordings }
 }
 
-fn save_reading(edit state: State, id: Str, reading: Reading, recorded: [Span], now: Moment) {
-  // Forecasts start from this reading, unless a later one is stored.
-  claim state.statuses.row(id) is some(saved)
-    and saved.reading == match (old state).statuses.row(id) {
-      some(was) if was.reading.at > reading.at => was.reading
-      else => reading
-    }
-
-  recorder = state.recorders.get(id) else panic("a buoy's recorder is never removed")
-  var status = state.statuses.get(id) else Status {
-    reading,
-    history: History { baseline: reading },
+fn first_status(reading: Reading?, now: Moment) -> Status {
+  first = reading else fail error.bad_request("at must not be before the recorder's deployed_at")
+  Status {
+    reading: first,
+    history: History { baseline: first },
     schedule: schedule.unknown_before(fleet.first_hour(now)),
   }
+}
+
+fn save_reading(edit state: State, id: Str, reading: Reading?, recorded: [Span], now: Moment) {
+  // Forecasts start from this reading, unless there's none or a later one is stored.
+  claim fails == (reading is none and (old state).statuses.row(id) is none)
+  claim if succeeds {
+    state.statuses.row(id) is some(saved)
+      and some(saved.reading) == match ((old state).statuses.row(id), reading) {
+        (some(was), none) => some(was.reading)
+        (some(was), some(new)) if was.reading.at > new.at => some(was.reading)
+        else => reading
+      }
+  }
+
+  recorder = state.recorders.get(id) else panic("a buoy's recorder is never removed")
+  var status = state.statuses.get(id) else first_status(reading, now)
 
   // A check-in that was held up on its way mustn't bring back a fuller battery.
-  if reading.at >= status.reading.at {
-    status.history.scheduled_micros += status.schedule.micros_between(status.reading.at, reading.at)
-    status.reading = reading
-    status.history.add(reading, recorder.rated)
+  if reading is some(new) and new.at >= status.reading.at {
+    status.history.scheduled_micros += status.schedule.micros_between(status.reading.at, new.at)
+    status.reading = new
+    status.history.add(new, recorder.rated)
   }
 
   update_unconfirmed(edit status, recorded, fleet.first_hour(now))

@@ -98,7 +98,9 @@ pub fn Recorder.supply(self, reading: Reading, history: History) -> Supply {
   claim result.levels == reading.levels and result.reserve == @reserve
 
   // A new rating means new hardware or settings, so what was seen before it no longer applies.
-  samples = history.samples.filter(sample => not (@rated_at is some(at) and sample.from.at < at))
+  // Older builds also saved readings from before deployment.
+  since = max(@deployed_at, @rated_at else @deployed_at)
+  samples = history.samples.filter(sample => sample.from.at >= since)
   rates = learning.learned_rates(@rated, samples)
   Supply { levels: reading.levels, rates, reserve: @reserve }
 }
