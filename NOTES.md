@@ -51,8 +51,8 @@ Each has the answer that's built.
 - If there are at least three quiet stretches, which cover 6 days and each agree on the idle draw to within a tenth, it's learned from those alone. Otherwise it's fitted along with the cost of listening, and listening whose cost varies counts as noise of the gauge.
 - A fall in the battery that never comes back is learned as consumption. If a cell failed, the recorder may listen too little until `rated` is changed.
 - Listening since the newest reported recording is worked out from the storage that it took, for learning only. If its stretches have under an hour of reported recordings, its storage rate comes from the hours that it was scheduled for in those that took storage, and is at least its rating.
-- A stretch is a failure if it recorded less than it was scheduled for, and its battery shows that it was powered for more. Half an hour more is enough if there's a sound stretch of its kind (quiet, or with listening) to compare it with. Otherwise it takes half of the missing time, and one missing hour in over two days never counts. If the gauge wanders, the stretches that show no listening are judged together, and any other that's short is a failure.
-- The battery's rates aren't learned from failures, unless there's little else. Those that show no listening count as their scheduled hours if there are at least two, and more than there are stretches with listening. The others are learned from as they are if most stretches with listening are short, unless that's just one or two which would put listening at over three times its rating.
+- A stretch is a failure if it recorded less than it was scheduled for, and its battery shows that it was powered for more. Half an hour more is enough if there's a sound stretch of its kind (quiet, or with listening) to compare it with. Otherwise it takes half of the missing time, and one missing hour doesn't count in the oldest stretch if that's over two days long. If the gauge wanders, the stretches that show no listening are judged together, and any other that's short is a failure.
+- The battery's rates aren't learned from failures, unless there's little else. Those that show no listening count as their scheduled hours if those come to over an hour, and there are more of them than sound stretches with listening. The others are learned from as they are if most stretches with listening are short, unless that's just one or two which would put listening at over three times its rating.
 - A check-in whose `at` is older than the latest reading has its recordings counted and its levels ignored. `at` may be up to 400 days old, or 5 minutes ahead. A check-in with no `at` is never refused for being before `deployed_at`, even if the server's clock was set back. A reading from before deployment that an older build saved is still forecast from, until there's a newer one.
 - A recording is refused by itself if it ends before it starts, starts before `deployed_at`, or ends over 5 minutes ahead. No time after the check-in's arrival counts.
 - A minute counts only if one recorder recorded all of it. It needn't have been scheduled.

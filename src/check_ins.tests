@@ -581,8 +581,9 @@ test "with a noisy gauge, ten days that saved nothing cost no more than the gaug
   expect reserve.battery_mwh - 600 <= outcome.fleet[0].battery_mwh <= reserve.battery_mwh + 3_000
 }
 
-test "a recorder that never saves anything is learned to, and keeps its reserve" {
-  outcome = Season { fleet: [Hardware { failure: Period { from: 0, until: days * 24 } }] }.run(0)
+test "a recorder that soon stops saving anything is learned to, and keeps its reserve" {
+  hardware = Hardware { failure: Period { from: each(0, 48), until: days * 24 } }
+  outcome = Season { fleet: [hardware], check_in_hours: each(24, 168) }.run(0)
   expect is_right(outcome.learned.listening_microwatts, 130_000)
   expect outcome.fleet[0].battery_mwh >= reserve.battery_mwh
 }
@@ -636,5 +637,23 @@ test "stored readings from before deployment teach nothing, and aren't added to"
     bench.check_in()
     expect bench.learned() == rated
     bench.run(gap_hours, gap_hours)
+  }
+}
+
+test "one failed hour a week isn't put down to idling" {
+  var bench = Bench(rated)
+  for week in 0..8 {
+    var status = bench.state.statuses.get("0") else panic("it has checked in")
+    status.history.scheduled_micros = 1h.micros()
+    bench.state.statuses.put("0", status)
+
+    bench.run(7 * 24, 1)
+    if week >= 4 {
+      bench.storage_kb += rated.kb_per_hour
+      bench.unreported.clear()
+    }
+
+    bench.check_in()
+    expect bench.has_right_rates()
   }
 }

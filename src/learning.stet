@@ -24,8 +24,8 @@ fn Sample.has_flat_battery(self) -> Bool {
   @from.levels.battery_mwh == 0 or @until.levels.battery_mwh == 0
 }
 
-// A recorder's storage rate is within this factor of its rating, where a wrong reading would
-// explain more.
+// Where storage reads 0 or rises, use that's this many times off its rating is put down to a wrong
+// reading or a service.
 const widest_storage_factor = 10.0
 
 fn rated_mb(rated: Rates, micros: Int) -> F64 { F64(rated.kb_per_hour) * F64(micros) / 3.6e12 }
@@ -214,7 +214,8 @@ pub fn learned_rates(rated: Rates, samples: [Sample]) -> Rates {
   }
 
   sound = without_failures(rated, usable)
-  Rates { ..if is_enough(sound) { with_battery_rates(rated, sound) } else { rated }, kb_per_hour }
+  battery_rates = if is_enough(sound) { with_battery_rates(rated, sound) } else { rated }
+  Rates { ..battery_rates, kb_per_hour }
 }
 
 fn with_battery_rates(rated: Rates, samples: [Sample]) -> Rates {
@@ -256,9 +257,10 @@ fn failures_among(rated: Rates, samples: [Sample]) -> List<Sample> {
     }
 
     // With nothing like it to go by, a rate may just be over its rating. Over several days, that
-    // easily comes to one hour, such as the first reading's, which is assumed to be scheduled.
-    is_slight = sample.missing_hours() <= 1.0 and sample.moored_hours() > 48.0
-    excess_hours > sample.missing_hours() / 2.0 and not is_slight
+    // easily comes to the first reading's hour, which is only assumed to have been scheduled.
+    may_be_assumed =
+      sample == samples[0] and sample.missing_hours() <= 1.0 and sample.moored_hours() > 48.0
+    excess_hours > sample.missing_hours() / 2.0 and not may_be_assumed
   })
 }
 
@@ -268,13 +270,14 @@ fn without_failures(rated: Rates, samples: [Sample]) -> List<Sample> {
   if not samples.any(sample => sample.is_short()) { return samples }
   failures = failures_among(rated, samples)
 
-  // One that mostly saves nothing, and has more than once, is taken to have followed its schedules.
+  // One that mostly saves nothing is taken to have followed its schedules. An hour isn't enough to
+  // show that, since it may be the first reading's.
+  blanks = failures.filter(sample => sample.is_blank())
+  sound_count = samples.count(sample => sample.recorded_micros > 0 and not failures.has(sample))
   var counted = copy samples
-  if failures.count(it => it.is_blank()) > max(samples.count(it => it.recorded_micros > 0), 1) {
+  if blanks.size > sound_count and blanks.sum(sample => sample.missing_hours()) > 1.0 {
     for edit sample in counted {
-      if sample.is_blank() and failures.has(sample) {
-        sample.recorded_micros = sample.scheduled_micros
-      }
+      if blanks.has(sample) { sample.recorded_micros = sample.scheduled_micros }
     }
   }
 
