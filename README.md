@@ -90,7 +90,12 @@ The rules on priority hours and compare hours are proved of one recorder's plan 
 - That forecast also counts the hours since the reading in which the recorder was scheduled to listen, or in which the check-in confirms a recording.
 - A check-in's schedule lists exactly the hours that are saved for it.
 - This is about a schedule when it's handed out. After a delay, the old one may use the reserve until the buoy checks in.
-- It takes the learned rates as given, and they decide what a recorder "can afford" below too. **Learning them is only tested**, and REVIEWS.md has cases where it goes wrong.
+- It takes the learned rates as given, and they decide what a recorder "can afford" below too. **That they're right is only tested**, and REVIEWS.md has cases where they aren't.
+
+**Learning the rates**
+- The stretches between readings that pass as trustworthy never begin or end with a battery of 0. If those cover under 7 days and show no listening, the rates are the ratings. That the rates come from no other stretch is only tested.
+- A check-in whose `at` is before `deployed_at` succeeds only if the recorder has a reading already, and leaves that reading as it is.
+- Only tested: telling a dropout from a service, telling failed recording from idling, ignoring readings from before deployment that an older build saved, and the rates themselves.
 
 **Priority hours**
 - A recorder gets all of a rank's hours that no neighbor is scheduled for, if it can afford them along with all the hours of higher ranks and its compare hours of that rank. A written-off recorder doesn't count as a neighbor.
@@ -136,6 +141,8 @@ The rules on priority hours and compare hours are proved of one recorder's plan 
 A change isn't saved if it would pass a quota. The proved rules about what a route can save are checked again too.
 
 ### Only tested
-Spreading and staggering the hours, who may read what, crashes and retries, requests that arrive together, and learning the rates.
+Spreading and staggering the hours, who may read what, crashes and retries, requests that arrive together, and the rest of learning the rates.
 
 Simulated seasons of 120 days try a recorder that uses 30% more than its rating, with recordings that come late or never, a noisy battery gauge, one that reads 0 for a while, storage that runs out, a lost neighbor, and a buoy that's silent through a delay. Their priority hours are the last ten days. With an exact gauge it keeps its reserve and all of those hours. With one that's off by up to 600 mWh, it may end that far into its reserve, and lose up to 10 of the 240. **So set the reserve to allow for the gauge's error.** Earlier priority hours can be lost while the learned rates are wrong, as REVIEWS.md shows.
+
+With exact gauges, drawn tests expect rates within 1% of the real ones after flat batteries, dropouts of either gauge, long listening, and spells in which a recorder saves nothing. The rates lag while a recorder that uses more than its ratings is failing, so it may end a little way into its reserve.
