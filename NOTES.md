@@ -3,6 +3,7 @@
 ## Open questions
 Each has the answer that's built.
 1. **What if failed recording reads just like a recorder that uses more than its ratings?** That's so if it's powered in under half of the hours that it didn't record, and has no sound stretch of that kind to compare. It's learned as consumption, since rule 15 and the reserve matter more. The recorder may then listen too little until `rated` is changed.
+2. **What if a season only kept its reserve because a fault made the rates too high?** The fault is no longer learned from, so the recorder listens for the hours that it's forecast to afford. If it also uses more than its ratings, or its gauge is noisy, it may end inside its reserve.
 
 ## Rules that must always hold
 1. No new schedule is forecast to use a recorder's reserve, of battery or of storage, before its service date is over. No rank or event makes an exception.
