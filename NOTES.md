@@ -33,7 +33,7 @@ Each has the answer that's built.
 - A recorder is written off while its latest reading is over 14 days old. It's also written off while there's an hour that a schedule gave it, which ended over 72 hours before its latest reading, and it has confirmed no recording in or after that hour. Any recording that isn't refused or empty will do. Time before its first schedule doesn't count, and nor does an hour that a later schedule took back before it began. In data from before this rule, the count begins with the schedule that was running.
 - A written-off recorder covers no hour in an outlook or a delay's forecast, though its service date still counts toward `planned_until`. Every delay, of any visit, lists its running hours as lost, unless another recorder will cover them. From their next check-ins, neighbors are planned as if it weren't there. Its own check-ins still get a schedule, and its confirmed recordings still count in reports.
 - A recorder's `expected` schedule is what it would get if it checked in now, along with every buoy that isn't silent. That forecast has no newer reading for it, so its neighbors still treat it as they do now.
-- A recorder leaves an hour to a neighbor that's already scheduled for it, unless it's its compare hour. It doubles up on a priority hour if that neighbor is silent, can't afford its schedule, or is short of priority hours that only it can reach. That comes straight after the uncovered hours of that hour's rank, and before lower ranks. But if the only reason is that the neighbor is short, and the highest rank that it's short of is lower, it comes after that rank's uncovered hours instead. If several neighbors have the hour, the least urgent of their reasons counts.
+- A recorder leaves an hour to a neighbor that's already scheduled for it, unless it's its compare hour. It doubles up on a priority hour if that neighbor is silent or can't afford its schedule. It also does if the neighbor is short, and either hears an area that this recorder doesn't or has a later service date, wherever the hours that it's short of are. That comes straight after the uncovered hours of that hour's rank, and before lower ranks. But if the only reason is that the neighbor is short, and the highest rank that it's short of is lower, it comes after that rank's uncovered hours instead. If several neighbors have the hour, the least urgent of their reasons counts.
 - A recorder that can only double up on some of a rank's hours takes its events first, earliest first. An hour of a higher rank that was moved down, because its neighbor is only short of this rank, comes after all of those, and is ordered in the same way.
 - A recorder is short of a rank if its latest schedule left an hour of that rank uncovered, even to double up on a higher one. That's as the ranks were at its check-in. One that was short before there were ranks is short of rank 2.
 - Neighbors also take turns by the hour, with what they have to spare. They take turns at priority hours, after all three ranks and compare hours, and ahead of other routine hours, once one of them spends over half its budget on those. Turns are spread evenly, whatever the hours' ranks and events. Two may overlap while an hour changes hands, or for good if one's turn is the other's compare hour.
