@@ -1439,3 +1439,134 @@ test "a reading from before deployment is refused at first, and later ignored" {
 fn minutes_yesterday(place: Site) -> Int {
   team.coverage(place.area, midnight(-1), midnight(0)).int_at("total.recorded_minutes")
 }
+
+test "a new reserve is forecast at once, and reaches a recorder at its next check-in" {
+  with_server(() => {
+    recorder = Site.bare().add_recorder()
+    report = Report { battery_mwh: 6_604 }
+    expect report.send(recorder).int_at("schedule.listening_hours") == 50
+
+    changes = `{"reserve":{"battery_mwh":2000,"storage_mb":5000}}`
+    expect scientist().patch("/recorders/{recorder.id}", changes).status() == 200
+    shown = recorder.status()
+    expect shown.int_at("running.listening_hours") == 50
+    expect shown.json_at("running.forecast.keeps_reserve") == "false"
+    expect shown.int_at("expected.listening_hours") == 40
+    expect report.send(recorder).int_at("schedule.listening_hours") == 40
+  })
+}
+
+test "a visit that's brought forward shortens the next schedule, and lists no delay" {
+  with_server(() => {
+    place = Site.bare()
+    recorder = place.add_recorder()
+    report = Report { battery_mwh: 6_604 }
+    _ = report.send(recorder)
+
+    expect scientist().patch("/visits/{place.visit}", `{"date":"2027-03-11"}`).status() == 200
+    reply = report.send(recorder)
+    expect reply.int_at("schedule.listening_hours") == 52
+    expect reply.text_at("schedule.until") == "2027-03-12T00:00:00Z"
+    expect scientist().get("/visits/{place.visit}/delays").json_at("delays") == "[]"
+  })
+}
+
+test "learning starts again if any rating changes, but not if the same ones are sent again" {
+  with_server(() => {
+    recorder = Site.bare().add_recorder()
+    now = Clock.now()
+    for i in 0..8 {
+      _ = Report { at: now - (7 - i) * day, battery_mwh: 50_000 - 72 * i }.send(recorder)
+    }
+
+    expect recorder.status().int_at("learned.idle_microwatts") == 3_000
+    for (kb_per_hour, idle_microwatts) in [("345000", 3_000), ("345001", 1_000)] {
+      changes = `{"rated":{"idle_microwatts":1000,"listening_microwatts":100000,"kb_per_hour":`
+        + kb_per_hour
+        + `}}`
+      expect scientist().patch("/recorders/{recorder.id}", changes).status() == 200
+      expect recorder.status().int_at("learned.idle_microwatts") == idle_microwatts
+    }
+  })
+}
+
+test "a visit's delays are listed five to a page, newest first, each with any reason that it had" {
+  with_server(() => {
+    visit = add_visit("2027-03-21")
+    path = "/visits/{visit}/delays"
+    _ = team.create(path, `{"date":"2027-03-22","reason":"Gales"}`)
+    for date in 23..=27 { expect team.delay(visit, "2027-03-{date}").status() == 201 }
+
+    first = scientist().get(path)
+    expect first.int_at("delays.size") == 5 and not first.body.contains("reason")
+    for i in 0..5 {
+      expect first.text_at("delays.{i}.date") == "2027-03-{27 - i}"
+    }
+
+    second = scientist().get("{path}?from={first.text_at("next").percent_encode()}")
+    expect second.int_at("delays.size") == 1 and not second.body.contains("next")
+    expect second.text_at("delays.0.previous_date") == "2027-03-21"
+    expect second.text_at("delays.0.date") == "2027-03-22"
+    expect second.text_at("delays.0.reason") == "Gales"
+  })
+}
+
+test "a retired recorder covers nothing, and its neighbor takes over its priority hours" {
+  with_server(() => {
+    place = Site.bare()
+    piling = sea.piling(1, 10)
+    _ = place.add(piling)
+    (first, second) = (place.add_recorder(), place.add_recorder())
+    report = Report { battery_mwh: 4_604 }
+    _ = (report.send(first), report.send(second))
+    expect place.outlook() == (40, 0, 20)
+
+    expect scientist().delete("/recorders/{first.id}").status() == 204
+    hours = hours_at(report.send(second), "schedule.days")
+    expect hours.size == 30 and hours.all(hour => piling.all_hours().has(hour))
+    expect place.outlook() == (30, 10, 0)
+  })
+}
+
+test "a check-in that passes a day's quota of recordings is refused, and saves nothing" {
+  with_server(() => {
+    recorder = Site.bare().add_recorder()
+    recordings = List.filled_by(10_001, i => {
+      Recording { from: midnight(-1) + 8s * i, until: midnight(-1) + 8s * i + 4s }
+    })
+
+    var report = Report { battery_mwh: 6_604, recordings }
+    expect recorder.buoy.post("/check-ins", json.encode(report)).status() == 409
+    expect recorder.status().status() == 409 and recorder.status().contains("hasn't checked in")
+
+    report.recordings.truncate(10_000)
+    expect report.send(recorder).int_at("schedule.listening_hours") == 50
+  })
+}
+
+test "a new recorder was deployed in the last 400 days, and has at most 8 areas" {
+  with_server(() => {
+    (areas, visit) = (List.filled_by(9, _ => add_area("Site")), add_visit("2027-03-21"))
+    for (age, area_count, status) in [
+      (-1h, 1, 400),
+      (401 * day, 1, 400),
+      (399 * day, 1, 201),
+      (120 * day, 9, 400),
+      (120 * day, 8, 201),
+    ] {
+      rest = team.recorder_json(areas[..area_count], visit)[1..]
+      body = "\{\"deployed_at\":\"{Clock.now() - age}\",{rest}"
+      expect scientist().post("/recorders", body).status() == status
+    }
+  })
+}
+
+test "a reading may be up to 400 days old" {
+  with_server(() => {
+    recorder = Site.bare().add_recorder()
+    _ = Report {}.send(recorder)
+    too_old = Report { at: Clock.now() - 401 * day }
+    expect recorder.buoy.post("/check-ins", json.encode(too_old)).status() == 400
+    _ = Report { at: Clock.now() - 399 * day }.send(recorder)
+  })
+}
