@@ -1,0 +1,159 @@
+// Fits rates to samples. Each is found as a factor, which is how many times its rating it is.
+part of learning
+
+// A stuck gauge shows no use at all, so a rate is never believed to be under half of its rating.
+fn scaled(rated: Rate, factor: F64) -> Rate {
+  claim result * 2 >= rated
+
+  (F64(rated) * factor).round().to_int_clamped(rated.ceil_div(2), supply.max_rate)
+}
+
+fn storage_factor_of(rated: Rates, samples: [Sample]) -> F64? {
+  recorded_hours = samples.sum(sample => sample.recorded_hours())
+  if recorded_hours < 1.0 { return none }
+  F64(samples.sum(sample => sample.used_mb())) * 1000.0 / (F64(rated.kb_per_hour) * recorded_hours)
+}
+
+// With no recordings to go by, the recorder is taken to have followed its schedules wherever it
+// saved anything. It may have listened less, so this never lowers the rating.
+fn scheduled_storage_factor(rated: Rates, samples: [Sample]) -> F64? {
+  as_scheduled = samples
+    .filter(sample => sample.scheduled_micros > 0 and sample.used_mb() > 0)
+    .map(sample => Sample { ..sample, recorded_micros: sample.scheduled_micros })
+  max(try storage_factor_of(rated, as_scheduled), 1.0)
+}
+
+fn with_battery_rates(rated: Rates, samples: [Sample]) -> Rates {
+  if samples.is_empty() { return rated }
+  (idle_factor, listening_factor) = battery_factors(rated, samples)
+  Rates {
+    ..rated,
+    idle_microwatts: scaled(rated.idle_microwatts, idle_factor),
+    listening_microwatts: scaled(rated.listening_microwatts, listening_factor),
+  }
+}
+
+// What the ratings say had been used by the time of one reading, and how much more really had.
+data Point { idle: F64 = 0.0, listening: F64 = 0.0, excess: F64 = 0.0 }
+
+// One point for each reading. Each unbroken run of samples is measured from its own average, so
+// that a reading's error counts once, and no reading is taken to be exact.
+fn points_of(rated: Rates, samples: [Sample]) -> List<Point> {
+  var points = List<Point>(), run: List<Point> = [Point {}]
+  for i, sample in samples {
+    idle = F64(rated.idle_microwatts) * sample.moored_hours()
+    listening = F64(rated.listening_microwatts) * sample.recorded_hours()
+    last = run[run.size - 1]
+    run.push(Point {
+      idle: last.idle + idle,
+      listening: last.listening + listening,
+      excess: last.excess + F64(sample.used_mwh()) * 1000.0 - idle - listening,
+    })
+
+    if samples.get(i + 1)?.from != sample.until {
+      points.append(centered(replace(edit run, [Point {}])))
+    }
+  }
+
+  points
+}
+
+fn centered(points: [Point]) -> List<Point> {
+  idle = points.sum(point => point.idle) / F64(points.size)
+  listening = points.sum(point => point.listening) / F64(points.size)
+  excess = points.sum(point => point.excess) / F64(points.size)
+  points.map(point => Point {
+    idle: point.idle - idle,
+    listening: point.listening - listening,
+    excess: point.excess - excess,
+  })
+}
+
+// How strongly each factor is drawn toward 1 if the gauge is exact, in microwatt hours squared.
+data Pull { idle: F64, listening: F64 }
+
+fn pull_on(points: [Point], has_quiet_sample: Bool) -> Pull {
+  // That tells the two apart. What's left is for listening so brief that it's lost in rounding.
+  if has_quiet_sample { return Pull { idle: 0.0, listening: 1e6 } }
+
+  // Without a limit, long listening would outweigh all that the points show of idling.
+  weight = points.sum(point => point.idle.powi(2) + point.listening.powi(2))
+  pull = min(0.00001 * weight, 1e8)
+  Pull { idle: pull, listening: pull }
+}
+
+// How far off a rating may well be, as a share of it.
+const idle_doubt = 1.0
+const listening_doubt = 0.33
+
+// Fits `excess = x * idle + y * listening` by least squares, and returns x and y. Points that all
+// listen for the same share of their time can't tell the two apart. The pull then settles it, with
+// the smallest change to the ratings that explains the total. It grows with the gauge's variance,
+// since noise would otherwise move much of the listening's cost to idling, or the other way.
+fn fit(points: [Point], pull: Pull, variance: F64) -> (F64, F64) {
+  var idle_squares = points.sum(point => point.idle * point.idle)
+  var listening_squares = points.sum(point => point.listening * point.listening)
+  products = points.sum(point => point.idle * point.listening)
+  idle_excess = points.sum(point => point.idle * point.excess)
+  listening_excess = points.sum(point => point.listening * point.excess)
+
+  // The first term keeps the determinant above 0 where the pull is lost in rounding.
+  idle_squares += idle_squares * 1e-12 + pull.idle + variance / idle_doubt.powi(2)
+  listening_squares += listening_squares * 1e-12
+    + pull.listening
+    + variance / listening_doubt.powi(2)
+  determinant = idle_squares * listening_squares - products * products
+  (
+    (idle_excess * listening_squares - listening_excess * products) / determinant,
+    (listening_excess * idle_squares - idle_excess * products) / determinant,
+  )
+}
+
+// How noisy the gauge is, judging by what a fit leaves unexplained.
+fn gauge_variance(points: [Point], pull: Pull, sample_count: Size) -> F64 {
+  // With no recordings that may be listening, and idling has to answer for all of it.
+  if points.all(point => point.listening == 0.0) { return 0.0 }
+
+  (x, y) = fit(points, pull, 0.0)
+  points.sum(point => (point.excess - x * point.idle - y * point.listening).powi(2))
+    / F64(max(sample_count - 2, 1))
+}
+
+// The idle draw, if enough quiet samples agree on it to within a tenth, and a reading's rounding.
+// A gauge that's noisy, coarse or stuck doesn't give that. Six days leave room for a service, which
+// costs a sample or two of the week that's kept at least.
+fn steady_microwatts(quiet: [Sample]) -> F64? {
+  moored_hours = quiet.sum(sample => sample.moored_hours())
+  used_mwh = quiet.sum(sample => sample.used_mwh())
+  if quiet.size < 3 or moored_hours < 6.0 * 24.0 or used_mwh <= 0 { return none }
+
+  milliwatts = F64(used_mwh) / moored_hours
+  is_steady = quiet.all(sample => {
+    expected_mwh = milliwatts * sample.moored_hours()
+    (F64(sample.used_mwh()) - expected_mwh).abs() <= expected_mwh / 10.0 + 1.0
+  })
+
+  if is_steady { milliwatts * 1000.0 } else { none }
+}
+
+// Like `fit`, when x is known. Returns y.
+fn fit_listening(points: [Point], pull: Pull, x: F64) -> F64 {
+  points.sum(point => point.listening * (point.excess - x * point.idle))
+    / (points.sum(point => point.listening.powi(2)) + pull.listening)
+}
+
+// Returns how many times their ratings the idle and the listening draw are.
+fn battery_factors(rated: Rates, samples: [Sample]) -> (F64, F64) {
+  points = points_of(rated, samples)
+  quiet = samples.filter(sample => not sample.shows_listening())
+  pull = pull_on(points, not quiet.is_empty())
+
+  // Otherwise, listening whose cost varies would look like noise, and draw this to its rating.
+  if steady_microwatts(quiet) is some(microwatts) {
+    idle_factor = microwatts / F64(rated.idle_microwatts)
+    return (idle_factor, 1.0 + fit_listening(points, pull, idle_factor - 1.0))
+  }
+
+  (idle, listening) = fit(points, pull, gauge_variance(points, pull, samples.size))
+  (1.0 + idle, 1.0 + listening)
+}
