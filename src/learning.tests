@@ -176,7 +176,7 @@ test "any readings give finite factors" (any_rated: Rates, days: List<(Levels, u
   for (levels, gap, recorded_micros) in days {
     history.add(Reading { at: history.baseline.at + 6h + 1h * gap, levels }, any_rated)
     history.samples[history.samples.size - 1].recorded_micros = recorded_micros
-    (idle, listening) = battery_factors(any_rated, history.samples)
+    (idle, listening) = battery_factors(any_rated, history.samples.map(it => it.as_confirmed()))
     expect idle.is_finite() and listening.is_finite()
     expect learned_rates(any_rated, history.samples).idle_microwatts * 2
       >= any_rated.idle_microwatts

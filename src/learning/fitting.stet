@@ -1,4 +1,4 @@
-// Fits rates to samples. Each is found as a factor, which is how many times its rating it is.
+// Fits rates to estimates. Each is found as a factor, which is how many times its rating it is.
 part of learning
 
 // A stuck gauge shows no use at all, so a rate is never believed to be under half of its rating.
@@ -8,24 +8,25 @@ fn scaled(rated: Rate, factor: F64) -> Rate {
   (F64(rated) * factor).round().to_int_clamped(rated.ceil_div(2), supply.max_rate)
 }
 
-fn storage_factor_of(rated: Rates, samples: [Sample]) -> F64? {
-  recorded_hours = samples.sum(sample => sample.recorded_hours())
-  if recorded_hours < 1.0 { return none }
-  F64(samples.sum(sample => sample.used_mb())) * 1000.0 / (F64(rated.kb_per_hour) * recorded_hours)
+fn storage_factor_of(rated: Rates, estimates: [Estimate]) -> F64? {
+  listening_hours = estimates.sum(it => it.listening_hours())
+  if listening_hours < 1.0 { return none }
+  used_mb = estimates.sum(it => it.sample.used_mb())
+  F64(used_mb) * 1000.0 / (F64(rated.kb_per_hour) * listening_hours)
 }
 
 // With no recordings to go by, the recorder is taken to have followed its schedules wherever it
 // saved anything. It may have listened less, so this never lowers the rating.
-fn scheduled_storage_factor(rated: Rates, samples: [Sample]) -> F64? {
-  as_scheduled = samples
-    .filter(sample => sample.scheduled_micros > 0 and sample.used_mb() > 0)
-    .map(sample => Sample { ..sample, recorded_micros: sample.scheduled_micros })
+fn scheduled_storage_factor(rated: Rates, estimates: [Estimate]) -> F64? {
+  as_scheduled = estimates
+    .filter(it => it.sample.scheduled_micros > 0 and it.sample.used_mb() > 0)
+    .map(it => it.sample.as_scheduled())
   max(try storage_factor_of(rated, as_scheduled), 1.0)
 }
 
-fn with_battery_rates(rated: Rates, samples: [Sample]) -> Rates {
-  if samples.is_empty() { return rated }
-  (idle_factor, listening_factor) = battery_factors(rated, samples)
+fn with_battery_rates(rated: Rates, estimates: [Estimate]) -> Rates {
+  if estimates.is_empty() { return rated }
+  (idle_factor, listening_factor) = battery_factors(rated, estimates)
   Rates {
     ..rated,
     idle_microwatts: scaled(rated.idle_microwatts, idle_factor),
@@ -38,11 +39,12 @@ data Point { idle: F64 = 0.0, listening: F64 = 0.0, excess: F64 = 0.0 }
 
 // One point for each reading. Each unbroken run of samples is measured from its own average, so
 // that a reading's error counts once, and no reading is taken to be exact.
-fn points_of(rated: Rates, samples: [Sample]) -> List<Point> {
+fn points_of(rated: Rates, estimates: [Estimate]) -> List<Point> {
   var points = List<Point>(), run: List<Point> = [Point {}]
-  for i, sample in samples {
+  for i, estimate in estimates {
+    sample = estimate.sample
     idle = F64(rated.idle_microwatts) * sample.moored_hours()
-    listening = F64(rated.listening_microwatts) * sample.recorded_hours()
+    listening = F64(rated.listening_microwatts) * estimate.listening_hours()
     last = run[run.size - 1]
     run.push(Point {
       idle: last.idle + idle,
@@ -50,7 +52,7 @@ fn points_of(rated: Rates, samples: [Sample]) -> List<Point> {
       excess: last.excess + F64(sample.used_mwh()) * 1000.0 - idle - listening,
     })
 
-    if samples.get(i + 1)?.from != sample.until {
+    if estimates.get(i + 1)?.sample.from != sample.until {
       points.append(centered(replace(edit run, [Point {}])))
     }
   }
@@ -122,15 +124,15 @@ fn gauge_variance(points: [Point], pull: Pull, sample_count: Size) -> F64 {
 // The idle draw, if enough quiet samples agree on it to within a tenth, and a reading's rounding.
 // A gauge that's noisy, coarse or stuck doesn't give that. Six days leave room for a service, which
 // costs a sample or two of the week that's kept at least.
-fn steady_microwatts(quiet: [Sample]) -> F64? {
-  moored_hours = quiet.sum(sample => sample.moored_hours())
-  used_mwh = quiet.sum(sample => sample.used_mwh())
+fn steady_microwatts(quiet: [Estimate]) -> F64? {
+  moored_hours = quiet.sum(it => it.sample.moored_hours())
+  used_mwh = quiet.sum(it => it.sample.used_mwh())
   if quiet.size < 3 or moored_hours < 6.0 * 24.0 or used_mwh <= 0 { return none }
 
   milliwatts = F64(used_mwh) / moored_hours
-  is_steady = quiet.all(sample => {
-    expected_mwh = milliwatts * sample.moored_hours()
-    (F64(sample.used_mwh()) - expected_mwh).abs() <= expected_mwh / 10.0 + 1.0
+  is_steady = quiet.all(it => {
+    expected_mwh = milliwatts * it.sample.moored_hours()
+    (F64(it.sample.used_mwh()) - expected_mwh).abs() <= expected_mwh / 10.0 + 1.0
   })
 
   if is_steady { milliwatts * 1000.0 } else { none }
@@ -143,9 +145,9 @@ fn fit_listening(points: [Point], pull: Pull, x: F64) -> F64 {
 }
 
 // Returns how many times their ratings the idle and the listening draw are.
-fn battery_factors(rated: Rates, samples: [Sample]) -> (F64, F64) {
-  points = points_of(rated, samples)
-  quiet = samples.filter(sample => not sample.shows_listening())
+fn battery_factors(rated: Rates, estimates: [Estimate]) -> (F64, F64) {
+  points = points_of(rated, estimates)
+  quiet = estimates.filter(it => not it.shows_listening())
   pull = pull_on(points, not quiet.is_empty())
 
   // Otherwise, listening whose cost varies would look like noise, and draw this to its rating.
@@ -154,6 +156,6 @@ fn battery_factors(rated: Rates, samples: [Sample]) -> (F64, F64) {
     return (idle_factor, 1.0 + fit_listening(points, pull, idle_factor - 1.0))
   }
 
-  (idle, listening) = fit(points, pull, gauge_variance(points, pull, samples.size))
+  (idle, listening) = fit(points, pull, gauge_variance(points, pull, estimates.size))
   (1.0 + idle, 1.0 + listening)
 }

@@ -19,7 +19,8 @@ type Kind = quiet | blank | unreported | recorded
 
 fn Sample.kind(self) -> Kind {
   if @recorded_micros > 0 { return :recorded }
-  if @used_mb() > 0 { :unreported } else if @is_blank() { :blank } else { :quiet }
+  if @used_mb() > 0 { return :unreported }
+  if @as_confirmed().is_blank() { :blank } else { :quiet }
 }
 
 // A long quiet spell mustn't make us forget what listening costs, nor the other way round.
