@@ -40,23 +40,27 @@ fn Sample.as_stored(self, kb_per_hour: Rate) -> Estimate {
 }
 
 fn Estimate.listening_hours(self) -> F64 { F64(@listening_micros) / 3.6e9 }
-fn Estimate.shows_listening(self) -> Bool { @listening_micros > 0 or @sample.used_mb() > 0 }
 fn Estimate.missing_micros(self) -> Int { @sample.scheduled_micros - @listening_micros }
 
-// It listened less than it was scheduled for, by more than its clock may be off.
-fn Estimate.is_short(self) -> Bool { @missing_micros() > 5m.micros() }
-fn Estimate.is_blank(self) -> Bool { @is_short() and @listening_micros == 0 }
+// Nothing shows that it listened, whether or not it was scheduled to.
+fn Estimate.is_quiet(self) -> Bool { @listening_micros <= 0 and @sample.used_mb() <= 0 }
 
-// Less than this, with no listening, can't tell a gauge's error from a real draw.
+// It listened less than it was scheduled for, by more than its clock may be off.
+fn Estimate.is_incomplete(self) -> Bool { @missing_micros() > 5m.micros() }
+
+// It was scheduled to listen, and isn't taken to have listened at all.
+fn Estimate.is_blank(self) -> Bool { @is_incomplete() and @listening_micros == 0 }
+
+// Quiet samples that cover less than this can't tell a gauge's error from a real draw.
 const shortest_quiet = 7 * 24h
 
 fn is_enough(estimates: [Estimate]) -> Bool {
-  estimates.any(it => it.shows_listening())
+  estimates.any(it => not it.is_quiet())
     or estimates.sum(it => it.sample.moored_micros()) >= shortest_quiet.micros()
 }
 
 // They cover under 7 days in all, with no recording and no storage used.
-spec fn is_short_and_quiet(samples: [Sample]) -> Bool {
+spec fn is_under_a_quiet_week(samples: [Sample]) -> Bool {
   samples.sum(sample => sample.until.at.micros() - sample.from.at.micros()) < 7 * 86_400_000_000
     and every sample in samples {
       sample.recorded_micros == 0
@@ -66,7 +70,7 @@ spec fn is_short_and_quiet(samples: [Sample]) -> Bool {
 
 // The rates that best explain the samples. What they don't show is taken from `rated`.
 pub fn learned_rates(rated: Rates, samples: [Sample]) -> Rates {
-  claim if is_short_and_quiet(trusted(rated, samples)) { result == rated }
+  claim if is_under_a_quiet_week(trusted(rated, samples)) { result == rated }
 
   var estimates = trusted(rated, samples).map(sample => sample.as_confirmed())
   if not is_enough(estimates) { return rated }

@@ -11,20 +11,20 @@ fn Estimate.excess_hours(self, rates: Rates) -> F64 {
 
 // Returns those that took battery for more hours than they saved.
 fn failures_among(rated: Rates, estimates: [Estimate]) -> List<Estimate> {
-  complete = estimates.filter(it => not it.is_short())
+  complete = estimates.filter(it => not it.is_incomplete())
   rates = with_battery_rates(rated, complete)
-  short = estimates.filter(it => it.is_short())
+  incomplete = estimates.filter(it => it.is_incomplete())
 
   // If a gauge that wanders were judged sample by sample, its errors would decide.
   if estimates.any(it => it.sample.used_mwh() < 0) {
-    blanks = short.filter(it => it.is_blank())
+    blanks = incomplete.filter(it => it.is_blank())
     were_powered = blanks.sum(it => it.excess_hours(rates) - it.missing_hours() / 2.0) > 0.0
-    return short.filter(it => were_powered or not it.is_blank())
+    return incomplete.filter(it => were_powered or not it.is_blank())
   }
 
-  short.filter(it => {
+  incomplete.filter(it => {
     excess_hours = it.excess_hours(rates)
-    if complete.any(other => other.shows_listening() == it.shows_listening()) {
+    if complete.any(other => other.is_quiet() == it.is_quiet()) {
       return excess_hours > min(it.missing_hours(), 1.0) / 2.0
     }
 
@@ -39,7 +39,7 @@ fn failures_among(rated: Rates, estimates: [Estimate]) -> List<Estimate> {
 // The estimates to learn the battery's rates from. A failure doesn't show just how long the
 // recorder was powered, so it's only used if there's little else.
 fn without_failures(rated: Rates, take estimates: List<Estimate>) -> List<Estimate> {
-  if not estimates.any(it => it.is_short()) { return estimates }
+  if not estimates.any(it => it.is_incomplete()) { return estimates }
   failures = failures_among(rated, estimates)
 
   // One that mostly saves nothing is taken to have followed its schedules. An hour isn't enough to
@@ -52,17 +52,17 @@ fn without_failures(rated: Rates, take estimates: List<Estimate>) -> List<Estima
     }
   }
 
-  keeps_partial = is_usually_short(rated, estimates)
+  keeps_partial = is_usually_incomplete(rated, estimates)
   estimates.retain(it => not failures.has(it) or (keeps_partial and not it.is_blank()))
   estimates
 }
 
 // Such a recorder may just work that way. But one or two samples may also be the ends of a failure,
 // which is likelier than its drawing over three times its rating.
-fn is_usually_short(rated: Rates, estimates: [Estimate]) -> Bool {
+fn is_usually_incomplete(rated: Rates, estimates: [Estimate]) -> Bool {
   listening = estimates.filter(it => it.listening_micros > 0)
-  short_count = listening.count(it => it.is_short())
-  if short_count * 2 <= listening.size { return false }
-  short_count > 2
+  incomplete_count = listening.count(it => it.is_incomplete())
+  if incomplete_count * 2 <= listening.size { return false }
+  incomplete_count > 2
     or with_battery_rates(rated, listening).listening_microwatts <= 3 * rated.listening_microwatts
 }

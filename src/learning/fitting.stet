@@ -74,13 +74,23 @@ fn centered(points: [Point]) -> List<Point> {
 // How strongly each factor is drawn toward 1 if the gauge is exact, in microwatt hours squared.
 data Pull { idle: F64, listening: F64 }
 
-fn pull_on(points: [Point], has_quiet_sample: Bool) -> Pull {
-  // That tells the two apart. What's left is for listening so brief that it's lost in rounding.
-  if has_quiet_sample { return Pull { idle: 0.0, listening: 1e6 } }
+// A pull counts as much as one more point that fits the rating exactly, and whose rated use is the
+// pull's square root. This one is for 1 mWh, which is what a reading is rounded to.
+const rounding_pull = 1e6
 
-  // Without a limit, long listening would outweigh all that the points show of idling.
+// A pull with this share of the points' own weight only decides what they leave open.
+const pull_share = 0.00001
+
+// This is for 10 mWh. With no limit, long listening would outweigh all that's seen of idling.
+const strongest_pull = 1e8
+
+fn pull_on(points: [Point], has_quiet_sample: Bool) -> Pull {
+  // A quiet sample tells idling from listening, so a pull is only needed for listening so brief
+  // that it's lost in rounding.
+  if has_quiet_sample { return Pull { idle: 0.0, listening: rounding_pull } }
+
   weight = points.sum(point => point.idle.powi(2) + point.listening.powi(2))
-  pull = min(0.00001 * weight, 1e8)
+  pull = min(pull_share * weight, strongest_pull)
   Pull { idle: pull, listening: pull }
 }
 
@@ -113,7 +123,7 @@ fn fit(points: [Point], pull: Pull, variance: F64) -> (F64, F64) {
 
 // How noisy the gauge is, judging by what a fit leaves unexplained.
 fn gauge_variance(points: [Point], pull: Pull, sample_count: Size) -> F64 {
-  // With no recordings that may be listening, and idling has to answer for all of it.
+  // With no known listening, what's unexplained may be listening, so idling has to answer for it.
   if points.all(point => point.listening == 0.0) { return 0.0 }
 
   (x, y) = fit(points, pull, 0.0)
@@ -147,10 +157,11 @@ fn fit_listening(points: [Point], pull: Pull, x: F64) -> F64 {
 // Returns how many times their ratings the idle and the listening draw are.
 fn battery_factors(rated: Rates, estimates: [Estimate]) -> (F64, F64) {
   points = points_of(rated, estimates)
-  quiet = estimates.filter(it => not it.shows_listening())
+  quiet = estimates.filter(it => it.is_quiet())
   pull = pull_on(points, not quiet.is_empty())
 
-  // Otherwise, listening whose cost varies would look like noise, and draw this to its rating.
+  // If both were fitted together, listening whose cost varies would look like noise, and pull the
+  // idle draw to its rating.
   if steady_microwatts(quiet) is some(microwatts) {
     idle_factor = microwatts / F64(rated.idle_microwatts)
     return (idle_factor, 1.0 + fit_listening(points, pull, idle_factor - 1.0))

@@ -14,13 +14,14 @@ const shortest_sample = 6h
 // A sample is forgotten once this many newer ones replace it.
 const samples_kept = 28
 
-// Those without recordings are in order of how surely the recorder was just idling.
-type Kind = quiet | blank | unreported | recorded
+// Those without recordings are in order of how surely the recorder was just idling. The first two
+// are both quiet, but a `blank` one was scheduled to listen.
+type Kind = idle | blank | unreported | recorded
 
 fn Sample.kind(self) -> Kind {
   if @recorded_micros > 0 { return :recorded }
   if @used_mb() > 0 { return :unreported }
-  if @as_confirmed().is_blank() { :blank } else { :quiet }
+  if @as_confirmed().is_blank() { :blank } else { :idle }
 }
 
 // A long quiet spell mustn't make us forget what listening costs, nor the other way round.
