@@ -11,7 +11,7 @@ import ./schedule
 import ./schedules { ScheduleView }
 import ./spans { Span }
 import ./state { RecordedDay, State, Status, database }
-import ./supply { Level, Levels, Reading }
+import ./supply { Level, Levels, Rates, Reading }
 
 pub fn add_routes(edit router: http.Router<Text>) {
   // This leaves room for a long backlog of recordings.
@@ -38,16 +38,19 @@ const max_clock_error = 5m
 // This bounds the hours that a forecast covers.
 const max_reading_age = 400 * 24h
 
-// There's none if the levels are said to be from before the recorder was deployed.
-fn CheckIn.reading(self, deployed_at: Moment, now: Moment) -> Reading? {
+fn CheckIn.reading(self, now: Moment) -> Reading {
   at = @at else now
   error.check(at >= now - max_reading_age, "at must be in the last 400 days")
   error.check(at <= now + max_clock_error, "at is over 5 minutes ahead of the server's clock")
-  if @at is not none and at < deployed_at { return none }
   Reading {
     at: min(at, now),
     levels: Levels { battery_mwh: @battery_mwh, storage_mb: @storage_mb },
   }
+}
+
+// Only `at` can say so, since the server's clock may have been set back.
+fn CheckIn.is_read_before(self, deployed_at: Moment) -> Bool {
+  @at is some(at) and at < deployed_at
 }
 
 fn check_in(caller: SignedIn<Text>, request: Request, report: CheckIn) -> Response {
@@ -111,11 +114,48 @@ fn answer(edit state: State, id: Str, report: CheckIn, now: Moment) -> Answer {
       and saved.reading == was.reading
   }
 
+  // Any others do, unless a later reading is stored.
+  claim if succeeds
+      and state.recorders.row(id) is some(recorder)
+      and not (report.at is some(at) and at < recorder.deployed_at) {
+    read_at = min(report.at else now, now)
+    levels = Levels { battery_mwh: report.battery_mwh, storage_mb: report.storage_mb }
+    state.statuses.row(id) is some(saved)
+      and saved.reading == match (old state).statuses.row(id) {
+        some(was) if was.reading.at > read_at => was.reading
+        else => Reading { at: read_at, levels }
+      }
+  }
+
+  // It's refused just for its `at`: if that's out of range, or if it's before deployment and
+  // there's no reading to fall back on.
+  claim if (old state).recorders.row(id) is some(recorder) {
+    fails
+      == (report.at is some(at)
+        and (at < now - max_reading_age
+          or at > now + max_clock_error
+          or (at < recorder.deployed_at and (old state).statuses.row(id) is none)))
+  }
+
   recorder = state.recorders.get(id) else panic("a buoy's recorder is never removed")
+  reading = report.reading(now)
+  is_before_deployment = report.is_read_before(recorder.deployed_at)
+  if is_before_deployment and not state.statuses.has(id) {
+    fail error.bad_request("at must not be before the recorder's deployed_at")
+  }
+
   (confirmed, refused_recordings) = screen(report.recordings, recorder.deployed_at, now)
   recorded = spans.merged(confirmed)
   save_recordings(edit state, id, recorded)
-  save_reading(edit state, id, report.reading(recorder.deployed_at, now), recorded, now)
+
+  var status = state.statuses.get(id) else first_status(reading, now)
+  if not is_before_deployment { take_reading(edit status, reading, recorder.rated) }
+  update_unconfirmed(edit status, recorded, fleet.first_hour(now))
+
+  // What it recorded after the reading isn't in those levels, and may not have been scheduled.
+  status.schedule.add_listening(recorded, status.reading.at)
+  recount_history(edit status.history, state, id, recorder.rated)
+  state.statuses.put(id, status)
 
   // The recorded hours are in the schedule by now, and planning leaves them there.
   prove state.statuses.row(id) is some(saved) and every instant: Int {
@@ -128,49 +168,31 @@ fn answer(edit state: State, id: Str, report: CheckIn, now: Moment) -> Answer {
   Answer { schedule: schedules.view(planned, fleet.first_hour(now)), refused_recordings }
 }
 
-fn first_status(reading: Reading?, now: Moment) -> Status {
-  first = reading else fail error.bad_request("at must not be before the recorder's deployed_at")
+fn first_status(reading: Reading, now: Moment) -> Status {
   Status {
-    reading: first,
-    history: History { baseline: first },
+    reading,
+    history: History { baseline: reading },
     schedule: schedule.unknown_before(fleet.first_hour(now)),
   }
 }
 
-fn save_reading(edit state: State, id: Str, reading: Reading?, recorded: [Span], now: Moment) {
-  // Forecasts start from this reading, unless there's none or a later one is stored.
-  claim fails == (reading is none and (old state).statuses.row(id) is none)
-  claim if succeeds {
-    state.statuses.row(id) is some(saved)
-      and some(saved.reading) == match ((old state).statuses.row(id), reading) {
-        (some(was), none) => some(was.reading)
-        (some(was), some(new)) if was.reading.at > new.at => some(was.reading)
-        else => reading
-      }
-  }
-
-  recorder = state.recorders.get(id) else panic("a buoy's recorder is never removed")
-  var status = state.statuses.get(id) else first_status(reading, now)
-
+// Makes this the reading that forecasts start from, and that the history runs up to.
+fn take_reading(edit status: Status, reading: Reading, rated: Rates) {
   // A check-in that was held up on its way mustn't bring back a fuller battery.
-  if reading is some(new) and new.at >= status.reading.at {
-    status.history.scheduled_micros += status.schedule.micros_between(status.reading.at, new.at)
-    status.reading = new
-    status.history.add(new, recorder.rated)
-  }
+  if reading.at < status.reading.at { return }
 
-  update_unconfirmed(edit status, recorded, fleet.first_hour(now))
+  status.history.scheduled_micros += status.schedule.micros_between(status.reading.at, reading.at)
+  status.reading = reading
+  status.history.add(reading, rated)
+}
 
-  // What it recorded after the reading isn't in those levels, and may not have been scheduled.
-  status.schedule.add_listening(recorded, status.reading.at)
-
-  // Recordings may be reported late, so every sample is counted again.
-  for edit sample in status.history.samples {
+// Recordings may be reported late, so every sample is counted again before any is forgotten.
+fn recount_history(edit history: History, state: State, id: Str, rated: Rates) {
+  for edit sample in history.samples {
     sample.recorded_micros = state.recorded_micros(id, sample.from.at, sample.until.at)
   }
 
-  status.history.forget_oldest(recorder.rated)
-  state.statuses.put(id, status)
+  history.forget_oldest(rated)
 }
 
 // The hours from `replaced_from` on are about to get a new schedule.
