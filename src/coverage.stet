@@ -7,7 +7,6 @@ import server/http { Request }
 import server/verbs { Verbs }
 import ./access { Scientist }
 import ./hours { Hour, Window }
-import ./priority
 import ./spans { Span }
 import ./state { State, database }
 
@@ -158,7 +157,7 @@ fn report_on(state: State, area: Str, window: Window) -> Report {
     is_true_of(line.tally.value, state, area, max(midnight, window.start), min(midnight + 24, end))
   }
 
-  is_priority = priority.mark(state.periods(area, window), window)
+  is_priority = state.priority_marks(area, window)
   prove every i, is_marked in is_priority { is_marked == state.is_priority(area, window.start + i) }
   var total = Tally {}, days = List<DayReport>()
   for done, (day, part) in window.days() {

@@ -3,7 +3,6 @@ import json { Json }
 import time { Date }
 import ./fleet { Fleet }
 import ./hours { DayHours, Window }
-import ./priority
 import ./priority_losses { PriorityLoss }
 import ./rota { Rota }
 import ./settling { Settled }
@@ -164,7 +163,7 @@ fn Futures.losses(self, state: State, visit_id: Str, wait: Window) -> List<AreaL
       }
     }
 
-    is_priority = priority.mark(state.periods(area, window), window)
+    is_priority = state.priority_marks(area, window)
     is_waiting = waiting.any(((_, recorder)) => recorder.areas.has(area))
     own_wait = if is_waiting { wait } else { Window { ..wait, size: 0 } }
     if @loss_in(state, area, is_priority, own_wait) is some(loss) { losses.push(loss) }

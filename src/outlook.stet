@@ -7,7 +7,6 @@ import server/verbs { Verbs }
 import ./access { Scientist }
 import ./fleet { Fleet }
 import ./hours { DayHours, Window }
-import ./priority
 import ./priority_losses { PriorityLoss }
 import ./settling
 import ./state { State, database }
@@ -30,7 +29,7 @@ fn outlook_for(state: State, area: Str, now: Moment) -> Outlook {
   settled = settling.settle(Fleet.of(state, now).rota)
   rota = settled.rota
   window = Window { start: rota.start, size: (visits.max_days_ahead + 1) * 24 }
-  is_priority = priority.mark(state.periods(area, window), window)
+  is_priority = state.priority_marks(area, window)
   is_covered = settled.covered(area, window.size)
   is_gap = List.filled_by(window.size, i => is_priority[i] and not is_covered[i])
 

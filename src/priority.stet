@@ -44,23 +44,6 @@ pub fn Period.runs(self, window: Window) -> List<Window> {
   runs
 }
 
-// Says for each hour of the window whether it's a priority.
-pub fn mark(periods: [Period], window: Window) -> List<Bool> {
-  claim result.size == window.size
-  claim every i in 0..window.size {
-    result[i] == any period in periods { period.includes(window.start + i) }
-  }
-
-  var marks = List.filled(window.size, false)
-  for period in periods {
-    for hour in max(period.from, window.start)..min(period.until, window.end()) {
-      if period.includes(hour) { marks[hour - window.start] = true }
-    }
-  }
-
-  marks
-}
-
 // How much a priority hour matters. It `is_event` if it's in an event of its own rank.
 pub data Grade { rank: Rank, is_event: Bool = false }
 
@@ -96,18 +79,34 @@ pub fn grade(priorities: [Priority], window: Window) -> List<Grade?> {
   var grades = List<Grade?>()
   grades.grow_to(window.size, none)
   for Priority { period, rank, keep_whole, .. } in priorities {
-    own = Grade { rank, is_event: keep_whole }
-    for hour in max(period.from, window.start)..min(period.until, window.end()) {
-      if not period.includes(hour) { continue }
-      if grades[hour - window.start] is some(held) and held.position() <= own.position() {
-        continue
-      }
-
-      grades[hour - window.start] = own
-    }
+    raise(edit grades, window.start, period, Grade { rank, is_event: keep_whole })
   }
 
   grades
+}
+
+fn higher(held: Grade?, other: Grade) -> Grade {
+  if held is some(grade) and grade.position() <= other.position() { grade } else { other }
+}
+
+// Gives the period's hours at least this grade. `grades` has one item for each hour from `start`.
+fn raise(edit grades: [Grade?], start: Hour, period: Period, least: Grade) {
+  claim every i, grade in grades {
+    grade
+      == if period.has_hour(start + i) { some(higher(old grades[i], least)) } else { old grades[i] }
+  }
+
+  // Each hour of the day is looked up once, since a request may go through millions of hours.
+  (from, until) = (max(period.from - start, 0), min(period.until - start, grades.size))
+  for first in from..min(from + 24, until) {
+    invariant every i, grade in grades {
+      is_done = period.has_hour(start + i) and from + (i - from) % 24 < first
+      grade == if is_done { some(higher(old grades[i], least)) } else { old grades[i] }
+    }
+
+    if not period.includes(start + first) { continue }
+    for at in first..until by 24 { grades[at] = higher(grades[at], least) }
+  }
 }
 
 test "an hour has its highest rank, and is an event's only if that event has that rank" {
@@ -127,14 +126,18 @@ test "an hour has its highest rank, and is an event's only if that event has tha
 }
 
 test "periods may overlap, and reach outside the window" {
-  periods = [Period { from: 0, until: 12 }, Period { from: 11, until: 13 }]
-  expect mark(periods, Window { start: 11, size: 3 }) == [true, true, false]
-  expect mark(periods, Window { start: 50, size: 1 }) == [false]
+  priorities = [Period { from: 0, until: 12 }, Period { from: 11, until: 13 }].map(
+    period => Priority { name: "Piling", period }
+  )
+  usual = some(Grade { rank: default_rank })
+  expect grade(priorities, Window { start: 11, size: 3 }) == [usual, usual, none]
+  expect grade(priorities, Window { start: 50, size: 1 }) == [none]
 }
 
 test "a period can be limited to some hours of each day" {
   var daily = [false; 24]
   daily[6] = true
-  marks = mark([Period { from: 24, until: 72, daily }], Window { start: 0, size: 96 })
+  piling = Priority { name: "Piling", period: Period { from: 24, until: 72, daily } }
+  marks = grade([piling], Window { start: 0, size: 96 }).map(it => it is not none)
   expect marks[30] and marks[54] and marks.count(is_marked => is_marked) == 2
 }

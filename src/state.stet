@@ -162,28 +162,6 @@ pub spec fn State.is_priority(self, area: Str, hour: Int) -> Bool {
   }
 }
 
-// The area's priority periods that aren't over before the window.
-pub fn State.periods(self, area: Str, window: Window) -> List<Period> {
-  claim every hour: Hour {
-    if hour >= window.start {
-      (any period in result { period.includes(hour) }) == @is_priority(area, hour)
-    }
-  }
-
-  rows = @priorities.all().under(area).to_list()
-  prove every (key, row) in rows { key.0 == area and @priorities.row(key) == row }
-  prove every key: (Text, Text) {
-    if key.0 == area and @priorities.row(key) is some(row) { rows.has((key, row)) }
-  }
-
-  periods = rows.map(((_, row)) => row.period)
-  prove every key: (Text, Text) {
-    if key.0 == area and @priorities.row(key) is some(row) { periods.has(row.period) }
-  }
-
-  periods.filter(period => period.until > window.start)
-}
-
 // One of the area's priorities gives the hour at least this grade.
 pub spec fn State.reaches(self, area: Str, hour: Int, bar: Grade) -> Bool {
   opaque
@@ -206,6 +184,7 @@ fn State.priorities_in(self, area: Str) -> List<Priority> {
   rows.map(((_, row)) => row)
 }
 
+// Each hour's grade in the area, or none if it's routine. Plans and reports all go by this.
 pub fn State.grades(self, area: Str, window: Window) -> List<Grade?> {
   claim result.size == window.size
   claim every i in 0..window.size {
@@ -219,6 +198,14 @@ pub fn State.grades(self, area: Str, window: Window) -> List<Grade?> {
   }
 
   priority.grade(@priorities_in(area), window)
+}
+
+// Says for each hour of the window whether it's a priority in the area.
+pub fn State.priority_marks(self, area: Str, window: Window) -> List<Bool> {
+  claim result.size == window.size
+  claim every i in 0..window.size { result[i] == @is_priority(area, window.start + i) }
+
+  @grades(area, window).map(grade => grade is not none)
 }
 
 pub spec fn State.spans_on(self, recorder_id: Str, day: Int) -> [Span] {
