@@ -5,6 +5,9 @@ import ./state { Priority }
 // Rank 1 is the highest.
 pub type Rank = u8 where 1 <= it <= 3
 pub const default_rank: Rank = 2
+pub const lowest_rank: Rank = 3
+
+claim every rank: Rank { rank <= lowest_rank }
 
 // The hours from `from` up to `until` whose place in the day is marked in `daily`.
 pub data Period { from: Hour, until: Hour, daily: [Bool; 24] = [true; 24] }
@@ -66,7 +69,7 @@ pub fn grade(priorities: [Priority], window: Window) -> List<Grade?> {
   claim result.size == window.size
   claim every i in 0..window.size {
     (result[i] is not none)
-      == any priority in priorities { priority.period.includes(window.start + i) }
+      == any priority in priorities { priority.period.has_hour(window.start + i) }
   }
 
   claim every i in 0..window.size {

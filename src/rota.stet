@@ -34,13 +34,22 @@ fn Member.budget(self) -> Size {
 
 pub fn Member.shares_area(self, other: Member) -> Bool { @areas.any(area => other.areas.has(area)) }
 
-// How safely an hour can be left to a neighbor. Between `unheard` and `assured` it's a rank, and
-// the uncovered hours down to that rank come before doubling up.
-type Cover = u8 where it <= 4
+// How safely an hour can be left to a neighbor, from `unheard` up to `assured`. It's one number
+// because a forecast compares millions of them.
+type Cover = u8 where it <= assured
 
 const unheard: Cover = 0
 const doubtful: Cover = 1
-const assured: Cover = 4
+
+// The neighbor would be better spent on this rank elsewhere, which matters less the lower it is.
+fn cover_if_short(rank: Rank) -> Cover { doubtful + rank }
+
+const assured: u8 = 2 + priority.lowest_rank
+
+// The rank that `cover_if_short` was given, if the cover is from there.
+fn shortfall(cover: Cover) -> Rank? {
+  if doubtful < cover < assured { cover - doubtful } else { none }
+}
 
 // A silent neighbor may be lost, and one that's forecast to use its reserve is about to be thinned.
 // One that's short of priority hours is better spent where `self` can't take its place.
@@ -48,7 +57,7 @@ fn Member.cover_from(self, neighbor: Member) -> Cover {
   if neighbor.is_silent or not neighbor.forecast().keeps_reserve { return doubtful }
   reaches_further =
     neighbor.listens.size > @listens.size or neighbor.areas.any(area => not @areas.has(area))
-  if neighbor.strain is :short(rank) and reaches_further { rank } else { assured }
+  if neighbor.strain is :short(rank) and reaches_further { cover_if_short(rank) } else { assured }
 }
 
 pub data Rota {
@@ -130,7 +139,13 @@ fn need_for(grade: Grade?, cover: Cover, turn: Turn) -> Need {
 
   own = grade else return if cover == unheard { thinning.routine_gap } else { thinning.relief }
   if cover == unheard { return Need.gap(own) }
-  if cover <= own.rank { Need.backup(own) } else { Need.handover(Grade { ..own, rank: cover }) }
+
+  // Freeing a neighbor is only worth as much as the rank that it would go on to cover.
+  if shortfall(cover) is some(rank) and rank > own.rank {
+    return Need.handover(Grade { ..own, rank })
+  }
+
+  Need.backup(own)
 }
 
 // For each hour, the best cover of the members that listen to the area. `covers` has each member's.
@@ -595,7 +610,7 @@ pub fn Rota.plan(self, index: Size) -> Member {
     count_up_to(needs, Need.gap(Grade { rank }), hour => @competes(index, hour, rank))
   }
 
-  spec last_ranked = Need.handover(Grade { rank: 3 })
+  spec last_ranked = Need.handover(Grade { rank: priority.lowest_rank })
   prove needs.count(need => need.tier <= last_ranked.tier)
       <= hours.count(hour => @has_priority(member, hour)) by {
     count_up_to(needs, last_ranked, hour => @has_priority(member, hour))

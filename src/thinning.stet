@@ -2,7 +2,8 @@
 import ./hours { Hour }
 import ./priority { Grade, Rank }
 
-type Tier = u8 where it <= 25
+// Each rank has its own tiers, highest rank first, and the unranked ones come after them all.
+type Tier = u8 where it < ranked_tiers + unranked_tiers
 
 // Why a recorder would listen in some hour. A lower tier is cut later. It's one number because a
 // forecast compares millions of them.
@@ -16,7 +17,8 @@ const event_backup: Tier = 3
 const other_backup: Tier = 4
 const event_handover: Tier = 5
 const other_handover: Tier = 6
-const tiers_per_rank: Tier = 7
+const tiers_per_rank: u8 = 7
+const ranked_tiers: u8 = tiers_per_rank * priority.lowest_rank
 
 fn Need.graded(grade: Grade, in_event: Tier, otherwise: Tier) -> Need {
   Need {
@@ -39,22 +41,25 @@ pub fn Need.comparison(grade: Grade?) -> Need {
   Need.graded(grade else return routine_comparison, event_gap, other_comparison)
 }
 
-pub const routine_comparison = Need { tier: 21 }
+// These are the unranked tiers, in order. The first is for a compare hour that's routine.
+pub const routine_comparison = Need { tier: ranked_tiers }
 
 // A neighbor has this priority hour, but has little to spare, and it's this recorder's turn.
-pub const priority_turn = Need { tier: 22 }
+pub const priority_turn = Need { tier: routine_comparison.tier + 1 }
 
 // No neighbor is scheduled for this routine hour.
-pub const routine_gap = Need { tier: 23 }
+pub const routine_gap = Need { tier: priority_turn.tier + 1 }
 
 // One is, but can't be depended on, or else it's this recorder's turn.
-pub const relief = Need { tier: 24 }
+pub const relief = Need { tier: routine_gap.tier + 1 }
 
 // There's no reason to listen.
-pub const covered = Need { tier: 25 }
+pub const covered = Need { tier: relief.tier + 1 }
+
+const unranked_tiers: u8 = 5
 
 // Whether it's one of a rank's tiers.
-pub fn Need.is_ranked(self) -> Bool { @tier < routine_comparison.tier }
+pub fn Need.is_ranked(self) -> Bool { @tier < ranked_tiers }
 
 // The hour's rank, if it has the need of a priority hour that no neighbor is scheduled for.
 pub fn Need.gap_rank(self) -> Rank? {
