@@ -5,12 +5,16 @@ import server/access_test { Customer }
 import server/request_search
 import server/scenarios { anonymous, as_user, day, kill, start, wait }
 import ./sea { Device, has_all_piling, has_right_rates }
-import ./site { Buoy, Daily, Recording, Report, Site, day_30, hours_through_day_20, midnight }
-import ./team { Moored, add_area, add_priority, add_recorder, add_visit, hours_at, scientist }
+import ./site { Buoy, Daily, Site, day_30 }
+import ./team { add_priority, add_recorder }
+import ./testing/api { add_area, add_visit, create, entries_at, hours_at, scientist }
+import ./testing/calendar { at, hours_through_day_20, midnight }
+import ./testing/moored { Moored }
+import ./testing/report { Recording, Report, report_of }
 
 with scenarios
 
-fn with_server(scene: fn()) { scenarios.run(main, settings: team.server_settings, scene) }
+fn with_server(scene: fn()) { scenarios.run(main, settings: api.server_settings, scene) }
 
 test "an area survives a crash" {
   with_server(() => {
@@ -36,7 +40,7 @@ test "a priority is added, listed and removed" {
     path = "/areas/{add_area("Dogger Bank")}/priorities"
     piling = `{"name":"Piling","from":"2027-03-02T01:00:00+01:00","until":"2027-03-09T00:00:00Z",`
       + `"daily_hours":[7,6,7]}`
-    id = team.create(path, piling).text_at("id")
+    id = create(path, piling).text_at("id")
 
     listed = scientist().get(path)
     expect listed.text_at("priorities.0.from") == "2027-03-02T00:00:00Z"
@@ -72,9 +76,9 @@ test "a priority's rank and keep_whole have defaults, and either can be changed 
   with_server(() => {
     (list, other) = ("/areas/{add_area("North")}/priorities", add_area("South"))
     piling = `{"name":"Piling","from":"2027-03-02T00:00:00Z","until":"2027-03-09T00:00:00Z"`
-    made = team.create(list, piling + `}`)
+    made = create(list, piling + `}`)
     expect ranking(made) == (2, "false")
-    expect ranking(team.create(list, piling + `,"rank":3,"keep_whole":true}`)) == (3, "true")
+    expect ranking(create(list, piling + `,"rank":3,"keep_whole":true}`)) == (3, "true")
 
     path = "{list}/{made.text_at("id")}"
     expect ranking(scientist().patch(path, `{"keep_whole":true}`)) == (2, "true")
@@ -95,11 +99,11 @@ test "a bad rank or keep_whole is refused, whether a priority is being made or c
   with_server(() => {
     list = "/areas/{add_area("Dogger Bank")}/priorities"
     from = `{"name":"Piling","from":"2027-03-02T00:00:00Z",`
-    _ = team.create(list, from + `"until":"2028-04-05T00:00:00Z","keep_whole":true}`)  // 400 days
+    _ = create(list, from + `"until":"2028-04-05T00:00:00Z","keep_whole":true}`)  // 400 days
 
     for until in ["2028-04-05T01:00:00Z", "2028-04-06T00:00:00Z"] {
       too_long = from + `"until":"` + until + `"`
-      path = "{list}/{team.create(list, too_long + `}`).text_at("id")}"
+      path = "{list}/{create(list, too_long + `}`).text_at("id")}"
       for bad in [
         `"rank":0`,
         `"rank":4`,
@@ -157,7 +161,7 @@ test "a recorder is moved to a later visit, and then retired" {
     expect scientist().post("{path}/key", "").status() == 404
     expect scientist().get("/recorders").int_at("recorders.size") == 0
     expect recorder.buoy.get("/areas").status() == 401
-    expect recorder.buoy.post("/check-ins", team.report_json([])).status() == 401
+    expect recorder.try_check_in(Report {}).status() == 401
   })
 }
 
@@ -181,7 +185,7 @@ test "a key is shown only once, even to a request that's repeated" {
     buoy = as_user("buoy").with_login(made, token_at: "key")
     for reply in [
       ann.post("/recorders", body),
-      buoy.post("/check-ins", team.report_json([])),
+      buoy.post("/check-ins", json.encode(Report {})),
       scientist().get("/recorders"),
       scientist().get(path),
       scientist().get("{path}/schedule"),
@@ -192,11 +196,7 @@ test "a key is shown only once, even to a request that's repeated" {
   })
 }
 
-// The visit's day ends 231 hours after the hour in which a scene starts. The recorder may already
-// be listening in that hour, so this battery is enough for it and `hours` more.
 const service_date = "2027-03-10"
-
-fn battery_for(hours: Int) -> Int { 1_000 + 231 + 100 * (hours + 1) }
 
 fn lone_recorder() -> Moored {
   add_recorder([add_area("Dogger Bank")], add_visit(service_date))
@@ -207,9 +207,9 @@ test "a check-in gets a schedule that covers the priority hours and ends on the 
     area = add_area("Dogger Bank")
     add_priority(area, "2027-03-05T06:00:00Z", "2027-03-05T18:00:00Z")
     recorder = add_recorder([area], add_visit(service_date))
-    expect scientist().get("/recorders/{recorder.id}/schedule").status() == 409
+    expect recorder.status().status() == 409
 
-    reply = recorder.check_in(battery_for(30))
+    reply = recorder.check_in_affording(30)
     listed = hours_at(reply, "schedule.days")
     expect listed.size == 30
     for hour in 6..18 { expect listed.has("2027-03-05T{hour.zero_pad(2)}") }
@@ -219,7 +219,7 @@ test "a check-in gets a schedule that covers the priority hours and ends on the 
 
     kill()
     start([])
-    shown = scientist().get("/recorders/{recorder.id}/schedule")
+    shown = recorder.status()
     expect shown.json_at("running") == reply.json_at("schedule")
   })
 }
@@ -227,20 +227,20 @@ test "a check-in gets a schedule that covers the priority hours and ends on the 
 test "a recorder that can't reach the boat, or whose boat is overdue, doesn't listen" {
   with_server(() => {
     recorder = lone_recorder()
-    drained = recorder.check_in(1_100)
+    drained = recorder.check_in(Report { battery_mwh: 1_100 })
     expect drained.int_at("schedule.listening_hours") == 0
     expect drained.json_at("schedule.forecast.keeps_reserve") == "false"
-    expect recorder.check_in(900_000, storage_mb: 10_000).int_at("schedule.listening_hours") == 0
+    expect recorder.check_in(Report { storage_mb: 10_000 }).int_at("schedule.listening_hours") == 0
 
     wait(11 * day)
-    expect recorder.check_in(900_000).int_at("schedule.listening_hours") == 0
+    expect recorder.check_in().int_at("schedule.listening_hours") == 0
   })
 }
 
 test "an old reading doesn't replace a newer one, and one from the future is refused" {
   with_server(() => {
     recorder = lone_recorder()
-    _ = recorder.check_in(battery_for(5))
+    _ = recorder.check_in_affording(5)
     levels = `"battery_mwh":900000,"storage_mb":900000}`
     late = recorder.buoy.post("/check-ins", `{"at":"2027-03-01T08:00:00Z",` + levels)
     expect late.int_at("schedule.listening_hours") == 5
@@ -260,7 +260,7 @@ test "a buoy whose clock is fast is told so" {
 test "listening that's confirmed after the reading is spent, even if it wasn't scheduled" {
   with_server(() => {
     recorder = lone_recorder()
-    _ = recorder.check_in(battery_for(30))
+    _ = recorder.check_in_affording(30)
 
     // It never got that schedule, and has no newer reading.
     wait(day)
@@ -278,15 +278,15 @@ test "neighbors that check in at the same time get different hours" {
   with_server(() => {
     (area, visit) = (add_area("Dogger Bank"), add_visit(service_date))
     neighbors = List.filled_by(3, _ => add_recorder([area], visit))
-    replies = simulate(only: [], () => tasks.map(neighbors, it => it.check_in(battery_for(40))))
+    replies = simulate(only: [], () => tasks.map(neighbors, it => it.check_in_affording(40)))
     expect Set.of(replies.flat_map(reply => hours_at(reply, "schedule.days"))).size == 120
   })
 }
 
-fn noon() -> Moment { team.at("2027-03-01T12:00:00Z") }
+fn noon() -> Moment { at("2027-03-01T12:00:00Z") }
 
 fn minutes_recorded(area: Str) -> Int {
-  team.coverage(area, noon() - 10 * day, noon() + 10 * day).int_at("total.recorded_minutes")
+  api.coverage(area, noon() - 10 * day, noon() + 10 * day).int_at("total.recorded_minutes")
 }
 
 test "coverage counts confirmed minutes, once for each area" {
@@ -294,15 +294,15 @@ test "coverage counts confirmed minutes, once for each area" {
     (north, south, visit) = (add_area("North"), add_area("South"), add_visit(service_date))
     (first, second) = (add_recorder([north], visit), add_recorder([north, south], visit))
     add_priority(north, "2027-03-01T13:00:00Z", "2027-03-01T15:00:00Z")
-    _ = first.check_in(900_000)
+    _ = first.check_in()
     wait(day)
     expect minutes_recorded(north) == 0  // Being scheduled isn't enough.
 
-    for _ in 0..2 { _ = first.report([(noon(), noon() + 90m)]) }
-    _ = second.report([(noon() + 1h, noon() + 100m), (noon() + 11h, noon() + 13h)])
+    for _ in 0..2 { _ = first.check_in(report_of([(noon(), noon() + 90m)])) }
+    _ = second.check_in(report_of([(noon() + 1h, noon() + 100m), (noon() + 11h, noon() + 13h)]))
     expect scientist().delete("/recorders/{second.id}").status() == 204
 
-    report = team.coverage(north, noon(), noon() + day)
+    report = api.coverage(north, noon(), noon() + day)
     expect report.json_at("total")
       == `{"minutes":1440,"recorded_minutes":220,"priority_minutes":120,"recorded_priority_minutes":40}`
     expect report.text_at("days.1.date") == "2027-03-02"
@@ -316,13 +316,14 @@ test "a faulty recording is refused, and the rest of its check-in counts" {
     area = add_area("Dogger Bank")
     recorder = add_recorder([area], add_visit(service_date))
     wait(noon() + 30s - Clock.now())
-    reply = recorder.report([
+    reply = recorder.try_check_in(report_of([
       (noon() - 1h, noon() - 2h),
       (noon() - 10m, noon() + 3m),
       (noon() - day, noon()),
       (noon() - 1h, noon() + 1h),
-    ])
+    ]))
 
+    expect reply.status() == 200
     expect reply.json_at("refused_recordings")
       == `[{"index":0,"reason":"ends_before_it_starts"},{"index":2,"reason":"before_deployment"},`
         + `{"index":3,"reason":"in_the_future"}]`
@@ -333,10 +334,10 @@ test "a faulty recording is refused, and the rest of its check-in counts" {
 test "a report is for a known area, and for whole hours of at most 400 days" {
   with_server(() => {
     area = add_area("Dogger Bank")
-    expect team.coverage("nowhere", noon(), noon() + 1h).status() == 404
-    expect team.coverage(area, noon(), noon() + 400 * day).int_at("days.size") == 401
+    expect api.coverage("nowhere", noon(), noon() + 1h).status() == 404
+    expect api.coverage(area, noon(), noon() + 400 * day).int_at("days.size") == 401
     for size in [0s, 30m, 400 * day + 1h] {
-      expect team.coverage(area, noon(), noon() + size).status() == 400
+      expect api.coverage(area, noon(), noon() + size).status() == 400
     }
 
     for (from, until) in [
@@ -358,7 +359,7 @@ test "coverage agrees with counting the minutes one by one" (made: List<(Bool, u
     var halves = Set<(Bool, Int)>()
     for (is_second, from, size) in made.first_items(8) {
       start = noon() + 11h + 30s * from
-      _ = recorders[Int(is_second)].report([(start, start + 30s * size)])
+      _ = recorders[Int(is_second)].check_in(report_of([(start, start + 30s * size)]))
       for half in Int(from)..Int(from) + size { halves.add((is_second, half)) }
     }
 
@@ -372,15 +373,14 @@ test "consumption is learned, even from late recordings, until the rating change
   with_server(() => {
     recorder = lone_recorder()
     path = "/recorders/{recorder.id}"
-    _ = recorder.check_in(20_000, storage_mb: 900_000)
+    _ = recorder.check_in(Report { battery_mwh: 20_000, storage_mb: 900_000 })
 
     // Ten hours take twice the rated battery and storage, and are reported a check-in late.
     wait(day)
-    _ = recorder.check_in(17_976, storage_mb: 894_000)
-    late = recorder.buoy.post(
-      "/check-ins",
-      team.report_json([(noon() + 6h, noon() + 16h)], 17_976, 894_000),
-    )
+    var report = Report { battery_mwh: 17_976, storage_mb: 894_000 }
+    _ = recorder.check_in(report)
+    report.recordings.push(Recording { from: noon() + 6h, until: noon() + 16h })
+    late = recorder.check_in(report)
     learned = scientist().get("{path}/schedule")
     expect 198_000 < learned.int_at("learned.listening_microwatts") < 202_000
     expect learned.int_at("learned.kb_per_hour") == 600_000
@@ -399,7 +399,7 @@ test "a new priority shows in the outlook at once, and reaches a recorder at its
   with_server(() => {
     area = add_area("Dogger Bank")
     recorder = add_recorder([area], add_visit(service_date))
-    first = recorder.check_in(battery_for(10))
+    first = recorder.check_in_affording(10)
     add_priority(area, "2027-03-05T06:00:00Z", "2027-03-05T18:00:00Z")
 
     outlook = scientist().get("/areas/{area}/outlook")
@@ -409,9 +409,9 @@ test "a new priority shows in the outlook at once, and reaches a recorder at its
     expect outlook.int_at("priority_hours_uncovered") == 2
     expect outlook.json_at("is_settled") == "true"
 
-    shown = scientist().get("/recorders/{recorder.id}/schedule")
+    shown = recorder.status()
     expect shown.json_at("running") == first.json_at("schedule")
-    expect shown.json_at("expected") == recorder.check_in(battery_for(10)).json_at("schedule")
+    expect shown.json_at("expected") == recorder.check_in_affording(10).json_at("schedule")
     expect (hours_at(shown, "expected.days") + hours_at(outlook, "uncovered_priority")).sorted()
       == List.filled_by(12, i => "2027-03-05T{(6 + i).zero_pad(2)}")
   })
@@ -430,22 +430,22 @@ test "each delay lists exactly the hours that the next schedule drops, routine o
     (area, visit) = (add_area("Dogger Bank"), add_visit(service_date))
     add_priority(area, "2027-03-05T06:00:00Z", "2027-03-05T18:00:00Z")
     recorder = add_recorder([area], visit)
-    var running = hours_at(recorder.check_in(battery_for(20)), "schedule.days")
+    var running = hours_at(recorder.check_in_affording(20), "schedule.days")
 
     // Each 25 days on the mooring take as much as 6 hours of listening. The first delay also
     // moves one routine hour into the added days.
     for (date, routine, priority) in [("2027-04-04", 7, 0), ("2027-04-29", 2, 4)] {
-      reply = team.delay(visit, date)
+      reply = api.delay(visit, date)
       expect reply.int_at("lost.0.routine_hours") == routine
       expect reply.int_at("lost.0.priority_hours") == priority
       expect reply.json_at("is_settled") == "true"
       expect reply.int_at("rescheduled.0.hours_after") == running.size - 6
 
       // Until the buoy checks in, it runs a schedule that it can no longer afford.
-      shown = scientist().get("/recorders/{recorder.id}/schedule")
+      shown = recorder.status()
       expect shown.json_at("running.forecast.keeps_reserve") == "false"
 
-      thinned = hours_at(recorder.check_in(battery_for(20)), "schedule.days")
+      thinned = hours_at(recorder.check_in_affording(20), "schedule.days")
       listed = hours_at(reply, "lost.0.routine") + hours_at(reply, "lost.0.priority")
       expect listed.sorted() == running.filter(hour => not thinned.has(hour))
       expect thinned.count(hour => not running.has(hour)) == routine + priority - 6
@@ -462,10 +462,10 @@ test "a delay lists the priority hours in the wait that no neighbor can cover" {
       add_priority(area, "2027-03-12T00:00:00Z", "2027-03-12T10:00:00Z")
     }
 
-    _ = add_recorder([north], visit).check_in(battery_for(0))
-    _ = add_recorder([north], later).check_in(battery_for(6) + 600)
+    _ = add_recorder([north], visit).check_in_affording(0)
+    _ = add_recorder([north], later).check_in_affording(6)
 
-    reply = team.delay(visit, "2027-03-15")
+    reply = api.delay(visit, "2027-03-15")
     expect reply.int_at("lost.size") == 1 and reply.text_at("lost.0.area") == north
     expect reply.int_at("lost.0.priority_hours") == 4
     expect reply.json_at("rescheduled.0.forecast.keeps_reserve") == "false"
@@ -475,12 +475,12 @@ test "a delay lists the priority hours in the wait that no neighbor can cover" {
 test "a delay moves a visit later, and a correction moves it earlier" {
   with_server(() => {
     visit = add_visit(service_date)
-    expect team.delay(visit, service_date).status() == 409
-    expect team.delay(visit, "2029-01-01").status() == 400
-    expect team.delay("never", "2027-04-01").status() == 404
+    expect api.delay(visit, service_date).status() == 409
+    expect api.delay(visit, "2029-01-01").status() == 400
+    expect api.delay("never", "2027-04-01").status() == 404
     expect scientist().patch("/visits/{visit}", `{"date":"2027-03-11"}`).status() == 409
     expect scientist().patch("/visits/{visit}", `{"date":"2027-03-09"}`).status() == 200
-    expect team.delay(visit, "2027-03-12").text_at("previous_date") == "2027-03-09"
+    expect api.delay(visit, "2027-03-12").text_at("previous_date") == "2027-03-09"
   })
 }
 
@@ -488,7 +488,7 @@ test "delays that are entered at the same time each start from the date before" 
   with_server(() => {
     visit = add_visit(service_date)
     dates = ["2027-03-12", "2027-03-14"]
-    replies = simulate(only: [], () => tasks.map_index(2, i => team.delay(visit, dates[i])))
+    replies = simulate(only: [], () => tasks.map_index(2, i => api.delay(visit, dates[i])))
     expect replies.all(reply => reply.status() is 201 | 409)
 
     saved = scientist().get("/visits/{visit}/delays")
@@ -509,13 +509,13 @@ test "two boats that are delayed at the same time list what's only lost when bot
     area = add_area("Dogger Bank")
     add_priority(area, "2027-03-05T06:00:00Z", "2027-03-05T18:00:00Z")
     visits = List.filled_by(2, _ => add_visit(service_date))
-    for visit in visits { _ = add_recorder([area], visit).check_in(battery_for(12)) }
+    for visit in visits { _ = add_recorder([area], visit).check_in_affording(12) }
 
     // Either recorder can cover the priority alone, but not after 50 more days on its mooring.
-    replies = simulate(only: [], () => tasks.map(visits, visit => team.delay(visit, "2027-04-29")))
+    replies = simulate(only: [], () => tasks.map(visits, visit => api.delay(visit, "2027-04-29")))
     var lost_hours = 0
     for i, first in replies {
-      reply = if first.status() == 409 { team.delay(visits[i], "2027-04-29") } else { first }
+      reply = if first.status() == 409 { api.delay(visits[i], "2027-04-29") } else { first }
       lost_hours += reply.int_at("lost.0.priority_hours")
     }
 
@@ -528,7 +528,7 @@ test "a buoy that first checks in during a delay is thinned, or has its lost hou
     visit = add_visit(service_date)
     recorder = add_recorder([add_area("Dogger Bank")], visit)
     replies = simulate(only: [], () => tasks.map_index(2, i => {
-      if i == 0 { team.delay(visit, "2027-04-29") } else { recorder.check_in(battery_for(12)) }
+      if i == 0 { api.delay(visit, "2027-04-29") } else { recorder.check_in_affording(12) }
     }))
 
     expect replies[1].int_at("schedule.listening_hours") == 0 or replies[0].int_at("lost.size") == 1
@@ -545,7 +545,7 @@ fn delay_beside(rival: Rival, order: Order) -> (Int, Int, Text) {
   add_priority(area, "2027-03-12T00:00:00Z", "2027-03-12T10:00:00Z")
   is_on_visit = rival is :first_check_in | :later_check_in
   recorder = add_recorder([area], if is_on_visit { visit } else { add_visit(service_date) })
-  if rival is not :first_check_in { _ = recorder.check_in(battery_for(5)) }
+  if rival is not :first_check_in { _ = recorder.check_in_affording(5) }
 
   requests: List<Rival?> = if order is :rival_first { [rival, none] } else { [none, rival] }
   var replies = if order is :together {
@@ -567,11 +567,11 @@ fn delay_beside(rival: Rival, order: Order) -> (Int, Int, Text) {
 
 // Sends the rival's request, or for none the delay.
 fn send(rival: Rival?, recorder: Moored, area: Str, visit: Str) -> scenarios.Reply {
-  request = rival else return team.delay(visit, "2027-04-29")
+  request = rival else return api.delay(visit, "2027-04-29")
   match request {
-    :first_check_in | :later_check_in => recorder.check_in(battery_for(12))
-    :move_to_visit => scientist().patch("/recorders/{recorder.id}", `{"visit":"` + visit + `"}`)
-    :registration => team.create("/recorders", team.recorder_json([area], visit))
+    :first_check_in | :later_check_in => recorder.check_in_affording(12)
+    :move_to_visit => recorder.patch(`{"visit":"` + visit + `"}`)
+    :registration => create("/recorders", team.recorder_json([area], visit))
   }
 }
 
@@ -587,12 +587,12 @@ test "a buoy that keeps checking in can't keep a delay out, or make a settled li
   with_server(() => {
     visit = add_visit(service_date)
     recorder = add_recorder([add_area("Dogger Bank")], visit)
-    _ = recorder.check_in(battery_for(1))
+    _ = recorder.check_in_affording(1)
     ann = scientist().with_header("idempotency-key", "storm")
     (path, body) = ("/visits/{visit}/delays", `{"date":"2027-04-29"}`)
     replies = simulate(only: [], () => tasks.map_index(2, task => {
       if task == 0 { return List.filled(1, ann.post(path, body)) }
-      List.filled_by(4, i => recorder.check_in(battery_for(2 + i)))
+      List.filled_by(4, i => recorder.check_in_affording(2 + i))
     }))
 
     delay = replies[0][0]
@@ -611,14 +611,14 @@ test "whatever fails, an answered check-in is kept, and a retry counts nothing t
     area = add_area("Dogger Bank")
     recorder = add_recorder([area], add_visit(service_date))
     wait(5h)
-    body = team.report_json([(noon(), noon() + 1h)])
-    reply = simulate(() => recorder.buoy.post("/check-ins", body))
+    report = report_of([(noon(), noon() + 1h)])
+    reply = simulate(() => recorder.try_check_in(report))
 
-    status = scientist().get("/recorders/{recorder.id}/schedule").status()
+    status = recorder.status().status()
     if reply.end is :status(200) { expect status == 200 }
     expect minutes_recorded(area) == if status == 200 { 60 } else { 0 }
 
-    expect recorder.buoy.post("/check-ins", body).status() == 200
+    _ = recorder.check_in(report)
     expect minutes_recorded(area) == 60
   })
 }
@@ -626,7 +626,7 @@ test "whatever fails, an answered check-in is kept, and a retry counts nothing t
 test "whatever fails, a retried delay is saved once, and still gets its list" {
   with_server(() => {
     visit = add_visit(service_date)
-    _ = add_recorder([add_area("Dogger Bank")], visit).check_in(battery_for(20))
+    _ = add_recorder([add_area("Dogger Bank")], visit).check_in_affording(20)
     ann = scientist().with_header("idempotency-key", "storm")
     path = "/visits/{visit}/delays"
     _ = simulate(() => ann.post(path, `{"date":"2027-04-04"}`))
@@ -646,11 +646,11 @@ fn set_up_mooring(name: Str) -> Customer {
   expect scientist().patch("/areas/{area}/priorities/{id}", `{"rank":3}`).status() == 200
   expect place.events(id).size == 2
   recorder = add_recorder([area], visit)
-  expect recorder.set_compare_hour("6").status() == 200
-  _ = recorder.report([(Clock.now(), Clock.now() + 1m)])
-  expect team.delay(visit, "2027-03-12").status() == 201
+  expect recorder.patch(`{"compare_hour":6}`).status() == 200
+  _ = recorder.check_in(report_of([(Clock.now(), Clock.now() + 1m)]))
+  expect api.delay(visit, "2027-03-12").status() == 201
   expect scientist().patch("/visits/{visit}", `{"date":"2027-03-11"}`).status() == 200
-  expect team.coverage(area, noon(), noon() + day).status() == 200
+  expect api.coverage(area, noon(), noon() + day).status() == 200
   Customer {
     people: [recorder.buoy],
     staff: [scientist()],
@@ -689,7 +689,7 @@ fn Hardware.run_for_hour(edit self, from: Moment) -> Bool {
 fn Hardware.check_in(edit self) {
   now = Clock.now()
   finished = @made.filter(((_, until)) => until <= now)
-  reply = @moored.buoy.post("/check-ins", team.report_json(finished, @battery_mwh / 50 * 50))
+  reply = @moored.check_in(Report { ..report_of(finished), battery_mwh: @battery_mwh / 50 * 50 })
   @schedule = hours_at(reply, "schedule.days")
   @made.retain(((_, until)) => until > now)
 }
@@ -703,7 +703,7 @@ test "through a season with a delay, batteries last and every priority hour is r
     var fleet = List.filled_by(3, _ => Hardware { moored: add_recorder([area], visit) })
 
     // The buoys check in every 20, 33 and 46 hours, just before the hour.
-    (first, last) = (team.at("2027-03-01T10:00:00Z"), team.at("2027-04-10T00:00:00Z"))
+    (first, last) = (at("2027-03-01T10:00:00Z"), at("2027-04-10T00:00:00Z"))
     var hours_heard = 0
     for hour in 0..(last - first).seconds() / 3600 {
       from = first + 1h * hour
@@ -714,7 +714,7 @@ test "through a season with a delay, batteries last and every priority hour is r
       }
 
       if hour == 300 {
-        expect team.delay(visit, "2027-04-09").int_at("lost.0.priority_hours") == 0
+        expect api.delay(visit, "2027-04-09").int_at("lost.0.priority_hours") == 0
       }
 
       var is_heard = false
@@ -732,7 +732,7 @@ test "through a season with a delay, batteries last and every priority hour is r
       hardware.check_in()
     }
 
-    report = team.coverage(area, first, last)
+    report = api.coverage(area, first, last)
     expect report.int_at("total.recorded_minutes") == hours_heard * 60
     expect report.int_at("total.recorded_priority_minutes") == 12 * 24 * 60
   })
@@ -743,10 +743,10 @@ test "a delay lists the hours that a silent recorder can't collect, and they ret
     piling = Site()
     recorder = piling.add_recorder()
     read_at = Clock.now() - 4 * day
-    first = Report { at: read_at, battery_mwh: 65_000 }.send(recorder)
+    first = recorder.check_in(Report { at: read_at, battery_mwh: 65_000 })
     expect first.int_at("schedule.listening_hours") == hours_through_day_20
 
-    delay = team.delay(piling.visit, day_30)
+    delay = api.delay(piling.visit, day_30)
     expect delay.int_at("lost.size") == 1
     expect delay.int_at("lost.0.priority_hours") == 40 and delay.int_at("lost.0.routine_hours") == 0
     expect delay.text_at("lost.0.priority.0.date") == "2027-03-22"
@@ -760,7 +760,7 @@ test "a delay lists the hours that a silent recorder can't collect, and they ret
     expect piling.outlook() == (80, 40, hours_through_day_20 - 80)
 
     recordings: List<Recording> = [Recording { from: read_at, until: Clock.now() }]
-    back = Report { battery_mwh: 55_304, storage_mb: 99_966_880, recordings }.send(recorder)
+    back = recorder.check_in(Report { battery_mwh: 55_304, storage_mb: 99_966_880, recordings })
     expect piling.outlook() == (120, 0, back.int_at("schedule.listening_hours") - 120)
     expect scientist().get("/visits/{piling.visit}/delays").json_at("delays.0") == delay.body
   })
@@ -771,13 +771,13 @@ test "a silent recorder's expected schedule is the one that it gets by checking 
     piling = Site()
     recorder = piling.add_recorder()
     report = Report { at: Clock.now() - 4 * day, battery_mwh: 65_000 }
-    _ = report.send(recorder)
-    expect team.delay(piling.visit, day_30).status() == 201
+    _ = recorder.check_in(report)
+    expect api.delay(piling.visit, day_30).status() == 201
 
     shown = recorder.status()
     expect shown.int_at("running.listening_hours") == hours_through_day_20
     expect hours_at(shown, "expected.days").has("{day_30}T09")
-    expect shown.json_at("expected") == report.send(recorder).json_at("schedule")
+    expect shown.json_at("expected") == recorder.check_in(report).json_at("schedule")
   })
 }
 
@@ -785,11 +785,11 @@ test "a delay names the silent recorders that wait for its visit, with their run
   with_server(() => {
     (piling, other) = (Site(), Site())
     recorders = [piling.add_recorder(), other.add_recorder()]
-    for recorder in recorders { _ = Report { at: Clock.now() - 4 * day }.send(recorder) }
+    for recorder in recorders { _ = recorder.check_in(Report { at: Clock.now() - 4 * day }) }
 
     // Its schedule runs past this date, which it never heard of.
     expect scientist().patch("/visits/{piling.visit}", `{"date":"2027-03-11"}`).status() == 200
-    delay = team.delay(piling.visit, day_30)
+    delay = api.delay(piling.visit, day_30)
     expect delay.int_at("rescheduled.size") == 1
     expect delay.text_at("rescheduled.0.recorder") == recorders[0].id
     expect delay.int_at("rescheduled.0.hours_before") == hours_through_day_20
@@ -801,11 +801,11 @@ test "a delay names the silent recorders that wait for its visit, with their run
 test "a recorder that was last heard 100 days ago covers nothing, and a delay lists its hours" {
   with_server(() => {
     piling = Site()
-    first = Report { at: Clock.now() - 100 * day }.send(piling.add_recorder())
+    first = piling.add_recorder().check_in(Report { at: Clock.now() - 100 * day })
     expect first.int_at("schedule.listening_hours") == hours_through_day_20
     expect piling.outlook() == (0, 120, 0)
 
-    delay = team.delay(piling.visit, day_30)
+    delay = api.delay(piling.visit, day_30)
     priority = hours_at(delay, "lost.0.priority")
     expect delay.int_at("lost.0.priority_hours") == 120
     expect delay.int_at("lost.0.routine_hours") == hours_through_day_20 - 80
@@ -819,16 +819,16 @@ test "a recorder is written off once its reading is over 14 days old, until it s
   with_server(() => {
     recorder = Site().add_recorder()
     read_at = Clock.now()
-    _ = Report { at: read_at }.send(recorder)
+    _ = recorder.check_in(Report { at: read_at })
 
     wait(read_at + 14 * day - 1s - Clock.now())
-    expect site.standing(recorder) == (true, false)
+    expect recorder.standing() == (true, false)
     wait(2s)
-    expect site.standing(recorder) == (true, true)
+    expect recorder.standing() == (true, true)
 
     hour = Clock.now().round_down(1h)
-    _ = Report { recordings: [Recording { from: hour - 1h, until: hour }] }.send(recorder)
-    expect site.standing(recorder) == (false, false)
+    _ = recorder.check_in(Report { recordings: [Recording { from: hour - 1h, until: hour }] })
+    expect recorder.standing() == (false, false)
   })
 }
 
@@ -845,8 +845,8 @@ test "a neighbor takes over from a recorder that records nothing, until its reco
       if days > 0 { expect shared == (hours_through_day_20 - 24 * days) / 2 }
       _ = deaf.check_in(confirms: false)
       wait(day)
-      expect site.standing(sound.recorder) == (false, false)
-      expect site.standing(deaf.recorder) == (false, days == 4)
+      expect sound.recorder.standing() == (false, false)
+      expect deaf.recorder.standing() == (false, days == 4)
     }
 
     expect sound.check_in(confirms: true).int_at("schedule.listening_hours")
@@ -854,10 +854,10 @@ test "a neighbor takes over from a recorder that records nothing, until its reco
 
     // From day 1, every other hour was left to the deaf one.
     until = began + 5 * day
-    expect team.coverage(piling.area, began, until).int_at("total.recorded_minutes") == 72 * 60
+    expect api.coverage(piling.area, began, until).int_at("total.recorded_minutes") == 72 * 60
     _ = deaf.check_in(confirms: true)
-    expect site.standing(deaf.recorder) == (false, false)
-    expect team.coverage(piling.area, began, until).int_at("total.recorded_minutes") == 119 * 60
+    expect deaf.recorder.standing() == (false, false)
+    expect api.coverage(piling.area, began, until).int_at("total.recorded_minutes") == 119 * 60
   })
 }
 
@@ -865,15 +865,15 @@ test "a recorder that checks in and records nothing covers no hour, and still ge
   with_server(() => {
     piling = Site()
     recorder = piling.add_recorder()
-    _ = Report {}.send(recorder)
+    _ = recorder.check_in()
     wait(4 * day)
     running = hours_through_day_20 - 4 * 24
-    expect Report {}.send(recorder).int_at("schedule.listening_hours") == running
+    expect recorder.check_in().int_at("schedule.listening_hours") == running
 
     kill()
     start([])
     expect piling.outlook() == (0, 26 * 4, 0)
-    delay = team.delay(piling.visit, day_30)
+    delay = api.delay(piling.visit, day_30)
     expect delay.int_at("lost.0.priority_hours") == 26 * 4
     expect delay.int_at("lost.0.routine_hours") == running - 16 * 4
     expect delay.json_at("rescheduled.0.is_silent") == "false"
@@ -887,8 +887,9 @@ test "a recorder whose schedules are all empty isn't written off for recording n
   with_server(() => {
     recorder = Site().add_recorder()
     for _ in 0..=10 {
-      expect Report { battery_mwh: 1_000 }.send(recorder).int_at("schedule.listening_hours") == 0
-      expect site.standing(recorder) == (false, false)
+      expect recorder.check_in(Report { battery_mwh: 1_000 }).int_at("schedule.listening_hours")
+        == 0
+      expect recorder.standing() == (false, false)
       wait(day)
     }
   })
@@ -897,11 +898,11 @@ test "a recorder whose schedules are all empty isn't written off for recording n
 test "a delay names a written-off recorder even if it has no hours left to change" {
   with_server(() => {
     piling = Site()
-    _ = Report {}.send(piling.add_recorder())
-    wait(team.at("2027-03-22T23:30:00Z") - Clock.now())
-    _ = Report {}.send(piling.add_recorder())
+    _ = piling.add_recorder().check_in()
+    wait(at("2027-03-22T23:30:00Z") - Clock.now())
+    _ = piling.add_recorder().check_in()
 
-    delay = team.delay(piling.visit, "2027-03-22")
+    delay = api.delay(piling.visit, "2027-03-22")
     expect delay.int_at("rescheduled.size") == 1 and delay.int_at("rescheduled.0.hours_after") == 0
     expect delay.json_at("rescheduled.0.is_written_off") == "true"
   })
@@ -930,11 +931,6 @@ fn ranked_site() -> (Site, Text, Text) {
   (place, place.add(piles), place.add(survey))
 }
 
-// Checks in with a battery that affords this many hours, and returns the hours that it's given.
-fn given(recorder: Moored, affords: Int) -> List<Text> {
-  hours_at(Report { battery_mwh: 1_604 + 100 * affords }.send(recorder), "schedule.days")
-}
-
 // Splits the hours into those of `daily`, and a count of the rest, which have to be the survey's.
 fn beside_survey(hours: [Text], daily: Daily) -> (List<Text>, Int) {
   (own, surveyed) = (daily.all_hours(), survey.all_hours())
@@ -945,7 +941,7 @@ fn beside_survey(hours: [Text], daily: Daily) -> (List<Text>, Int) {
 test "a survey is cut before any pile is" {
   with_server(() => {
     (place, _, _) = ranked_site()
-    expect beside_survey(given(place.add_recorder(), 60), piles) == (piles.all_hours(), 20)
+    expect beside_survey(place.add_recorder().given(60), piles) == (piles.all_hours(), 20)
     expect place.uncovered_priorities() == ["Survey 100 0"]
   })
 }
@@ -954,7 +950,7 @@ test "piles are kept whole, earliest first, until the ranks are swapped" {
   with_server(() => {
     (place, piles_id, survey_id) = ranked_site()
     recorder = place.add_recorder()
-    expect given(recorder, 22) == piles.all_hours()[..22]
+    expect recorder.given(22) == piles.all_hours()[..22]
     expect place.uncovered_priorities() == ["Piling 18 5", "Survey 120 0"]
     expect place.events(piles_id).map(it => it.uncovered_hours) == [0, 0, 0, 0, 0, 2, 4, 4, 4, 4]
     expect place.events(survey_id) == []
@@ -963,16 +959,15 @@ test "piles are kept whole, earliest first, until the ranks are swapped" {
     expect scientist().patch("{path}/{piles_id}", `{"rank":3}`).status() == 200
     expect scientist().patch("{path}/{survey_id}", `{"rank":1}`).status() == 200
     expect place.uncovered_priorities() == ["Survey 98 0", "Piling 40 10"]
-    expect beside_survey(given(recorder, 22), piles) == ([], 22)
+    expect beside_survey(recorder.given(22), piles) == ([], 22)
   })
 }
 
 test "a neighbor finishes the pile that a recorder can only begin" {
   with_server(() => {
     (place, _, _) = ranked_site()
-    _ = given(place.add_recorder(), 22)
-    expect beside_survey(given(place.add_recorder(), 22), piles)
-      == (copy piles.all_hours()[22..], 4)
+    _ = place.add_recorder().given(22)
+    expect beside_survey(place.add_recorder().given(22), piles) == (copy piles.all_hours()[22..], 4)
     expect place.outlook() == (44, 116, 0)
     expect place.uncovered_priorities() == ["Survey 116 0"]
   })
@@ -985,9 +980,9 @@ test "a neighbor gives up a survey to free a recorder that's short of piles else
     _ = (first.add(piles), second.add(survey), second.add(drilling))
     (x, y) = (first.add_recorder([second.area]), second.add_recorder())
 
-    expect given(x, 40) == (piles.all_hours()[..20] + drilling.all_hours()[..20]).sorted()
-    expect given(y, 40) == drilling.all_hours()
-    expect given(x, 40) == piles.all_hours()
+    expect x.given(40) == (piles.all_hours()[..20] + drilling.all_hours()[..20]).sorted()
+    expect y.given(40) == drilling.all_hours()
+    expect x.given(40) == piles.all_hours()
   })
 }
 
@@ -995,9 +990,10 @@ test "a silent recorder's piles are doubled up on ahead of a survey, earliest fi
   (affords, pile_hours, survey_hours) = each((45, 40, 5), (22, 22, 0))
   with_server(() => {
     (place, _, _) = ranked_site()
-    silent = Report { at: Clock.now() - 4 * day, battery_mwh: 15_300 }.send(place.add_recorder())
+    silent =
+      place.add_recorder().check_in(Report { at: Clock.now() - 4 * day, battery_mwh: 15_300 })
     expect hours_at(silent, "schedule.days") == piles.all_hours()
-    expect beside_survey(given(place.add_recorder(), affords), piles)
+    expect beside_survey(place.add_recorder().given(affords), piles)
       == (copy piles.all_hours()[..pile_hours], survey_hours)
   })
 }
@@ -1008,7 +1004,7 @@ test "an event that has begun, or runs past the service date, is kept like any o
     _ = place.add(Daily { ..survey, rank: 1 })
     _ = place.add(Daily { ..piles, first_day: 0, last_day: 0, hours: [8, 9, 10, 11] })
     _ = place.add(Daily { ..piles, first_day: 20, last_day: 21, hours: [0, 23] })
-    expect given(place.add_recorder(), 4)
+    expect place.add_recorder().given(4)
       == ["2027-03-01T10", "2027-03-01T11", "2027-03-21T00", "2027-03-21T23"]
   })
 }
@@ -1018,13 +1014,13 @@ test "a survey isn't given up to free a neighbor that's only short of another su
     (place, _, _) = ranked_site()
     further = Site.bare()
     _ = further.add(Daily { ..survey, hours: [0, 1] })
-    expect given(place.add_recorder([further.area]), 40) == piles.all_hours()
+    expect place.add_recorder([further.area]).given(40) == piles.all_hours()
 
     kill()
     start([])
     recorder = place.add_recorder()
-    expect beside_survey(given(recorder, 120), piles) == ([], 120)
-    expect beside_survey(given(recorder, 126), piles) == (copy piles.all_hours()[..6], 120)
+    expect beside_survey(recorder.given(120), piles) == ([], 120)
+    expect beside_survey(recorder.given(126), piles) == (copy piles.all_hours()[..6], 120)
   })
 }
 
@@ -1046,13 +1042,13 @@ test "an hour in two priorities is in both entries, oldest first, and once in th
 test "a delay names the priorities that lose hours, and its list outlasts them" {
   with_server(() => {
     (place, piles_id, _) = ranked_site()
-    (_, survey_hours) = beside_survey(given(place.add_recorder(), 41), piles)
-    delay = team.delay(place.visit, day_30)
+    (_, survey_hours) = beside_survey(place.add_recorder().given(41), piles)
+    delay = api.delay(place.visit, day_30)
     expect survey_hours == 1 and delay.int_at("rescheduled.0.hours_after") == 38
     expect delay.int_at("lost.0.priority_hours") == 3
     expect beside_survey(hours_at(delay, "lost.0.priority"), piles)
       == (["2027-03-11T08", "2027-03-11T09"], 1)
-    expect site.entries_at(delay, "lost.0.priorities") == ["Piling 2 1", "Survey 1 0"]
+    expect entries_at(delay, "lost.0.priorities") == ["Piling 2 1", "Survey 1 0"]
 
     expect scientist().delete("/areas/{place.area}/priorities/{piles_id}").status() == 204
     kill()
@@ -1065,10 +1061,10 @@ test "a delay counts the events in its wait, and names no priority for routine h
   with_server(() => {
     (waiting, routine) = (Site.bare(), Site.bare())
     _ = waiting.add(Daily { ..piles, first_day: 29, last_day: 35 })
-    expect given(waiting.add_recorder([routine.area]), 3).size == 3
+    expect waiting.add_recorder([routine.area]).given(3).size == 3
 
-    delay = team.delay(waiting.visit, day_30)
-    expect site.entries_at(delay, "lost.0.priorities") == ["Piling 8 2"]
+    delay = api.delay(waiting.visit, day_30)
+    expect entries_at(delay, "lost.0.priorities") == ["Piling 8 2"]
     expect delay.int_at("lost.1.routine_hours") == 3 and delay.json_at("lost.1.priorities") == "[]"
   })
 }
@@ -1078,9 +1074,10 @@ test "an event is recorded only if its recorders have confirmed every minute bet
     place = Site.bare()
     id = place.add(Daily { ..piles, first_day: -3, last_day: -1 })
     (first, second) = (midnight(-3), midnight(-2))
-    _ = place.add_recorder().report([(first + 6h, first + 510m), (second + 6h, second + 10h - 30s)])
-    _ = place.add_recorder().report([(first + 8h, first + 10h)])
-    _ = Site.bare().add_recorder().report([(first, midnight(0))])
+    _ = place.add_recorder()
+      .check_in(report_of([(first + 6h, first + 510m), (second + 6h, second + 10h - 30s)]))
+    _ = place.add_recorder().check_in(report_of([(first + 8h, first + 10h)]))
+    _ = Site.bare().add_recorder().check_in(report_of([(first, midnight(0))]))
 
     expect place.events(id).map(it => (it.recorded_minutes, it.is_recorded, it.uncovered_hours))
       == [(240, true, 0), (239, false, 0), (0, false, 0)]
@@ -1113,7 +1110,7 @@ test "an event's uncovered hours run from the next hour, and on past the service
     distant = place.add(Daily { ..all_day, first_day: 900, last_day: 1_299 })
     expect place.events(begun).map(it => it.uncovered_hours) == [hours_through_day_20 + 24]
 
-    _ = Report {}.send(place.add_recorder())
+    _ = place.add_recorder().check_in()
     expect place.events(begun).map(it => it.uncovered_hours) == [24]
     expect place.events(distant).map(it => it.uncovered_hours) == [400 * 24]
 
@@ -1131,11 +1128,11 @@ test "an event's minutes are those of a report for the same hours" (made: List<(
     recorders = List.filled_by(2, _ => place.add_recorder())
     for (is_second, from, size) in made.first_items(6) {
       began = midnight(-3) + 20h + 90s * from
-      _ = recorders[Int(is_second)].report([(began, began + 90s * size)])
+      _ = recorders[Int(is_second)].check_in(report_of([(began, began + 90s * size)]))
     }
 
     for event in place.events(id) {
-      report = team.coverage(place.area, event.from, event.until)
+      report = api.coverage(place.area, event.from, event.until)
       expect event.recorded_minutes == report.int_at("total.recorded_minutes")
       expect event.is_recorded == (event.recorded_minutes == report.int_at("total.minutes"))
     }
@@ -1145,7 +1142,7 @@ test "an event's minutes are those of a report for the same hours" (made: List<(
 test "a compare hour is shown wherever its recorder is, until it's removed" {
   with_server(() => {
     body = team.recorder_json([add_area("Dogger Bank")], add_visit(service_date))
-    made = team.create("/recorders", team.with_compare_hour(body, "0"))
+    made = create("/recorders", team.with_compare_hour(body, "0"))
     path = "/recorders/{made.text_at("id")}"
     expect made.int_at("compare_hour") == 0
     expect scientist().patch(path, `{"name":"North"}`).int_at("compare_hour") == 0
@@ -1158,8 +1155,8 @@ test "a compare hour is shown wherever its recorder is, until it's removed" {
 
     for reply in [
       scientist().patch(path, `{"compare_hour":null}`),
-      team.create("/recorders", body),
-      team.create("/recorders", team.with_compare_hour(body, "null")),
+      create("/recorders", body),
+      create("/recorders", team.with_compare_hour(body, "null")),
       scientist().get(path),
       scientist().get("/recorders"),
     ] {
@@ -1175,7 +1172,7 @@ test "a bad compare hour is refused, whether a recorder is being made or changed
     body = team.recorder_json([place.area], place.visit)
     for bad in ["-1", "24", "1.5", `"6"`, `""`, "true", "[6]"] {
       expect scientist().post("/recorders", team.with_compare_hour(body, bad)).status() == 400
-      expect recorder.set_compare_hour(bad).status() == 400
+      expect recorder.patch(`{"compare_hour":` + bad + `}`).status() == 400
     }
 
     path = "/recorders/{recorder.id}"
@@ -1200,9 +1197,9 @@ fn besides(hours: [Text], wanted: [Text]) -> List<Text> {
 test "a recorder gets its compare hour each day, and its other routine hours make way" {
   with_server(() => {
     place = Site.bare()
-    others = besides(given(place.add_recorder(compare_hour: 0), 50), daily_at(0))
+    others = besides(place.add_recorder(compare_hour: 0).given(50), daily_at(0))
     expect others.size == 30 and place.outlook() == (0, 0, 50)
-    expect besides(given(Site.bare().add_recorder(), 50), others).size == 20
+    expect besides(Site.bare().add_recorder().given(50), others).size == 20
   })
 }
 
@@ -1212,9 +1209,9 @@ test "neighbors share their compare hour and no other, whether they check in in 
     place = Site.bare()
     recorders = List.filled_by(2, _ => place.add_recorder(compare_hour: 0))
     schedules = if is_together {
-      simulate(only: [], () => tasks.map(recorders, it => given(it, 50)))
+      simulate(only: [], () => tasks.map(recorders, it => it.given(50)))
     } else {
-      recorders.map(it => given(it, 50))
+      recorders.map(it => it.given(50))
     }
 
     expect schedules[0].filter(hour => schedules[1].has(hour)) == daily_at(0)
@@ -1225,8 +1222,8 @@ test "neighbors share their compare hour and no other, whether they check in in 
 test "a neighbor with no compare hour leaves that hour to a recorder that has it" {
   with_server(() => {
     place = Site.bare()
-    first = given(place.add_recorder(compare_hour: 0), 50)
-    expect given(place.add_recorder(), 400).all(hour => not first.has(hour))
+    first = place.add_recorder(compare_hour: 0).given(50)
+    expect place.add_recorder().given(400).all(hour => not first.has(hour))
   })
 }
 
@@ -1236,7 +1233,7 @@ test "a compare hour counts as routine, unless a priority includes it" {
   with_server(() => {
     place = Site.bare()
     _ = place.add(night_work)
-    hours = given(place.add_recorder(compare_hour: 0), 40)
+    hours = place.add_recorder(compare_hour: 0).given(40)
     expect besides(hours, night_work.all_hours() + daily_at(0)).size == 10
     expect place.outlook() == (20, 0, 20)
   })
@@ -1246,9 +1243,9 @@ test "a change of compare hour is forecast at once, and reaches a recorder at it
   with_server(() => {
     recorder = Site.bare().add_recorder()
     expect not scientist().get("/recorders/{recorder.id}").contains("compare_hour")
-    first = given(recorder, 50)
+    first = recorder.given(50)
 
-    expect recorder.set_compare_hour("13").status() == 200
+    expect recorder.patch(`{"compare_hour":13}`).status() == 200
     shown = recorder.status()
     expected = hours_at(shown, "expected.days")
     expect hours_at(shown, "running.days") == first
@@ -1256,9 +1253,9 @@ test "a change of compare hour is forecast at once, and reaches a recorder at it
 
     kill()
     start([])
-    expect given(recorder, 50) == expected
-    expect recorder.set_compare_hour("null").status() == 200
-    expect given(recorder, 50) == first
+    expect recorder.given(50) == expected
+    expect recorder.patch(`{"compare_hour":null}`).status() == 200
+    expect recorder.given(50) == first
   })
 }
 
@@ -1266,9 +1263,9 @@ test "a delay carries the compare hour on to the new date, and lists the hours t
   with_server(() => {
     place = Site.bare()
     recorder = place.add_recorder(compare_hour: 0)
-    running = given(recorder, 50)
-    delay = team.delay(place.visit, day_30)
-    thinned = given(recorder, 50)
+    running = recorder.given(50)
+    delay = api.delay(place.visit, day_30)
+    thinned = recorder.given(50)
 
     expect besides(thinned, daily_at(0, last_day: 30)).size == 17
     expect delay.int_at("lost.size") == 1 and delay.int_at("lost.0.priority_hours") == 0
@@ -1279,7 +1276,7 @@ test "a delay carries the compare hour on to the new date, and lists the hours t
 test "compare hours are cut for the reserve, and neighbors still have days in common" {
   with_server(() => {
     place = Site.bare()
-    schedules = [12, 5, 0].map(affords => given(place.add_recorder(compare_hour: 0), affords))
+    schedules = [12, 5, 0].map(affords => place.add_recorder(compare_hour: 0).given(affords))
     expect besides(daily_at(0), schedules[0]).size == 8
     expect besides(schedules[0], schedules[1]).size == 7 and schedules[2] == []
   })
@@ -1290,13 +1287,13 @@ test "routine compare hours are cut before any priority hour, and a delay lists 
     place = Site.bare()
     _ = place.add(survey)
     recorder = place.add_recorder(compare_hour: 0)
-    compared = besides(given(recorder, 123), survey.all_hours())
+    compared = besides(recorder.given(123), survey.all_hours())
     expect besides(daily_at(0), compared).size == 17
 
-    delay = team.delay(place.visit, day_30)
+    delay = api.delay(place.visit, day_30)
     expect delay.int_at("lost.0.priority_hours") == 0
     expect hours_at(delay, "lost.0.routine") == compared
-    expect given(recorder, 123) == survey.all_hours()
+    expect recorder.given(123) == survey.all_hours()
   })
 }
 
@@ -1305,11 +1302,11 @@ test "a compare hour in a priority is kept first in its rank, even if a neighbor
     place = Site.bare()
     _ = (place.add(night_work), place.add(survey))
     for _ in 0..2 {
-      expect given(place.add_recorder(compare_hour: 0), 10) == daily_at(0, last_day: 10)
+      expect place.add_recorder(compare_hour: 0).given(10) == daily_at(0, last_day: 10)
     }
 
     _ = place.add(piles)
-    expect given(place.add_recorder(compare_hour: 0), 40) == piles.all_hours()
+    expect place.add_recorder(compare_hour: 0).given(40) == piles.all_hours()
   })
 }
 
@@ -1338,7 +1335,10 @@ test "long listening doesn't undo an idle draw that was learned from quiet days"
   with_server(() => {
     recorder = sea.piling_site().add_recorder(idle_microwatts: idle_microwatts)
     listening_hours = List.filled(28, 0) + List.filled(28, 15)
-    for report in sea.readings(60_000, 1_000_000, 24, listening_hours) { _ = report.send(recorder) }
+    for report in sea.readings(60_000, 1_000_000, 24, listening_hours) {
+      _ = recorder.check_in(report)
+    }
+
     expect has_right_rates(recorder)
   })
 }
@@ -1353,8 +1353,8 @@ test "storage that read 0 for two days teaches nothing, even if the battery did 
       if has_both { report.battery_mwh = 0 }
     }
 
-    for report in reports[..10] { _ = report.send(recorder) }
-    expect has_all_piling(reports[10].send(recorder)) and has_right_rates(recorder)
+    for report in reports[..10] { _ = recorder.check_in(report) }
+    expect has_all_piling(recorder.check_in(reports[10])) and has_right_rates(recorder)
   })
 }
 
@@ -1363,9 +1363,9 @@ test "storage that read 0 an hour ago teaches nothing" {
     recorder = sea.piling_site().add_recorder()
     var reports = sea.readings(50_000, 250_000, 1, List.filled(8, 1))
     reports[6].storage_mb = 0
-    for report in reports[..7] { _ = report.send(recorder) }
+    for report in reports[..7] { _ = recorder.check_in(report) }
     for report in reports[7..] {
-      expect has_all_piling(report.send(recorder)) and has_right_rates(recorder)
+      expect has_all_piling(recorder.check_in(report)) and has_right_rates(recorder)
     }
   })
 }
@@ -1382,7 +1382,7 @@ test "ten days of failed recording cost no priority hour after a service" {
 
     device.service(next_visit_day: 240)
     for _ in 60..=240 { device.run_day() }
-    expect later.all_hours().count(hour => device.recorded.has(team.at("{hour}:00:00Z"))) == 240
+    expect later.all_hours().count(hour => device.recorded.has(at("{hour}:00:00Z"))) == 240
     expect device.battery_at_midnight() >= 1_000
   })
 }
@@ -1393,7 +1393,7 @@ test "a gauge's small errors before any listening leave the ratings and the prio
     recorder = sea.piling_site().add_recorder()
     reports = sea.readings(50_000, 250_000, 6, List.filled(levels.size - 1, 0))
     for i, report in reports {
-      expect has_all_piling(Report { ..report, battery_mwh: levels[i] }.send(recorder))
+      expect has_all_piling(recorder.check_in(Report { ..report, battery_mwh: levels[i] }))
       expect recorder.status().json_at("learned") == sea.rating
     }
   })
@@ -1403,7 +1403,7 @@ test "a higher idle draw is learned once quiet readings cover 7 days" {
   with_server(() => {
     recorder = sea.piling_site().add_recorder()
     for i, report in sea.readings(50_000, 250_000, 24, List.filled(7, 0)) {
-      _ = Report { ..report, battery_mwh: 50_000 - 72 * i }.send(recorder)
+      _ = recorder.check_in(Report { ..report, battery_mwh: 50_000 - 72 * i })
       if i < 7 { expect recorder.status().json_at("learned") == sea.rating }
     }
 
@@ -1422,37 +1422,37 @@ test "a reading from before deployment is refused at first, and later ignored" {
       recordings: [Recording { from: midnight(-1) + 1h, until: midnight(-1) + 2h }],
     }
 
-    expect recorder.buoy.post("/check-ins", json.encode(early)).status() == 400
+    expect recorder.try_check_in(early).status() == 400
     expect recorder.status().status() == 409 and minutes_yesterday(place) == 0
 
-    expect has_all_piling(Report { battery_mwh: 49_000, storage_mb: 250_000 }.send(recorder))
+    expect has_all_piling(recorder.check_in(Report { battery_mwh: 49_000, storage_mb: 250_000 }))
     expect has_right_rates(recorder)
 
-    _ = early.send(recorder)
+    _ = recorder.check_in(early)
     expect recorder.status().int_at("levels.battery_mwh") == 49_000
     expect minutes_yesterday(place) == 60
 
-    _ = Report { at: midnight(-1) }.send(place.add_recorder(deployed_at: midnight(-1)))
+    _ = place.add_recorder(deployed_at: midnight(-1)).check_in(Report { at: midnight(-1) })
   })
 }
 
 fn minutes_yesterday(place: Site) -> Int {
-  team.coverage(place.area, midnight(-1), midnight(0)).int_at("total.recorded_minutes")
+  api.coverage(place.area, midnight(-1), midnight(0)).int_at("total.recorded_minutes")
 }
 
 test "a new reserve is forecast at once, and reaches a recorder at its next check-in" {
   with_server(() => {
     recorder = Site.bare().add_recorder()
     report = Report { battery_mwh: 6_604 }
-    expect report.send(recorder).int_at("schedule.listening_hours") == 50
+    expect recorder.check_in(report).int_at("schedule.listening_hours") == 50
 
     changes = `{"reserve":{"battery_mwh":2000,"storage_mb":5000}}`
-    expect scientist().patch("/recorders/{recorder.id}", changes).status() == 200
+    expect recorder.patch(changes).status() == 200
     shown = recorder.status()
     expect shown.int_at("running.listening_hours") == 50
     expect shown.json_at("running.forecast.keeps_reserve") == "false"
     expect shown.int_at("expected.listening_hours") == 40
-    expect report.send(recorder).int_at("schedule.listening_hours") == 40
+    expect recorder.check_in(report).int_at("schedule.listening_hours") == 40
   })
 }
 
@@ -1461,10 +1461,10 @@ test "a visit that's brought forward shortens the next schedule, and lists no de
     place = Site.bare()
     recorder = place.add_recorder()
     report = Report { battery_mwh: 6_604 }
-    _ = report.send(recorder)
+    _ = recorder.check_in(report)
 
     expect scientist().patch("/visits/{place.visit}", `{"date":"2027-03-11"}`).status() == 200
-    reply = report.send(recorder)
+    reply = recorder.check_in(report)
     expect reply.int_at("schedule.listening_hours") == 52
     expect reply.text_at("schedule.until") == "2027-03-12T00:00:00Z"
     expect scientist().get("/visits/{place.visit}/delays").json_at("delays") == "[]"
@@ -1476,7 +1476,7 @@ test "learning starts again if any rating changes, but not if the same ones are 
     recorder = Site.bare().add_recorder()
     now = Clock.now()
     for i in 0..8 {
-      _ = Report { at: now - (7 - i) * day, battery_mwh: 50_000 - 72 * i }.send(recorder)
+      _ = recorder.check_in(Report { at: now - (7 - i) * day, battery_mwh: 50_000 - 72 * i })
     }
 
     expect recorder.status().int_at("learned.idle_microwatts") == 3_000
@@ -1484,7 +1484,7 @@ test "learning starts again if any rating changes, but not if the same ones are 
       changes = `{"rated":{"idle_microwatts":1000,"listening_microwatts":100000,"kb_per_hour":`
         + kb_per_hour
         + `}}`
-      expect scientist().patch("/recorders/{recorder.id}", changes).status() == 200
+      expect recorder.patch(changes).status() == 200
       expect recorder.status().int_at("learned.idle_microwatts") == idle_microwatts
     }
   })
@@ -1494,8 +1494,8 @@ test "a visit's delays are listed five to a page, newest first, each with any re
   with_server(() => {
     visit = add_visit("2027-03-21")
     path = "/visits/{visit}/delays"
-    _ = team.create(path, `{"date":"2027-03-22","reason":"Gales"}`)
-    for date in 23..=27 { expect team.delay(visit, "2027-03-{date}").status() == 201 }
+    _ = create(path, `{"date":"2027-03-22","reason":"Gales"}`)
+    for date in 23..=27 { expect api.delay(visit, "2027-03-{date}").status() == 201 }
 
     first = scientist().get(path)
     expect first.int_at("delays.size") == 5 and not first.body.contains("reason")
@@ -1518,11 +1518,11 @@ test "a retired recorder covers nothing, and its neighbor takes over its priorit
     _ = place.add(piling)
     (first, second) = (place.add_recorder(), place.add_recorder())
     report = Report { battery_mwh: 4_604 }
-    _ = (report.send(first), report.send(second))
+    _ = (first.check_in(report), second.check_in(report))
     expect place.outlook() == (40, 0, 20)
 
     expect scientist().delete("/recorders/{first.id}").status() == 204
-    hours = hours_at(report.send(second), "schedule.days")
+    hours = hours_at(second.check_in(report), "schedule.days")
     expect hours.size == 30 and hours.all(hour => piling.all_hours().has(hour))
     expect place.outlook() == (30, 10, 0)
   })
@@ -1536,11 +1536,11 @@ test "a check-in that passes a day's quota of recordings is refused, and saves n
     })
 
     var report = Report { battery_mwh: 6_604, recordings }
-    expect recorder.buoy.post("/check-ins", json.encode(report)).status() == 409
+    expect recorder.try_check_in(report).status() == 409
     expect recorder.status().status() == 409 and recorder.status().contains("hasn't checked in")
 
     report.recordings.truncate(10_000)
-    expect report.send(recorder).int_at("schedule.listening_hours") == 50
+    expect recorder.check_in(report).int_at("schedule.listening_hours") == 50
   })
 }
 
@@ -1564,9 +1564,9 @@ test "a new recorder was deployed in the last 400 days, and has at most 8 areas"
 test "a reading may be up to 400 days old" {
   with_server(() => {
     recorder = Site.bare().add_recorder()
-    _ = Report {}.send(recorder)
+    _ = recorder.check_in()
     too_old = Report { at: Clock.now() - 401 * day }
-    expect recorder.buoy.post("/check-ins", json.encode(too_old)).status() == 400
-    _ = Report { at: Clock.now() - 399 * day }.send(recorder)
+    expect recorder.try_check_in(too_old).status() == 400
+    _ = recorder.check_in(Report { at: Clock.now() - 399 * day })
   })
 }

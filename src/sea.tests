@@ -2,13 +2,16 @@
 import json
 import time
 import server/scenarios { Reply, day, wait }
-import ./site { Daily, Recording, Report, Site, midnight }
-import ./team { Moored, scientist }
+import ./site { Daily, Site }
+import ./testing/api { add_area, add_visit, create, entries_at, hours_at, scientist }
+import ./testing/calendar { at, midnight }
+import ./testing/moored { Moored }
+import ./testing/report { Recording, Report }
 
-fn visit_on(days: Int) -> Text { team.add_visit("{time.date(midnight(days))}") }
+fn visit_on(days: Int) -> Text { add_visit("{time.date(midnight(days))}") }
 
 // A site whose boat is due on that day.
-pub fn site_until(days: Int) -> Site { Site { area: team.add_area("Site"), visit: visit_on(days) } }
+pub fn site_until(days: Int) -> Site { Site { area: add_area("Site"), visit: visit_on(days) } }
 
 // A priority of rank 1.
 pub fn piling(first_day: Int, last_day: Int, hours: [Int] = [6, 7, 8, 9]) -> Daily {
@@ -23,7 +26,7 @@ pub fn piling_site() -> Site {
 }
 
 pub fn has_all_piling(reply: Reply) -> Bool {
-  given = team.hours_at(reply, "schedule.days")
+  given = hours_at(reply, "schedule.days")
   piling(1, 10).all_hours().all(hour => given.has(hour))
 }
 
@@ -85,9 +88,10 @@ pub fn Device.run_day(edit self) {
     .filter(from => from >= now - day)
     .map(from => { Recording { from, until: from + 1h } })
 
-  reply = Report { battery_mwh: @battery_mwh, storage_mb: @storage_mb, recordings }.send(@recorder)
+  reply =
+    @recorder.check_in(Report { battery_mwh: @battery_mwh, storage_mb: @storage_mb, recordings })
   @given.retain(from => from == now)
-  @given.append(team.hours_at(reply, "schedule.days").map(hour => team.at("{hour}:00:00Z")))
+  @given.append(hours_at(reply, "schedule.days").map(hour => at("{hour}:00:00Z")))
 
   listened = @given.filter(from => from < now + day)
   @battery_mwh = max(@battery_mwh - 24 - 100 * listened.size, 0)

@@ -3,32 +3,31 @@
 import json { Json }
 import time
 import server/scenarios { Reply, day }
-import ./team { Moored, scientist }
+import ./team
+import ./testing/api { add_area, add_visit, create, entries_at, hours_at, scientist }
+import ./testing/calendar { at, midnight }
+import ./testing/moored { Moored }
+import ./testing/report { Recording, Report }
 
 pub const day_30 = "2027-03-31"
-
-// These begin at 10:00 on day 0, as a scene's first schedule does.
-pub const hours_through_day_20 = 14 + 20 * 24
 
 pub data Site { area: Text, visit: Text }
 
 pub fn Site.new() -> Site {
-  area = team.add_area("Piling site")
-  _ = team.create(
+  area = add_area("Piling site")
+  _ = create(
     "/areas/{area}/priorities",
     `{"name":"Piling","from":"2027-03-02T00:00:00Z","until":"2027-04-01T00:00:00Z",`
       + `"daily_hours":[6,7,8,9]}`,
   )
 
-  Site { area, visit: team.add_visit("2027-03-21") }
+  Site { area, visit: add_visit("2027-03-21") }
 }
 
 // A site with no priorities yet.
 pub fn Site.bare() -> Site {
-  Site { area: team.add_area("Site"), visit: team.add_visit("2027-03-21") }
+  Site { area: add_area("Site"), visit: add_visit("2027-03-21") }
 }
-
-pub fn midnight(days: Int) -> Moment { team.at("2027-03-01T00:00:00Z") + days * day }
 
 // A priority in some hours of each day from `first_day` through `last_day`.
 pub data Daily {
@@ -49,7 +48,7 @@ pub fn Site.add(self, daily: Daily) -> Text {
     .put("until", midnight(daily.last_day + 1))
     .put("daily_hours", daily.hours)
   if daily.rank is some(rank) { body = body.put("rank", rank) }
-  team.create("/areas/{@area}/priorities", body.finish()).text_at("id")
+  create("/areas/{@area}/priorities", body.finish()).text_at("id")
 }
 
 // Its hours in order, written as `team.hours_at` writes them.
@@ -88,13 +87,6 @@ pub fn Site.outlook(self) -> (Int, Int, Int) {
   )
 }
 
-data Entry is Json { name: Text, hours: Int, events: Int }
-
-// A reply's list of `priorities`, each written as its name, its hours and its events.
-pub fn entries_at(reply: Reply, path: Str) -> List<Text> {
-  json.decode<List<Entry>>(reply.json_at(path)).map(it => "{it.name} {it.hours} {it.events}")
-}
-
 pub fn Site.uncovered_priorities(self) -> List<Text> {
   entries_at(scientist().get("/areas/{@area}/outlook"), "priorities")
 }
@@ -112,30 +104,6 @@ pub fn Site.events(self, id: Str) -> List<Event> {
   json.decode<List<Event>>(reply.json_at("events"))
 }
 
-// Whether it's shown as silent, and as written off.
-pub fn standing(recorder: Moored) -> (Bool, Bool) {
-  shown = recorder.status()
-  (
-    json.decode<Bool>(shown.json_at("is_silent")),
-    json.decode<Bool>(shown.json_at("is_written_off")),
-  )
-}
-
-pub data Recording is Json { from: Moment, until: Moment }
-
-pub data Report is Json {
-  at: Moment? = none,
-  battery_mwh: Int = 400_000,
-  storage_mb: Int = 100_000_000,
-  recordings: List<Recording> = [],
-}
-
-pub fn Report.send(self, recorder: Moored) -> Reply {
-  reply = recorder.buoy.post("/check-ins", json.encode(self))
-  expect reply.status() == 200 and reply.int_at("refused_recordings.size") == 0
-  reply
-}
-
 // A buoy that remembers the start of each hour that its schedules have given it.
 pub data Buoy { recorder: Moored, given: List<Moment> = [] }
 
@@ -144,9 +112,9 @@ pub fn Buoy.check_in(edit self, confirms: Bool) -> Reply {
   now = Clock.now()
   reported = @given.filter(from => confirms and from + 1h <= now)
   recordings = reported.map(from => Recording { from, until: from + 1h })
-  reply = Report { recordings }.send(@recorder)
+  reply = @recorder.check_in(Report { recordings })
 
   @given.retain(from => from <= now)
-  @given.append(team.hours_at(reply, "schedule.days").map(hour => team.at("{hour}:00:00Z")))
+  @given.append(hours_at(reply, "schedule.days").map(hour => at("{hour}:00:00Z")))
   reply
 }
