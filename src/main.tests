@@ -4,13 +4,13 @@ import tasks
 import server/access_test { Customer }
 import server/request_search
 import server/scenarios { anonymous, as_user, day, kill, start, wait }
-import ./sea { Device, has_all_piling, has_right_rates }
-import ./site { Buoy, Daily, Site, day_30 }
-import ./team { add_priority, add_recorder }
+import ./supply { Rates }
+import ./sea { Buoy, Device, has_all_piling, has_right_rates }
 import ./testing/api { add_area, add_visit, create, entries_at, hours_at, scientist }
-import ./testing/calendar { at, hours_through_day_20, midnight }
+import ./testing/calendar { at, date_of, hours_through_day_20, midnight }
 import ./testing/moored { Moored }
 import ./testing/report { Recording, Report, report_of }
+import ./testing/site { NewPriority, NewRecorder, Site, piles, piling, rated, survey, twelve_hours }
 
 with scenarios
 
@@ -38,9 +38,9 @@ test "a stranger is turned away" {
 test "a priority is added, listed and removed" {
   with_server(() => {
     path = "/areas/{add_area("Dogger Bank")}/priorities"
-    piling = `{"name":"Piling","from":"2027-03-02T01:00:00+01:00","until":"2027-03-09T00:00:00Z",`
+    body = `{"name":"Piling","from":"2027-03-02T01:00:00+01:00","until":"2027-03-09T00:00:00Z",`
       + `"daily_hours":[7,6,7]}`
-    id = create(path, piling).text_at("id")
+    id = create(path, body).text_at("id")
 
     listed = scientist().get(path)
     expect listed.text_at("priorities.0.from") == "2027-03-02T00:00:00Z"
@@ -49,7 +49,7 @@ test "a priority is added, listed and removed" {
     expect scientist().delete("{path}/{id}").status() == 204
     expect scientist().delete("{path}/{id}").status() == 404
     expect scientist().get(path).int_at("priorities.size") == 0
-    expect scientist().post("/areas/nowhere/priorities", piling).status() == 404
+    expect scientist().post("/areas/nowhere/priorities", body).status() == 404
   })
 }
 
@@ -75,10 +75,10 @@ fn ranking(reply: scenarios.Reply, prefix: Str = "") -> (Int, Text) {
 test "a priority's rank and keep_whole have defaults, and either can be changed by itself" {
   with_server(() => {
     (list, other) = ("/areas/{add_area("North")}/priorities", add_area("South"))
-    piling = `{"name":"Piling","from":"2027-03-02T00:00:00Z","until":"2027-03-09T00:00:00Z"`
-    made = create(list, piling + `}`)
+    fields = `{"name":"Piling","from":"2027-03-02T00:00:00Z","until":"2027-03-09T00:00:00Z"`
+    made = create(list, fields + `}`)
     expect ranking(made) == (2, "false")
-    expect ranking(create(list, piling + `,"rank":3,"keep_whole":true}`)) == (3, "true")
+    expect ranking(create(list, fields + `,"rank":3,"keep_whole":true}`)) == (3, "true")
 
     path = "{list}/{made.text_at("id")}"
     expect ranking(scientist().patch(path, `{"keep_whole":true}`)) == (2, "true")
@@ -86,7 +86,7 @@ test "a priority's rank and keep_whole have defaults, and either can be changed 
     expect ranking(scientist().patch(path, `{"rank":1,"keep_whole":false}`)) == (1, "false")
     elsewhere = "/areas/{other}/priorities/{made.text_at("id")}"
     expect scientist().patch(elsewhere, `{"rank":2}`).status() == 404
-    expect lone_recorder().buoy.patch(path, `{"rank":2}`).status() == 403
+    expect Site().add_recorder().buoy.patch(path, `{"rank":2}`).status() == 403
 
     kill()
     start([])
@@ -136,21 +136,22 @@ test "a visit is from today to 400 days ahead" {
 
 test "a recorder needs known, different areas and a known visit" {
   with_server(() => {
-    (area, visit) = (add_area("Dogger Bank"), add_visit("2027-03-10"))
-    for body in [
-      team.recorder_json([], visit),
-      team.recorder_json([area, area], visit),
-      team.recorder_json([area, "nowhere"], visit),
-      team.recorder_json([area], "never"),
+    place = Site()
+    usual = place.new_recorder()
+    for new in [
+      NewRecorder { ..usual, areas: [] },
+      NewRecorder { ..usual, areas: [place.area, place.area] },
+      NewRecorder { ..usual, areas: [place.area, "nowhere"] },
+      NewRecorder { ..usual, visit: "never" },
     ] {
-      expect scientist().post("/recorders", body).status() == 400
+      expect new.try_register().status() == 400
     }
   })
 }
 
 test "a recorder is moved to a later visit, and then retired" {
   with_server(() => {
-    recorder = add_recorder([add_area("Dogger Bank")], add_visit("2027-03-10"))
+    recorder = Site().add_recorder()
     path = "/recorders/{recorder.id}"
     expect scientist().patch(path, `{"visit":"never"}`).status() == 400
     expect scientist().patch(path, `{"visit":"` + add_visit("2027-06-01") + `"}`).status() == 200
@@ -167,7 +168,7 @@ test "a recorder is moved to a later visit, and then retired" {
 
 test "a new key replaces the old one, and neither makes a buoy a scientist" {
   with_server(() => {
-    recorder = add_recorder([add_area("Dogger Bank")], add_visit("2027-03-10"))
+    recorder = Site().add_recorder()
     expect recorder.buoy.get("/areas").status() == 403
 
     reply = scientist().post("/recorders/{recorder.id}/key", "")
@@ -178,7 +179,7 @@ test "a new key replaces the old one, and neither makes a buoy a scientist" {
 
 test "a key is shown only once, even to a request that's repeated" {
   with_server(() => {
-    body = team.recorder_json([add_area("Dogger Bank")], add_visit("2027-03-10"))
+    body = json.encode(Site().new_recorder())
     ann = scientist().with_header("idempotency-key", "north")
     made = ann.post("/recorders", body)
     path = "/recorders/{made.text_at("id")}"
@@ -198,21 +199,22 @@ test "a key is shown only once, even to a request that's repeated" {
 
 const service_date = "2027-03-10"
 
-fn lone_recorder() -> Moored {
-  add_recorder([add_area("Dogger Bank")], add_visit(service_date))
+// It's registered with no `deployed_at`, so that's the start of the scene.
+fn just_deployed(place: Site) -> Moored {
+  NewRecorder { ..place.new_recorder(), deployed_at: none }.register()
 }
 
 test "a check-in gets a schedule that covers the priority hours and ends on the reserve" {
   with_server(() => {
-    area = add_area("Dogger Bank")
-    add_priority(area, "2027-03-05T06:00:00Z", "2027-03-05T18:00:00Z")
-    recorder = add_recorder([area], add_visit(service_date))
+    place = Site(visit_day: 9)
+    _ = place.add_priority(twelve_hours)
+    recorder = place.add_recorder()
     expect recorder.status().status() == 409
 
     reply = recorder.check_in_affording(30)
     listed = hours_at(reply, "schedule.days")
     expect listed.size == 30
-    for hour in 6..18 { expect listed.has("2027-03-05T{hour.zero_pad(2)}") }
+    for hour in twelve_hours.hours() { expect listed.has(hour) }
     expect reply.text_at("schedule.from") == "2027-03-01T10:00:00Z"
     expect reply.text_at("schedule.until") == "2027-03-11T00:00:00Z"
     expect reply.int_at("schedule.forecast.battery_mwh") == 1_000
@@ -226,11 +228,11 @@ test "a check-in gets a schedule that covers the priority hours and ends on the 
 
 test "a recorder that can't reach the boat, or whose boat is overdue, doesn't listen" {
   with_server(() => {
-    recorder = lone_recorder()
+    recorder = just_deployed(Site(visit_day: 9))
     drained = recorder.check_in(Report { battery_mwh: 1_100 })
     expect drained.int_at("schedule.listening_hours") == 0
     expect drained.json_at("schedule.forecast.keeps_reserve") == "false"
-    expect recorder.check_in(Report { storage_mb: 10_000 }).int_at("schedule.listening_hours") == 0
+    expect recorder.check_in(Report { storage_mb: 5_000 }).int_at("schedule.listening_hours") == 0
 
     wait(11 * day)
     expect recorder.check_in().int_at("schedule.listening_hours") == 0
@@ -239,7 +241,7 @@ test "a recorder that can't reach the boat, or whose boat is overdue, doesn't li
 
 test "an old reading doesn't replace a newer one, and one from the future is refused" {
   with_server(() => {
-    recorder = lone_recorder()
+    recorder = just_deployed(Site(visit_day: 9))
     _ = recorder.check_in_affording(5)
     levels = `"battery_mwh":900000,"storage_mb":900000}`
     late = recorder.buoy.post("/check-ins", `{"at":"2027-03-01T08:00:00Z",` + levels)
@@ -253,13 +255,15 @@ test "an old reading doesn't replace a newer one, and one from the future is ref
 test "a buoy whose clock is fast is told so" {
   with_server(() => {
     body = `{"at":"2027-03-01T09:07:00Z","battery_mwh":900000,"storage_mb":900000}`
-    expect lone_recorder().buoy.post("/check-ins", body).contains("over 5 minutes ahead")
+    expect just_deployed(Site(visit_day: 9)).buoy
+      .post("/check-ins", body)
+      .contains("over 5 minutes ahead")
   })
 }
 
 test "listening that's confirmed after the reading is spent, even if it wasn't scheduled" {
   with_server(() => {
-    recorder = lone_recorder()
+    recorder = just_deployed(Site(visit_day: 9))
     _ = recorder.check_in_affording(30)
 
     // It never got that schedule, and has no newer reading.
@@ -276,8 +280,8 @@ test "listening that's confirmed after the reading is spent, even if it wasn't s
 
 test "neighbors that check in at the same time get different hours" {
   with_server(() => {
-    (area, visit) = (add_area("Dogger Bank"), add_visit(service_date))
-    neighbors = List.filled_by(3, _ => add_recorder([area], visit))
+    place = Site(visit_day: 9)
+    neighbors = List.filled_by(3, _ => place.add_recorder())
     replies = simulate(only: [], () => tasks.map(neighbors, it => it.check_in_affording(40)))
     expect Set.of(replies.flat_map(reply => hours_at(reply, "schedule.days"))).size == 120
   })
@@ -291,18 +295,19 @@ fn minutes_recorded(area: Str) -> Int {
 
 test "coverage counts confirmed minutes, once for each area" {
   with_server(() => {
-    (north, south, visit) = (add_area("North"), add_area("South"), add_visit(service_date))
-    (first, second) = (add_recorder([north], visit), add_recorder([north, south], visit))
-    add_priority(north, "2027-03-01T13:00:00Z", "2027-03-01T15:00:00Z")
+    (north, south) = (Site(visit_day: 9), add_area("South"))
+    first = north.add_recorder()
+    second = NewRecorder { ..north.new_recorder(), areas: [north.area, south] }.register()
+    _ = north.add_priority(NewPriority { from: noon() + 1h, until: noon() + 3h })
     _ = first.check_in()
     wait(day)
-    expect minutes_recorded(north) == 0  // Being scheduled isn't enough.
+    expect minutes_recorded(north.area) == 0  // Being scheduled isn't enough.
 
     for _ in 0..2 { _ = first.check_in(report_of([(noon(), noon() + 90m)])) }
     _ = second.check_in(report_of([(noon() + 1h, noon() + 100m), (noon() + 11h, noon() + 13h)]))
     expect scientist().delete("/recorders/{second.id}").status() == 204
 
-    report = api.coverage(north, noon(), noon() + day)
+    report = api.coverage(north.area, noon(), noon() + day)
     expect report.json_at("total")
       == `{"minutes":1440,"recorded_minutes":220,"priority_minutes":120,"recorded_priority_minutes":40}`
     expect report.text_at("days.1.date") == "2027-03-02"
@@ -313,8 +318,8 @@ test "coverage counts confirmed minutes, once for each area" {
 
 test "a faulty recording is refused, and the rest of its check-in counts" {
   with_server(() => {
-    area = add_area("Dogger Bank")
-    recorder = add_recorder([area], add_visit(service_date))
+    place = Site(visit_day: 9)
+    recorder = just_deployed(place)
     wait(noon() + 30s - Clock.now())
     reply = recorder.try_check_in(report_of([
       (noon() - 1h, noon() - 2h),
@@ -327,7 +332,7 @@ test "a faulty recording is refused, and the rest of its check-in counts" {
     expect reply.json_at("refused_recordings")
       == `[{"index":0,"reason":"ends_before_it_starts"},{"index":2,"reason":"before_deployment"},`
         + `{"index":3,"reason":"in_the_future"}]`
-    expect minutes_recorded(area) == 10
+    expect minutes_recorded(place.area) == 10
   })
 }
 
@@ -352,8 +357,8 @@ test "a report is for a known area, and for whole hours of at most 400 days" {
 // Each recording is a recorder, and its start and length in half minutes.
 test "coverage agrees with counting the minutes one by one" (made: List<(Bool, u8, u8)>) {
   with_server(() => {
-    (area, visit) = (add_area("Dogger Bank"), add_visit(service_date))
-    recorders = List.filled_by(2, _ => add_recorder([area], visit))
+    place = Site(visit_day: 9)
+    recorders = List.filled_by(2, _ => place.add_recorder())
     wait(day)
 
     var halves = Set<(Bool, Int)>()
@@ -363,7 +368,7 @@ test "coverage agrees with counting the minutes one by one" (made: List<(Bool, u
       for half in Int(from)..Int(from) + size { halves.add((is_second, half)) }
     }
 
-    expect minutes_recorded(area) == List.filled_by(256, minute => minute).count(minute => {
+    expect minutes_recorded(place.area) == List.filled_by(256, minute => minute).count(minute => {
       [false, true].any(who => halves.has((who, 2 * minute)) and halves.has((who, 2 * minute + 1)))
     })
   })
@@ -371,19 +376,19 @@ test "coverage agrees with counting the minutes one by one" (made: List<(Bool, u
 
 test "consumption is learned, even from late recordings, until the rating changes" {
   with_server(() => {
-    recorder = lone_recorder()
+    recorder = just_deployed(Site(visit_day: 9))
     path = "/recorders/{recorder.id}"
     _ = recorder.check_in(Report { battery_mwh: 20_000, storage_mb: 900_000 })
 
     // Ten hours take twice the rated battery and storage, and are reported a check-in late.
     wait(day)
-    var report = Report { battery_mwh: 17_976, storage_mb: 894_000 }
+    var report = Report { battery_mwh: 17_976, storage_mb: 893_100 }
     _ = recorder.check_in(report)
     report.recordings.push(Recording { from: noon() + 6h, until: noon() + 16h })
     late = recorder.check_in(report)
     learned = scientist().get("{path}/schedule")
     expect 198_000 < learned.int_at("learned.listening_microwatts") < 202_000
-    expect learned.int_at("learned.kb_per_hour") == 600_000
+    expect learned.int_at("learned.kb_per_hour") == 690_000
 
     // That leaves 16,976 mWh above the reserve, of which 207 are for staying moored.
     expect learned.int_at("running.forecast.battery_mwh") < 1_200
@@ -397,12 +402,12 @@ test "consumption is learned, even from late recordings, until the rating change
 
 test "a new priority shows in the outlook at once, and reaches a recorder at its next check-in" {
   with_server(() => {
-    area = add_area("Dogger Bank")
-    recorder = add_recorder([area], add_visit(service_date))
+    place = Site(visit_day: 9)
+    recorder = place.add_recorder()
     first = recorder.check_in_affording(10)
-    add_priority(area, "2027-03-05T06:00:00Z", "2027-03-05T18:00:00Z")
+    _ = place.add_priority(twelve_hours)
 
-    outlook = scientist().get("/areas/{area}/outlook")
+    outlook = scientist().get("/areas/{place.area}/outlook")
     expect outlook.text_at("planned_until") == "2027-03-11T00:00:00Z"
     expect outlook.int_at("priority_hours_covered") == 10
     expect outlook.int_at("routine_hours_covered") == 0
@@ -413,29 +418,29 @@ test "a new priority shows in the outlook at once, and reaches a recorder at its
     expect shown.json_at("running") == first.json_at("schedule")
     expect shown.json_at("expected") == recorder.check_in_affording(10).json_at("schedule")
     expect (hours_at(shown, "expected.days") + hours_at(outlook, "uncovered_priority")).sorted()
-      == List.filled_by(12, i => "2027-03-05T{(6 + i).zero_pad(2)}")
+      == twelve_hours.hours()
   })
 }
 
 test "an area with no recorder has all of its priority hours uncovered" {
   with_server(() => {
-    area = add_area("Dogger Bank")
-    add_priority(area, "2027-03-05T06:00:00Z", "2027-03-05T18:00:00Z")
-    expect scientist().get("/areas/{area}/outlook").int_at("priority_hours_uncovered") == 12
+    place = Site(visit_day: 9)
+    _ = place.add_priority(twelve_hours)
+    expect scientist().get("/areas/{place.area}/outlook").int_at("priority_hours_uncovered") == 12
   })
 }
 
 test "each delay lists exactly the hours that the next schedule drops, routine ones first" {
   with_server(() => {
-    (area, visit) = (add_area("Dogger Bank"), add_visit(service_date))
-    add_priority(area, "2027-03-05T06:00:00Z", "2027-03-05T18:00:00Z")
-    recorder = add_recorder([area], visit)
+    place = Site(visit_day: 9)
+    _ = place.add_priority(twelve_hours)
+    recorder = place.add_recorder()
     var running = hours_at(recorder.check_in_affording(20), "schedule.days")
 
     // Each 25 days on the mooring take as much as 6 hours of listening. The first delay also
     // moves one routine hour into the added days.
     for (date, routine, priority) in [("2027-04-04", 7, 0), ("2027-04-29", 2, 4)] {
-      reply = api.delay(visit, date)
+      reply = api.delay(place.visit, date)
       expect reply.int_at("lost.0.routine_hours") == routine
       expect reply.int_at("lost.0.priority_hours") == priority
       expect reply.json_at("is_settled") == "true"
@@ -454,19 +459,18 @@ test "each delay lists exactly the hours that the next schedule drops, routine o
   })
 }
 
+const after_the_visit = NewPriority { from: midnight(11), until: midnight(11) + 10h }
+
 test "a delay lists the priority hours in the wait that no neighbor can cover" {
   with_server(() => {
-    (north, far) = (add_area("North"), add_area("Far"))
-    (visit, later) = (add_visit(service_date), add_visit("2027-04-04"))
-    for area in [north, far] {
-      add_priority(area, "2027-03-12T00:00:00Z", "2027-03-12T10:00:00Z")
-    }
+    (north, far) = (Site(visit_day: 9), Site(visit_day: 34))
+    for place in [north, far] { _ = place.add_priority(after_the_visit) }
 
-    _ = add_recorder([north], visit).check_in_affording(0)
-    _ = add_recorder([north], later).check_in_affording(6)
+    _ = north.add_recorder().check_in_affording(0)
+    _ = Site { ..north, visit: far.visit }.add_recorder().check_in_affording(6)
 
-    reply = api.delay(visit, "2027-03-15")
-    expect reply.int_at("lost.size") == 1 and reply.text_at("lost.0.area") == north
+    reply = api.delay(north.visit, "2027-03-15")
+    expect reply.int_at("lost.size") == 1 and reply.text_at("lost.0.area") == north.area
     expect reply.int_at("lost.0.priority_hours") == 4
     expect reply.json_at("rescheduled.0.forecast.keeps_reserve") == "false"
   })
@@ -506,10 +510,12 @@ test "delays that are entered at the same time each start from the date before" 
 
 test "two boats that are delayed at the same time list what's only lost when both are" {
   with_server(() => {
-    area = add_area("Dogger Bank")
-    add_priority(area, "2027-03-05T06:00:00Z", "2027-03-05T18:00:00Z")
-    visits = List.filled_by(2, _ => add_visit(service_date))
-    for visit in visits { _ = add_recorder([area], visit).check_in_affording(12) }
+    place = Site(visit_day: 9)
+    _ = place.add_priority(twelve_hours)
+    visits = [place.visit, add_visit(service_date)]
+    for visit in visits {
+      _ = Site { ..place, visit }.add_recorder().check_in_affording(12)
+    }
 
     // Either recorder can cover the priority alone, but not after 50 more days on its mooring.
     replies = simulate(only: [], () => tasks.map(visits, visit => api.delay(visit, "2027-04-29")))
@@ -525,10 +531,10 @@ test "two boats that are delayed at the same time list what's only lost when bot
 
 test "a buoy that first checks in during a delay is thinned, or has its lost hours listed" {
   with_server(() => {
-    visit = add_visit(service_date)
-    recorder = add_recorder([add_area("Dogger Bank")], visit)
+    place = Site(visit_day: 9)
+    recorder = place.add_recorder()
     replies = simulate(only: [], () => tasks.map_index(2, i => {
-      if i == 0 { api.delay(visit, "2027-04-29") } else { recorder.check_in_affording(12) }
+      if i == 0 { api.delay(place.visit, "2027-04-29") } else { recorder.check_in_affording(12) }
     }))
 
     expect replies[1].int_at("schedule.listening_hours") == 0 or replies[0].int_at("lost.size") == 1
@@ -541,23 +547,24 @@ type Order = delay_first | rival_first | together
 
 // Returns the priority and the routine hours that are listed, and the date that the rival was told.
 fn delay_beside(rival: Rival, order: Order) -> (Int, Int, Text) {
-  (area, visit) = (add_area("Dogger Bank"), add_visit(service_date))
-  add_priority(area, "2027-03-12T00:00:00Z", "2027-03-12T10:00:00Z")
+  place = Site(visit_day: 9)
+  _ = place.add_priority(after_the_visit)
   is_on_visit = rival is :first_check_in | :later_check_in
-  recorder = add_recorder([area], if is_on_visit { visit } else { add_visit(service_date) })
+  own_visit = if is_on_visit { place.visit } else { add_visit(service_date) }
+  recorder = Site { ..place, visit: own_visit }.add_recorder()
   if rival is not :first_check_in { _ = recorder.check_in_affording(5) }
 
   requests: List<Rival?> = if order is :rival_first { [rival, none] } else { [none, rival] }
   var replies = if order is :together {
-    simulate(only: [], () => tasks.map(requests, it => send(it, recorder, area, visit)))
+    simulate(only: [], () => tasks.map(requests, it => send(it, recorder, place)))
   } else {
-    requests.map(it => send(it, recorder, area, visit))
+    requests.map(it => send(it, recorder, place))
   }
 
   if order is :rival_first { replies.reverse() }
   date = replies[1].text_at(if is_on_visit { "schedule.until" } else { "service_date" })
   last = replies[0].int_at("lost.size") - 1
-  if last < 0 or replies[0].text_at("lost.{last}.area") != area { return (0, 0, date) }
+  if last < 0 or replies[0].text_at("lost.{last}.area") != place.area { return (0, 0, date) }
   (
     replies[0].int_at("lost.{last}.priority_hours"),
     replies[0].int_at("lost.{last}.routine_hours"),
@@ -566,12 +573,12 @@ fn delay_beside(rival: Rival, order: Order) -> (Int, Int, Text) {
 }
 
 // Sends the rival's request, or for none the delay.
-fn send(rival: Rival?, recorder: Moored, area: Str, visit: Str) -> scenarios.Reply {
-  request = rival else return api.delay(visit, "2027-04-29")
+fn send(rival: Rival?, recorder: Moored, place: Site) -> scenarios.Reply {
+  request = rival else return api.delay(place.visit, "2027-04-29")
   match request {
     :first_check_in | :later_check_in => recorder.check_in_affording(12)
-    :move_to_visit => recorder.patch(`{"visit":"` + visit + `"}`)
-    :registration => create("/recorders", team.recorder_json([area], visit))
+    :move_to_visit => recorder.patch(`{"visit":"` + place.visit + `"}`)
+    :registration => create("/recorders", json.encode(place.new_recorder()))
   }
 }
 
@@ -585,11 +592,11 @@ test "a delay and another request at the same time are answered as if one came f
 
 test "a buoy that keeps checking in can't keep a delay out, or make a settled list wrong" {
   with_server(() => {
-    visit = add_visit(service_date)
-    recorder = add_recorder([add_area("Dogger Bank")], visit)
+    place = Site(visit_day: 9)
+    recorder = place.add_recorder()
     _ = recorder.check_in_affording(1)
     ann = scientist().with_header("idempotency-key", "storm")
-    (path, body) = ("/visits/{visit}/delays", `{"date":"2027-04-29"}`)
+    (path, body) = ("/visits/{place.visit}/delays", `{"date":"2027-04-29"}`)
     replies = simulate(only: [], () => tasks.map_index(2, task => {
       if task == 0 { return List.filled(1, ann.post(path, body)) }
       List.filled_by(4, i => recorder.check_in_affording(2 + i))
@@ -608,27 +615,27 @@ test "a buoy that keeps checking in can't keep a delay out, or make a settled li
 // full disk or a failed sync, at each write and sync in turn.
 test "whatever fails, an answered check-in is kept, and a retry counts nothing twice" {
   with_server(() => {
-    area = add_area("Dogger Bank")
-    recorder = add_recorder([area], add_visit(service_date))
+    place = Site(visit_day: 9)
+    recorder = place.add_recorder()
     wait(5h)
     report = report_of([(noon(), noon() + 1h)])
     reply = simulate(() => recorder.try_check_in(report))
 
     status = recorder.status().status()
     if reply.end is :status(200) { expect status == 200 }
-    expect minutes_recorded(area) == if status == 200 { 60 } else { 0 }
+    expect minutes_recorded(place.area) == if status == 200 { 60 } else { 0 }
 
     _ = recorder.check_in(report)
-    expect minutes_recorded(area) == 60
+    expect minutes_recorded(place.area) == 60
   })
 }
 
 test "whatever fails, a retried delay is saved once, and still gets its list" {
   with_server(() => {
-    visit = add_visit(service_date)
-    _ = add_recorder([add_area("Dogger Bank")], visit).check_in_affording(20)
+    place = Site(visit_day: 9)
+    _ = place.add_recorder().check_in_affording(20)
     ann = scientist().with_header("idempotency-key", "storm")
-    path = "/visits/{visit}/delays"
+    path = "/visits/{place.visit}/delays"
     _ = simulate(() => ann.post(path, `{"date":"2027-04-04"}`))
 
     retry = ann.post(path, `{"date":"2027-04-04"}`)
@@ -639,13 +646,13 @@ test "whatever fails, a retried delay is saved once, and still gets its list" {
 
 // The scientists share everything, so the only customers to keep apart are the buoys.
 fn set_up_mooring(name: Str) -> Customer {
-  (area, visit) = (add_area(name), add_visit(service_date))
-  add_priority(area, "2027-03-05T06:00:00Z", "2027-03-05T18:00:00Z")
+  (area, visit) = (add_area(name), add_visit(date_of(9)))
   place = Site { area, visit }
-  id = place.add(Daily { ..piles, first_day: 0, last_day: 1 })
+  _ = place.add_priority(twelve_hours)
+  id = place.add_priority(NewPriority { ..piles, from: midnight(0), until: midnight(2) })
   expect scientist().patch("/areas/{area}/priorities/{id}", `{"rank":3}`).status() == 200
   expect place.events(id).size == 2
-  recorder = add_recorder([area], visit)
+  recorder = place.add_recorder()
   expect recorder.patch(`{"compare_hour":6}`).status() == 200
   _ = recorder.check_in(report_of([(Clock.now(), Clock.now() + 1m)]))
   expect api.delay(visit, "2027-03-12").status() == 201
@@ -674,12 +681,12 @@ test "no sequence of requests breaks a rule" (seed: request_search.Seed) {
 data Hardware {
   moored: Moored,
   battery_mwh: Int = 30_000,
-  schedule: List<Text> = [],
+  schedule: List<Moment> = [],
   made: List<(Moment, Moment)> = [],
 }
 
 fn Hardware.run_for_hour(edit self, from: Moment) -> Bool {
-  listens = @schedule.has("{from}".first_bytes(13))
+  listens = @schedule.has(from)
   @battery_mwh -= if listens { 3 + 140 } else { 3 }
   if listens { @made.push((from, from + 1h)) }
   listens
@@ -697,10 +704,10 @@ fn Hardware.check_in(edit self) {
 test "through a season with a delay, batteries last and every priority hour is recorded" {
   set_time_limit(2m)
   with_server(() => {
-    (area, visit) = (add_area("Dogger Bank"), add_visit("2027-03-30"))
-    add_priority(area, "2027-03-04T00:00:00Z", "2027-03-08T00:00:00Z")
-    add_priority(area, "2027-03-28T00:00:00Z", "2027-04-05T00:00:00Z")
-    var fleet = List.filled_by(3, _ => Hardware { moored: add_recorder([area], visit) })
+    place = Site(visit_day: 29)
+    _ = place.add_priority(NewPriority { from: midnight(3), until: midnight(7) })
+    _ = place.add_priority(NewPriority { from: midnight(27), until: midnight(35) })
+    var fleet = List.filled_by(3, _ => Hardware { moored: place.add_recorder() })
 
     // The buoys check in every 20, 33 and 46 hours, just before the hour.
     (first, last) = (at("2027-03-01T10:00:00Z"), at("2027-04-10T00:00:00Z"))
@@ -714,7 +721,7 @@ test "through a season with a delay, batteries last and every priority hour is r
       }
 
       if hour == 300 {
-        expect api.delay(visit, "2027-04-09").int_at("lost.0.priority_hours") == 0
+        expect api.delay(place.visit, "2027-04-09").int_at("lost.0.priority_hours") == 0
       }
 
       var is_heard = false
@@ -732,21 +739,28 @@ test "through a season with a delay, batteries last and every priority hour is r
       hardware.check_in()
     }
 
-    report = api.coverage(area, first, last)
+    report = api.coverage(place.area, first, last)
     expect report.int_at("total.recorded_minutes") == hours_heard * 60
     expect report.int_at("total.recorded_priority_minutes") == 12 * 24 * 60
   })
 }
 
+// Its priority hours are 6 to 9 on days 1 to 30, and its boat is due on day 20.
+fn month_of_piling() -> Site {
+  place = Site()
+  _ = place.add_priority(NewPriority { ..piling, until: midnight(31), rank: none })
+  place
+}
+
 test "a delay lists the hours that a silent recorder can't collect, and they return when it does" {
   with_server(() => {
-    piling = Site()
-    recorder = piling.add_recorder()
+    place = month_of_piling()
+    recorder = place.add_recorder()
     read_at = Clock.now() - 4 * day
     first = recorder.check_in(Report { at: read_at, battery_mwh: 65_000 })
     expect first.int_at("schedule.listening_hours") == hours_through_day_20
 
-    delay = api.delay(piling.visit, day_30)
+    delay = api.delay(place.visit, date_of(30))
     expect delay.int_at("lost.size") == 1
     expect delay.int_at("lost.0.priority_hours") == 40 and delay.int_at("lost.0.routine_hours") == 0
     expect delay.text_at("lost.0.priority.0.date") == "2027-03-22"
@@ -757,39 +771,39 @@ test "a delay lists the hours that a silent recorder can't collect, and they ret
     expect delay.int_at("rescheduled.0.hours_after") == hours_through_day_20
     expect delay.int_at("rescheduled.0.forecast.battery_mwh")
       == first.int_at("schedule.forecast.battery_mwh") - 240
-    expect piling.outlook() == (80, 40, hours_through_day_20 - 80)
+    expect place.outlook() == (80, 40, hours_through_day_20 - 80)
 
     recordings: List<Recording> = [Recording { from: read_at, until: Clock.now() }]
     back = recorder.check_in(Report { battery_mwh: 55_304, storage_mb: 99_966_880, recordings })
-    expect piling.outlook() == (120, 0, back.int_at("schedule.listening_hours") - 120)
-    expect scientist().get("/visits/{piling.visit}/delays").json_at("delays.0") == delay.body
+    expect place.outlook() == (120, 0, back.int_at("schedule.listening_hours") - 120)
+    expect scientist().get("/visits/{place.visit}/delays").json_at("delays.0") == delay.body
   })
 }
 
 test "a silent recorder's expected schedule is the one that it gets by checking in" {
   with_server(() => {
-    piling = Site()
-    recorder = piling.add_recorder()
+    place = month_of_piling()
+    recorder = place.add_recorder()
     report = Report { at: Clock.now() - 4 * day, battery_mwh: 65_000 }
     _ = recorder.check_in(report)
-    expect api.delay(piling.visit, day_30).status() == 201
+    expect api.delay(place.visit, date_of(30)).status() == 201
 
     shown = recorder.status()
     expect shown.int_at("running.listening_hours") == hours_through_day_20
-    expect hours_at(shown, "expected.days").has("{day_30}T09")
+    expect hours_at(shown, "expected.days").has(midnight(30) + 9h)
     expect shown.json_at("expected") == recorder.check_in(report).json_at("schedule")
   })
 }
 
 test "a delay names the silent recorders that wait for its visit, with their running hours" {
   with_server(() => {
-    (piling, other) = (Site(), Site())
-    recorders = [piling.add_recorder(), other.add_recorder()]
+    (place, other) = (month_of_piling(), month_of_piling())
+    recorders = [place.add_recorder(), other.add_recorder()]
     for recorder in recorders { _ = recorder.check_in(Report { at: Clock.now() - 4 * day }) }
 
     // Its schedule runs past this date, which it never heard of.
-    expect scientist().patch("/visits/{piling.visit}", `{"date":"2027-03-11"}`).status() == 200
-    delay = api.delay(piling.visit, day_30)
+    expect scientist().patch("/visits/{place.visit}", `{"date":"2027-03-11"}`).status() == 200
+    delay = api.delay(place.visit, date_of(30))
     expect delay.int_at("rescheduled.size") == 1
     expect delay.text_at("rescheduled.0.recorder") == recorders[0].id
     expect delay.int_at("rescheduled.0.hours_before") == hours_through_day_20
@@ -800,12 +814,12 @@ test "a delay names the silent recorders that wait for its visit, with their run
 
 test "a recorder that was last heard 100 days ago covers nothing, and a delay lists its hours" {
   with_server(() => {
-    piling = Site()
-    first = piling.add_recorder().check_in(Report { at: Clock.now() - 100 * day })
+    place = month_of_piling()
+    first = place.add_recorder().check_in(Report { at: Clock.now() - 100 * day })
     expect first.int_at("schedule.listening_hours") == hours_through_day_20
-    expect piling.outlook() == (0, 120, 0)
+    expect place.outlook() == (0, 120, 0)
 
-    delay = api.delay(piling.visit, day_30)
+    delay = api.delay(place.visit, date_of(30))
     priority = hours_at(delay, "lost.0.priority")
     expect delay.int_at("lost.0.priority_hours") == 120
     expect delay.int_at("lost.0.routine_hours") == hours_through_day_20 - 80
@@ -817,7 +831,7 @@ test "a recorder that was last heard 100 days ago covers nothing, and a delay li
 
 test "a recorder is written off once its reading is over 14 days old, until it sends a newer one" {
   with_server(() => {
-    recorder = Site().add_recorder()
+    recorder = month_of_piling().add_recorder()
     read_at = Clock.now()
     _ = recorder.check_in(Report { at: read_at })
 
@@ -834,10 +848,10 @@ test "a recorder is written off once its reading is over 14 days old, until it s
 
 test "a neighbor takes over from a recorder that records nothing, until its recordings arrive" {
   with_server(() => {
-    piling = Site()
+    place = month_of_piling()
     began = Clock.now().round_down(1h)
-    var sound = Buoy { recorder: piling.add_recorder() }
-    var deaf = Buoy { recorder: piling.add_recorder() }
+    var sound = Buoy { recorder: place.add_recorder() }
+    var deaf = Buoy { recorder: place.add_recorder() }
 
     // The deaf one's first hour ends 2 or 3 hours after its first reading.
     for days in 0..=4 {
@@ -854,17 +868,17 @@ test "a neighbor takes over from a recorder that records nothing, until its reco
 
     // From day 1, every other hour was left to the deaf one.
     until = began + 5 * day
-    expect api.coverage(piling.area, began, until).int_at("total.recorded_minutes") == 72 * 60
+    expect api.coverage(place.area, began, until).int_at("total.recorded_minutes") == 72 * 60
     _ = deaf.check_in(confirms: true)
     expect deaf.recorder.standing() == (false, false)
-    expect api.coverage(piling.area, began, until).int_at("total.recorded_minutes") == 119 * 60
+    expect api.coverage(place.area, began, until).int_at("total.recorded_minutes") == 119 * 60
   })
 }
 
 test "a recorder that checks in and records nothing covers no hour, and still gets schedules" {
   with_server(() => {
-    piling = Site()
-    recorder = piling.add_recorder()
+    place = month_of_piling()
+    recorder = place.add_recorder()
     _ = recorder.check_in()
     wait(4 * day)
     running = hours_through_day_20 - 4 * 24
@@ -872,8 +886,8 @@ test "a recorder that checks in and records nothing covers no hour, and still ge
 
     kill()
     start([])
-    expect piling.outlook() == (0, 26 * 4, 0)
-    delay = api.delay(piling.visit, day_30)
+    expect place.outlook() == (0, 26 * 4, 0)
+    delay = api.delay(place.visit, date_of(30))
     expect delay.int_at("lost.0.priority_hours") == 26 * 4
     expect delay.int_at("lost.0.routine_hours") == running - 16 * 4
     expect delay.json_at("rescheduled.0.is_silent") == "false"
@@ -885,7 +899,7 @@ test "a recorder that checks in and records nothing covers no hour, and still ge
 
 test "a recorder whose schedules are all empty isn't written off for recording nothing" {
   with_server(() => {
-    recorder = Site().add_recorder()
+    recorder = month_of_piling().add_recorder()
     for _ in 0..=10 {
       expect recorder.check_in(Report { battery_mwh: 1_000 }).int_at("schedule.listening_hours")
         == 0
@@ -897,43 +911,31 @@ test "a recorder whose schedules are all empty isn't written off for recording n
 
 test "a delay names a written-off recorder even if it has no hours left to change" {
   with_server(() => {
-    piling = Site()
-    _ = piling.add_recorder().check_in()
+    place = month_of_piling()
+    _ = place.add_recorder().check_in()
     wait(at("2027-03-22T23:30:00Z") - Clock.now())
-    _ = piling.add_recorder().check_in()
+    _ = place.add_recorder().check_in()
 
-    delay = api.delay(piling.visit, "2027-03-22")
+    delay = api.delay(place.visit, "2027-03-22")
     expect delay.int_at("rescheduled.size") == 1 and delay.int_at("rescheduled.0.hours_after") == 0
     expect delay.json_at("rescheduled.0.is_written_off") == "true"
   })
 }
 
-const piles = Daily {
-  name: "Piling",
-  first_day: 1,
-  last_day: 10,
-  hours: [6, 7, 8, 9],
-  rank: 1,
-  keep_whole: true,
-}
-
-const survey = Daily {
-  name: "Survey",
-  first_day: 1,
-  last_day: 20,
-  hours: [18, 19, 20, 21, 22, 23],
-  rank: 3,
-}
-
 // Also returns the ids of `piles` and `survey`.
 fn ranked_site() -> (Site, Text, Text) {
-  place = Site.bare()
-  (place, place.add(piles), place.add(survey))
+  place = Site()
+  (place, place.add_priority(piles), place.add_priority(survey))
 }
 
-// Splits the hours into those of `daily`, and a count of the rest, which have to be the survey's.
-fn beside_survey(hours: [Text], daily: Daily) -> (List<Text>, Int) {
-  (own, surveyed) = (daily.all_hours(), survey.all_hours())
+fn add_recorder_for_both(place: Site, other: Site) -> Moored {
+  NewRecorder { ..place.new_recorder(), areas: [place.area, other.area] }.register()
+}
+
+// Splits the hours into those of `priority`, and a count of the rest, which have to be the
+// survey's.
+fn beside_survey(hours: [Moment], priority: NewPriority) -> (List<Moment>, Int) {
+  (own, surveyed) = (priority.hours(), survey.hours())
   expect hours.all(hour => own.has(hour) or surveyed.has(hour))
   (hours.filter(hour => own.has(hour)), hours.count(hour => surveyed.has(hour)))
 }
@@ -941,7 +943,7 @@ fn beside_survey(hours: [Text], daily: Daily) -> (List<Text>, Int) {
 test "a survey is cut before any pile is" {
   with_server(() => {
     (place, _, _) = ranked_site()
-    expect beside_survey(place.add_recorder().given(60), piles) == (piles.all_hours(), 20)
+    expect beside_survey(place.add_recorder().given(60), piles) == (piles.hours(), 20)
     expect place.uncovered_priorities() == ["Survey 100 0"]
   })
 }
@@ -950,7 +952,7 @@ test "piles are kept whole, earliest first, until the ranks are swapped" {
   with_server(() => {
     (place, piles_id, survey_id) = ranked_site()
     recorder = place.add_recorder()
-    expect recorder.given(22) == piles.all_hours()[..22]
+    expect recorder.given(22) == piles.hours()[..22]
     expect place.uncovered_priorities() == ["Piling 18 5", "Survey 120 0"]
     expect place.events(piles_id).map(it => it.uncovered_hours) == [0, 0, 0, 0, 0, 2, 4, 4, 4, 4]
     expect place.events(survey_id) == []
@@ -967,7 +969,7 @@ test "a neighbor finishes the pile that a recorder can only begin" {
   with_server(() => {
     (place, _, _) = ranked_site()
     _ = place.add_recorder().given(22)
-    expect beside_survey(place.add_recorder().given(22), piles) == (copy piles.all_hours()[22..], 4)
+    expect beside_survey(place.add_recorder().given(22), piles) == (copy piles.hours()[22..], 4)
     expect place.outlook() == (44, 116, 0)
     expect place.uncovered_priorities() == ["Survey 116 0"]
   })
@@ -975,14 +977,14 @@ test "a neighbor finishes the pile that a recorder can only begin" {
 
 test "a neighbor gives up a survey to free a recorder that's short of piles elsewhere" {
   with_server(() => {
-    (first, second) = (Site.bare(), Site.bare())
-    drilling = Daily { ..piles, name: "Drilling", hours: [12, 13, 14, 15] }
-    _ = (first.add(piles), second.add(survey), second.add(drilling))
-    (x, y) = (first.add_recorder([second.area]), second.add_recorder())
+    (first, second) = (Site(), Site())
+    drilling = NewPriority { ..piles, name: "Drilling", daily_hours: [12, 13, 14, 15] }
+    _ = (first.add_priority(piles), second.add_priority(survey), second.add_priority(drilling))
+    (x, y) = (add_recorder_for_both(first, second), second.add_recorder())
 
-    expect x.given(40) == (piles.all_hours()[..20] + drilling.all_hours()[..20]).sorted()
-    expect y.given(40) == drilling.all_hours()
-    expect x.given(40) == piles.all_hours()
+    expect x.given(40) == (piles.hours()[..20] + drilling.hours()[..20]).sorted()
+    expect y.given(40) == drilling.hours()
+    expect x.given(40) == piles.hours()
   })
 }
 
@@ -992,45 +994,57 @@ test "a silent recorder's piles are doubled up on ahead of a survey, earliest fi
     (place, _, _) = ranked_site()
     silent =
       place.add_recorder().check_in(Report { at: Clock.now() - 4 * day, battery_mwh: 15_300 })
-    expect hours_at(silent, "schedule.days") == piles.all_hours()
+    expect hours_at(silent, "schedule.days") == piles.hours()
     expect beside_survey(place.add_recorder().given(affords), piles)
-      == (copy piles.all_hours()[..pile_hours], survey_hours)
+      == (copy piles.hours()[..pile_hours], survey_hours)
   })
 }
 
 test "an event that has begun, or runs past the service date, is kept like any other" {
   with_server(() => {
-    place = Site.bare()
-    _ = place.add(Daily { ..survey, rank: 1 })
-    _ = place.add(Daily { ..piles, first_day: 0, last_day: 0, hours: [8, 9, 10, 11] })
-    _ = place.add(Daily { ..piles, first_day: 20, last_day: 21, hours: [0, 23] })
+    place = Site()
+    _ = place.add_priority(NewPriority { ..survey, rank: 1 })
+    _ = place.add_priority(NewPriority {
+      ..piles,
+      from: midnight(0),
+      until: midnight(1),
+      daily_hours: [8, 9, 10, 11],
+    })
+
+    _ = place.add_priority(NewPriority {
+      ..piles,
+      from: midnight(20),
+      until: midnight(22),
+      daily_hours: [0, 23],
+    })
+
     expect place.add_recorder().given(4)
-      == ["2027-03-01T10", "2027-03-01T11", "2027-03-21T00", "2027-03-21T23"]
+      == [midnight(0) + 10h, midnight(0) + 11h, midnight(20), midnight(20) + 23h]
   })
 }
 
 test "a survey isn't given up to free a neighbor that's only short of another survey" {
   with_server(() => {
     (place, _, _) = ranked_site()
-    further = Site.bare()
-    _ = further.add(Daily { ..survey, hours: [0, 1] })
-    expect place.add_recorder([further.area]).given(40) == piles.all_hours()
+    further = Site()
+    _ = further.add_priority(NewPriority { ..survey, daily_hours: [0, 1] })
+    expect add_recorder_for_both(place, further).given(40) == piles.hours()
 
     kill()
     start([])
     recorder = place.add_recorder()
     expect beside_survey(recorder.given(120), piles) == ([], 120)
-    expect beside_survey(recorder.given(126), piles) == (copy piles.all_hours()[..6], 120)
+    expect beside_survey(recorder.given(126), piles) == (copy piles.hours()[..6], 120)
   })
 }
 
 test "an hour in two priorities is in both entries, oldest first, and once in the total" {
   with_server(() => {
-    place = Site.bare()
+    place = Site()
     expect place.uncovered_priorities() == []
-    _ = place.add(Daily { ..piles, name: "Seals", rank: 3, keep_whole: false })
-    id = place.add(Daily { ..piles, last_day: 2 })
-    _ = place.add(Daily { ..piles, name: "Drilling", hours: [9, 10, 12] })
+    _ = place.add_priority(NewPriority { ..piles, name: "Seals", rank: 3, keep_whole: false })
+    id = place.add_priority(NewPriority { ..piles, until: midnight(3) })
+    _ = place.add_priority(NewPriority { ..piles, name: "Drilling", daily_hours: [9, 10, 12] })
 
     expect place.outlook() == (0, 60, 0)
     expect place.uncovered_priorities() == ["Piling 8 2", "Drilling 30 20", "Seals 40 0"]
@@ -1043,11 +1057,11 @@ test "a delay names the priorities that lose hours, and its list outlasts them" 
   with_server(() => {
     (place, piles_id, _) = ranked_site()
     (_, survey_hours) = beside_survey(place.add_recorder().given(41), piles)
-    delay = api.delay(place.visit, day_30)
+    delay = api.delay(place.visit, date_of(30))
     expect survey_hours == 1 and delay.int_at("rescheduled.0.hours_after") == 38
     expect delay.int_at("lost.0.priority_hours") == 3
     expect beside_survey(hours_at(delay, "lost.0.priority"), piles)
-      == (["2027-03-11T08", "2027-03-11T09"], 1)
+      == ([midnight(10) + 8h, midnight(10) + 9h], 1)
     expect entries_at(delay, "lost.0.priorities") == ["Piling 2 1", "Survey 1 0"]
 
     expect scientist().delete("/areas/{place.area}/priorities/{piles_id}").status() == 204
@@ -1059,11 +1073,11 @@ test "a delay names the priorities that lose hours, and its list outlasts them" 
 
 test "a delay counts the events in its wait, and names no priority for routine hours" {
   with_server(() => {
-    (waiting, routine) = (Site.bare(), Site.bare())
-    _ = waiting.add(Daily { ..piles, first_day: 29, last_day: 35 })
-    expect waiting.add_recorder([routine.area]).given(3).size == 3
+    (waiting, routine) = (Site(), Site())
+    _ = waiting.add_priority(NewPriority { ..piles, from: midnight(29), until: midnight(36) })
+    expect add_recorder_for_both(waiting, routine).given(3).size == 3
 
-    delay = api.delay(waiting.visit, day_30)
+    delay = api.delay(waiting.visit, date_of(30))
     expect entries_at(delay, "lost.0.priorities") == ["Piling 8 2"]
     expect delay.int_at("lost.1.routine_hours") == 3 and delay.json_at("lost.1.priorities") == "[]"
   })
@@ -1071,13 +1085,13 @@ test "a delay counts the events in its wait, and names no priority for routine h
 
 test "an event is recorded only if its recorders have confirmed every minute between them" {
   with_server(() => {
-    place = Site.bare()
-    id = place.add(Daily { ..piles, first_day: -3, last_day: -1 })
+    place = Site()
+    id = place.add_priority(NewPriority { ..piles, from: midnight(-3), until: midnight(0) })
     (first, second) = (midnight(-3), midnight(-2))
     _ = place.add_recorder()
       .check_in(report_of([(first + 6h, first + 510m), (second + 6h, second + 10h - 30s)]))
     _ = place.add_recorder().check_in(report_of([(first + 8h, first + 10h)]))
-    _ = Site.bare().add_recorder().check_in(report_of([(first, midnight(0))]))
+    _ = Site().add_recorder().check_in(report_of([(first, midnight(0))]))
 
     expect place.events(id).map(it => (it.recorded_minutes, it.is_recorded, it.uncovered_hours))
       == [(240, true, 0), (239, false, 0), (0, false, 0)]
@@ -1086,8 +1100,14 @@ test "an event is recorded only if its recorders have confirmed every minute bet
 
 test "an event runs across midnight, and only scientists see it" {
   with_server(() => {
-    place = Site.bare()
-    id = place.add(Daily { ..piles, last_day: 2, hours: [0, 1, 22, 23], rank: none })
+    place = Site()
+    id = place.add_priority(NewPriority {
+      ..piles,
+      until: midnight(3),
+      daily_hours: [0, 1, 22, 23],
+      rank: none,
+    })
+
     expect scientist().get("/areas/{place.area}/priorities").int_at("priorities.0.rank") == 2
     expect place.events(id).map(it => (it.from, it.until, it.uncovered_hours)) == [
       (midnight(1), midnight(1) + 2h, 2),
@@ -1095,7 +1115,7 @@ test "an event runs across midnight, and only scientists see it" {
       (midnight(2) + 22h, midnight(3), 2),
     ]
 
-    other = Site.bare()
+    other = Site()
     expect other.add_recorder().buoy.get("/areas/{place.area}/priorities/{id}/events").status()
       == 403
     expect scientist().get("/areas/{other.area}/priorities/{id}/events").status() == 404
@@ -1104,10 +1124,11 @@ test "an event runs across midnight, and only scientists see it" {
 
 test "an event's uncovered hours run from the next hour, and on past the service date" {
   with_server(() => {
-    place = Site.bare()
-    all_day = Daily { ..piles, hours: List.filled_by(24, hour => hour) }
-    begun = place.add(Daily { ..all_day, first_day: -1, last_day: 21 })
-    distant = place.add(Daily { ..all_day, first_day: 900, last_day: 1_299 })
+    place = Site()
+    all_day = NewPriority { ..piles, daily_hours: List.filled_by(24, hour => hour) }
+    begun = place.add_priority(NewPriority { ..all_day, from: midnight(-1), until: midnight(22) })
+    distant =
+      place.add_priority(NewPriority { ..all_day, from: midnight(900), until: midnight(1_300) })
     expect place.events(begun).map(it => it.uncovered_hours) == [hours_through_day_20 + 24]
 
     _ = place.add_recorder().check_in()
@@ -1123,8 +1144,14 @@ test "an event's uncovered hours run from the next hour, and on past the service
 // Each recording is a recorder, and its start and length in steps of 90 seconds.
 test "an event's minutes are those of a report for the same hours" (made: List<(Bool, u8, u8)>) {
   with_server(() => {
-    place = Site.bare()
-    id = place.add(Daily { ..piles, first_day: -3, last_day: -2, hours: [0, 2, 21, 23] })
+    place = Site()
+    id = place.add_priority(NewPriority {
+      ..piles,
+      from: midnight(-3),
+      until: midnight(-1),
+      daily_hours: [0, 2, 21, 23],
+    })
+
     recorders = List.filled_by(2, _ => place.add_recorder())
     for (is_second, from, size) in made.first_items(6) {
       began = midnight(-3) + 20h + 90s * from
@@ -1139,10 +1166,17 @@ test "an event's minutes are those of a report for the same hours" (made: List<(
   })
 }
 
+// The site's usual recorder, with this JSON for its compare hour.
+fn comparing(place: Site, hour: Str) -> NewRecorder {
+  compare_hour = json.RawJson.read_json(hour) else panic("it's JSON")
+  NewRecorder { ..place.new_recorder(), compare_hour }
+}
+
 test "a compare hour is shown wherever its recorder is, until it's removed" {
   with_server(() => {
-    body = team.recorder_json([add_area("Dogger Bank")], add_visit(service_date))
-    made = create("/recorders", team.with_compare_hour(body, "0"))
+    place = Site()
+    made = comparing(place, "0").try_register()
+    expect made.status() == 201
     path = "/recorders/{made.text_at("id")}"
     expect made.int_at("compare_hour") == 0
     expect scientist().patch(path, `{"name":"North"}`).int_at("compare_hour") == 0
@@ -1155,8 +1189,8 @@ test "a compare hour is shown wherever its recorder is, until it's removed" {
 
     for reply in [
       scientist().patch(path, `{"compare_hour":null}`),
-      create("/recorders", body),
-      create("/recorders", team.with_compare_hour(body, "null")),
+      create("/recorders", json.encode(place.new_recorder())),
+      create("/recorders", json.encode(comparing(place, "null"))),
       scientist().get(path),
       scientist().get("/recorders"),
     ] {
@@ -1167,11 +1201,10 @@ test "a compare hour is shown wherever its recorder is, until it's removed" {
 
 test "a bad compare hour is refused, whether a recorder is being made or changed" {
   with_server(() => {
-    place = Site.bare()
-    recorder = place.add_recorder(compare_hour: 6)
-    body = team.recorder_json([place.area], place.visit)
+    place = Site()
+    recorder = comparing(place, "6").register()
     for bad in ["-1", "24", "1.5", `"6"`, `""`, "true", "[6]"] {
-      expect scientist().post("/recorders", team.with_compare_hour(body, bad)).status() == 400
+      expect comparing(place, bad).try_register().status() == 400
       expect recorder.patch(`{"compare_hour":` + bad + `}`).status() == 400
     }
 
@@ -1184,30 +1217,30 @@ test "a bad compare hour is refused, whether a recorder is being made or changed
 }
 
 // That hour on days 1 to `last_day`.
-fn daily_at(hour: Int, last_day: Int = 20) -> List<Text> {
-  Daily { name: "Comparison", first_day: 1, last_day, hours: [hour] }.all_hours()
+fn daily_at(hour: Int, last_day: Int = 20) -> List<Moment> {
+  List.filled_by(last_day, i => midnight(1 + i) + 1h * hour)
 }
 
 // The hours apart from `wanted`, all of which have to be among them.
-fn besides(hours: [Text], wanted: [Text]) -> List<Text> {
+fn besides(hours: [Moment], wanted: [Moment]) -> List<Moment> {
   expect wanted.filter(hour => not hours.has(hour)) == []
   hours.filter(hour => not wanted.has(hour))
 }
 
 test "a recorder gets its compare hour each day, and its other routine hours make way" {
   with_server(() => {
-    place = Site.bare()
-    others = besides(place.add_recorder(compare_hour: 0).given(50), daily_at(0))
+    place = Site()
+    others = besides(comparing(place, "0").register().given(50), daily_at(0))
     expect others.size == 30 and place.outlook() == (0, 0, 50)
-    expect besides(Site.bare().add_recorder().given(50), others).size == 20
+    expect besides(Site().add_recorder().given(50), others).size == 20
   })
 }
 
 test "neighbors share their compare hour and no other, whether they check in in turn or together" {
   is_together = each(false, true)
   with_server(() => {
-    place = Site.bare()
-    recorders = List.filled_by(2, _ => place.add_recorder(compare_hour: 0))
+    place = Site()
+    recorders = List.filled_by(2, _ => comparing(place, "0").register())
     schedules = if is_together {
       simulate(only: [], () => tasks.map(recorders, it => it.given(50)))
     } else {
@@ -1221,27 +1254,32 @@ test "neighbors share their compare hour and no other, whether they check in in 
 
 test "a neighbor with no compare hour leaves that hour to a recorder that has it" {
   with_server(() => {
-    place = Site.bare()
-    first = place.add_recorder(compare_hour: 0).given(50)
+    place = Site()
+    first = comparing(place, "0").register().given(50)
     expect place.add_recorder().given(400).all(hour => not first.has(hour))
   })
 }
 
-const night_work = Daily { name: "Night work", first_day: 1, last_day: 10, hours: [0, 1] }
+const night_work = NewPriority {
+  name: "Night work",
+  from: midnight(1),
+  until: midnight(11),
+  daily_hours: [0, 1],
+}
 
 test "a compare hour counts as routine, unless a priority includes it" {
   with_server(() => {
-    place = Site.bare()
-    _ = place.add(night_work)
-    hours = place.add_recorder(compare_hour: 0).given(40)
-    expect besides(hours, night_work.all_hours() + daily_at(0)).size == 10
+    place = Site()
+    _ = place.add_priority(night_work)
+    hours = comparing(place, "0").register().given(40)
+    expect besides(hours, night_work.hours() + daily_at(0)).size == 10
     expect place.outlook() == (20, 0, 20)
   })
 }
 
 test "a change of compare hour is forecast at once, and reaches a recorder at its next check-in" {
   with_server(() => {
-    recorder = Site.bare().add_recorder()
+    recorder = Site().add_recorder()
     expect not scientist().get("/recorders/{recorder.id}").contains("compare_hour")
     first = recorder.given(50)
 
@@ -1249,7 +1287,7 @@ test "a change of compare hour is forecast at once, and reaches a recorder at it
     shown = recorder.status()
     expected = hours_at(shown, "expected.days")
     expect hours_at(shown, "running.days") == first
-    expect besides(expected, daily_at(13)).size == 30 and expected.has("2027-03-01T13")
+    expect besides(expected, daily_at(13)).size == 30 and expected.has(midnight(0) + 13h)
 
     kill()
     start([])
@@ -1261,10 +1299,10 @@ test "a change of compare hour is forecast at once, and reaches a recorder at it
 
 test "a delay carries the compare hour on to the new date, and lists the hours that make way" {
   with_server(() => {
-    place = Site.bare()
-    recorder = place.add_recorder(compare_hour: 0)
+    place = Site()
+    recorder = comparing(place, "0").register()
     running = recorder.given(50)
-    delay = api.delay(place.visit, day_30)
+    delay = api.delay(place.visit, date_of(30))
     thinned = recorder.given(50)
 
     expect besides(thinned, daily_at(0, last_day: 30)).size == 17
@@ -1275,8 +1313,8 @@ test "a delay carries the compare hour on to the new date, and lists the hours t
 
 test "compare hours are cut for the reserve, and neighbors still have days in common" {
   with_server(() => {
-    place = Site.bare()
-    schedules = [12, 5, 0].map(affords => place.add_recorder(compare_hour: 0).given(affords))
+    place = Site()
+    schedules = [12, 5, 0].map(affords => comparing(place, "0").register().given(affords))
     expect besides(daily_at(0), schedules[0]).size == 8
     expect besides(schedules[0], schedules[1]).size == 7 and schedules[2] == []
   })
@@ -1284,29 +1322,29 @@ test "compare hours are cut for the reserve, and neighbors still have days in co
 
 test "routine compare hours are cut before any priority hour, and a delay lists them" {
   with_server(() => {
-    place = Site.bare()
-    _ = place.add(survey)
-    recorder = place.add_recorder(compare_hour: 0)
-    compared = besides(recorder.given(123), survey.all_hours())
+    place = Site()
+    _ = place.add_priority(survey)
+    recorder = comparing(place, "0").register()
+    compared = besides(recorder.given(123), survey.hours())
     expect besides(daily_at(0), compared).size == 17
 
-    delay = api.delay(place.visit, day_30)
+    delay = api.delay(place.visit, date_of(30))
     expect delay.int_at("lost.0.priority_hours") == 0
     expect hours_at(delay, "lost.0.routine") == compared
-    expect recorder.given(123) == survey.all_hours()
+    expect recorder.given(123) == survey.hours()
   })
 }
 
 test "a compare hour in a priority is kept first in its rank, even if a neighbor has it" {
   with_server(() => {
-    place = Site.bare()
-    _ = (place.add(night_work), place.add(survey))
+    place = Site()
+    _ = (place.add_priority(night_work), place.add_priority(survey))
     for _ in 0..2 {
-      expect place.add_recorder(compare_hour: 0).given(10) == daily_at(0, last_day: 10)
+      expect comparing(place, "0").register().given(10) == daily_at(0, last_day: 10)
     }
 
-    _ = place.add(piles)
-    expect place.add_recorder(compare_hour: 0).given(40) == piles.all_hours()
+    _ = place.add_priority(piles)
+    expect comparing(place, "0").register().given(40) == piles.hours()
   })
 }
 
@@ -1314,8 +1352,8 @@ test "a battery that was flat while it waited for the boat doesn't flatten the n
   set_time_limit(120s)
   battery_mwh = each(0, 100)
   with_server(() => {
-    place = sea.site_until(10)
-    _ = place.add(sea.piling(12, 50, hours: List.filled_by(24, hour => hour)))
+    place = Site(visit_day: 10)
+    _ = place.add_priority(NewPriority { from: midnight(12), until: midnight(51), rank: 1 })
     var device = Device.moored_at(place, battery_mwh)
     for _ in 0..10 { device.run_day() }
 
@@ -1333,7 +1371,8 @@ test "a battery that was flat while it waited for the boat doesn't flatten the n
 test "long listening doesn't undo an idle draw that was learned from quiet days" {
   idle_microwatts = each(100, 500)
   with_server(() => {
-    recorder = sea.piling_site().add_recorder(idle_microwatts: idle_microwatts)
+    usual = sea.piling_site().new_recorder()
+    recorder = NewRecorder { ..usual, rated: Rates { ..rated, idle_microwatts } }.register()
     listening_hours = List.filled(28, 0) + List.filled(28, 15)
     for report in sea.readings(60_000, 1_000_000, 24, listening_hours) {
       _ = recorder.check_in(report)
@@ -1373,16 +1412,19 @@ test "storage that read 0 an hour ago teaches nothing" {
 test "ten days of failed recording cost no priority hour after a service" {
   set_time_limit(120s)
   with_server(() => {
-    place = sea.site_until(60)
-    later = sea.piling(62, 121)
-    _ = (place.add(sea.piling(1, 60)), place.add(later))
+    place = Site(visit_day: 60)
+    later = NewPriority { ..piling, from: midnight(62), until: midnight(122) }
+    _ = (
+      place.add_priority(NewPriority { ..piling, until: midnight(61) }),
+      place.add_priority(later),
+    )
     var device = Device.moored_at(place, 50_000)
     device.failed_days = List.filled_by(10, i => 10 + i)
     for _ in 0..60 { device.run_day() }
 
     device.service(next_visit_day: 240)
     for _ in 60..=240 { device.run_day() }
-    expect later.all_hours().count(hour => device.recorded.has(at("{hour}:00:00Z"))) == 240
+    expect later.hours().count(hour => device.recorded.has(hour)) == 240
     expect device.battery_at_midnight() >= 1_000
   })
 }
@@ -1394,7 +1436,7 @@ test "a gauge's small errors before any listening leave the ratings and the prio
     reports = sea.readings(50_000, 250_000, 6, List.filled(levels.size - 1, 0))
     for i, report in reports {
       expect has_all_piling(recorder.check_in(Report { ..report, battery_mwh: levels[i] }))
-      expect recorder.status().json_at("learned") == sea.rating
+      expect recorder.status().json_at("learned") == json.encode(rated)
     }
   })
 }
@@ -1404,7 +1446,9 @@ test "a higher idle draw is learned once quiet readings cover 7 days" {
     recorder = sea.piling_site().add_recorder()
     for i, report in sea.readings(50_000, 250_000, 24, List.filled(7, 0)) {
       _ = recorder.check_in(Report { ..report, battery_mwh: 50_000 - 72 * i })
-      if i < 7 { expect recorder.status().json_at("learned") == sea.rating }
+      if i < 7 {
+        expect recorder.status().json_at("learned") == json.encode(rated)
+      }
     }
 
     expect has_right_rates(recorder, idle_microwatts: 3_000)
@@ -1414,7 +1458,8 @@ test "a higher idle draw is learned once quiet readings cover 7 days" {
 test "a reading from before deployment is refused at first, and later ignored" {
   with_server(() => {
     place = sea.piling_site()
-    recorder = place.add_recorder(deployed_at: midnight(-1))
+    new = NewRecorder { ..place.new_recorder(), deployed_at: midnight(-1) }
+    recorder = new.register()
     early = Report {
       at: Clock.now() - 300 * day,
       battery_mwh: 50_000,
@@ -1432,7 +1477,7 @@ test "a reading from before deployment is refused at first, and later ignored" {
     expect recorder.status().int_at("levels.battery_mwh") == 49_000
     expect minutes_yesterday(place) == 60
 
-    _ = place.add_recorder(deployed_at: midnight(-1)).check_in(Report { at: midnight(-1) })
+    _ = new.register().check_in(Report { at: midnight(-1) })
   })
 }
 
@@ -1442,7 +1487,7 @@ fn minutes_yesterday(place: Site) -> Int {
 
 test "a new reserve is forecast at once, and reaches a recorder at its next check-in" {
   with_server(() => {
-    recorder = Site.bare().add_recorder()
+    recorder = Site().add_recorder()
     report = Report { battery_mwh: 6_604 }
     expect recorder.check_in(report).int_at("schedule.listening_hours") == 50
 
@@ -1458,7 +1503,7 @@ test "a new reserve is forecast at once, and reaches a recorder at its next chec
 
 test "a visit that's brought forward shortens the next schedule, and lists no delay" {
   with_server(() => {
-    place = Site.bare()
+    place = Site()
     recorder = place.add_recorder()
     report = Report { battery_mwh: 6_604 }
     _ = recorder.check_in(report)
@@ -1473,17 +1518,15 @@ test "a visit that's brought forward shortens the next schedule, and lists no de
 
 test "learning starts again if any rating changes, but not if the same ones are sent again" {
   with_server(() => {
-    recorder = Site.bare().add_recorder()
+    recorder = Site().add_recorder()
     now = Clock.now()
     for i in 0..8 {
       _ = recorder.check_in(Report { at: now - (7 - i) * day, battery_mwh: 50_000 - 72 * i })
     }
 
     expect recorder.status().int_at("learned.idle_microwatts") == 3_000
-    for (kb_per_hour, idle_microwatts) in [("345000", 3_000), ("345001", 1_000)] {
-      changes = `{"rated":{"idle_microwatts":1000,"listening_microwatts":100000,"kb_per_hour":`
-        + kb_per_hour
-        + `}}`
+    for (kb_per_hour, idle_microwatts) in [(345_000, 3_000), (345_001, 1_000)] {
+      changes = json.object().put("rated", Rates { ..rated, kb_per_hour }).finish()
       expect recorder.patch(changes).status() == 200
       expect recorder.status().int_at("learned.idle_microwatts") == idle_microwatts
     }
@@ -1513,9 +1556,8 @@ test "a visit's delays are listed five to a page, newest first, each with any re
 
 test "a retired recorder covers nothing, and its neighbor takes over its priority hours" {
   with_server(() => {
-    place = Site.bare()
-    piling = sea.piling(1, 10)
-    _ = place.add(piling)
+    place = Site()
+    _ = place.add_priority(piling)
     (first, second) = (place.add_recorder(), place.add_recorder())
     report = Report { battery_mwh: 4_604 }
     _ = (first.check_in(report), second.check_in(report))
@@ -1523,14 +1565,14 @@ test "a retired recorder covers nothing, and its neighbor takes over its priorit
 
     expect scientist().delete("/recorders/{first.id}").status() == 204
     hours = hours_at(second.check_in(report), "schedule.days")
-    expect hours.size == 30 and hours.all(hour => piling.all_hours().has(hour))
+    expect hours.size == 30 and hours.all(hour => piling.hours().has(hour))
     expect place.outlook() == (30, 10, 0)
   })
 }
 
 test "a check-in that passes a day's quota of recordings is refused, and saves nothing" {
   with_server(() => {
-    recorder = Site.bare().add_recorder()
+    recorder = Site().add_recorder()
     recordings = List.filled_by(10_001, i => {
       Recording { from: midnight(-1) + 8s * i, until: midnight(-1) + 8s * i + 4s }
     })
@@ -1546,7 +1588,7 @@ test "a check-in that passes a day's quota of recordings is refused, and saves n
 
 test "a new recorder was deployed in the last 400 days, and has at most 8 areas" {
   with_server(() => {
-    (areas, visit) = (List.filled_by(9, _ => add_area("Site")), add_visit("2027-03-21"))
+    (usual, areas) = (Site().new_recorder(), List.filled_by(9, _ => add_area("Site")))
     for (age, area_count, status) in [
       (-1h, 1, 400),
       (401 * day, 1, 400),
@@ -1554,16 +1596,15 @@ test "a new recorder was deployed in the last 400 days, and has at most 8 areas"
       (120 * day, 9, 400),
       (120 * day, 8, 201),
     ] {
-      rest = team.recorder_json(areas[..area_count], visit)[1..]
-      body = "\{\"deployed_at\":\"{Clock.now() - age}\",{rest}"
-      expect scientist().post("/recorders", body).status() == status
+      new = NewRecorder { ..usual, areas: areas[..area_count], deployed_at: Clock.now() - age }
+      expect new.try_register().status() == status
     }
   })
 }
 
 test "a reading may be up to 400 days old" {
   with_server(() => {
-    recorder = Site.bare().add_recorder()
+    recorder = Site().add_recorder()
     _ = recorder.check_in()
     too_old = Report { at: Clock.now() - 401 * day }
     expect recorder.try_check_in(too_old).status() == 400

@@ -1,33 +1,22 @@
 // Helpers for scenes in which a lone recorder's rates are learned. They start at 09:00 on day 0.
 import json
-import time
 import server/scenarios { Reply, day, wait }
-import ./site { Daily, Site }
 import ./testing/api { add_area, add_visit, create, entries_at, hours_at, scientist }
-import ./testing/calendar { at, midnight }
+import ./testing/calendar { date_of, midnight }
 import ./testing/moored { Moored }
 import ./testing/report { Recording, Report }
-
-fn visit_on(days: Int) -> Text { add_visit("{time.date(midnight(days))}") }
-
-// A site whose boat is due on that day.
-pub fn site_until(days: Int) -> Site { Site { area: add_area("Site"), visit: visit_on(days) } }
-
-// A priority of rank 1.
-pub fn piling(first_day: Int, last_day: Int, hours: [Int] = [6, 7, 8, 9]) -> Daily {
-  Daily { name: "Piling", first_day, last_day, hours, rank: 1 }
-}
+import ./testing/site { NewRecorder, Site, piling }
 
 // The boat is due on day 60, and there are 40 priority hours.
 pub fn piling_site() -> Site {
-  place = site_until(60)
-  _ = place.add(piling(1, 10))
+  place = Site(visit_day: 60)
+  _ = place.add_priority(piling)
   place
 }
 
 pub fn has_all_piling(reply: Reply) -> Bool {
   given = hours_at(reply, "schedule.days")
-  piling(1, 10).all_hours().all(hour => given.has(hour))
+  piling.hours().all(hour => given.has(hour))
 }
 
 // Exact readings that are `gap_hours` apart and end now. Between each and the next, the recorder
@@ -55,8 +44,6 @@ pub fn readings(
   reports
 }
 
-pub const rating = `{"idle_microwatts":1000,"listening_microwatts":100000,"kb_per_hour":345000}`
-
 // Whether each learned rate is within 1% of the real one.
 pub fn has_right_rates(recorder: Moored, idle_microwatts: Int = 1_000) -> Bool {
   shown = recorder.status()
@@ -78,7 +65,8 @@ pub data Device {
 }
 
 pub fn Device.moored_at(place: Site, battery_mwh: Int) -> Device {
-  Device { recorder: place.add_recorder(deployed_at: Clock.now().round_down(1h)), battery_mwh }
+  new = NewRecorder { ..place.new_recorder(), deployed_at: Clock.now().round_down(1h) }
+  Device { recorder: new.register(), battery_mwh }
 }
 
 // Checks in, and then runs until the next check-in is due.
@@ -91,7 +79,7 @@ pub fn Device.run_day(edit self) {
   reply =
     @recorder.check_in(Report { battery_mwh: @battery_mwh, storage_mb: @storage_mb, recordings })
   @given.retain(from => from == now)
-  @given.append(hours_at(reply, "schedule.days").map(hour => at("{hour}:00:00Z")))
+  @given.append(hours_at(reply, "schedule.days"))
 
   listened = @given.filter(from => from < now + day)
   @battery_mwh = max(@battery_mwh - 24 - 100 * listened.size, 0)
@@ -104,7 +92,7 @@ pub fn Device.run_day(edit self) {
 
 // Gives it a new battery and empty storage, and moves it to a visit on that day.
 pub fn Device.service(edit self, next_visit_day: Int) {
-  body = json.object().put("visit", visit_on(next_visit_day)).finish()
+  body = json.object().put("visit", add_visit(date_of(next_visit_day))).finish()
   expect scientist().patch("/recorders/{@recorder.id}", body).status() == 200
   @battery_mwh = 50_000
   @storage_mb = 9_000_000
@@ -112,3 +100,18 @@ pub fn Device.service(edit self, next_visit_day: Int) {
 
 // What was left at midnight, nine hours ago. It doesn't listen after its service date.
 pub fn Device.battery_at_midnight(self) -> Int { @battery_mwh + 9 }
+
+// A buoy that remembers the start of each hour that its schedules have given it.
+pub data Buoy { recorder: Moored, given: List<Moment> = [] }
+
+// If it `confirms`, it reports all of those hours that have ended.
+pub fn Buoy.check_in(edit self, confirms: Bool) -> Reply {
+  now = Clock.now()
+  reported = @given.filter(from => confirms and from + 1h <= now)
+  recordings = reported.map(from => Recording { from, until: from + 1h })
+  reply = @recorder.check_in(Report { recordings })
+
+  @given.retain(from => from <= now)
+  @given.append(hours_at(reply, "schedule.days"))
+  reply
+}

@@ -1,6 +1,7 @@
 // A scientist's calls to the server in a scene, and ways to read its replies.
 import json { Json }
 import server/scenarios { Reply, TestClient, as_user }
+import ./calendar { at }
 
 pub const server_settings: List<Text> = ["SCIENTIST_TOKENS=ann:[REDACTED]"]
 
@@ -33,10 +34,10 @@ pub fn delay(visit: Str, date: Str) -> Reply {
 
 data Day is Json { date: Text, hours: List<Int> }
 
-// The hours in a reply's list of days, each written as in "2027-03-02T06".
-pub fn hours_at(reply: Reply, path: Str) -> List<Text> {
+// The start of each hour in a reply's list of days.
+pub fn hours_at(reply: Reply, path: Str) -> List<Moment> {
   days = json.try_decode<List<Day>>(reply.json_at(path)) else panic("it's a list of days")
-  days.flat_map(day => day.hours.map(hour => "{day.date}T{hour.zero_pad(2)}"))
+  days.flat_map(day => day.hours.map(hour => at("{day.date}T00:00:00Z") + 1h * hour))
 }
 
 data Entry is Json { name: Text, hours: Int, events: Int }

@@ -28,7 +28,7 @@ pub fn Moored.check_in_affording(self, hours: Int) -> Reply {
 }
 
 // The hours that such a check-in is given.
-pub fn Moored.given(self, affords: Int) -> List<Text> {
+pub fn Moored.given(self, affords: Int) -> List<Moment> {
   hours_at(@check_in_affording(affords), "schedule.days")
 }
 
