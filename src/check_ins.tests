@@ -6,7 +6,25 @@ import ./hours { Hour }
 import ./priority { Period }
 import ./rota { Member }
 import ./state { Area, Priority, Recorder, Visit }
-import ./supply { Rate, Rates }
+import ./testing/hardware { Hardware }
+import ./testing/rates { are_near, is_near }
+import ./testing/report { Report, report_of }
+
+// The hours of a check-in's schedule, and the indexes of the recordings that it refused.
+pub data Answered { given: List<Hour>, refused: List<Int> }
+
+// Lets a test check in with no server, at any time that it likes.
+pub fn answer_report(edit state: State, id: Str, report: Report, now: Moment) -> Answered {
+  Report { at, battery_mwh, storage_mb, .. } = report
+  recordings = report.recordings.map(it => Recording { from: it.from, until: it.until })
+  reply = answer(edit state, id, CheckIn { at, battery_mwh, storage_mb, recordings }, now)
+  Answered {
+    given: reply.schedule.days.flat_map(
+      day => day.hours.map(hour => day.date.day_number() * 24 + hour)
+    ),
+    refused: reply.refused_recordings.map(refusal => refusal.index),
+  }
+}
 
 const rated = Rates { idle_microwatts: 1_000, listening_microwatts: 100_000, kb_per_hour: 300_000 }
 const reserve = Levels { battery_mwh: 5_000, storage_mb: 10_000 }
@@ -16,66 +34,12 @@ const days = 120
 // These come last, so they pay for any listening before them that the battery couldn't carry.
 const last_ten_days = Period { from: (days - 10) * 24, until: days * 24 }
 
-data Hardware {
-  battery_mwh: Int = 100_000,
-  storage_mb: Int = 900_000,
-  gauge_error_mwh: Int = 0,  // Each reading is off by up to this much.
-  report_delay: Int = 0,     // A recording isn't reported until this many hours after it.
-  silence: Period? = none,   // Its buoy doesn't check in.
-  dropout: Period? = none,   // Its gauge reads 0.
-  lost_at: Hour? = none,     // From then on it neither listens nor checks in.
-  failure: Period? = none,   // It's powered in its hours, but saves nothing.
-  stoppage: Period? = none,  // It isn't powered in its hours.
-  schedule: Set<Hour> = Set(),
-  unreported: List<Hour> = [],
-}
-
-fn Hardware.is_lost(self, hour: Hour) -> Bool { @lost_at is some(at) and hour >= at }
-
-fn Hardware.is_in_touch(self, hour: Hour) -> Bool {
-  not @is_lost(hour) and not (@silence is some(period) and period.includes(hour))
-}
-
-fn Hardware.run_for(edit self, hour: Hour) -> Bool {
-  is_stopped = @stoppage is some(period) and period.includes(hour)
-  listens = @schedule.has(hour) and not @is_lost(hour) and not is_stopped
-  @battery_mwh -= 2
-  if not listens { return false }
-  @battery_mwh -= 130
-  if @failure is some(period) and period.includes(hour) { return false }
-  @storage_mb -= 400
-  @unreported.push(hour)
-  true
-}
-
-// It checks in as `hour` begins, so its new schedule starts an hour later.
-fn Hardware.check_in(edit self, edit state: State, id: Str, hour: Hour, edit rng: random.Rng) {
-  due = @unreported.filter(made => made < hour - @report_delay)
-  @unreported.retain(made => not due.has(made))
-  error_mwh = rng.below(2 * @gauge_error_mwh + 1) - @gauge_error_mwh
-  reads_zero = @dropout is some(period) and period.includes(hour)
-  report = CheckIn {
-    at: none,
-    battery_mwh: if reads_zero { 0 } else { max(@battery_mwh + error_mwh, 0) },
-    storage_mb: max(@storage_mb, 0),
-    recordings: due.map(made => Recording {
-      from: hours.start_of(made),
-      until: hours.start_of(made + 1),
-    }),
-  }
-
-  reply = answer(edit state, id, report, hours.start_of(hour))
-  @schedule.retain(planned => planned <= hour)
-  for day in reply.schedule.days {
-    for listed in day.hours { @schedule.add(day.date.day_number() * 24 + listed) }
-  }
-}
-
 // The recorders all hear one area, and wait for the same boat.
 data Season {
-  fleet: List<Hardware>,
+  fleet: List<Hardware> = [Hardware {}],
   priorities: List<Period> = [last_ten_days],
   check_in_hours: Int = 24,
+  gauge_error_mwh: Int = 0,  // Each reading of a battery is off by up to this much.
   delay_days: Int = 0,  // The boat is due this much earlier at first, and is delayed on day 40.
 }
 
@@ -113,10 +77,13 @@ fn Season.run(self, seed: u64) -> Outcome {
     var is_heard = false
     for i, edit hardware in fleet {
       if hour % @check_in_hours == 0 and hardware.is_in_touch(hour) {
-        hardware.check_in(edit state, "{i}", hour, edit rng)
+        // It checks in as the hour begins, so its new schedule starts an hour later.
+        now = hours.start_of(hour)
+        report = hardware.report(now, rng.below(2 * @gauge_error_mwh + 1) - @gauge_error_mwh)
+        hardware.collect(answer_report(edit state, "{i}", report, now).given, now)
       }
 
-      if hardware.run_for(hour) { is_heard = true }
+      if hardware.follow_schedule(hour) { is_heard = true }
     }
 
     if not is_heard and @priorities.any(period => period.includes(hour)) {
@@ -138,9 +105,10 @@ test "with an exact gauge, reserve and priority hours are kept even if recording
 // No forecast can tell that its reading is 600 mWh too high, or that the next will be as much too
 // low. Between those two there are 10 hours of listening.
 test "a noisy gauge costs no more of the reserve or of the priority hours than its error" {
-  hardware = Hardware { gauge_error_mwh: 600, report_delay: each(0, 72, days * 24) }
+  hardware = Hardware { report_delay: each(0, 72, days * 24) }
   season = Season {
     fleet: [hardware],
+    gauge_error_mwh: 600,
     priorities: if each(true, false) { [last_ten_days] } else { [] },
   }
 
@@ -154,10 +122,9 @@ test "a recorder that never reports its recordings still keeps its battery's res
   expect outcome.fleet[0].battery_mwh >= reserve.battery_mwh
 }
 
-const unreliable = Hardware { gauge_error_mwh: 600, report_delay: 72 }
-
 test "storage that would run out ends on its reserve, and keeps the priority hours" {
-  outcome = Season { fleet: [Hardware { ..unreliable, storage_mb: 200_000 }] }.run(u64(each(0..3)))
+  hardware = Hardware { report_delay: 72, storage_mb: 200_000 }
+  outcome = Season { fleet: [hardware], gauge_error_mwh: 600 }.run(u64(each(0..3)))
   expect outcome.missed_priority_hours == 0
   expect outcome.fleet[0].storage_mb == reserve.storage_mb
 }
@@ -173,9 +140,9 @@ test "a neighbor takes over the priority hours of a recorder that's lost" {
 // With noise, each recorder may lose 10 hours to its gauge, as a lone one does above.
 test "a buoy that's silent through a delay is thinned in time once it's back" {
   (gauge_error_mwh, allowed_hours, seed) = each((0, 0, 0), (600, 20, 2), (600, 20, 3))
-  hardware = Hardware { ..unreliable, gauge_error_mwh }
+  hardware = Hardware { report_delay: 72 }
   silent = Hardware { ..hardware, silence: Period { from: 30 * 24, until: 60 * 24 } }
-  outcome = Season { fleet: [silent, hardware], delay_days: 20 }.run(u64(seed))
+  outcome = Season { fleet: [silent, hardware], gauge_error_mwh, delay_days: 20 }.run(u64(seed))
   expect outcome.missed_priority_hours <= allowed_hours
   expect outcome.fleet.all(it => it.battery_mwh >= reserve.battery_mwh - gauge_error_mwh)
 }
@@ -205,19 +172,18 @@ test "once a gauge is back from a dropout, it has taught nothing" (
   gap_hours: Gap,
   wrong_mwh: LowLevel,
 ) {
-  var state = Season { fleet: [Hardware {}] }.first_state()
+  var state = Season {}.first_state()
   for count in 0..=good_readings + wrong_readings {
     // It listens all the time, and uses just what it's rated for.
     hour = count * gap_hours
     is_wrong = good_readings <= count < good_readings + wrong_readings
-    report = CheckIn {
-      at: none,
+    report = Report {
+      ..report_of([(Moment.epoch(), hours.start_of(hour))]),
       battery_mwh: if is_wrong { wrong_mwh } else { 100_000 - 101 * hour },
       storage_mb: 900_000 - 300 * hour,
-      recordings: [Recording { from: Moment.epoch(), until: hours.start_of(hour) }],
     }
 
-    _ = answer(edit state, "0", report, hours.start_of(hour))
+    _ = answer_report(edit state, "0", report, hours.start_of(hour))
   }
 
   status = state.statuses.get("0") else panic("it has checked in")
@@ -245,13 +211,9 @@ test "however late recordings come, an exact gauge keeps both reserves and the p
 
 fn first_member(state: State, now: Moment) -> Member { fleet.Fleet.of(state, now).rota.members[0] }
 
-fn report_of(recordings: [Recording], at: Moment? = none) -> CheckIn {
-  CheckIn { at, battery_mwh: 400_000, storage_mb: 900_000, recordings }
-}
-
 test "a reading that's exactly 14 days old doesn't write a recorder off" {
-  var state = Season { fleet: [Hardware {}] }.first_state()
-  _ = answer(edit state, "0", report_of([]), Moment.epoch())
+  var state = Season {}.first_state()
+  _ = answer_report(edit state, "0", Report {}, Moment.epoch())
 
   extra = each(0s, 1us, 1s)
   member = first_member(state, hours.start_of(14 * 24) + extra)
@@ -259,44 +221,42 @@ test "a reading that's exactly 14 days old doesn't write a recorder off" {
 }
 
 // All that a buoy has been told and has had accepted, from which the rule is worked out plainly.
-data Logbook { read_at: Moment, given: List<Hour> = [], confirmed: List<Recording> = [] }
+data Logbook { read_at: Moment, given: List<Hour> = [], confirmed_until: List<Moment> = [] }
 
-fn Logbook.add(edit self, report: CheckIn, reply: Answer, now: Moment) {
+fn Logbook.add(edit self, report: Report, reply: Answered, now: Moment) {
   @read_at = max(@read_at, report.at else now)
   @given.retain(hour => hours.start_of(hour) <= now)
-  for day in reply.schedule.days {
-    for listed in day.hours { @given.push(day.date.day_number() * 24 + listed) }
-  }
-
+  @given.append(reply.given)
   for index, recording in report.recordings {
-    is_refused = reply.refused_recordings.any(refusal => refusal.index == index)
-    if not is_refused and recording.from < recording.until { @confirmed.push(recording) }
+    if not reply.refused.has(index) and recording.from < recording.until {
+      @confirmed_until.push(recording.until)
+    }
   }
 }
 
 fn Logbook.is_written_off(self, now: Moment) -> Bool {
   now - @read_at > 14 * 24h or @given.any(hour => {
     @read_at - hours.start_of(hour + 1) > 72h
-      and not @confirmed.any(recording => recording.until > hours.start_of(hour))
+      and not @confirmed_until.any(until => until > hours.start_of(hour))
   })
 }
 
 // Times are in half hours, so they often tie. Some readings are old, some schedules are thin or
 // empty, and some recordings are late, unscheduled, empty or refused.
 test "whatever a buoy sends, its recorder is written off just when the rule says" (seed: u64) {
-  var rng = random.new(seed), state = Season { fleet: [Hardware {}], priorities: [] }.first_state()
+  var rng = random.new(seed), state = Season { priorities: [] }.first_state()
   var now = hours.start_of(200), logbook = Logbook { read_at: Moment.epoch() }
   for _ in 0..40 {
     now += 30m * rng.below([3, 50, 150][rng.below(3)])
     at = if rng.below(4) == 0 { now - 30m * rng.below(300) } else { now }
     recordings = List.filled_by(max(rng.below(7) - 4, 0), _ => {
       from = now - 30m * rng.below(300)
-      Recording { from, until: from + 30m * (rng.below(6) - 1) }
+      (from, from + 30m * (rng.below(6) - 1))
     })
 
     storage_mb = [0, 30_000, 900_000][rng.below(3)]
-    report = CheckIn { ..report_of(recordings, at), storage_mb }
-    logbook.add(report, answer(edit state, "0", report, now), now)
+    report = Report { ..report_of(recordings), at, storage_mb }
+    logbook.add(report, answer_report(edit state, "0", report, now), now)
     for later in [now, now + 100h, now + 330h] {
       expect first_member(state, later).is_written_off == logbook.is_written_off(later)
     }
@@ -304,35 +264,28 @@ test "whatever a buoy sends, its recorder is written off just when the rule says
 }
 
 test "an unconfirmed hour that ended exactly 72 hours before the reading writes nothing off" {
-  var state = Season { fleet: [Hardware {}], priorities: [] }.first_state()
-  _ = answer(edit state, "0", report_of([]), Moment.epoch())
+  var state = Season { priorities: [] }.first_state()
+  _ = answer_report(edit state, "0", Report {}, Moment.epoch())
 
   // The first schedule begins with hour 1, just as this recording ends.
   extra = each(0s, 1us)
   now = hours.start_of(2 + 72) + extra
-  recording = Recording { from: Moment.epoch(), until: hours.start_of(1) }
-  _ = answer(edit state, "0", report_of([recording]), now)
+  recording = (Moment.epoch(), hours.start_of(1))
+  _ = answer_report(edit state, "0", report_of([recording]), now)
   expect first_member(state, now).is_written_off == (extra > 0s)
 }
 
 // A lone recorder whose test says when it listens, and what its gauges read if they aren't right.
 // Its boat is overdue, so its schedules are empty.
-data Bench {
-  state: State,
-  real: Rates,
-  hour: Hour = 0,
-  battery_microwatt_hours: Int = 2_000_000_000,
-  storage_kb: Int,
-  unreported: List<Recording> = [],
-}
+data Bench { state: State, hardware: Hardware, hour: Hour = 0 }
 
 const hungry = Rates { idle_microwatts: 3_000, listening_microwatts: 130_000, kb_per_hour: 400_000 }
 
 fn Bench.new(real: Rates, rating: Rates = rated, storage_mb: Int = 5_000_000) -> Bench {
-  var state = Season { fleet: [Hardware {}], delay_days: days }.first_state()
+  var state = Season { delay_days: days }.first_state()
   recorder = state.recorders.get("0") else panic("the season has one")
   state.recorders.put("0", Recorder { ..recorder, rated: rating })
-  var bench = Bench { state, real, storage_kb: storage_mb * 1000 }
+  var bench = Bench { state, hardware: Hardware { real, battery_mwh: 2_000_000, storage_mb } }
   bench.check_in()
   bench
 }
@@ -350,41 +303,27 @@ fn Bench.with_right_rates(is_hungry: Bool) -> Bench {
 }
 
 // It listens at the start of that time.
-fn Bench.run(edit self, moored_hours: Int, listening_hours: Int) {
-  @battery_microwatt_hours -= @real.idle_microwatts * moored_hours
-    + @real.listening_microwatts * listening_hours
-  @storage_kb -= @real.kb_per_hour * listening_hours
-  from = hours.start_of(@hour)
-  @unreported.push(Recording { from, until: from + 1h * listening_hours })
+fn Bench.run(edit self, moored_hours: Int, listening_hours: Int, saves: Bool = true) {
+  @hardware.run(hours.start_of(@hour), moored_hours, listening_hours, saves)
   @hour += moored_hours
 }
 
 fn Bench.check_in(edit self, battery_mwh: Int? = none, storage_mb: Int? = none) {
-  report = CheckIn {
-    at: none,
-    battery_mwh: battery_mwh else max(@battery_microwatt_hours / 1000, 0),
-    storage_mb: storage_mb else max(@storage_kb / 1000, 0),
-    recordings: replace(edit @unreported, []),
-  }
-
-  _ = answer(edit @state, "0", report, hours.start_of(@hour))
+  now = hours.start_of(@hour)
+  var report = @hardware.report(now)
+  report.battery_mwh = battery_mwh else report.battery_mwh
+  report.storage_mb = storage_mb else report.storage_mb
+  _ = answer_report(edit @state, "0", report, now)
 }
 
 fn Bench.service(edit self) {
-  @battery_microwatt_hours = 3_000_000_000
-  @storage_kb = 6_000_000_000
+  @hardware.battery_mwh = 3_000_000
+  @hardware.storage_mb = 6_000_000
 }
 
 fn Bench.learned(self) -> Rates { first_member(@state, hours.start_of(@hour)).supply.rates }
 
-fn is_right(learned: Rate, real: Rate) -> Bool { (learned - real).abs() * 100 <= real }
-
-fn Bench.has_right_rates(self) -> Bool {
-  learned = @learned()
-  is_right(learned.idle_microwatts, @real.idle_microwatts)
-    and is_right(learned.listening_microwatts, @real.listening_microwatts)
-    and is_right(learned.kb_per_hour, @real.kb_per_hour)
-}
+fn Bench.has_right_rates(self) -> Bool { are_near(@learned(), @hardware.real) }
 
 // This can be more than the 28 samples that are kept.
 type Many = Int where 1 <= it <= 40
@@ -440,11 +379,11 @@ test "steady quiet days show the idle draw, whatever listening then costs and re
   }
 
   for _ in 0..40 {
-    bench.real.listening_microwatts = 80_000 + 1_000 * rng.below(120)
+    bench.hardware.real.listening_microwatts = 80_000 + 1_000 * rng.below(120)
     bench.run(24, 1 + rng.below(24))
-    if not is_reported { bench.unreported.clear() }
+    if not is_reported { bench.hardware.unreported.clear() }
     bench.check_in()
-    expect is_right(bench.learned().idle_microwatts, hungry.idle_microwatts)
+    expect is_near(bench.learned().idle_microwatts, hungry.idle_microwatts)
   }
 }
 
@@ -517,13 +456,13 @@ test "right rates stay right while storage reads 0, and after it's replaced or c
 // Here the fall is real, though it's most of the rise that follows.
 test "a service isn't taken for the end of a dropout, even if storage had run out" {
   var bench = Bench(hungry, storage_mb: each(40_000, 900_000))
-  (battery_microwatt_hours, storage_kb) = (bench.battery_microwatt_hours, bench.storage_kb)
+  as_new = copy bench.hardware
   for listening_hours in [100, 0, 0] {
     bench.run(100, listening_hours)
     bench.check_in()
   }
 
-  bench = Bench { ..bench, battery_microwatt_hours, storage_kb }
+  bench.hardware = as_new
   listening_hours = each(0, 1)
   for _ in 0..3 {
     bench.run(24, listening_hours)
@@ -559,8 +498,8 @@ test "hours that saved nothing, powered or not, leave the rates, reserve and lat
   }
 
   outcome = Season { fleet: [hardware], check_in_hours: [24, 12, 72, 168][pace] }.run(0)
-  expect is_right(outcome.learned.idle_microwatts, 2_000)
-  expect is_right(outcome.learned.listening_microwatts, 130_000)
+  expect is_near(outcome.learned.idle_microwatts, 2_000)
+  expect is_near(outcome.learned.listening_microwatts, 130_000)
   expect outcome.learned.kb_per_hour == 400_000
   expect outcome.missed_priority_hours == 0
   expect outcome.fleet[0].battery_mwh >= reserve.battery_mwh
@@ -576,7 +515,7 @@ test "a short failure costs no later priority hour, even if it's all that's know
 test "with a noisy gauge, ten days that saved nothing cost no more than the gauge's error" {
   spell = Period { from: 10 * 24, until: 20 * 24 }
   hardware = each(Hardware { failure: spell }, Hardware { stoppage: spell })
-  outcome = Season { fleet: [Hardware { ..hardware, gauge_error_mwh: 600 }] }.run(u64(each(0..6)))
+  outcome = Season { fleet: [hardware], gauge_error_mwh: 600 }.run(u64(each(0..6)))
   expect outcome.missed_priority_hours <= 10
   expect reserve.battery_mwh - 600 <= outcome.fleet[0].battery_mwh <= reserve.battery_mwh + 3_000
 }
@@ -584,7 +523,7 @@ test "with a noisy gauge, ten days that saved nothing cost no more than the gaug
 test "a recorder that soon stops saving anything is learned to, and keeps its reserve" {
   hardware = Hardware { failure: Period { from: each(0, 48), until: days * 24 } }
   outcome = Season { fleet: [hardware], check_in_hours: each(24, 168) }.run(0)
-  expect is_right(outcome.learned.listening_microwatts, 130_000)
+  expect is_near(outcome.learned.listening_microwatts, 130_000)
   expect outcome.fleet[0].battery_mwh >= reserve.battery_mwh
 }
 
@@ -595,7 +534,7 @@ test "whatever its battery reads, a recorder keeps its ratings for a quiet week,
   for (gap_hours, error_mwh) in readings {
     if bench.hour + gap_hours >= 7 * 24 { break }
     bench.run(gap_hours, 0)
-    bench.check_in(battery_mwh: bench.battery_microwatt_hours / 1000 + error_mwh)
+    bench.check_in(battery_mwh: bench.hardware.battery_mwh + error_mwh)
     expect bench.learned() == rated
   }
 }
@@ -629,10 +568,10 @@ test "stored readings from before deployment teach nothing, and aren't added to"
   bench.state.recorders.put("0", Recorder { ..recorder, deployed_at })
 
   stored = bench.state.statuses.get("0")?.reading
-  _ = answer(edit bench.state, "0", report_of([], deployed_at - 1us), deployed_at)
+  _ = answer_report(edit bench.state, "0", Report { at: deployed_at - 1us }, deployed_at)
   expect bench.state.statuses.get("0")?.reading == stored
 
-  bench.battery_microwatt_hours /= 2
+  bench.hardware.battery_mwh /= 2
   for _ in 0..4 {
     bench.check_in()
     expect bench.learned() == rated
@@ -647,12 +586,7 @@ test "one failed hour a week isn't put down to idling" {
     status.history.scheduled_micros = 1h.micros()
     bench.state.statuses.put("0", status)
 
-    bench.run(7 * 24, 1)
-    if week >= 4 {
-      bench.storage_kb += rated.kb_per_hour
-      bench.unreported.clear()
-    }
-
+    bench.run(7 * 24, 1, saves: week < 4)
     bench.check_in()
     expect bench.has_right_rates()
   }

@@ -1,5 +1,6 @@
 import random
 import ./supply { Levels }
+import ./testing/rates { is_near }
 
 const rated = Rates { idle_microwatts: 5_000, listening_microwatts: 100_000, kb_per_hour: 300_000 }
 
@@ -26,10 +27,6 @@ fn History.add_day_using(edit self, mwh: Int, mb: Int, listening_hours: Int) {
   @add(Reading { at: at + 24h, levels: left }, rated)
   @samples[@samples.size - 1].recorded_micros = listening_hours * 3_600_000_000
   @forget_oldest(rated)
-}
-
-fn is_near(found: Int, real: Int, percent: Int) -> Bool {
-  (found - real).abs() * 100 <= real * percent
 }
 
 test "days with different amounts of listening tell idle use from listening" {
