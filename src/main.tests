@@ -4,11 +4,15 @@ import tasks
 import server/access_test { Customer }
 import server/request_search
 import server/scenarios { anonymous, as_user, day, kill, start, wait }
+import ./hours
+import ./priority { Period }
 import ./supply { Rates }
-import ./sea { Buoy, Device, has_all_piling, has_right_rates }
 import ./testing/api { add_area, add_visit, create, entries_at, hours_at, scientist }
 import ./testing/calendar { at, date_of, hours_through_day_20, midnight }
+import ./testing/device { Device }
+import ./testing/hardware { Hardware }
 import ./testing/moored { Moored }
+import ./testing/rates { are_near }
 import ./testing/report { Recording, Report, report_of }
 import ./testing/site { NewPriority, NewRecorder, Site, piles, piling, rated, survey, twelve_hours }
 
@@ -677,37 +681,20 @@ test "no sequence of requests breaks a rule" (seed: request_search.Seed) {
   request_search.run(with_server, seed, set_up_mooring)
 }
 
-// A recorder that follows its schedules, and really uses more than it's rated for.
-data Hardware {
-  moored: Moored,
-  battery_mwh: Int = 30_000,
-  schedule: List<Moment> = [],
-  made: List<(Moment, Moment)> = [],
-}
-
-fn Hardware.run_for_hour(edit self, from: Moment) -> Bool {
-  listens = @schedule.has(from)
-  @battery_mwh -= if listens { 3 + 140 } else { 3 }
-  if listens { @made.push((from, from + 1h)) }
-  listens
-}
-
-// Its gauge reads in steps of 50 mWh.
-fn Hardware.check_in(edit self) {
-  now = Clock.now()
-  finished = @made.filter(((_, until)) => until <= now)
-  reply = @moored.check_in(Report { ..report_of(finished), battery_mwh: @battery_mwh / 50 * 50 })
-  @schedule = hours_at(reply, "schedule.days")
-  @made.retain(((_, until)) => until > now)
-}
-
 test "through a season with a delay, batteries last and every priority hour is recorded" {
   set_time_limit(2m)
   with_server(() => {
     place = Site(visit_day: 29)
     _ = place.add_priority(NewPriority { from: midnight(3), until: midnight(7) })
     _ = place.add_priority(NewPriority { from: midnight(27), until: midnight(35) })
-    var fleet = List.filled_by(3, _ => Hardware { moored: place.add_recorder() })
+    hardware = Hardware {
+      real: Rates { ..rated, idle_microwatts: 3_000, listening_microwatts: 140_000 },
+      battery_mwh: 30_000,
+      gauge_step_mwh: 50,
+      stuck_storage_mb: 900_000,
+    }
+
+    var fleet = List.filled_by(3, _ => Device { recorder: place.add_recorder(), hardware })
 
     // The buoys check in every 20, 33 and 46 hours, just before the hour.
     (first, last) = (at("2027-03-01T10:00:00Z"), at("2027-04-10T00:00:00Z"))
@@ -717,7 +704,7 @@ test "through a season with a delay, batteries last and every priority hour is r
       for i in 0..3 {
         if hour % (20 + 13 * i) != 0 { continue }
         wait(max(from - 1s - Clock.now(), 0s))
-        fleet[i].check_in()
+        _ = fleet[i].check_in()
       }
 
       if hour == 300 {
@@ -725,8 +712,8 @@ test "through a season with a delay, batteries last and every priority hour is r
       }
 
       var is_heard = false
-      for edit hardware in fleet {
-        if hardware.run_for_hour(from) { is_heard = true }
+      for edit device in fleet {
+        if device.hardware.follow_schedule(hours.containing(from)) { is_heard = true }
       }
 
       hours_heard += Int(is_heard)
@@ -734,9 +721,9 @@ test "through a season with a delay, batteries last and every priority hour is r
 
     // Each ends on its reserve, to within a step of the gauge below and a few hours above.
     wait(last + 1m - Clock.now())
-    for edit hardware in fleet {
-      expect 950 <= hardware.battery_mwh <= 1_500
-      hardware.check_in()
+    for edit device in fleet {
+      expect 950 <= device.hardware.battery_mwh <= 1_500
+      _ = device.check_in()
     }
 
     report = api.coverage(place.area, first, last)
@@ -850,26 +837,28 @@ test "a neighbor takes over from a recorder that records nothing, until its reco
   with_server(() => {
     place = month_of_piling()
     began = Clock.now().round_down(1h)
-    var sound = Buoy { recorder: place.add_recorder() }
-    var deaf = Buoy { recorder: place.add_recorder() }
+    hardware = Hardware { real: rated, battery_mwh: 400_000 }
+    var sound = Device { recorder: place.add_recorder(), hardware }
+    var deaf = Device { recorder: place.add_recorder(), hardware }
+    deaf.hardware.report_delay = 30 * 24
 
     // The deaf one's first hour ends 2 or 3 hours after its first reading.
     for days in 0..=4 {
-      shared = sound.check_in(confirms: true).int_at("schedule.listening_hours")
+      shared = sound.run_day().int_at("schedule.listening_hours")
       if days > 0 { expect shared == (hours_through_day_20 - 24 * days) / 2 }
-      _ = deaf.check_in(confirms: false)
+      _ = deaf.run_day()
       wait(day)
       expect sound.recorder.standing() == (false, false)
       expect deaf.recorder.standing() == (false, days == 4)
     }
 
-    expect sound.check_in(confirms: true).int_at("schedule.listening_hours")
-      == hours_through_day_20 - 24 * 5
+    expect sound.check_in().int_at("schedule.listening_hours") == hours_through_day_20 - 24 * 5
 
     // From day 1, every other hour was left to the deaf one.
     until = began + 5 * day
     expect api.coverage(place.area, began, until).int_at("total.recorded_minutes") == 72 * 60
-    _ = deaf.check_in(confirms: true)
+    deaf.hardware.report_delay = 0
+    _ = deaf.check_in()
     expect deaf.recorder.standing() == (false, false)
     expect api.coverage(place.area, began, until).int_at("total.recorded_minutes") == 119 * 60
   })
@@ -1348,63 +1337,114 @@ test "a compare hour in a priority is kept first in its rank, even if a neighbor
   })
 }
 
+// The boat is due on day 60, and there are 40 priority hours.
+fn piling_site() -> Site {
+  place = Site(visit_day: 60)
+  _ = place.add_priority(piling)
+  place
+}
+
+fn has_all_piling(reply: scenarios.Reply) -> Bool {
+  given = hours_at(reply, "schedule.days")
+  piling.hours().all(hour => given.has(hour))
+}
+
+// Exact readings that are `gap_hours` apart and end now. Between each and the next, the recorder
+// listens for that many hours.
+fn readings(
+  battery_mwh: Int,
+  storage_mb: Int,
+  gap_hours: Int,
+  listening_hours: [Int],
+  real: Rates = rated,
+) -> List<Report> {
+  var hardware = Hardware { real, battery_mwh, storage_mb }
+  var read_at = Clock.now() - 1h * (gap_hours * listening_hours.size)
+  var reports: List<Report> = [Report { ..hardware.report(read_at), at: read_at }]
+  for count in listening_hours {
+    hardware.run(read_at, gap_hours, count)
+    read_at += 1h * gap_hours
+    reports.push(Report { ..hardware.report(read_at), at: read_at })
+  }
+
+  reports
+}
+
+// A recorder that uses just its ratings, and is deployed in this hour.
+fn deploy(place: Site, battery_mwh: Int) -> Device {
+  new = NewRecorder { ..place.new_recorder(), deployed_at: Clock.now().round_down(1h) }
+  Device {
+    recorder: new.register(),
+    hardware: Hardware { real: rated, battery_mwh, storage_mb: 9_000_000 },
+  }
+}
+
+// It checks in daily at 09:00.
+fn run_days(edit device: Device, count: Int) {
+  for _ in 0..count {
+    _ = device.run_day()
+    wait(day)
+  }
+}
+
+// What was left at midnight, nine hours ago. It doesn't listen after its service date.
+fn battery_at_midnight(device: Device) -> Int { device.hardware.battery_mwh + 9 }
+
 test "a battery that was flat while it waited for the boat doesn't flatten the next one" {
   set_time_limit(120s)
   battery_mwh = each(0, 100)
   with_server(() => {
     place = Site(visit_day: 10)
     _ = place.add_priority(NewPriority { from: midnight(12), until: midnight(51), rank: 1 })
-    var device = Device.moored_at(place, battery_mwh)
-    for _ in 0..10 { device.run_day() }
+    var device = deploy(place, battery_mwh)
+    run_days(edit device, 10)
 
     device.service(next_visit_day: 190)
     for _ in 10..=190 {
-      device.run_day()
-      expect has_right_rates(device.recorder)
+      run_days(edit device, 1)
+      expect are_near(device.recorder.learned(), rated)
     }
 
-    expect device.recorded.size == 446
-    expect device.battery_at_midnight() >= 1_000
+    expect device.hardware.recorded.size == 446
+    expect battery_at_midnight(device) >= 1_000
   })
 }
 
 test "long listening doesn't undo an idle draw that was learned from quiet days" {
   idle_microwatts = each(100, 500)
   with_server(() => {
-    usual = sea.piling_site().new_recorder()
+    usual = piling_site().new_recorder()
     recorder = NewRecorder { ..usual, rated: Rates { ..rated, idle_microwatts } }.register()
     listening_hours = List.filled(28, 0) + List.filled(28, 15)
-    for report in sea.readings(60_000, 1_000_000, 24, listening_hours) {
-      _ = recorder.check_in(report)
-    }
+    for report in readings(60_000, 1_000_000, 24, listening_hours) { _ = recorder.check_in(report) }
 
-    expect has_right_rates(recorder)
+    expect are_near(recorder.learned(), rated)
   })
 }
 
 test "storage that read 0 for two days teaches nothing, even if the battery did too" {
   has_both = each(false, true)
   with_server(() => {
-    recorder = sea.piling_site().add_recorder()
-    var reports = sea.readings(50_000, 250_000, 24, List.filled(10, 4))
+    recorder = piling_site().add_recorder()
+    var reports = readings(50_000, 250_000, 24, List.filled(10, 4))
     for edit report in reports[3..5] {
       report.storage_mb = 0
       if has_both { report.battery_mwh = 0 }
     }
 
     for report in reports[..10] { _ = recorder.check_in(report) }
-    expect has_all_piling(recorder.check_in(reports[10])) and has_right_rates(recorder)
+    expect has_all_piling(recorder.check_in(reports[10])) and are_near(recorder.learned(), rated)
   })
 }
 
 test "storage that read 0 an hour ago teaches nothing" {
   with_server(() => {
-    recorder = sea.piling_site().add_recorder()
-    var reports = sea.readings(50_000, 250_000, 1, List.filled(8, 1))
+    recorder = piling_site().add_recorder()
+    var reports = readings(50_000, 250_000, 1, List.filled(8, 1))
     reports[6].storage_mb = 0
     for report in reports[..7] { _ = recorder.check_in(report) }
     for report in reports[7..] {
-      expect has_all_piling(recorder.check_in(report)) and has_right_rates(recorder)
+      expect has_all_piling(recorder.check_in(report)) and are_near(recorder.learned(), rated)
     }
   })
 }
@@ -1414,50 +1454,48 @@ test "ten days of failed recording cost no priority hour after a service" {
   with_server(() => {
     place = Site(visit_day: 60)
     later = NewPriority { ..piling, from: midnight(62), until: midnight(122) }
-    _ = (
-      place.add_priority(NewPriority { ..piling, until: midnight(61) }),
-      place.add_priority(later),
-    )
-    var device = Device.moored_at(place, 50_000)
-    device.failed_days = List.filled_by(10, i => 10 + i)
-    for _ in 0..60 { device.run_day() }
+    _ = place.add_priority(NewPriority { ..piling, until: midnight(61) })
+    _ = place.add_priority(later)
+    var device = deploy(place, 50_000)
+    day_10 = hours.containing(midnight(10))
+    device.hardware.failure = Period { from: day_10, until: day_10 + 10 * 24 }
+    run_days(edit device, 60)
 
     device.service(next_visit_day: 240)
-    for _ in 60..=240 { device.run_day() }
-    expect later.hours().count(hour => device.recorded.has(hour)) == 240
-    expect device.battery_at_midnight() >= 1_000
+    run_days(edit device, 181)
+    expect later.hours().count(hour => device.hardware.recorded.has(hours.containing(hour))) == 240
+    expect battery_at_midnight(device) >= 1_000
   })
 }
 
 test "a gauge's small errors before any listening leave the ratings and the priority hours" {
   levels: List<Int> = each([20_000, 19_894], [50_300, 49_794, 50_088, 49_682, 50_176, 49_670])
   with_server(() => {
-    recorder = sea.piling_site().add_recorder()
-    reports = sea.readings(50_000, 250_000, 6, List.filled(levels.size - 1, 0))
+    recorder = piling_site().add_recorder()
+    reports = readings(50_000, 250_000, 6, List.filled(levels.size - 1, 0))
     for i, report in reports {
       expect has_all_piling(recorder.check_in(Report { ..report, battery_mwh: levels[i] }))
-      expect recorder.status().json_at("learned") == json.encode(rated)
+      expect recorder.learned() == rated
     }
   })
 }
 
 test "a higher idle draw is learned once quiet readings cover 7 days" {
   with_server(() => {
-    recorder = sea.piling_site().add_recorder()
-    for i, report in sea.readings(50_000, 250_000, 24, List.filled(7, 0)) {
-      _ = recorder.check_in(Report { ..report, battery_mwh: 50_000 - 72 * i })
-      if i < 7 {
-        expect recorder.status().json_at("learned") == json.encode(rated)
-      }
+    recorder = piling_site().add_recorder()
+    real = Rates { ..rated, idle_microwatts: 3_000 }
+    for i, report in readings(50_000, 250_000, 24, List.filled(7, 0), real) {
+      _ = recorder.check_in(report)
+      if i < 7 { expect recorder.learned() == rated }
     }
 
-    expect has_right_rates(recorder, idle_microwatts: 3_000)
+    expect are_near(recorder.learned(), real)
   })
 }
 
 test "a reading from before deployment is refused at first, and later ignored" {
   with_server(() => {
-    place = sea.piling_site()
+    place = piling_site()
     new = NewRecorder { ..place.new_recorder(), deployed_at: midnight(-1) }
     recorder = new.register()
     early = Report {
@@ -1471,7 +1509,7 @@ test "a reading from before deployment is refused at first, and later ignored" {
     expect recorder.status().status() == 409 and minutes_yesterday(place) == 0
 
     expect has_all_piling(recorder.check_in(Report { battery_mwh: 49_000, storage_mb: 250_000 }))
-    expect has_right_rates(recorder)
+    expect are_near(recorder.learned(), rated)
 
     _ = recorder.check_in(early)
     expect recorder.status().int_at("levels.battery_mwh") == 49_000

@@ -1,6 +1,7 @@
 // A registered recorder in a scene: its buoy's check-ins, and what a scientist sees of it.
 import json
 import server/scenarios { Reply, TestClient }
+import ../supply { Rates }
 import ./api { hours_at, scientist }
 import ./calendar { midnight }
 import ./report { Report }
@@ -34,6 +35,8 @@ pub fn Moored.given(self, affords: Int) -> List<Moment> {
 
 pub fn Moored.patch(self, body: Str) -> Reply { scientist().patch("/recorders/{@id}", body) }
 pub fn Moored.status(self) -> Reply { scientist().get("/recorders/{@id}/schedule") }
+
+pub fn Moored.learned(self) -> Rates { json.decode<Rates>(@status().json_at("learned")) }
 
 // Whether it's shown as silent, and as written off.
 pub fn Moored.standing(self) -> (Bool, Bool) {
