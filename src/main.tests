@@ -3,12 +3,14 @@ import json
 import tasks
 import server/access_test { Customer }
 import server/request_search
-import server/scenarios { anonymous, as_user, day, kill, start, wait }
+import server/scenarios { day, kill, start, wait }
 import ./hours
 import ./priority { Period }
 import ./supply { Rates }
-import ./testing/api { add_area, add_visit, create, entries_at, hours_at, scientist }
-import ./testing/calendar { at, date_of, hours_through_day_20, midnight }
+import ./testing/api {
+  add_area, add_visit, create, entries_at, hours_at, minutes_recorded, scientist,
+}
+import ./testing/calendar { at, date_of, hours_through_day_20, midnight, noon }
 import ./testing/device { Device }
 import ./testing/hardware { Hardware }
 import ./testing/moored { Moored }
@@ -18,7 +20,8 @@ import ./testing/site { NewPriority, NewRecorder, Site, piles, piling, rated, su
 
 with scenarios
 
-fn with_server(scene: fn()) { scenarios.run(main, settings: api.server_settings, scene) }
+// Runs a scene, in which the real server has a simulated network, disk and clock.
+pub fn with_server(scene: fn()) { scenarios.run(main, settings: api.server_settings, scene) }
 
 test "an area survives a crash" {
   with_server(() => {
@@ -26,178 +29,6 @@ test "an area survives a crash" {
     kill()
     start([])
     expect scientist().get("/areas").text_at("areas.0.name") == "Dogger Bank"
-  })
-}
-
-test "a stranger is turned away" {
-  with_server(() => {
-    guesser = as_user("eve").with_header("authorization", "Bearer [REDACTED]")
-    for client in [anonymous(), guesser] {
-      expect client.get("/areas").status() == 401
-      expect client.post("/areas", `{"name":"Dogger Bank"}`).status() == 401
-    }
-  })
-}
-
-test "a priority is added, listed and removed" {
-  with_server(() => {
-    path = "/areas/{add_area("Dogger Bank")}/priorities"
-    body = `{"name":"Piling","from":"2027-03-02T01:00:00+01:00","until":"2027-03-09T00:00:00Z",`
-      + `"daily_hours":[7,6,7]}`
-    id = create(path, body).text_at("id")
-
-    listed = scientist().get(path)
-    expect listed.text_at("priorities.0.from") == "2027-03-02T00:00:00Z"
-    expect listed.json_at("priorities.0.daily_hours") == "[6,7]"
-
-    expect scientist().delete("{path}/{id}").status() == 204
-    expect scientist().delete("{path}/{id}").status() == 404
-    expect scientist().get(path).int_at("priorities.size") == 0
-    expect scientist().post("/areas/nowhere/priorities", body).status() == 404
-  })
-}
-
-test "a priority has to be whole hours, in order" {
-  with_server(() => {
-    path = "/areas/{add_area("Dogger Bank")}/priorities"
-    for rest in [
-      `"from":"2027-03-02T00:30:00Z","until":"2027-03-03T00:00:00Z"}`,
-      `"from":"2027-03-03T00:00:00Z","until":"2027-03-03T00:00:00Z"}`,
-      `"from":"2027-03-02T00:00:00Z","until":"2027-03-03T00:00:00Z","daily_hours":[24]}`,
-      `"from":"2027-03-02T00:00:00Z","until":"2027-03-03T00:00:00Z","daily_hours":[]}`,
-    ] {
-      expect scientist().post(path, `{"name":"Piling",` + rest).status() == 400
-    }
-  })
-}
-
-// A priority's rank and `keep_whole`.
-fn ranking(reply: scenarios.Reply, prefix: Str = "") -> (Int, Text) {
-  (reply.int_at("{prefix}rank"), reply.json_at("{prefix}keep_whole"))
-}
-
-test "a priority's rank and keep_whole have defaults, and either can be changed by itself" {
-  with_server(() => {
-    (list, other) = ("/areas/{add_area("North")}/priorities", add_area("South"))
-    fields = `{"name":"Piling","from":"2027-03-02T00:00:00Z","until":"2027-03-09T00:00:00Z"`
-    made = create(list, fields + `}`)
-    expect ranking(made) == (2, "false")
-    expect ranking(create(list, fields + `,"rank":3,"keep_whole":true}`)) == (3, "true")
-
-    path = "{list}/{made.text_at("id")}"
-    expect ranking(scientist().patch(path, `{"keep_whole":true}`)) == (2, "true")
-    expect ranking(scientist().patch(path, `{"rank":3}`)) == (3, "true")
-    expect ranking(scientist().patch(path, `{"rank":1,"keep_whole":false}`)) == (1, "false")
-    elsewhere = "/areas/{other}/priorities/{made.text_at("id")}"
-    expect scientist().patch(elsewhere, `{"rank":2}`).status() == 404
-    expect Site().add_recorder().buoy.patch(path, `{"rank":2}`).status() == 403
-
-    kill()
-    start([])
-    expect ranking(scientist().get(list), "priorities.0.") == (1, "false")
-    expect ranking(scientist().get(list), "priorities.1.") == (3, "true")
-  })
-}
-
-test "a bad rank or keep_whole is refused, whether a priority is being made or changed" {
-  with_server(() => {
-    list = "/areas/{add_area("Dogger Bank")}/priorities"
-    from = `{"name":"Piling","from":"2027-03-02T00:00:00Z",`
-    _ = create(list, from + `"until":"2028-04-05T00:00:00Z","keep_whole":true}`)  // 400 days
-
-    for until in ["2028-04-05T01:00:00Z", "2028-04-06T00:00:00Z"] {
-      too_long = from + `"until":"` + until + `"`
-      path = "{list}/{create(list, too_long + `}`).text_at("id")}"
-      for bad in [
-        `"rank":0`,
-        `"rank":4`,
-        `"rank":1.5`,
-        `"rank":null`,
-        `"keep_whole":"yes"`,
-        `"rank":1,"keep_whole":true`,
-      ] {
-        expect scientist().post(list, too_long + `,` + bad + `}`).status() == 400
-        expect scientist().patch(path, `{` + bad + `}`).status() == 400
-      }
-    }
-
-    listed = scientist().get(list)
-    expect listed.int_at("priorities.size") == 3
-    for i in 1..3 { expect ranking(listed, "priorities.{i}.") == (2, "false") }
-  })
-}
-
-test "a visit is from today to 400 days ahead" {
-  with_server(() => {
-    for date in ["2027-03-01", "2028-04-04"] { _ = add_visit(date) }
-    for date in ["2027-02-28", "2028-04-05", "9999-12-31"] {
-      expect scientist().post("/visits", `{"name":"Boat","date":"` + date + `"}`).status() == 400
-    }
-
-    expect scientist().get("/visits").int_at("visits.size") == 2
-  })
-}
-
-test "a recorder needs known, different areas and a known visit" {
-  with_server(() => {
-    place = Site()
-    usual = place.new_recorder()
-    for new in [
-      NewRecorder { ..usual, areas: [] },
-      NewRecorder { ..usual, areas: [place.area, place.area] },
-      NewRecorder { ..usual, areas: [place.area, "nowhere"] },
-      NewRecorder { ..usual, visit: "never" },
-    ] {
-      expect new.try_register().status() == 400
-    }
-  })
-}
-
-test "a recorder is moved to a later visit, and then retired" {
-  with_server(() => {
-    recorder = Site().add_recorder()
-    path = "/recorders/{recorder.id}"
-    expect scientist().patch(path, `{"visit":"never"}`).status() == 400
-    expect scientist().patch(path, `{"visit":"` + add_visit("2027-06-01") + `"}`).status() == 200
-    expect scientist().get(path).text_at("service_date") == "2027-06-01"
-
-    expect scientist().delete(path).status() == 204
-    expect scientist().get(path).status() == 404
-    expect scientist().post("{path}/key", "").status() == 404
-    expect scientist().get("/recorders").int_at("recorders.size") == 0
-    expect recorder.buoy.get("/areas").status() == 401
-    expect recorder.try_check_in(Report {}).status() == 401
-  })
-}
-
-test "a new key replaces the old one, and neither makes a buoy a scientist" {
-  with_server(() => {
-    recorder = Site().add_recorder()
-    expect recorder.buoy.get("/areas").status() == 403
-
-    reply = scientist().post("/recorders/{recorder.id}/key", "")
-    expect as_user("buoy").with_login(reply, token_at: "key").get("/areas").status() == 403
-    expect recorder.buoy.get("/areas").status() == 401
-  })
-}
-
-test "a key is shown only once, even to a request that's repeated" {
-  with_server(() => {
-    body = json.encode(Site().new_recorder())
-    ann = scientist().with_header("idempotency-key", "north")
-    made = ann.post("/recorders", body)
-    path = "/recorders/{made.text_at("id")}"
-    buoy = as_user("buoy").with_login(made, token_at: "key")
-    for reply in [
-      ann.post("/recorders", body),
-      buoy.post("/check-ins", json.encode(Report {})),
-      scientist().get("/recorders"),
-      scientist().get(path),
-      scientist().get("{path}/schedule"),
-      scientist().patch(path, `{"name":"North"}`),
-    ] {
-      expect not reply.contains(made.text_at("key"))
-    }
   })
 }
 
@@ -259,9 +90,8 @@ test "an old reading doesn't replace a newer one, and one from the future is ref
 test "a buoy whose clock is fast is told so" {
   with_server(() => {
     body = `{"at":"2027-03-01T09:07:00Z","battery_mwh":900000,"storage_mb":900000}`
-    expect just_deployed(Site(visit_day: 9)).buoy
-      .post("/check-ins", body)
-      .contains("over 5 minutes ahead")
+    recorder = just_deployed(Site(visit_day: 9))
+    expect recorder.buoy.post("/check-ins", body).contains("over 5 minutes ahead")
   })
 }
 
@@ -289,12 +119,6 @@ test "neighbors that check in at the same time get different hours" {
     replies = simulate(only: [], () => tasks.map(neighbors, it => it.check_in_affording(40)))
     expect Set.of(replies.flat_map(reply => hours_at(reply, "schedule.days"))).size == 120
   })
-}
-
-fn noon() -> Moment { at("2027-03-01T12:00:00Z") }
-
-fn minutes_recorded(area: Str) -> Int {
-  api.coverage(area, noon() - 10 * day, noon() + 10 * day).int_at("total.recorded_minutes")
 }
 
 test "coverage counts confirmed minutes, once for each area" {
@@ -380,7 +204,7 @@ test "coverage agrees with counting the minutes one by one" (made: List<(Bool, u
 
 test "consumption is learned, even from late recordings, until the rating changes" {
   with_server(() => {
-    recorder = just_deployed(Site(visit_day: 9))
+    recorder = Site(visit_day: 9).add_recorder()
     path = "/recorders/{recorder.id}"
     _ = recorder.check_in(Report { battery_mwh: 20_000, storage_mb: 900_000 })
 
@@ -477,18 +301,6 @@ test "a delay lists the priority hours in the wait that no neighbor can cover" {
     expect reply.int_at("lost.size") == 1 and reply.text_at("lost.0.area") == north.area
     expect reply.int_at("lost.0.priority_hours") == 4
     expect reply.json_at("rescheduled.0.forecast.keeps_reserve") == "false"
-  })
-}
-
-test "a delay moves a visit later, and a correction moves it earlier" {
-  with_server(() => {
-    visit = add_visit(service_date)
-    expect api.delay(visit, service_date).status() == 409
-    expect api.delay(visit, "2029-01-01").status() == 400
-    expect api.delay("never", "2027-04-01").status() == 404
-    expect scientist().patch("/visits/{visit}", `{"date":"2027-03-11"}`).status() == 409
-    expect scientist().patch("/visits/{visit}", `{"date":"2027-03-09"}`).status() == 200
-    expect api.delay(visit, "2027-03-12").text_at("previous_date") == "2027-03-09"
   })
 }
 
@@ -917,10 +729,6 @@ fn ranked_site() -> (Site, Text, Text) {
   (place, place.add_priority(piles), place.add_priority(survey))
 }
 
-fn add_recorder_for_both(place: Site, other: Site) -> Moored {
-  NewRecorder { ..place.new_recorder(), areas: [place.area, other.area] }.register()
-}
-
 // Splits the hours into those of `priority`, and a count of the rest, which have to be the
 // survey's.
 fn beside_survey(hours: [Moment], priority: NewPriority) -> (List<Moment>, Int) {
@@ -969,7 +777,7 @@ test "a neighbor gives up a survey to free a recorder that's short of piles else
     (first, second) = (Site(), Site())
     drilling = NewPriority { ..piles, name: "Drilling", daily_hours: [12, 13, 14, 15] }
     _ = (first.add_priority(piles), second.add_priority(survey), second.add_priority(drilling))
-    (x, y) = (add_recorder_for_both(first, second), second.add_recorder())
+    (x, y) = (first.add_recorder_also_in(second), second.add_recorder())
 
     expect x.given(40) == (piles.hours()[..20] + drilling.hours()[..20]).sorted()
     expect y.given(40) == drilling.hours()
@@ -1017,7 +825,7 @@ test "a survey isn't given up to free a neighbor that's only short of another su
     (place, _, _) = ranked_site()
     further = Site()
     _ = further.add_priority(NewPriority { ..survey, daily_hours: [0, 1] })
-    expect add_recorder_for_both(place, further).given(40) == piles.hours()
+    expect place.add_recorder_also_in(further).given(40) == piles.hours()
 
     kill()
     start([])
@@ -1064,7 +872,7 @@ test "a delay counts the events in its wait, and names no priority for routine h
   with_server(() => {
     (waiting, routine) = (Site(), Site())
     _ = waiting.add_priority(NewPriority { ..piles, from: midnight(29), until: midnight(36) })
-    expect add_recorder_for_both(waiting, routine).given(3).size == 3
+    expect waiting.add_recorder_also_in(routine).given(3).size == 3
 
     delay = api.delay(waiting.visit, date_of(30))
     expect entries_at(delay, "lost.0.priorities") == ["Piling 8 2"]
@@ -1523,37 +1331,6 @@ fn minutes_yesterday(place: Site) -> Int {
   api.coverage(place.area, midnight(-1), midnight(0)).int_at("total.recorded_minutes")
 }
 
-test "a new reserve is forecast at once, and reaches a recorder at its next check-in" {
-  with_server(() => {
-    recorder = Site().add_recorder()
-    report = Report { battery_mwh: 6_604 }
-    expect recorder.check_in(report).int_at("schedule.listening_hours") == 50
-
-    changes = `{"reserve":{"battery_mwh":2000,"storage_mb":5000}}`
-    expect recorder.patch(changes).status() == 200
-    shown = recorder.status()
-    expect shown.int_at("running.listening_hours") == 50
-    expect shown.json_at("running.forecast.keeps_reserve") == "false"
-    expect shown.int_at("expected.listening_hours") == 40
-    expect recorder.check_in(report).int_at("schedule.listening_hours") == 40
-  })
-}
-
-test "a visit that's brought forward shortens the next schedule, and lists no delay" {
-  with_server(() => {
-    place = Site()
-    recorder = place.add_recorder()
-    report = Report { battery_mwh: 6_604 }
-    _ = recorder.check_in(report)
-
-    expect scientist().patch("/visits/{place.visit}", `{"date":"2027-03-11"}`).status() == 200
-    reply = recorder.check_in(report)
-    expect reply.int_at("schedule.listening_hours") == 52
-    expect reply.text_at("schedule.until") == "2027-03-12T00:00:00Z"
-    expect scientist().get("/visits/{place.visit}/delays").json_at("delays") == "[]"
-  })
-}
-
 test "learning starts again if any rating changes, but not if the same ones are sent again" {
   with_server(() => {
     recorder = Site().add_recorder()
@@ -1571,43 +1348,6 @@ test "learning starts again if any rating changes, but not if the same ones are 
   })
 }
 
-test "a visit's delays are listed five to a page, newest first, each with any reason that it had" {
-  with_server(() => {
-    visit = add_visit("2027-03-21")
-    path = "/visits/{visit}/delays"
-    _ = create(path, `{"date":"2027-03-22","reason":"Gales"}`)
-    for date in 23..=27 { expect api.delay(visit, "2027-03-{date}").status() == 201 }
-
-    first = scientist().get(path)
-    expect first.int_at("delays.size") == 5 and not first.body.contains("reason")
-    for i in 0..5 {
-      expect first.text_at("delays.{i}.date") == "2027-03-{27 - i}"
-    }
-
-    second = scientist().get("{path}?from={first.text_at("next").percent_encode()}")
-    expect second.int_at("delays.size") == 1 and not second.body.contains("next")
-    expect second.text_at("delays.0.previous_date") == "2027-03-21"
-    expect second.text_at("delays.0.date") == "2027-03-22"
-    expect second.text_at("delays.0.reason") == "Gales"
-  })
-}
-
-test "a retired recorder covers nothing, and its neighbor takes over its priority hours" {
-  with_server(() => {
-    place = Site()
-    _ = place.add_priority(piling)
-    (first, second) = (place.add_recorder(), place.add_recorder())
-    report = Report { battery_mwh: 4_604 }
-    _ = (first.check_in(report), second.check_in(report))
-    expect place.outlook() == (40, 0, 20)
-
-    expect scientist().delete("/recorders/{first.id}").status() == 204
-    hours = hours_at(second.check_in(report), "schedule.days")
-    expect hours.size == 30 and hours.all(hour => piling.hours().has(hour))
-    expect place.outlook() == (30, 10, 0)
-  })
-}
-
 test "a check-in that passes a day's quota of recordings is refused, and saves nothing" {
   with_server(() => {
     recorder = Site().add_recorder()
@@ -1621,22 +1361,6 @@ test "a check-in that passes a day's quota of recordings is refused, and saves n
 
     report.recordings.truncate(10_000)
     expect recorder.check_in(report).int_at("schedule.listening_hours") == 50
-  })
-}
-
-test "a new recorder was deployed in the last 400 days, and has at most 8 areas" {
-  with_server(() => {
-    (usual, areas) = (Site().new_recorder(), List.filled_by(9, _ => add_area("Site")))
-    for (age, area_count, status) in [
-      (-1h, 1, 400),
-      (401 * day, 1, 400),
-      (399 * day, 1, 201),
-      (120 * day, 9, 400),
-      (120 * day, 8, 201),
-    ] {
-      new = NewRecorder { ..usual, areas: areas[..area_count], deployed_at: Clock.now() - age }
-      expect new.try_register().status() == status
-    }
   })
 }
 

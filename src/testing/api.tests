@@ -1,7 +1,7 @@
 // A scientist's calls to the server in a scene, and ways to read its replies.
 import json { Json }
 import server/scenarios { Reply, TestClient, as_user }
-import ./calendar { at }
+import ./calendar { at, noon }
 
 pub const server_settings: List<Text> = ["SCIENTIST_TOKENS=ann:[REDACTED]"]
 
@@ -26,6 +26,11 @@ pub fn add_visit(date: Str) -> Text {
 
 pub fn coverage(area: Str, from: Moment, until: Moment) -> Reply {
   scientist().get("/areas/{area}/coverage?from={from}&until={until}")
+}
+
+// What a report counts in the ten days either side of the scene's start.
+pub fn minutes_recorded(area: Str) -> Int {
+  coverage(area, noon() - 10 * 24h, noon() + 10 * 24h).int_at("total.recorded_minutes")
 }
 
 pub fn delay(visit: Str, date: Str) -> Reply {

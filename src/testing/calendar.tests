@@ -3,6 +3,7 @@ import time
 
 pub fn at(text: Str) -> Moment { time.parse(text) else panic("it's a time") }
 pub fn midnight(days: Int) -> Moment { at("2027-03-01T00:00:00Z") + 24h * days }
+pub fn noon() -> Moment { midnight(0) + 12h }
 pub fn date_of(days: Int) -> Text { "{time.date(midnight(days))}" }
 
 // These begin at 10:00 on day 0, as a scene's first schedule does.

@@ -92,6 +92,11 @@ pub fn NewRecorder.register(self) -> Moored {
 
 pub fn Site.add_recorder(self) -> Moored { @new_recorder().register() }
 
+// Adds a recorder that hears both sites' areas.
+pub fn Site.add_recorder_also_in(self, other: Site) -> Moored {
+  NewRecorder { ..@new_recorder(), areas: [@area, other.area] }.register()
+}
+
 // The priority hours that are covered and uncovered, and the routine hours that are covered.
 pub fn Site.outlook(self) -> (Int, Int, Int) {
   reply = scientist().get("/areas/{@area}/outlook")
