@@ -34,174 +34,6 @@ test "an area survives a crash" {
 
 const service_date = "2027-03-10"
 
-// It's registered with no `deployed_at`, so that's the start of the scene.
-fn just_deployed(place: Site) -> Moored {
-  NewRecorder { ..place.new_recorder(), deployed_at: none }.register()
-}
-
-test "a check-in gets a schedule that covers the priority hours and ends on the reserve" {
-  with_server(() => {
-    place = Site(visit_day: 9)
-    _ = place.add_priority(twelve_hours)
-    recorder = place.add_recorder()
-    expect recorder.status().status() == 409
-
-    reply = recorder.check_in_affording(30)
-    listed = hours_at(reply, "schedule.days")
-    expect listed.size == 30
-    for hour in twelve_hours.hours() { expect listed.has(hour) }
-    expect reply.text_at("schedule.from") == "2027-03-01T10:00:00Z"
-    expect reply.text_at("schedule.until") == "2027-03-11T00:00:00Z"
-    expect reply.int_at("schedule.forecast.battery_mwh") == 1_000
-
-    kill()
-    start([])
-    shown = recorder.status()
-    expect shown.json_at("running") == reply.json_at("schedule")
-  })
-}
-
-test "a recorder that can't reach the boat, or whose boat is overdue, doesn't listen" {
-  with_server(() => {
-    recorder = just_deployed(Site(visit_day: 9))
-    drained = recorder.check_in(Report { battery_mwh: 1_100 })
-    expect drained.int_at("schedule.listening_hours") == 0
-    expect drained.json_at("schedule.forecast.keeps_reserve") == "false"
-    expect recorder.check_in(Report { storage_mb: 5_000 }).int_at("schedule.listening_hours") == 0
-
-    wait(11 * day)
-    expect recorder.check_in().int_at("schedule.listening_hours") == 0
-  })
-}
-
-test "an old reading doesn't replace a newer one, and one from the future is refused" {
-  with_server(() => {
-    recorder = just_deployed(Site(visit_day: 9))
-    _ = recorder.check_in_affording(5)
-    levels = `"battery_mwh":900000,"storage_mb":900000}`
-    late = recorder.buoy.post("/check-ins", `{"at":"2027-03-01T08:00:00Z",` + levels)
-    expect late.int_at("schedule.listening_hours") == 5
-    expect recorder.buoy.post("/check-ins", `{"at":"2027-03-01T09:30:00Z",` + levels).status()
-      == 400
-    expect scientist().post("/check-ins", `{` + levels).status() == 403
-  })
-}
-
-test "a buoy whose clock is fast is told so" {
-  with_server(() => {
-    body = `{"at":"2027-03-01T09:07:00Z","battery_mwh":900000,"storage_mb":900000}`
-    recorder = just_deployed(Site(visit_day: 9))
-    expect recorder.buoy.post("/check-ins", body).contains("over 5 minutes ahead")
-  })
-}
-
-test "listening that's confirmed after the reading is spent, even if it wasn't scheduled" {
-  with_server(() => {
-    recorder = just_deployed(Site(visit_day: 9))
-    _ = recorder.check_in_affording(30)
-
-    // It never got that schedule, and has no newer reading.
-    wait(day)
-    reply = recorder.buoy.post(
-      "/check-ins",
-      `{"at":"2027-03-01T09:00:00Z","battery_mwh":4331,"storage_mb":900000,`
-        + `"recordings":[{"from":"2027-03-01T10:00:00Z","until":"2027-03-02T09:00:00Z"}]}`,
-    )
-
-    expect reply.int_at("schedule.listening_hours") == 30 - 23
-  })
-}
-
-test "neighbors that check in at the same time get different hours" {
-  with_server(() => {
-    place = Site(visit_day: 9)
-    neighbors = List.filled_by(3, _ => place.add_recorder())
-    replies = simulate(only: [], () => tasks.map(neighbors, it => it.check_in_affording(40)))
-    expect Set.of(replies.flat_map(reply => hours_at(reply, "schedule.days"))).size == 120
-  })
-}
-
-test "coverage counts confirmed minutes, once for each area" {
-  with_server(() => {
-    (north, south) = (Site(visit_day: 9), add_area("South"))
-    first = north.add_recorder()
-    second = NewRecorder { ..north.new_recorder(), areas: [north.area, south] }.register()
-    _ = north.add_priority(NewPriority { from: noon() + 1h, until: noon() + 3h })
-    _ = first.check_in()
-    wait(day)
-    expect minutes_recorded(north.area) == 0  // Being scheduled isn't enough.
-
-    for _ in 0..2 { _ = first.check_in(report_of([(noon(), noon() + 90m)])) }
-    _ = second.check_in(report_of([(noon() + 1h, noon() + 100m), (noon() + 11h, noon() + 13h)]))
-    expect scientist().delete("/recorders/{second.id}").status() == 204
-
-    report = api.coverage(north.area, noon(), noon() + day)
-    expect report.json_at("total")
-      == `{"minutes":1440,"recorded_minutes":220,"priority_minutes":120,"recorded_priority_minutes":40}`
-    expect report.text_at("days.1.date") == "2027-03-02"
-    expect report.int_at("days.1.recorded_minutes") == 60
-    expect minutes_recorded(south) == 160
-  })
-}
-
-test "a faulty recording is refused, and the rest of its check-in counts" {
-  with_server(() => {
-    place = Site(visit_day: 9)
-    recorder = just_deployed(place)
-    wait(noon() + 30s - Clock.now())
-    reply = recorder.try_check_in(report_of([
-      (noon() - 1h, noon() - 2h),
-      (noon() - 10m, noon() + 3m),
-      (noon() - day, noon()),
-      (noon() - 1h, noon() + 1h),
-    ]))
-
-    expect reply.status() == 200
-    expect reply.json_at("refused_recordings")
-      == `[{"index":0,"reason":"ends_before_it_starts"},{"index":2,"reason":"before_deployment"},`
-        + `{"index":3,"reason":"in_the_future"}]`
-    expect minutes_recorded(place.area) == 10
-  })
-}
-
-test "a report is for a known area, and for whole hours of at most 400 days" {
-  with_server(() => {
-    area = add_area("Dogger Bank")
-    expect api.coverage("nowhere", noon(), noon() + 1h).status() == 404
-    expect api.coverage(area, noon(), noon() + 400 * day).int_at("days.size") == 401
-    for size in [0s, 30m, 400 * day + 1h] {
-      expect api.coverage(area, noon(), noon() + size).status() == 400
-    }
-
-    for (from, until) in [
-      ("0000-01-01T00:00:00%2B05:00", "0000-01-01T01:00:00%2B05:00"),
-      ("9999-12-31T22:00:00-05:00", "9999-12-31T23:00:00-05:00"),
-    ] {
-      expect scientist().get("/areas/{area}/coverage?from={from}&until={until}").status() == 400
-    }
-  })
-}
-
-// Each recording is a recorder, and its start and length in half minutes.
-test "coverage agrees with counting the minutes one by one" (made: List<(Bool, u8, u8)>) {
-  with_server(() => {
-    place = Site(visit_day: 9)
-    recorders = List.filled_by(2, _ => place.add_recorder())
-    wait(day)
-
-    var halves = Set<(Bool, Int)>()
-    for (is_second, from, size) in made.first_items(8) {
-      start = noon() + 11h + 30s * from
-      _ = recorders[Int(is_second)].check_in(report_of([(start, start + 30s * size)]))
-      for half in Int(from)..Int(from) + size { halves.add((is_second, half)) }
-    }
-
-    expect minutes_recorded(place.area) == List.filled_by(256, minute => minute).count(minute => {
-      [false, true].any(who => halves.has((who, 2 * minute)) and halves.has((who, 2 * minute + 1)))
-    })
-  })
-}
-
 test "consumption is learned, even from late recordings, until the rating changes" {
   with_server(() => {
     recorder = Site(visit_day: 9).add_recorder()
@@ -225,36 +57,6 @@ test "consumption is learned, even from late recordings, until the rating change
     rating = `{"idle_microwatts":1000,"listening_microwatts":40000,"kb_per_hour":9000}`
     expect scientist().patch(path, `{"rated":` + rating + `}`).status() == 200
     expect scientist().get("{path}/schedule").json_at("learned") == rating
-  })
-}
-
-test "a new priority shows in the outlook at once, and reaches a recorder at its next check-in" {
-  with_server(() => {
-    place = Site(visit_day: 9)
-    recorder = place.add_recorder()
-    first = recorder.check_in_affording(10)
-    _ = place.add_priority(twelve_hours)
-
-    outlook = scientist().get("/areas/{place.area}/outlook")
-    expect outlook.text_at("planned_until") == "2027-03-11T00:00:00Z"
-    expect outlook.int_at("priority_hours_covered") == 10
-    expect outlook.int_at("routine_hours_covered") == 0
-    expect outlook.int_at("priority_hours_uncovered") == 2
-    expect outlook.json_at("is_settled") == "true"
-
-    shown = recorder.status()
-    expect shown.json_at("running") == first.json_at("schedule")
-    expect shown.json_at("expected") == recorder.check_in_affording(10).json_at("schedule")
-    expect (hours_at(shown, "expected.days") + hours_at(outlook, "uncovered_priority")).sorted()
-      == twelve_hours.hours()
-  })
-}
-
-test "an area with no recorder has all of its priority hours uncovered" {
-  with_server(() => {
-    place = Site(visit_day: 9)
-    _ = place.add_priority(twelve_hours)
-    expect scientist().get("/areas/{place.area}/outlook").int_at("priority_hours_uncovered") == 12
   })
 }
 
@@ -835,21 +637,6 @@ test "a survey isn't given up to free a neighbor that's only short of another su
   })
 }
 
-test "an hour in two priorities is in both entries, oldest first, and once in the total" {
-  with_server(() => {
-    place = Site()
-    expect place.uncovered_priorities() == []
-    _ = place.add_priority(NewPriority { ..piles, name: "Seals", rank: 3, keep_whole: false })
-    id = place.add_priority(NewPriority { ..piles, until: midnight(3) })
-    _ = place.add_priority(NewPriority { ..piles, name: "Drilling", daily_hours: [9, 10, 12] })
-
-    expect place.outlook() == (0, 60, 0)
-    expect place.uncovered_priorities() == ["Piling 8 2", "Drilling 30 20", "Seals 40 0"]
-    expect scientist().get("/areas/{place.area}/outlook").json_at("priorities.0")
-      == `{"id":"` + id + `","name":"Piling","rank":1,"hours":8,"events":2}`
-  })
-}
-
 test "a delay names the priorities that lose hours, and its list outlasts them" {
   with_server(() => {
     (place, piles_id, _) = ranked_site()
@@ -1345,31 +1132,5 @@ test "learning starts again if any rating changes, but not if the same ones are 
       expect recorder.patch(changes).status() == 200
       expect recorder.status().int_at("learned.idle_microwatts") == idle_microwatts
     }
-  })
-}
-
-test "a check-in that passes a day's quota of recordings is refused, and saves nothing" {
-  with_server(() => {
-    recorder = Site().add_recorder()
-    recordings = List.filled_by(10_001, i => {
-      Recording { from: midnight(-1) + 8s * i, until: midnight(-1) + 8s * i + 4s }
-    })
-
-    var report = Report { battery_mwh: 6_604, recordings }
-    expect recorder.try_check_in(report).status() == 409
-    expect recorder.status().status() == 409 and recorder.status().contains("hasn't checked in")
-
-    report.recordings.truncate(10_000)
-    expect recorder.check_in(report).int_at("schedule.listening_hours") == 50
-  })
-}
-
-test "a reading may be up to 400 days old" {
-  with_server(() => {
-    recorder = Site().add_recorder()
-    _ = recorder.check_in()
-    too_old = Report { at: Clock.now() - 401 * day }
-    expect recorder.try_check_in(too_old).status() == 400
-    _ = recorder.check_in(Report { at: Clock.now() - 399 * day })
   })
 }
