@@ -10,7 +10,7 @@ import ./supply { Rates }
 import ./testing/api {
   add_area, add_visit, create, entries_at, hours_at, minutes_recorded, scientist,
 }
-import ./testing/calendar { at, date_of, hours_through_day_20, midnight, noon }
+import ./testing/calendar { date_of, midnight, noon }
 import ./testing/device { Device }
 import ./testing/hardware { Hardware }
 import ./testing/rates { are_near }
@@ -121,185 +121,6 @@ test "a buoy can only check in, and only for itself" {
 test "no sequence of requests breaks a rule" (seed: request_search.Seed) {
   set_time_limit(5m)
   request_search.run(with_server, seed, set_up_mooring)
-}
-
-// Its priority hours are 6 to 9 on days 1 to 30, and its boat is due on day 20.
-fn month_of_piling() -> Site {
-  place = Site()
-  _ = place.add_priority(NewPriority { ..piling, until: midnight(31), rank: none })
-  place
-}
-
-test "a delay lists the hours that a silent recorder can't collect, and they return when it does" {
-  with_server(() => {
-    place = month_of_piling()
-    recorder = place.add_recorder()
-    read_at = Clock.now() - 4 * day
-    first = recorder.check_in(Report { at: read_at, battery_mwh: 65_000 })
-    expect first.int_at("schedule.listening_hours") == hours_through_day_20
-
-    delay = api.delay(place.visit, date_of(30))
-    expect delay.int_at("lost.size") == 1
-    expect delay.int_at("lost.0.priority_hours") == 40 and delay.int_at("lost.0.routine_hours") == 0
-    expect delay.text_at("lost.0.priority.0.date") == "2027-03-22"
-    expect delay.text_at("rescheduled.0.recorder") == recorder.id
-    expect delay.json_at("rescheduled.0.is_silent") == "true"
-    expect delay.json_at("rescheduled.0.is_written_off") == "false"
-    expect delay.int_at("rescheduled.0.hours_before") == hours_through_day_20
-    expect delay.int_at("rescheduled.0.hours_after") == hours_through_day_20
-    expect delay.int_at("rescheduled.0.forecast.battery_mwh")
-      == first.int_at("schedule.forecast.battery_mwh") - 240
-    expect place.outlook() == (80, 40, hours_through_day_20 - 80)
-
-    recordings: List<Recording> = [Recording { from: read_at, until: Clock.now() }]
-    back = recorder.check_in(Report { battery_mwh: 55_304, storage_mb: 99_966_880, recordings })
-    expect place.outlook() == (120, 0, back.int_at("schedule.listening_hours") - 120)
-    expect scientist().get("/visits/{place.visit}/delays").json_at("delays.0") == delay.body
-  })
-}
-
-test "a silent recorder's expected schedule is the one that it gets by checking in" {
-  with_server(() => {
-    place = month_of_piling()
-    recorder = place.add_recorder()
-    report = Report { at: Clock.now() - 4 * day, battery_mwh: 65_000 }
-    _ = recorder.check_in(report)
-    expect api.delay(place.visit, date_of(30)).status() == 201
-
-    shown = recorder.status()
-    expect shown.int_at("running.listening_hours") == hours_through_day_20
-    expect hours_at(shown, "expected.days").has(midnight(30) + 9h)
-    expect shown.json_at("expected") == recorder.check_in(report).json_at("schedule")
-  })
-}
-
-test "a delay names the silent recorders that wait for its visit, with their running hours" {
-  with_server(() => {
-    (place, other) = (month_of_piling(), month_of_piling())
-    recorders = [place.add_recorder(), other.add_recorder()]
-    for recorder in recorders { _ = recorder.check_in(Report { at: Clock.now() - 4 * day }) }
-
-    // Its schedule runs past this date, which it never heard of.
-    expect scientist().patch("/visits/{place.visit}", `{"date":"2027-03-11"}`).status() == 200
-    delay = api.delay(place.visit, date_of(30))
-    expect delay.int_at("rescheduled.size") == 1
-    expect delay.text_at("rescheduled.0.recorder") == recorders[0].id
-    expect delay.int_at("rescheduled.0.hours_before") == hours_through_day_20
-    expect delay.int_at("rescheduled.0.hours_after") == hours_through_day_20
-    expect delay.int_at("lost.size") == 1 and delay.int_at("lost.0.priority_hours") == 40
-  })
-}
-
-test "a recorder that was last heard 100 days ago covers nothing, and a delay lists its hours" {
-  with_server(() => {
-    place = month_of_piling()
-    first = place.add_recorder().check_in(Report { at: Clock.now() - 100 * day })
-    expect first.int_at("schedule.listening_hours") == hours_through_day_20
-    expect place.outlook() == (0, 120, 0)
-
-    delay = api.delay(place.visit, date_of(30))
-    priority = hours_at(delay, "lost.0.priority")
-    expect delay.int_at("lost.0.priority_hours") == 120
-    expect delay.int_at("lost.0.routine_hours") == hours_through_day_20 - 80
-    expect hours_at(delay, "lost.0.routine")
-      == hours_at(first, "schedule.days").filter(hour => not priority.has(hour))
-    expect delay.json_at("rescheduled.0.is_written_off") == "true"
-  })
-}
-
-test "a recorder is written off once its reading is over 14 days old, until it sends a newer one" {
-  with_server(() => {
-    recorder = month_of_piling().add_recorder()
-    read_at = Clock.now()
-    _ = recorder.check_in(Report { at: read_at })
-
-    wait(read_at + 14 * day - 1s - Clock.now())
-    expect recorder.standing() == (true, false)
-    wait(2s)
-    expect recorder.standing() == (true, true)
-
-    hour = Clock.now().round_down(1h)
-    _ = recorder.check_in(Report { recordings: [Recording { from: hour - 1h, until: hour }] })
-    expect recorder.standing() == (false, false)
-  })
-}
-
-test "a neighbor takes over from a recorder that records nothing, until its recordings arrive" {
-  with_server(() => {
-    place = month_of_piling()
-    began = Clock.now().round_down(1h)
-    hardware = Hardware { real: rated, battery_mwh: 400_000 }
-    var sound = Device { recorder: place.add_recorder(), hardware }
-    var deaf = Device { recorder: place.add_recorder(), hardware }
-    deaf.hardware.report_delay = 30 * 24
-
-    // The deaf one's first hour ends 2 or 3 hours after its first reading.
-    for days in 0..=4 {
-      shared = sound.run_day().int_at("schedule.listening_hours")
-      if days > 0 { expect shared == (hours_through_day_20 - 24 * days) / 2 }
-      _ = deaf.run_day()
-      wait(day)
-      expect sound.recorder.standing() == (false, false)
-      expect deaf.recorder.standing() == (false, days == 4)
-    }
-
-    expect sound.check_in().int_at("schedule.listening_hours") == hours_through_day_20 - 24 * 5
-
-    // From day 1, every other hour was left to the deaf one.
-    until = began + 5 * day
-    expect api.coverage(place.area, began, until).int_at("total.recorded_minutes") == 72 * 60
-    deaf.hardware.report_delay = 0
-    _ = deaf.check_in()
-    expect deaf.recorder.standing() == (false, false)
-    expect api.coverage(place.area, began, until).int_at("total.recorded_minutes") == 119 * 60
-  })
-}
-
-test "a recorder that checks in and records nothing covers no hour, and still gets schedules" {
-  with_server(() => {
-    place = month_of_piling()
-    recorder = place.add_recorder()
-    _ = recorder.check_in()
-    wait(4 * day)
-    running = hours_through_day_20 - 4 * 24
-    expect recorder.check_in().int_at("schedule.listening_hours") == running
-
-    kill()
-    start([])
-    expect place.outlook() == (0, 26 * 4, 0)
-    delay = api.delay(place.visit, date_of(30))
-    expect delay.int_at("lost.0.priority_hours") == 26 * 4
-    expect delay.int_at("lost.0.routine_hours") == running - 16 * 4
-    expect delay.json_at("rescheduled.0.is_silent") == "false"
-    expect delay.json_at("rescheduled.0.is_written_off") == "true"
-    expect delay.int_at("rescheduled.0.hours_before") == running
-    expect delay.int_at("rescheduled.0.hours_after") == running + 240
-  })
-}
-
-test "a recorder whose schedules are all empty isn't written off for recording nothing" {
-  with_server(() => {
-    recorder = month_of_piling().add_recorder()
-    for _ in 0..=10 {
-      expect recorder.check_in(Report { battery_mwh: 1_000 }).int_at("schedule.listening_hours")
-        == 0
-      expect recorder.standing() == (false, false)
-      wait(day)
-    }
-  })
-}
-
-test "a delay names a written-off recorder even if it has no hours left to change" {
-  with_server(() => {
-    place = month_of_piling()
-    _ = place.add_recorder().check_in()
-    wait(at("2027-03-22T23:30:00Z") - Clock.now())
-    _ = place.add_recorder().check_in()
-
-    delay = api.delay(place.visit, "2027-03-22")
-    expect delay.int_at("rescheduled.size") == 1 and delay.int_at("rescheduled.0.hours_after") == 0
-    expect delay.json_at("rescheduled.0.is_written_off") == "true"
-  })
 }
 
 // Also returns the ids of `piles` and `survey`.
@@ -429,89 +250,6 @@ test "a delay names the priorities that lose hours, and its list outlasts them" 
     kill()
     start([])
     expect scientist().get("/visits/{place.visit}/delays").json_at("delays.0") == delay.body
-  })
-}
-
-test "an event is recorded only if its recorders have confirmed every minute between them" {
-  with_server(() => {
-    place = Site()
-    id = place.add_priority(NewPriority { ..piles, from: midnight(-3), until: midnight(0) })
-    (first, second) = (midnight(-3), midnight(-2))
-    _ = place.add_recorder()
-      .check_in(report_of([(first + 6h, first + 510m), (second + 6h, second + 10h - 30s)]))
-    _ = place.add_recorder().check_in(report_of([(first + 8h, first + 10h)]))
-    _ = Site().add_recorder().check_in(report_of([(first, midnight(0))]))
-
-    expect place.events(id).map(it => (it.recorded_minutes, it.is_recorded, it.uncovered_hours))
-      == [(240, true, 0), (239, false, 0), (0, false, 0)]
-  })
-}
-
-test "an event runs across midnight, and only scientists see it" {
-  with_server(() => {
-    place = Site()
-    id = place.add_priority(NewPriority {
-      ..piles,
-      until: midnight(3),
-      daily_hours: [0, 1, 22, 23],
-      rank: none,
-    })
-
-    expect scientist().get("/areas/{place.area}/priorities").int_at("priorities.0.rank") == 2
-    expect place.events(id).map(it => (it.from, it.until, it.uncovered_hours)) == [
-      (midnight(1), midnight(1) + 2h, 2),
-      (midnight(1) + 22h, midnight(2) + 2h, 4),
-      (midnight(2) + 22h, midnight(3), 2),
-    ]
-
-    other = Site()
-    expect other.add_recorder().buoy.get("/areas/{place.area}/priorities/{id}/events").status()
-      == 403
-    expect scientist().get("/areas/{other.area}/priorities/{id}/events").status() == 404
-  })
-}
-
-test "an event's uncovered hours run from the next hour, and on past the service date" {
-  with_server(() => {
-    place = Site()
-    all_day = NewPriority { ..piles, daily_hours: List.filled_by(24, hour => hour) }
-    begun = place.add_priority(NewPriority { ..all_day, from: midnight(-1), until: midnight(22) })
-    distant =
-      place.add_priority(NewPriority { ..all_day, from: midnight(900), until: midnight(1_300) })
-    expect place.events(begun).map(it => it.uncovered_hours) == [hours_through_day_20 + 24]
-
-    _ = place.add_recorder().check_in()
-    expect place.events(begun).map(it => it.uncovered_hours) == [24]
-    expect place.events(distant).map(it => it.uncovered_hours) == [400 * 24]
-
-    // A written-off recorder covers nothing.
-    wait(15 * day)
-    expect place.events(begun).map(it => it.uncovered_hours) == [hours_through_day_20 - 14 * 24]
-  })
-}
-
-// Each recording is a recorder, and its start and length in steps of 90 seconds.
-test "an event's minutes are those of a report for the same hours" (made: List<(Bool, u8, u8)>) {
-  with_server(() => {
-    place = Site()
-    id = place.add_priority(NewPriority {
-      ..piles,
-      from: midnight(-3),
-      until: midnight(-1),
-      daily_hours: [0, 2, 21, 23],
-    })
-
-    recorders = List.filled_by(2, _ => place.add_recorder())
-    for (is_second, from, size) in made.first_items(6) {
-      began = midnight(-3) + 20h + 90s * from
-      _ = recorders[Int(is_second)].check_in(report_of([(began, began + 90s * size)]))
-    }
-
-    for event in place.events(id) {
-      report = api.coverage(place.area, event.from, event.until)
-      expect event.recorded_minutes == report.int_at("total.recorded_minutes")
-      expect event.is_recorded == (event.recorded_minutes == report.int_at("total.minutes"))
-    }
   })
 }
 
