@@ -1,14 +1,13 @@
-// Whole seasons at sea. Each recorder follows the schedules that its check-ins get, and really uses
-// more than it's rated for.
+// Whole seasons at sea, and other tests that check in with no server.
 import random
-import time { Date }
 import ./hours { Hour }
+import ./learning
 import ./priority { Period }
-import ./rota { Member }
-import ./state { Area, Priority, Recorder, Visit }
+import ./testing/bench { Bench, Few, Gap, hungry }
 import ./testing/hardware { Hardware }
-import ./testing/rates { are_near, is_near }
+import ./testing/rates { is_near }
 import ./testing/report { Report, report_of }
+import ./testing/season { Season, days, first_member, last_ten_days, rated, reserve }
 
 // The hours of a check-in's schedule, and the indexes of the recordings that it refused.
 pub data Answered { given: List<Hour>, refused: List<Int> }
@@ -24,75 +23,6 @@ pub fn answer_report(edit state: State, id: Str, report: Report, now: Moment) ->
     ),
     refused: reply.refused_recordings.map(refusal => refusal.index),
   }
-}
-
-const rated = Rates { idle_microwatts: 1_000, listening_microwatts: 100_000, kb_per_hour: 300_000 }
-const reserve = Levels { battery_mwh: 5_000, storage_mb: 10_000 }
-
-const days = 120
-
-// These come last, so they pay for any listening before them that the battery couldn't carry.
-const last_ten_days = Period { from: (days - 10) * 24, until: days * 24 }
-
-// The recorders all hear one area, and wait for the same boat.
-data Season {
-  fleet: List<Hardware> = [Hardware {}],
-  priorities: List<Period> = [last_ten_days],
-  check_in_hours: Int = 24,
-  gauge_error_mwh: Int = 0,  // Each reading of a battery is off by up to this much.
-  delay_days: Int = 0,  // The boat is due this much earlier at first, and is delayed on day 40.
-}
-
-data Outcome { fleet: List<Hardware>, missed_priority_hours: Int, learned: Rates }
-
-const visit = Visit { name: "Boat", date: Date.from_day_number(days - 1) }
-
-fn Season.first_state(self) -> State {
-  var state = State {}
-  state.areas.put("a", Area { name: "Area" })
-  state.visits.put("v", Visit { ..visit, date: Date.from_day_number(days - 1 - @delay_days) })
-  for i, period in @priorities {
-    state.priorities.put(("a", "{i}"), Priority { name: "Piling", period })
-  }
-
-  for i in 0..@fleet.size {
-    state.recorders.put("{i}", Recorder {
-      name: "Recorder",
-      areas: ["a"],
-      visit: "v",
-      reserve,
-      rated,
-      deployed_at: Moment.epoch(),
-      key_hash: "{i}",
-    })
-  }
-
-  state
-}
-
-fn Season.run(self, seed: u64) -> Outcome {
-  var state = @first_state(), fleet = copy @fleet, rng = random.new(seed), missed_priority_hours = 0
-  for hour in 0..days * 24 {
-    if hour == 40 * 24 { state.visits.put("v", visit) }
-    var is_heard = false
-    for i, edit hardware in fleet {
-      if hour % @check_in_hours == 0 and hardware.is_in_touch(hour) {
-        // It checks in as the hour begins, so its new schedule starts an hour later.
-        now = hours.start_of(hour)
-        report = hardware.report(now, rng.below(2 * @gauge_error_mwh + 1) - @gauge_error_mwh)
-        hardware.collect(answer_report(edit state, "{i}", report, now).given, now)
-      }
-
-      if hardware.follow_schedule(hour) { is_heard = true }
-    }
-
-    if not is_heard and @priorities.any(period => period.includes(hour)) {
-      missed_priority_hours += 1
-    }
-  }
-
-  learned = first_member(state, hours.start_of(days * 24)).supply.rates
-  Outcome { fleet, missed_priority_hours, learned }
 }
 
 test "with an exact gauge, reserve and priority hours are kept even if recordings come late" {
@@ -162,8 +92,6 @@ test "a reading of 0 that's put right an hour later costs just that hour" {
   expect outcome.missed_priority_hours == 1
 }
 
-type Few = Int where 1 <= it <= 8
-type Gap = Int where 1 <= it <= 30
 type LowLevel = Int where 0 <= it <= 20_000
 
 test "once a gauge is back from a dropout, it has taught nothing" (
@@ -208,8 +136,6 @@ test "however late recordings come, an exact gauge keeps both reserves and the p
   expect outcome.fleet[0].battery_mwh >= reserve.battery_mwh
   expect outcome.fleet[0].storage_mb >= reserve.storage_mb
 }
-
-fn first_member(state: State, now: Moment) -> Member { fleet.Fleet.of(state, now).rota.members[0] }
 
 test "a reading that's exactly 14 days old doesn't write a recorder off" {
   var state = Season {}.first_state()
@@ -274,56 +200,6 @@ test "an unconfirmed hour that ended exactly 72 hours before the reading writes 
   _ = answer_report(edit state, "0", report_of([recording]), now)
   expect first_member(state, now).is_written_off == (extra > 0s)
 }
-
-// A lone recorder whose test says when it listens, and what its gauges read if they aren't right.
-// Its boat is overdue, so its schedules are empty.
-data Bench { state: State, hardware: Hardware, hour: Hour = 0 }
-
-const hungry = Rates { idle_microwatts: 3_000, listening_microwatts: 130_000, kb_per_hour: 400_000 }
-
-fn Bench.new(real: Rates, rating: Rates = rated, storage_mb: Int = 5_000_000) -> Bench {
-  var state = Season { delay_days: days }.first_state()
-  recorder = state.recorders.get("0") else panic("the season has one")
-  state.recorders.put("0", Recorder { ..recorder, rated: rating })
-  var bench = Bench { state, hardware: Hardware { real, battery_mwh: 2_000_000, storage_mb } }
-  bench.check_in()
-  bench
-}
-
-// One that uses just its ratings and is new, or one that uses more and has shown that.
-fn Bench.with_right_rates(is_hungry: Bool) -> Bench {
-  if not is_hungry { return Bench(rated) }
-  var bench = Bench(hungry)
-  for listening_hours in [0, 0, 0, 0, 0, 0, 0, 0, 6, 6, 6] {
-    bench.run(24, listening_hours)
-    bench.check_in()
-  }
-
-  bench
-}
-
-// It listens at the start of that time.
-fn Bench.run(edit self, moored_hours: Int, listening_hours: Int, saves: Bool = true) {
-  @hardware.run(hours.start_of(@hour), moored_hours, listening_hours, saves)
-  @hour += moored_hours
-}
-
-fn Bench.check_in(edit self, battery_mwh: Int? = none, storage_mb: Int? = none) {
-  now = hours.start_of(@hour)
-  var report = @hardware.report(now)
-  report.battery_mwh = battery_mwh else report.battery_mwh
-  report.storage_mb = storage_mb else report.storage_mb
-  _ = answer_report(edit @state, "0", report, now)
-}
-
-fn Bench.service(edit self) {
-  @hardware.battery_mwh = 3_000_000
-  @hardware.storage_mb = 6_000_000
-}
-
-fn Bench.learned(self) -> Rates { first_member(@state, hours.start_of(@hour)).supply.rates }
-
-fn Bench.has_right_rates(self) -> Bool { are_near(@learned(), @hardware.real) }
 
 // This can be more than the 28 samples that are kept.
 type Many = Int where 1 <= it <= 40
@@ -565,7 +441,7 @@ test "stored readings from before deployment teach nothing, and aren't added to"
   bench.run(gap_hours + 1, 0)
   deployed_at = hours.start_of(bench.hour)
   recorder = bench.state.recorders.get("0") else panic("the bench has one")
-  bench.state.recorders.put("0", Recorder { ..recorder, deployed_at })
+  bench.state.recorders.put("0", state.Recorder { ..recorder, deployed_at })
 
   stored = bench.state.statuses.get("0")?.reading
   _ = answer_report(edit bench.state, "0", Report { at: deployed_at - 1us }, deployed_at)
