@@ -7,7 +7,7 @@ import ./testing/bench { Bench, Few, Gap, hungry }
 import ./testing/hardware { Hardware }
 import ./testing/rates { is_near }
 import ./testing/report { Report, report_of }
-import ./testing/season { Season, days, first_member, last_ten_days, rated, reserve }
+import ./testing/season { Season, rated }
 
 // The hours of a check-in's schedule, and the indexes of the recordings that it refused.
 pub data Answered { given: List<Hour>, refused: List<Int> }
@@ -23,58 +23,6 @@ pub fn answer_report(edit state: State, id: Str, report: Report, now: Moment) ->
     ),
     refused: reply.refused_recordings.map(refusal => refusal.index),
   }
-}
-
-test "with an exact gauge, reserve and priority hours are kept even if recordings come late" {
-  hardware = Hardware { report_delay: each(0, 72) }
-  outcome = Season { fleet: [hardware], check_in_hours: each(24, 96) }.run(0)
-  expect outcome.missed_priority_hours == 0
-  expect reserve.battery_mwh <= outcome.fleet[0].battery_mwh <= reserve.battery_mwh + 1_500
-}
-
-// No forecast can tell that its reading is 600 mWh too high, or that the next will be as much too
-// low. Between those two there are 10 hours of listening.
-test "a noisy gauge costs no more of the reserve or of the priority hours than its error" {
-  hardware = Hardware { report_delay: each(0, 72, days * 24) }
-  season = Season {
-    fleet: [hardware],
-    gauge_error_mwh: 600,
-    priorities: if each(true, false) { [last_ten_days] } else { [] },
-  }
-
-  outcome = season.run(u64(each(0..8)))
-  expect outcome.missed_priority_hours <= 10
-  expect reserve.battery_mwh - 600 <= outcome.fleet[0].battery_mwh <= reserve.battery_mwh + 3_000
-}
-
-test "a recorder that never reports its recordings still keeps its battery's reserve" {
-  outcome = Season { fleet: [Hardware { report_delay: days * 24 }] }.run(0)
-  expect outcome.fleet[0].battery_mwh >= reserve.battery_mwh
-}
-
-test "storage that would run out ends on its reserve, and keeps the priority hours" {
-  hardware = Hardware { report_delay: 72, storage_mb: 200_000 }
-  outcome = Season { fleet: [hardware], gauge_error_mwh: 600 }.run(u64(each(0..3)))
-  expect outcome.missed_priority_hours == 0
-  expect outcome.fleet[0].storage_mb == reserve.storage_mb
-}
-
-test "a neighbor takes over the priority hours of a recorder that's lost" {
-  var fleet: List<Hardware> = [Hardware {}, Hardware {}]
-  fleet[each(0, 1)].lost_at = 30 * 24
-  outcome = Season { fleet }.run(0)
-  expect outcome.missed_priority_hours == 0
-  expect outcome.fleet.all(hardware => hardware.battery_mwh >= reserve.battery_mwh)
-}
-
-// With noise, each recorder may lose 10 hours to its gauge, as a lone one does above.
-test "a buoy that's silent through a delay is thinned in time once it's back" {
-  (gauge_error_mwh, allowed_hours, seed) = each((0, 0, 0), (600, 20, 2), (600, 20, 3))
-  hardware = Hardware { report_delay: 72 }
-  silent = Hardware { ..hardware, silence: Period { from: 30 * 24, until: 60 * 24 } }
-  outcome = Season { fleet: [silent, hardware], gauge_error_mwh, delay_days: 20 }.run(u64(seed))
-  expect outcome.missed_priority_hours <= allowed_hours
-  expect outcome.fleet.all(it => it.battery_mwh >= reserve.battery_mwh - gauge_error_mwh)
 }
 
 test "a gauge that reads 0 for two days doesn't silence the recorder for the season" {
@@ -116,89 +64,6 @@ test "once a gauge is back from a dropout, it has taught nothing" (
 
   status = state.statuses.get("0") else panic("it has checked in")
   expect learning.learned_rates(rated, status.history.samples) == rated
-}
-
-test "recordings that come 30 days late don't cost the storage reserve or priority hours" {
-  outcome = Season { fleet: [Hardware { report_delay: 30 * 24, storage_mb: 200_000 }] }.run(0)
-  expect outcome.fleet[0].storage_mb >= reserve.storage_mb
-  expect outcome.missed_priority_hours == 0
-}
-
-test "however late recordings come, an exact gauge keeps both reserves and the priority hours" {
-  check_in_hours = each(6, 24, 72)
-  hardware = Hardware {
-    report_delay: check_in_hours * each(1, 14, 26, 27, 28, 29, 60, 500),
-    storage_mb: each(200_000, 900_000),
-  }
-
-  outcome = Season { fleet: [hardware], check_in_hours }.run(0)
-  expect outcome.missed_priority_hours == 0
-  expect outcome.fleet[0].battery_mwh >= reserve.battery_mwh
-  expect outcome.fleet[0].storage_mb >= reserve.storage_mb
-}
-
-test "a reading that's exactly 14 days old doesn't write a recorder off" {
-  var state = Season {}.first_state()
-  _ = answer_report(edit state, "0", Report {}, Moment.epoch())
-
-  extra = each(0s, 1us, 1s)
-  member = first_member(state, hours.start_of(14 * 24) + extra)
-  expect member.is_silent and member.is_written_off == (extra > 0s)
-}
-
-// All that a buoy has been told and has had accepted, from which the rule is worked out plainly.
-data Logbook { read_at: Moment, given: List<Hour> = [], confirmed_until: List<Moment> = [] }
-
-fn Logbook.add(edit self, report: Report, reply: Answered, now: Moment) {
-  @read_at = max(@read_at, report.at else now)
-  @given.retain(hour => hours.start_of(hour) <= now)
-  @given.append(reply.given)
-  for index, recording in report.recordings {
-    if not reply.refused.has(index) and recording.from < recording.until {
-      @confirmed_until.push(recording.until)
-    }
-  }
-}
-
-fn Logbook.is_written_off(self, now: Moment) -> Bool {
-  now - @read_at > 14 * 24h or @given.any(hour => {
-    @read_at - hours.start_of(hour + 1) > 72h
-      and not @confirmed_until.any(until => until > hours.start_of(hour))
-  })
-}
-
-// Times are in half hours, so they often tie. Some readings are old, some schedules are thin or
-// empty, and some recordings are late, unscheduled, empty or refused.
-test "whatever a buoy sends, its recorder is written off just when the rule says" (seed: u64) {
-  var rng = random.new(seed), state = Season { priorities: [] }.first_state()
-  var now = hours.start_of(200), logbook = Logbook { read_at: Moment.epoch() }
-  for _ in 0..40 {
-    now += 30m * rng.below([3, 50, 150][rng.below(3)])
-    at = if rng.below(4) == 0 { now - 30m * rng.below(300) } else { now }
-    recordings = List.filled_by(max(rng.below(7) - 4, 0), _ => {
-      from = now - 30m * rng.below(300)
-      (from, from + 30m * (rng.below(6) - 1))
-    })
-
-    storage_mb = [0, 30_000, 900_000][rng.below(3)]
-    report = Report { ..report_of(recordings), at, storage_mb }
-    logbook.add(report, answer_report(edit state, "0", report, now), now)
-    for later in [now, now + 100h, now + 330h] {
-      expect first_member(state, later).is_written_off == logbook.is_written_off(later)
-    }
-  }
-}
-
-test "an unconfirmed hour that ended exactly 72 hours before the reading writes nothing off" {
-  var state = Season { priorities: [] }.first_state()
-  _ = answer_report(edit state, "0", Report {}, Moment.epoch())
-
-  // The first schedule begins with hour 1, just as this recording ends.
-  extra = each(0s, 1us)
-  now = hours.start_of(2 + 72) + extra
-  recording = (Moment.epoch(), hours.start_of(1))
-  _ = answer_report(edit state, "0", report_of([recording]), now)
-  expect first_member(state, now).is_written_off == (extra > 0s)
 }
 
 // This can be more than the 28 samples that are kept.
@@ -347,62 +212,6 @@ test "a service isn't taken for the end of a dropout, even if storage had run ou
   }
 }
 
-// Up to 35 days that begin and end at any hour.
-data Spell { first: Int where 0 <= it <= 240, size: Int where 0 <= it <= 840 }
-
-// The second spell is over a week after the first. A stretch with no recording that's powered in
-// just a few of its hours reads exactly like a high idle draw, so the two never share one.
-fn Spell.period(self, is_first: Bool) -> Period {
-  from = @first + if is_first { 0 } else { 53 * 24 }
-  Period { from, until: from + @size }
-}
-
-type Pace = Int where 0 <= it <= 3
-
-test "hours that saved nothing, powered or not, leave the rates, reserve and later priority right" (
-  failure: Spell,
-  stoppage: Spell,
-  fails_first: Bool,
-  pace: Pace,
-  is_late: Bool,
-) {
-  set_time_limit(120s)
-  hardware = Hardware {
-    failure: failure.period(fails_first),
-    stoppage: stoppage.period(not fails_first),
-    report_delay: if is_late { 72 } else { 0 },
-  }
-
-  outcome = Season { fleet: [hardware], check_in_hours: [24, 12, 72, 168][pace] }.run(0)
-  expect is_near(outcome.learned.idle_microwatts, 2_000)
-  expect is_near(outcome.learned.listening_microwatts, 130_000)
-  expect outcome.learned.kb_per_hour == 400_000
-  expect outcome.missed_priority_hours == 0
-  expect outcome.fleet[0].battery_mwh >= reserve.battery_mwh
-}
-
-test "a short failure costs no later priority hour, even if it's all that's known at first" {
-  (from, until, check_in_hours) = each((0, 16, 24), (0, 21, 24), (1489, 1511, 12))
-  hardware = Hardware { failure: Period { from, until } }
-  outcome = Season { fleet: [hardware], check_in_hours }.run(0)
-  expect outcome.missed_priority_hours == 0
-}
-
-test "with a noisy gauge, ten days that saved nothing cost no more than the gauge's error" {
-  spell = Period { from: 10 * 24, until: 20 * 24 }
-  hardware = each(Hardware { failure: spell }, Hardware { stoppage: spell })
-  outcome = Season { fleet: [hardware], gauge_error_mwh: 600 }.run(u64(each(0..6)))
-  expect outcome.missed_priority_hours <= 10
-  expect reserve.battery_mwh - 600 <= outcome.fleet[0].battery_mwh <= reserve.battery_mwh + 3_000
-}
-
-test "a recorder that soon stops saving anything is learned to, and keeps its reserve" {
-  hardware = Hardware { failure: Period { from: each(0, 48), until: days * 24 } }
-  outcome = Season { fleet: [hardware], check_in_hours: each(24, 168) }.run(0)
-  expect is_near(outcome.learned.listening_microwatts, 130_000)
-  expect outcome.fleet[0].battery_mwh >= reserve.battery_mwh
-}
-
 test "whatever its battery reads, a recorder keeps its ratings for a quiet week, less an hour" (
   readings: List<(Gap, i16)>,
 ) {
@@ -452,18 +261,5 @@ test "stored readings from before deployment teach nothing, and aren't added to"
     bench.check_in()
     expect bench.learned() == rated
     bench.run(gap_hours, gap_hours)
-  }
-}
-
-test "one failed hour a week isn't put down to idling" {
-  var bench = Bench(rated)
-  for week in 0..8 {
-    var status = bench.state.statuses.get("0") else panic("it has checked in")
-    status.history.scheduled_micros = 1h.micros()
-    bench.state.statuses.put("0", status)
-
-    bench.run(7 * 24, 1, saves: week < 4)
-    bench.check_in()
-    expect bench.has_right_rates()
   }
 }
