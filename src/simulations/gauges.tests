@@ -62,34 +62,20 @@ test "once a gauge is back from a dropout, it has taught nothing" (
   expect learning.learned_rates(rated, status.history.samples) == rated
 }
 
-test "right rates stay right while a battery reads 0, and after it's replaced or comes back" (
+test "right rates stay right while either gauge reads 0, and after a service or its return" (
   is_hungry: Bool,
   is_replaced: Bool,
   zero_readings: Many,
   gap_hours: Gap,
   listens: Bool,
 ) {
+  gauges = each(Gauges.battery, Gauges.storage)
+  dropout = Dropout { gauges, level: 0, first: 1, readings: zero_readings }
   var bench = Bench.with_right_rates(is_hungry)
-  for count in 0..zero_readings + 3 {
-    if is_replaced and count == zero_readings { bench.service() }
+  for count in 1..=zero_readings + 3 {
+    if is_replaced and count == zero_readings + 1 { bench.service() }
     bench.run(gap_hours, if listens { gap_hours } else { 0 })
-    bench.check_in(battery_mwh: if count < zero_readings { 0 } else { none })
-    expect bench.has_right_rates()
-  }
-}
-
-test "right rates stay right while storage reads 0, and after it's replaced or comes back" (
-  is_hungry: Bool,
-  is_replaced: Bool,
-  zero_readings: Many,
-  gap_hours: Gap,
-  listens: Bool,
-) {
-  var bench = Bench.with_right_rates(is_hungry)
-  for count in 0..zero_readings + 3 {
-    if is_replaced and count == zero_readings { bench.service() }
-    bench.run(gap_hours, if listens { gap_hours } else { 0 })
-    bench.check_in(storage_mb: if count < zero_readings { 0 } else { none })
+    bench.check_in(dropout.shows(:battery, count), dropout.shows(:storage, count))
     expect bench.has_right_rates()
   }
 }
